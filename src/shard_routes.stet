@@ -1,0 +1,33 @@
+// The operators' routes for shards.
+import error
+import json { Json }
+import server/http { Request, Response, Staff }
+import server/verbs { Verbs }
+import ./shard { Shard }
+import ./state { database }
+import ./units { CopyCount, Name, ShardSize }
+
+pub fn add_routes(edit router: http.Router<Text>) { router.write("PUT /shards/:name", register) }
+
+data ShardView is Json { name: Text, size_bytes: Int, copies: Int }
+
+fn view_of(name: Str, shard: Shard) -> ShardView {
+  ShardView { name, size_bytes: shard.size, copies: shard.wanted }
+}
+
+data Registration is Json { size_bytes: ShardSize, copies: CopyCount }
+
+fn register(caller: Staff<Text>, request: Request, name: Name, given: Registration) -> Response {
+  database.write(request, caller, (state, _) => {
+    existing = state.shards.get(name)
+    status: u16 = if existing is none { 201 } else { 200 }
+    var shard = existing else Shard(given.size_bytes, given.copies)
+    if shard.size != given.size_bytes {
+      fail error.conflict("the shard has {shard.size} bytes", code: "size_is_fixed")
+    }
+
+    shard.set_wanted(given.copies)
+    state.shards.put(name, shard)
+    http.json_of(status, view_of(name, shard))
+  })
+}

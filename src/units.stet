@@ -1,0 +1,25 @@
+// The names and sizes that the service deals in. Their ranges are checked where they come in.
+
+const name_bytes = ascii_set_where(c => c is 'a'..='z' | 'A'..='Z' | '0'..='9' | '.' | '_' | '-')
+
+// Names go in URLs as they are, so they have nothing to escape, and can't be "." or "..".
+fn is_name(text: Str) -> Bool {
+  1 <= text.size <= 128 and not text.starts_with(".") and text.bytes.all(c => name_bytes.has(c))
+}
+
+pub type Name = Text
+  where is_name(it), "must be 1 to 128 letters, digits, '.', '_' or '-', and not begin with '.'"
+
+pub const max_shard_bytes = 1 << 40
+pub const max_copies = 16
+
+pub type ShardSize = Int where 1 <= it <= max_shard_bytes
+pub type CopyCount = Int where 1 <= it <= max_copies
+
+test is_name {
+  "rack-1.a_B" => true
+  ""           => false
+  ".."         => false
+  "a/b"        => false
+  "é"          => false
+}
