@@ -13,6 +13,11 @@ pub type Name = Text
 pub const max_shard_bytes = 1 << 40
 pub const max_copies = 16
 
+// A check-in lists all of a node's shards, and is saved as one change.
+pub const max_shards_per_node = 20_000
+
+// Larger numbers are rounded by many JSON readers.
+pub type Count = Int where 0 <= it < 1 << 53
 pub type ShardSize = Int where 1 <= it <= max_shard_bytes
 pub type CopyCount = Int where 1 <= it <= max_copies
 

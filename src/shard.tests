@@ -1,0 +1,32 @@
+// In these tests a node's rack is the first letter of its name, so a1 and a2 share one.
+fn holder(node: Str) -> Holder { Holder { node, rack: node[..1] } }
+
+fn held_by(nodes: [Str], wanted: CopyCount) -> Shard {
+  var shard = Shard(100, wanted)
+  for node in nodes { shard.record(holder(node), :held) }
+  shard
+}
+
+fn Shard.plan(self) -> List<Text> { @replicas.filter((_, it) => it.is_planned()).keys().sorted() }
+
+test "a second copy on a rack stays out of the plan until the first is gone" {
+  var shard = held_by(["a1", "a2", "b1"], 3)
+  expect shard.plan() == ["a1", "b1"]
+  shard.record(holder("a1"), :absent)
+  expect shard.plan() == ["a2", "b1"]
+}
+
+test "the plan follows the number of copies that are wanted" {
+  var shard = held_by(["a1", "b1", "c1"], 2)
+  expect shard.plan() == ["a1", "b1"]
+  shard.set_wanted(3)
+  expect shard.plan() == ["a1", "b1", "c1"]
+  shard.set_wanted(1)
+  expect shard.plan() == ["a1"]
+}
+
+test "a node that moves to another copy's rack leaves the plan" {
+  var shard = held_by(["a1", "b1"], 2)
+  shard.record(Holder { node: "a1", rack: "b" }, :held)
+  expect shard.plan() == ["b1"]
+}
