@@ -8,10 +8,12 @@ import server/config
 import server/http
 import server/saved_state
 import ./access
+import ./node_routes
 import ./shard_routes
 import ./state { database }
 
 fn add_routes(edit router: http.Router<Text>) {
+  node_routes.add_routes(edit router)
   shard_routes.add_routes(edit router)
   router.health("/healthz", () => true)
 }

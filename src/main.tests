@@ -1,12 +1,20 @@
 // These tests run the real server on a simulated network, disk and clock.
-import server/scenarios { Reply, TestClient, anonymous, as_user, kill, start }
+import json
+import server/scenarios {
+  Reply, TestClient, anonymous, as_user, checkpoint, kill, power_loss, start, wait,
+}
 
 with scenarios
 
 fn token_of(name: Str) -> Text { "a-long-test-token-for-{name}" }
 
+// A node's rack is the first letter of its name.
+const node_names = ["a1", "a2", "b1", "c1", "d1"]
+
 fn with_server(scene: fn()) {
-  scenarios.run(main, settings: ["OPERATOR_TOKENS=olga:{token_of("olga")}"], scene)
+  node_tokens = node_names.map(node => "{node}:{token_of(node)}").join(",")
+  settings = ["OPERATOR_TOKENS=olga:{token_of("olga")}", "NODE_TOKENS={node_tokens}"]
+  scenarios.run(main, settings: settings, scene)
 }
 
 fn client(name: Str) -> TestClient {
@@ -17,6 +25,32 @@ fn operator() -> TestClient { client("olga") }
 
 fn register(shard: Str, size: Int, copies: Int) -> Reply {
   operator().put("/shards/{shard}", "\{\"size_bytes\":{size},\"copies\":{copies}}")
+}
+
+// The scene's clock serves as the sequence, so this lets a moment pass.
+fn report_of(node: Str, held: List<Text>) -> Text {
+  wait(1ms)
+  json.object()
+    .put("sequence", checkpoint().at)
+    .put("rack", node[..1])
+    .put("free_bytes", 1000)
+    .put("held", held)
+    .finish()
+}
+
+fn send(node: Str, report: Str) -> Reply { client(node).post("/nodes/{node}/check-in", report) }
+
+fn check_in(node: Str, held: List<Text>) -> Reply { send(node, report_of(node, held)) }
+
+// Returns a shard's copies, as in "a1 kept, b1 spare".
+fn placement(shard: Str) -> Text {
+  reply = operator().get("/shards/{shard}")
+  List
+    .filled_by(reply.int_at("placement.size"), i => {
+      "{reply.text_at("placement.{i}.node")} {reply.text_at("placement.{i}.status")}"
+    })
+    .sorted()
+    .join(", ")
 }
 
 test "a shard outlasts a crash, and only its number of copies can change" {
@@ -45,5 +79,54 @@ test "a stranger can't register a shard" {
     for stranger in [anonymous(), client("mallory")] {
       expect stranger.put("/shards/s", `{"size_bytes":1,"copies":1}`).status() == 401
     }
+  })
+}
+
+test "check-ins say where copies are, and outlast a power failure" {
+  with_server(() => {
+    _ = register("s", 100, 2)
+    expect check_in("a1", ["s", "stray"]).json_at("unknown") == `["stray"]`
+    _ = check_in("a2", ["s"])
+    power_loss()
+    start([])
+    expect placement("s") == "a1 kept, a2 spare"
+    expect operator().get("/nodes/a1").int_at("unknown_shards") == 1
+
+    _ = check_in("a1", [])
+    expect placement("s") == "a2 kept"
+  })
+}
+
+test "a late or repeated report doesn't bring back a copy that's gone" {
+  with_server(() => {
+    _ = register("s", 100, 2)
+    late = report_of("a1", ["s"])
+    keyed = client("a1").with_header("idempotency-key", "k")
+    expect keyed.post("/nodes/a1/check-in", late).status() == 200
+    expect keyed.post("/nodes/a1/check-in", late).text_at("error") == "stale_report"
+    _ = check_in("a1", [])
+    expect send("a1", late).text_at("error") == "stale_report"
+    expect placement("s") == ""
+  })
+}
+
+test "a node's copies follow it to another rack" {
+  with_server(() => {
+    _ = register("s", 100, 2)
+    for node in ["a1", "b1"] { _ = check_in(node, ["s"]) }
+    _ = send("a1", report_of("b1", ["s"]))
+    expect placement("s") == "a1 spare, b1 kept"
+  })
+}
+
+test "only a node can check in as itself, and it can do nothing else" {
+  with_server(() => {
+    for other in [client("b1"), operator()] {
+      expect other.post("/nodes/a1/check-in", report_of("a1", [])).status() == 403
+    }
+
+    expect send("olga", report_of("a1", [])).status() == 403
+    expect client("a1").put("/shards/s", `{"size_bytes":1,"copies":1}`).status() == 403
+    expect client("a1").get("/nodes/a1").status() == 403
   })
 }

@@ -7,12 +7,24 @@ import ./shard { Shard }
 import ./state { database }
 import ./units { CopyCount, Name, ShardSize }
 
-pub fn add_routes(edit router: http.Router<Text>) { router.write("PUT /shards/:name", register) }
+pub fn add_routes(edit router: http.Router<Text>) {
+  router.write("PUT /shards/:name", register)
+  router.read("GET /shards/:name", show)
+}
 
-data ShardView is Json { name: Text, size_bytes: Int, copies: Int }
+data ReplicaView is Json { node: Text, rack: Text, status: Text }
+data ShardView is Json { name: Text, size_bytes: Int, copies: Int, placement: List<ReplicaView> }
 
 fn view_of(name: Str, shard: Shard) -> ShardView {
-  ShardView { name, size_bytes: shard.size, copies: shard.wanted }
+  placement = shard.replicas.map((node, replica) => {
+    ReplicaView { node, rack: replica.rack, status: replica.status.name }
+  })
+
+  ShardView { name, size_bytes: shard.size, copies: shard.wanted, placement }
+}
+
+fn show(_: Staff<Text>, request: Request, name: Name) -> ShardView {
+  database.read(request, state => view_of(name, error.found(state.shards.get(name))))
 }
 
 data Registration is Json { size_bytes: ShardSize, copies: CopyCount }

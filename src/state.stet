@@ -1,17 +1,40 @@
 // The stored data, and the rules that every change to it has to pass.
 import server/saved_state { Tx }
 import server/store
+import ./node { Node }
 import ./shard { Shard }
 
-pub type State { pub shards: store.Table<Text, Shard> = store.Table() }
+pub type State {
+  pub nodes: store.Table<Text, Node> = store.Table(),
+  pub shards: store.Table<Text, Shard, store.InMemory, ShardIndexes> = store.Table(),
+}
 
 pub State is store.Tables
 
 pub const database = saved_state.Database<State>.new()
 
+pub data ShardIndexes {
+  // Each of a node's copies is in one of these two.
+  kept_on: store.Index<Text>,
+  unsettled_on: store.Index<Text>,
+}
+
+ShardIndexes is store.Indexes<Text, Shard> {
+  fn add_keys(edit self, _name: Text, shard: Shard) {
+    for node, replica in shard.replicas {
+      if replica.status is :kept { @kept_on.add(node) } else { @unsettled_on.add(node) }
+    }
+  }
+}
+
+// The number of shards that the node has a copy of, in any status.
+pub fn State.shard_count(self, node: Str) -> Int {
+  @shards.count_by(it => it.kept_on, node) + @shards.count_by(it => it.unsettled_on, node)
+}
+
 pub State is saved_state.Stored {
   fn rules(before: State, after: State, edit tx: Tx) {
-    State { shards } = after
+    State { nodes: _, shards } = after
 
     sizes_are_fixed = shards.all_changes(before.shards, (_, was, now) => {
       was is none or now is none or was?.size == now?.size

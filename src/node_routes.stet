@@ -1,0 +1,58 @@
+// The route that nodes call, and the operators' routes for nodes.
+import error
+import json { Json }
+import server/http { Request, Response, SignedIn, Staff }
+import server/rules
+import server/verbs { Verbs }
+import ./access
+import ./check_in { Report }
+import ./node { Node }
+import ./state { State, database }
+import ./units { Name }
+
+pub fn add_routes(edit router: http.Router<Text>) {
+  router.with(http.Options { max_body: 4 << 20 }, group => {
+    group.write("POST /nodes/:name/check-in", take_report)
+  })
+
+  router.read("GET /nodes/:name", show)
+}
+
+fn take_report(caller: SignedIn<Text>, request: Request, name: Name, report: Report) -> Response {
+  if not access.is_node(caller, name) { fail error.forbidden("only that node may check in") }
+
+  // Orders are only safe when they're given, so a repeat mustn't be sent the first one's.
+  database.write(request, rules.caller(caller).ignore_idempotency_key(), (state, tx) => {
+    orders = check_in.check_in(edit state, name, report, tx.now) catch stale {
+      fail error.conflict("sequence must be over {stale.last_sequence}", code: "stale_report")
+    }
+
+    http.json_of(200, orders)
+  })
+}
+
+data NodeView is Json {
+  name: Text,
+  rack: Text,
+  last_seen: Moment,
+  sequence: Int,
+  free_bytes: Int,
+  shards: Int,
+  unknown_shards: Int,
+}
+
+fn view_of(state: State, name: Str, node: Node) -> NodeView {
+  NodeView {
+    name,
+    rack: node.rack,
+    last_seen: node.last_seen,
+    sequence: node.sequence,
+    free_bytes: node.free_bytes,
+    shards: state.shard_count(name),
+    unknown_shards: node.unknown_shards,
+  }
+}
+
+fn show(_: Staff<Text>, request: Request, name: Name) -> NodeView {
+  database.read(request, state => view_of(state, name, error.found(state.nodes.get(name))))
+}
