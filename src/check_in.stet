@@ -10,7 +10,7 @@ pub type HeldShards = List<Name> where it.size <= max_shards_per_node
 // `held` has no default, since leaving it out by mistake would say that every copy is gone.
 pub data Report is Json { sequence: Count, rack: Name, free_bytes: Count, held: HeldShards }
 
-pub data Orders is Json { unknown: List<Text> = [] }
+pub data Orders is Json { drop: List<Text> = [], unknown: List<Text> = [] }
 
 // A report that was held up in the network may list copies that have since been dropped.
 pub data StaleReport { last_sequence: Count }
@@ -24,8 +24,17 @@ pub fn check_in(edit state: State, name: Str, report: Report, now: Moment) -> Or
   var orders = Orders {}
   holder = Holder { node: name, rack: report.rack }
   for shard_name, sighting in news_in(report, state, name, has_moved: known?.rack != report.rack) {
-    is_registered = state.shards.update(shard_name, shard => shard.record(holder, sighting))
-    if not is_registered { orders.unknown.push(shard_name) }
+    var shard = state.shards.get(shard_name) else {
+      orders.unknown.push(shard_name)
+      continue
+    }
+
+    shard.record(holder, sighting)
+    if shard.decide_drop(name, state.responsive_holders(shard, now)) {
+      orders.drop.push(shard_name)
+    }
+
+    state.shards.put(shard_name, shard)
   }
 
   state.nodes.put(name, Node {

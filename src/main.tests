@@ -1,7 +1,8 @@
 // These tests run the real server on a simulated network, disk and clock.
 import json
+import tasks
 import server/scenarios {
-  Reply, TestClient, anonymous, as_user, checkpoint, kill, power_loss, start, wait,
+  Reply, TestClient, anonymous, as_user, checkpoint, kill, move_clock, power_loss, start, wait,
 }
 
 with scenarios
@@ -128,5 +129,43 @@ test "only a node can check in as itself, and it can do nothing else" {
     expect send("olga", report_of("a1", [])).status() == 403
     expect client("a1").put("/shards/s", `{"size_bytes":1,"copies":1}`).status() == 403
     expect client("a1").get("/nodes/a1").status() == 403
+  })
+}
+
+test "a spare copy is dropped only while the others' nodes are being heard from" {
+  with_server(() => {
+    _ = register("s", 100, 2)
+    for node in ["a1", "b1"] { _ = check_in(node, ["s"]) }
+    wait(31s)
+    _ = check_in("a1", ["s"])
+    expect check_in("c1", ["s"]).json_at("drop") == "[]"
+
+    _ = check_in("b1", ["s"])
+    expect check_in("c1", ["s"]).json_at("drop") == `["s"]`
+    expect check_in("c1", ["s"]).json_at("drop") == `["s"]`  // as if that reply was lost
+    expect check_in("c1", []).json_at("drop") == "[]"
+    expect placement("s") == "a1 kept, b1 kept"
+  })
+}
+
+test "setting the clock back doesn't make old check-ins count as new" {
+  with_server(() => {
+    _ = register("s", 100, 1)
+    _ = check_in("a1", ["s"])
+    move_clock(-1h)
+    expect check_in("b1", ["s"]).json_at("drop") == "[]"
+  })
+}
+
+test "when every holder checks in at once, only the extra copies are dropped" {
+  with_server(() => {
+    _ = register("s", 100, 3)
+    racks = simulate(only: [], () => tasks.map(node_names, node => {
+      replies = [check_in(node, ["s"]), check_in(node, ["s"])]
+      if replies.any(reply => reply.int_at("drop.size") > 0) { "" } else { "{node[..1]}" }
+    }))
+
+    expect Set.of(racks.filter(rack => rack != "")).size >= 3
+    expect node_names.count(node => check_in(node, ["s"]).int_at("drop.size") > 0) == 2
   })
 }

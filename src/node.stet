@@ -8,3 +8,9 @@ pub data Node {
   last_seen: Moment,
   unknown_shards: Size = 0,  // how many it holds that nobody has registered
 }
+
+// Nodes are expected to check in every 10 s or so. One that has missed a few may already be dead.
+pub const silent_after = 30s
+
+// A check-in that's dated in the future, as after the clock is set back, may be of any age.
+pub fn Node.is_responsive(self, now: Moment) -> Bool { 0s <= now - @last_seen <= silent_after }

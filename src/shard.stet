@@ -6,8 +6,9 @@ import server/store
 import ./units { CopyCount, ShardSize }
 
 pub type Status =
-  | kept   // complete, and in the plan
-  | spare  // complete, and not in the plan
+  | kept      // complete, and in the plan
+  | spare     // complete, and not in the plan
+  | dropping  // Its node has been told to drop it, so it may go at any moment.
 
 pub data Replica { rack: Text, status: Status }
 
@@ -47,28 +48,48 @@ pub data Holder { node: Text, rack: Text }
 pub type Sighting = held | absent
 
 pub fn Shard.record(edit self, holder: Holder, sighting: Sighting) {
-  was = @replicas.get(holder.node)
-
-  // A copy that has changed racks mustn't push another out of the plan.
-  stays_kept = was?.status == :kept and was?.rack == holder.rack
-  match sighting {
-    :held => @replicas[holder.node] = Replica {
-      rack: holder.rack,
-      status: if stays_kept { :kept } else { :spare },
-    }
-    :absent => @replicas.swap_remove(holder.node)
+  match status_after(@replicas.get(holder.node), holder, sighting) {
+    some(status) => @replicas[holder.node] = Replica { rack: holder.rack, status }
+    none => @replicas.swap_remove(holder.node)
   }
 
   replan(edit @replicas, @wanted)
 }
 
+fn status_after(was: Replica?, holder: Holder, sighting: Sighting) -> Status? {
+  if sighting is :absent { return none }
+  replica = was else return :spare
+  match replica.status {
+    // A copy that has changed racks mustn't push another out of the plan.
+    :kept => if replica.rack == holder.rack { :kept } else { :spare }
+    :spare => :spare
+    :dropping => :dropping
+  }
+}
+
+// Returns whether to tell the node, which has just reported its copy, to drop it. `responsive` are
+// the nodes that were heard from lately. An order that the node never got is weighed afresh, and
+// is withdrawn if the copy has since become needed.
+pub fn Shard.decide_drop(edit self, node: Str, responsive: [Text]) -> Bool {
+  var replica = @replicas.get(node) else return false
+  if replica.status is not (:spare | :dropping) { return false }
+
+  confirmed = @replicas.count((other, it) => it.status is :kept and responsive.has(other))
+  can_go = confirmed >= @wanted
+  replica.status = if can_go { :dropping } else { :spare }
+  @replicas[node] = replica
+  if not can_go { replan(edit @replicas, @wanted) }
+  can_go
+}
+
 // The order in which copies get a place in the plan.
 type Precedence = already_kept | complete
 
-fn precedence(replica: Replica) -> Precedence {
+fn precedence(replica: Replica) -> Precedence? {
   match replica.status {
     :kept => :already_kept
     :spare => :complete
+    :dropping => none
   }
 }
 
@@ -95,6 +116,10 @@ fn replan(edit replicas: Map<Text, Replica>, wanted: CopyCount) {
       _rest.has(done) or not it.is_planned() or plan.get(it.rack) == done
     }
 
-    replica.status = if plan.get(replica.rack) == node { :kept } else { :spare }
+    is_chosen = plan.get(replica.rack) == node
+    replica.status = match replica.status {
+      :kept | :spare => if is_chosen { :kept } else { :spare }
+      :dropping => :dropping
+    }
   }
 }

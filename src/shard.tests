@@ -30,3 +30,26 @@ test "a node that moves to another copy's rack leaves the plan" {
   shard.record(Holder { node: "a1", rack: "b" }, :held)
   expect shard.plan() == ["b1"]
 }
+
+test "a copy is dropped only once the whole plan is confirmed" {
+  var shard = held_by(["a1", "b1", "c1"], 2)
+  expect not shard.decide_drop("c1", ["a1", "c1"])
+  expect not shard.decide_drop("a1", ["a1", "b1", "c1"])
+  expect shard.decide_drop("c1", ["a1", "b1"])
+}
+
+test "two copies on one rack don't count as two" {
+  var shard = held_by(["a1", "a2", "a3"], 2)
+  expect not shard.decide_drop("a3", ["a1", "a2", "a3"])
+}
+
+test "a copy that's being dropped isn't counted, until its node shows that it's still there" {
+  var shard = held_by(["a1", "b1", "c1"], 2)
+  expect shard.decide_drop("c1", ["a1", "b1"])
+  shard.record(holder("b1"), :absent)
+  expect shard.plan() == ["a1"]
+
+  shard.record(holder("c1"), :held)
+  expect not shard.decide_drop("c1", ["a1", "c1"])
+  expect shard.plan() == ["a1", "c1"]
+}

@@ -32,14 +32,37 @@ pub fn State.shard_count(self, node: Str) -> Int {
   @shards.count_by(it => it.kept_on, node) + @shards.count_by(it => it.unsettled_on, node)
 }
 
+pub fn State.responsive_holders(self, shard: Shard, now: Moment) -> List<Text> {
+  shard.replicas.keys().filter(name => @nodes.get(name) is some(node) and node.is_responsive(now))
+}
+
 pub State is saved_state.Stored {
   fn rules(before: State, after: State, edit tx: Tx) {
-    State { nodes: _, shards } = after
+    State { nodes, shards } = after
 
     sizes_are_fixed = shards.all_changes(before.shards, (_, was, now) => {
       was is none or now is none or was?.size == now?.size
     })
 
     tx.guard_rule("a shard keeps its size", sizes_are_fixed)
+
+    drops_are_safe = shards.all_changes(before.shards, (_, was, now) => {
+      shard = now else return true
+      has_new_drop = shard.replicas.any((node, replica) => {
+        replica.status is :dropping and was?.replicas.get(node)?.status != :dropping
+      })
+
+      not has_new_drop or confirmed_racks(shard, nodes, tx.now).size >= shard.wanted
+    })
+
+    tx.guard_rule("a copy is dropped only when enough others are confirmed", drops_are_safe)
   }
+}
+
+// This checks `Shard.decide_drop` from the nodes' own rows, so it shares no code with it.
+fn confirmed_racks(shard: Shard, nodes: store.Table<Text, Node>, now: Moment) -> Set<Text> {
+  Set.of(shard.replicas.filter_map((name, replica) => {
+    node = try nodes.get(name)
+    if replica.status is :kept and now - node.last_seen <= 30s { copy node.rack } else { none }
+  }))
 }

@@ -1,0 +1,43 @@
+// Each test breaks a rule in `State.rules` on purpose, so that it's noticed if one is weakened.
+import ./shard { Holder }
+import ./units
+
+const start = Moment.epoch()
+
+// Each node has 100 bytes free, and its rack is the first letter of its name.
+fn with_shard_on(holders: [Str], wanted: units.CopyCount) -> State {
+  var state = State {}, shard = Shard(60, wanted)
+  for name in ["a1", "b1", "c1"] {
+    state.nodes.put(name, Node { rack: name[..1], free_bytes: 100, last_seen: start })
+  }
+
+  for node in holders { shard.record(Holder { node, rack: node[..1] }, :held) }
+  state.shards.put("s", shard)
+  state
+}
+
+fn allows(before: State, now: Moment, change: fn(edit State)) -> Bool {
+  var after = copy before, tx = saved_state.fake_tx("", now)
+  change(edit after)
+  saved_state.run_rules(before, after, edit tx)
+  tx.broken_rule is none
+}
+
+test "a shard keeps its size" {
+  before = with_shard_on([], 2)
+  expect allows(before, start, state => state.shards.put("s", Shard(60, 3)))
+  expect not allows(before, start, state => state.shards.put("s", Shard(61, 2)))
+}
+
+fn drop_from_c1(edit state: State) {
+  _ = state.shards.update("s", shard => { _ = shard.decide_drop("c1", ["a1", "b1"]) })
+}
+
+test "a copy is dropped only when enough others are confirmed" {
+  var before = with_shard_on(["a1", "b1", "c1"], 2)
+  expect allows(before, start + 30s, drop_from_c1)
+  expect not allows(before, start + 31s, drop_from_c1)
+
+  before.nodes.put("b1", Node { rack: "a", last_seen: start })
+  expect not allows(before, start, drop_from_c1)
+}
