@@ -29,7 +29,7 @@ pub fn check_in(edit state: State, name: Str, report: Report, now: Moment) -> Or
       continue
     }
 
-    shard.record(holder, sighting)
+    shard.record(holder, sighting, now)
     if shard.decide_drop(name, state.responsive_holders(shard, now)) {
       orders.drop.push(shard_name)
     }

@@ -3,21 +3,56 @@
 // A shard's *plan* is the copies that are meant to stay. Nodes may report any copies at all, so
 // every edit ends by choosing the plan again, in `replan`.
 import server/store
-import ./units { CopyCount, ShardSize }
+import ./units { CopyCount, Count, ShardSize, max_shard_bytes }
+
+// A transfer that gets no further for this long is given up, so that it can be tried elsewhere.
+pub const stall_limit = 5m
+
+pub type CopiedBytes = Int where 0 <= it <= max_shard_bytes
+
+pub data Transfer {
+  source: Text,
+  copied: CopiedBytes = 0,
+  most_copied: CopiedBytes = 0,  // so that starting over doesn't count as getting further
+  advanced_at: Moment,
+}
 
 pub type Status =
-  | kept      // complete, and in the plan
-  | spare     // complete, and not in the plan
-  | dropping  // Its node has been told to drop it, so it may go at any moment.
+  | kept                // complete, and in the plan
+  | spare               // complete, and not in the plan
+  | dropping            // Its node has been told to drop it, so it may go at any moment.
+  | fetching(Transfer)  // unfinished, and in the plan
+  | canceled(Transfer)  // unfinished, and not in the plan. Its node may not have stopped yet.
+
+pub fn Status.word(self) -> Str {
+  match self {
+    :kept => "kept"
+    :spare => "spare"
+    :dropping => "dropping"
+    :fetching(_) => "fetching"
+    :canceled(_) => "canceled"
+  }
+}
 
 pub data Replica { rack: Text, status: Status }
 
-pub fn Replica.is_planned(self) -> Bool { @status is :kept }
+pub fn Replica.is_planned(self) -> Bool { @status is :kept | :fetching(_) }
+pub fn Replica.is_complete(self) -> Bool { @status is :kept | :spare }
+
+pub fn Replica.transfer(self) -> Transfer? {
+  match @status {
+    :fetching(transfer) | :canceled(transfer) => transfer
+    :kept | :spare | :dropping => none
+  }
+}
 
 pub type Shard {
   pub readonly size: ShardSize,
   pub readonly wanted: CopyCount,
   pub readonly replicas: Map<Text, Replica> = Map(),  // by node
+
+  // How often each node was at either end of a failed transfer, since one last succeeded.
+  failures: Map<Text, Int> = Map(),
 }
   // The plan never has two copies on one rack.
   claim racks_are_apart(@replicas)
@@ -41,29 +76,90 @@ pub fn Shard.set_wanted(edit self, wanted: CopyCount) {
   replan(edit @replicas, @wanted)
 }
 
-// The node that a report came from.
+pub fn Shard.planned_count(self) -> Int { @replicas.count((_, it) => it.is_planned()) }
+
+pub fn Shard.plans_on(self, rack: Str) -> Bool {
+  @replicas.any((_, it) => it.is_planned() and it.rack == rack)
+}
+
+// The nodes that the shard can be fetched from.
+pub fn Shard.sources(self) -> List<Text> {
+  @replicas.filter_map((node, it) => if it.is_complete() { copy node } else { none })
+}
+
+pub fn Shard.failures_on(self, node: Str) -> Int { @failures.get(node) else 0 }
+
+// What has been copied is already missing from the node's free space, so only the rest is owed.
+pub fn Shard.bytes_to_come(self, transfer: Transfer) -> Size { @size - transfer.copied }
+
+// The node that a copy is on.
 pub data Holder { node: Text, rack: Text }
 
-// What a report says about one shard.
-pub type Sighting = held | absent
+pub fn Shard.start_fetch(edit self, target: Holder, source: Str, now: Moment) {
+  require not @replicas.has(target.node) and not @plans_on(target.rack)
+  require @planned_count() < @wanted and @sources().has(source)
 
-pub fn Shard.record(edit self, holder: Holder, sighting: Sighting) {
-  match status_after(@replicas.get(holder.node), holder, sighting) {
-    some(status) => @replicas[holder.node] = Replica { rack: holder.rack, status }
+  status = Status.fetching(Transfer { source, advanced_at: now })
+  @replicas[target.node] = Replica { rack: target.rack, status }
+}
+
+pub fn Shard.cancel_fetch(edit self, node: Str) {
+  if @replicas.get(node) is some(replica) and replica.status is :fetching(transfer) {
+    @replicas[node] = Replica { ..replica, status: :canceled(transfer) }
+    replan(edit @replicas, @wanted)
+  }
+}
+
+// What a report says about one shard.
+pub type Sighting = held | copying(Count) | absent
+
+pub fn Shard.record(edit self, holder: Holder, sighting: Sighting, now: Moment) {
+  was = copy @replicas.get(holder.node)
+  var status = status_after(was?.status, sighting, @size, now)
+  if was?.status is some(:fetching(transfer)) {
+    if status is some(:kept) { @failures.clear() }
+    if status is some(:canceled(_)) {
+      for node in [holder.node, transfer.source] { @failures.increment(node) }
+    }
+  }
+
+  // A copy that has changed racks mustn't push another out of the plan.
+  if was?.rack != holder.rack { status = status.map(out_of_plan) }
+
+  match status {
+    some(new) => @replicas[holder.node] = Replica { rack: holder.rack, status: new }
     none => @replicas.swap_remove(holder.node)
   }
 
   replan(edit @replicas, @wanted)
 }
 
-fn status_after(was: Replica?, holder: Holder, sighting: Sighting) -> Status? {
-  if sighting is :absent { return none }
-  replica = was else return :spare
-  match replica.status {
-    // A copy that has changed racks mustn't push another out of the plan.
-    :kept => if replica.rack == holder.rack { :kept } else { :spare }
-    :spare => :spare
-    :dropping => :dropping
+table status_after(was: Status?, sighting: Sighting, size: ShardSize, now: Moment) -> Status? {
+  some(:dropping)                   | :held       | _ | _ => :dropping
+  some(:kept) or some(:fetching(_)) | :held       | _ | _ => :kept
+  _                                 | :held       | _ | _ => :spare
+  some(:fetching(it))               | :copying(n) | _ | _ => advanced(it, n, size, now)
+  some(:fetching(it))               | :absent     | _ | _ => advanced(it, 0, size, now)
+  some(:canceled(it))               | :copying(n) | _ | _ => out_of_plan(advanced(it, n, size, now))
+  _                                 | _           | _ | _ => none
+}
+
+// A transfer fails if it stalls, or if it has copied more than the shard has.
+fn advanced(transfer: Transfer, copied: Count, size: ShardSize, now: Moment) -> Status {
+  if copied > size { return :canceled(transfer) }
+  if copied > transfer.most_copied {
+    return :fetching(Transfer { ..transfer, copied, most_copied: copied, advanced_at: now })
+  }
+
+  behind = Transfer { ..transfer, copied }
+  if now - transfer.advanced_at > stall_limit { :canceled(behind) } else { :fetching(behind) }
+}
+
+fn out_of_plan(status: Status) -> Status {
+  match status {
+    :kept => :spare
+    :fetching(transfer) => :canceled(transfer)
+    :spare | :dropping | :canceled(_) => status
   }
 }
 
@@ -83,13 +179,15 @@ pub fn Shard.decide_drop(edit self, node: Str, responsive: [Text]) -> Bool {
 }
 
 // The order in which copies get a place in the plan.
-type Precedence = already_kept | complete
+type Precedence = already_kept | complete | unfinished
 
-fn precedence(replica: Replica) -> Precedence? {
+// Returns none for a copy that can't be in the plan.
+fn precedence(replica: Replica, replicas: Map<Text, Replica>) -> Precedence? {
   match replica.status {
     :kept => :already_kept
     :spare => :complete
-    :dropping => none
+    :fetching(transfer) if replicas.get(transfer.source)?.is_complete() == true => :unfinished
+    :fetching(_) | :canceled(_) | :dropping => none
   }
 }
 
@@ -98,9 +196,8 @@ fn choose_plan(replicas: Map<Text, Replica>, wanted: CopyCount) -> Map<Text, Tex
   var plan = Map<Text, Text>()
   for turn in Precedence.all {
     for node, replica in replicas {
-      if plan.size < wanted and not plan.has(replica.rack) and precedence(replica) == turn {
-        plan[replica.rack] = node
-      }
+      has_place = plan.size < wanted and not plan.has(replica.rack)
+      if has_place and precedence(replica, replicas) == turn { plan[replica.rack] = node }
     }
   }
 
@@ -116,10 +213,10 @@ fn replan(edit replicas: Map<Text, Replica>, wanted: CopyCount) {
       _rest.has(done) or not it.is_planned() or plan.get(it.rack) == done
     }
 
-    is_chosen = plan.get(replica.rack) == node
-    replica.status = match replica.status {
-      :kept | :spare => if is_chosen { :kept } else { :spare }
-      :dropping => :dropping
+    if plan.get(replica.rack) != node {
+      replica.status = out_of_plan(replica.status)
+    } else if replica.status is :spare {
+      replica.status = :kept
     }
   }
 }

@@ -1,9 +1,11 @@
+const start = Moment.epoch()
+
 // In these tests a node's rack is the first letter of its name, so a1 and a2 share one.
 fn holder(node: Str) -> Holder { Holder { node, rack: node[..1] } }
 
 fn held_by(nodes: [Str], wanted: CopyCount) -> Shard {
   var shard = Shard(100, wanted)
-  for node in nodes { shard.record(holder(node), :held) }
+  for node in nodes { shard.record(holder(node), :held, start) }
   shard
 }
 
@@ -12,7 +14,7 @@ fn Shard.plan(self) -> List<Text> { @replicas.filter((_, it) => it.is_planned())
 test "a second copy on a rack stays out of the plan until the first is gone" {
   var shard = held_by(["a1", "a2", "b1"], 3)
   expect shard.plan() == ["a1", "b1"]
-  shard.record(holder("a1"), :absent)
+  shard.record(holder("a1"), :absent, start)
   expect shard.plan() == ["a2", "b1"]
 }
 
@@ -27,7 +29,7 @@ test "the plan follows the number of copies that are wanted" {
 
 test "a node that moves to another copy's rack leaves the plan" {
   var shard = held_by(["a1", "b1"], 2)
-  shard.record(Holder { node: "a1", rack: "b" }, :held)
+  shard.record(Holder { node: "a1", rack: "b" }, :held, start)
   expect shard.plan() == ["b1"]
 }
 
@@ -46,10 +48,61 @@ test "two copies on one rack don't count as two" {
 test "a copy that's being dropped isn't counted, until its node shows that it's still there" {
   var shard = held_by(["a1", "b1", "c1"], 2)
   expect shard.decide_drop("c1", ["a1", "b1"])
-  shard.record(holder("b1"), :absent)
+  shard.record(holder("b1"), :absent, start)
   expect shard.plan() == ["a1"]
 
-  shard.record(holder("c1"), :held)
+  shard.record(holder("c1"), :held, start)
   expect not shard.decide_drop("c1", ["a1", "c1"])
   expect shard.plan() == ["a1", "c1"]
+}
+
+fn Shard.status_on(self, node: Str) -> Str { @replicas.get(node)?.status.word() else "nothing" }
+
+fn fetching_to_b1() -> Shard {
+  var shard = held_by(["a1"], 2)
+  shard.start_fetch(holder("b1"), "a1", start)
+  shard
+}
+
+test "a fetch is complete only when its node holds the shard" {
+  var shard = fetching_to_b1()
+  shard.record(holder("b1"), :copying(100), start)
+  expect shard.plan() == ["a1", "b1"] and shard.sources() == ["a1"]
+  shard.record(holder("b1"), :held, start)
+  expect shard.sources() == ["a1", "b1"]
+}
+
+test "a complete copy that turns up takes an unfinished one's place" {
+  var shard = fetching_to_b1()
+  shard.record(holder(each("b2", "c1")), :held, start)
+  expect shard.status_on("b1") == "canceled"
+  shard.record(holder("b1"), :copying(40), start)
+  expect shard.status_on("b1") == "canceled"
+  shard.record(holder("b1"), :absent, start)
+  expect shard.status_on("b1") == "nothing"
+}
+
+test "a fetch is canceled if its source loses the shard, but still counts if it had finished" {
+  var shard = fetching_to_b1()
+  shard.record(holder("a1"), :absent, start)
+  expect shard.status_on("b1") == "canceled"
+  shard.record(holder("b1"), :held, start)
+  expect shard.plan() == ["b1"]
+}
+
+test "a fetch fails once it has got no further for five minutes" {
+  var shard = fetching_to_b1()
+  shard.record(holder("b1"), :copying(50), start + 10m)
+  shard.record(holder("b1"), :absent, start + 12m)
+  shard.record(holder("b1"), :copying(49), start + 15m)
+  expect shard.status_on("b1") == "fetching"
+  shard.record(holder("b1"), :copying(50), start + 15m + 1ms)
+  expect shard.status_on("b1") == "canceled"
+  expect shard.failures_on("a1") == 1 and shard.failures_on("b1") == 1
+}
+
+test "a fetch fails if it copies more than the shard has" {
+  var shard = fetching_to_b1()
+  shard.record(holder("b1"), :copying(101), start)
+  expect shard.status_on("b1") == "canceled"
 }

@@ -17,7 +17,7 @@ data ShardView is Json { name: Text, size_bytes: Int, copies: Int, placement: Li
 
 fn view_of(name: Str, shard: Shard) -> ShardView {
   placement = shard.replicas.map((node, replica) => {
-    ReplicaView { node, rack: replica.rack, status: replica.status.name }
+    ReplicaView { node, rack: replica.rack, status: replica.status.word() }
   })
 
   ShardView { name, size_bytes: shard.size, copies: shard.wanted, placement }

@@ -11,7 +11,7 @@ fn with_shard_on(holders: [Str], wanted: units.CopyCount) -> State {
     state.nodes.put(name, Node { rack: name[..1], free_bytes: 100, last_seen: start })
   }
 
-  for node in holders { shard.record(Holder { node, rack: node[..1] }, :held) }
+  for node in holders { shard.record(Holder { node, rack: node[..1] }, :held, start) }
   state.shards.put("s", shard)
   state
 }
