@@ -17,12 +17,24 @@ pub data ShardIndexes {
   // Each of a node's copies is in one of these two.
   kept_on: store.Index<Text>,
   unsettled_on: store.Index<Text>,
+
+  // These add up the unfinished transfers, including canceled ones that may still be running.
+  bytes_to: store.Index<Text>,
+  transfers_to: store.Index<Text>,
+  transfers_from: store.Index<Text>,
+  transfers: store.Index<Int>,  // all under the key 0
 }
 
 ShardIndexes is store.Indexes<Text, Shard> {
   fn add_keys(edit self, _name: Text, shard: Shard) {
     for node, replica in shard.replicas {
       if replica.status is :kept { @kept_on.add(node) } else { @unsettled_on.add(node) }
+      if replica.transfer() is some(transfer) {
+        @bytes_to.add_amount(node, shard.bytes_to_come(transfer))
+        @transfers_to.add_amount(node, 1)
+        @transfers_from.add_amount(transfer.source, 1)
+        @transfers.add_amount(0, 1)
+      }
     }
   }
 }
@@ -31,6 +43,11 @@ ShardIndexes is store.Indexes<Text, Shard> {
 pub fn State.shard_count(self, node: Str) -> Int {
   @shards.count_by(it => it.kept_on, node) + @shards.count_by(it => it.unsettled_on, node)
 }
+
+pub fn State.promised_bytes(self, node: Str) -> Size { @shards.sum_by(it => it.bytes_to, node) }
+pub fn State.fetch_count(self, node: Str) -> Size { @shards.sum_by(it => it.transfers_to, node) }
+pub fn State.send_count(self, node: Str) -> Size { @shards.sum_by(it => it.transfers_from, node) }
+pub fn State.transfer_count(self) -> Size { @shards.sum_by(it => it.transfers, 0) }
 
 pub fn State.responsive_holders(self, shard: Shard, now: Moment) -> List<Text> {
   shard.replicas.keys().filter(name => @nodes.get(name) is some(node) and node.is_responsive(now))
@@ -56,6 +73,19 @@ pub State is saved_state.Stored {
     })
 
     tx.guard_rule("a copy is dropped only when enough others are confirmed", drops_are_safe)
+
+    fetches_fit = shards.all_changes(before.shards, (_, was, now) => {
+      shard = now else return true
+      shard.replicas.all((name, replica) => {
+        is_new = replica.status is :fetching(_)
+          and was?.replicas.get(name)?.status is not some(:fetching(_))
+
+        not is_new
+          or nodes.get(name) is some(node) and after.promised_bytes(name) <= node.free_bytes
+      })
+    })
+
+    tx.guard_rule("no more is promised to a node than it has room for", fetches_fit)
   }
 }
 

@@ -41,3 +41,14 @@ test "a copy is dropped only when enough others are confirmed" {
   before.nodes.put("b1", Node { rack: "a", last_seen: start })
   expect not allows(before, start, drop_from_c1)
 }
+
+fn fetch_to_b1(edit state: State) {
+  _ = state.shards.update("s", it => it.start_fetch(Holder { node: "b1", rack: "b" }, "a1", start))
+}
+
+test "no more is promised to a node than it has room for" {
+  var before = with_shard_on(["a1"], 2)
+  free = each(59, 60)
+  before.nodes.put("b1", Node { rack: "b", free_bytes: free, last_seen: start })
+  expect allows(before, start, fetch_to_b1) == (free == 60)
+}

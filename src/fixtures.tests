@@ -1,0 +1,29 @@
+// Helpers for tests that work on a State. A node's rack is the first letter of its name.
+import ./check_in { Orders, Report }
+import ./shard { Shard }
+import ./state { State }
+import ./units { CopyCount, Count, ShardSize }
+
+pub const start = Moment.epoch()
+
+pub fn register(edit state: State, names: [Str], size: ShardSize, wanted: CopyCount) {
+  for name in names { state.shards.insert(name, Shard(size, wanted)) }
+}
+
+// Checks a node in with its next sequence number.
+pub fn hear(
+  edit state: State,
+  node: Str,
+  held: [Str] = [],
+  free: Count = 1000,
+  now: Moment = start,
+) -> ignorable Orders {
+  report = Report {
+    sequence: (state.nodes.get(node)?.sequence else 0) + 1,
+    rack: node[..1],
+    free_bytes: free,
+    held: held.map(name => "{name}"),
+  }
+
+  check_in.check_in(edit state, node, report, now)
+}

@@ -1,0 +1,71 @@
+// Where a new copy may go. The planners only propose transfers, and `start_transfer` decides.
+import ./shard { Holder, Shard }
+import ./state { State }
+import ./node { Node }
+import ./units { max_shards_per_node }
+
+// How many transfers may be unfinished at once.
+pub data Limits { fetches_per_node: Int = 2, sends_per_node: Int = 2, transfers: Int = 100 }
+
+// A node, with what the shards' rows add up to for it.
+pub data Load {
+  name: Text,
+  rack: Text,
+  is_responsive: Bool,
+  free_bytes: Size,
+  promised_bytes: Size,
+  shards: Int,
+  fetches: Int,
+  sends: Int,
+}
+
+pub fn load_of(state: State, name: Str, node: Node, now: Moment) -> Load {
+  Load {
+    name,
+    rack: node.rack,
+    is_responsive: node.is_responsive(now),
+    free_bytes: node.free_bytes,
+    promised_bytes: state.promised_bytes(name),
+    shards: state.shard_count(name),
+    fetches: state.fetch_count(name),
+    sends: state.send_count(name),
+  }
+}
+
+// This is negative if the disk has filled with something else since the promises were made.
+pub fn Load.room(self) -> Int { Int(@free_bytes) - @promised_bytes }
+
+pub fn Load.can_send(self, limits: Limits) -> Bool {
+  @is_responsive and @sends < limits.sends_per_node
+}
+
+// Why a node can't be given a copy. Those that will pass by themselves come last.
+pub type Obstacle = has_copy | rack_taken | no_room | too_many_shards | silent | busy
+
+pub fn Load.obstacle_to(self, shard: Shard, limits: Limits) -> Obstacle? {
+  if shard.replicas.has(@name) { return :has_copy }
+  if shard.plans_on(@rack) { return :rack_taken }
+  if @room() < shard.size { return :no_room }
+  if @shards >= max_shards_per_node { return :too_many_shards }
+  if not @is_responsive { return :silent }
+  if @fetches >= limits.fetches_per_node { return :busy }
+  none
+}
+
+pub data Proposal { shard: Text, source: Text, target: Text }
+
+// Returns false, and changes nothing, if the transfer isn't allowed. Proposals are made from an
+// earlier state, so that's no error.
+pub fn start_transfer(edit state: State, proposal: Proposal, limits: Limits, now: Moment) -> Bool {
+  var shard = state.shards.get(proposal.shard) else return false
+  source = load_of(state, proposal.source, state.nodes.get(proposal.source) else return false, now)
+  target = load_of(state, proposal.target, state.nodes.get(proposal.target) else return false, now)
+  if state.transfer_count() >= limits.transfers { return false }
+  if not source.can_send(limits) or not shard.sources().has(source.name) { return false }
+  if shard.planned_count() >= shard.wanted { return false }
+  if target.obstacle_to(shard, limits) is not none { return false }
+
+  shard.start_fetch(Holder { node: target.name, rack: target.rack }, source.name, now)
+  state.shards.put(proposal.shard, shard)
+  true
+}
