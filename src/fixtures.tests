@@ -1,5 +1,5 @@
 // Helpers for tests that work on a State. A node's rack is the first letter of its name.
-import ./check_in { Orders, Report }
+import ./check_in { Orders, Progress, Report }
 import ./shard { Shard }
 import ./state { State }
 import ./units { CopyCount, Count, ShardSize }
@@ -17,12 +17,14 @@ pub fn hear(
   held: [Str] = [],
   free: Count = 1000,
   now: Moment = start,
+  copying: [(Str, Count)] = [],
 ) -> ignorable Orders {
   report = Report {
     sequence: (state.nodes.get(node)?.sequence else 0) + 1,
     rack: node[..1],
     free_bytes: free,
     held: held.map(name => "{name}"),
+    copying: copying.map(((shard, copied_bytes)) => Progress { shard, copied_bytes }),
   }
 
   check_in.check_in(edit state, node, report, now)

@@ -26,7 +26,7 @@ pub fn load_of(state: State, name: Str, node: Node, now: Moment) -> Load {
     is_responsive: node.is_responsive(now),
     free_bytes: node.free_bytes,
     promised_bytes: state.promised_bytes(name),
-    shards: state.shard_count(name),
+    shards: state.shard_count(name) + node.unknown_shards,
     fetches: state.fetch_count(name),
     sends: state.send_count(name),
   }

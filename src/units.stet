@@ -15,6 +15,7 @@ pub const max_copies = 16
 
 // A check-in lists all of a node's shards, and is saved as one change.
 pub const max_shards_per_node = 20_000
+pub const max_transfers_per_node = 1000
 
 // Larger numbers are rounded by many JSON readers.
 pub type Count = Int where 0 <= it < 1 << 53

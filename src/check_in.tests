@@ -1,0 +1,64 @@
+import ./fixtures { hear, register, start }
+import ./placement { Limits, Proposal }
+
+// b1 is to fetch two shards of 100 bytes from a1. "rare" has no other copy, and "common" has one.
+fn two_fetches() -> State {
+  var state = State {}
+  register(edit state, ["common", "rare"], 100, 3)
+  hear(edit state, "a1", ["common", "rare"])
+  hear(edit state, "b1")
+  hear(edit state, "c1", ["common"])
+  for shard in ["common", "rare"] {
+    proposal = Proposal { shard, source: "a1", target: "b1" }
+    expect placement.start_transfer(edit state, proposal, Limits {}, start)
+  }
+
+  state
+}
+
+fn Orders.fetched(self) -> List<Text> { @fetch.map(fetch => fetch.shard) }
+
+test "a fetch is repeated until it's done, and only the rest of it stays promised" {
+  var state = two_fetches()
+  expect hear(edit state, "b1").fetched() == ["rare", "common"]
+  expect state.promised_bytes("b1") == 200
+
+  orders = hear(edit state, "b1", ["rare"], free: 870, copying: [("common", 30)])
+  expect orders.fetch
+    == [Fetch { shard: "common", source: "a1", size_bytes: 100, remaining_bytes: 70 }]
+  expect state.promised_bytes("b1") == 70
+
+  _ = hear(edit state, "b1", ["rare"], free: 900)  // It has lost what it had copied.
+  expect state.promised_bytes("b1") == 100
+
+  expect hear(edit state, "b1", ["common", "rare"], free: 800) == Orders {}
+  expect state.promised_bytes("b1") == 0 and state.transfer_count() == 0
+}
+
+test "when a disk fills, the less endangered fetch is canceled" {
+  var state = two_fetches()
+  expect hear(edit state, "b1", free: 200).cancel == []
+  orders = hear(edit state, "b1", free: 199)
+  expect orders.fetched() == ["rare"] and orders.cancel == ["common"]
+}
+
+test "a canceled fetch keeps its space and its slot until its node has stopped" {
+  var state = two_fetches()
+  hear(edit state, "a1", ["common"])
+  expect hear(edit state, "b1", copying: [("rare", 10)]).cancel == ["rare"]
+  expect state.promised_bytes("b1") == 190 and state.send_count("a1") == 2
+  hear(edit state, "b1")
+  expect state.promised_bytes("b1") == 100 and state.send_count("a1") == 1
+}
+
+test "copying that nobody asked for is canceled" {
+  var state = two_fetches()
+  orders = hear(edit state, "d1", copying: [("rare", 1), ("stray", 1)])
+  expect orders == Orders { cancel: ["rare", "stray"] }
+}
+
+test "a shard that's both held and being copied isn't complete" {
+  var state = two_fetches()
+  hear(edit state, "b1", ["rare"], copying: [("rare", 99)])
+  expect state.shards.get("rare")?.sources() == some(["a1"])
+}
