@@ -14,6 +14,8 @@ pub data Load {
   is_responsive: Bool,
   free_bytes: Size,
   promised_bytes: Size,
+  planned_bytes: Int,
+  capacity_bytes: Int,  // what shards could take in all, so other files make a disk smaller
   shards: Int,
   fetches: Int,
   sends: Int,
@@ -26,6 +28,8 @@ pub fn load_of(state: State, name: Str, node: Node, now: Moment) -> Load {
     is_responsive: node.is_responsive(now),
     free_bytes: node.free_bytes,
     promised_bytes: state.promised_bytes(name),
+    planned_bytes: state.planned_bytes(name),
+    capacity_bytes: state.stored_bytes(name) + node.free_bytes,
     shards: state.shard_count(name) + node.unknown_shards,
     fetches: state.fetch_count(name),
     sends: state.send_count(name),
@@ -34,6 +38,17 @@ pub fn load_of(state: State, name: Str, node: Node, now: Moment) -> Load {
 
 // This is negative if the disk has filled with something else since the promises were made.
 pub fn Load.room(self) -> Int { Int(@free_bytes) - @promised_bytes }
+
+// The fullness of a disk that has no space left.
+pub const full = 1_000_000_000
+
+// How full the disk will be when its plans are carried out, with `plus` more bytes on it.
+pub fn Load.fullness(self, plus: Int = 0) -> Int {
+  if @capacity_bytes == 0 { return full }
+
+  // Plans can exceed a disk that has just shrunk, and it's then simply full.
+  Int(i128(min(@planned_bytes + plus, @capacity_bytes)) * full / @capacity_bytes)
+}
 
 pub fn Load.can_send(self, limits: Limits) -> Bool {
   @is_responsive and @sends < limits.sends_per_node

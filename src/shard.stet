@@ -3,7 +3,7 @@
 // A shard's *plan* is the copies that are meant to stay. Nodes may report any copies at all, so
 // every edit ends by choosing the plan again, in `replan`.
 import server/store
-import ./units { CopyCount, Count, ShardSize, max_shard_bytes }
+import ./units { CopyCount, Count, ShardSize, max_copies, max_shard_bytes }
 
 // A transfer that gets no further for this long is given up, so that it can be tried elsewhere.
 pub const stall_limit = 5m
@@ -91,6 +91,25 @@ pub fn Shard.failures_on(self, node: Str) -> Int { @failures.get(node) else 0 }
 
 // What has been copied is already missing from the node's free space, so only the rest is owed.
 pub fn Shard.bytes_to_come(self, transfer: Transfer) -> Size { @size - transfer.copied }
+
+pub fn Shard.bytes_on_disk(self, replica: Replica) -> Size {
+  if replica.transfer() is some(transfer) { transfer.copied } else { @size }
+}
+
+fn Shard.rack_count(self, counts: fn(Replica) -> Bool) -> Size {
+  Set.of(@replicas.filter_map((_, it) => if counts(it) { it.rack[..] } else { none })).size
+}
+
+pub fn Shard.complete_racks(self) -> Size { @rack_count(it => it.is_complete()) }
+
+pub const last_tier = max_copies
+
+// Returns the shard's place in the queue for new copies, lowest first, or none if its plan is
+// whole. The first number, its *tier*, is how many racks have a copy or are getting one.
+pub fn Shard.place_in_queue(self) -> (Int, Int)? {
+  if @planned_count() >= @wanted { return none }
+  (@rack_count(it => it.is_complete() or it.is_planned()), @complete_racks())
+}
 
 // The node that a copy is on.
 pub data Holder { node: Text, rack: Text }

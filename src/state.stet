@@ -14,9 +14,13 @@ pub State is store.Tables
 pub const database = saved_state.Database<State>.new()
 
 pub data ShardIndexes {
-  // Each of a node's copies is in one of these two.
+  queue: store.Index<(Int, Int)>,
+
+  // Each of a node's copies is in one of these two, with the bytes that it takes on the disk.
   kept_on: store.Index<Text>,
   unsettled_on: store.Index<Text>,
+
+  fetching_bytes: store.Index<Text>,  // the whole size of each shard that a node is to fetch
 
   // These add up the unfinished transfers, including canceled ones that may still be running.
   bytes_to: store.Index<Text>,
@@ -27,8 +31,16 @@ pub data ShardIndexes {
 
 ShardIndexes is store.Indexes<Text, Shard> {
   fn add_keys(edit self, _name: Text, shard: Shard) {
+    if shard.place_in_queue() is some(place) { @queue.add(place) }
+
     for node, replica in shard.replicas {
-      if replica.status is :kept { @kept_on.add(node) } else { @unsettled_on.add(node) }
+      if replica.status is :kept {
+        @kept_on.add_amount(node, shard.size)
+      } else {
+        @unsettled_on.add_amount(node, shard.bytes_on_disk(replica))
+      }
+
+      if replica.status is :fetching(_) { @fetching_bytes.add_amount(node, shard.size) }
       if replica.transfer() is some(transfer) {
         @bytes_to.add_amount(node, shard.bytes_to_come(transfer))
         @transfers_to.add_amount(node, 1)
@@ -42,6 +54,15 @@ ShardIndexes is store.Indexes<Text, Shard> {
 // The number of shards that the node has a copy of, in any status.
 pub fn State.shard_count(self, node: Str) -> Int {
   @shards.count_by(it => it.kept_on, node) + @shards.count_by(it => it.unsettled_on, node)
+}
+
+pub fn State.stored_bytes(self, node: Str) -> Int {
+  Int(@shards.sum_by(it => it.kept_on, node)) + @shards.sum_by(it => it.unsettled_on, node)
+}
+
+// What the node will store once every plan has been carried out.
+pub fn State.planned_bytes(self, node: Str) -> Int {
+  Int(@shards.sum_by(it => it.kept_on, node)) + @shards.sum_by(it => it.fetching_bytes, node)
 }
 
 pub fn State.promised_bytes(self, node: Str) -> Size { @shards.sum_by(it => it.bytes_to, node) }

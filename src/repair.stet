@@ -1,0 +1,57 @@
+// Proposes a new copy for each shard whose plan is short, the most endangered first.
+import ./placement { Load, Proposal }
+import ./round { Round }
+import ./shard { Shard, last_tier }
+
+pub fn propose_repairs(edit round: Round) {
+  // Tier 0 has nothing to copy from. A shard that gets a transfer comes up again in the next tier.
+  for tier in 1..=last_tier {
+    var waiting_sources = Set<Text>()
+    shards = copy round.draft.shards
+    for row in shards.all_by(it => it.queue).under(tier) {
+      if round.is_full() { return }
+
+      shard = row.value()
+      source = best_source(round, shard) else continue
+      match best_target(round, shard) {
+        :found(target) => round.propose(Proposal { shard: row.key(), source, target })
+        :all_busy => _ = waiting_sources.add(source)
+        :nowhere => {}
+      }
+    }
+
+    // Otherwise later tiers could take the source and the target in turns, and these would starve.
+    round.reserved_sources.add_all(waiting_sources)
+  }
+}
+
+fn best_source(round: Round, shard: Shard) -> Text? {
+  copy shard.sources()
+    .filter(node => round.can_send_from(node))
+    .min_by(node => (shard.failures_on(node), round.loads[node].sends))
+}
+
+type Target = found(Text) | all_busy | nowhere
+
+fn best_target(round: Round, shard: Shard) -> Target {
+  var best: read Load? = none, is_any_busy = false
+  for name, rack in round.racks {
+    if rack.most_room < shard.size or shard.plans_on(name) { continue }
+
+    for node in rack.nodes {
+      load = round.loads[node]
+      match load.obstacle_to(shard, round.limits) {
+        none => if not (best is some(other) and cost(other, shard) <= cost(load, shard)) {
+          best = load
+        }
+        some(obstacle) => if obstacle is :busy { is_any_busy = true }
+      }
+    }
+  }
+
+  if best is some(load) { :found(load.name) } else if is_any_busy { :all_busy } else { :nowhere }
+}
+
+fn cost(target: Load, shard: Shard) -> (Int, Int) {
+  (shard.failures_on(target.name), target.fullness(plus: shard.size))
+}

@@ -1,0 +1,88 @@
+import ./fixtures { hear, register, start }
+import ./placement { Limits }
+import ./state { State }
+
+// Plans a round and starts its transfers. Returns them, as in "s a1>b1".
+fn repair(edit state: State, limits: Limits = Limits {}, now: Moment = start) -> List<Text> {
+  var round = Round(copy state, limits, now)
+  propose_repairs(edit round)
+  for proposal in round.proposals {
+    expect placement.start_transfer(edit state, proposal, limits, now)
+  }
+
+  round.proposals.map(it => "{it.shard} {it.source}>{it.target}")
+}
+
+test "a shard with one copy is repaired before one with two, whatever their names" {
+  (common, rare) = each(("s", "t"), ("t", "s"))
+  var state = State {}
+  register(edit state, [common, rare], 100, 3)
+  hear(edit state, "a1", [common, rare])
+  hear(edit state, "b1", [common])
+  hear(edit state, "c1")
+  expect repair(edit state, Limits { transfers: 2 }) == ["{rare} a1>c1", "{rare} a1>b1"]
+}
+
+test "every last copy gets one transfer before any gets two" {
+  var state = State {}
+  register(edit state, ["s", "t"], 100, 3)
+  hear(edit state, "a1", ["s", "t"])
+  for node in ["b1", "c1"] { hear(edit state, node) }
+  expect repair(edit state) == ["s a1>b1", "t a1>c1"]
+  expect repair(edit state) == []
+}
+
+test "a shard with nowhere to go holds up no others" {
+  var state = State {}
+  register(edit state, ["huge"], 5000, 3)
+  register(edit state, ["nowhere", "small"], 100, 3)
+  hear(edit state, "a1", ["huge", "small"])
+  hear(edit state, "b1", ["small"])
+  hear(edit state, "c1")
+  expect repair(edit state) == ["small a1>c1"]
+}
+
+test "the emptiest disk is chosen" {
+  var state = State {}
+  register(edit state, ["filler"], 500, 1)
+  register(edit state, ["s"], 100, 2)
+  hear(edit state, "a1", ["s"])
+  hear(edit state, "b1", ["filler"], free: 500)
+  hear(edit state, "b2", free: 400)
+  expect repair(edit state) == ["s a1>b2"]
+}
+
+test "a source is saved for an endangered shard whose only target is busy" {
+  var state = State {}
+  register(edit state, ["first"], 100, 2)
+  hear(edit state, "d1", ["first"], free: 0)
+  hear(edit state, "b1")
+  limits = Limits { fetches_per_node: 1, sends_per_node: 1 }
+  expect repair(edit state, limits) == ["first d1>b1"]
+
+  register(edit state, ["rare"], 500, 2)
+  register(edit state, ["common"], 10, 3)
+  hear(edit state, "a1", ["rare", "common"])
+  hear(edit state, "d1", ["first", "common"], free: 0)
+  hear(edit state, "c1", free: 10)
+  expect repair(edit state, limits) == []
+
+  hear(edit state, "b1", ["first"], free: 900)
+  expect repair(edit state, limits) == ["rare a1>b1", "common d1>c1"]
+}
+
+test "a stalled transfer is tried again between other nodes" {
+  var state = State {}
+  register(edit state, ["s"], 100, 3)
+  for node in ["a1", "b1"] { hear(edit state, node, ["s"]) }
+  hear(edit state, "c1", free: 2000)
+  hear(edit state, "c2")
+  expect repair(edit state) == ["s a1>c1"]
+
+  later = start + 6m
+  for node in ["a1", "b1"] { hear(edit state, node, ["s"], now: later) }
+  expect hear(edit state, "c1", free: 2000, now: later).cancel == ["s"]
+  hear(edit state, "c1", free: 2000, now: later)
+  hear(edit state, "c2", now: later)
+  expect repair(edit state, now: later) == ["s b1>c2"]
+}

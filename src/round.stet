@@ -1,0 +1,53 @@
+// One round of planning. It works on its own copy of the state, so that check-ins needn't wait for
+// it, and ends with a list of proposals.
+import ./placement { Limits, Load, Proposal }
+import ./state { State }
+
+// `most_room` is as of the round's start, so it can only rule a rack out.
+pub data Rack { nodes: List<Text>, most_room: Int }
+
+pub type Round {
+  pub readonly draft: State,
+  pub readonly limits: Limits,
+  pub readonly loads: Map<Text, Load>,  // of the nodes that are being heard from
+  pub readonly racks: Map<Text, Rack>,
+  pub readonly proposals: List<Proposal> = [],
+  now: Moment,
+
+  // Nodes whose sends are being saved for a more endangered shard.
+  pub reserved_sources: Set<Text> = Set(),
+}
+
+pub fn Round.new(take state: State, limits: Limits, now: Moment) -> Round {
+  var loads = Map<Text, Load>(), racks = Map<Text, Rack>()
+  for row in state.nodes.all() {
+    load = placement.load_of(state, row.key(), row.value(), now)
+    if not load.is_responsive { continue }
+
+    edit rack = racks.get_or_insert(load.rack, Rack { nodes: [], most_room: load.room() })
+    rack.nodes.push(load.name)
+    rack.most_room = max(rack.most_room, load.room())
+    loads[load.name] = load
+  }
+
+  Round { draft: state, limits, loads, racks, now }
+}
+
+pub fn Round.is_full(self) -> Bool { @draft.transfer_count() >= @limits.transfers }
+
+pub fn Round.can_send_from(self, node: Str) -> Bool {
+  @loads.get(node) is some(load) and load.can_send(@limits) and not @reserved_sources.has(node)
+}
+
+pub fn Round.propose(edit self, take proposal: Proposal) {
+  if not placement.start_transfer(edit @draft, proposal, @limits, @now) {
+    panic("a planner only proposes what its own draft allows")
+  }
+
+  for name in [proposal.source[..], proposal.target[..]] {
+    node = @draft.nodes.get(name) else panic("a transfer is between known nodes")
+    @loads[name] = placement.load_of(@draft, name, node, @now)
+  }
+
+  @proposals.push(proposal)
+}
