@@ -9,12 +9,15 @@ import server/http
 import server/saved_state
 import ./access
 import ./node_routes
+import ./planner
+import ./policy { Policy }
 import ./shard_routes
 import ./state { database }
 
 fn add_routes(edit router: http.Router<Text>) {
   node_routes.add_routes(edit router)
   shard_routes.add_routes(edit router)
+  router.background(() => planner.run(settings.Given<Policy>.get().limits))
   router.health("/healthz", () => true)
 }
 
@@ -23,11 +26,12 @@ fn main() {
   host = settings.host("HOST") else "127.0.0.1"
   port = settings.port("PORT") else 8080
   tokens = access.read_tokens()
+  chosen = policy.read()
   http_config = http.Config { max_body: 65_536, staff_role: access.operator_role }
 
   // Check the settings first, since opening the data may upgrade it, and that can't be undone.
   http_config.validate(host)
-  with saved_state.Store = database.open() {
+  with saved_state.Store = database.open(), settings.Given = settings.give(chosen) {
     cores.each(config.core_count(port), _ => {
       http.serve(
         host,

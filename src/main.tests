@@ -169,3 +169,59 @@ test "when every holder checks in at once, only the extra copies are dropped" {
     expect node_names.count(node => check_in(node, ["s"]).int_at("drop.size") > 0) == 2
   })
 }
+
+fn wait_for_planner() { wait(1.5s) }
+
+test "a missing copy is fetched to another rack" {
+  with_server(() => {
+    _ = register("s", 100, 2)
+    _ = check_in("a1", ["s"])
+    for node in ["a2", "b1"] { _ = check_in(node, []) }
+    wait_for_planner()
+    expect check_in("a2", []).json_at("fetch") == "[]"
+    expect check_in("b1", []).json_at("fetch")
+      == `[{"shard":"s","source":"a1","size_bytes":100,"remaining_bytes":100}]`
+
+    progress = `,"copying":[{"shard":"s","copied_bytes":30}]}`
+    _ = send("b1", report_of("b1", []).trim_suffix("}") + progress)
+    expect operator().get("/nodes/b1").int_at("promised_bytes") == 70
+    expect operator().get("/shards/s").int_at("placement.1.copied_bytes") == 30
+
+    expect check_in("b1", ["s"]).json_at("fetch") == "[]"
+    expect placement("s") == "a1 kept, b1 kept"
+  })
+}
+
+test "the transfer limits come from the settings" {
+  with_server(() => {
+    kill()
+    start([each("MAX_FETCHES_PER_NODE=1", "MAX_SENDS_PER_NODE=1", "MAX_TRANSFERS=1")])
+    for shard in ["s", "t"] { _ = register(shard, 100, 2) }
+    _ = check_in("a1", ["s", "t"])
+    _ = check_in("b1", [])
+    wait_for_planner()
+    expect check_in("b1", []).int_at("fetch.size") == 1
+  })
+}
+
+test "whatever fails, space that a node was told to use isn't promised again" {
+  with_server(() => {
+    for shard in ["s", "t"] { _ = register(shard, 600, 2) }
+    _ = check_in("a1", ["t"])
+    first = simulate(() => {
+      _ = check_in("b1", [])
+      wait_for_planner()
+      check_in("b1", [])
+    })
+
+    // The planner would sooner give the space to "s", which now has a source too.
+    _ = check_in("a1", ["s", "t"])
+    _ = check_in("b1", [])
+    wait_for_planner()
+    second = check_in("b1", [])
+    expect second.int_at("fetch.size") == 1
+    if first.end is :status(200) and first.int_at("fetch.size") == 1 {
+      expect second.json_at("fetch") == first.json_at("fetch")
+    }
+  })
+}

@@ -37,6 +37,10 @@ data NodeView is Json {
   last_seen: Moment,
   sequence: Int,
   free_bytes: Int,
+  promised_bytes: Int,
+  stored_bytes: Int,
+  fetches: Int,
+  sends: Int,
   shards: Int,
   unknown_shards: Int,
 }
@@ -48,6 +52,10 @@ fn view_of(state: State, name: Str, node: Node) -> NodeView {
     last_seen: node.last_seen,
     sequence: node.sequence,
     free_bytes: node.free_bytes,
+    promised_bytes: state.promised_bytes(name),
+    stored_bytes: state.stored_bytes(name),
+    fetches: state.fetch_count(name),
+    sends: state.send_count(name),
     shards: state.shard_count(name),
     unknown_shards: node.unknown_shards,
   }

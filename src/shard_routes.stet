@@ -12,12 +12,19 @@ pub fn add_routes(edit router: http.Router<Text>) {
   router.read("GET /shards/:name", show)
 }
 
-data ReplicaView is Json { node: Text, rack: Text, status: Text }
+data ReplicaView is Json { node: Text, rack: Text, status: Text, source: Text?, copied_bytes: Int? }
 data ShardView is Json { name: Text, size_bytes: Int, copies: Int, placement: List<ReplicaView> }
 
 fn view_of(name: Str, shard: Shard) -> ShardView {
   placement = shard.replicas.map((node, replica) => {
-    ReplicaView { node, rack: replica.rack, status: replica.status.word() }
+    transfer = replica.transfer()
+    ReplicaView {
+      node,
+      rack: replica.rack,
+      status: replica.status.word(),
+      source: transfer?.source,
+      copied_bytes: transfer?.copied,
+    }
   })
 
   ShardView { name, size_bytes: shard.size, copies: shard.wanted, placement }
