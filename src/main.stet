@@ -12,12 +12,14 @@ import ./node_routes
 import ./planner
 import ./policy { Policy }
 import ./shard_routes
+import ./silence
 import ./state { database }
 
 fn add_routes(edit router: http.Router<Text>) {
   node_routes.add_routes(edit router)
   shard_routes.add_routes(edit router)
   router.background(() => planner.run(settings.Given<Policy>.get().limits))
+  router.background(() => silence.run(settings.Given<Policy>.get().grace))
   router.health("/healthz", () => true)
 }
 

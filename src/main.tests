@@ -2,7 +2,8 @@
 import json
 import tasks
 import server/scenarios {
-  Reply, TestClient, anonymous, as_user, checkpoint, kill, move_clock, power_loss, start, wait,
+  Reply, TestClient, anonymous, as_user, checkpoint, kill, move_clock, power_loss, set_disk_fault,
+  start, wait,
 }
 
 with scenarios
@@ -223,5 +224,72 @@ test "whatever fails, space that a node was told to use isn't promised again" {
     if first.end is :status(200) and first.int_at("fetch.size") == 1 {
       expect second.json_at("fetch") == first.json_at("fetch")
     }
+  })
+}
+
+fn health(node: Str) -> Text { operator().get("/nodes/{node}").text_at("health") }
+
+// a1 and b1 hold "s", which wants two copies, and c1 is empty.
+fn set_up_pair() {
+  _ = register("s", 100, 2)
+  for node in ["a1", "b1"] { _ = check_in(node, ["s"]) }
+  _ = check_in("c1", [])
+}
+
+fn pass_without_b1(seconds: Int) {
+  for _ in 0..seconds / 10 {
+    wait(10s)
+    _ = check_in("a1", ["s"])
+    _ = check_in("c1", [])
+  }
+}
+
+test "a silent node's copy is rebuilt after the grace period, and is spare if it comes back" {
+  with_server(() => {
+    set_up_pair()
+    pass_without_b1(120)
+    expect health("b1") == "silent" and placement("s") == "a1 kept, b1 kept"
+    pass_without_b1(10)
+    expect health("b1") == "lost" and placement("s") == "a1 kept, b1 missing, c1 fetching"
+
+    _ = check_in("c1", ["s"])
+    expect check_in("b1", ["s"]).json_at("drop") == `["s"]`
+    expect health("b1") == "up"
+  })
+}
+
+test "a lost node that comes back in time saves the transfer" {
+  with_server(() => {
+    set_up_pair()
+    pass_without_b1(130)
+    expect check_in("b1", ["s"]).json_at("drop") == "[]"
+    expect check_in("c1", []).json_at("fetch") == "[]"
+    expect placement("s") == "a1 kept, b1 kept"
+  })
+}
+
+type Outage = restart | date_jump | full_disk
+
+test "the service's own troubles don't count against a node" {
+  with_server(() => {
+    set_up_pair()
+    match each(Outage.all) {
+      :restart => {
+        kill()
+        wait(1h)
+        start([])
+      }
+      :date_jump => move_clock(1h)
+      :full_disk => {
+        set_disk_fault(:full)
+        wait(3m)
+        set_disk_fault(:ok)
+      }
+    }
+
+    pass_without_b1(20)
+    expect placement("s") == "a1 kept, b1 kept"
+    pass_without_b1(120)
+    expect health("b1") == "lost"
   })
 }

@@ -6,6 +6,7 @@ pub data Node {
   free_bytes: Count = 0,
   sequence: Count = 0,
   last_seen: Moment,
+  is_lost: Bool = false,     // It stayed silent for the whole grace period.
   unknown_shards: Size = 0,  // how many it holds that nobody has registered
 }
 
@@ -13,4 +14,12 @@ pub data Node {
 pub const silent_after = 30s
 
 // A check-in that's dated in the future, as after the clock is set back, may be of any age.
-pub fn Node.is_responsive(self, now: Moment) -> Bool { 0s <= now - @last_seen <= silent_after }
+pub fn Node.is_responsive(self, now: Moment) -> Bool {
+  not @is_lost and 0s <= now - @last_seen <= silent_after
+}
+
+pub type Health = up | silent | lost
+
+pub fn Node.health(self, now: Moment) -> Health {
+  if @is_responsive(now) { :up } else if @is_lost { :lost } else { :silent }
+}

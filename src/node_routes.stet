@@ -6,7 +6,7 @@ import server/rules
 import server/verbs { Verbs }
 import ./access
 import ./check_in { Report }
-import ./node { Node }
+import ./node { Health, Node }
 import ./state { State, database }
 import ./units { Name }
 
@@ -34,6 +34,7 @@ fn take_report(caller: SignedIn<Text>, request: Request, name: Name, report: Rep
 data NodeView is Json {
   name: Text,
   rack: Text,
+  health: Health,
   last_seen: Moment,
   sequence: Int,
   free_bytes: Int,
@@ -45,10 +46,11 @@ data NodeView is Json {
   unknown_shards: Int,
 }
 
-fn view_of(state: State, name: Str, node: Node) -> NodeView {
+fn view_of(state: State, name: Str, node: Node, now: Moment) -> NodeView {
   NodeView {
     name,
     rack: node.rack,
+    health: node.health(now),
     last_seen: node.last_seen,
     sequence: node.sequence,
     free_bytes: node.free_bytes,
@@ -61,6 +63,7 @@ fn view_of(state: State, name: Str, node: Node) -> NodeView {
   }
 }
 
-fn show(_: Staff<Text>, request: Request, name: Name) -> NodeView {
-  database.read(request, state => view_of(state, name, error.found(state.nodes.get(name))))
+fn show(_: Staff<Text>, name: Name) -> NodeView {
+  state = database.state()
+  view_of(state, name, error.found(state.nodes.get(name)), Clock.now())
 }

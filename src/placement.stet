@@ -1,7 +1,7 @@
 // Where a new copy may go. The planners only propose transfers, and `start_transfer` decides.
 import ./shard { Holder, Shard }
 import ./state { State }
-import ./node { Node }
+import ./node { Health, Node }
 import ./units { max_shards_per_node }
 
 // How many transfers may be unfinished at once.
@@ -11,7 +11,7 @@ pub data Limits { fetches_per_node: Int = 2, sends_per_node: Int = 2, transfers:
 pub data Load {
   name: Text,
   rack: Text,
-  is_responsive: Bool,
+  health: Health,
   free_bytes: Size,
   promised_bytes: Size,
   planned_bytes: Int,
@@ -25,7 +25,7 @@ pub fn load_of(state: State, name: Str, node: Node, now: Moment) -> Load {
   Load {
     name,
     rack: node.rack,
-    is_responsive: node.is_responsive(now),
+    health: node.health(now),
     free_bytes: node.free_bytes,
     promised_bytes: state.promised_bytes(name),
     planned_bytes: state.planned_bytes(name),
@@ -51,18 +51,19 @@ pub fn Load.fullness(self, plus: Int = 0) -> Int {
 }
 
 pub fn Load.can_send(self, limits: Limits) -> Bool {
-  @is_responsive and @sends < limits.sends_per_node
+  @health is :up and @sends < limits.sends_per_node
 }
 
 // Why a node can't be given a copy. Those that will pass by themselves come last.
-pub type Obstacle = has_copy | rack_taken | no_room | too_many_shards | silent | busy
+pub type Obstacle = lost | has_copy | rack_taken | no_room | too_many_shards | silent | busy
 
 pub fn Load.obstacle_to(self, shard: Shard, limits: Limits) -> Obstacle? {
+  if @health is :lost { return :lost }
   if shard.replicas.has(@name) { return :has_copy }
   if shard.plans_on(@rack) { return :rack_taken }
   if @room() < shard.size { return :no_room }
   if @shards >= max_shards_per_node { return :too_many_shards }
-  if not @is_responsive { return :silent }
+  if @health is :silent { return :silent }
   if @fetches >= limits.fetches_per_node { return :busy }
   none
 }

@@ -6,7 +6,7 @@ import ./units { max_transfers_per_node }
 // A round's transfers are saved as one change.
 const most_transfers = 10_000
 
-pub data Policy { limits: Limits }
+pub data Policy { limits: Limits, grace: Duration }
 
 pub fn read() -> Policy {
   usual = Limits {}
@@ -18,5 +18,6 @@ pub fn read() -> Policy {
     transfers: settings.int("MAX_TRANSFERS", 1, most_transfers) else usual.transfers,
   }
 
-  Policy { limits }
+  grace_seconds = settings.int("GRACE_SECONDS", 1) else 120
+  Policy { limits, grace: Duration.from_seconds(grace_seconds) }
 }

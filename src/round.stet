@@ -22,7 +22,7 @@ pub fn Round.new(take state: State, limits: Limits, now: Moment) -> Round {
   var loads = Map<Text, Load>(), racks = Map<Text, Rack>()
   for row in state.nodes.all() {
     load = placement.load_of(state, row.key(), row.value(), now)
-    if not load.is_responsive { continue }
+    if load.health is not :up { continue }
 
     edit rack = racks.get_or_insert(load.rack, Rack { nodes: [], most_room: load.room() })
     rack.nodes.push(load.name)

@@ -21,6 +21,7 @@ pub type Status =
   | kept                // complete, and in the plan
   | spare               // complete, and not in the plan
   | dropping            // Its node has been told to drop it, so it may go at any moment.
+  | missing             // It was complete, but its node is lost.
   | fetching(Transfer)  // unfinished, and in the plan
   | canceled(Transfer)  // unfinished, and not in the plan. Its node may not have stopped yet.
 
@@ -29,6 +30,7 @@ pub fn Status.word(self) -> Str {
     :kept => "kept"
     :spare => "spare"
     :dropping => "dropping"
+    :missing => "missing"
     :fetching(_) => "fetching"
     :canceled(_) => "canceled"
   }
@@ -42,7 +44,7 @@ pub fn Replica.is_complete(self) -> Bool { @status is :kept | :spare }
 pub fn Replica.transfer(self) -> Transfer? {
   match @status {
     :fetching(transfer) | :canceled(transfer) => transfer
-    :kept | :spare | :dropping => none
+    :kept | :spare | :dropping | :missing => none
   }
 }
 
@@ -129,6 +131,14 @@ pub fn Shard.cancel_fetch(edit self, node: Str) {
   }
 }
 
+// A complete copy is remembered, to show operators where it was. If the node comes back, its report
+// says what it really has.
+pub fn Shard.lose(edit self, node: Str) {
+  replica = @replicas.swap_remove(node) else return
+  if replica.is_complete() { @replicas[node] = Replica { ..replica, status: :missing } }
+  replan(edit @replicas, @wanted)
+}
+
 // What a report says about one shard.
 pub type Sighting = held | copying(Count) | absent
 
@@ -178,7 +188,7 @@ fn out_of_plan(status: Status) -> Status {
   match status {
     :kept => :spare
     :fetching(transfer) => :canceled(transfer)
-    :spare | :dropping | :canceled(_) => status
+    :spare | :dropping | :missing | :canceled(_) => status
   }
 }
 
@@ -206,7 +216,7 @@ fn precedence(replica: Replica, replicas: Map<Text, Replica>) -> Precedence? {
     :kept => :already_kept
     :spare => :complete
     :fetching(transfer) if replicas.get(transfer.source)?.is_complete() == true => :unfinished
-    :fetching(_) | :canceled(_) | :dropping => none
+    :fetching(_) | :canceled(_) | :dropping | :missing => none
   }
 }
 

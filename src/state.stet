@@ -56,6 +56,13 @@ pub fn State.shard_count(self, node: Str) -> Int {
   @shards.count_by(it => it.kept_on, node) + @shards.count_by(it => it.unsettled_on, node)
 }
 
+pub fn State.edit_shards_on(edit self, node: Str, change: fn(edit Shard)) {
+  kept = @shards.all_with_key(it => it.kept_on, node).keys()
+  for name in kept + @shards.all_with_key(it => it.unsettled_on, node).keys() {
+    _ = @shards.update(name, shard => change(edit shard))
+  }
+}
+
 pub fn State.stored_bytes(self, node: Str) -> Int {
   Int(@shards.sum_by(it => it.kept_on, node)) + @shards.sum_by(it => it.unsettled_on, node)
 }

@@ -1,0 +1,62 @@
+// Gives up on nodes that stay silent, so that what they held is rebuilt.
+//
+// Silence is timed in memory, on the monotonic clock, and not from a node's `last_seen`. So neither
+// the service's own downtime nor a jump of the date counts against a node.
+import tasks
+import server/rules
+import ./node { silent_after }
+import ./state { State, database }
+
+// A node whose last report has been this one since the given time.
+data Silence { node: Text, sequence: Int, since: MonotonicTime }
+
+type Watch { silences: Map<Text, Silence> = Map(), looked_at: MonotonicTime }
+
+fn Watch.overdue(edit self, state: State, now: MonotonicTime, grace: Duration) -> List<Silence> {
+  // If the whole process was paused, it couldn't have heard anyone.
+  if now - @looked_at > silent_after { @silences.clear() }
+  @looked_at = now
+
+  var silences = Map<Text, Silence>()
+  for row in state.nodes.all() {
+    (name, node) = (row.key(), row.value())
+    if node.is_lost { continue }
+
+    since = if @silences.get(name) is some(it) and it.sequence == node.sequence {
+      it.since
+    } else {
+      now
+    }
+
+    silences[name] = Silence { node: name, sequence: node.sequence, since }
+  }
+
+  @silences = silences
+  @silences.values().filter(silence => now - silence.since >= grace)
+}
+
+// Returns false if the node has checked in since the report with this sequence.
+pub fn give_up_on(edit state: State, name: Str, sequence: Int) -> Bool {
+  var node = state.nodes.get(name) else return false
+  if node.sequence != sequence { return false }
+
+  node.is_lost = true
+  state.nodes.put(name, node)
+  state.edit_shards_on(name, shard => shard.lose(name))
+  true
+}
+
+// If a change fails, so does this. It's then started again, with a new grace period for everyone,
+// which is right, since their check-ins couldn't be saved either.
+pub fn run(grace: Duration) {
+  var watch = Watch { looked_at: Clock.monotonic() }
+  while tasks.sleep(1s) is :woke {
+    for silence in watch.overdue(database.state(), Clock.monotonic(), grace) {
+      database.change(rules.no_caller(), (state, tx) => {
+        if give_up_on(edit state, silence.node, silence.sequence) {
+          tx.log_after_commit("node {silence.node} is lost, so its copies will be rebuilt")
+        }
+      })
+    }
+  }
+}

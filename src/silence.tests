@@ -1,0 +1,48 @@
+import ./fixtures { hear, register, start }
+import ./placement { Limits, Proposal }
+
+// Looks every 10 s for that long, and returns the nodes that are overdue at the end.
+fn Watch.keep(edit self, state: State, time: Duration) -> List<Text> {
+  end = @looked_at + time
+  while @looked_at + 10s < end { _ = @overdue(state, @looked_at + 10s, 1m) }
+  @overdue(state, end, 1m).map(silence => silence.node)
+}
+
+test "a node is overdue after the whole grace period, and each report starts that again" {
+  var state = State {}, watch = Watch { looked_at: Clock.monotonic() }
+  for node in ["a1", "b1"] { hear(edit state, node) }
+  expect watch.keep(state, 0s) == [] and watch.keep(state, 59.999s) == []
+  hear(edit state, "b1")
+  expect watch.keep(state, 1ms) == ["a1"]
+}
+
+test "time that the service spent paused doesn't count" {
+  var state = State {}, watch = Watch { looked_at: Clock.monotonic() }
+  hear(edit state, "a1")
+  _ = watch.keep(state, 0s)
+  expect watch.overdue(state, watch.looked_at + 1h, 1m) == []
+}
+
+test "a node that checks in at the last moment isn't lost" {
+  var state = State {}
+  for _ in 0..2 { hear(edit state, "a1") }
+  expect not give_up_on(edit state, "a1", 1)
+  expect state.nodes.get("a1")?.is_lost == false
+}
+
+test "a lost target frees its transfer, and a lost source has it canceled" {
+  var state = State {}
+  register(edit state, ["s"], 100, 2)
+  hear(edit state, "a1", ["s"])
+  hear(edit state, "b1")
+  proposal = Proposal { shard: "s", source: "a1", target: "b1" }
+  expect placement.start_transfer(edit state, proposal, Limits {}, start)
+
+  if each(true, false) {
+    expect give_up_on(edit state, "b1", 1) and state.transfer_count() == 0
+  } else {
+    expect give_up_on(edit state, "a1", 1)
+  }
+
+  expect hear(edit state, "b1", copying: [("s", 10)]).cancel == ["s"]
+}
