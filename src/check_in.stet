@@ -39,7 +39,8 @@ pub fn check_in(edit state: State, name: Str, report: Report, now: Moment) -> Or
   }
 
   var orders = Orders {}, wishes = List<Wish>()
-  holder = Holder { node: name, rack: report.rack }
+  is_draining = known?.is_draining == true
+  holder = Holder { node: name, rack: report.rack, is_draining }
   for shard_name, sighting in news_in(report, state, name, has_moved: known?.rack != report.rack) {
     var shard = state.shards.get(shard_name) else {
       if sighting is :held {
@@ -79,6 +80,7 @@ pub fn check_in(edit state: State, name: Str, report: Report, now: Moment) -> Or
     free_bytes: report.free_bytes,
     sequence: report.sequence,
     last_seen: now,
+    is_draining,
     unknown_shards: orders.unknown.size,
   })
 

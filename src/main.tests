@@ -293,3 +293,59 @@ test "the service's own troubles don't count against a node" {
     expect health("b1") == "lost"
   })
 }
+
+fn is_drained(node: Str) -> Bool { operator().get("/nodes/{node}").json_at("drained") == "true" }
+
+test "a node is emptied, and drops each copy only once its replacement is complete" {
+  with_server(() => {
+    set_up_pair()
+    expect operator().put("/nodes/b1/drain", "").status() == 200
+    wait_for_planner()
+    expect placement("s") == "a1 kept, b1 spare, c1 fetching"
+    expect check_in("b1", ["s"]).json_at("drop") == "[]"
+
+    _ = check_in("c1", ["s"])
+    expect check_in("b1", ["s"]).json_at("drop") == `["s"]`
+    expect operator().delete("/nodes/b1").text_at("error") == "node_in_use"
+
+    _ = check_in("b1", ["unregistered"])
+    expect not is_drained("b1")
+    _ = check_in("b1", [])
+    expect is_drained("b1") and operator().delete("/nodes/b1").status() == 204
+    expect operator().get("/nodes/b1").status() == 404
+  })
+}
+
+test "draining can be called off" {
+  with_server(() => {
+    set_up_pair()
+    _ = operator().put("/nodes/b1/drain", "")
+    wait_for_planner()
+    expect operator().delete("/nodes/b1/drain").json_at("draining") == "false"
+    expect placement("s") == "a1 kept, b1 kept, c1 canceled"
+  })
+}
+
+test "two holders that are drained at once don't count on each other" {
+  with_server(() => {
+    _ = register("s", 100, 1)
+    for node in ["a1", "b1"] { _ = check_in(node, ["s"]) }
+    drops = simulate(only: [], () => tasks.map(["a1", "b1"], node => {
+      _ = operator().put("/nodes/{node}/drain", "")
+      check_in(node, ["s"]).int_at("drop.size")
+    }))
+
+    expect drops.sum() <= 1
+  })
+}
+
+test "a lost node can be removed, along with the memory of its copies" {
+  with_server(() => {
+    set_up_pair()
+    _ = operator().put("/nodes/b1/drain", "")
+    pass_without_b1(130)
+    expect not is_drained("b1")
+    expect operator().delete("/nodes/b1").status() == 204
+    expect placement("s") == "a1 kept, c1 fetching"
+  })
+}

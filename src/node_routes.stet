@@ -6,6 +6,7 @@ import server/rules
 import server/verbs { Verbs }
 import ./access
 import ./check_in { Report }
+import ./drain
 import ./node { Health, Node }
 import ./state { State, database }
 import ./units { Name }
@@ -16,6 +17,9 @@ pub fn add_routes(edit router: http.Router<Text>) {
   })
 
   router.read("GET /nodes/:name", show)
+  router.write("PUT /nodes/:name/drain", start_draining)
+  router.write("DELETE /nodes/:name/drain", stop_draining)
+  router.write("DELETE /nodes/:name", remove)
 }
 
 fn take_report(caller: SignedIn<Text>, request: Request, name: Name, report: Report) -> Response {
@@ -35,6 +39,8 @@ data NodeView is Json {
   name: Text,
   rack: Text,
   health: Health,
+  draining: Bool,
+  drained: Bool,
   last_seen: Moment,
   sequence: Int,
   free_bytes: Int,
@@ -51,6 +57,8 @@ fn view_of(state: State, name: Str, node: Node, now: Moment) -> NodeView {
     name,
     rack: node.rack,
     health: node.health(now),
+    draining: node.is_draining,
+    drained: drain.is_drained(state, name, node),
     last_seen: node.last_seen,
     sequence: node.sequence,
     free_bytes: node.free_bytes,
@@ -66,4 +74,32 @@ fn view_of(state: State, name: Str, node: Node, now: Moment) -> NodeView {
 fn show(_: Staff<Text>, name: Name) -> NodeView {
   state = database.state()
   view_of(state, name, error.found(state.nodes.get(name)), Clock.now())
+}
+
+fn start_draining(caller: Staff<Text>, request: Request, name: Name) -> Response {
+  set_draining(caller, request, name, is_draining: true)
+}
+
+fn stop_draining(caller: Staff<Text>, request: Request, name: Name) -> Response {
+  set_draining(caller, request, name, is_draining: false)
+}
+
+fn set_draining(caller: Staff<Text>, request: Request, name: Name, is_draining: Bool) -> Response {
+  database.write(request, caller, (state, tx) => {
+    node = error.found(drain.set_draining(edit state, name, is_draining))
+    http.json_of(200, view_of(state, name, node, tx.now))
+  })
+}
+
+fn remove(caller: Staff<Text>, request: Request, name: Name) -> Response {
+  database.write(request, caller, (state, _) => {
+    node = error.found(state.nodes.get(name))
+    if not (node.is_lost or drain.is_drained(state, name, node)) {
+      fail error.conflict("only a drained or lost node can be removed", code: "node_in_use")
+    }
+
+    state.edit_shards_on(name, shard => shard.forget(name))
+    state.nodes.remove(name)
+    http.empty(204)
+  })
 }

@@ -12,6 +12,7 @@ pub data Load {
   name: Text,
   rack: Text,
   health: Health,
+  is_draining: Bool,
   free_bytes: Size,
   promised_bytes: Size,
   planned_bytes: Int,
@@ -26,6 +27,7 @@ pub fn load_of(state: State, name: Str, node: Node, now: Moment) -> Load {
     name,
     rack: node.rack,
     health: node.health(now),
+    is_draining: node.is_draining,
     free_bytes: node.free_bytes,
     promised_bytes: state.promised_bytes(name),
     planned_bytes: state.planned_bytes(name),
@@ -55,10 +57,19 @@ pub fn Load.can_send(self, limits: Limits) -> Bool {
 }
 
 // Why a node can't be given a copy. Those that will pass by themselves come last.
-pub type Obstacle = lost | has_copy | rack_taken | no_room | too_many_shards | silent | busy
+pub type Obstacle =
+  | lost
+  | draining
+  | has_copy
+  | rack_taken
+  | no_room
+  | too_many_shards
+  | silent
+  | busy
 
 pub fn Load.obstacle_to(self, shard: Shard, limits: Limits) -> Obstacle? {
   if @health is :lost { return :lost }
+  if @is_draining { return :draining }
   if shard.replicas.has(@name) { return :has_copy }
   if shard.plans_on(@rack) { return :rack_taken }
   if @room() < shard.size { return :no_room }

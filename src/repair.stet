@@ -52,6 +52,11 @@ fn best_target(round: Round, shard: Shard) -> Target {
   if best is some(load) { :found(load.name) } else if is_any_busy { :all_busy } else { :nowhere }
 }
 
-fn cost(target: Load, shard: Shard) -> (Int, Int) {
-  (shard.failures_on(target.name), target.fullness(plus: shard.size))
+// A rack whose copy is leaving may get its replacement, but another rack is safer meanwhile.
+fn cost(target: Load, shard: Shard) -> (Int, Bool, Int) {
+  (
+    shard.failures_on(target.name),
+    shard.is_complete_on(target.rack),
+    target.fullness(plus: shard.size),
+  )
 }

@@ -1,3 +1,4 @@
+import ./drain
 import ./fixtures { hear, register, start }
 import ./placement { Limits }
 import ./state { State }
@@ -85,4 +86,27 @@ test "a stalled transfer is tried again between other nodes" {
   hear(edit state, "c1", free: 2000, now: later)
   hear(edit state, "c2", now: later)
   expect repair(edit state, now: later) == ["s b1>c2"]
+}
+
+test "a draining node's copy goes to a new rack if it can, and otherwise to a neighbor" {
+  var state = State {}
+  register(edit state, ["s"], 100, 2)
+  for node in ["a1", "b1"] { hear(edit state, node, ["s"]) }
+  for node in ["a2", "b2"] { hear(edit state, node, free: 9000) }
+  has_new_rack = each(true, false)
+  if has_new_rack { hear(edit state, "c1") }
+
+  _ = drain.set_draining(edit state, "a1", true)
+  expect repair(edit state) == [if has_new_rack { "s a1>c1" } else { "s a1>a2" }]
+}
+
+test "a repair comes before emptying a node, even of a shard's only copy" {
+  var state = State {}
+  register(edit state, ["leaving"], 100, 1)
+  register(edit state, ["short"], 100, 3)
+  hear(edit state, "a1", ["leaving"])
+  for node in ["b1", "c1"] { hear(edit state, node, ["short"]) }
+  hear(edit state, "d1")
+  _ = drain.set_draining(edit state, "a1", true)
+  expect repair(edit state, Limits { transfers: 1 }) == ["short b1>d1"]
 }

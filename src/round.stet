@@ -3,7 +3,8 @@
 import ./placement { Limits, Load, Proposal }
 import ./state { State }
 
-// `most_room` is as of the round's start, so it can only rule a rack out.
+// A rack's nodes that may be given copies. `most_room` is as of the round's start, so it can only
+// rule a rack out.
 pub data Rack { nodes: List<Text>, most_room: Int }
 
 pub type Round {
@@ -24,10 +25,12 @@ pub fn Round.new(take state: State, limits: Limits, now: Moment) -> Round {
     load = placement.load_of(state, row.key(), row.value(), now)
     if load.health is not :up { continue }
 
+    loads[load.name] = load
+    if load.is_draining { continue }
+
     edit rack = racks.get_or_insert(load.rack, Rack { nodes: [], most_room: load.room() })
     rack.nodes.push(load.name)
     rack.most_room = max(rack.most_room, load.room())
-    loads[load.name] = load
   }
 
   Round { draft: state, limits, loads, racks, now }

@@ -36,7 +36,7 @@ pub fn Status.word(self) -> Str {
   }
 }
 
-pub data Replica { rack: Text, status: Status }
+pub data Replica { rack: Text, is_draining: Bool, status: Status }
 
 pub fn Replica.is_planned(self) -> Bool { @status is :kept | :fetching(_) }
 pub fn Replica.is_complete(self) -> Bool { @status is :kept | :spare }
@@ -84,6 +84,10 @@ pub fn Shard.plans_on(self, rack: Str) -> Bool {
   @replicas.any((_, it) => it.is_planned() and it.rack == rack)
 }
 
+pub fn Shard.is_complete_on(self, rack: Str) -> Bool {
+  @replicas.any((_, it) => it.is_complete() and it.rack == rack)
+}
+
 // The nodes that the shard can be fetched from.
 pub fn Shard.sources(self) -> List<Text> {
   @replicas.filter_map((node, it) => if it.is_complete() { copy node } else { none })
@@ -107,21 +111,27 @@ pub fn Shard.complete_racks(self) -> Size { @rack_count(it => it.is_complete()) 
 pub const last_tier = max_copies
 
 // Returns the shard's place in the queue for new copies, lowest first, or none if its plan is
-// whole. The first number, its *tier*, is how many racks have a copy or are getting one.
+// whole. The first number, its *tier*, is how many racks have a copy or are getting one. If that's
+// enough, it only has to leave a draining node, which comes after every repair.
 pub fn Shard.place_in_queue(self) -> (Int, Int)? {
   if @planned_count() >= @wanted { return none }
-  (@rack_count(it => it.is_complete() or it.is_planned()), @complete_racks())
+
+  covered = @rack_count(it => it.is_complete() or it.is_planned())
+  (if covered < @wanted { covered } else { last_tier }, @complete_racks())
 }
 
 // The node that a copy is on.
-pub data Holder { node: Text, rack: Text }
+pub data Holder { node: Text, rack: Text, is_draining: Bool = false }
+
+fn Holder.replica(self, take status: Status) -> Replica {
+  Replica { rack: @rack, is_draining: @is_draining, status }
+}
 
 pub fn Shard.start_fetch(edit self, target: Holder, source: Str, now: Moment) {
-  require not @replicas.has(target.node) and not @plans_on(target.rack)
+  require not @replicas.has(target.node) and not @plans_on(target.rack) and not target.is_draining
   require @planned_count() < @wanted and @sources().has(source)
 
-  status = Status.fetching(Transfer { source, advanced_at: now })
-  @replicas[target.node] = Replica { rack: target.rack, status }
+  @replicas[target.node] = target.replica(:fetching(Transfer { source, advanced_at: now }))
 }
 
 pub fn Shard.cancel_fetch(edit self, node: Str) {
@@ -131,11 +141,22 @@ pub fn Shard.cancel_fetch(edit self, node: Str) {
   }
 }
 
+pub fn Shard.set_draining(edit self, node: Str, is_draining: Bool) {
+  replica = @replicas.get(node) else return
+  @replicas[node] = Replica { ..replica, is_draining }
+  replan(edit @replicas, @wanted)
+}
+
 // A complete copy is remembered, to show operators where it was. If the node comes back, its report
 // says what it really has.
 pub fn Shard.lose(edit self, node: Str) {
   replica = @replicas.swap_remove(node) else return
   if replica.is_complete() { @replicas[node] = Replica { ..replica, status: :missing } }
+  replan(edit @replicas, @wanted)
+}
+
+pub fn Shard.forget(edit self, node: Str) {
+  @replicas.swap_remove(node)
   replan(edit @replicas, @wanted)
 }
 
@@ -156,7 +177,7 @@ pub fn Shard.record(edit self, holder: Holder, sighting: Sighting, now: Moment) 
   if was?.rack != holder.rack { status = status.map(out_of_plan) }
 
   match status {
-    some(new) => @replicas[holder.node] = Replica { rack: holder.rack, status: new }
+    some(new) => @replicas[holder.node] = holder.replica(new)
     none => @replicas.swap_remove(holder.node)
   }
 
@@ -212,6 +233,8 @@ type Precedence = already_kept | complete | unfinished
 
 // Returns none for a copy that can't be in the plan.
 fn precedence(replica: Replica, replicas: Map<Text, Replica>) -> Precedence? {
+  if replica.is_draining { return none }
+
   match replica.status {
     :kept => :already_kept
     :spare => :complete
