@@ -349,3 +349,13 @@ test "a lost node can be removed, along with the memory of its copies" {
     expect placement("s") == "a1 kept, c1 fetching"
   })
 }
+
+test "a full disk is evened out" {
+  with_server(() => {
+    for shard in ["s", "t"] { _ = register(shard, 400, 1) }
+    _ = check_in("a1", ["s", "t"])
+    _ = send("b1", report_of("b1", []).replace(":1000,", ":1800,"))
+    wait_for_planner()
+    expect placement("s") == "a1 spare, b1 fetching" and placement("t") == "a1 kept"
+  })
+}

@@ -79,7 +79,7 @@ pub fn Load.obstacle_to(self, shard: Shard, limits: Limits) -> Obstacle? {
   none
 }
 
-pub data Proposal { shard: Text, source: Text, target: Text }
+pub data Proposal { shard: Text, source: Text, target: Text, is_move: Bool = false }
 
 // Returns false, and changes nothing, if the transfer isn't allowed. Proposals are made from an
 // earlier state, so that's no error.
@@ -89,10 +89,16 @@ pub fn start_transfer(edit state: State, proposal: Proposal, limits: Limits, now
   target = load_of(state, proposal.target, state.nodes.get(proposal.target) else return false, now)
   if state.transfer_count() >= limits.transfers { return false }
   if not source.can_send(limits) or not shard.sources().has(source.name) { return false }
+  if proposal.is_move {
+    if not shard.is_at_rest(state.responsive_holders(shard, now)) { return false }
+    shard.make_way(source.name)
+  }
+
   if shard.planned_count() >= shard.wanted { return false }
   if target.obstacle_to(shard, limits) is not none { return false }
 
-  shard.start_fetch(Holder { node: target.name, rack: target.rack }, source.name, now)
+  holder = Holder { node: target.name, rack: target.rack }
+  shard.start_fetch(holder, source.name, proposal.is_move, now)
   state.shards.put(proposal.shard, shard)
   true
 }

@@ -3,16 +3,24 @@ import ./placement { Load, Proposal }
 import ./round { Round }
 import ./shard { Shard, last_tier }
 
-pub fn propose_repairs(edit round: Round) {
-  // Tier 0 has nothing to copy from. A shard that gets a transfer comes up again in the next tier.
+// Returns whether some shard is left waiting for a transfer to finish.
+pub fn propose_repairs(edit round: Round) -> Bool {
+  var has_backlog = false, reserved = Set<Text>()
+
+  // Tier 0 has nothing to copy from. A shard that gets a transfer comes up again in a later tier.
   for tier in 1..=last_tier {
     var waiting_sources = Set<Text>()
     shards = copy round.draft.shards
     for row in shards.all_by(it => it.queue).under(tier) {
-      if round.is_full() { return }
+      if round.is_full() { return true }
 
       shard = row.value()
-      source = best_source(round, shard) else continue
+      sources = shard.sources().filter(node => round.loads.has(node))
+      source = best_source(round, shard, sources, reserved) else {
+        if not sources.is_empty() { has_backlog = true }
+        continue
+      }
+
       match best_target(round, shard) {
         :found(target) => round.propose(Proposal { shard: row.key(), source, target })
         :all_busy => _ = waiting_sources.add(source)
@@ -21,13 +29,15 @@ pub fn propose_repairs(edit round: Round) {
     }
 
     // Otherwise later tiers could take the source and the target in turns, and these would starve.
-    round.reserved_sources.add_all(waiting_sources)
+    reserved.add_all(waiting_sources)
   }
+
+  has_backlog or not reserved.is_empty()
 }
 
-fn best_source(round: Round, shard: Shard) -> Text? {
-  copy shard.sources()
-    .filter(node => round.can_send_from(node))
+fn best_source(round: Round, shard: Shard, sources: [Text], reserved: Set<Text>) -> Text? {
+  copy sources
+    .filter(node => round.loads[node].can_send(round.limits) and not reserved.has(node))
     .min_by(node => (shard.failures_on(node), round.loads[node].sends))
 }
 

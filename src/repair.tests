@@ -6,7 +6,7 @@ import ./state { State }
 // Plans a round and starts its transfers. Returns them, as in "s a1>b1".
 fn repair(edit state: State, limits: Limits = Limits {}, now: Moment = start) -> List<Text> {
   var round = Round(copy state, limits, now)
-  propose_repairs(edit round)
+  _ = propose_repairs(edit round)
   for proposal in round.proposals {
     expect placement.start_transfer(edit state, proposal, limits, now)
   }

@@ -13,10 +13,7 @@ pub type Round {
   pub readonly loads: Map<Text, Load>,  // of the nodes that are being heard from
   pub readonly racks: Map<Text, Rack>,
   pub readonly proposals: List<Proposal> = [],
-  now: Moment,
-
-  // Nodes whose sends are being saved for a more endangered shard.
-  pub reserved_sources: Set<Text> = Set(),
+  pub readonly now: Moment,
 }
 
 pub fn Round.new(take state: State, limits: Limits, now: Moment) -> Round {
@@ -37,10 +34,6 @@ pub fn Round.new(take state: State, limits: Limits, now: Moment) -> Round {
 }
 
 pub fn Round.is_full(self) -> Bool { @draft.transfer_count() >= @limits.transfers }
-
-pub fn Round.can_send_from(self, node: Str) -> Bool {
-  @loads.get(node) is some(load) and load.can_send(@limits) and not @reserved_sources.has(node)
-}
 
 pub fn Round.propose(edit self, take proposal: Proposal) {
   if not placement.start_transfer(edit @draft, proposal, @limits, @now) {

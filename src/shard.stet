@@ -12,6 +12,7 @@ pub type CopiedBytes = Int where 0 <= it <= max_shard_bytes
 
 pub data Transfer {
   source: Text,
+  is_move: Bool,  // It takes the place of its source's copy.
   copied: CopiedBytes = 0,
   most_copied: CopiedBytes = 0,  // so that starting over doesn't count as getting further
   advanced_at: Moment,
@@ -40,6 +41,10 @@ pub data Replica { rack: Text, is_draining: Bool, status: Status }
 
 pub fn Replica.is_planned(self) -> Bool { @status is :kept | :fetching(_) }
 pub fn Replica.is_complete(self) -> Bool { @status is :kept | :spare }
+
+fn Replica.is_moving_from(self, node: Str) -> Bool {
+  @status is :fetching(transfer) and transfer.is_move and transfer.source == node
+}
 
 pub fn Replica.transfer(self) -> Transfer? {
   match @status {
@@ -127,11 +132,24 @@ fn Holder.replica(self, take status: Status) -> Replica {
   Replica { rack: @rack, is_draining: @is_draining, status }
 }
 
-pub fn Shard.start_fetch(edit self, target: Holder, source: Str, now: Moment) {
+pub fn Shard.start_fetch(edit self, target: Holder, source: Str, is_move: Bool, now: Moment) {
   require not @replicas.has(target.node) and not @plans_on(target.rack) and not target.is_draining
   require @planned_count() < @wanted and @sources().has(source)
 
-  @replicas[target.node] = target.replica(:fetching(Transfer { source, advanced_at: now }))
+  @replicas[target.node] = target.replica(:fetching(Transfer { source, is_move, advanced_at: now }))
+}
+
+// Whether the shard has just the copies that it should, all of them on `responsive` nodes.
+pub fn Shard.is_at_rest(self, responsive: [Text]) -> Bool {
+  @planned_count() == @wanted and @replicas.all((node, it) => {
+    it.status is :missing or (it.status is :kept and responsive.has(node))
+  })
+}
+
+// Takes a copy out of the plan, ahead of the `start_fetch` that moves it.
+pub fn Shard.make_way(edit self, node: Str) {
+  replica = @replicas.get(node) else return
+  @replicas[node] = Replica { ..replica, status: out_of_plan(replica.status) }
 }
 
 pub fn Shard.cancel_fetch(edit self, node: Str) {
@@ -229,15 +247,19 @@ pub fn Shard.decide_drop(edit self, node: Str, responsive: [Text]) -> Bool {
 }
 
 // The order in which copies get a place in the plan.
-type Precedence = already_kept | complete | unfinished
+type Precedence = already_kept | complete | unfinished | moving_away
 
 // Returns none for a copy that can't be in the plan.
-fn precedence(replica: Replica, replicas: Map<Text, Replica>) -> Precedence? {
+fn precedence(node: Str, replica: Replica, replicas: Map<Text, Replica>) -> Precedence? {
   if replica.is_draining { return none }
 
   match replica.status {
     :kept => :already_kept
-    :spare => :complete
+    :spare => if replicas.any((_, it) => it.is_moving_from(node)) {
+      :moving_away
+    } else {
+      :complete
+    }
     :fetching(transfer) if replicas.get(transfer.source)?.is_complete() == true => :unfinished
     :fetching(_) | :canceled(_) | :dropping | :missing => none
   }
@@ -249,7 +271,7 @@ fn choose_plan(replicas: Map<Text, Replica>, wanted: CopyCount) -> Map<Text, Tex
   for turn in Precedence.all {
     for node, replica in replicas {
       has_place = plan.size < wanted and not plan.has(replica.rack)
-      if has_place and precedence(replica, replicas) == turn { plan[replica.rack] = node }
+      if has_place and precedence(node, replica, replicas) == turn { plan[replica.rack] = node }
     }
   }
 

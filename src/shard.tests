@@ -60,7 +60,7 @@ fn Shard.status_on(self, node: Str) -> Str { @replicas.get(node)?.status.word() 
 
 fn fetching_to_b1() -> Shard {
   var shard = held_by(["a1"], 2)
-  shard.start_fetch(holder("b1"), "a1", start)
+  shard.start_fetch(holder("b1"), "a1", is_move: false, now: start)
   shard
 }
 

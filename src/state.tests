@@ -43,7 +43,10 @@ test "a copy is dropped only when enough others are confirmed" {
 }
 
 fn fetch_to_b1(edit state: State) {
-  _ = state.shards.update("s", it => it.start_fetch(Holder { node: "b1", rack: "b" }, "a1", start))
+  _ = state.shards.update(
+    "s",
+    it => it.start_fetch(Holder { node: "b1", rack: "b" }, "a1", is_move: false, now: start),
+  )
 }
 
 test "no more is promised to a node than it has room for" {

@@ -1,0 +1,88 @@
+import ./fixtures { hear, register, start }
+import ./placement { Limits }
+import ./planner
+import ./state { State }
+
+// Plans a whole round and starts its transfers. Returns them, as in "s a1>b1".
+fn plan(edit state: State, edit bookmarks: Bookmarks, limits: Limits = Limits {}) -> List<Text> {
+  proposals = planner.propose(copy state, limits, start, edit bookmarks)
+  for it in proposals {
+    expect placement.start_transfer(edit state, it, limits, start)
+  }
+
+  proposals.map(it => "{it.shard} {it.source}>{it.target}")
+}
+
+fn first_plan(edit state: State, limits: Limits = Limits {}) -> List<Text> {
+  var bookmarks = Bookmarks()
+  plan(edit state, edit bookmarks, limits)
+}
+
+test "a full disk's copy is moved, and dropped only once it has arrived" {
+  var state = State {}
+  register(edit state, ["s", "t"], 500, 1)
+  hear(edit state, "a1", ["s", "t"], free: 0)
+  hear(edit state, "b1")
+  expect first_plan(edit state) == ["s a1>b1"]
+  expect hear(edit state, "a1", ["s", "t"], free: 0).drop == []
+  expect hear(edit state, "b1").fetch.size == 1 and first_plan(edit state) == []
+
+  hear(edit state, "b1", ["s"], free: 500)
+  expect hear(edit state, "a1", ["s", "t"], free: 0).drop == ["s"]
+  expect first_plan(edit state) == []
+}
+
+test "a move that's canceled leaves the copy where it was" {
+  var state = State {}
+  register(edit state, ["s", "t"], 500, 1)
+  hear(edit state, "a1", ["s", "t"], free: 0)
+  hear(edit state, "b1")
+  _ = first_plan(edit state)
+  expect hear(edit state, "b1", free: 0).cancel == ["s"]
+  expect state.planned_bytes("a1") == 1000
+}
+
+test "disks within ten points of each other are left alone" {
+  var state = State {}
+  register(edit state, ["s", "t"], 50, 1)
+  free = each(899, 900)
+  hear(edit state, "a1", ["s", "t"], free: free)
+  hear(edit state, "b1", free: 2000)
+  expect first_plan(edit state).size == if free == 900 { 0 } else { 1 }
+}
+
+test "a move that would only swap which disk is full isn't made" {
+  var state = State {}
+  register(edit state, ["s"], 900, 1)
+  hear(edit state, "a1", ["s"], free: 100)
+  hear(edit state, "b1")
+  expect first_plan(edit state) == []
+}
+
+test "a move never goes to another copy's rack, however far down the list a movable shard is" {
+  var state = State {}, bookmarks = Bookmarks()
+  pinned = List.filled_by(100, i => "pinned-{i}")
+  names = pinned.map(name => name[..])
+  register(edit state, names, 1, 2)
+  register(edit state, ["unpinned"], 1, 1)
+  hear(edit state, "a1", names + ["unpinned"], free: 0)
+  hear(edit state, "b1", names, free: 9000)
+  hear(edit state, "b2")
+  expect plan(edit state, edit bookmarks) == []
+  expect plan(edit state, edit bookmarks) == ["unpinned a1>b2"]
+}
+
+test "moves wait while a repair does, and take only half of the cluster's transfers" {
+  var state = State {}
+  register(edit state, ["s", "t", "u", "v"], 100, 1)
+  hear(edit state, "a1", ["s", "t"], free: 0)
+  hear(edit state, "a2", ["u", "v"], free: 0)
+  for node in ["b1", "b2", "b3"] { hear(edit state, node) }
+  if each(true, false) {
+    expect first_plan(edit state, Limits { transfers: 2 }).size == 1
+  } else {
+    register(edit state, ["x", "y"], 1, 2)
+    hear(edit state, "c1", ["x", "y"])
+    expect first_plan(edit state, Limits { sends_per_node: 1 }) == ["x c1>b1"]
+  }
+}
