@@ -359,3 +359,16 @@ test "a full disk is evened out" {
     expect placement("s") == "a1 spare, b1 fetching" and placement("t") == "a1 kept"
   })
 }
+
+test "an operator can ask why a shard has nowhere to go" {
+  with_server(() => {
+    _ = register("s", 1001, 2)
+    _ = check_in("a1", ["s"])
+    _ = check_in("b1", [])
+    why = operator().get("/shards/s/why")
+    expect why.text_at("verdict") == "nowhere_to_go"
+    expect why.json_at("nodes.1")
+      == `{"node":"b1","rack":"b","room_bytes":1000,"obstacle":"no_room"}`
+    expect operator().get("/shards/other/why").status() == 404
+  })
+}

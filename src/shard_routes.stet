@@ -1,8 +1,11 @@
 // The operators' routes for shards.
 import error
 import json { Json }
+import settings
 import server/http { Request, Response, Staff }
 import server/verbs { Verbs }
+import ./explain { Explanation }
+import ./policy { Policy }
 import ./shard { Shard }
 import ./state { database }
 import ./units { CopyCount, Name, ShardSize }
@@ -10,6 +13,7 @@ import ./units { CopyCount, Name, ShardSize }
 pub fn add_routes(edit router: http.Router<Text>) {
   router.write("PUT /shards/:name", register)
   router.read("GET /shards/:name", show)
+  router.read("GET /shards/:name/why", why)
 }
 
 data ReplicaView is Json { node: Text, rack: Text, status: Text, source: Text?, copied_bytes: Int? }
@@ -32,6 +36,14 @@ fn view_of(name: Str, shard: Shard) -> ShardView {
 
 fn show(_: Staff<Text>, request: Request, name: Name) -> ShardView {
   database.read(request, state => view_of(name, error.found(state.shards.get(name))))
+}
+
+fn why(_: Staff<Text>, request: Request, name: Name) -> Explanation {
+  limits = settings.Given<Policy>.get().limits
+  state = database.state()
+  shard = error.found(state.shards.get(name))
+  now = Clock.now()  // after the state is read, so that no check-in in it is from the future
+  request.compute(() => explain.explain(state, shard, limits, now))
 }
 
 data Registration is Json { size_bytes: ShardSize, copies: CopyCount }

@@ -1,0 +1,77 @@
+// Says why a shard isn't getting the copies that it lacks, by the tests that the planner uses.
+import json { Json }
+import ./placement { Limits, Obstacle }
+import ./shard { Shard }
+import ./state { State }
+
+pub table Verdict | message: Str {
+  placed          | "It has all its copies."
+  holder_silent   | "A node that has a copy is silent. That copy is rebuilt if the node is lost."
+  copying         | "The copies that it lacks are being fetched."
+  no_source       | "No node has a complete copy to fetch from."
+  nowhere_to_go   | "It lacks a copy, and no node can take one. See each node's obstacle."
+  sources_silent  | "Every node that has a complete copy is silent."
+  sources_busy    | "Every node that could send it is at its transfer limit."
+  targets_busy    | "Every node that could take it is at its transfer limit."
+  cluster_busy    | "The cluster is at its transfer limit."
+  queued          | "It can be copied as soon as more endangered shards have had their turn."
+}
+
+// A node that has no obstacle could take a copy now.
+pub data Candidate { node: Text, rack: Text, room_bytes: Int, obstacle: Obstacle? }
+
+pub data Explanation {
+  verdict: Verdict,
+  message: Text,
+  size_bytes: Int,
+  copies_to_place: Int,
+  nodes: List<Candidate>,
+}
+
+pub Explanation is Json
+
+pub fn explain(state: State, shard: Shard, limits: Limits, now: Moment) -> Explanation {
+  loads = state.nodes.all().map(row => placement.load_of(state, row.key(), row.value(), now))
+  nodes = loads.map(load => Candidate {
+    node: load.name,
+    rack: load.rack,
+    room_bytes: load.room(),
+    obstacle: load.obstacle_to(shard, limits),
+  })
+
+  source_names = shard.sources()
+  sources = loads.filter(load => source_names.has(load.name))
+  copies_to_place = shard.wanted - shard.planned_count()
+  verdict = if copies_to_place == 0 {
+    progress_of(shard, state.responsive_holders(shard, now))
+  } else {
+    hold_up(sources, nodes, state.transfer_count(), limits)
+  }
+
+  Explanation { verdict, message: verdict.message, size_bytes: shard.size, copies_to_place, nodes }
+}
+
+// For a shard whose plan is whole.
+fn progress_of(shard: Shard, responsive: [Text]) -> Verdict {
+  if shard.replicas.any((_, it) => it.status is :fetching(_)) { return :copying }
+  if shard.replicas.any((node, it) => it.is_planned() and not responsive.has(node)) {
+    return :holder_silent
+  }
+
+  :placed
+}
+
+// For a shard whose plan is short. What an operator has to fix comes before what will pass.
+fn hold_up(
+  sources: [placement.Load],
+  nodes: [Candidate],
+  transfers: Int,
+  limits: Limits,
+) -> Verdict {
+  if sources.is_empty() { return :no_source }
+  if not nodes.any(it => it.obstacle is none | some(:busy)) { return :nowhere_to_go }
+  if not sources.any(it => it.health is :up) { return :sources_silent }
+  if not sources.any(it => it.can_send(limits)) { return :sources_busy }
+  if not nodes.any(it => it.obstacle is none) { return :targets_busy }
+  if transfers >= limits.transfers { :cluster_busy } else { :queued }
+}

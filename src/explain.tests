@@ -1,0 +1,64 @@
+import ./drain
+import ./fixtures { hear, register, start }
+import ./placement { Proposal }
+import ./silence
+import ./units { max_shards_per_node }
+
+fn why(state: State, limits: Limits = Limits {}, now: Moment = start) -> Explanation {
+  explain(state, state.shards.get("s") else panic("the test registers it"), limits, now)
+}
+
+test "each node's obstacle is named" {
+  var state = State {}
+  register(edit state, ["s"], 100, 2)
+  hear(edit state, "a1", ["s"])
+  for node in ["a2", "b1", "b2", "b5"] { hear(edit state, node) }
+  hear(edit state, "b3", free: 99)
+  hear(edit state, "b4", now: start - 1m)
+  _ = silence.give_up_on(edit state, "b1", 1)
+  _ = drain.set_draining(edit state, "b2", true)
+  _ = state.nodes.update("b5", node => { node.unknown_shards = max_shards_per_node })
+
+  explanation = why(state)
+  expect explanation.verdict == :nowhere_to_go and explanation.copies_to_place == 1
+  expect explanation.nodes.map(it => "{it.node} {it.obstacle?.name else "none"}") == [
+    "a1 has_copy",
+    "a2 rack_taken",
+    "b1 lost",
+    "b2 draining",
+    "b3 no_room",
+    "b4 silent",
+    "b5 too_many_shards",
+  ]
+}
+
+test "the verdict follows a shard from its registration until it's placed" {
+  var state = State {}
+  register(edit state, ["s"], 100, 2)
+  expect why(state).verdict == :no_source
+  hear(edit state, "a1", ["s"], now: start - 1m)
+  expect why(state).verdict == :nowhere_to_go
+  hear(edit state, "b1")
+  expect why(state).verdict == :sources_silent
+  hear(edit state, "a1", ["s"])
+  expect why(state).verdict == :queued
+
+  proposal = Proposal { shard: "s", source: "a1", target: "b1" }
+  expect placement.start_transfer(edit state, proposal, Limits {}, start)
+  expect why(state).verdict == :copying
+  hear(edit state, "b1", ["s"])
+  expect why(state).verdict == :placed and why(state, now: start + 1m).verdict == :holder_silent
+}
+
+test "the limit that holds a shard up is named" {
+  var state = State {}
+  register(edit state, ["s", "t"], 100, 2)
+  hear(edit state, "a1", ["s", "t"])
+  hear(edit state, "b1")
+  proposal = Proposal { shard: "t", source: "a1", target: "b1" }
+  expect placement.start_transfer(edit state, proposal, Limits {}, start)
+  expect why(state, Limits { sends_per_node: 1 }).verdict == :sources_busy
+  expect why(state, Limits { fetches_per_node: 1 }).verdict == :targets_busy
+  expect why(state, Limits { transfers: 1 }).verdict == :cluster_busy
+  expect why(state).nodes[1].room_bytes == 900
+}
