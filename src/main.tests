@@ -372,3 +372,61 @@ test "an operator can ask why a shard has nowhere to go" {
     expect operator().get("/shards/other/why").status() == 404
   })
 }
+
+// Returns the names in a list, which it reads one to a page.
+fn listed(path: Str) -> List<Text> {
+  var names = List<Text>(), cursor = ""
+  loop {
+    page = operator().get("{path}?limit=1&from={cursor}")
+    if page.int_at("items.size") == 1 { names.push(page.text_at("items.0.name")) }
+    if not page.body.contains(`"next"`) { return names }
+    cursor = page.text_at("next")
+  }
+}
+
+test "nodes and shards are listed in pages, and the queue has the most endangered first" {
+  with_server(() => {
+    for shard in ["pair", "single", "unseen"] { _ = register(shard, 100, 3) }
+    _ = register("whole", 100, 1)
+    _ = check_in("a1", ["pair", "single", "whole"])
+    _ = check_in("b1", ["pair", "whole"])
+    expect listed("/queue") == ["unseen", "single", "pair"]
+    expect listed("/shards") == ["pair", "single", "unseen", "whole"]
+    expect listed("/nodes") == ["a1", "b1"]
+    expect listed("/nodes/b1/pending") == ["whole"]
+  })
+}
+
+test "a shard that's forgotten stays on its nodes' disks" {
+  with_server(() => {
+    _ = register("s", 100, 2)
+    _ = check_in("a1", ["s"])
+    _ = check_in("b1", [])
+    wait_for_planner()
+    expect operator().delete("/shards/s").text_at("error") == "shard_in_transfer"
+
+    _ = check_in("b1", ["s"])
+    expect operator().delete("/shards/s").status() == 204
+    expect check_in("a1", ["s"]).body == `{"fetch":[],"cancel":[],"drop":[],"unknown":["s"]}`
+  })
+}
+
+test "each of the operators' routes turns away nodes and strangers" {
+  with_server(() => {
+    set_up_pair()
+    for (caller, status) in [(client("a1"), 403), (anonymous(), 401)] {
+      for path in [
+        "/nodes", "/nodes/a1", "/nodes/a1/pending", "/shards", "/shards/s", "/shards/s/why",
+        "/queue",
+      ] {
+        expect caller.get(path).status() == status
+      }
+
+      for path in ["/nodes/a1", "/nodes/a1/drain", "/shards/s"] {
+        expect caller.delete(path).status() == status
+      }
+
+      expect caller.put("/nodes/a1/drain", "").status() == status
+    }
+  })
+}

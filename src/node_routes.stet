@@ -8,6 +8,7 @@ import ./access
 import ./check_in { Report }
 import ./drain
 import ./node { Health, Node }
+import ./paging { Page }
 import ./state { State, database }
 import ./units { Name }
 
@@ -16,6 +17,7 @@ pub fn add_routes(edit router: http.Router<Text>) {
     group.write("POST /nodes/:name/check-in", take_report)
   })
 
+  router.read("GET /nodes", list)
   router.read("GET /nodes/:name", show)
   router.write("PUT /nodes/:name/drain", start_draining)
   router.write("DELETE /nodes/:name/drain", stop_draining)
@@ -69,6 +71,13 @@ fn view_of(state: State, name: Str, node: Node, now: Moment) -> NodeView {
     shards: state.shard_count(name),
     unknown_shards: node.unknown_shards,
   }
+}
+
+fn list(_: Staff<Text>, query: paging.Query) -> Page<NodeView> {
+  state = database.state()
+  now = Clock.now()
+  paging.reply(state.nodes.all()
+    .page(query.from, query.limit, (name, node) => { view_of(state, name, node, now) }))
 }
 
 fn show(_: Staff<Text>, name: Name) -> NodeView {

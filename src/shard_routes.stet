@@ -5,6 +5,7 @@ import settings
 import server/http { Request, Response, Staff }
 import server/verbs { Verbs }
 import ./explain { Explanation }
+import ./paging { Page }
 import ./policy { Policy }
 import ./shard { Shard }
 import ./state { database }
@@ -14,6 +15,10 @@ pub fn add_routes(edit router: http.Router<Text>) {
   router.write("PUT /shards/:name", register)
   router.read("GET /shards/:name", show)
   router.read("GET /shards/:name/why", why)
+  router.write("DELETE /shards/:name", forget)
+  router.read("GET /shards", list)
+  router.read("GET /queue", list_queue)
+  router.read("GET /nodes/:name/pending", list_pending)
 }
 
 data ReplicaView is Json { node: Text, rack: Text, status: Text, source: Text?, copied_bytes: Int? }
@@ -38,6 +43,35 @@ fn show(_: Staff<Text>, request: Request, name: Name) -> ShardView {
   database.read(request, state => view_of(name, error.found(state.shards.get(name))))
 }
 
+fn list(_: Staff<Text>, request: Request, query: paging.Query) -> Page<ShardView> {
+  database.read(request, state => {
+    paging.reply(state.shards.all().page(query.from, query.limit, (name, it) => view_of(name, it)))
+  })
+}
+
+// The shards that lack a copy that nobody is fetching, the most endangered first.
+fn list_queue(_: Staff<Text>, request: Request, query: paging.Query) -> Page<ShardView> {
+  database.read(request, state => {
+    queue = state.shards.all_by(it => it.queue)
+    paging.reply(queue.page(query.from, query.limit, (name, it) => view_of(name, it)))
+  })
+}
+
+// The shards that are on their way to the node or off it, such as those that hold up a drain.
+fn list_pending(
+  _: Staff<Text>,
+  request: Request,
+  name: Name,
+  query: paging.Query,
+) -> Page<ShardView> {
+  database.read(request, state => {
+    if not state.nodes.has(name) { fail error.not_found() }
+
+    pending = state.shards.all_with_key(it => it.unsettled_on, name)
+    paging.reply(pending.page(query.from, query.limit, (key, it) => view_of(key, it)))
+  })
+}
+
 fn why(_: Staff<Text>, request: Request, name: Name) -> Explanation {
   limits = settings.Given<Policy>.get().limits
   state = database.state()
@@ -60,5 +94,18 @@ fn register(caller: Staff<Text>, request: Request, name: Name, given: Registrati
     shard.set_wanted(given.copies)
     state.shards.put(name, shard)
     http.json_of(status, view_of(name, shard))
+  })
+}
+
+// No node is told to drop its copy, since no other would be left. They become unknown shards.
+fn forget(caller: Staff<Text>, request: Request, name: Name) -> Response {
+  database.write(request, caller, (state, _) => {
+    shard = error.found(state.shards.get(name))
+    if shard.replicas.any((_, it) => it.transfer() is not none) {
+      fail error.conflict("a transfer of it is unfinished", code: "shard_in_transfer")
+    }
+
+    state.shards.remove(name)
+    http.empty(204)
   })
 }
