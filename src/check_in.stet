@@ -103,6 +103,9 @@ fn wish_for(name: Str, shard: Shard, transfer: Transfer) -> Wish {
 
 // Gives out the free space in order. Returns the fetches that got theirs, and those that didn't.
 fn split_by_room(fetches: [Fetch], free_bytes: Size) -> (List<Fetch>, List<Fetch>) {
+  claim result.0.sum(it => it.remaining_bytes) <= free_bytes
+  claim if fetches.sum(it => it.remaining_bytes) <= free_bytes { result.0 == fetches }
+
   var fitting = List<Fetch>(), too_large = List<Fetch>(), room: Int = free_bytes
   for fetch in fetches {
     if fetch.remaining_bytes <= room {

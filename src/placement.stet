@@ -84,6 +84,18 @@ pub data Proposal { shard: Text, source: Text, target: Text, is_move: Bool = fal
 // Returns false, and changes nothing, if the transfer isn't allowed. Proposals are made from an
 // earlier state, so that's no error.
 pub fn start_transfer(edit state: State, proposal: Proposal, limits: Limits, now: Moment) -> Bool {
+  claim if result {
+    (old state).nodes.row(proposal.target) is some(node)
+      and (old state).shards.row(proposal.shard) is some(it)
+      and (old state).promised_bytes(proposal.target) + it.size <= node.free_bytes
+  }
+
+  claim if result {
+    (old state).fetch_count(proposal.target) < limits.fetches_per_node
+      and (old state).send_count(proposal.source) < limits.sends_per_node
+      and (old state).transfer_count() < limits.transfers
+  }
+
   var shard = state.shards.get(proposal.shard) else return false
   source = load_of(state, proposal.source, state.nodes.get(proposal.source) else return false, now)
   target = load_of(state, proposal.target, state.nodes.get(proposal.target) else return false, now)

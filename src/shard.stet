@@ -235,6 +235,20 @@ fn out_of_plan(status: Status) -> Status {
 // the nodes that were heard from lately. An order that the node never got is weighed afresh, and
 // is withdrawn if the copy has since become needed.
 pub fn Shard.decide_drop(edit self, node: Str, responsive: [Text]) -> Bool {
+  // The other copies are kept ones, so they're on separate racks, by the type's claim.
+  claim result
+    == ((old @replicas).get(node)?.status is some(:spare | :dropping)
+      and (old @replicas).count((other, it) => it.status is :kept and responsive.has(other))
+        >= @wanted)
+
+  // Whatever that rule says, a drop leaves a complete copy on another node that's being heard from.
+  claim if result {
+    any other, it in @replicas { other != node and it.is_complete() and responsive.has(other) }
+  }
+
+  // The copy that goes is never counted toward another drop.
+  claim if result { @replicas.get(node)?.status is some(:dropping) }
+
   var replica = @replicas.get(node) else return false
   if replica.status is not (:spare | :dropping) { return false }
 
