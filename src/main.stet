@@ -15,6 +15,9 @@ import ./shard_routes
 import ./silence
 import ./state { database }
 
+// A change is already bounded by the number of shards that a node may have.
+const store_options = saved_state.Options { max_change_bytes: system.no_limit }
+
 fn add_routes(edit router: http.Router<Text>) {
   node_routes.add_routes(edit router)
   shard_routes.add_routes(edit router)
@@ -33,7 +36,7 @@ fn main() {
 
   // Check the settings first, since opening the data may upgrade it, and that can't be undone.
   http_config.validate(host)
-  with saved_state.Store = database.open(), settings.Given = settings.give(chosen) {
+  with saved_state.Store = database.open(store_options), settings.Given = settings.give(chosen) {
     cores.each(config.core_count(port), _ => {
       http.serve(
         host,

@@ -13,15 +13,16 @@ import ./state { State, database }
 import ./units { Name }
 
 pub fn add_routes(edit router: http.Router<Text>) {
-  router.with(http.Options { max_body: 4 << 20 }, group => {
-    group.write("POST /nodes/:name/check-in", take_report)
-  })
-
   router.read("GET /nodes", list)
   router.read("GET /nodes/:name", show)
-  router.write("PUT /nodes/:name/drain", start_draining)
-  router.write("DELETE /nodes/:name/drain", stop_draining)
-  router.write("DELETE /nodes/:name", remove)
+
+  // Each of these may edit every shard that a node has.
+  router.with(http.Options { max_body: 4 << 20, cpu: 20s, memory: 1 << 30 }, group => {
+    group.write("POST /nodes/:name/check-in", take_report)
+    group.write("PUT /nodes/:name/drain", start_draining)
+    group.write("DELETE /nodes/:name/drain", stop_draining)
+    group.write("DELETE /nodes/:name", remove)
+  })
 }
 
 fn take_report(caller: SignedIn<Text>, request: Request, name: Name, report: Report) -> Response {
@@ -29,6 +30,7 @@ fn take_report(caller: SignedIn<Text>, request: Request, name: Name, report: Rep
 
   // Orders are only safe when they're given, so a repeat mustn't be sent the first one's.
   database.write(request, rules.caller(caller).ignore_idempotency_key(), (state, tx) => {
+    tx.allow_when_full()  // or else a node that's calling would be taken for lost
     orders = check_in.check_in(edit state, name, report, tx.now) catch stale {
       fail error.conflict("sequence must be over {stale.last_sequence}", code: "stale_report")
     }

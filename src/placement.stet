@@ -100,13 +100,13 @@ pub fn start_transfer(edit state: State, proposal: Proposal, limits: Limits, now
   source = load_of(state, proposal.source, state.nodes.get(proposal.source) else return false, now)
   target = load_of(state, proposal.target, state.nodes.get(proposal.target) else return false, now)
   if state.transfer_count() >= limits.transfers { return false }
-  if not source.can_send(limits) or not shard.sources().has(source.name) { return false }
+  if not source.can_send(limits) { return false }
   if proposal.is_move {
     if not shard.is_at_rest(state.responsive_holders(shard, now)) { return false }
     shard.make_way(source.name)
   }
 
-  if shard.planned_count() >= shard.wanted { return false }
+  if shard.planned_count() >= shard.wanted or not shard.sources().has(source.name) { return false }
   if target.obstacle_to(shard, limits) is not none { return false }
 
   holder = Holder { node: target.name, rack: target.rack }

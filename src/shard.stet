@@ -133,8 +133,10 @@ fn Holder.replica(self, take status: Status) -> Replica {
 }
 
 pub fn Shard.start_fetch(edit self, target: Holder, source: Str, is_move: Bool, now: Moment) {
-  require not @replicas.has(target.node) and not @plans_on(target.rack) and not target.is_draining
-  require @planned_count() < @wanted and @sources().has(source)
+  proved require not @replicas.has(target.node)
+    and not @plans_on(target.rack)
+    and not target.is_draining
+  proved require @planned_count() < @wanted and @sources().has(source)
 
   @replicas[target.node] = target.replica(:fetching(Transfer { source, is_move, advanced_at: now }))
 }
