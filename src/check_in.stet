@@ -119,8 +119,8 @@ fn split_by_room(fetches: [Fetch], free_bytes: Size) -> (List<Fetch>, List<Fetch
   (fitting, too_large)
 }
 
-// Returns what the report says about each shard that needs a look. Most of a node's copies were
-// kept and are still held, and the indexes rule those out without reading their rows.
+// Returns what the report says about each shard that needs a look. Most of a node's copies have to
+// stay and are still held, and the indexes rule those out without reading their rows.
 fn news_in(report: Report, state: State, node: Str, has_moved: Bool) -> Map<Text, Sighting> {
   var news = Map<Text, Sighting>()
   for name in report.held { news[name] = :held }
@@ -128,12 +128,13 @@ fn news_in(report: Report, state: State, node: Str, has_moved: Bool) -> Map<Text
   // A shard that's in both lists isn't taken for complete.
   for progress in report.copying { news[progress.shard] = :copying(progress.copied_bytes) }
 
-  for name in state.shards.all_with_key(it => it.kept_on, node).keys() {
-    if news.get_or_insert(name, :absent) is :held and not has_moved { news.swap_remove(name) }
-  }
-
   for name in state.shards.all_with_key(it => it.unsettled_on, node).keys() {
     if not news.has(name) { news[name] = :absent }
+  }
+
+  kept = state.shards.all_with_key(it => it.kept_on, node).keys()
+  for name in kept + state.shards.all_with_key(it => it.waiting_on, node).keys() {
+    if news.get_or_insert(name, :absent) is :held and not has_moved { news.swap_remove(name) }
   }
 
   news

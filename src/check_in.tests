@@ -62,3 +62,12 @@ test "a shard that's both held and being copied isn't complete" {
   hear(edit state, "b1", ["rare"], copying: [("rare", 99)])
   expect state.shards.get("rare")?.sources() == some(["a1"])
 }
+
+test "a spare copy that's waiting for its replacement is still missed when it goes" {
+  var state = State {}
+  register(edit state, ["s"], 100, 2)
+  for node in ["a1", "a2", "a2"] { hear(edit state, node, ["s"]) }
+  expect state.shard_count("a2") == 1
+  hear(edit state, "a2")
+  expect state.shard_count("a2") == 0
+}

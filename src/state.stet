@@ -20,6 +20,7 @@ pub data ShardIndexes {
   kept_on: store.Index<Text>,
   unsettled_on: store.Index<Text>,
 
+  waiting_on: store.Index<Text>,  // the spare copies that can't go until their shards get another
   fetching_bytes: store.Index<Text>,  // the whole size of each shard that a node is to fetch
 
   // These add up the unfinished transfers, including canceled ones that may still be running.
@@ -33,6 +34,7 @@ ShardIndexes is store.Indexes<Text, Shard> {
   fn add_keys(edit self, _name: Text, shard: Shard) {
     if shard.place_in_queue() is some(place) { @queue.add(place) }
 
+    is_short = shard.replicas.count((_, it) => it.status is :kept) < shard.wanted
     for node, replica in shard.replicas {
       if replica.status is :kept {
         @kept_on.add_amount(node, shard.size)
@@ -40,6 +42,7 @@ ShardIndexes is store.Indexes<Text, Shard> {
         @unsettled_on.add_amount(node, shard.bytes_on_disk(replica))
       }
 
+      if replica.status is :spare and is_short { @waiting_on.add(node) }
       if replica.status is :fetching(_) { @fetching_bytes.add_amount(node, shard.size) }
       if replica.transfer() is some(transfer) {
         @bytes_to.add_amount(node, shard.bytes_to_come(transfer))
