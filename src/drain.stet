@@ -11,10 +11,7 @@ pub fn set_draining(edit state: State, name: Str, is_draining: Bool) -> Node? {
   node
 }
 
-// Whether the node can be switched off with nothing lost. What a lost node has by now is unknown.
+// Whether the node can be switched off with nothing lost.
 pub fn is_drained(state: State, name: Str, node: Node) -> Bool {
-  node.is_draining
-    and not node.is_lost
-    and state.shard_count(name) == 0
-    and node.unknown_shards == 0
+  node.is_draining and state.shard_count(name) == 0 and node.unknown_shards == 0
 }

@@ -311,6 +311,8 @@ test "a node is emptied, and drops each copy only once its replacement is comple
     _ = check_in("b1", ["unregistered"])
     expect not is_drained("b1")
     _ = check_in("b1", [])
+    expect is_drained("b1") and operator().delete("/nodes/b1").text_at("error") == "node_in_use"
+    wait(130s)
     expect is_drained("b1") and operator().delete("/nodes/b1").status() == 204
     expect operator().get("/nodes/b1").status() == 404
   })

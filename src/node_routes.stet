@@ -105,8 +105,10 @@ fn set_draining(caller: Staff<Text>, request: Request, name: Name, is_draining: 
 fn remove(caller: Staff<Text>, request: Request, name: Name) -> Response {
   database.write(request, caller, (state, _) => {
     node = error.found(state.nodes.get(name))
-    if not (node.is_lost or drain.is_drained(state, name, node)) {
-      fail error.conflict("only a drained or lost node can be removed", code: "node_in_use")
+
+    // A running node would rejoin at its next check-in, and be filled just as it's switched off.
+    if not node.is_lost {
+      fail error.conflict("only a lost node can be removed", code: "node_in_use")
     }
 
     state.edit_shards_on(name, shard => shard.forget(name))
