@@ -18,7 +18,13 @@ pub table Verdict | message: Str {
 }
 
 // A node that has no obstacle could take a copy now.
-pub data Candidate { node: Text, rack: Text, room_bytes: Int, obstacle: Obstacle? }
+pub data Candidate {
+  node: Text,
+  rack: Text,
+  room_bytes: Int,
+  obstacle: Obstacle?,
+  failed_transfers: Int,
+}
 
 pub data Explanation {
   verdict: Verdict,
@@ -37,6 +43,7 @@ pub fn explain(state: State, shard: Shard, limits: Limits, now: Moment) -> Expla
     rack: load.rack,
     room_bytes: load.room(),
     obstacle: load.obstacle_to(shard, limits),
+    failed_transfers: shard.failures_on(load.name),
   })
 
   source_names = shard.sources()

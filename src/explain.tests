@@ -62,3 +62,14 @@ test "the limit that holds a shard up is named" {
   expect why(state, Limits { transfers: 1 }).verdict == :cluster_busy
   expect why(state).nodes[1].room_bytes == 900
 }
+
+test "failed transfers are counted at both ends" {
+  var state = State {}
+  register(edit state, ["s"], 100, 2)
+  hear(edit state, "a1", ["s"])
+  for node in ["b1", "c1"] { hear(edit state, node) }
+  proposal = Proposal { shard: "s", source: "a1", target: "b1" }
+  expect placement.start_transfer(edit state, proposal, Limits {}, start)
+  hear(edit state, "b1", now: start + 6m)
+  expect why(state).nodes.map(it => it.failed_transfers) == [1, 1, 0]
+}

@@ -370,7 +370,7 @@ test "an operator can ask why a shard has nowhere to go" {
     why = operator().get("/shards/s/why")
     expect why.text_at("verdict") == "nowhere_to_go"
     expect why.json_at("nodes.1")
-      == `{"node":"b1","rack":"b","room_bytes":1000,"obstacle":"no_room"}`
+      == `{"node":"b1","rack":"b","room_bytes":1000,"obstacle":"no_room","failed_transfers":0}`
     expect operator().get("/shards/other/why").status() == 404
   })
 }
