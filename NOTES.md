@@ -6,7 +6,8 @@
   three racks and three copies, a node can then be emptied only by handing its copies to its
   neighbors, so two nodes of a rack hold a shard for a short while. We take "planned placement" to
   mean the copies that are meant to stay. The outgoing copy leaves the plan before its replacement
-  enters it, and the two never count as two. Where another rack will do, it's preferred.
+  enters it, and the two never count as two. A drain prefers another rack, if one can take the copy
+  at that moment.
 - **How many copies are "enough"?** We take it to be all that the shard is meant to have, each on a
   rack of its own. So a node can't be emptied while one of its shards is short of racks.
 
@@ -21,3 +22,32 @@
    evening out disks comes last.
 6. A node that falls silent gets its whole grace period before its copies are rebuilt, even if the
    service itself was down.
+
+## Other rules
+- A shard's contents never change, and its name isn't used again for other contents. The team writes
+  its first copy to any node, and the service makes the rest.
+- A node is `silent` after 30 seconds. It's then neither a source nor a target, and confirms no drop.
+  Its copies still count toward their shards' place in the queue until it's lost.
+- A shard's danger is the number of racks that have a copy or are getting one. So every last copy
+  gets one transfer before any gets two. Ties go to fewer complete copies, and then by name.
+- A running transfer isn't interrupted for a more endangered shard. But a source is held back from
+  less endangered ones while such a shard waits for a busy target.
+- A shard that has nowhere to go holds up no others.
+- A new copy goes to the disk that will be least full. Fullness is a node's planned bytes, over its
+  free space plus what its registered shards take.
+- Disks are evened out when they're more than ten percentage points apart, and only while no shard is
+  waiting for a transfer slot. A move is from a node that's sending nothing to one that's fetching
+  nothing. It starts only while under half of `MAX_TRANSFERS` is in use, and never leaves its target
+  fuller than its source.
+- A fetch is canceled if its source is lost or loses the shard, if its node starts draining or runs
+  out of room, or if a complete copy turns up to take its place.
+- A fetch fails if it gets no further for five minutes, or reports more bytes than the shard has. The
+  next try prefers nodes with fewer failures for that shard.
+- A canceled transfer keeps its space and its slots until its node reports that it has stopped, or is
+  lost. Copying that the service has no record of is told to cancel, and isn't counted.
+- A shard that's reported as both held and being copied isn't complete.
+- A drop that a node hasn't accepted is withdrawn if the copy has become needed.
+- A lost node rejoins by checking in, and its copies count again. A node may also change racks.
+- Unregistered shards are never dropped, and a node that holds one isn't `drained`.
+- A shard can't be forgotten while a transfer of it is unfinished.
+- Lowering a transfer limit stops no transfer that has begun.

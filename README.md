@@ -1,3 +1,111 @@
 # Rack aware shard placement
 
-An HTTP service that tells storage nodes which shard copies to fetch or drop. SPEC.md describes it.
+An HTTP service that tells storage nodes which shard copies to fetch or drop. It keeps each shard's
+copies on separate racks, rebuilds what a silent node held, most endangered first, and evens out
+full disks within transfer limits. It never touches the data: nodes copy from each other.
+
+## Running it
+
+    stet build
+    export OPERATOR_TOKENS=olga:[REDACTED]
+    export NODE_TOKENS=a1:[REDACTED],b1:[REDACTED]
+    tmp/main
+
+Then, in another shell, register a shard, have two nodes check in, and ask about it:
+
+    api=http://127.0.0.1:8080
+    curl -X PUT $api/shards/s1 --oauth2-bearer [REDACTED] \
+      --json '{"size_bytes": 100, "copies": 3}'
+    curl $api/nodes/a1/check-in --oauth2-bearer [REDACTED] \
+      --json '{"sequence": 1, "rack": "a", "free_bytes": 900, "held": ["s1"]}'
+    curl $api/nodes/b1/check-in --oauth2-bearer [REDACTED] \
+      --json '{"sequence": 1, "rack": "b", "free_bytes": 1000, "held": []}'
+    sleep 2    # The planner runs once a second.
+    curl $api/nodes/b1/check-in --oauth2-bearer [REDACTED] \
+      --json '{"sequence": 2, "rack": "b", "free_bytes": 1000, "held": []}'
+    curl $api/shards/s1/why --oauth2-bearer [REDACTED]
+
+b1 is told to fetch s1 from a1. The third copy has `nowhere_to_go`, since there's no third rack.
+
+| Setting | Default | |
+|-|-|-|
+| `OPERATOR_TOKENS`, `NODE_TOKENS` | required | `name:token` pairs, separated by commas, read at startup |
+| `GRACE_SECONDS` | 120 | How long a node may be silent before it's lost and its copies are rebuilt |
+| `MAX_FETCHES_PER_NODE`, `MAX_SENDS_PER_NODE` | 2 | Unfinished transfers to, and from, one node (up to 1,000) |
+| `MAX_TRANSFERS` | 100 | Unfinished transfers in the cluster (up to 10,000) |
+| `HOST`, `PORT`, `HOSTS`, `DATA` | 127.0.0.1, 8080, none, data | Where it listens, the host names that it answers to, and its folder |
+
+It speaks plain HTTP, so put it behind TLS on a network that you don't trust.
+
+## What a node does
+
+About every 10 seconds, it sends `POST /nodes/NAME/check-in` with its own token:
+
+    {"sequence": 7, "rack": "b", "free_bytes": 970, "held": ["s2"],
+     "copying": [{"shard": "s1", "copied_bytes": 30}]}
+
+The reply has all of its outstanding orders, so a lost one does no harm:
+
+    {"fetch": [{"shard": "s1", "source": "a1", "size_bytes": 100, "remaining_bytes": 70}],
+     "cancel": [], "drop": ["s2"], "unknown": []}
+
+The service's guarantees rest on nodes keeping to these:
+- `sequence` goes up with every attempt, and across restarts. An old one gets 409, with the number to beat.
+- Act on a reply before making the next report, and ignore the reply to any earlier one.
+- `held` is every complete, verified copy. Leave a copy out from the moment that you accept its `drop`.
+- Measure `free_bytes` after `held` and `copying`, so that their bytes are already taken out of it.
+- `fetch` starts or continues a copy from the node named `source`. `cancel` discards an unfinished
+  copy, and never a complete one. `unknown` lists held shards that aren't registered. Keep those.
+
+## What an operator can do
+
+| Route | |
+|-|-|
+| `PUT /shards/NAME` | Register a shard, with `size_bytes` and `copies`, or change its `copies` |
+| `GET /shards`, `GET /shards/NAME` | See where copies are |
+| `GET /shards/NAME/why` | Get a `verdict` and a `message`, with each node's room and `obstacle` |
+| `DELETE /shards/NAME` | Forget a shard. Its copies stay on the disks |
+| `GET /queue` | List the shards that need a copy, the most endangered first |
+| `GET /nodes`, `GET /nodes/NAME` | See each node's `health` (`up`, `silent` or `lost`), space and transfers |
+| `PUT /nodes/NAME/drain`, `DELETE /nodes/NAME/drain` | Start or stop emptying a node. It can be switched off once it's `drained` |
+| `GET /nodes/NAME/pending` | List the shards on their way to or off a node, such as those that hold up a drain |
+| `DELETE /nodes/NAME` | Remove a lost node |
+
+A list has `items`, and `next` unless it's the last page. Pass that as `?from=`, with a `limit` of up
+to 1,000. `GET /healthz` needs no token.
+
+A copy is `kept` or `fetching` if it's in its shard's *plan*, the copies that are meant to stay.
+Otherwise it's `spare` (complete), `dropping`, `canceled` (unfinished) or `missing` (on a lost node).
+
+A node's obstacle is the first of `lost`, `draining`, `has_copy`, `rack_taken`, `no_room`,
+`too_many_shards`, `silent` and `busy`.
+
+A name has up to 128 letters, digits, `.`, `_` and `-`. A shard has up to 1 TiB and 16 copies, and a
+node up to 20,000 shards. 200,000 shards with three copies each, on 120 nodes, took under 300 MB.
+
+## How the rules are checked
+
+NOTES.md has the rules in full.
+
+**Proved**
+- No shard's plan has two copies on one rack, going by the rack that's recorded with each copy. That
+  the record follows a node that changes racks is only tested.
+- The function that decides on a drop says yes only to a spare or dropping copy, exactly when all
+  the wanted copies are complete, in the plan, and on nodes that it's told were heard from. Working
+  out who was heard from, and putting the answer in the reply, are only tested.
+- A transfer starts only if the whole shard fits in the target's free space less what's promised to
+  it, and the source, the target and the cluster are each under their limit. Adding up the promises
+  and the transfers is only tested.
+- The function that picks a reply's fetches never picks more bytes than the node has free, and leaves
+  none out if they all fit. Working out how many bytes each has left is only tested.
+
+**Checked on every change,** which isn't saved if it fails: a new drop leaves enough racks with a
+complete copy on a node heard from in the last 30 seconds, a new fetch fits in its node's free
+space along with the other promises, and a shard keeps its size.
+
+**Only tested:** the order of repairs, the grace period, draining, evening out, the explanations, who
+may call what, and surviving crashes. src/planner.tests runs random clusters through outages, lost
+replies and late reports, judges the orders by what's on their disks, and expects each to heal. The
+scripts in test/ run the built program, on a small cluster and on the largest check-in.
+
+To read the code, start with src/shard.stet, then src/check_in.stet and src/planner.stet.
