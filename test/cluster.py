@@ -13,6 +13,9 @@ SHARDS = [f"s{i}" for i in range(12)]
 # A node's rack is the first letter of its name.
 disks = {"a1": set(SHARDS), "a2": set(), "b1": set(), "b2": set(), "c1": set()}
 
+# A node that has just died still confirms its copies, since the service can't know yet.
+just_died = {}
+
 
 def holders(shard):
     return [node for node, held in disks.items() if shard in held]
@@ -23,7 +26,8 @@ def take_turns(service):
         orders = service.check_in(node, node[0], CAPACITY - SIZE * len(held), held)
         for shard in orders["drop"]:
             held.remove(shard)
-            assert len({holder[0] for holder in holders(shard)}) == 3, f"{shard} was needed"
+            racks = {other[0] for other, disk in (disks | just_died).items() if shard in disk}
+            assert len(racks) == 3, f"{shard} was needed"
         for fetch in orders["fetch"]:
             if fetch["shard"] in disks.get(fetch["source"], ()):
                 held.add(fetch["shard"])
@@ -43,8 +47,10 @@ with Service([*disks, "c2"], GRACE_SECONDS="3", **limits) as service:
         service.call("PUT", f"/shards/{shard}", {"size_bytes": SIZE, "copies": 3})
     settle(service, "each rack has a copy, and a1 has shared", lambda: len(disks["a1"]) <= 7)
 
-    del disks["b1"]
-    settle(service, "b1's copies are rebuilt")
+    just_died["b1"] = disks.pop("b1")
+    is_lost = lambda: service.call("GET", "/nodes/b1")["health"] == "lost"
+    settle(service, "b1's copies are rebuilt", is_lost)
+    just_died.clear()
 
     service.call("PUT", "/nodes/a1/drain")
     service.kill()
