@@ -432,3 +432,15 @@ test "each of the operators' routes turns away nodes and strangers" {
     }
   })
 }
+
+test "forgetting a shard doesn't make the node that holds it look drained" {
+  with_server(() => {
+    _ = register("s", 100, 1)
+    _ = check_in("a1", ["s"])
+    _ = operator().put("/nodes/a1/drain", "")
+    expect operator().delete("/shards/s").status() == 204
+    expect not is_drained("a1")
+    _ = check_in("a1", [])
+    expect is_drained("a1")
+  })
+}

@@ -7,6 +7,7 @@ import server/verbs { Verbs }
 import ./explain { Explanation }
 import ./paging { Page }
 import ./policy { Policy }
+import ./removal
 import ./shard { Shard }
 import ./state { database }
 import ./units { CopyCount, Name, ShardSize }
@@ -97,15 +98,10 @@ fn register(caller: Staff<Text>, request: Request, name: Name, given: Registrati
   })
 }
 
-// No node is told to drop its copy, since no other would be left. They become unknown shards.
 fn forget(caller: Staff<Text>, request: Request, name: Name) -> Response {
-  database.write(request, caller, (state, _) => {
-    shard = error.found(state.shards.get(name))
-    if shard.replicas.any((_, it) => it.transfer() is not none) {
-      fail error.conflict("a transfer of it is unfinished", code: "shard_in_transfer")
-    }
-
-    state.shards.remove(name)
-    http.empty(204)
+  database.write(request, caller, (state, _) => match removal.forget_shard(edit state, name) {
+    :done => http.empty(204)
+    :not_found => fail error.not_found()
+    :in_use => fail error.conflict("a transfer of it is unfinished", code: "shard_in_transfer")
   })
 }

@@ -1,0 +1,18 @@
+// Taking a shard or a node out of the stored data.
+import ./state { State }
+
+pub type Removal = done | not_found | in_use
+
+// No node is told to drop its copy, since no other would be left. They become unknown shards.
+pub fn forget_shard(edit state: State, name: Str) -> Removal {
+  shard = state.shards.get(name) else return :not_found
+  if shard.replicas.any((_, it) => it.transfer() is not none) { return :in_use }
+
+  // Until its next check-in counts them again, a holder would otherwise look empty.
+  for holder, _ in shard.replicas {
+    _ = state.nodes.update(holder, node => { node.unknown_shards += 1 })
+  }
+
+  state.shards.remove(name)
+  :done
+}
