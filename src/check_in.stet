@@ -33,11 +33,11 @@ pub data Orders is Json {
 pub data StaleReport { last_sequence: Count }
 
 pub fn check_in(edit state: State, name: Str, report: Report, now: Moment) -> Orders {
-  known = state.nodes.get(name)
-  if known is some(last) and report.sequence <= last.sequence {
-    fail StaleReport { last_sequence: last.sequence }
+  if state.last_sequence(name) is some(last_sequence) and report.sequence <= last_sequence {
+    fail StaleReport { last_sequence }
   }
 
+  known = state.nodes.get(name)
   var orders = Orders {}, wishes = List<Wish>()
   is_draining = known?.is_draining == true
   holder = Holder { node: name, rack: report.rack, is_draining }

@@ -20,7 +20,7 @@ pub fn hear(
   copying: [(Str, Count)] = [],
 ) -> ignorable Orders {
   report = Report {
-    sequence: (state.nodes.get(node)?.sequence else 0) + 1,
+    sequence: (state.last_sequence(node) else 0) + 1,
     rack: node[..1],
     free_bytes: free,
     held: held.map(name => "{name}"),

@@ -444,3 +444,20 @@ test "forgetting a shard doesn't make the node that holds it look drained" {
     expect is_drained("a1")
   })
 }
+
+test "a removed node's late report doesn't get the last copy dropped" {
+  with_server(() => {
+    _ = register("s", 100, 1)
+    late = report_of("b1", ["s"])
+    _ = check_in("b1", [])
+    wait(130s)
+    expect operator().delete("/nodes/b1").status() == 204
+    kill()
+    start([])
+
+    refusal = send("b1", late)
+    expect check_in("a1", ["s"]).json_at("drop") == "[]"
+    expect refusal.text_at("error") == "stale_report"
+    expect check_in("b1", []).status() == 200 and health("b1") == "up"
+  })
+}

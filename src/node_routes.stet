@@ -9,6 +9,7 @@ import ./check_in { Report }
 import ./drain
 import ./node { Health, Node }
 import ./paging { Page }
+import ./removal
 import ./state { State, database }
 import ./units { Name }
 
@@ -103,16 +104,9 @@ fn set_draining(caller: Staff<Text>, request: Request, name: Name, is_draining: 
 }
 
 fn remove(caller: Staff<Text>, request: Request, name: Name) -> Response {
-  database.write(request, caller, (state, _) => {
-    node = error.found(state.nodes.get(name))
-
-    // A running node would rejoin at its next check-in, and be filled just as it's switched off.
-    if not node.is_lost {
-      fail error.conflict("only a lost node can be removed", code: "node_in_use")
-    }
-
-    state.edit_shards_on(name, shard => shard.forget(name))
-    state.nodes.remove(name)
-    http.empty(204)
+  database.write(request, caller, (state, _) => match removal.remove_node(edit state, name) {
+    :done => http.empty(204)
+    :not_found => fail error.not_found()
+    :in_use => fail error.conflict("only a lost node can be removed", code: "node_in_use")
   })
 }

@@ -16,3 +16,15 @@ pub fn forget_shard(edit state: State, name: Str) -> Removal {
   state.shards.remove(name)
   :done
 }
+
+pub fn remove_node(edit state: State, name: Str) -> Removal {
+  node = state.nodes.get(name) else return :not_found
+
+  // A running node would rejoin at its next check-in, and be filled just as it's switched off.
+  if not node.is_lost { return :in_use }
+
+  state.edit_shards_on(name, shard => shard.forget(name))
+  state.nodes.remove(name)
+  state.removed.put(name, node.sequence)
+  :done
+}

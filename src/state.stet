@@ -3,10 +3,14 @@ import server/saved_state { Tx }
 import server/store
 import ./node { Node }
 import ./shard { Shard }
+import ./units { Count }
 
 pub type State {
   pub nodes: store.Table<Text, Node> = store.Table(),
   pub shards: store.Table<Text, Shard, store.InMemory, ShardIndexes> = store.Table(),
+
+  // Each node's sequence when it was removed, so that its old reports stay stale.
+  pub removed: store.Table<Text, Count> = store.Table(),
 }
 
 pub State is store.Tables
@@ -54,6 +58,10 @@ ShardIndexes is store.Indexes<Text, Shard> {
   }
 }
 
+pub fn State.last_sequence(self, node: Str) -> Count? {
+  @nodes.get(node)?.sequence else @removed.get(node)
+}
+
 // The number of shards that the node has a copy of, in any status.
 pub fn State.shard_count(self, node: Str) -> Int {
   @shards.count_by(it => it.kept_on, node) + @shards.count_by(it => it.unsettled_on, node)
@@ -86,7 +94,7 @@ pub fn State.responsive_holders(self, shard: Shard, now: Moment) -> List<Text> {
 
 pub State is saved_state.Stored {
   fn rules(before: State, after: State, edit tx: Tx) {
-    State { nodes, shards } = after
+    State { nodes, shards, removed: _ } = after
 
     sizes_are_fixed = shards.all_changes(before.shards, (_, was, now) => {
       was is none or now is none or was?.size == now?.size
