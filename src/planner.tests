@@ -1,9 +1,11 @@
 // Runs the service against machines with make-believe disks, through outages, lost replies, late
-// reports and operators' changes. It's judged by what's on those disks, and not by its own rows.
+// reports, moves between racks, disks that fill and operators' changes. It's judged by what's on
+// those disks, and not by its own rows.
 import random
 import server/saved_state
 import ./check_in { Fetch, Orders, Progress, Report, StaleReport }
 import ./drain
+import ./removal
 import ./shard { Shard }
 import ./silence
 
@@ -13,16 +15,22 @@ data Machine {
   name: Text,
   rack: Text,
   capacity: Int,
+  other_files: Int = 0,
+  surprise: Int = 0,  // how much those have grown since it last got a reply
   held: Set<Text> = Set(),
   partial: Map<Text, Partial> = Map(),
   is_on: Bool = true,
   is_draining: Bool = false,
+  is_lost: Bool = false,
   reports: List<Report> = [],
   heard_at: Moment = Moment.epoch(),
-  vouched_for: Set<Text> = Set(),  // what it last reported, less what it has dropped since
+  vouched_for: Set<Text> = Set(),  // what it last reported, less what it was told to drop
 }
 
-data Wish { size: Int, copies: Int }
+// The service can't know of a move until the machine reports it.
+fn Machine.reported_rack(self) -> Text { @reports.last()?.rack else @rack }
+
+data Wish { size: Int, copies: Int, is_registered: Bool = true }
 
 type World {
   state: State = State {},
@@ -78,7 +86,7 @@ fn World.register(edit self, name: Str, wish: Wish) {
 
 fn World.free(self, machine: Machine) -> Int {
   held = machine.held.keys().sum(name => @shards[name].size)
-  machine.capacity - held - machine.partial.values().sum(it => it.copied)
+  machine.capacity - machine.other_files - held - machine.partial.values().sum(it => it.copied)
 }
 
 fn World.check_in(edit self, at: Int, loses_reply: Bool) {
@@ -99,7 +107,8 @@ fn World.check_in(edit self, at: Int, loses_reply: Bool) {
 
   machine.reports.push(report)
   machine.heard_at = now
-  machine.vouched_for = machine.held
+  machine.is_lost = false
+  machine.vouched_for = machine.held.difference(Set.of(orders.drop))
   @judge(machine, orders)
   if not loses_reply { machine.obey(orders) }
   @machines[at] = machine
@@ -108,10 +117,20 @@ fn World.check_in(edit self, at: Int, loses_reply: Bool) {
 fn World.judge(self, machine: Machine, orders: Orders) {
   for name in orders.drop {
     others = @machines.filter(it => {
-      it.name != machine.name and it.vouched_for.has(name) and @now - it.heard_at <= 30s
+      it.name != machine.name
+        and it.vouched_for.has(name)
+        and @now - it.heard_at <= 30s
+        and not it.is_lost
     })
 
-    expect Set.of(others.map(it => it.rack)).size >= @shards[name].copies
+    expect Set.of(others.map(it => it.reported_rack())).size >= @shards[name].copies
+    expect @shards[name].is_registered and machine.held.has(name)
+  }
+
+  expect Set.of(orders.unknown) == machine.held.filter(name => not @shards[name].is_registered)
+  for row in @state.shards.all() {
+    is_complete = row.value().replicas.get(machine.name)?.is_complete() == true
+    expect is_complete == machine.vouched_for.has(row.key())
   }
 
   to_come = orders.fetch.sum(it => it.size_bytes - (machine.partial.get(it.shard)?.copied else 0))
@@ -121,15 +140,12 @@ fn World.judge(self, machine: Machine, orders: Orders) {
 
 fn Machine.obey(edit self, orders: Orders) {
   for name in orders.cancel { @partial.swap_remove(name) }
-  for name in orders.drop {
-    _ = @held.swap_remove(name)
-    _ = @vouched_for.swap_remove(name)
-  }
-
+  for name in orders.drop { _ = @held.swap_remove(name) }
   for order in orders.fetch {
     @partial.get_or_insert(order.shard, Partial { order }).order = order
   }
 
+  @surprise = 0
   expect @partial.size == orders.fetch.size
 }
 
@@ -140,7 +156,14 @@ fn World.work(edit self, at: Int) {
       continue
     }
 
-    copied = partial.copied + 1 + @rng.below(60)
+    copied = min(partial.copied + 1 + @rng.below(60), partial.order.size_bytes)
+    shortfall = copied - partial.copied - @free(@machines[at])
+    if shortfall > 0 {
+      // Only files that the service hasn't heard of can be in the way.
+      expect shortfall <= @machines[at].surprise
+      continue
+    }
+
     edit machine = @machines[at]
     if copied < partial.order.size_bytes {
       machine.partial[name].copied = copied
@@ -162,43 +185,123 @@ fn World.commit(edit self, proposals: [Proposal]) {
   @change(state => {
     for it in proposals { _ = placement.start_transfer(edit state, it, limits, now) }
   })
+}
 
-  var sources = List<Text>()
+// What has to be true of the service's rows after any step.
+fn World.audit(self) {
+  var transfers = List<Underway>()
   for row in @state.shards.all() {
-    replicas = row.value().replicas
-    sources.append(replicas.filter_map((_, it) => it.transfer()?.source))
-    planned = @machines.filter(it => replicas.get(it.name)?.is_planned() == true)
-    expect Set.of(planned.map(it => it.rack)).size == planned.size
+    shard = row.value()
+    planned = @machines.filter(it => shard.replicas.get(it.name)?.is_planned() == true)
+    expect Set.of(planned.map(it => it.reported_rack())).size == shard.planned_count()
+    transfers.append(shard.replicas.filter_map((target, replica) => {
+      transfer = try replica.transfer()
+      Underway { source: transfer.source, target, to_come: shard.size - transfer.copied }
+    }))
   }
 
-  expect sources.size <= limits.transfers
-  expect sources.all(node => sources.count(it => it == node) <= limits.sends_per_node)
+  expect @state.transfer_count() == transfers.size <= @limits.transfers
+  for machine in @machines {
+    name = machine.name
+    fetches = transfers.filter(it => it.target == name)
+    expect @state.fetch_count(name) == fetches.size <= @limits.fetches_per_node
+    expect @state.send_count(name)
+      == transfers.count(it => it.source == name)
+      <= @limits.sends_per_node
+    expect @state.promised_bytes(name) == fetches.sum(it => it.to_come)
+    if @state.nodes.get(name) is some(node) and drain.is_drained(@state, name, node) {
+      expect machine.is_draining and machine.vouched_for.is_empty()
+    }
+  }
 }
+
+data Underway { source: Text, target: Text, to_come: Int }
+
+type Upset =
+  | power
+  | bad_sector
+  | new_rack
+  | other_files
+  | late_report
+  | given_up
+  | removed
+  | drain
+  | registered
+  | forgotten
 
 fn World.upset(edit self, at: Int) {
   name = copy @machines[at].name
-  match @rng.below(6) {
-    0 => @machines[at].is_on = not @machines[at].is_on
-    1 => if @rng.choice(@machines[at].held.keys()) is some(shard) {
-      _ = @machines[at].held.swap_remove(shard)
+  shard = "s{@rng.below(10)}"
+  match Upset.all[@rng.below(Upset.all.size)] {
+    :power => @machines[at].is_on = not @machines[at].is_on
+    :bad_sector => if @rng.choice(@machines[at].held.keys()) is some(damaged) {
+      _ = @machines[at].held.swap_remove(damaged)
     }
-    2 => if @state.nodes.get(name) is some(node) {
-      @change(state => { _ = silence.give_up_on(edit state, name, node.sequence) })
+    :new_rack => @machines[at].rack = "r{@rng.below(4)}"
+    :other_files => @change_other_files(at)
+    :late_report => if @rng.choice(@machines[at].reports) is some(late) { @send_late(name, late) }
+    :given_up => @give_up_on(at)
+    :removed => {
+      if @rng.below(3) > 0 { @give_up_on(at) }
+      @remove(at)
     }
-    3 => if @state.nodes.get(name) is some(node) {
+    :drain => if @state.nodes.get(name) is some(node) {
       @machines[at].is_draining = not node.is_draining
       @change(state => {
         _ = drain.set_draining(edit state, name, not node.is_draining)
       })
     }
-    4 => if @rng.choice(@machines[at].reports) is some(late) {
-      expect check_in.check_in(edit @state, name, late, @now) fails StaleReport { .. }
-    }
-    else => {
-      shard = "s{@rng.below(10)}"
-      @register(shard, Wish { ..@shards[shard], copies: 1 + @rng.below(3) })
+    :registered => @register(shard, Wish { size: @shards[shard].size, copies: 1 + @rng.below(3) })
+    :forgotten => {
+      @forget(shard)
+      if @rng.below(2) == 0 {
+        @register(shard, Wish { ..@shards[shard], is_registered: true })
+      }
     }
   }
+}
+
+// Something else takes most of a disk's free space, or gives back all that it took.
+fn World.change_other_files(edit self, at: Int) {
+  growth = max(@free(@machines[at]) - @rng.below(60), 0)
+  edit machine = @machines[at]
+  if machine.other_files > 0 {
+    machine.other_files = 0
+  } else {
+    machine.other_files = growth
+    machine.surprise += growth
+  }
+}
+
+fn World.send_late(edit self, name: Str, report: Report) {
+  expect check_in.check_in(edit @state, name, report, @now) fails StaleReport { .. }
+}
+
+fn World.give_up_on(edit self, at: Int) {
+  name = copy @machines[at].name
+  node = @state.nodes.get(name) else return
+  @machines[at].is_lost = true
+  @change(state => { _ = silence.give_up_on(edit state, name, node.sequence) })
+}
+
+fn World.remove(edit self, at: Int) {
+  machine = copy @machines[at]
+  if not @state.nodes.has(machine.name) { return }
+
+  @change(state => {
+    expect (removal.remove_node(edit state, machine.name) is :done) == machine.is_lost
+  })
+
+  if machine.is_lost {
+    @machines[at].is_draining = false
+    if @rng.choice(machine.reports) is some(late) { @send_late(machine.name, late) }
+  }
+}
+
+fn World.forget(edit self, shard: Str) {
+  var is_forgotten = false
+  @change(state => is_forgotten = removal.forget_shard(edit state, shard) is :done)
+  if is_forgotten { @shards[shard].is_registered = false }
 }
 
 fn World.run_roughly(edit self) {
@@ -206,16 +309,18 @@ fn World.run_roughly(edit self) {
   for _ in 0..300 {
     @now += Duration.from_ms(@rng.below(3000))
     at = @rng.below(7)
-    match @rng.below(10) {
-      0 => @upset(at)
-      1 => {
+    match @rng.below(11) {
+      0 | 1 => @upset(at)
+      2 => {
         // Proposals are a few steps old by the time that they're saved.
         @commit(proposals)
         proposals = @propose()
       }
-      2..=4 => if @machines[at].is_on { @work(at) }
+      3..=5 => if @machines[at].is_on { @work(at) }
       else => if @machines[at].is_on { @check_in(at, loses_reply: @rng.below(5) == 0) }
     }
+
+    @audit()
   }
 }
 
@@ -233,6 +338,7 @@ fn World.settles(edit self) -> Bool {
     }
 
     @commit(@propose())
+    @audit()
     is_quiet = @state.transfer_count() == 0 and disks == @machines.map(it => copy it.held)
     quiet_turns = if is_quiet { quiet_turns + 1 } else { 0 }
     if quiet_turns == 3 { return true }
@@ -260,5 +366,7 @@ test "the rules hold on the real disks through any trouble, and then the cluster
   var world = World(seed)
   world.run_roughly()
   expect world.settles()
-  for name, _ in world.shards { expect world.is_well_placed(name) }
+  for name, wish in world.shards {
+    if wish.is_registered { expect world.is_well_placed(name) }
+  }
 }

@@ -35,10 +35,10 @@ fn Watch.overdue(edit self, state: State, now: MonotonicTime, grace: Duration) -
   @silences.values().filter(silence => now - silence.since >= grace)
 }
 
-// Returns false if the node has checked in since the report with this sequence.
+// Returns false if the node has checked in since the report with this sequence, or is already lost.
 pub fn give_up_on(edit state: State, name: Str, sequence: Int) -> Bool {
   var node = state.nodes.get(name) else return false
-  if node.sequence != sequence { return false }
+  if node.sequence != sequence or node.is_lost { return false }
 
   node.is_lost = true
   state.nodes.put(name, node)

@@ -46,3 +46,12 @@ test "a lost target frees its transfer, and a lost source has it canceled" {
 
   expect hear(edit state, "b1", copying: [("s", 10)]).cancel == ["s"]
 }
+
+test "giving up on a node twice doesn't forget what it held" {
+  var state = State {}
+  register(edit state, ["s"], 100, 1)
+  hear(edit state, "a1", ["s"])
+  expect give_up_on(edit state, "a1", 1)
+  _ = give_up_on(edit state, "a1", 1)
+  expect state.shard_count("a1") == 1
+}
