@@ -86,3 +86,18 @@ test "moves wait while a repair does, and take only half of the cluster's transf
     expect first_plan(edit state, Limits { sends_per_node: 1 }) == ["x c1>b1"]
   }
 }
+
+test "a shard with nowhere to go doesn't hold up moves while its source is busy" {
+  var state = State {}
+  limits = Limits { sends_per_node: 1 }
+  register(edit state, ["huge"], 5000, 2)
+  register(edit state, ["small"], 1, 2)
+  hear(edit state, "c1", ["huge", "small"], free: 0)
+  hear(edit state, "b1")
+  expect first_plan(edit state, limits) == ["small c1>b1"]
+
+  register(edit state, ["s", "t"], 100, 1)
+  hear(edit state, "a1", ["s", "t"], free: 0)
+  hear(edit state, "b2")
+  expect first_plan(edit state, limits) == ["s a1>b2"]
+}

@@ -5,6 +5,7 @@ import random
 import server/saved_state
 import ./check_in { Fetch, Orders, Progress, Report, StaleReport }
 import ./drain
+import ./referee
 import ./removal
 import ./shard { Shard }
 import ./silence
@@ -177,7 +178,9 @@ fn World.work(edit self, at: Int) {
 }
 
 fn World.propose(edit self) -> List<Proposal> {
-  propose(copy @state, @limits, @now, edit @bookmarks)
+  proposals = propose(copy @state, @limits, @now, edit @bookmarks)
+  referee.judge_round(@state, @limits, @now, proposals)
+  proposals
 }
 
 fn World.commit(edit self, proposals: [Proposal]) {
@@ -369,4 +372,25 @@ test "the rules hold on the real disks through any trouble, and then the cluster
   for name, wish in world.shards {
     if wish.is_registered { expect world.is_well_placed(name) }
   }
+}
+
+// Rough runs have few rounds in which shards compete, since many of their nodes are silent.
+test "shards that compete for slots get them in order, and then the disks are evened out" (
+  seed: u32,
+) {
+  set_time_limit(120s)
+  var world = World(seed)
+  for _ in 0..25 {
+    world.now += 1s
+    for at in 0..7 {
+      if world.rng.below(3) == 0 { world.work(at) }
+      world.check_in(at, loses_reply: false)
+    }
+
+    for _ in 0..world.rng.below(4) { world.upset(world.rng.below(7)) }
+    world.commit(world.propose())
+    world.audit()
+  }
+
+  expect world.settles()
 }

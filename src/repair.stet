@@ -7,24 +7,32 @@ import ./shard { Shard, last_tier }
 pub fn propose_repairs(edit round: Round) -> Bool {
   var has_backlog = false, reserved = Set<Text>()
 
-  // Tier 0 has nothing to copy from. A shard that gets a transfer comes up again in a later tier.
+  // Tier 0 has nothing to copy from. A shard that gets a transfer comes up again in a later tier,
+  // or in another pass over this one, as when its new copy shares a rack with one that's leaving.
   for tier in 1..=last_tier {
-    var waiting_sources = Set<Text>()
-    shards = copy round.draft.shards
-    for row in shards.all_by(it => it.queue).under(tier) {
-      if round.is_full() { return true }
+    var waiting_sources = Set<Text>(), needs_a_pass = true
+    while needs_a_pass {
+      needs_a_pass = false
+      shards = copy round.draft.shards
+      for row in shards.all_by(it => it.queue).under(tier) {
+        if round.is_full() { return true }
 
-      shard = row.value()
-      sources = shard.sources().filter(node => round.loads.has(node))
-      source = best_source(round, shard, sources, reserved) else {
-        if not sources.is_empty() { has_backlog = true }
-        continue
-      }
+        shard = row.value()
+        sources = shard.sources().filter(node => round.loads.has(node))
+        source = best_source(round, shard, sources, reserved) else {
+          has_backlog =
+            has_backlog or (not sources.is_empty() and best_target(round, shard) is not :nowhere)
+          continue
+        }
 
-      match best_target(round, shard) {
-        :found(target) => round.propose(Proposal { shard: row.key(), source, target })
-        :all_busy => _ = waiting_sources.add(source)
-        :nowhere => {}
+        match best_target(round, shard) {
+          :found(target) => {
+            round.propose(Proposal { shard: row.key(), source, target })
+            if tier_of(round, row.key()) == tier { needs_a_pass = true }
+          }
+          :all_busy => _ = waiting_sources.add(source)
+          :nowhere => {}
+        }
       }
     }
 
@@ -33,6 +41,12 @@ pub fn propose_repairs(edit round: Round) -> Bool {
   }
 
   has_backlog or not reserved.is_empty()
+}
+
+fn tier_of(round: Round, name: Str) -> Int? {
+  shard = try round.draft.shards.get(name)
+  (tier, _) = try shard.place_in_queue()
+  tier
 }
 
 fn best_source(round: Round, shard: Shard, sources: [Text], reserved: Set<Text>) -> Text? {

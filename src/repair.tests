@@ -110,3 +110,14 @@ test "a repair comes before emptying a node, even of a shard's only copy" {
   _ = drain.set_draining(edit state, "a1", true)
   expect repair(edit state, Limits { transfers: 1 }) == ["short b1>d1"]
 }
+
+test "a shard whose new copy adds no rack is still ahead of safer ones" {
+  var state = State {}
+  register(edit state, ["rare"], 100, 3)
+  register(edit state, ["common"], 10, 2)
+  for node in ["a1", "b1"] { hear(edit state, node, ["rare"], free: 0) }
+  for node in ["c1", "d1"] { hear(edit state, node, ["common"], free: 0) }
+  for node in ["a2", "b2"] { hear(edit state, node) }
+  for node in ["a1", "b1", "c1"] { _ = drain.set_draining(edit state, node, true) }
+  expect repair(edit state, Limits { transfers: 2 }) == ["rare a1>a2", "rare b1>b2"]
+}

@@ -1,0 +1,194 @@
+// Judges a round's proposals by the order that NOTES.md gives: the most endangered shards, then
+// draining, and evening out last. It's slow and plain, and shares no code with the planner.
+import ./node { Node }
+import ./placement { Limits, Proposal }
+import ./shard { Replica, Status, Transfer }
+import ./state { State }
+
+data Sheet {
+  name: Text,
+  size: Int,
+  wanted: Int,
+  copies: Map<Text, Status>,
+  has_failed_on: Set<Text>,
+  turns: List<Int> = [],  // its danger at each transfer that this round has given it
+}
+
+type Referee { nodes: Map<Text, Node>, sheets: Map<Text, Sheet>, limits: Limits, now: Moment }
+
+pub fn judge_round(state: State, limits: Limits, now: Moment, proposals: [Proposal]) {
+  nodes = Map.of_pairs(state.nodes.all().to_list())
+  sheets = Map.of(state.shards.all().to_list(), ((name, shard)) => {
+    copies = Map.of_pairs(shard.replicas.map((node, it) => (copy node, copy it.status)))
+    has_failed_on = Set.of(nodes.keys().filter(node => shard.failures_on(node) > 0))
+    (copy name, Sheet { name, size: shard.size, wanted: shard.wanted, copies, has_failed_on })
+  })
+
+  var referee = Referee { nodes, sheets, limits, now }
+  repairs = proposals.filter(it => not it.is_move)
+  moves = proposals[repairs.size..]
+  for repair in repairs {
+    referee.judge_repair(repair)
+    referee.start(repair)
+  }
+
+  // Nothing that could have been repaired is left over.
+  if referee.transfers().size < limits.transfers {
+    expect referee.sheets.all((_, it) => not referee.could_start(it))
+  }
+
+  // Evening out waits for repairs, and for nothing else.
+  if referee.sheets.any((_, it) => referee.waits_for_a_slot(it)) {
+    expect moves.is_empty()
+  } else if proposals.is_empty() {
+    expect not referee.has_a_move()
+  }
+
+  for move in moves {
+    expect move.is_move
+      and referee.allows_move(referee.sheets[move.shard], move.source, move.target)
+    referee.start(move)
+  }
+}
+
+fn Referee.judge_repair(self, repair: Proposal) {
+  sheet = @sheets[repair.shard]
+  expect @is_short(sheet)
+  for _, other in @sheets {
+    if @rank(other) < @rank(sheet) { expect not @could_start(other) }
+
+    // A more endangered shard's only source isn't taken while that shard waits for a target.
+    if @danger(other) < @danger(sheet) and @waits_for_a_slot(other) {
+      expect @sources(other) != [repair.source]
+    }
+  }
+}
+
+fn Referee.start(edit self, proposal: Proposal) {
+  danger = @danger(@sheets[proposal.shard])
+  edit sheet = @sheets[proposal.shard]
+  sheet.turns.push(danger)
+  transfer = Transfer { source: proposal.source, is_move: proposal.is_move, advanced_at: @now }
+  sheet.copies[proposal.target] = :fetching(transfer)
+  if proposal.is_move { sheet.copies[proposal.source] = :spare }
+}
+
+// ## Repairs
+
+fn Referee.racks(self, sheet: Sheet, counts: fn(Status) -> Bool) -> Set<Text> {
+  Set.of(sheet.copies.filter((_, it) => counts(it)).keys().map(node => copy @nodes[node].rack))
+}
+
+fn Referee.planned_racks(self, sheet: Sheet) -> Set<Text> {
+  @racks(sheet, it => it is :kept | :fetching(_))
+}
+
+fn Referee.is_short(self, sheet: Sheet) -> Bool { @planned_racks(sheet).size < sheet.wanted }
+
+const only_draining = 100
+
+// The lower, the worse.
+fn Referee.danger(self, sheet: Sheet) -> Int {
+  racks = @racks(sheet, it => it is :kept | :spare | :fetching(_)).size
+  if racks < sheet.wanted { racks } else { only_draining }
+}
+
+fn Referee.rank(self, sheet: Sheet) -> (Int, Int, Int, Text) {
+  danger = @danger(sheet)
+  complete = @racks(sheet, it => it is :kept | :spare).size
+  (danger, sheet.turns.count(it => it == danger), complete, sheet.name)
+}
+
+fn Referee.is_up(self, node: Str) -> Bool {
+  not @nodes[node].is_lost and @now - @nodes[node].last_seen <= 30s
+}
+
+fn Referee.sources(self, sheet: Sheet) -> List<Text> {
+  sheet.copies.filter((node, it) => it is :kept | :spare and @is_up(node)).keys()
+}
+
+// Whether the node could take a copy, once it has a free slot.
+fn Referee.could_take(self, sheet: Sheet, node: Str) -> Bool {
+  promised = @transfers().filter(it => it.target == node).sum(it => it.size - it.copied)
+  @is_up(node)
+    and not @nodes[node].is_draining
+    and not sheet.copies.has(node)
+    and not @planned_racks(sheet).has(@nodes[node].rack)
+    and promised + sheet.size <= @nodes[node].free_bytes
+}
+
+fn Referee.waits_for_a_slot(self, sheet: Sheet) -> Bool {
+  @is_short(sheet)
+    and not @sources(sheet).is_empty()
+    and @nodes.any((node, _) => @could_take(sheet, node))
+}
+
+fn Referee.could_start(self, sheet: Sheet) -> Bool {
+  @is_short(sheet)
+    and @nodes.any(
+      (node, _) => @could_take(sheet, node) and @fetches(node) < @limits.fetches_per_node
+    )
+    and @sources(sheet).any(node => {
+      @sends(node) < @limits.sends_per_node and not @may_be_held_back(node, sheet)
+    })
+}
+
+fn Referee.may_be_held_back(self, source: Str, sheet: Sheet) -> Bool {
+  @sheets.any((_, it) => {
+    @danger(it) < @danger(sheet) and @sources(it).has(source) and @waits_for_a_slot(it)
+  })
+}
+
+data Underway { source: Text, target: Text, size: Int, copied: Int }
+
+fn Referee.transfers(self) -> List<Underway> {
+  var all = List<Underway>()
+  for _, sheet in @sheets {
+    for target, status in sheet.copies {
+      if status is :fetching(it) | :canceled(it) {
+        all.push(Underway { source: it.source, target, size: sheet.size, copied: it.copied })
+      }
+    }
+  }
+
+  all
+}
+
+fn Referee.fetches(self, node: Str) -> Int { @transfers().count(it => it.target == node) }
+fn Referee.sends(self, node: Str) -> Int { @transfers().count(it => it.source == node) }
+
+// ## Evening out
+
+// In billionths, with `plus` more bytes planned for the node.
+fn Referee.fullness(self, node: Str, plus: Int) -> Int {
+  var planned = plus, capacity: Int = @nodes[node].free_bytes
+  for _, sheet in @sheets {
+    status = sheet.copies.get(node) else continue
+    if status is :kept | :fetching(_) { planned += sheet.size }
+    capacity += if status is :fetching(it) | :canceled(it) { it.copied } else { sheet.size }
+  }
+
+  if planned >= capacity { 1_000_000_000 } else { planned * 1_000_000_000 / capacity }
+}
+
+fn Referee.allows_move(self, sheet: Sheet, source: Str, target: Str) -> Bool {
+  copies = sheet.copies.filter((_, it) => it is not :missing)
+  is_at_rest =
+    copies.size == sheet.wanted and copies.all((node, it) => it is :kept and @is_up(node))
+  if not is_at_rest or not copies.has(source) or sheet.has_failed_on.has(target) { return false }
+
+  var rest = copy sheet
+  rest.copies[source] = :spare
+  @fullness(source, 0) - @fullness(target, 0) > 100_000_000
+    and @fullness(target, sheet.size) <= @fullness(source, -sheet.size)
+    and @could_take(rest, target)
+    and @sends(source) == 0
+    and @fetches(target) == 0
+    and 2 * @transfers().size < @limits.transfers
+}
+
+fn Referee.has_a_move(self) -> Bool {
+  @sheets.any((_, sheet) => sheet.copies.any((source, _) => {
+    @nodes.any((target, _) => @allows_move(sheet, source, target))
+  }))
+}
