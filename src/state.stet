@@ -1,6 +1,7 @@
 // The stored data, and the rules that every change to it has to pass.
 import server/saved_state { Tx }
 import server/store
+import ./audit
 import ./node { Node }
 import ./shard { Shard }
 import ./units { Count }
@@ -25,6 +26,7 @@ pub data ShardIndexes {
   unsettled_on: store.Index<Text>,
 
   waiting_on: store.Index<Text>,  // the spare copies that can't go until their shards get another
+  dropping_on: store.Index<Text>,
   fetching_bytes: store.Index<Text>,  // the whole size of each shard that a node is to fetch
 
   // These add up the unfinished transfers, including canceled ones that may still be running.
@@ -47,6 +49,7 @@ ShardIndexes is store.Indexes<Text, Shard> {
       }
 
       if replica.status is :spare and is_short { @waiting_on.add(node) }
+      if replica.status is :dropping { @dropping_on.add(node) }
       if replica.status is :fetching(_) { @fetching_bytes.add_amount(node, shard.size) }
       if replica.transfer() is some(transfer) {
         @bytes_to.add_amount(node, shard.bytes_to_come(transfer))
@@ -94,44 +97,21 @@ pub fn State.responsive_holders(self, shard: Shard, now: Moment) -> List<Text> {
 
 pub State is saved_state.Stored {
   fn rules(before: State, after: State, edit tx: Tx) {
-    State { nodes, shards, removed: _ } = after
+    tx.guard_rule("a shard keeps its size", audit.sizes_are_fixed(before, after))
+    tx.guard_rule(
+      "a copy is dropped only when enough others are confirmed",
+      audit.new_drops_are_safe(before, after, tx.now)
+        and audit.repeated_drops_are_safe(before, after, tx.now),
+    )
 
-    sizes_are_fixed = shards.all_changes(before.shards, (_, was, now) => {
-      was is none or now is none or was?.size == now?.size
-    })
+    tx.guard_rule(
+      "a copy becomes complete only when its node checks in",
+      audit.complete_copies_were_reported(before, after),
+    )
 
-    tx.guard_rule("a shard keeps its size", sizes_are_fixed)
-
-    drops_are_safe = shards.all_changes(before.shards, (_, was, now) => {
-      shard = now else return true
-      has_new_drop = shard.replicas.any((node, replica) => {
-        replica.status is :dropping and was?.replicas.get(node)?.status != :dropping
-      })
-
-      not has_new_drop or confirmed_racks(shard, nodes, tx.now).size >= shard.wanted
-    })
-
-    tx.guard_rule("a copy is dropped only when enough others are confirmed", drops_are_safe)
-
-    fetches_fit = shards.all_changes(before.shards, (_, was, now) => {
-      shard = now else return true
-      shard.replicas.all((name, replica) => {
-        is_new = replica.status is :fetching(_)
-          and was?.replicas.get(name)?.status is not some(:fetching(_))
-
-        not is_new
-          or nodes.get(name) is some(node) and after.promised_bytes(name) <= node.free_bytes
-      })
-    })
-
-    tx.guard_rule("no more is promised to a node than it has room for", fetches_fit)
+    tx.guard_rule(
+      "no more is promised to a node than it has room for",
+      audit.new_fetches_fit(before, after),
+    )
   }
-}
-
-// This checks `Shard.decide_drop` from the nodes' own rows, so it shares no code with it.
-fn confirmed_racks(shard: Shard, nodes: store.Table<Text, Node>, now: Moment) -> Set<Text> {
-  Set.of(shard.replicas.filter_map((name, replica) => {
-    node = try nodes.get(name)
-    if replica.status is :kept and now - node.last_seen <= 30s { copy node.rack } else { none }
-  }))
 }

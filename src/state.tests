@@ -37,9 +37,33 @@ test "a copy is dropped only when enough others are confirmed" {
   var before = with_shard_on(["a1", "b1", "c1"], 2)
   expect allows(before, start + 30s, drop_from_c1)
   expect not allows(before, start + 31s, drop_from_c1)
+  expect not allows(before, start - 1ms, drop_from_c1)
 
-  before.nodes.put("b1", Node { rack: "a", last_seen: start })
+  b1 = Node { rack: "b", last_seen: start }
+  before.nodes.put("b1", each(Node { ..b1, rack: "a" }, Node { ..b1, is_lost: true }))
   expect not allows(before, start, drop_from_c1)
+}
+
+fn count_check_in(edit state: State, name: Str) {
+  _ = state.nodes.update(name, node => { node.sequence += 1 })
+}
+
+test "a drop that's sent again has to be confirmed again" {
+  var before = with_shard_on(["a1", "b1", "c1"], 2)
+  drop_from_c1(edit before)
+  expect allows(before, start + 30s, state => count_check_in(edit state, "c1"))
+  expect not allows(before, start + 31s, state => count_check_in(edit state, "c1"))
+  expect allows(before, start + 31s, state => count_check_in(edit state, "a1"))
+}
+
+test "a copy becomes complete only when its node checks in" {
+  caller = each("a1", "b1")
+  is_allowed = allows(with_shard_on(["a1"], 2), start, state => {
+    count_check_in(edit state, caller)
+    _ = state.shards.update("s", it => it.record(Holder { node: "b1", rack: "b" }, :held, start))
+  })
+
+  expect is_allowed == (caller == "b1")
 }
 
 fn fetch_to_b1(edit state: State) {

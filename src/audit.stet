@@ -1,0 +1,73 @@
+// The tests that `State.rules` makes of every change. Each goes by the stored rows, and shares no
+// code with what it checks.
+import ./shard { Shard }
+import ./state { State }
+
+pub fn sizes_are_fixed(before: State, after: State) -> Bool {
+  after.shards.all_changes(before.shards, (_, was, now) => {
+    was is none or now is none or was?.size == now?.size
+  })
+}
+
+pub fn new_drops_are_safe(before: State, after: State, now: Moment) -> Bool {
+  after.shards.all_changes(before.shards, (_, was, changed) => {
+    shard = changed else return true
+    has_new_drop = shard.replicas.any((node, replica) => {
+      replica.status is :dropping and was?.replicas.get(node)?.status != :dropping
+    })
+
+    not has_new_drop or is_confirmed(shard, after, now)
+  })
+}
+
+// An order that's sent again changes no shard, so this starts from the node that has checked in.
+pub fn repeated_drops_are_safe(before: State, after: State, now: Moment) -> Bool {
+  after.nodes.all_changes(before.nodes, (name, _, _) => {
+    if not has_checked_in(name, before, after) { return true }
+
+    for row in after.shards.all_with_key(it => it.dropping_on, name) {
+      if not is_confirmed(row.value(), after, now) { return false }
+    }
+
+    true
+  })
+}
+
+fn has_checked_in(name: Str, before: State, after: State) -> Bool {
+  after.nodes.get(name) is some(node) and before.nodes.get(name)?.sequence != node.sequence
+}
+
+fn is_confirmed(shard: Shard, state: State, now: Moment) -> Bool {
+  racks = shard.replicas.filter_map((name, replica) => {
+    node = try state.nodes.get(name)
+    is_heard = not node.is_lost and 0s <= now - node.last_seen <= 30s
+    if replica.status is :kept and is_heard { copy node.rack } else { none }
+  })
+
+  Set.of(racks).size >= shard.wanted
+}
+
+// Only a node's own word makes its copy count.
+pub fn complete_copies_were_reported(before: State, after: State) -> Bool {
+  after.shards.all_changes(before.shards, (_, was, changed) => {
+    shard = changed else return true
+    shard.replicas.all((name, replica) => {
+      replica.status is not (:kept | :spare)
+        or was?.replicas.get(name)?.status is some(:kept | :spare)
+        or has_checked_in(name, before, after)
+    })
+  })
+}
+
+pub fn new_fetches_fit(before: State, after: State) -> Bool {
+  after.shards.all_changes(before.shards, (_, was, changed) => {
+    shard = changed else return true
+    shard.replicas.all((name, replica) => {
+      is_new =
+        replica.status is :fetching(_) and was?.replicas.get(name)?.status is not some(:fetching(_))
+
+      not is_new
+        or after.nodes.get(name) is some(node) and after.promised_bytes(name) <= node.free_bytes
+    })
+  })
+}
