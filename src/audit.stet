@@ -1,6 +1,7 @@
 // The tests that `State.rules` makes of every change. Each goes by the stored rows, and shares no
 // code with what it checks.
-import ./shard { Shard }
+import ./node { Node }
+import ./shard { Replica, Shard }
 import ./state { State }
 
 pub fn sizes_are_fixed(before: State, after: State) -> Bool {
@@ -70,4 +71,63 @@ pub fn new_fetches_fit(before: State, after: State) -> Bool {
         or after.nodes.get(name) is some(node) and after.promised_bytes(name) <= node.free_bytes
     })
   })
+}
+
+// A copy carries its node's rack and draining mark, and an edit to either row could part them.
+pub fn copies_follow_nodes(before: State, after: State) -> Bool {
+  after.shards.all_changes(before.shards, (_, was, changed) => {
+    shard = changed else return true
+    shard.replicas.all((name, replica) => {
+      is_as_it_was = was?.replicas.get(name) is some(earlier)
+        and earlier.rack == replica.rack
+        and earlier.is_draining == replica.is_draining
+
+      is_as_it_was or describes(replica, after.nodes.get(name))
+    })
+  })
+}
+
+pub fn nodes_take_their_copies(before: State, after: State) -> Bool {
+  after.nodes.all_changes(before.nodes, (name, was, node) => {
+    if was?.rack == node?.rack and was?.is_draining == node?.is_draining { return true }
+
+    after.shards_on(name).all(key => {
+      after.shards.get(key)?.replicas.get(name) is some(replica) and describes(replica, node)
+    })
+  })
+}
+
+fn describes(replica: Replica, node: Node?) -> Bool {
+  node?.rack == replica.rack and node?.is_draining == replica.is_draining
+}
+
+// How far a change moves a node's totals, going by the rows that it edits.
+data Shift { promised_bytes: Int = 0, fetches: Int = 0, sends: Int = 0 }
+
+// The prover can't see into an index's sums, so each change is checked against them instead.
+pub fn totals_add_up(before: State, after: State) -> Bool {
+  var shifts = Map<Text, Shift>()
+  _ = after.shards.all_changes(before.shards, (_, was, now) => {
+    if was is some(shard) { add_transfers(edit shifts, shard, -1) }
+    if now is some(shard) { add_transfers(edit shifts, shard, 1) }
+    true
+  })
+
+  Int(after.transfer_count()) - before.transfer_count() == shifts.values().sum(it => it.fetches)
+    and shifts.all((node, shift) => {
+      Int(after.promised_bytes(node)) - before.promised_bytes(node) == shift.promised_bytes
+        and Int(after.fetch_count(node)) - before.fetch_count(node) == shift.fetches
+        and Int(after.send_count(node)) - before.send_count(node) == shift.sends
+    })
+}
+
+fn add_transfers(edit shifts: Map<Text, Shift>, shard: Shard, sign: Int) {
+  for node, replica in shard.replicas {
+    if replica.status is :fetching(transfer) | :canceled(transfer) {
+      edit target = shifts.get_or_insert(node, Shift {})
+      target.promised_bytes += sign * (shard.size - transfer.copied)
+      target.fetches += sign
+      shifts.get_or_insert(transfer.source, Shift {}).sends += sign
+    }
+  }
 }

@@ -70,11 +70,13 @@ pub fn State.shard_count(self, node: Str) -> Int {
   @shards.count_by(it => it.kept_on, node) + @shards.count_by(it => it.unsettled_on, node)
 }
 
-pub fn State.edit_shards_on(edit self, node: Str, change: fn(edit Shard)) {
+pub fn State.shards_on(self, node: Str) -> List<Text> {
   kept = @shards.all_with_key(it => it.kept_on, node).keys()
-  for name in kept + @shards.all_with_key(it => it.unsettled_on, node).keys() {
-    _ = @shards.update(name, shard => change(edit shard))
-  }
+  kept + @shards.all_with_key(it => it.unsettled_on, node).keys()
+}
+
+pub fn State.edit_shards_on(edit self, node: Str, change: fn(edit Shard)) {
+  for name in @shards_on(node) { _ = @shards.update(name, shard => change(edit shard)) }
 }
 
 pub fn State.stored_bytes(self, node: Str) -> Int {
@@ -113,5 +115,12 @@ pub State is saved_state.Stored {
       "no more is promised to a node than it has room for",
       audit.new_fetches_fit(before, after),
     )
+
+    tx.guard_rule(
+      "a copy has its node's rack and draining mark",
+      audit.copies_follow_nodes(before, after) and audit.nodes_take_their_copies(before, after),
+    )
+
+    tx.guard_rule("the totals are those of the transfers", audit.totals_add_up(before, after))
   }
 }

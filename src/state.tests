@@ -79,3 +79,25 @@ test "no more is promised to a node than it has room for" {
   before.nodes.put("b1", Node { rack: "b", free_bytes: free, last_seen: start })
   expect allows(before, start, fetch_to_b1) == (free == 60)
 }
+
+test "a copy can't be given another rack or draining mark than its node's" {
+  a1 = Holder { node: "a1", rack: "a" }
+  holder = each(a1, Holder { ..a1, rack: "b" }, Holder { ..a1, is_draining: true })
+  is_allowed = allows(with_shard_on(["a1"], 2), start, state => {
+    _ = state.shards.update("s", it => it.record(holder, :held, start))
+  })
+
+  expect is_allowed == (holder == a1)
+}
+
+test "a node can't move, drain or go without its copies" {
+  before = with_shard_on(["a1", "b1"], 1)  // a1's is kept, b1's is spare, and c1 has none.
+  name = each("a1", "b1", "c1")
+  is_allowed = allows(before, start, state => match each(0..3) {
+    0 => _ = state.nodes.update(name, node => { node.rack = "z" })
+    1 => _ = state.nodes.update(name, node => { node.is_draining = true })
+    else => state.nodes.remove(name)
+  })
+
+  expect is_allowed == (name == "c1")
+}
