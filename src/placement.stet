@@ -1,5 +1,5 @@
 // Where a new copy may go. The planners only propose transfers, and `start_transfer` decides.
-import ./shard { Holder, Shard }
+import ./shard { Holder, Replica, Shard }
 import ./state { State }
 import ./node { Health, Node }
 import ./units { max_shards_per_node }
@@ -84,16 +84,17 @@ pub data Proposal { shard: Text, source: Text, target: Text, is_move: Bool = fal
 // Returns false, and changes nothing, if the transfer isn't allowed. Proposals are made from an
 // earlier state, so that's no error.
 pub fn start_transfer(edit state: State, proposal: Proposal, limits: Limits, now: Moment) -> Bool {
-  claim if result {
-    (old state).nodes.row(proposal.target) is some(node)
-      and (old state).shards.row(proposal.shard) is some(it)
-      and (old state).promised_bytes(proposal.target) + it.size <= node.free_bytes
-  }
+  claim result == may_start(old state, proposal, limits, now)
+  claim if not result { identical(state, old state) }
 
+  // The transfer is recorded on its shard, and no other row changes.
   claim if result {
-    (old state).fetch_count(proposal.target) < limits.fetches_per_node
-      and (old state).send_count(proposal.source) < limits.sends_per_node
-      and (old state).transfer_count() < limits.transfers
+    (old state).shards.row(proposal.shard) is some(was)
+      and state.shards.row(proposal.shard) is some(it)
+      and state.nodes.row(proposal.target) is some(node)
+      and records(was, it, proposal, node.rack)
+      and state.shards.differs_only_at(old state.shards, proposal.shard)
+      and identical(state, State { ..old state, shards: state.shards })
   }
 
   var shard = state.shards.get(proposal.shard) else return false
@@ -113,4 +114,59 @@ pub fn start_transfer(edit state: State, proposal: Proposal, limits: Limits, now
   shard.start_fetch(holder, source.name, proposal.is_move, now)
   state.shards.put(proposal.shard, shard)
   true
+}
+
+spec fn may_start(state: State, proposal: Proposal, limits: Limits, now: Moment) -> Bool {
+  state.shards.row(proposal.shard) is some(shard)
+    and state.nodes.row(proposal.target) is some(target)
+    and state.has_heard_from(proposal.source, now)
+    and state.has_heard_from(proposal.target, now)
+    and not target.is_draining
+    and has_place_for(shard, proposal, target.rack)
+    and (not proposal.is_move or is_settled(shard, state, now))
+    and state.promised_bytes(proposal.target) + shard.size <= target.free_bytes
+    and state.shard_count(proposal.target) + target.unknown_shards < max_shards_per_node
+    and state.fetch_count(proposal.target) < limits.fetches_per_node
+    and state.send_count(proposal.source) < limits.sends_per_node
+    and state.transfer_count() < limits.transfers
+}
+
+// A repair fills a gap in the plan, and a move takes its source's place there.
+spec fn has_place_for(shard: Shard, proposal: Proposal, rack: Str) -> Bool {
+  planned = shard.planned_count()
+  (if proposal.is_move { planned == shard.wanted } else { planned < shard.wanted })
+    and shard.replicas.get(proposal.source)?.status is some(:kept | :spare)
+    and not shard.replicas.has(proposal.target)
+    and every node, it in shard.replicas {
+      if it.status is :kept | :fetching(_) and it.rack == rack {
+        proposal.is_move and node == proposal.source
+      }
+    }
+}
+
+spec fn is_settled(shard: Shard, state: State, now: Moment) -> Bool {
+  every node, it in shard.replicas {
+    it.status is :missing or (it.status is :kept and state.has_heard_from(node, now))
+  }
+}
+
+// The target has all of the shard still to fetch. Only a move touches another copy, its source's.
+spec fn records(was: Shard, shard: Shard, proposal: Proposal, rack: Str) -> Bool {
+  shard.size == was.size
+    and shard.wanted == was.wanted
+    and shard.replicas.get(proposal.target) is some(new)
+    and new.rack == rack
+    and not new.is_draining
+    and new.status is :fetching(transfer)
+    and transfer.source == proposal.source
+    and transfer.is_move == proposal.is_move
+    and transfer.copied == 0
+    and every node: Text {
+      if node == proposal.source and proposal.is_move {
+        was.replicas.get(node) is some(it)
+          and shard.replicas.get(node) == Replica { ..it, status: :spare }
+      } else if node != proposal.target {
+        shard.replicas.get(node) == was.replicas.get(node)
+      }
+    }
 }

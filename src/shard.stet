@@ -83,7 +83,11 @@ pub fn Shard.set_wanted(edit self, wanted: CopyCount) {
   replan(edit @replicas, @wanted)
 }
 
-pub fn Shard.planned_count(self) -> Int { @replicas.count((_, it) => it.is_planned()) }
+pub fn Shard.planned_count(self) -> Int {
+  claim result == @replicas.count((_, it) => it.status is :kept | :fetching(_))
+
+  @replicas.count((_, it) => it.is_planned())
+}
 
 pub fn Shard.plans_on(self, rack: Str) -> Bool {
   @replicas.any((_, it) => it.is_planned() and it.rack == rack)
@@ -95,6 +99,10 @@ pub fn Shard.is_complete_on(self, rack: Str) -> Bool {
 
 // The nodes that the shard can be fetched from.
 pub fn Shard.sources(self) -> List<Text> {
+  claim every node: Text {
+    result.has(node) == (@replicas.get(node)?.status is some(:kept | :spare))
+  }
+
   @replicas.filter_map((node, it) => if it.is_complete() { copy node } else { none })
 }
 

@@ -93,7 +93,14 @@ pub fn State.fetch_count(self, node: Str) -> Size { @shards.sum_by(it => it.tran
 pub fn State.send_count(self, node: Str) -> Size { @shards.sum_by(it => it.transfers_from, node) }
 pub fn State.transfer_count(self) -> Size { @shards.sum_by(it => it.transfers, 0) }
 
+// The node checked in during the last 30 seconds, and hasn't been given up on since.
+pub spec fn State.has_heard_from(self, name: Str, now: Moment) -> Bool {
+  @nodes.row(name) is some(node) and not node.is_lost and 0s <= now - node.last_seen <= 30s
+}
+
 pub fn State.responsive_holders(self, shard: Shard, now: Moment) -> List<Text> {
+  claim every name, _ in shard.replicas { result.has(name) == @has_heard_from(name, now) }
+
   shard.replicas.keys().filter(name => @nodes.get(name) is some(node) and node.is_responsive(now))
 }
 
