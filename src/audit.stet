@@ -116,7 +116,7 @@ pub fn totals_add_up(before: State, after: State) -> Bool {
   Int(after.transfer_count()) - before.transfer_count() == shifts.values().sum(it => it.fetches)
     and shifts.all((node, shift) => {
       Int(after.promised_bytes(node)) - before.promised_bytes(node) == shift.promised_bytes
-        and Int(after.fetch_count(node)) - before.fetch_count(node) == shift.fetches
+        and after.fetch_count(node) - before.fetch_count(node) == shift.fetches
         and Int(after.send_count(node)) - before.send_count(node) == shift.sends
     })
 }

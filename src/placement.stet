@@ -97,6 +97,16 @@ pub fn start_transfer(edit state: State, proposal: Proposal, limits: Limits, now
       and identical(state, State { ..old state, shards: state.shards })
   }
 
+  // It takes up the shard's whole size and one slot of each kind, going by the rows.
+  claim if result {
+    (was, source, target) = (old state, proposal.source, proposal.target)
+    was.shards.row(proposal.shard) is some(it)
+      and state.bytes_in_rows_to(target) == was.bytes_in_rows_to(target) + it.size
+      and state.fetch_count(target) == min(was.fetch_count(target) + 1, 1 << 50)
+      and state.transfers_in_rows_from(source) == was.transfers_in_rows_from(source) + 1
+      and state.transfers_in_rows() == was.transfers_in_rows() + 1
+  }
+
   var shard = state.shards.get(proposal.shard) else return false
   source = load_of(state, proposal.source, state.nodes.get(proposal.source) else return false, now)
   target = load_of(state, proposal.target, state.nodes.get(proposal.target) else return false, now)

@@ -3,7 +3,7 @@ import server/saved_state { Tx }
 import server/store
 import ./audit
 import ./node { Node }
-import ./shard { Shard }
+import ./shard { Shard, Transfer }
 import ./units { Count }
 
 pub type State {
@@ -38,6 +38,15 @@ pub data ShardIndexes {
 
 ShardIndexes is store.Indexes<Text, Shard> {
   fn add_keys(edit self, _name: Text, shard: Shard) {
+    claim every node: Text {
+      status = shard.replicas.get(node)?.status
+      @kept_on.has(node) == ((old @kept_on).has(node) or status is some(:kept))
+        and @unsettled_on.has(node)
+          == ((old @unsettled_on).has(node) or status is not (none | some(:kept)))
+        and @transfers_to.has(node)
+          == ((old @transfers_to).has(node) or transfer_to(shard, node) is not none)
+    }
+
     if shard.place_in_queue() is some(place) { @queue.add(place) }
 
     is_short = shard.replicas.count((_, it) => it.status is :kept) < shard.wanted
@@ -53,7 +62,7 @@ ShardIndexes is store.Indexes<Text, Shard> {
       if replica.status is :fetching(_) { @fetching_bytes.add_amount(node, shard.size) }
       if replica.transfer() is some(transfer) {
         @bytes_to.add_amount(node, shard.bytes_to_come(transfer))
-        @transfers_to.add_amount(node, 1)
+        @transfers_to.add(node)
         @transfers_from.add_amount(transfer.source, 1)
         @transfers.add_amount(0, 1)
       }
@@ -70,7 +79,13 @@ pub fn State.shard_count(self, node: Str) -> Int {
   @shards.count_by(it => it.kept_on, node) + @shards.count_by(it => it.unsettled_on, node)
 }
 
+pub spec fn State.has_copy(self, name: Str, node: Str) -> Bool {
+  @shards.row(name) is some(shard) and shard.replicas.has(node)
+}
+
 pub fn State.shards_on(self, node: Str) -> List<Text> {
+  claim every name: Text { result.has(name) == @has_copy(name, node) }
+
   kept = @shards.all_with_key(it => it.kept_on, node).keys()
   kept + @shards.all_with_key(it => it.unsettled_on, node).keys()
 }
@@ -88,10 +103,58 @@ pub fn State.planned_bytes(self, node: Str) -> Int {
   Int(@shards.sum_by(it => it.kept_on, node)) + @shards.sum_by(it => it.fetching_bytes, node)
 }
 
-pub fn State.promised_bytes(self, node: Str) -> Size { @shards.sum_by(it => it.bytes_to, node) }
-pub fn State.fetch_count(self, node: Str) -> Size { @shards.sum_by(it => it.transfers_to, node) }
-pub fn State.send_count(self, node: Str) -> Size { @shards.sum_by(it => it.transfers_from, node) }
-pub fn State.transfer_count(self) -> Size { @shards.sum_by(it => it.transfers, 0) }
+// The prover can follow an index's count of rows, but not its sums. So three of these are only
+// tested here, and `audit.totals_add_up` checks them on every change.
+pub fn State.promised_bytes(self, node: Str) -> Size {
+  tested claim result == @bytes_in_rows_to(node)
+
+  @shards.sum_by(it => it.bytes_to, node)
+}
+
+pub fn State.fetch_count(self, node: Str) -> Int {
+  claim result == min(@transfers_in_rows_to(node), 1 << 50)
+
+  @shards.count_by(it => it.transfers_to, node)
+}
+
+pub fn State.send_count(self, node: Str) -> Size {
+  tested claim result == @transfers_in_rows_from(node)
+
+  @shards.sum_by(it => it.transfers_from, node)
+}
+
+pub fn State.transfer_count(self) -> Size {
+  tested claim result == @transfers_in_rows()
+
+  @shards.sum_by(it => it.transfers, 0)
+}
+
+// What those four stand for, with no index.
+pub spec fn State.bytes_in_rows_to(self, node: Str) -> Int {
+  @shards.sum(shard => if transfer_to(shard, node) is some(it) {
+    shard.size - it.copied
+  } else {
+    0
+  })
+}
+
+spec fn State.transfers_in_rows_to(self, node: Str) -> Int {
+  @shards.contents().filter((_, shard) => transfer_to(shard, node) is not none).size()
+}
+
+pub spec fn State.transfers_in_rows_from(self, node: Str) -> Int {
+  @shards.sum(shard => shard.replicas.count((_, replica) => {
+    replica.status is :fetching(it) | :canceled(it) and it.source == node
+  }))
+}
+
+pub spec fn State.transfers_in_rows(self) -> Int {
+  @shards.sum(shard => shard.replicas.count((_, it) => it.status is :fetching(_) | :canceled(_)))
+}
+
+spec fn transfer_to(shard: Shard, node: Str) -> Transfer? {
+  if shard.replicas.get(node)?.status is some(:fetching(it) | :canceled(it)) { it } else { none }
+}
 
 // The node checked in during the last 30 seconds, and hasn't been given up on since.
 pub spec fn State.has_heard_from(self, name: Str, now: Moment) -> Bool {
