@@ -33,47 +33,24 @@ pub data Orders is Json {
 pub data StaleReport { last_sequence: Count }
 
 pub fn check_in(edit state: State, name: Str, report: Report, now: Moment) -> Orders {
+  claim if (old state).copies_match_nodes() { state.copies_match_nodes() }
+
   if state.last_sequence(name) is some(last_sequence) and report.sequence <= last_sequence {
     fail StaleReport { last_sequence }
   }
 
   known = state.nodes.get(name)
-  var orders = Orders {}, wishes = List<Wish>()
   is_draining = known?.is_draining == true
   holder = Holder { node: name, rack: report.rack, is_draining }
-  for shard_name, sighting in news_in(report, state, name, has_moved: known?.rack != report.rack) {
-    var shard = state.shards.get(shard_name) else {
-      if sighting is :held {
-        orders.unknown.push(shard_name)
-      } else {
-        orders.cancel.push(shard_name)
-      }
-
-      continue
-    }
-
-    shard.record(holder, sighting, now)
-    if shard.decide_drop(name, state.responsive_holders(shard, now)) {
-      orders.drop.push(shard_name)
-    }
-
-    match shard.replicas.get(name)?.status {
-      some(:fetching(transfer)) => wishes.push(wish_for(shard_name, shard, transfer))
-      some(:canceled(_)) => orders.cancel.push(shard_name)
-      else => if sighting is :copying(_) { orders.cancel.push(shard_name) }
-    }
-
-    state.shards.put(shard_name, shard)
-  }
+  news = news_in(report, state, name, has_moved: known?.rack != report.rack)
+  var (orders, wishes) = record_news(edit state, holder, news, now)
 
   // The disk may have filled since these were planned. The most endangered get what's left.
   wishes.sort_by(wish => wish.complete_copies)
   (fitting, too_large) = split_by_room(wishes.map(wish => wish.fetch), report.free_bytes)
   orders.fetch = fitting
-  for fetch in too_large {
-    _ = state.shards.update(fetch.shard, shard => shard.cancel_fetch(name))
-    orders.cancel.push(fetch.shard)
-  }
+  cancel_fetches(edit state, name, too_large)
+  orders.cancel += too_large.map(fetch => fetch.shard)
 
   state.nodes.put(name, Node {
     rack: report.rack,
@@ -85,6 +62,75 @@ pub fn check_in(edit state: State, name: Str, report: Report, now: Moment) -> Or
   })
 
   orders
+}
+
+// Returns all of the orders but the fetches, which have yet to be given room.
+fn record_news(
+  edit state: State,
+  holder: Holder,
+  news: Map<Text, Sighting>,
+  now: Moment,
+) -> (Orders, List<Wish>) {
+  claim identical(state, State { ..old state, shards: state.shards })
+  claim state.is_edited_at(old state, holder.node)
+  claim every name: Text {
+    if news.has(name) {
+      is_recorded(state, name, holder)
+    } else {
+      identical(state.shards.row(name), (old state).shards.row(name))
+    }
+  }
+
+  var orders = Orders {}, wishes = List<Wish>()
+  for name, sighting in news {
+    invariant identical(state, State { ..old state, shards: state.shards })
+    invariant state.is_edited_at(old state, holder.node)
+    invariant every key: Text {
+      if news.has(key) and not _rest.has(key) {
+        is_recorded(state, key, holder)
+      } else {
+        identical(state.shards.row(key), (old state).shards.row(key))
+      }
+    }
+
+    var shard = state.shards.get(name) else {
+      if sighting is :held { orders.unknown.push(name) } else { orders.cancel.push(name) }
+      continue
+    }
+
+    shard.record(holder, sighting, now)
+    if shard.decide_drop(holder.node, state.responsive_holders(shard, now)) {
+      orders.drop.push(name)
+    }
+
+    match shard.replicas.get(holder.node)?.status {
+      some(:fetching(transfer)) => wishes.push(wish_for(name, shard, transfer))
+      some(:canceled(_)) => orders.cancel.push(name)
+      else => if sighting is :copying(_) { orders.cancel.push(name) }
+    }
+
+    state.shards.put(name, shard)
+  }
+
+  (orders, wishes)
+}
+
+spec fn is_recorded(state: State, name: Str, holder: Holder) -> Bool {
+  if state.copy_of(name, holder.node) is some(it) {
+    it.rack == holder.rack and it.is_draining == holder.is_draining
+  }
+}
+
+fn cancel_fetches(edit state: State, node: Str, fetches: [Fetch]) {
+  claim identical(state, State { ..old state, shards: state.shards })
+  claim state.is_replanned_from(old state)
+
+  for fetch in fetches {
+    invariant identical(state, State { ..old state, shards: state.shards })
+    invariant state.is_replanned_from(old state)
+
+    _ = state.shards.update(fetch.shard, shard => shard.cancel_fetch(node))
+  }
 }
 
 // A fetch that's in its shard's plan.
@@ -122,18 +168,33 @@ fn split_by_room(fetches: [Fetch], free_bytes: Size) -> (List<Fetch>, List<Fetch
 // Returns what the report says about each shard that needs a look. Most of a node's copies have to
 // stay and are still held, and the indexes rule those out without reading their rows.
 fn news_in(report: Report, state: State, node: Str, has_moved: Bool) -> Map<Text, Sighting> {
+  claim if has_moved {
+    every name: Text {
+      if state.copy_of(name, node) is not none { result.has(name) }
+    }
+  }
+
   var news = Map<Text, Sighting>()
   for name in report.held { news[name] = :held }
 
   // A shard that's in both lists isn't taken for complete.
   for progress in report.copying { news[progress.shard] = :copying(progress.copied_bytes) }
 
-  for name in state.shards.all_with_key(it => it.unsettled_on, node).keys() {
+  unsettled = state.shards.all_with_key(it => it.unsettled_on, node).keys()
+  for done, name in unsettled {
+    invariant every earlier in unsettled[..done] { news.has(earlier) }
+
     if not news.has(name) { news[name] = :absent }
   }
 
   kept = state.shards.all_with_key(it => it.kept_on, node).keys()
-  for name in kept + state.shards.all_with_key(it => it.waiting_on, node).keys() {
+  staying = kept + state.shards.all_with_key(it => it.waiting_on, node).keys()
+  for done, name in staying {
+    invariant if has_moved {
+      every earlier in unsettled { news.has(earlier) }
+        and every earlier in staying[..done] { news.has(earlier) }
+    }
+
     if news.get_or_insert(name, :absent) is :held and not has_moved { news.swap_remove(name) }
   }
 

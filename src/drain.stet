@@ -5,9 +5,11 @@ import ./state { State }
 
 // Returns the node as it now is, or none if there's no such node.
 pub fn set_draining(edit state: State, name: Str, is_draining: Bool) -> Node? {
+  claim if (old state).copies_match_nodes() { state.copies_match_nodes() }
+
   node = Node { ..try state.nodes.get(name), is_draining }
   state.nodes.put(name, node)
-  state.edit_shards_on(name, shard => shard.set_draining(name, is_draining))
+  state.edit_shards_on(name, :draining(is_draining))
   node
 }
 

@@ -86,6 +86,7 @@ pub data Proposal { shard: Text, source: Text, target: Text, is_move: Bool = fal
 pub fn start_transfer(edit state: State, proposal: Proposal, limits: Limits, now: Moment) -> Bool {
   claim result == may_start(old state, proposal, limits, now)
   claim if not result { identical(state, old state) }
+  claim if (old state).copies_match_nodes() { state.copies_match_nodes() }
 
   // The transfer is recorded on its shard, and no other row changes.
   claim if result {
@@ -102,9 +103,12 @@ pub fn start_transfer(edit state: State, proposal: Proposal, limits: Limits, now
     (was, source, target) = (old state, proposal.source, proposal.target)
     was.shards.row(proposal.shard) is some(it)
       and state.bytes_in_rows_to(target) == was.bytes_in_rows_to(target) + it.size
-      and state.fetch_count(target) == min(was.fetch_count(target) + 1, 1 << 50)
       and state.transfers_in_rows_from(source) == was.transfers_in_rows_from(source) + 1
       and state.transfers_in_rows() == was.transfers_in_rows() + 1
+  }
+
+  claim if result {
+    state.fetch_count(proposal.target) == min((old state).fetch_count(proposal.target) + 1, 1 << 50)
   }
 
   var shard = state.shards.get(proposal.shard) else return false
@@ -124,6 +128,17 @@ pub fn start_transfer(edit state: State, proposal: Proposal, limits: Limits, now
   shard.start_fetch(holder, source.name, proposal.is_move, now)
   state.shards.put(proposal.shard, shard)
   true
+}
+
+// Starts those that are still allowed.
+pub fn start_transfers(edit state: State, proposals: [Proposal], limits: Limits, now: Moment) {
+  claim if (old state).copies_match_nodes() { state.copies_match_nodes() }
+
+  for proposal in proposals {
+    invariant if (old state).copies_match_nodes() { state.copies_match_nodes() }
+
+    _ = start_transfer(edit state, proposal, limits, now)
+  }
 }
 
 spec fn may_start(state: State, proposal: Proposal, limits: Limits, now: Moment) -> Bool {

@@ -41,8 +41,6 @@ fn plan_round(limits: Limits, edit bookmarks: Bookmarks) {
   bookmarks = next_bookmarks
   if proposals.is_empty() { return }
   database.change(rules.no_caller(), (state, tx) => {
-    for proposal in proposals {
-      _ = placement.start_transfer(edit state, proposal, limits, tx.now)
-    }
+    placement.start_transfers(edit state, proposals, limits, tx.now)
   })
 }

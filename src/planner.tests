@@ -185,9 +185,7 @@ fn World.propose(edit self) -> List<Proposal> {
 
 fn World.commit(edit self, proposals: [Proposal]) {
   (limits, now) = (@limits, @now)
-  @change(state => {
-    for it in proposals { _ = placement.start_transfer(edit state, it, limits, now) }
-  })
+  @change(state => placement.start_transfers(edit state, proposals, limits, now))
 }
 
 // What has to be true of the service's rows after any step.

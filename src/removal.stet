@@ -5,6 +5,8 @@ pub type Removal = done | not_found | in_use
 
 // No node is told to drop its copy, since no other would be left. They become unknown shards.
 pub fn forget_shard(edit state: State, name: Str) -> Removal {
+  claim if (old state).copies_match_nodes() { state.copies_match_nodes() }
+
   shard = state.shards.get(name) else return :not_found
   if shard.replicas.any((_, it) => it.transfer() is not none) { return :in_use }
 
@@ -18,12 +20,14 @@ pub fn forget_shard(edit state: State, name: Str) -> Removal {
 }
 
 pub fn remove_node(edit state: State, name: Str) -> Removal {
+  claim if (old state).copies_match_nodes() { state.copies_match_nodes() }
+
   node = state.nodes.get(name) else return :not_found
 
   // A running node would rejoin at its next check-in, and be filled just as it's switched off.
   if not node.is_lost { return :in_use }
 
-  state.edit_shards_on(name, shard => shard.forget(name))
+  state.edit_shards_on(name, :removed)
   state.nodes.remove(name)
   state.removed.put(name, node.sequence)
   :done

@@ -76,9 +76,39 @@ fn racks_are_apart(replicas: Map<Text, Replica>) -> Bool {
   }
 }
 
+// Choosing the plan again only takes a copy in or out of it, and never revives a transfer.
+pub spec fn is_replanned(was: Replica?, now: Replica?) -> Bool {
+  if was is some(before) {
+    now is some(after)
+      and after.rack == before.rack
+      and after.is_draining == before.is_draining
+      and match before.status {
+        :kept | :spare => after.status is :kept | :spare
+        :fetching(transfer) => after.status is :fetching(it) | :canceled(it) and it == transfer
+        :dropping | :missing | :canceled(_) => after.status == before.status
+      }
+  } else {
+    now is none
+  }
+}
+
+pub spec fn Shard.is_replanned_from(self, was: Shard) -> Bool {
+  @size == was.size
+    and every node: Text { is_replanned(was.replicas.get(node), @replicas.get(node)) }
+}
+
+// The same, apart from one node's copy.
+pub spec fn Shard.is_edited_at(self, was: Shard, edited: Str) -> Bool {
+  @size == was.size and @wanted == was.wanted and every node: Text {
+    node == edited or is_replanned(was.replicas.get(node), @replicas.get(node))
+  }
+}
+
 pub fn Shard.new(size: ShardSize, wanted: CopyCount) -> Shard { Shard { size, wanted } }
 
 pub fn Shard.set_wanted(edit self, wanted: CopyCount) {
+  claim @wanted == wanted and @is_replanned_from(old self)
+
   @wanted = wanted
   replan(edit @replicas, @wanted)
 }
@@ -163,6 +193,8 @@ pub fn Shard.make_way(edit self, node: Str) {
 }
 
 pub fn Shard.cancel_fetch(edit self, node: Str) {
+  claim @wanted == old @wanted and @is_replanned_from(old self)
+
   if @replicas.get(node) is some(replica) and replica.status is :fetching(transfer) {
     @replicas[node] = Replica { ..replica, status: :canceled(transfer) }
     replan(edit @replicas, @wanted)
@@ -170,6 +202,13 @@ pub fn Shard.cancel_fetch(edit self, node: Str) {
 }
 
 pub fn Shard.set_draining(edit self, node: Str, is_draining: Bool) {
+  claim @is_edited_at(old self, node)
+  claim if (old @replicas).get(node) is some(was) {
+    is_replanned(Replica { ..was, is_draining }, @replicas.get(node))
+  } else {
+    not @replicas.has(node)
+  }
+
   replica = @replicas.get(node) else return
   @replicas[node] = Replica { ..replica, is_draining }
   replan(edit @replicas, @wanted)
@@ -178,12 +217,19 @@ pub fn Shard.set_draining(edit self, node: Str, is_draining: Bool) {
 // A complete copy is remembered, to show operators where it was. If the node comes back, its report
 // says what it really has.
 pub fn Shard.lose(edit self, node: Str) {
+  claim @is_edited_at(old self, node)
+  claim if @replicas.get(node) is some(it) {
+    (old @replicas).get(node) is some(was) and it == Replica { ..was, status: :missing }
+  }
+
   replica = @replicas.swap_remove(node) else return
   if replica.is_complete() { @replicas[node] = Replica { ..replica, status: :missing } }
   replan(edit @replicas, @wanted)
 }
 
 pub fn Shard.forget(edit self, node: Str) {
+  claim @is_edited_at(old self, node) and not @replicas.has(node)
+
   @replicas.swap_remove(node)
   replan(edit @replicas, @wanted)
 }
@@ -192,6 +238,15 @@ pub fn Shard.forget(edit self, node: Str) {
 pub type Sighting = held | copying(Count) | absent
 
 pub fn Shard.record(edit self, holder: Holder, sighting: Sighting, now: Moment) {
+  claim @is_edited_at(old self, holder.node)
+  claim if @replicas.get(holder.node) is some(it) {
+    it.rack == holder.rack and it.is_draining == holder.is_draining
+  }
+
+  // The copy is whole exactly if its node says that it holds it.
+  claim (sighting is :held)
+    == (@replicas.get(holder.node)?.status is some(:kept | :spare | :dropping))
+
   was = copy @replicas.get(holder.node)
   var status = status_after(was?.status, sighting, @size, now)
   if was?.status is some(:fetching(transfer)) {
@@ -259,6 +314,10 @@ pub fn Shard.decide_drop(edit self, node: Str, responsive: [Text]) -> Bool {
   // The copy that goes is never counted toward another drop.
   claim if result { @replicas.get(node)?.status is some(:dropping) }
 
+  claim @is_edited_at(old self, node)
+  claim @replicas.get(node)?.rack == (old @replicas).get(node)?.rack
+    and @replicas.get(node)?.is_draining == (old @replicas).get(node)?.is_draining
+
   var replica = @replicas.get(node) else return false
   if replica.status is not (:spare | :dropping) { return false }
 
@@ -304,6 +363,7 @@ fn choose_plan(replicas: Map<Text, Replica>, wanted: CopyCount) -> Map<Text, Tex
 
 fn replan(edit replicas: Map<Text, Replica>, wanted: CopyCount) {
   claim racks_are_apart(replicas)
+  claim every node: Text { is_replanned((old replicas).get(node), replicas.get(node)) }
 
   plan = choose_plan(replicas, wanted)
   for node, edit replica in replicas {

@@ -37,12 +37,14 @@ fn Watch.overdue(edit self, state: State, now: MonotonicTime, grace: Duration) -
 
 // Returns false if the node has checked in since the report with this sequence, or is already lost.
 pub fn give_up_on(edit state: State, name: Str, sequence: Int) -> Bool {
+  claim if (old state).copies_match_nodes() { state.copies_match_nodes() }
+
   var node = state.nodes.get(name) else return false
   if node.sequence != sequence or node.is_lost { return false }
 
   node.is_lost = true
   state.nodes.put(name, node)
-  state.edit_shards_on(name, shard => shard.lose(name))
+  state.edit_shards_on(name, :lost)
   true
 }
 

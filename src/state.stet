@@ -3,7 +3,7 @@ import server/saved_state { Tx }
 import server/store
 import ./audit
 import ./node { Node }
-import ./shard { Shard, Transfer }
+import ./shard { Replica, Shard, Transfer, is_replanned }
 import ./units { Count }
 
 pub type State {
@@ -38,6 +38,12 @@ pub data ShardIndexes {
 
 ShardIndexes is store.Indexes<Text, Shard> {
   fn add_keys(edit self, _name: Text, shard: Shard) {
+    claim every node: Text {
+      if @waiting_on.has(node) {
+        (old @waiting_on).has(node) or shard.replicas.get(node)?.status is some(:spare)
+      }
+    }
+
     claim every node: Text {
       status = shard.replicas.get(node)?.status
       @kept_on.has(node) == ((old @kept_on).has(node) or status is some(:kept))
@@ -79,19 +85,68 @@ pub fn State.shard_count(self, node: Str) -> Int {
   @shards.count_by(it => it.kept_on, node) + @shards.count_by(it => it.unsettled_on, node)
 }
 
-pub spec fn State.has_copy(self, name: Str, node: Str) -> Bool {
-  @shards.row(name) is some(shard) and shard.replicas.has(node)
+pub spec fn State.copy_of(self, name: Str, node: Str) -> Replica? {
+  @shards.row(name)?.replicas.get(node)
+}
+
+pub spec fn State.is_replanned_from(self, was: State) -> Bool {
+  every name: Text {
+    every node: Text { is_replanned(was.copy_of(name, node), @copy_of(name, node)) }
+  }
+}
+
+// Only this node's copies have changed, though others may have entered or left their plans.
+pub spec fn State.is_edited_at(self, was: State, edited: Str) -> Bool {
+  every name: Text {
+    every node: Text {
+      node == edited or is_replanned(was.copy_of(name, node), @copy_of(name, node))
+    }
+  }
 }
 
 pub fn State.shards_on(self, node: Str) -> List<Text> {
-  claim every name: Text { result.has(name) == @has_copy(name, node) }
+  claim every name: Text { result.has(name) == (@copy_of(name, node) is not none) }
 
   kept = @shards.all_with_key(it => it.kept_on, node).keys()
   kept + @shards.all_with_key(it => it.unsettled_on, node).keys()
 }
 
-pub fn State.edit_shards_on(edit self, node: Str, change: fn(edit Shard)) {
-  for name in @shards_on(node) { _ = @shards.update(name, shard => change(edit shard)) }
+// What can happen to all of a node's copies at once.
+pub type NodeEvent = lost | removed | draining(Bool)
+
+pub fn State.edit_shards_on(edit self, node: Str, event: NodeEvent) {
+  claim identical(self, State { ..old self, shards: @shards }) and @is_edited_at(old self, node)
+  claim every name: Text {
+    shows(event, (old self).copy_of(name, node), @copy_of(name, node))
+  }
+
+  names = @shards_on(node)
+  for done, name in names {
+    invariant identical(self, State { ..old self, shards: @shards })
+      and @is_edited_at(old self, node)
+    invariant every key: Text {
+      if names[..done].has(key) {
+        shows(event, (old self).copy_of(key, node), @copy_of(key, node))
+      } else {
+        identical(@shards.row(key), (old @shards).row(key))
+      }
+    }
+
+    _ = @shards.update(name, shard => match event {
+      :lost => shard.lose(node)
+      :removed => shard.forget(node)
+      :draining(is_draining) => shard.set_draining(node, is_draining)
+    })
+  }
+}
+
+spec fn shows(event: NodeEvent, was: Replica?, now: Replica?) -> Bool {
+  after = now else return true
+  was is some(before) and after.rack == before.rack and match event {
+    :lost => after.status is :missing and after.is_draining == before.is_draining
+    :removed => false
+    :draining(is_draining) => after.is_draining == is_draining
+  }
 }
 
 pub fn State.stored_bytes(self, node: Str) -> Int {
@@ -167,6 +222,30 @@ pub fn State.responsive_holders(self, shard: Shard, now: Moment) -> List<Text> {
   shard.replicas.keys().filter(name => @nodes.get(name) is some(node) and node.is_responsive(now))
 }
 
+// Every copy is on a known node, and has that node's rack and draining mark.
+pub spec fn State.copies_match_nodes(self) -> Bool {
+  every name: Text {
+    every holder: Text {
+      if @copy_of(name, holder) is some(replica) {
+        @nodes.row(holder) is some(node)
+          and node.rack == replica.rack
+          and node.is_draining == replica.is_draining
+      }
+    }
+  }
+}
+
+pub proof fn new_state_matches() { claim State {}.copies_match_nodes() }
+
+// So the racks that a plan keeps apart are the ones that its nodes last reported.
+pub proof fn planned_nodes_are_on_separate_racks(state: State, name: Text, one: Text, other: Text) {
+  require state.copies_match_nodes() and one != other
+  require state.copy_of(name, one)?.status is some(:kept | :fetching(_))
+  require state.copy_of(name, other)?.status is some(:kept | :fetching(_))
+
+  claim state.nodes.row(one) is some(a) and state.nodes.row(other) is some(b) and a.rack != b.rack
+}
+
 pub State is saved_state.Stored {
   fn rules(before: State, after: State, edit tx: Tx) {
     tx.guard_rule("a shard keeps its size", audit.sizes_are_fixed(before, after))
@@ -192,5 +271,9 @@ pub State is saved_state.Stored {
     )
 
     tx.guard_rule("the totals are those of the transfers", audit.totals_add_up(before, after))
+
+    if not tx.skips_proof {
+      proved require if before.copies_match_nodes() { after.copies_match_nodes() }
+    }
   }
 }
