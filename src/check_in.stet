@@ -1,7 +1,7 @@
 // What a node's check-in does to the stored data, and what the node is told.
 import json { Json }
 import ./node { Node }
-import ./shard { Holder, Shard, Sighting, Transfer }
+import ./shard { Holder, Shard, Sighting, Transfer, is_whole }
 import ./state { State }
 import ./units { Count, Name, max_shards_per_node, max_transfers_per_node }
 
@@ -33,6 +33,25 @@ pub data Orders is Json {
 pub data StaleReport { last_sequence: Count }
 
 pub fn check_in(edit state: State, name: Str, report: Report, now: Moment) -> Orders {
+  // A report is refused exactly if it's no newer than the last, and then it changes nothing.
+  claim fails == ((old state).last_sequence(name) is some(last) and report.sequence <= last)
+  claim if fails { identical(state, old state) }
+
+  // Each drop in the reply leaves all the wanted copies, on other nodes that were heard from.
+  claim if succeeds {
+    every key in result.drop { may_drop(state.shards.row(key), name, old state, now) }
+  }
+
+  // This node has now been heard from, and no other has.
+  claim if succeeds {
+    state.nodes.differs_only_at((old state).nodes, name)
+      and state.nodes.row(name) is some(node)
+      and (node.last_seen, node.sequence, node.is_lost) == (now, report.sequence, false)
+      and node.rack == report.rack
+      and node.free_bytes == report.free_bytes
+  }
+
+  claim state.is_edited_at(old state, name)
   claim if (old state).copies_match_nodes() { state.copies_match_nodes() }
 
   if state.last_sequence(name) is some(last_sequence) and report.sequence <= last_sequence {
@@ -64,6 +83,14 @@ pub fn check_in(edit state: State, name: Str, report: Report, now: Moment) -> Or
   orders
 }
 
+// The node's own copy no longer counts. The others are kept ones, so they're on separate racks.
+spec fn may_drop(row: Shard?, node: Str, state: State, now: Moment) -> Bool {
+  row is some(shard)
+    and shard.replicas.get(node)?.status is some(:dropping)
+    and shard.replicas.count((other, it) => it.status is :kept and state.has_heard_from(other, now))
+      >= shard.wanted
+}
+
 // Returns all of the orders but the fetches, which have yet to be given room.
 fn record_news(
   edit state: State,
@@ -81,6 +108,10 @@ fn record_news(
     }
   }
 
+  claim every name in result.0.drop {
+    may_drop(state.shards.row(name), holder.node, old state, now)
+  }
+
   var orders = Orders {}, wishes = List<Wish>()
   for name, sighting in news {
     invariant identical(state, State { ..old state, shards: state.shards })
@@ -93,13 +124,25 @@ fn record_news(
       }
     }
 
+    invariant every key in orders.drop {
+      news.has(key)
+        and not _rest.has(key)
+        and may_drop(state.shards.row(key), holder.node, old state, now)
+    }
+
     var shard = state.shards.get(name) else {
       if sighting is :held { orders.unknown.push(name) } else { orders.cancel.push(name) }
       continue
     }
 
     shard.record(holder, sighting, now)
-    if shard.decide_drop(holder.node, state.responsive_holders(shard, now)) {
+    responsive = state.responsive_holders(shard, now)
+    if shard.decide_drop(holder.node, responsive) {
+      prove every other, _ in shard.replicas {
+        responsive.has(other) == (old state).has_heard_from(other, now)
+      }
+
+      prove may_drop(shard, holder.node, old state, now)
       orders.drop.push(name)
     }
 
@@ -124,10 +167,18 @@ spec fn is_recorded(state: State, name: Str, holder: Holder) -> Bool {
 fn cancel_fetches(edit state: State, node: Str, fetches: [Fetch]) {
   claim identical(state, State { ..old state, shards: state.shards })
   claim state.is_replanned_from(old state)
+  claim every name: Text {
+    (old state).copy_of(name, node)?.status is some(:fetching(_))
+      or identical(state.shards.row(name), (old state).shards.row(name))
+  }
 
   for fetch in fetches {
     invariant identical(state, State { ..old state, shards: state.shards })
     invariant state.is_replanned_from(old state)
+    invariant every name: Text {
+      (old state).copy_of(name, node)?.status is some(:fetching(_))
+        or identical(state.shards.row(name), (old state).shards.row(name))
+    }
 
     _ = state.shards.update(fetch.shard, shard => shard.cancel_fetch(node))
   }

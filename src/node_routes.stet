@@ -32,12 +32,24 @@ fn take_report(caller: SignedIn<Text>, request: Request, name: Name, report: Rep
   // Orders are only safe when they're given, so a repeat mustn't be sent the first one's.
   database.write(request, rules.caller(caller).ignore_idempotency_key(), (state, tx) => {
     tx.allow_when_full()  // or else a node that's calling would be taken for lost
-    orders = check_in.check_in(edit state, name, report, tx.now) catch stale {
-      fail error.conflict("sequence must be over {stale.last_sequence}", code: "stale_report")
-    }
-
-    http.json_of(200, orders)
+    answer(edit state, name, report, tx.now)
   })
+}
+
+fn answer(edit state: State, name: Str, report: Report, now: Moment) -> Response {
+  // What's sent is just what `check_in` decided, so its claims are about the reply.
+  claim check_in.check_in.calls.size == 1
+  claim if succeeds {
+    any check_in.check_in(_, node, heard, at) returned orders {
+      node == name and heard == report and at == now and result == http.json_of(200, orders)
+    }
+  }
+
+  orders = check_in.check_in(edit state, name, report, now) catch stale {
+    fail error.conflict("sequence must be over {stale.last_sequence}", code: "stale_report")
+  }
+
+  http.json_of(200, orders)
 }
 
 data NodeView is Json {

@@ -76,6 +76,11 @@ fn racks_are_apart(replicas: Map<Text, Replica>) -> Bool {
   }
 }
 
+// Its node has the whole shard, as far as is known.
+pub spec fn is_whole(replica: Replica?) -> Bool {
+  replica?.status is some(:kept | :spare | :dropping)
+}
+
 // Choosing the plan again only takes a copy in or out of it, and never revives a transfer.
 pub spec fn is_replanned(was: Replica?, now: Replica?) -> Bool {
   if was is some(before) {
@@ -194,6 +199,7 @@ pub fn Shard.make_way(edit self, node: Str) {
 
 pub fn Shard.cancel_fetch(edit self, node: Str) {
   claim @wanted == old @wanted and @is_replanned_from(old self)
+  claim (old @replicas).get(node)?.status is some(:fetching(_)) or identical(self, old self)
 
   if @replicas.get(node) is some(replica) and replica.status is :fetching(transfer) {
     @replicas[node] = Replica { ..replica, status: :canceled(transfer) }
@@ -244,8 +250,7 @@ pub fn Shard.record(edit self, holder: Holder, sighting: Sighting, now: Moment) 
   }
 
   // The copy is whole exactly if its node says that it holds it.
-  claim (sighting is :held)
-    == (@replicas.get(holder.node)?.status is some(:kept | :spare | :dropping))
+  claim is_whole(@replicas.get(holder.node)) == (sighting is :held)
 
   was = copy @replicas.get(holder.node)
   var status = status_after(was?.status, sighting, @size, now)
@@ -312,8 +317,13 @@ pub fn Shard.decide_drop(edit self, node: Str, responsive: [Text]) -> Bool {
   }
 
   // The copy that goes is never counted toward another drop.
-  claim if result { @replicas.get(node)?.status is some(:dropping) }
+  claim result == (@replicas.get(node)?.status is some(:dropping))
 
+  claim if result {
+    @replicas.count((other, it) => it.status is :kept and responsive.has(other)) >= @wanted
+  }
+
+  claim is_whole(@replicas.get(node)) == is_whole((old @replicas).get(node))
   claim @is_edited_at(old self, node)
   claim @replicas.get(node)?.rack == (old @replicas).get(node)?.rack
     and @replicas.get(node)?.is_draining == (old @replicas).get(node)?.is_draining
