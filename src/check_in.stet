@@ -19,6 +19,10 @@ pub data Report is Json {
   copying: Copying = [],
 }
 
+spec fn Report.vouches_for(self, name: Str) -> Bool {
+  @held.any(it => it == name) and every progress in @copying { progress.shard != name }
+}
+
 pub data Fetch { shard: Text, source: Text, size_bytes: Size, remaining_bytes: Size }
 
 // Each reply has all of a node's outstanding orders, so a lost one does no harm.
@@ -49,6 +53,15 @@ pub fn check_in(edit state: State, name: Str, report: Report, now: Moment) -> Or
       and (node.last_seen, node.sequence, node.is_lost) == (now, report.sequence, false)
       and node.rack == report.rack
       and node.free_bytes == report.free_bytes
+  }
+
+  // It has just the registered shards that it vouches for, and nobody else gains or loses one.
+  claim if succeeds {
+    every key: Text {
+      if state.shards.row(key) is not none {
+        is_whole(state.copy_of(key, name)) == report.vouches_for(key)
+      }
+    }
   }
 
   claim state.is_edited_at(old state, name)
@@ -102,7 +115,7 @@ fn record_news(
   claim state.is_edited_at(old state, holder.node)
   claim every name: Text {
     if news.has(name) {
-      is_recorded(state, name, holder)
+      is_recorded(state.shards.row(name), holder, news[name])
     } else {
       identical(state.shards.row(name), (old state).shards.row(name))
     }
@@ -118,7 +131,7 @@ fn record_news(
     invariant state.is_edited_at(old state, holder.node)
     invariant every key: Text {
       if news.has(key) and not _rest.has(key) {
-        is_recorded(state, key, holder)
+        is_recorded(state.shards.row(key), holder, news[key])
       } else {
         identical(state.shards.row(key), (old state).shards.row(key))
       }
@@ -158,10 +171,13 @@ fn record_news(
   (orders, wishes)
 }
 
-spec fn is_recorded(state: State, name: Str, holder: Holder) -> Bool {
-  if state.copy_of(name, holder.node) is some(it) {
-    it.rack == holder.rack and it.is_draining == holder.is_draining
-  }
+spec fn is_recorded(row: Shard?, holder: Holder, sighting: Sighting) -> Bool {
+  shard = row else return true
+  replica = shard.replicas.get(holder.node)
+  is_whole(replica) == (sighting is :held)
+    and if replica is some(it) {
+      it.rack == holder.rack and it.is_draining == holder.is_draining
+    }
 }
 
 fn cancel_fetches(edit state: State, node: Str, fetches: [Fetch]) {
@@ -219,35 +235,79 @@ fn split_by_room(fetches: [Fetch], free_bytes: Size) -> (List<Fetch>, List<Fetch
 // Returns what the report says about each shard that needs a look. Most of a node's copies have to
 // stay and are still held, and the indexes rule those out without reading their rows.
 fn news_in(report: Report, state: State, node: Str, has_moved: Bool) -> Map<Text, Sighting> {
-  claim if has_moved {
-    every name: Text {
-      if state.copy_of(name, node) is not none { result.has(name) }
+  claim every name: Text {
+    replica = state.copy_of(name, node)
+    if result.get(name) is some(sighting) {
+      (sighting is :held) == report.vouches_for(name)
+    } else if replica is some(it) {
+      it.is_complete() and report.vouches_for(name) and not has_moved
+    } else {
+      not report.vouches_for(name)
     }
   }
 
-  var news = Map<Text, Sighting>()
-  for name in report.held { news[name] = :held }
-
-  // A shard that's in both lists isn't taken for complete.
-  for progress in report.copying { news[progress.shard] = :copying(progress.copied_bytes) }
-
+  var news = sightings_in(report)
+  spec reported = news
   unsettled = state.shards.all_with_key(it => it.unsettled_on, node).keys()
   for done, name in unsettled {
-    invariant every earlier in unsettled[..done] { news.has(earlier) }
+    invariant every key: Text {
+      news.get(key)
+        == if reported.has(key) or not unsettled[..done].has(key) {
+          reported.get(key)
+        } else {
+          some(Sighting.absent)
+        }
+    }
 
     if not news.has(name) { news[name] = :absent }
   }
 
+  spec listed = news
   kept = state.shards.all_with_key(it => it.kept_on, node).keys()
   staying = kept + state.shards.all_with_key(it => it.waiting_on, node).keys()
+  prove every key in staying { state.copy_of(key, node)?.status is some(:kept | :spare) }
+  prove staying.all_distinct(key => key)
   for done, name in staying {
-    invariant if has_moved {
-      every earlier in unsettled { news.has(earlier) }
-        and every earlier in staying[..done] { news.has(earlier) }
+    invariant every key: Text {
+      if not staying[..done].has(key) {
+        news.get(key) == listed.get(key)
+      } else if listed.get(key) is some(:held) and not has_moved {
+        not news.has(key)
+      } else {
+        news.get(key) == some(listed.get(key) else :absent)
+      }
     }
 
     if news.get_or_insert(name, :absent) is :held and not has_moved { news.swap_remove(name) }
   }
 
   news
+}
+
+fn sightings_in(report: Report) -> Map<Text, Sighting> {
+  claim every name: Text {
+    (result.get(name) is some(:held)) == report.vouches_for(name)
+  }
+
+  var sightings = Map<Text, Sighting>()
+  for done, name in report.held {
+    invariant every key: Text {
+      (sightings.get(key) is some(:held)) == report.held[..done].any(it => it == key)
+    }
+
+    sightings[name] = :held
+  }
+
+  // A shard that's in both lists isn't taken for complete.
+  for done, progress in report.copying {
+    invariant every key: Text {
+      (sightings.get(key) is some(:held))
+        == (report.held.any(it => it == key)
+          and every it in report.copying[..done] { it.shard != key })
+    }
+
+    sightings[progress.shard] = :copying(progress.copied_bytes)
+  }
+
+  sightings
 }
