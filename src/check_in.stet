@@ -23,6 +23,11 @@ spec fn Report.vouches_for(self, name: Str) -> Bool {
   @held.any(it => it == name) and every progress in @copying { progress.shard != name }
 }
 
+// A node that doesn't mention a fetch has all of it still to come.
+spec fn Report.allows_progress(self, name: Str, copied: Int) -> Bool {
+  copied == 0 or @copying.any(it => it.shard == name and it.copied_bytes == copied)
+}
+
 pub data Fetch { shard: Text, source: Text, size_bytes: Size, remaining_bytes: Size }
 
 // Each reply has all of a node's outstanding orders, so a lost one does no harm.
@@ -44,6 +49,12 @@ pub fn check_in(edit state: State, name: Str, report: Report, now: Moment) -> Or
   // Each drop in the reply leaves all the wanted copies, on other nodes that were heard from.
   claim if succeeds {
     every key in result.drop { may_drop(state.shards.row(key), name, old state, now) }
+  }
+
+  // The reply's fetches fit in the free space, counting each byte that the node has yet to copy.
+  claim if succeeds {
+    result.fetch.sum(it => it.remaining_bytes) <= report.free_bytes
+      and every fetch in result.fetch { is_priced(fetch, old state, report) }
   }
 
   // This node has now been heard from, and no other has.
@@ -104,6 +115,11 @@ spec fn may_drop(row: Shard?, node: Str, state: State, now: Moment) -> Bool {
       >= shard.wanted
 }
 
+spec fn is_priced(fetch: Fetch, state: State, report: Report) -> Bool {
+  state.shards.row(fetch.shard)?.size == fetch.size_bytes
+    and report.allows_progress(fetch.shard, fetch.size_bytes - fetch.remaining_bytes)
+}
+
 // Returns all of the orders but the fetches, which have yet to be given room.
 fn record_news(
   edit state: State,
@@ -125,6 +141,8 @@ fn record_news(
     may_drop(state.shards.row(name), holder.node, old state, now)
   }
 
+  claim every wish in result.1 { follows_news(wish.fetch, old state, news) }
+
   var orders = Orders {}, wishes = List<Wish>()
   for name, sighting in news {
     invariant identical(state, State { ..old state, shards: state.shards })
@@ -142,6 +160,8 @@ fn record_news(
         and not _rest.has(key)
         and may_drop(state.shards.row(key), holder.node, old state, now)
     }
+
+    invariant every wish in wishes { follows_news(wish.fetch, old state, news) }
 
     var shard = state.shards.get(name) else {
       if sighting is :held { orders.unknown.push(name) } else { orders.cancel.push(name) }
@@ -178,6 +198,12 @@ spec fn is_recorded(row: Shard?, holder: Holder, sighting: Sighting) -> Bool {
     and if replica is some(it) {
       it.rack == holder.rack and it.is_draining == holder.is_draining
     }
+}
+
+spec fn follows_news(fetch: Fetch, state: State, news: Map<Text, Sighting>) -> Bool {
+  state.shards.row(fetch.shard)?.size == fetch.size_bytes
+    and news.get(fetch.shard) is some(sighting)
+    and fetch.size_bytes - fetch.remaining_bytes == sighting.copied()
 }
 
 fn cancel_fetches(edit state: State, node: Str, fetches: [Fetch]) {
@@ -217,6 +243,7 @@ fn wish_for(name: Str, shard: Shard, transfer: Transfer) -> Wish {
 // Gives out the free space in order. Returns the fetches that got theirs, and those that didn't.
 fn split_by_room(fetches: [Fetch], free_bytes: Size) -> (List<Fetch>, List<Fetch>) {
   claim result.0.sum(it => it.remaining_bytes) <= free_bytes
+  claim every fetch in result.0 { fetches.has(fetch) }
   claim if fetches.sum(it => it.remaining_bytes) <= free_bytes { result.0 == fetches }
 
   var fitting = List<Fetch>(), too_large = List<Fetch>(), room: Int = free_bytes
@@ -239,6 +266,7 @@ fn news_in(report: Report, state: State, node: Str, has_moved: Bool) -> Map<Text
     replica = state.copy_of(name, node)
     if result.get(name) is some(sighting) {
       (sighting is :held) == report.vouches_for(name)
+        and report.allows_progress(name, sighting.copied())
     } else if replica is some(it) {
       it.is_complete() and report.vouches_for(name) and not has_moved
     } else {
@@ -289,11 +317,15 @@ fn sightings_in(report: Report) -> Map<Text, Sighting> {
     (result.get(name) is some(:held)) == report.vouches_for(name)
   }
 
+  claim every name, sighting in result { report.allows_progress(name, sighting.copied()) }
+
   var sightings = Map<Text, Sighting>()
   for done, name in report.held {
     invariant every key: Text {
       (sightings.get(key) is some(:held)) == report.held[..done].any(it => it == key)
     }
+
+    invariant every key, sighting in sightings { report.allows_progress(key, sighting.copied()) }
 
     sightings[name] = :held
   }
@@ -305,6 +337,8 @@ fn sightings_in(report: Report) -> Map<Text, Sighting> {
         == (report.held.any(it => it == key)
           and every it in report.copying[..done] { it.shard != key })
     }
+
+    invariant every key, sighting in sightings { report.allows_progress(key, sighting.copied()) }
 
     sightings[progress.shard] = :copying(progress.copied_bytes)
   }

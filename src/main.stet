@@ -9,11 +9,16 @@ import server/http
 import server/saved_state
 import ./access
 import ./node_routes
+import ./placement
 import ./planner
 import ./policy { Policy }
+import ./shard
 import ./shard_routes
 import ./silence
 import ./state { database }
+
+// Every transfer has been through the tests of space, racks and limits.
+claim never uses shard.Shard.start_fetch except [placement.start_transfer]
 
 // A change is already bounded by the number of shards that a node may have.
 const store_options = saved_state.Options { max_change_bytes: system.no_limit }

@@ -64,6 +64,15 @@ pub type Shard {
   // The plan never has two copies on one rack.
   claim racks_are_apart(@replicas)
 
+  // Only `start_fetch` begins a transfer, or has one drawn from another source.
+  claim every method except [start_fetch] {
+    every node: Text {
+      if @replicas.get(node)?.transfer() is some(it) {
+        (old @replicas).get(node)?.transfer()?.source == it.source
+      }
+    }
+  }
+
 pub Shard is store.Row
 
 fn racks_are_apart(replicas: Map<Text, Replica>) -> Bool {
@@ -243,6 +252,10 @@ pub fn Shard.forget(edit self, node: Str) {
 // What a report says about one shard.
 pub type Sighting = held | copying(Count) | absent
 
+pub spec fn Sighting.copied(self) -> Int {
+  if self is :copying(bytes) { bytes } else { 0 }
+}
+
 pub fn Shard.record(edit self, holder: Holder, sighting: Sighting, now: Moment) {
   claim @is_edited_at(old self, holder.node)
   claim if @replicas.get(holder.node) is some(it) {
@@ -251,6 +264,9 @@ pub fn Shard.record(edit self, holder: Holder, sighting: Sighting, now: Moment) 
 
   // The copy is whole exactly if its node says that it holds it.
   claim is_whole(@replicas.get(holder.node)) == (sighting is :held)
+  claim if @replicas.get(holder.node)?.status is some(:fetching(it)) {
+    it.copied == sighting.copied()
+  }
 
   was = copy @replicas.get(holder.node)
   var status = status_after(was?.status, sighting, @size, now)
@@ -324,6 +340,7 @@ pub fn Shard.decide_drop(edit self, node: Str, responsive: [Text]) -> Bool {
   }
 
   claim is_whole(@replicas.get(node)) == is_whole((old @replicas).get(node))
+  claim is_whole(@replicas.get(node)) or identical(self, old self)
   claim @is_edited_at(old self, node)
   claim @replicas.get(node)?.rack == (old @replicas).get(node)?.rack
     and @replicas.get(node)?.is_draining == (old @replicas).get(node)?.is_draining
