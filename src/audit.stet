@@ -131,3 +131,17 @@ fn add_transfers(edit shifts: Map<Text, Shift>, shard: Shard, sign: Int) {
     }
   }
 }
+
+// Otherwise an old report could be taken for news.
+pub fn sequences_only_rise(before: State, after: State) -> Bool {
+  after.nodes.all_changes(before.nodes, (name, _, _) => has_not_fallen(name, before, after))
+    and after.removed.all_changes(
+      before.removed,
+      (name, _, _) => has_not_fallen(name, before, after),
+    )
+}
+
+fn has_not_fallen(node: Str, before: State, after: State) -> Bool {
+  was = before.last_sequence(node) else return true
+  after.last_sequence(node) is some(now) and now >= was
+}

@@ -13,6 +13,16 @@ data Silence { node: Text, sequence: Int, since: MonotonicTime }
 type Watch { silences: Map<Text, Silence> = Map(), looked_at: MonotonicTime }
 
 fn Watch.overdue(edit self, state: State, now: MonotonicTime, grace: Duration) -> List<Silence> {
+  // A node is overdue only if its last report is one that was seen a whole grace period ago.
+  claim if grace > 0s {
+    every silence in result {
+      state.nodes.row(silence.node)?.sequence == silence.sequence
+        and (old @silences).get(silence.node) is some(it)
+        and it.sequence == silence.sequence
+        and now - it.since >= grace
+    }
+  }
+
   // If the whole process was paused, it couldn't have heard anyone.
   if now - @looked_at > silent_after { @silences.clear() }
   @looked_at = now
@@ -38,6 +48,15 @@ fn Watch.overdue(edit self, state: State, now: MonotonicTime, grace: Duration) -
 // Returns false if the node has checked in since the report with this sequence, or is already lost.
 pub fn give_up_on(edit state: State, name: Str, sequence: Int) -> Bool {
   claim if (old state).copies_match_nodes() { state.copies_match_nodes() }
+  claim result
+    == ((old state).nodes.row(name) is some(it) and it.sequence == sequence and not it.is_lost)
+  claim if not result { identical(state, old state) }
+
+  // Its copies all leave their plans, and its transfers give up their space and slots.
+  claim if result {
+    state.nodes.row(name)?.is_lost == true
+      and every key: Text { state.copy_of(key, name)?.status is none | some(:missing) }
+  }
 
   var node = state.nodes.get(name) else return false
   if node.sequence != sequence or node.is_lost { return false }

@@ -272,6 +272,12 @@ pub State is saved_state.Stored {
 
     tx.guard_rule("the totals are those of the transfers", audit.totals_add_up(before, after))
 
+    kept_sequences = tx.keeps_rule(
+      "a node's sequence is never lowered or forgotten",
+      audit.sequences_only_rise(before, after),
+    )
+    proved require kept_sequences
+
     if not tx.skips_proof {
       proved require if before.copies_match_nodes() { after.copies_match_nodes() }
     }

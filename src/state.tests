@@ -96,8 +96,23 @@ test "a node can't move, drain or go without its copies" {
   is_allowed = allows(before, start, state => match each(0..3) {
     0 => _ = state.nodes.update(name, node => { node.rack = "z" })
     1 => _ = state.nodes.update(name, node => { node.is_draining = true })
-    else => state.nodes.remove(name)
+    else => {
+      state.nodes.remove(name)
+      state.removed.put(name, 0)
+    }
   })
 
   expect is_allowed == (name == "c1")
+}
+
+test "a node's sequence is never lowered or forgotten" {
+  var before = with_shard_on([], 1)
+  count_check_in(edit before, "a1")
+  before.removed.put("z1", 1)
+  expect not allows(before, start, state => match each(0..4) {
+    0 => _ = state.nodes.update("a1", node => { node.sequence = 0 })
+    1 => state.nodes.remove("a1")
+    2 => state.removed.remove("z1")
+    else => state.nodes.put("z1", Node { rack: "z", sequence: 0, last_seen: start })
+  })
 }
