@@ -4,25 +4,51 @@ import ./node { Node }
 import ./shard { Replica, Shard }
 import ./state { State }
 
-pub fn sizes_are_fixed(before: State, after: State) -> Bool {
-  after.shards.all_changes(before.shards, (_, was, now) => {
-    was is none or now is none or was?.size == now?.size
-  })
+pub data Findings {
+  sizes_are_fixed: Bool = true,
+  drops_are_safe: Bool = true,
+  copies_were_reported: Bool = true,
+  fetches_fit: Bool = true,
+  copies_match_nodes: Bool = true,
+  totals_add_up: Bool = true,
 }
 
-pub fn new_drops_are_safe(before: State, after: State, now: Moment) -> Bool {
-  after.shards.all_changes(before.shards, (_, was, changed) => {
+// A change may edit all of a node's shards, so the tests share one pass over them.
+pub fn audit(before: State, after: State, now: Moment) -> Findings {
+  var found = Findings {}, shifts = Map<Text, Shift>()
+  _ = after.shards.all_changes(before.shards, (_, was, changed) => {
+    if was is some(shard) { add_transfers(edit shifts, shard, -1) }
     shard = changed else return true
-    has_new_drop = shard.replicas.any((node, replica) => {
-      replica.status is :dropping and was?.replicas.get(node)?.status != :dropping
-    })
+    add_transfers(edit shifts, shard, 1)
 
-    not has_new_drop or is_confirmed(shard, after, now)
+    if was is not none and was?.size != shard.size { found.sizes_are_fixed = false }
+    for name, replica in shard.replicas {
+      earlier = was?.replicas.get(name)
+      if earlier == replica { continue }
+
+      if not describes(replica, after.nodes.get(name)) { found.copies_match_nodes = false }
+      match (earlier?.status, replica.status) {
+        (some(:dropping), :dropping) | (some(:kept | :spare), :kept | :spare) => {}
+        (some(:fetching(_)), :fetching(_)) | (_, :missing | :canceled(_)) => {}
+        (_, :dropping) => if not is_confirmed(shard, after, now) { found.drops_are_safe = false }
+        (_, :fetching(_)) => if not has_room(name, after) { found.fetches_fit = false }
+        (_, :kept | :spare) => if not has_checked_in(name, before, after) {
+          found.copies_were_reported = false
+        }
+      }
+    }
+
+    true
   })
+
+  if not repeated_drops_are_safe(before, after, now) { found.drops_are_safe = false }
+  if not nodes_take_their_copies(before, after) { found.copies_match_nodes = false }
+  found.totals_add_up = totals_add_up(before, after, shifts)
+  found
 }
 
 // An order that's sent again changes no shard, so this starts from the node that has checked in.
-pub fn repeated_drops_are_safe(before: State, after: State, now: Moment) -> Bool {
+fn repeated_drops_are_safe(before: State, after: State, now: Moment) -> Bool {
   after.nodes.all_changes(before.nodes, (name, _, _) => {
     if not has_checked_in(name, before, after) { return true }
 
@@ -48,51 +74,17 @@ fn is_confirmed(shard: Shard, state: State, now: Moment) -> Bool {
   Set.of(racks).size >= shard.wanted
 }
 
-// Only a node's own word makes its copy count.
-pub fn complete_copies_were_reported(before: State, after: State) -> Bool {
-  after.shards.all_changes(before.shards, (_, was, changed) => {
-    shard = changed else return true
-    shard.replicas.all((name, replica) => {
-      replica.status is not (:kept | :spare)
-        or was?.replicas.get(name)?.status is some(:kept | :spare)
-        or has_checked_in(name, before, after)
-    })
-  })
+fn has_room(name: Str, state: State) -> Bool {
+  state.nodes.get(name) is some(node) and state.promised_bytes(name) <= node.free_bytes
 }
 
-pub fn new_fetches_fit(before: State, after: State) -> Bool {
-  after.shards.all_changes(before.shards, (_, was, changed) => {
-    shard = changed else return true
-    shard.replicas.all((name, replica) => {
-      is_new =
-        replica.status is :fetching(_) and was?.replicas.get(name)?.status is not some(:fetching(_))
-
-      not is_new
-        or after.nodes.get(name) is some(node) and after.promised_bytes(name) <= node.free_bytes
-    })
-  })
-}
-
-// A copy carries its node's rack and draining mark, and an edit to either row could part them.
-pub fn copies_follow_nodes(before: State, after: State) -> Bool {
-  after.shards.all_changes(before.shards, (_, was, changed) => {
-    shard = changed else return true
-    shard.replicas.all((name, replica) => {
-      is_as_it_was = was?.replicas.get(name) is some(earlier)
-        and earlier.rack == replica.rack
-        and earlier.is_draining == replica.is_draining
-
-      is_as_it_was or describes(replica, after.nodes.get(name))
-    })
-  })
-}
-
-pub fn nodes_take_their_copies(before: State, after: State) -> Bool {
+// A copy carries its node's rack and draining mark, so an edit to the node alone could part them.
+fn nodes_take_their_copies(before: State, after: State) -> Bool {
   after.nodes.all_changes(before.nodes, (name, was, node) => {
     if was?.rack == node?.rack and was?.is_draining == node?.is_draining { return true }
 
     after.shards_on(name).all(key => {
-      after.shards.get(key)?.replicas.get(name) is some(replica) and describes(replica, node)
+      after.shards.read(key, shard => describes(shard.replicas[name], node)) == true
     })
   })
 }
@@ -104,23 +96,6 @@ fn describes(replica: Replica, node: Node?) -> Bool {
 // How far a change moves a node's totals, going by the rows that it edits.
 data Shift { promised_bytes: Int = 0, fetches: Int = 0, sends: Int = 0 }
 
-// The prover can't see into an index's sums, so each change is checked against them instead.
-pub fn totals_add_up(before: State, after: State) -> Bool {
-  var shifts = Map<Text, Shift>()
-  _ = after.shards.all_changes(before.shards, (_, was, now) => {
-    if was is some(shard) { add_transfers(edit shifts, shard, -1) }
-    if now is some(shard) { add_transfers(edit shifts, shard, 1) }
-    true
-  })
-
-  Int(after.transfer_count()) - before.transfer_count() == shifts.values().sum(it => it.fetches)
-    and shifts.all((node, shift) => {
-      Int(after.promised_bytes(node)) - before.promised_bytes(node) == shift.promised_bytes
-        and after.fetch_count(node) - before.fetch_count(node) == shift.fetches
-        and Int(after.send_count(node)) - before.send_count(node) == shift.sends
-    })
-}
-
 fn add_transfers(edit shifts: Map<Text, Shift>, shard: Shard, sign: Int) {
   for node, replica in shard.replicas {
     if replica.status is :fetching(transfer) | :canceled(transfer) {
@@ -130,6 +105,16 @@ fn add_transfers(edit shifts: Map<Text, Shift>, shard: Shard, sign: Int) {
       shifts.get_or_insert(transfer.source, Shift {}).sends += sign
     }
   }
+}
+
+// The prover can't see into an index's sums, so each change is checked against them instead.
+fn totals_add_up(before: State, after: State, shifts: Map<Text, Shift>) -> Bool {
+  Int(after.transfer_count()) - before.transfer_count() == shifts.values().sum(it => it.fetches)
+    and shifts.all((node, shift) => {
+      Int(after.promised_bytes(node)) - before.promised_bytes(node) == shift.promised_bytes
+        and after.fetch_count(node) - before.fetch_count(node) == shift.fetches
+        and Int(after.send_count(node)) - before.send_count(node) == shift.sends
+    })
 }
 
 // Otherwise an old report could be taken for news.

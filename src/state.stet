@@ -248,29 +248,16 @@ pub proof fn planned_nodes_are_on_separate_racks(state: State, name: Text, one: 
 
 pub State is saved_state.Stored {
   fn rules(before: State, after: State, edit tx: Tx) {
-    tx.guard_rule("a shard keeps its size", audit.sizes_are_fixed(before, after))
-    tx.guard_rule(
-      "a copy is dropped only when enough others are confirmed",
-      audit.new_drops_are_safe(before, after, tx.now)
-        and audit.repeated_drops_are_safe(before, after, tx.now),
-    )
-
+    found = audit.audit(before, after, tx.now)
+    tx.guard_rule("a shard keeps its size", found.sizes_are_fixed)
+    tx.guard_rule("a copy is dropped only when enough others are confirmed", found.drops_are_safe)
     tx.guard_rule(
       "a copy becomes complete only when its node checks in",
-      audit.complete_copies_were_reported(before, after),
+      found.copies_were_reported,
     )
-
-    tx.guard_rule(
-      "no more is promised to a node than it has room for",
-      audit.new_fetches_fit(before, after),
-    )
-
-    tx.guard_rule(
-      "a copy has its node's rack and draining mark",
-      audit.copies_follow_nodes(before, after) and audit.nodes_take_their_copies(before, after),
-    )
-
-    tx.guard_rule("the totals are those of the transfers", audit.totals_add_up(before, after))
+    tx.guard_rule("no more is promised to a node than it has room for", found.fetches_fit)
+    tx.guard_rule("a copy has its node's rack and draining mark", found.copies_match_nodes)
+    tx.guard_rule("the totals are those of the transfers", found.totals_add_up)
 
     kept_sequences = tx.keeps_rule(
       "a node's sequence is never lowered or forgotten",
