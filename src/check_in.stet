@@ -215,7 +215,6 @@ fn cancel_fetches(edit state: State, node: Str, fetches: [Fetch]) {
   }
 
   for fetch in fetches {
-    invariant identical(state, State { ..old state, shards: state.shards })
     invariant state.is_replanned_from(old state)
     invariant every name: Text {
       (old state).copy_of(name, node)?.status is some(:fetching(_))
@@ -325,8 +324,6 @@ fn sightings_in(report: Report) -> Map<Text, Sighting> {
       (sightings.get(key) is some(:held)) == report.held[..done].any(it => it == key)
     }
 
-    invariant every key, sighting in sightings { report.allows_progress(key, sighting.copied()) }
-
     sightings[name] = :held
   }
 
@@ -337,8 +334,6 @@ fn sightings_in(report: Report) -> Map<Text, Sighting> {
         == (report.held.any(it => it == key)
           and every it in report.copying[..done] { it.shard != key })
     }
-
-    invariant every key, sighting in sightings { report.allows_progress(key, sighting.copied()) }
 
     sightings[progress.shard] = :copying(progress.copied_bytes)
   }

@@ -134,11 +134,7 @@ pub fn start_transfer(edit state: State, proposal: Proposal, limits: Limits, now
 pub fn start_transfers(edit state: State, proposals: [Proposal], limits: Limits, now: Moment) {
   claim if (old state).copies_match_nodes() { state.copies_match_nodes() }
 
-  for proposal in proposals {
-    invariant if (old state).copies_match_nodes() { state.copies_match_nodes() }
-
-    _ = start_transfer(edit state, proposal, limits, now)
-  }
+  for proposal in proposals { _ = start_transfer(edit state, proposal, limits, now) }
 }
 
 spec fn may_start(state: State, proposal: Proposal, limits: Limits, now: Moment) -> Bool {

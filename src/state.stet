@@ -122,8 +122,6 @@ pub fn State.edit_shards_on(edit self, node: Str, event: NodeEvent) {
 
   names = @shards_on(node)
   for done, name in names {
-    invariant identical(self, State { ..old self, shards: @shards })
-      and @is_edited_at(old self, node)
     invariant every key: Text {
       if names[..done].has(key) {
         shows(event, (old self).copy_of(key, node), @copy_of(key, node))
