@@ -48,7 +48,7 @@ pub fn check_in(edit state: State, name: Str, report: Report, now: Moment) -> Or
 
   // Each drop in the reply leaves all the wanted copies, on other nodes that were heard from.
   claim if succeeds {
-    every key in result.drop { may_drop(state.shards.row(key), name, old state, now) }
+    every key in result.drop { may_drop(key, state.shards.row(key), name, old state, now) }
   }
 
   // The reply's fetches fit in the free space, counting each byte that the node has yet to copy.
@@ -108,8 +108,9 @@ pub fn check_in(edit state: State, name: Str, report: Report, now: Moment) -> Or
 }
 
 // The node's own copy no longer counts. The others are kept ones, so they're on separate racks.
-spec fn may_drop(row: Shard?, node: Str, state: State, now: Moment) -> Bool {
+spec fn may_drop(name: Str, row: Shard?, node: Str, state: State, now: Moment) -> Bool {
   row is some(shard)
+    and state.shards.row(name)?.wanted == shard.wanted
     and shard.replicas.get(node)?.status is some(:dropping)
     and shard.replicas.count((other, it) => it.status is :kept and state.has_heard_from(other, now))
       >= shard.wanted
@@ -138,7 +139,7 @@ fn record_news(
   }
 
   claim every name in result.0.drop {
-    may_drop(state.shards.row(name), holder.node, old state, now)
+    may_drop(name, state.shards.row(name), holder.node, old state, now)
   }
 
   claim every wish in result.1 { follows_news(wish.fetch, old state, news) }
@@ -158,7 +159,7 @@ fn record_news(
     invariant every key in orders.drop {
       news.has(key)
         and not _rest.has(key)
-        and may_drop(state.shards.row(key), holder.node, old state, now)
+        and may_drop(key, state.shards.row(key), holder.node, old state, now)
     }
 
     invariant every wish in wishes { follows_news(wish.fetch, old state, news) }
@@ -175,7 +176,7 @@ fn record_news(
         responsive.has(other) == (old state).has_heard_from(other, now)
       }
 
-      prove may_drop(shard, holder.node, old state, now)
+      prove may_drop(name, shard, holder.node, old state, now)
       orders.drop.push(name)
     }
 

@@ -13,7 +13,7 @@ data Silence { node: Text, sequence: Int, since: MonotonicTime }
 type Watch { silences: Map<Text, Silence> = Map(), looked_at: MonotonicTime }
 
 fn Watch.overdue(edit self, state: State, now: MonotonicTime, grace: Duration) -> List<Silence> {
-  // A node is overdue only if its last report is one that was seen a whole grace period ago.
+  // A node is overdue only if the time that was noted for its last report is a grace period old.
   claim if grace > 0s {
     every silence in result {
       state.nodes.row(silence.node)?.sequence == silence.sequence

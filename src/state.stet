@@ -3,7 +3,7 @@ import server/saved_state { Tx }
 import server/store
 import ./audit
 import ./node { Node }
-import ./shard { Replica, Shard, Transfer, is_replanned }
+import ./shard { Replica, Shard, Status, Transfer, is_replanned }
 import ./units { Count }
 
 pub type State {
@@ -38,19 +38,25 @@ pub data ShardIndexes {
 
 ShardIndexes is store.Indexes<Text, Shard> {
   fn add_keys(edit self, _name: Text, shard: Shard) {
+    // Which rows a proof may expect a walk or a count of these indexes to find.
+    claim every node: Text {
+      @kept_on.has(node) == ((old @kept_on).has(node) or status_on(shard, node) is some(:kept))
+    }
+
+    claim every node: Text {
+      @unsettled_on.has(node)
+        == ((old @unsettled_on).has(node) or status_on(shard, node) is not (none | some(:kept)))
+    }
+
     claim every node: Text {
       if @waiting_on.has(node) {
-        (old @waiting_on).has(node) or shard.replicas.get(node)?.status is some(:spare)
+        (old @waiting_on).has(node) or status_on(shard, node) is some(:spare)
       }
     }
 
     claim every node: Text {
-      status = shard.replicas.get(node)?.status
-      @kept_on.has(node) == ((old @kept_on).has(node) or status is some(:kept))
-        and @unsettled_on.has(node)
-          == ((old @unsettled_on).has(node) or status is not (none | some(:kept)))
-        and @transfers_to.has(node)
-          == ((old @transfers_to).has(node) or transfer_to(shard, node) is not none)
+      @transfers_to.has(node)
+        == ((old @transfers_to).has(node) or transfer_to(shard, node) is not none)
     }
 
     if shard.place_in_queue() is some(place) { @queue.add(place) }
@@ -205,6 +211,8 @@ pub spec fn State.transfers_in_rows(self) -> Int {
   @shards.sum(shard => shard.replicas.count((_, it) => it.status is :fetching(_) | :canceled(_)))
 }
 
+spec fn status_on(shard: Shard, node: Str) -> Status? { shard.replicas.get(node)?.status }
+
 spec fn transfer_to(shard: Shard, node: Str) -> Transfer? {
   if shard.replicas.get(node)?.status is some(:fetching(it) | :canceled(it)) { it } else { none }
 }
@@ -263,6 +271,7 @@ pub State is saved_state.Stored {
     )
     proved require kept_sequences
 
+    // The rule for racks above is also proved, for every route.
     if not tx.skips_proof {
       proved require if before.copies_match_nodes() { after.copies_match_nodes() }
     }
