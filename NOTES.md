@@ -10,6 +10,9 @@
   at that moment.
 - **How many copies are "enough"?** We take it to be all that the shard is meant to have, each on a
   rack of its own. So a node can't be emptied while one of its shards is short of racks.
+- **Should space be saved for a more endangered shard?** It isn't today. While a shard waits for a
+  busy source or target, a safer one may take the last room that it could have used. Saving the room
+  would leave disks idle for a transfer that may never start.
 
 ## Rules that always hold
 1. A node is told to drop a copy only when the shard has all its copies without that one: complete,
@@ -22,6 +25,7 @@
    evening out disks comes last.
 6. A node that falls silent gets its whole grace period before its copies are rebuilt, even if the
    service itself was down.
+7. A copy counts as complete only on its own node's word, and an old report is never taken for news.
 
 ## Other rules
 - A shard's contents never change, and its name isn't used again for other contents. The team writes
@@ -29,7 +33,8 @@
 - A node is `silent` after 30 seconds. It's then neither a source nor a target, and confirms no drop.
   Its copies still count toward their shards' place in the queue until it's lost.
 - A shard's danger is the number of racks that have a copy or are getting one. So every last copy
-  gets one transfer before any gets two. Ties go to fewer complete copies, and then by name.
+  gets one transfer before any gets two. Ties go to fewer complete copies, and then by name. A
+  shard that's no safer after a transfer starts gets its next one after the others in equal danger.
 - A running transfer isn't interrupted for a more endangered shard. But a source is held back from
   less endangered ones while such a shard waits for a busy target.
 - A shard that has nowhere to go holds up no others.
@@ -45,6 +50,7 @@
   next try prefers nodes with fewer failures for that shard.
 - A canceled transfer keeps its space and its slots until its node reports that it has stopped, or is
   lost. Copying that the service has no record of is told to cancel, and isn't counted.
+- A reply's fetches may use the space of the transfers that the same reply cancels.
 - A shard that's reported as both held and being copied isn't complete.
 - A drop that a node hasn't accepted is withdrawn if the copy has become needed.
 - A lost node rejoins by checking in, and its copies count again. A node may also change racks.

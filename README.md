@@ -87,25 +87,53 @@ node up to 20,000 shards. 200,000 shards with three copies each, on 120 nodes, t
 
 NOTES.md has the rules in full.
 
-**Proved**
-- No shard's plan has two copies on one rack, going by the rack that's recorded with each copy. That
-  the record follows a node that changes racks is only tested.
-- The function that decides on a drop says yes only to a spare or dropping copy, exactly when all
-  the wanted copies are complete, in the plan, and on nodes that it's told were heard from. Working
-  out who was heard from, and putting the answer in the reply, are only tested.
-- A transfer starts only if the whole shard fits in the target's free space less what's promised to
-  it, and the source, the target and the cluster are each under their limit. Adding up the promises
-  and the transfers is only tested.
-- The function that picks a reply's fetches never picks more bytes than the node has free, and leaves
-  none out if they all fit. Working out how many bytes each has left is only tested.
+**Proved,** taking the store's word for what it saves and finds:
+- **Racks.** No shard's plan has two nodes that last reported the same rack. Every route and
+  background task keeps each copy's rack and draining mark equal to its node's, provided that they
+  were equal in the data that the service started with, as they are in a new one.
+- **Drops.** Each drop in a check-in's reply, new or repeated, leaves all of the shard's wanted
+  copies complete and in its plan, on other nodes that checked in during the last 30 seconds and
+  aren't lost. The function that decides says yes to a spare copy whenever that's so. That it's asked
+  about every such copy is only tested.
+- **Who was heard from.** A check-in is refused, and changes nothing, exactly if its sequence is no
+  higher than the last. Otherwise it marks that node alone as heard from, credits it with just the
+  registered shards that it lists as held and not as being copied, and makes no other node's copy
+  complete. No route lowers or forgets a sequence, even a removed node's.
+- **Starting a transfer.** A proposed transfer starts exactly when the rack, space and transfer limits
+  allow it, both nodes are being heard from, and the source has a complete copy and the target has
+  none and isn't draining. A repair also needs a gap in the plan, and a move a shard with all its
+  copies settled. It's then recorded with its whole size to come, and takes one slot of each kind. A
+  refusal changes nothing, and no other code starts a transfer.
+  - This goes by the store's running totals. A node's count of fetches is proved to match the shards'
+    rows. Its promised bytes, its sends and the cluster's transfers aren't, since the prover can't
+    follow an index's sums. Those are checked on every change. Its count of shards is only tested.
+- **Fetches in a reply.** They fit in the free space that the node reported, counting each shard's
+  size less what the node says it has copied. The function that picks them leaves none out if they all
+  fit. That it's offered every planned fetch is only tested.
+- **Silence.** A node is named as overdue only when the time noted for its last report is a whole
+  grace period old, and is given up on only if it hasn't checked in since. Its copies then leave their
+  plans. Noting the time, and allowing for the service's own outages, are only tested.
 
-**Checked on every change,** which isn't saved if it fails: a new drop leaves enough racks with a
-complete copy on a node heard from in the last 30 seconds, a new fetch fits in its node's free
-space along with the other promises, and a shard keeps its size.
+The proofs about a reply end at the response that `answer` in src/node_routes.stet builds. Sending it
+once the change is saved, and the JSON's spelling, are only tested. No proof covers a node that breaks
+the protocol above.
 
-**Only tested:** the order of repairs, the grace period, draining, evening out, the explanations, who
-may call what, and surviving crashes. src/planner.tests runs random clusters through outages, lost
-replies and late reports, judges the orders by what's on their disks, and expects each to heal. The
-scripts in test/ run the built program, on a small cluster and on the largest check-in.
+**Checked on every change,** which isn't saved if it fails (src/audit.stet):
+- A new drop, or one that's outstanding when its node checks in, leaves enough racks with a complete
+  copy on a node that was heard from in the last 30 seconds.
+- A copy becomes complete only when its own node checks in, and has its node's rack and draining mark.
+- A new fetch fits in its node's free space, along with the other promises.
+- Promised bytes and transfer counts move by just as much as the edited rows' transfers do.
+- A shard keeps its size, and a node's sequence never falls.
+
+**Only tested:** the order of repairs, evening out, that shards heal and drains finish, when a node is
+`drained`, the explanations, who may call what, and surviving crashes.
+- src/planner.tests runs random clusters through outages, lost replies, late reports, moves between
+  racks, disks that fill with other files, removed nodes and forgotten shards. It judges the orders by
+  what's on the disks, and expects each cluster to heal.
+- src/referee.tests judges every round of those runs: no shard goes ahead of a more endangered one that
+  could have started, no repair is left out, and moves keep to their rules and aren't skipped. Which
+  source and target a shard gets has only fixed examples.
+- The scripts in test/ run the built program, on a small cluster and on the largest check-in.
 
 To read the code, start with src/shard.stet, then src/check_in.stet and src/planner.stet.
