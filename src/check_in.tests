@@ -1,5 +1,6 @@
 import ./fixtures { hear, register, start }
 import ./placement { Limits, Proposal }
+import ./drain
 
 // b1 is to fetch two shards of 100 bytes from a1. "rare" has no other copy, and "common" has one.
 fn two_fetches() -> State {
@@ -70,4 +71,38 @@ test "a spare copy that's waiting for its replacement is still missed when it go
   expect state.shard_count("a2") == 1
   hear(edit state, "a2")
   expect state.shard_count("a2") == 0
+}
+
+test "when a disk fills, a repair keeps its room ahead of a drain or a move" {
+  var state = State {}
+  register(edit state, ["leaving"], 100, 1)
+  register(edit state, ["short"], 100, 3)
+  hear(edit state, "a1", ["leaving"])
+  hear(edit state, "b1")
+  for node in ["c1", "d1"] { hear(edit state, node, ["short"]) }
+  is_move = each(true, false)
+  if not is_move { _ = drain.set_draining(edit state, "a1", true) }
+  for proposal in [
+    Proposal { shard: "leaving", source: "a1", target: "b1", is_move },
+    Proposal { shard: "short", source: "c1", target: "b1" },
+  ] {
+    expect placement.start_transfer(edit state, proposal, Limits {}, start)
+  }
+
+  orders = hear(edit state, "b1", free: 100)
+  expect orders.fetched() == ["short"] and orders.cancel == ["leaving"]
+}
+
+test "when a disk fills, copies on one rack count as one" {
+  var state = State {}
+  register(edit state, ["one-rack", "two-racks"], 100, 3)
+  for node in ["a1", "a2", "a3"] { hear(edit state, node, ["one-rack"]) }
+  for node in ["c1", "d1"] { hear(edit state, node, ["two-racks"]) }
+  hear(edit state, "b1")
+  for (shard, source) in [("one-rack", "a1"), ("two-racks", "c1")] {
+    proposal = Proposal { shard, source, target: "b1" }
+    expect placement.start_transfer(edit state, proposal, Limits {}, start)
+  }
+
+  expect hear(edit state, "b1", free: 100).fetched() == ["one-rack"]
 }
