@@ -1,6 +1,8 @@
+import random
+import ./drain
 import ./fixtures { hear, register, start }
 import ./placement { Limits, Proposal }
-import ./drain
+import ./referee
 
 // b1 is to fetch two shards of 100 bytes from a1. "rare" has no other copy, and "common" has one.
 fn two_fetches() -> State {
@@ -105,4 +107,35 @@ test "when a disk fills, copies on one rack count as one" {
   }
 
   expect hear(edit state, "b1", free: 100).fetched() == ["one-rack"]
+}
+
+test "whatever a filling disk is fetching, the most urgent fetches keep their room" (seed: u32) {
+  var rng = random.new(seed), state = State {}
+  shards = ["s", "t", "u", "v", "w"]
+  for shard in shards {
+    register(edit state, [shard], 1 + rng.below(100), 1 + rng.below(4))
+  }
+
+  holders = ["a1", "a2", "a3", "b1", "c1"]
+  for node in holders {
+    hear(edit state, node, shards.filter(_ => rng.below(2) == 0))
+  }
+
+  _ = drain.set_draining(edit state, holders[rng.below(5)], true)
+  hear(edit state, "z1")
+
+  // Each shard gets the first of these that's allowed, which may be a repair, a drain or a move.
+  limits = Limits { fetches_per_node: 9, sends_per_node: 9 }
+  for shard in shards {
+    for source in holders {
+      for is_move in [false, true] {
+        proposal = Proposal { shard, source, target: "z1", is_move }
+        _ = placement.start_transfer(edit state, proposal, limits, start)
+      }
+    }
+  }
+
+  before = copy state
+  free = rng.below(200)
+  referee.judge_shortage(before, "z1", free, hear(edit state, "z1", free: free).fetched())
 }

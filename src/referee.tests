@@ -16,7 +16,7 @@ data Sheet {
 
 type Referee { nodes: Map<Text, Node>, sheets: Map<Text, Sheet>, limits: Limits, now: Moment }
 
-pub fn judge_round(state: State, limits: Limits, now: Moment, proposals: [Proposal]) {
+fn Referee.new(state: State, limits: Limits, now: Moment) -> Referee {
   nodes = Map.of_pairs(state.nodes.all().to_list())
   sheets = Map.of(state.shards.all().to_list(), ((name, shard)) => {
     copies = Map.of_pairs(shard.replicas.map((node, it) => (copy node, copy it.status)))
@@ -24,7 +24,11 @@ pub fn judge_round(state: State, limits: Limits, now: Moment, proposals: [Propos
     (copy name, Sheet { name, size: shard.size, wanted: shard.wanted, copies, has_failed_on })
   })
 
-  var referee = Referee { nodes, sheets, limits, now }
+  Referee { nodes, sheets, limits, now }
+}
+
+pub fn judge_round(state: State, limits: Limits, now: Moment, proposals: [Proposal]) {
+  var referee = Referee(state, limits, now)
   repairs = proposals.filter(it => not it.is_move)
   moves = proposals[repairs.size..]
   for repair in repairs {
@@ -156,6 +160,29 @@ fn Referee.transfers(self) -> List<Underway> {
 
 fn Referee.fetches(self, node: Str) -> Int { @transfers().count(it => it.target == node) }
 fn Referee.sends(self, node: Str) -> Int { @transfers().count(it => it.source == node) }
+
+// ## A disk that fills
+
+// The node hasn't begun its fetches, and has been told to go on with only those in `kept`. None of
+// the others would fit, even if it had the room of all that are less urgent.
+pub fn judge_shortage(state: State, node: Str, free: Int, kept: [Text]) {
+  referee = Referee(state, Limits {}, Moment.epoch())
+  fetched = referee.sheets.values().filter(it => it.copies.get(node) is some(:fetching(_)))
+  for sheet in fetched.filter(it => not kept.has(it.name)) {
+    ahead = fetched.filter(it => {
+      kept.has(it.name) and referee.urgency(it, node) <= referee.urgency(sheet, node)
+    })
+
+    expect ahead.sum(it => it.size) + sheet.size > free
+  }
+}
+
+// The shard's danger if the node's fetch were given up, and then whether that's just a move.
+fn Referee.urgency(self, sheet: Sheet, node: Str) -> (Int, Bool) {
+  var rest = copy sheet
+  status = rest.copies.swap_remove(node)
+  (@danger(rest), status is some(:fetching(it)) and it.is_move)
+}
 
 // ## Evening out
 
