@@ -22,7 +22,7 @@
    unfinished transfer counts as taken.
 4. No transfer starts that would take a node, or the cluster, over its transfer limit.
 5. The shards with the fewest copies are repaired first. Emptying a node comes after repairs, and
-   evening out disks comes last.
+   evening out disks comes last. A disk that can't fit all its fetches keeps them in that order too.
 6. A node that falls silent gets its whole grace period before its copies are rebuilt, even if the
    service itself was down.
 7. A copy counts as complete only on its own node's word, and an old report is never taken for news.

@@ -1,7 +1,7 @@
 // What a node's check-in does to the stored data, and what the node is told.
 import json { Json }
 import ./node { Node }
-import ./shard { Holder, Shard, Sighting, Transfer, is_whole }
+import ./shard { Holder, Place, Shard, Sighting, Transfer, is_whole }
 import ./state { State }
 import ./units { Count, Name, max_shards_per_node, max_transfers_per_node }
 
@@ -89,7 +89,7 @@ pub fn check_in(edit state: State, name: Str, report: Report, now: Moment) -> Or
   var (orders, wishes) = record_news(edit state, holder, news, now)
 
   // The disk may have filled since these were planned. The most endangered get what's left.
-  wishes.sort_by(wish => wish.complete_copies)
+  wishes.sort_by(wish => (wish.place.0, wish.is_move, wish.place))
   (fitting, too_large) = split_by_room(wishes.map(wish => wish.fetch), report.free_bytes)
   orders.fetch = fitting
   cancel_fetches(edit state, name, too_large)
@@ -181,7 +181,7 @@ fn record_news(
     }
 
     match shard.replicas.get(holder.node)?.status {
-      some(:fetching(transfer)) => wishes.push(wish_for(name, shard, transfer))
+      some(:fetching(transfer)) => wishes.push(wish_for(name, shard, holder.node, transfer))
       some(:canceled(_)) => orders.cancel.push(name)
       else => if sighting is :copying(_) { orders.cancel.push(name) }
     }
@@ -226,10 +226,11 @@ fn cancel_fetches(edit state: State, node: Str, fetches: [Fetch]) {
   }
 }
 
-// A fetch that's in its shard's plan.
-data Wish { fetch: Fetch, complete_copies: Int }
+// A fetch that's in its shard's plan, and the shard's place in the queue without it. A move has the
+// same tier as a drain.
+data Wish { fetch: Fetch, place: Place, is_move: Bool }
 
-fn wish_for(name: Str, shard: Shard, transfer: Transfer) -> Wish {
+fn wish_for(name: Str, shard: Shard, node: Str, transfer: Transfer) -> Wish {
   fetch = Fetch {
     shard: name,
     source: transfer.source,
@@ -237,7 +238,7 @@ fn wish_for(name: Str, shard: Shard, transfer: Transfer) -> Wish {
     remaining_bytes: shard.bytes_to_come(transfer),
   }
 
-  Wish { fetch, complete_copies: shard.sources().size }
+  Wish { fetch, place: shard.place_without(node), is_move: transfer.is_move }
 }
 
 // Gives out the free space in order. Returns the fetches that got theirs, and those that didn't.

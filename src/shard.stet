@@ -167,14 +167,26 @@ pub fn Shard.complete_racks(self) -> Size { @rack_count(it => it.is_complete()) 
 
 pub const last_tier = max_copies
 
-// Returns the shard's place in the queue for new copies, lowest first, or none if its plan is
-// whole. The first number, its *tier*, is how many racks have a copy or are getting one. If that's
-// enough, it only has to leave a draining node, which comes after every repair.
-pub fn Shard.place_in_queue(self) -> (Int, Int)? {
-  if @planned_count() >= @wanted { return none }
+// A place in the queue for new copies, lowest first. The first number, its *tier*, is how many
+// racks have a copy or are getting one. If that's enough, the shard only has to leave a node, which
+// comes after every repair.
+pub type Place = (Int, Int)
 
+fn Shard.place(self) -> Place {
   covered = @rack_count(it => it.is_complete() or it.is_planned())
   (if covered < @wanted { covered } else { last_tier }, @complete_racks())
+}
+
+// Returns none if the shard's plan is whole.
+pub fn Shard.place_in_queue(self) -> Place? {
+  if @planned_count() < @wanted { @place() } else { none }
+}
+
+// Where the shard would be if this node's fetch were canceled.
+pub fn Shard.place_without(self, node: Str) -> Place {
+  var rest = copy self
+  rest.make_way(node)
+  rest.place()
 }
 
 // The node that a copy is on.
@@ -200,7 +212,7 @@ pub fn Shard.is_at_rest(self, responsive: [Text]) -> Bool {
   })
 }
 
-// Takes a copy out of the plan, ahead of the `start_fetch` that moves it.
+// Takes a copy out of the plan, as before the `start_fetch` that moves it.
 pub fn Shard.make_way(edit self, node: Str) {
   replica = @replicas.get(node) else return
   @replicas[node] = Replica { ..replica, status: out_of_plan(replica.status) }

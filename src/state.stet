@@ -3,7 +3,7 @@ import server/saved_state { Tx }
 import server/store
 import ./audit
 import ./node { Node }
-import ./shard { Replica, Shard, Status, Transfer, is_replanned }
+import ./shard { Place, Replica, Shard, Status, Transfer, is_replanned }
 import ./units { Count }
 
 pub type State {
@@ -19,7 +19,7 @@ pub State is store.Tables
 pub const database = saved_state.Database<State>.new()
 
 pub data ShardIndexes {
-  queue: store.Index<(Int, Int)>,
+  queue: store.Index<Place>,
 
   // Each of a node's copies is in one of these two, with the bytes that it takes on the disk.
   kept_on: store.Index<Text>,
