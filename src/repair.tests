@@ -121,3 +121,18 @@ test "a shard whose new copy adds no rack is still ahead of safer ones" {
   for node in ["a1", "b1", "c1"] { _ = drain.set_draining(edit state, node, true) }
   expect repair(edit state, Limits { transfers: 2 }) == ["rare a1>a2", "rare b1>b2"]
 }
+
+test "a shard that can't be read doesn't keep its source from another for good" {
+  var state = State {}, tried = List<Text>(), now = start
+  held = ["damaged", "sound"]
+  register(edit state, held, 100, 2)
+  for _ in 0..4 {
+    // Whatever b1 was fetching has stalled. It's told to cancel, and then reports that it has.
+    now += 6m
+    hear(edit state, "a1", held, now: now)
+    for _ in 0..2 { hear(edit state, "b1", now: now) }
+    tried += repair(edit state, Limits { sends_per_node: 1 }, now)
+  }
+
+  expect tried == ["damaged a1>b1", "damaged a1>b1", "damaged a1>b1", "sound a1>b1"]
+}
