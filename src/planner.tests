@@ -39,6 +39,7 @@ type World {
   limits: Limits,
   machines: List<Machine> = [],
   shards: Map<Text, Wish> = Map(),
+  unreadable: Set<Text> = Set(),  // the shards whose transfers never get anywhere
   now: Moment = Moment.epoch(),
   rng: random.Rng,
 }
@@ -153,6 +154,7 @@ fn Machine.obey(edit self, orders: Orders) {
 // Gets on with a machine's transfers, wherever their sources are up and still have the shard.
 fn World.work(edit self, at: Int) {
   for name, partial in copy @machines[at].partial {
+    if @unreadable.has(name) { continue }
     if not @machines.any(it => it.name == partial.order.source and it.is_on and it.held.has(name)) {
       continue
     }
@@ -391,4 +393,32 @@ test "shards that compete for slots get them in order, and then the disks are ev
   }
 
   expect world.settles()
+}
+
+test "whichever last copies can't be read, all the others are rebuilt" (seed: u32) {
+  set_time_limit(120s)
+  var world = World(seed)
+  world.machines = ["a", "b", "c"].map(it => Machine { name: it, rack: it, capacity: 1000 })
+  shards = world.shards.keys()
+  for name in shards { world.forget(name) }
+  for name in shards[..5] {
+    world.register(name, Wish { size: world.shards[name].size, copies: 2 })
+    _ = world.machines[world.rng.below(2)].held.add(name)
+    if world.rng.below(2) == 0 { _ = world.unreadable.add(name) }
+  }
+
+  // A stall takes two of these turns, which is time for each shard to have a few.
+  for _ in 0..60 {
+    world.now += 6m
+    for at in 0..3 {
+      for _ in 0..9 { world.work(at) }
+      world.check_in(at, loses_reply: false)
+    }
+
+    world.commit(world.propose())
+  }
+
+  for name in shards[..5] {
+    expect world.unreadable.has(name) or world.is_well_placed(name)
+  }
 }
