@@ -35,6 +35,8 @@
 - A shard's danger is the number of racks that have a copy or are getting one. So every last copy
   gets one transfer before any gets two. Ties go to fewer complete copies, and then by name. A
   shard that's no safer after a transfer starts gets its next one after the others in equal danger.
+- After every third failed transfer since its last good one, a shard goes behind those that it ties
+  with. So shards that can't be read take turns, after the rest.
 - A running transfer isn't interrupted for a more endangered shard. But a source is held back from
   less endangered ones while such a shard waits for a busy target.
 - A shard that has nowhere to go holds up no others.

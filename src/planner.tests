@@ -407,9 +407,9 @@ test "whichever last copies can't be read, all the others are rebuilt" (seed: u3
     if world.rng.below(2) == 0 { _ = world.unreadable.add(name) }
   }
 
-  // A stall takes two of these turns, which is time for each shard to have a few.
-  for _ in 0..60 {
-    world.now += 6m
+  // That's five hours, which is time for each shard to stall a few times.
+  for _ in 0..150 {
+    world.now += 2m
     for at in 0..3 {
       for _ in 0..9 { world.work(at) }
       world.check_in(at, loses_reply: false)

@@ -10,7 +10,7 @@ data Sheet {
   size: Int,
   wanted: Int,
   copies: Map<Text, Status>,
-  has_failed_on: Set<Text>,
+  failures: Map<Text, Int>,
   turns: List<Int> = [],  // its danger at each transfer that this round has given it
 }
 
@@ -18,10 +18,11 @@ type Referee { nodes: Map<Text, Node>, sheets: Map<Text, Sheet>, limits: Limits,
 
 fn Referee.new(state: State, limits: Limits, now: Moment) -> Referee {
   nodes = Map.of_pairs(state.nodes.all().to_list())
+  named = Set.of(nodes.keys() + state.removed.all().keys()).keys()
   sheets = Map.of(state.shards.all().to_list(), ((name, shard)) => {
     copies = Map.of_pairs(shard.replicas.map((node, it) => (copy node, copy it.status)))
-    has_failed_on = Set.of(nodes.keys().filter(node => shard.failures_on(node) > 0))
-    (copy name, Sheet { name, size: shard.size, wanted: shard.wanted, copies, has_failed_on })
+    failures = Map.of(named, node => (copy node, shard.failures_on(node)))
+    (copy name, Sheet { name, size: shard.size, wanted: shard.wanted, copies, failures })
   })
 
   Referee { nodes, sheets, limits, now }
@@ -97,10 +98,11 @@ fn Referee.danger(self, sheet: Sheet) -> Int {
   if racks < sheet.wanted { racks } else { only_draining }
 }
 
-fn Referee.rank(self, sheet: Sheet) -> (Int, Int, Int, Text) {
+fn Referee.rank(self, sheet: Sheet) -> (Int, Int, Int, Int, Text) {
   danger = @danger(sheet)
   complete = @racks(sheet, it => it is :kept | :spare).size
-  (danger, sheet.turns.count(it => it == danger), complete, sheet.name)
+  failed = sheet.failures.values().sum() / 2
+  (danger, sheet.turns.count(it => it == danger), complete, failed / 3, sheet.name)
 }
 
 fn Referee.is_up(self, node: Str) -> Bool {
@@ -202,7 +204,7 @@ fn Referee.allows_move(self, sheet: Sheet, source: Str, target: Str) -> Bool {
   copies = sheet.copies.filter((_, it) => it is not :missing)
   is_at_rest =
     copies.size == sheet.wanted and copies.all((node, it) => it is :kept and @is_up(node))
-  if not is_at_rest or not copies.has(source) or sheet.has_failed_on.has(target) { return false }
+  if not is_at_rest or not copies.has(source) or sheet.failures[target] > 0 { return false }
 
   var rest = copy sheet
   rest.copies[source] = :spare

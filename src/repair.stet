@@ -45,7 +45,7 @@ pub fn propose_repairs(edit round: Round) -> Bool {
 
 fn tier_of(round: Round, name: Str) -> Int? {
   shard = try round.draft.shards.get(name)
-  (tier, _) = try shard.place_in_queue()
+  (tier, _, _) = try shard.place_in_queue()
   tier
 }
 

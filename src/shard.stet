@@ -167,14 +167,19 @@ pub fn Shard.complete_racks(self) -> Size { @rack_count(it => it.is_complete()) 
 
 pub const last_tier = max_copies
 
+// A shard gets this many failed transfers, to try other nodes, before its equals get their turn.
+const tries_per_turn = 3
+
 // A place in the queue for new copies, lowest first. The first number, its *tier*, is how many
 // racks have a copy or are getting one. If that's enough, the shard only has to leave a node, which
-// comes after every repair.
-pub type Place = (Int, Int)
+// comes after every repair. Then come its racks with a complete copy, and the turns that it's had.
+pub type Place = (Int, Int, Int)
 
 fn Shard.place(self) -> Place {
   covered = @rack_count(it => it.is_complete() or it.is_planned())
-  (if covered < @wanted { covered } else { last_tier }, @complete_racks())
+  failed_transfers = @failures.values().sum() / 2  // Each is counted at both ends.
+  tier = if covered < @wanted { covered } else { last_tier }
+  (tier, @complete_racks(), failed_transfers / tries_per_turn)
 }
 
 // Returns none if the shard's plan is whole.
