@@ -136,3 +136,20 @@ test "a shard that can't be read doesn't keep its source from another for good" 
 
   expect tried == ["damaged a1>b1", "damaged a1>b1", "damaged a1>b1", "sound a1>b1"]
 }
+
+test "the last room is saved for a last copy whose source is busy" {
+  var state = State {}
+  limits = Limits { sends_per_node: 1 }
+  register(edit state, ["first"], 10, 2)
+  register(edit state, ["rare"], 500, 2)
+  register(edit state, ["common"], 500, 3)
+  hear(edit state, "a1", ["first", "rare"], free: 0)
+  for node in ["c1", "d1"] { hear(edit state, node, ["common"], free: 0) }
+  free = each(1009, 1010)
+  hear(edit state, "b1", free: free)
+  has_room_for_both = free == 1010
+  expect repair(edit state, limits).has("common c1>b1") == has_room_for_both
+
+  hear(edit state, "b1", ["first"], free: free - 10)
+  expect repair(edit state, limits) == ["rare a1>b1"]
+}
