@@ -34,7 +34,11 @@ pub fn judge_round(state: State, limits: Limits, now: Moment, proposals: [Propos
   moves = proposals[repairs.size..]
   for repair in repairs {
     referee.judge_repair(repair)
+    waiting = referee.waiting_ahead_of(referee.sheets[repair.shard])
     referee.start(repair)
+
+    // No repair leaves a more endangered shard with nowhere to go.
+    expect waiting.all(it => referee.waits_for_a_slot(it))
   }
 
   // Nothing that could have been repaired is left over.
@@ -127,6 +131,11 @@ fn Referee.waits_for_a_slot(self, sheet: Sheet) -> Bool {
   @is_short(sheet)
     and not @sources(sheet).is_empty()
     and @nodes.any((node, _) => @could_take(sheet, node))
+}
+
+fn Referee.waiting_ahead_of(self, sheet: Sheet) -> List<Sheet> {
+  danger = @danger(sheet)
+  @sheets.values().filter(it => @danger(it) < danger and @waits_for_a_slot(it))
 }
 
 fn Referee.could_start(self, sheet: Sheet) -> Bool {

@@ -1,6 +1,8 @@
+import random
 import ./drain
 import ./fixtures { hear, register, start }
 import ./placement { Limits }
+import ./referee
 import ./state { State }
 
 // Plans a round and starts its transfers. Returns them, as in "s a1>b1".
@@ -152,4 +154,31 @@ test "the last room is saved for a last copy whose source is busy" {
 
   hear(edit state, "b1", ["first"], free: free - 10)
   expect repair(edit state, limits) == ["rare a1>b1"]
+}
+
+fn judge_a_crowded_round(edit rng: random.Rng) {
+  var state = State {}
+  shards = ["s", "t", "u", "v", "w", "x"]
+  for shard in shards {
+    register(edit state, [shard], 1 + rng.below(100), 2 + rng.below(3))
+  }
+
+  for node in ["a1", "b1", "c1"] {
+    hear(edit state, node, shards.filter(_ => rng.below(2) == 0), free: 0)
+  }
+
+  for node in ["y1", "z1"] { hear(edit state, node, free: rng.below(300)) }
+
+  limits = Limits { fetches_per_node: 1 + rng.below(3), sends_per_node: 1 + rng.below(2) }
+  var round = Round(copy state, limits, start)
+  _ = propose_repairs(edit round)
+  referee.judge_round(state, limits, start, round.proposals)
+}
+
+// Few rounds have a shard that waits for a slot and another that wants its room, so this tries
+// many.
+test "shards that compete for the last room get it in order" (seed: u32) {
+  set_time_limit(120s)
+  var rng = random.new(seed)
+  for _ in 0..20 { judge_a_crowded_round(edit rng) }
 }
