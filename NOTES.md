@@ -10,9 +10,6 @@
   at that moment.
 - **How many copies are "enough"?** We take it to be all that the shard is meant to have, each on a
   rack of its own. So a node can't be emptied while one of its shards is short of racks.
-- **Should space be saved for a more endangered shard?** It isn't today. While a shard waits for a
-  busy source or target, a safer one may take the last room that it could have used. Saving the room
-  would leave disks idle for a transfer that may never start.
 
 ## Rules that always hold
 1. A node is told to drop a copy only when the shard has all its copies without that one: complete,
@@ -38,7 +35,8 @@
 - After every third failed transfer since its last good one, a shard goes behind those that it ties
   with. So shards that can't be read take turns, after the rest.
 - A running transfer isn't interrupted for a more endangered shard. But a source is held back from
-  less endangered ones while such a shard waits for a busy target.
+  less endangered ones while such a shard waits for a busy target. So is room for one copy, while it
+  waits for any slot.
 - A shard that has nowhere to go holds up no others.
 - A new copy goes to the disk that will be least full. Fullness is a node's planned bytes, over its
   free space plus what its registered shards take.

@@ -418,6 +418,8 @@ test "whichever last copies can't be read, all the others are rebuilt" (seed: u3
     world.commit(world.propose())
   }
 
+  // A moved copy is only dropped while the others' reports are fresh.
+  for at in 0..3 { world.check_in(at, loses_reply: false) }
   for name in shards[..5] {
     expect world.unreadable.has(name) or world.is_well_placed(name)
   }

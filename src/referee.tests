@@ -140,9 +140,11 @@ fn Referee.waiting_ahead_of(self, sheet: Sheet) -> List<Sheet> {
 
 fn Referee.could_start(self, sheet: Sheet) -> Bool {
   @is_short(sheet)
-    and @nodes.any(
-      (node, _) => @could_take(sheet, node) and @fetches(node) < @limits.fetches_per_node
-    )
+    and @nodes.any((node, _) => {
+      @could_take(sheet, node)
+        and @fetches(node) < @limits.fetches_per_node
+        and not @may_be_saving_room(node, sheet)
+    })
     and @sources(sheet).any(node => {
       @sends(node) < @limits.sends_per_node and not @may_be_held_back(node, sheet)
     })
@@ -152,6 +154,12 @@ fn Referee.may_be_held_back(self, source: Str, sheet: Sheet) -> Bool {
   @sheets.any((_, it) => {
     @danger(it) < @danger(sheet) and @sources(it).has(source) and @waits_for_a_slot(it)
   })
+}
+
+// The node hasn't room for this shard as well as all the more endangered ones that could use it.
+fn Referee.may_be_saving_room(self, node: Str, sheet: Sheet) -> Bool {
+  ahead = @waiting_ahead_of(sheet).filter(it => @could_take(it, node))
+  not @could_take(Sheet { ..sheet, size: sheet.size + ahead.sum(it => it.size) }, node)
 }
 
 data Underway { source: Text, target: Text, size: Int, copied: Int }

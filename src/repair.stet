@@ -3,9 +3,14 @@ import ./placement { Load, Proposal }
 import ./round { Round }
 import ./shard { Shard, last_tier }
 
+// What shards that wait for a slot will need, which is held back from those in later tiers.
+data Reserved { sources: Set<Text> = Set(), bytes: Map<Text, Int> = Map() }
+
+fn Reserved.room_left(self, load: Load) -> Int { load.room() - (@bytes.get(load.name) else 0) }
+
 // Returns whether some shard is left waiting for a transfer to finish.
 pub fn propose_repairs(edit round: Round) -> Bool {
-  var has_backlog = false, reserved = Set<Text>()
+  var has_backlog = false, reserved = Reserved {}
 
   // Tier 0 has nothing to copy from. A shard that gets a transfer comes up again in a later tier,
   // or in another pass over this one, as when its new copy shares a rack with one that's leaving.
@@ -19,13 +24,13 @@ pub fn propose_repairs(edit round: Round) -> Bool {
 
         shard = row.value()
         sources = shard.sources().filter(node => round.loads.has(node))
-        source = best_source(round, shard, sources, reserved) else {
-          has_backlog =
-            has_backlog or (not sources.is_empty() and best_target(round, shard) is not :nowhere)
+        source = best_source(round, shard, sources, reserved.sources) else {
+          has_backlog = has_backlog
+            or (not sources.is_empty() and best_target(round, shard, reserved) is not :nowhere)
           continue
         }
 
-        match best_target(round, shard) {
+        match best_target(round, shard, reserved) {
           :found(target) => {
             round.propose(Proposal { shard: row.key(), source, target })
             if tier_of(round, row.key()) == tier { needs_a_pass = true }
@@ -37,10 +42,39 @@ pub fn propose_repairs(edit round: Round) -> Bool {
     }
 
     // Otherwise later tiers could take the source and the target in turns, and these would starve.
-    reserved.add_all(waiting_sources)
+    reserved.sources.add_all(waiting_sources)
+    if not queue_is_empty_after(round, tier) { reserve_room(round, tier, edit reserved) }
   }
 
-  has_backlog or not reserved.is_empty()
+  has_backlog or not reserved.sources.is_empty()
+}
+
+fn queue_is_empty_after(round: Round, tier: Int) -> Bool {
+  round.draft.shards.all_by(it => it.queue).from(tier + 1).limit(1).count() == 0
+}
+
+// Gives each of the tier's waiting shards room for one copy, on the node that has the most left.
+fn reserve_room(round: Round, tier: Int, edit reserved: Reserved) {
+  for row in round.draft.shards.all_by(it => it.queue).under(tier) {
+    shard = row.value()
+    if not shard.sources().any(node => round.loads.has(node)) { continue }
+
+    var best: read Load? = none, most_left = Int.min_value()
+    for name, rack in round.racks {
+      if rack.most_room < shard.size or shard.plans_on(name) { continue }
+
+      for node in rack.nodes {
+        load = round.loads[node]
+        left = reserved.room_left(load)
+        if left > most_left and load.obstacle_to(shard, round.limits) is none | some(:busy) {
+          best = load
+          most_left = left
+        }
+      }
+    }
+
+    if best is some(load) { reserved.bytes.get_or_insert(load.name, 0) += shard.size }
+  }
 }
 
 fn tier_of(round: Round, name: Str) -> Int? {
@@ -57,7 +91,8 @@ fn best_source(round: Round, shard: Shard, sources: [Text], reserved: Set<Text>)
 
 type Target = found(Text) | all_busy | nowhere
 
-fn best_target(round: Round, shard: Shard) -> Target {
+// A node whose room is reserved counts as busy, since that will pass too.
+fn best_target(round: Round, shard: Shard, reserved: Reserved) -> Target {
   var best: read Load? = none, is_any_busy = false
   for name, rack in round.racks {
     if rack.most_room < shard.size or shard.plans_on(name) { continue }
@@ -65,6 +100,7 @@ fn best_target(round: Round, shard: Shard) -> Target {
     for node in rack.nodes {
       load = round.loads[node]
       match load.obstacle_to(shard, round.limits) {
+        none if reserved.room_left(load) < shard.size => is_any_busy = true
         none => if not (best is some(other) and cost(other, shard) <= cost(load, shard)) {
           best = load
         }

@@ -1,7 +1,9 @@
 import random
+import ./balance { Bookmarks }
 import ./drain
 import ./fixtures { hear, register, start }
 import ./placement { Limits }
+import ./planner
 import ./referee
 import ./state { State }
 
@@ -170,9 +172,13 @@ fn judge_a_crowded_round(edit rng: random.Rng) {
   for node in ["y1", "z1"] { hear(edit state, node, free: rng.below(300)) }
 
   limits = Limits { fetches_per_node: 1 + rng.below(3), sends_per_node: 1 + rng.below(2) }
-  var round = Round(copy state, limits, start)
-  _ = propose_repairs(edit round)
-  referee.judge_round(state, limits, start, round.proposals)
+  var bookmarks = Bookmarks()
+  referee.judge_round(
+    state,
+    limits,
+    start,
+    planner.propose(copy state, limits, start, edit bookmarks),
+  )
 }
 
 // Few rounds have a shard that waits for a slot and another that wants its room, so this tries
