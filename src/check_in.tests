@@ -3,6 +3,7 @@ import ./drain
 import ./fixtures { hear, register, start }
 import ./placement { Limits, Proposal }
 import ./referee
+import ./units
 
 // b1 is to fetch two shards of 100 bytes from a1. "rare" has no other copy, and "common" has one.
 fn two_fetches() -> State {
@@ -138,4 +139,11 @@ test "whatever a filling disk is fetching, the most urgent fetches keep their ro
   before = copy state
   free = rng.below(200)
   referee.judge_shortage(before, "z1", free, hear(edit state, "z1", free: free).fetched())
+}
+
+test "a node isn't told to fetch a shard that its next report couldn't list" {
+  var state = two_fetches()
+  others = List.filled_by(units.max_shards_per_node - 1, i => "written-by-the-team-{i}")
+  orders = hear(edit state, "b1", others.map(name => name[..]))
+  expect orders.fetched() == ["rare"] and orders.cancel == ["common"]
 }
