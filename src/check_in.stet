@@ -57,6 +57,9 @@ pub fn check_in(edit state: State, name: Str, report: Report, now: Moment) -> Or
       and every fetch in result.fetch { is_priced(fetch, old state, report) }
   }
 
+  // A node that obeys can still list all that it holds in its next report.
+  claim if succeeds { report.held.size + result.fetch.size <= max_shards_per_node }
+
   // This node has now been heard from, and no other has.
   claim if succeeds {
     state.nodes.differs_only_at((old state).nodes, name)
