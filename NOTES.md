@@ -45,7 +45,8 @@
   nothing. It starts only while under half of `MAX_TRANSFERS` is in use, and never leaves its target
   fuller than its source.
 - A fetch is canceled if its source is lost or loses the shard, if its node starts draining or runs
-  out of room, or if a complete copy turns up to take its place.
+  out of room, or if a complete copy turns up to take its place. It's also canceled if its node
+  changes racks, or would end up with over 20,000 shards.
 - A fetch fails if it gets no further for five minutes, or reports more bytes than the shard has. The
   next try prefers nodes with fewer failures for that shard.
 - A canceled transfer keeps its space and its slots until its node reports that it has stopped, or is

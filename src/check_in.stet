@@ -93,7 +93,9 @@ pub fn check_in(edit state: State, name: Str, report: Report, now: Moment) -> Or
 
   // The disk may have filled since these were planned. The most endangered get what's left.
   wishes.sort_by(wish => (wish.place.0, wish.is_move, wish.place))
-  (fitting, too_large) = split_by_room(wishes.map(wish => wish.fetch), report.free_bytes)
+  places_left = max_shards_per_node - report.held.size
+  (fitting, too_large) =
+    split_by_room(wishes.map(wish => wish.fetch), report.free_bytes, places_left)
   orders.fetch = fitting
   cancel_fetches(edit state, name, too_large)
   orders.cancel += too_large.map(fetch => fetch.shard)
@@ -244,15 +246,18 @@ fn wish_for(name: Str, shard: Shard, node: Str, transfer: Transfer) -> Wish {
   Wish { fetch, place: shard.place_without(node), is_move: transfer.is_move }
 }
 
-// Gives out the free space in order. Returns the fetches that got theirs, and those that didn't.
-fn split_by_room(fetches: [Fetch], free_bytes: Size) -> (List<Fetch>, List<Fetch>) {
-  claim result.0.sum(it => it.remaining_bytes) <= free_bytes
+// Gives out the free space in order, to at most `places` fetches. Returns those that got theirs,
+// and those that didn't.
+fn split_by_room(fetches: [Fetch], free_bytes: Size, places: Size) -> (List<Fetch>, List<Fetch>) {
+  claim result.0.sum(it => it.remaining_bytes) <= free_bytes and result.0.size <= places
   claim every fetch in result.0 { fetches.has(fetch) }
-  claim if fetches.sum(it => it.remaining_bytes) <= free_bytes { result.0 == fetches }
+  claim if fetches.sum(it => it.remaining_bytes) <= free_bytes and fetches.size <= places {
+    result.0 == fetches
+  }
 
   var fitting = List<Fetch>(), too_large = List<Fetch>(), room: Int = free_bytes
   for fetch in fetches {
-    if fetch.remaining_bytes <= room {
+    if fetch.remaining_bytes <= room and fitting.size < places {
       room -= fetch.remaining_bytes
       fitting.push(fetch)
     } else {
