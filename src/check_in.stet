@@ -1,5 +1,6 @@
 // What a node's check-in does to the stored data, and what the node is told.
 import json { Json }
+import ./drain
 import ./node { Node }
 import ./shard { Holder, Place, Shard, Sighting, Transfer, is_whole }
 import ./state { State }
@@ -76,6 +77,11 @@ pub fn check_in(edit state: State, name: Str, report: Report, now: Moment) -> Or
         is_whole(state.copy_of(key, name)) == report.vouches_for(key)
       }
     }
+  }
+
+  // A node that says it holds anything at all isn't drained.
+  claim if succeeds and not report.held.is_empty() {
+    state.nodes.row(name) is some(node) and not drain.is_drained(state, name, node)
   }
 
   claim state.is_edited_at(old state, name)

@@ -1,5 +1,4 @@
 import random
-import ./drain
 import ./fixtures { hear, register, start }
 import ./placement { Limits, Proposal }
 import ./referee

@@ -213,7 +213,7 @@ fn World.audit(self) {
       <= @limits.sends_per_node
     expect @state.promised_bytes(name) == fetches.sum(it => it.to_come)
     if @state.nodes.get(name) is some(node) and drain.is_drained(@state, name, node) {
-      expect machine.is_draining and machine.vouched_for.is_empty()
+      expect machine.is_draining and machine.reports.last()?.held.is_empty() == true
     }
   }
 }
