@@ -56,6 +56,7 @@
 - A drop that a node hasn't accepted is withdrawn if the copy has become needed.
 - A lost node rejoins by checking in, and its copies count again. A node may also change racks.
 - A removed node can rejoin too, and isn't draining any more. Its `sequence` still has to go up.
-- Unregistered shards are never dropped, and a node that holds one isn't `drained`.
+- Unregistered shards are never dropped. A node isn't `drained` while its last report lists any shard
+  as held, even if it has since been lost.
 - A shard can't be forgotten while a transfer of it is unfinished.
 - Lowering a transfer limit stops no transfer that has begun.

@@ -113,6 +113,7 @@ pub fn check_in(edit state: State, name: Str, report: Report, now: Moment) -> Or
     last_seen: now,
     is_draining,
     unknown_shards: orders.unknown.size,
+    holds_shards: not report.held.is_empty(),
   })
 
   orders

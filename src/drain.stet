@@ -15,5 +15,8 @@ pub fn set_draining(edit state: State, name: Str, is_draining: Bool) -> Node? {
 
 // Whether the node can be switched off with nothing lost.
 pub fn is_drained(state: State, name: Str, node: Node) -> Bool {
-  node.is_draining and state.shard_count(name) == 0 and node.unknown_shards == 0
+  node.is_draining
+    and not node.holds_shards
+    and state.shard_count(name) == 0
+    and node.unknown_shards == 0
 }

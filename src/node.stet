@@ -6,9 +6,10 @@ pub data Node {
   free_bytes: Count = 0,
   sequence: Count = 0,
   last_seen: Moment,
-  is_lost: Bool = false,      // It stayed silent for the whole grace period.
-  is_draining: Bool = false,  // An operator wants it emptied.
-  unknown_shards: Size = 0,   // how many it holds that nobody has registered
+  is_lost: Bool = false,       // It stayed silent for the whole grace period.
+  is_draining: Bool = false,   // An operator wants it emptied.
+  unknown_shards: Size = 0,    // how many it holds that nobody has registered
+  holds_shards: Bool = false,  // Its last report listed some, whatever the rows say of them.
 }
 
 // Nodes are expected to check in every 10 s or so. One that has missed a few may already be dead.
