@@ -106,3 +106,13 @@ test "a fetch fails if it copies more than the shard has" {
   shard.record(holder("b1"), :copying(101), start)
   expect shard.status_on("b1") == "canceled"
 }
+
+test "a stalled fetch still fails after the clock is set back" {
+  var shard = held_by(["a1"], 2)
+  shard.start_fetch(holder("b1"), "a1", is_move: false, now: start + 24h)
+  shard.record(holder("b1"), :absent, start)
+  shard.record(holder("b1"), :absent, start + 5m)
+  expect shard.status_on("b1") == "fetching"
+  shard.record(holder("b1"), :absent, start + 5m + 1ms)
+  expect shard.status_on("b1") == "canceled"
+}
