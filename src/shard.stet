@@ -285,6 +285,11 @@ pub fn Shard.record(edit self, holder: Holder, sighting: Sighting, now: Moment) 
     it.copied == sighting.copied()
   }
 
+  // Whatever the clock has done, a fetch that goes on has at most five minutes to get further.
+  claim if @replicas.get(holder.node)?.status is some(:fetching(it)) {
+    0s <= now - it.advanced_at <= 5m
+  }
+
   was = copy @replicas.get(holder.node)
   var status = status_after(was?.status, sighting, @size, now)
   if was?.status is some(:fetching(transfer)) {
