@@ -327,8 +327,9 @@ fn advanced(transfer: Transfer, copied: Count, size: ShardSize, now: Moment) -> 
     return :fetching(Transfer { ..transfer, copied, most_copied: copied, advanced_at: now })
   }
 
-  behind = Transfer { ..transfer, copied }
-  if now - transfer.advanced_at > stall_limit { :canceled(behind) } else { :fetching(behind) }
+  // If the clock has been set back, the wait starts again.
+  behind = Transfer { ..transfer, copied, advanced_at: min(transfer.advanced_at, now) }
+  if now - behind.advanced_at > stall_limit { :canceled(behind) } else { :fetching(behind) }
 }
 
 fn out_of_plan(status: Status) -> Status {
