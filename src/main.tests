@@ -461,3 +461,18 @@ test "a removed node's late report doesn't get the last copy dropped" {
     expect check_in("b1", []).status() == 200 and health("b1") == "up"
   })
 }
+
+test "a node isn't lost for check-ins that the service couldn't save" {
+  with_server(() => {
+    set_up_pair()
+    set_disk_fault(:full)
+    for _ in 0..11 {
+      wait(10.5s)
+      expect check_in("b1", ["s"]).status() == 507
+    }
+
+    set_disk_fault(:ok)
+    wait(10s)
+    expect placement("s") == "a1 missing, b1 kept"
+  })
+}

@@ -55,3 +55,10 @@ test "giving up on a node twice doesn't forget what it held" {
   _ = give_up_on(edit state, "a1", 1)
   expect state.shard_count("a1") == 1
 }
+
+test "a short pause of the service doesn't count either" {
+  var state = State {}, watch = Watch { looked_at: Clock.monotonic() }
+  hear(edit state, "a1")
+  _ = watch.keep(state, 0s)
+  expect watch.overdue(state, watch.looked_at + 25s, 20s) == []
+}
