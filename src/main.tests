@@ -2,8 +2,8 @@
 import json
 import tasks
 import server/scenarios {
-  Reply, TestClient, anonymous, as_user, checkpoint, kill, move_clock, power_loss, set_disk_fault,
-  start, wait,
+  DiskFault, Reply, TestClient, anonymous, as_user, checkpoint, kill, move_clock, power_loss,
+  set_disk_fault, start, wait,
 }
 
 with scenarios
@@ -474,5 +474,21 @@ test "a node isn't lost for check-ins that the service couldn't save" {
     set_disk_fault(:ok)
     wait(10s)
     expect placement("s") == "a1 missing, b1 kept"
+  })
+}
+
+test "however long the service's disk fails for, a node that keeps calling isn't lost" {
+  with_server(() => {
+    set_up_pair()
+    set_disk_fault(each(DiskFault.full, DiskFault.error))
+    for _ in 0..each(1..=26) {
+      wait(10s)
+      expect check_in("b1", ["s"]).status() >= 500
+    }
+
+    wait(5s)
+    set_disk_fault(:ok)
+    wait(10s)
+    expect health("b1") != "lost"
   })
 }

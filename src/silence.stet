@@ -12,6 +12,10 @@ data Silence { node: Text, sequence: Int, since: MonotonicTime }
 
 type Watch { silences: Map<Text, Silence> = Map(), looked_at: MonotonicTime }
 
+spec fn Watch.silence_of(self, node: Str) -> Duration {
+  if @silences.get(node) is some(it) { max(@looked_at - it.since, 0s) } else { 0s }
+}
+
 fn Watch.overdue(edit self, state: State, now: MonotonicTime, grace: Duration) -> List<Silence> {
   // A node is overdue only if the time that was noted for its last report is a grace period old.
   claim if grace > 0s {
@@ -22,6 +26,9 @@ fn Watch.overdue(edit self, state: State, now: MonotonicTime, grace: Duration) -
         and now - it.since >= grace
     }
   }
+
+  // However long it's been since the last look, this one adds at most two seconds to a silence.
+  claim every name, it in @silences { now - it.since <= (old self).silence_of(name) + 2s }
 
   // If the whole process was paused, it couldn't have heard anyone.
   if now - @looked_at > silent_after { @silences.clear() }
