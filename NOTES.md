@@ -29,6 +29,8 @@
   its first copy to any node, and the service makes the rest.
 - A node is `silent` after 30 seconds. It's then neither a source nor a target, and confirms no drop.
   Its copies still count toward their shards' place in the queue until it's lost.
+- A node isn't lost while it sends new reports that the service can't save. A report that's refused
+  as stale or malformed doesn't keep it from being lost.
 - A shard's danger is the number of racks that have a copy or are getting one. So every last copy
   gets one transfer before any gets two. Ties go to fewer complete copies, and then by name. A
   shard that's no safer after a transfer starts gets its next one after the others in equal danger.

@@ -41,7 +41,9 @@ fn main() {
 
   // Check the settings first, since opening the data may upgrade it, and that can't be undone.
   http_config.validate(host)
-  with saved_state.Store = database.open(store_options), settings.Given = settings.give(chosen) {
+  with saved_state.Store = database.open(store_options),
+      settings.Given = settings.give(chosen),
+      silence.Received = silence.Inbox() {
     cores.each(config.core_count(port), _ => {
       http.serve(
         host,

@@ -10,6 +10,7 @@ import ./drain
 import ./node { Health, Node }
 import ./paging { Page }
 import ./removal
+import ./silence
 import ./state { State, database }
 import ./units { Name }
 
@@ -29,9 +30,11 @@ pub fn add_routes(edit router: http.Router<Text>) {
 fn take_report(caller: SignedIn<Text>, request: Request, name: Name, report: Report) -> Response {
   if not access.is_node(caller, name) { fail error.forbidden("only that node may check in") }
 
+  silence.Received.note(name, report.sequence)  // It isn't silent, even if this can't be saved.
+
   // Orders are only safe when they're given, so a repeat mustn't be sent the first one's.
   database.write(request, rules.caller(caller).ignore_idempotency_key(), (state, tx) => {
-    tx.allow_when_full()  // or else a node that's calling would be taken for lost
+    tx.allow_when_full()
     answer(edit state, name, report, tx.now)
   })
 }

@@ -7,8 +7,24 @@ import server/rules
 import ./node { silent_after }
 import ./state { State, database }
 
-// A node whose last report has been this one since the given time.
-data Silence { node: Text, sequence: Int, since: MonotonicTime }
+const pause = 1s
+
+// The highest sequence that each node has sent, whether or not its report could be saved.
+pub type Inbox { sequences: Map<Text, Int> = Map() }
+
+pub locked port Received = Inbox { note, all }
+
+pub fn Inbox.new() -> Inbox { Inbox {} }
+
+pub fn Inbox.note(edit self, node: Str, sequence: Int) {
+  edit highest = @sequences.get_or_insert(node, sequence)
+  highest = max(highest, sequence)
+}
+
+pub fn Inbox.all(self) -> Map<Text, Int> { @sequences }
+
+// Since the given time, `sequence` has been the node's last saved report, and `latest` its last.
+data Silence { node: Text, sequence: Int, latest: Int, since: MonotonicTime }
 
 type Watch { silences: Map<Text, Silence> = Map(), looked_at: MonotonicTime }
 
@@ -16,13 +32,20 @@ spec fn Watch.silence_of(self, node: Str) -> Duration {
   if @silences.get(node) is some(it) { max(@looked_at - it.since, 0s) } else { 0s }
 }
 
-fn Watch.overdue(edit self, state: State, now: MonotonicTime, grace: Duration) -> List<Silence> {
+fn Watch.overdue(
+  edit self,
+  state: State,
+  received: Map<Text, Int>,
+  now: MonotonicTime,
+  grace: Duration,
+) -> List<Silence> {
   // A node is overdue only if the time that was noted for its last report is a grace period old.
   claim if grace > 0s {
     every silence in result {
       state.nodes.row(silence.node)?.sequence == silence.sequence
         and (old @silences).get(silence.node) is some(it)
         and it.sequence == silence.sequence
+        and it.latest >= (received.get(silence.node) else it.latest)
         and now - it.since >= grace
     }
   }
@@ -30,8 +53,10 @@ fn Watch.overdue(edit self, state: State, now: MonotonicTime, grace: Duration) -
   // However long it's been since the last look, this one adds at most two seconds to a silence.
   claim every name, it in @silences { now - it.since <= (old self).silence_of(name) + 2s }
 
-  // If the whole process was paused, it couldn't have heard anyone.
+  // If the whole process was paused, it couldn't have heard anyone. So that time doesn't count, and
+  // after a long pause everyone starts again.
   if now - @looked_at > silent_after { @silences.clear() }
+  unwatched = max(now - @looked_at - pause * 2, 0s)
   @looked_at = now
 
   var silences = Map<Text, Silence>()
@@ -39,13 +64,15 @@ fn Watch.overdue(edit self, state: State, now: MonotonicTime, grace: Duration) -
     (name, node) = (row.key(), row.value())
     if node.is_lost { continue }
 
-    since = if @silences.get(name) is some(it) and it.sequence == node.sequence {
-      it.since
+    latest = max(Int(node.sequence), received.get(name) else 0)
+    since = if @silences.get(name) is some(it)
+        and (it.sequence, it.latest) == (node.sequence, latest) {
+      it.since + unwatched
     } else {
       now
     }
 
-    silences[name] = Silence { node: name, sequence: node.sequence, since }
+    silences[name] = Silence { node: name, sequence: node.sequence, latest, since }
   }
 
   @silences = silences
@@ -74,12 +101,11 @@ pub fn give_up_on(edit state: State, name: Str, sequence: Int) -> Bool {
   true
 }
 
-// If a change fails, so does this. It's then started again, with a new grace period for everyone,
-// which is right, since their check-ins couldn't be saved either.
+// If a change fails, so does this. It's then started again, with a new grace period for everyone.
 pub fn run(grace: Duration) {
   var watch = Watch { looked_at: Clock.monotonic() }
-  while tasks.sleep(1s) is :woke {
-    for silence in watch.overdue(database.state(), Clock.monotonic(), grace) {
+  while tasks.sleep(pause) is :woke {
+    for silence in watch.overdue(database.state(), Received.all(), Clock.monotonic(), grace) {
       database.change(rules.no_caller(), (state, tx) => {
         if give_up_on(edit state, silence.node, silence.sequence) {
           tx.log_after_commit("node {silence.node} is lost, so its copies will be rebuilt")

@@ -1,11 +1,16 @@
 import ./fixtures { hear, register, start }
 import ./placement { Limits, Proposal }
 
-// Looks every 10 s for that long, and returns the nodes that are overdue at the end.
-fn Watch.keep(edit self, state: State, time: Duration) -> List<Text> {
+// Looks every second for that long, and returns the nodes that are overdue at the end.
+fn Watch.keep(
+  edit self,
+  state: State,
+  time: Duration,
+  received: Map<Text, Int> = Map(),
+) -> List<Text> {
   end = @looked_at + time
-  while @looked_at + 10s < end { _ = @overdue(state, @looked_at + 10s, 1m) }
-  @overdue(state, end, 1m).map(silence => silence.node)
+  while @looked_at + 1s < end { _ = @overdue(state, received, @looked_at + 1s, 1m) }
+  @overdue(state, received, end, 1m).map(silence => silence.node)
 }
 
 test "a node is overdue after the whole grace period, and each report starts that again" {
@@ -20,7 +25,7 @@ test "time that the service spent paused doesn't count" {
   var state = State {}, watch = Watch { looked_at: Clock.monotonic() }
   hear(edit state, "a1")
   _ = watch.keep(state, 0s)
-  expect watch.overdue(state, watch.looked_at + 1h, 1m) == []
+  expect watch.overdue(state, Map(), watch.looked_at + 1h, 1m) == []
 }
 
 test "a node that checks in at the last moment isn't lost" {
@@ -60,5 +65,13 @@ test "a short pause of the service doesn't count either" {
   var state = State {}, watch = Watch { looked_at: Clock.monotonic() }
   hear(edit state, "a1")
   _ = watch.keep(state, 0s)
-  expect watch.overdue(state, watch.looked_at + 25s, 20s) == []
+  expect watch.overdue(state, Map(), watch.looked_at + 25s, 20s) == []
+}
+
+test "a report that couldn't be saved starts the grace period again, and a stale one doesn't" {
+  var state = State {}, watch = Watch { looked_at: Clock.monotonic() }
+  for node in ["a1", "a1", "b1", "b1"] { hear(edit state, node) }
+  _ = watch.keep(state, 0s)
+  _ = watch.keep(state, 30s)
+  expect watch.keep(state, 30s, Map.of_pairs([("a1", 3), ("b1", 1)])) == ["b1"]
 }
