@@ -35,6 +35,10 @@ b1 is told to fetch s1 from a1. The third copy has `nowhere_to_go`, since there'
 | `MAX_TRANSFERS` | 100 | Unfinished transfers in the cluster (up to 10,000) |
 | `HOST`, `PORT`, `HOSTS`, `DATA` | 127.0.0.1, 8080, none, data | Where it listens, the host names that it answers to, and its folder |
 
+All of its data is in memory. Keep that under half of `STET_MEMORY`, which defaults to the machine's.
+From 70%, a new shard gets 507. Copies take memory too, and at about 77% check-ins and repairs start to
+fail, which the log reports.
+
 It speaks plain HTTP, so put it behind TLS on a network that you don't trust.
 
 ## What a node does

@@ -41,6 +41,7 @@ fn plan_round(limits: Limits, edit bookmarks: Bookmarks) {
   bookmarks = next_bookmarks
   if proposals.is_empty() { return }
   database.change(rules.no_caller(), (state, tx) => {
+    tx.allow_when_full()
     placement.start_transfers(edit state, proposals, limits, tx.now)
   })
 }

@@ -2,6 +2,7 @@
 import error
 import json { Json }
 import settings
+import server/config
 import server/http { Request, Response, Staff }
 import server/verbs { Verbs }
 import ./explain { Explanation }
@@ -84,8 +85,12 @@ fn why(_: Staff<Text>, request: Request, name: Name) -> Explanation {
 data Registration is Json { size_bytes: ShardSize, copies: CopyCount }
 
 fn register(caller: Staff<Text>, request: Request, name: Name, given: Registration) -> Response {
+  // The store would let an operator use the last of the memory, which repairs need.
+  has_memory = config.has_memory_for_growth()
   database.write(request, caller, (state, _) => {
     existing = state.shards.get(name)
+    if existing is none and not has_memory { fail error.new(507, code: "memory") }
+
     status: u16 = if existing is none { 201 } else { 200 }
     var shard = existing else Shard(given.size_bytes, given.copies)
     if shard.size != given.size_bytes {

@@ -107,6 +107,7 @@ pub fn run(grace: Duration) {
   while tasks.sleep(pause) is :woke {
     for silence in watch.overdue(database.state(), Received.all(), Clock.monotonic(), grace) {
       database.change(rules.no_caller(), (state, tx) => {
+        tx.allow_when_full()
         if give_up_on(edit state, silence.node, silence.sequence) {
           tx.log_after_commit("node {silence.node} is lost, so its copies will be rebuilt")
         }
