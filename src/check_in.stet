@@ -58,6 +58,11 @@ pub fn check_in(edit state: State, name: Str, report: Report, now: Moment) -> Or
       and every fetch in result.fetch { is_priced(fetch, old state, report) }
   }
 
+  // Each of them is in its shard's plan, so it has a rack of its own and its space is promised.
+  claim if succeeds {
+    every fetch in result.fetch { is_planned(fetch, state.shards.row(fetch.shard), name) }
+  }
+
   // A node that obeys can still list all that it holds in its next report.
   claim if succeeds { report.held.size + result.fetch.size <= max_shards_per_node }
 
@@ -128,6 +133,10 @@ spec fn may_drop(name: Str, row: Shard?, node: Str, state: State, now: Moment) -
       >= shard.wanted
 }
 
+spec fn is_planned(fetch: Fetch, row: Shard?, node: Str) -> Bool {
+  row?.replicas.get(node)?.status is some(:fetching(it)) and it.source == fetch.source
+}
+
 spec fn is_priced(fetch: Fetch, state: State, report: Report) -> Bool {
   state.shards.row(fetch.shard)?.size == fetch.size_bytes
     and report.allows_progress(fetch.shard, fetch.size_bytes - fetch.remaining_bytes)
@@ -155,6 +164,10 @@ fn record_news(
   }
 
   claim every wish in result.1 { follows_news(wish.fetch, old state, news) }
+  claim result.1.all_distinct(wish => wish.fetch.shard)
+  claim every wish in result.1 {
+    is_planned(wish.fetch, state.shards.row(wish.fetch.shard), holder.node)
+  }
 
   var orders = Orders {}, wishes = List<Wish>()
   for name, sighting in news {
@@ -175,6 +188,11 @@ fn record_news(
     }
 
     invariant every wish in wishes { follows_news(wish.fetch, old state, news) }
+    invariant wishes.all_distinct(wish => wish.fetch.shard)
+    invariant every wish in wishes {
+      not _rest.has(wish.fetch.shard)
+        and is_planned(wish.fetch, state.shards.row(wish.fetch.shard), holder.node)
+    }
 
     var shard = state.shards.get(name) else {
       if sighting is :held { orders.unknown.push(name) } else { orders.cancel.push(name) }
@@ -223,12 +241,22 @@ fn cancel_fetches(edit state: State, node: Str, fetches: [Fetch]) {
   claim identical(state, State { ..old state, shards: state.shards })
   claim state.is_replanned_from(old state)
   claim every name: Text {
+    fetches.any(it => it.shard == name)
+      or identical(state.shards.row(name), (old state).shards.row(name))
+  }
+
+  claim every name: Text {
     (old state).copy_of(name, node)?.status is some(:fetching(_))
       or identical(state.shards.row(name), (old state).shards.row(name))
   }
 
   for fetch in fetches {
     invariant state.is_replanned_from(old state)
+    invariant every name: Text {
+      fetches.any(it => it.shard == name)
+        or identical(state.shards.row(name), (old state).shards.row(name))
+    }
+
     invariant every name: Text {
       (old state).copy_of(name, node)?.status is some(:fetching(_))
         or identical(state.shards.row(name), (old state).shards.row(name))
@@ -258,12 +286,26 @@ fn wish_for(name: Str, shard: Shard, node: Str, transfer: Transfer) -> Wish {
 fn split_by_room(fetches: [Fetch], free_bytes: Size, places: Size) -> (List<Fetch>, List<Fetch>) {
   claim result.0.sum(it => it.remaining_bytes) <= free_bytes and result.0.size <= places
   claim every fetch in result.0 { fetches.has(fetch) }
+  claim if fetches.all_distinct(it => it.shard) {
+    every fetch in result.0 {
+      every other in result.1 { other.shard != fetch.shard }
+    }
+  }
+
   claim if fetches.sum(it => it.remaining_bytes) <= free_bytes and fetches.size <= places {
     result.0 == fetches
   }
 
   var fitting = List<Fetch>(), too_large = List<Fetch>(), room: Int = free_bytes
-  for fetch in fetches {
+  for done, fetch in fetches {
+    invariant every it in fitting { fetches[..done].has(it) }
+    invariant every it in too_large { fetches[..done].has(it) }
+    invariant if fetches.all_distinct(it => it.shard) {
+      every it in fitting {
+        every other in too_large { other.shard != it.shard }
+      }
+    }
+
     if fetch.remaining_bytes <= room and fitting.size < places {
       room -= fetch.remaining_bytes
       fitting.push(fetch)
