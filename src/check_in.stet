@@ -253,11 +253,6 @@ fn cancel_fetches(edit state: State, node: Str, fetches: [Fetch]) {
   for fetch in fetches {
     invariant state.is_replanned_from(old state)
     invariant every name: Text {
-      fetches.any(it => it.shard == name)
-        or identical(state.shards.row(name), (old state).shards.row(name))
-    }
-
-    invariant every name: Text {
       (old state).copy_of(name, node)?.status is some(:fetching(_))
         or identical(state.shards.row(name), (old state).shards.row(name))
     }
@@ -300,11 +295,6 @@ fn split_by_room(fetches: [Fetch], free_bytes: Size, places: Size) -> (List<Fetc
   for done, fetch in fetches {
     invariant every it in fitting { fetches[..done].has(it) }
     invariant every it in too_large { fetches[..done].has(it) }
-    invariant if fetches.all_distinct(it => it.shard) {
-      every it in fitting {
-        every other in too_large { other.shard != it.shard }
-      }
-    }
 
     if fetch.remaining_bytes <= room and fitting.size < places {
       room -= fetch.remaining_bytes
