@@ -492,3 +492,13 @@ test "however long the service's disk fails for, a node that keeps calling isn't
     expect health("b1") != "lost"
   })
 }
+
+test "a dead node doesn't confirm a drop when the clock catches up with its last check-in" {
+  with_server(() => {
+    _ = register("s", 100, 1)
+    _ = check_in("a1", ["s"])
+    move_clock(-90s)
+    wait(100s)
+    expect check_in("b1", ["s"]).json_at("drop") == "[]"
+  })
+}
