@@ -502,3 +502,18 @@ test "a dead node doesn't confirm a drop when the clock catches up with its last
     expect check_in("b1", ["s"]).json_at("drop") == "[]"
   })
 }
+
+test "whenever the clock is set back, and however far, a silent node confirms no drop" {
+  with_server(() => {
+    _ = register("s", 100, 1)
+    _ = check_in("a1", ["s"])
+    before = each(0s, 20s, 35s, 60s, 100s)
+    wait(before)
+    move_clock(-each(5s, 20s, 45s, 80s, 110s, 1h))
+    wait(max(33s - before, 2s))
+    for _ in 0..25 {
+      expect check_in("b1", ["s"]).json_at("drop") == "[]"
+      wait(5s)
+    }
+  })
+}
