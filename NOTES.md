@@ -29,6 +29,8 @@
   its first copy to any node, and the service makes the rest.
 - A node is `silent` after 30 seconds. It's then neither a source nor a target, and confirms no drop.
   Its copies still count toward their shards' place in the queue until it's lost.
+- If the clock is set back, a silent node's `last_seen` is moved back too. That takes up to two
+  seconds, or 30 after a restart, and until then the node may pass for one that was just heard from.
 - A node isn't lost while it sends new reports that the service can't save. A report that's refused
   as stale or malformed doesn't keep it from being lost.
 - A shard's danger is the number of racks that have a copy or are getting one. So every last copy

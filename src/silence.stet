@@ -101,6 +101,24 @@ pub fn give_up_on(edit state: State, name: Str, sequence: Int) -> Bool {
   true
 }
 
+// Drops go by `last_seen`. After the clock is set back, that could pass for recent again, or come
+// to, so this returns the silent nodes for which it has to be moved back too.
+fn Watch.misdated(self, state: State, date: Moment) -> List<Silence> {
+  @silences.values().filter(silence => {
+    @looked_at - silence.since > silent_after
+      and state.nodes.get(silence.node) is some(node)
+      and date - node.last_seen <= silent_after
+  })
+}
+
+fn backdate(edit state: State, silence: Silence, last_seen: Moment) {
+  claim if (old state).copies_match_nodes() { state.copies_match_nodes() }
+
+  _ = state.nodes.update(silence.node, node => {
+    if node.sequence == silence.sequence { node.last_seen = min(node.last_seen, last_seen) }
+  })
+}
+
 // If a change fails, so does this. It's then started again, with a new grace period for everyone.
 pub fn run(grace: Duration) {
   var watch = Watch { looked_at: Clock.monotonic() }
@@ -111,6 +129,14 @@ pub fn run(grace: Duration) {
         if give_up_on(edit state, silence.node, silence.sequence) {
           tx.log_after_commit("node {silence.node} is lost, so its copies will be rebuilt")
         }
+      })
+    }
+
+    for silence in watch.misdated(database.state(), Clock.now()) {
+      length = watch.looked_at - silence.since
+      database.change(rules.no_caller(), (state, tx) => {
+        tx.allow_when_full()
+        backdate(edit state, silence, tx.now - length)
       })
     }
   }
