@@ -10,6 +10,17 @@
   at that moment.
 - **How many copies are "enough"?** We take it to be all that the shard is meant to have, each on a
   rack of its own. So a node can't be emptied while one of its shards is short of racks.
+- **Should a shard that keeps failing give way to safer ones?** It only gives way to its equals. A
+  last copy that can't be read may take its node's sending slots for good, and hold up a drain there
+  until its `copies` is lowered. The alternative is a pause between tries, which delays its repair.
+- **Should a failed move be tried again?** A shard isn't moved to a node where a transfer of it has
+  failed, until another transfer of it succeeds. So after an outage a small cluster may stay uneven.
+  Trying again would keep a slot busy for as long as a link is broken.
+- **Is five minutes without progress always a failure?** It is today, even while a node verifies a
+  copy or the service is down. A shard that takes longer than that to verify is never rebuilt. The
+  limit could be a setting, or grow with the shard's size.
+- **Should nodes be left some places for new shards?** The service may fill a node to 20,000 shards.
+  If the team then writes one more there, its check-ins are refused until a shard is removed by hand.
 
 ## Rules that always hold
 1. A node is told to drop a copy only when the shard has all its copies without that one: complete,

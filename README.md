@@ -84,8 +84,9 @@ Otherwise it's `spare` (complete), `dropping`, `canceled` (unfinished) or `missi
 A node's obstacle is the first of `lost`, `draining`, `has_copy`, `rack_taken`, `no_room`,
 `too_many_shards`, `silent` and `busy`.
 
-A name has up to 128 letters, digits, `.`, `_` and `-`. A shard has up to 1 TiB and 16 copies, and a
-node up to 20,000 shards. 200,000 shards with three copies each, on 120 nodes, took under 300 MB.
+A name has up to 128 letters, digits, `.`, `_` and `-`, and doesn't begin with `.`. A shard has up to
+1 TiB and 16 copies, and a node up to 20,000 shards. 200,000 shards with three copies each, on 120
+nodes, took under 300 MB.
 
 ## How the rules are checked
 
@@ -98,11 +99,13 @@ NOTES.md has the rules in full.
 - **Drops.** Each drop in a check-in's reply, new or repeated, leaves all of the shard's wanted
   copies complete and in its plan, on other nodes that checked in during the last 30 seconds and
   aren't lost. The function that decides says yes to a spare copy whenever that's so. That it's asked
-  about every such copy is only tested.
+  about every such copy is only tested. The 30 seconds are by the machine's clock, and allowing for
+  one that's set back is only tested.
 - **Who was heard from.** A check-in is refused, and changes nothing, exactly if its sequence is no
   higher than the last. Otherwise it marks that node alone as heard from, credits it with just the
   registered shards that it lists as held and not as being copied, and makes no other node's copy
-  complete. No route lowers or forgets a sequence, even a removed node's.
+  complete. If it lists any shard as held, the node isn't `drained` by that check-in. No route lowers
+  or forgets a sequence, even a removed node's.
 - **Starting a transfer.** A proposed transfer starts exactly when the rack, space and transfer limits
   allow it, both nodes are being heard from, and the source has a complete copy and the target has
   none and isn't draining. A repair also needs a gap in the plan, and a move a shard with all its
@@ -111,12 +114,17 @@ NOTES.md has the rules in full.
   - This goes by the store's running totals. A node's count of fetches is proved to match the shards'
     rows. Its promised bytes, its sends and the cluster's transfers aren't, since the prover can't
     follow an index's sums. Those are checked on every change. Its count of shards is only tested.
-- **Fetches in a reply.** They fit in the free space that the node reported, counting each shard's
-  size less what the node says it has copied. The function that picks them leaves none out if they all
-  fit. That it's offered every planned fetch is only tested.
+- **Fetches in a reply.** Each is in its shard's plan, with the source that was recorded. They fit in
+  the free space that the node reported, counting each shard's size less what the node says it has
+  copied, and with the shards that it listed they come to at most 20,000. The function that picks them
+  leaves none out if they all fit. That it's offered every planned fetch, and which ones it keeps when
+  they don't fit, are only tested.
+- **Stalls.** A fetch that's still planned once a report of it is recorded has at most five minutes
+  left to get further, even if the clock was set back. What counts as getting further is only tested.
 - **Silence.** A node is named as overdue only when the time noted for its last report is a whole
   grace period old, and is given up on only if it hasn't checked in since. Its copies then leave their
-  plans. Noting the time, and allowing for the service's own outages, are only tested.
+  plans. A pause of the service adds at most two seconds to a silence. That a silent node is named in
+  the end, and that the route notes reports that can't be saved, are only tested.
 
 The proofs about a reply end at the response that `answer` in src/node_routes.stet builds. Sending it
 once the change is saved, and the JSON's spelling, are only tested. No proof covers a node that breaks
@@ -130,14 +138,15 @@ the protocol above.
 - Promised bytes and transfer counts move by just as much as the edited rows' transfers do.
 - A shard keeps its size, and a node's sequence never falls.
 
-**Only tested:** the order of repairs, evening out, that shards heal and drains finish, when a node is
-`drained`, the explanations, who may call what, and surviving crashes.
+**Only tested:** the order of repairs, evening out, that shards heal and drains finish, the rest of
+when a node is `drained`, the explanations, who may call what, and surviving crashes.
 - src/planner.tests runs random clusters through outages, lost replies, late reports, moves between
   racks, disks that fill with other files, removed nodes and forgotten shards. It judges the orders by
-  what's on the disks, and expects each cluster to heal.
+  what's on the disks, and expects each cluster to heal, even around last copies that can't be read.
 - src/referee.tests judges every round of those runs: no shard goes ahead of a more endangered one that
-  could have started, no repair is left out, and moves keep to their rules and aren't skipped. Which
-  source and target a shard gets has only fixed examples.
-- The scripts in test/ run the built program, on a small cluster and on the largest check-in.
+  could have started, or takes the last room of one that's waiting. No repair is left out, and moves
+  keep to their rules and aren't skipped. Which source and target a shard gets has only fixed examples.
+- The scripts in test/ run the built program, on a small cluster, on the largest check-in and with its
+  memory full.
 
 To read the code, start with src/shard.stet, then src/check_in.stet and src/planner.stet.
