@@ -1,10 +1,11 @@
 // These tests run the real server on a simulated network, disk and clock.
-import json
+import json { Json }
 import tasks
 import server/scenarios {
   DiskFault, Reply, TestClient, anonymous, as_user, checkpoint, kill, move_clock, power_loss,
   set_disk_fault, start, wait,
 }
+import ./check_in as reports { Orders, Progress }
 
 with scenarios
 
@@ -29,15 +30,25 @@ fn register(shard: Str, size: Int, copies: Int) -> Reply {
   operator().put("/shards/{shard}", "\{\"size_bytes\":{size},\"copies\":{copies}}")
 }
 
+// Unlike a Report, this may be over the limits.
+data AnyReport is Json {
+  sequence: Int,
+  rack: Text,
+  free_bytes: Int,
+  held: List<Text>,
+  copying: List<Progress>,
+}
+
 // The scene's clock serves as the sequence, so this lets a moment pass.
-fn report_of(node: Str, held: List<Text>) -> Text {
+fn report_of(node: Str, held: List<Text>, copying: List<Progress> = [], free: Int = 1000) -> Text {
   wait(1ms)
-  json.object()
-    .put("sequence", checkpoint().at)
-    .put("rack", node[..1])
-    .put("free_bytes", 1000)
-    .put("held", held)
-    .finish()
+  json.encode(AnyReport {
+    sequence: checkpoint().at,
+    rack: node[..1],
+    free_bytes: free,
+    held,
+    copying,
+  })
 }
 
 fn send(node: Str, report: Str) -> Reply { client(node).post("/nodes/{node}/check-in", report) }
@@ -183,8 +194,7 @@ test "a missing copy is fetched to another rack" {
     expect check_in("b1", []).json_at("fetch")
       == `[{"shard":"s","source":"a1","size_bytes":100,"remaining_bytes":100}]`
 
-    progress = `,"copying":[{"shard":"s","copied_bytes":30}]}`
-    _ = send("b1", report_of("b1", []).trim_suffix("}") + progress)
+    _ = send("b1", report_of("b1", [], [Progress { shard: "s", copied_bytes: 30 }]))
     expect operator().get("/nodes/b1").int_at("promised_bytes") == 70
     expect operator().get("/shards/s").int_at("placement.1.copied_bytes") == 30
 
@@ -514,6 +524,83 @@ test "whenever the clock is set back, and however far, a silent node confirms no
     for _ in 0..25 {
       expect check_in("b1", ["s"]).json_at("drop") == "[]"
       wait(5s)
+    }
+  })
+}
+
+fn orders_for(
+  node: Str,
+  held: List<Text>,
+  copying: List<Progress> = [],
+  free: Int = 1000,
+) -> Orders {
+  json.try_decode<Orders>(send(node, report_of(node, held, copying, free)).body)
+    else panic("the report is accepted")
+}
+
+data FakeNode { name: Text, held: List<Text> = [], copying: List<Text> = [] }
+
+// Nodes that obey their orders. A fetch of "good" ends at once, and any other reports `stuck_at`.
+data Cluster { nodes: List<FakeNode>, stuck_at: u8, transfers: List<Text> = [] }
+
+// Has the nodes check in every ten seconds, until they've begun that many transfers in all.
+fn Cluster.run_until(edit self, transfers: Int) {
+  for _ in 0..300 {
+    for edit node in @nodes {
+      copying = node.copying.map(shard => Progress { shard, copied_bytes: @stuck_at })
+      orders = orders_for(node.name, node.held, copying)
+      fetched = orders.fetch.map(it => it.shard)
+      @transfers += fetched.filter(it => not node.copying.has(it))
+      node.copying = fetched.filter(it => it != "good")
+      node.held.retain(it => not orders.drop.has(it))
+      if fetched.has("good") { node.held.push("good") }
+    }
+
+    if @transfers.size >= transfers { return }
+    wait(10s)
+  }
+}
+
+// a1 has one sending slot and is draining. It holds these shards and "good".
+fn dying_disk(unreadable: List<Text>, stuck_at: u8) -> Cluster {
+  kill()
+  start(["MAX_SENDS_PER_NODE=1"])
+  for shard in unreadable { _ = register(shard, 100, 3) }
+  _ = register("good", 100, 1)
+  var nodes = ["a1", "b1", "c1", "d1"].map(name => FakeNode { name })
+  nodes[0].held = unreadable + ["good"]
+  _ = check_in("a1", nodes[0].held)
+  _ = operator().put("/nodes/a1/drain", "")
+  Cluster { nodes, stuck_at }
+}
+
+test "after three failures a shard gives way to its node's drain, and is then tried again" {
+  with_server(() => {
+    var cluster = dying_disk(["bad"], stuck_at: 101)
+    cluster.run_until(transfers: 5)
+    expect cluster.transfers == ["bad", "bad", "bad", "good", "bad"]
+    expect cluster.nodes[0].held == ["bad"]
+  })
+}
+
+test "two shards that stall don't keep their node's slot between them" {
+  with_server(() => {
+    var cluster = dying_disk(["bad1", "bad2"], stuck_at: 0)
+    cluster.run_until(transfers: 7)
+    expect cluster.transfers == ["bad1", "bad1", "bad1", "bad2", "bad2", "bad2", "good"]
+  })
+}
+
+test "a failing shard is tried again at once if nothing else needs the slot" {
+  with_server(() => {
+    _ = register("bad", 100, 2)
+    _ = check_in("a1", ["bad"])
+    _ = check_in("b1", [])
+    for _ in 0..4 {
+      wait_for_planner()
+      expect orders_for("b1", []).fetch.size == 1
+      expect orders_for("b1", [], [Progress { shard: "bad", copied_bytes: 101 }]).cancel == ["bad"]
+      _ = check_in("b1", [])
     }
   })
 }
