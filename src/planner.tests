@@ -424,3 +424,47 @@ test "whichever last copies can't be read, all the others are rebuilt" (seed: u3
     expect world.unreadable.has(name) or world.is_well_placed(name)
   }
 }
+
+// Every machine reports twice, so that it has stopped what it canceled, and drops are confirmed.
+fn World.pass_two_minutes(edit self) {
+  @now += 2m
+  for _ in 0..2 {
+    for at in 0..@machines.size {
+      @work(at)
+      @check_in(at, loses_reply: false)
+    }
+  }
+
+  @commit(@propose())
+}
+
+test "shards that can't be read never keep the others from being repaired or drained" (seed: u32) {
+  set_time_limit(120s)
+  var world = World(seed)
+  names = ["a", "b", "c", "d"][..3 + world.rng.below(2)]
+  world.machines = names.map(it => Machine { name: it, rack: it, capacity: 1000 })
+  shards = world.shards.keys()
+  for name in shards { world.forget(name) }
+  for name in shards[..5] {
+    world.register(name, Wish { size: 1, copies: 1 + world.rng.below(3) })
+    for _ in 0..2 { _ = world.machines[world.rng.below(2)].held.add(name) }
+  }
+
+  for at in 0..world.rng.below(3) {
+    world.check_in(at, loses_reply: false)
+    world.machines[at].is_draining = true
+    world.change(state => { _ = drain.set_draining(edit state, names[at], true) })
+  }
+
+  // If the links are down at first, readable shards will have failed too.
+  world.unreadable = Set.of(shards)
+  for _ in 0..30 * world.rng.below(2) { world.pass_two_minutes() }
+  readable = shards[..5].filter(_ => world.rng.below(2) == 0)
+  world.unreadable.remove_all(Set.of(readable))
+
+  deadline = world.now + 8h
+  while not readable.all(name => world.is_well_placed(name)) {
+    expect world.now < deadline
+    world.pass_two_minutes()
+  }
+}
