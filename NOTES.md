@@ -10,9 +10,6 @@
   at that moment.
 - **How many copies are "enough"?** We take it to be all that the shard is meant to have, each on a
   rack of its own. So a node can't be emptied while one of its shards is short of racks.
-- **Should a shard that keeps failing give way to safer ones?** It only gives way to its equals. A
-  last copy that can't be read may take its node's sending slots for good, and hold up a drain there
-  until its `copies` is lowered. The alternative is a pause between tries, which delays its repair.
 - **Should a failed move be tried again?** A shard isn't moved to a node where a transfer of it has
   failed, until another transfer of it succeeds. So after an outage a small cluster may stay uneven.
   Trying again would keep a slot busy for as long as a link is broken.
@@ -31,9 +28,12 @@
 4. No transfer starts that would take a node, or the cluster, over its transfer limit.
 5. The shards with the fewest copies are repaired first. Emptying a node comes after repairs, and
    evening out disks comes last. A disk that can't fit all its fetches keeps them in that order too.
+   Only failing shards give way, as below.
 6. A node that falls silent gets its whole grace period before its copies are rebuilt, even if the
    service itself was down.
 7. A copy counts as complete only on its own node's word, and an old report is never taken for news.
+8. Shards that can't be read, however many, never keep a node's readable shards from being repaired
+   or drained.
 
 ## Other rules
 - A shard's contents never change, and its name isn't used again for other contents. The team writes
@@ -49,6 +49,10 @@
   shard that's no safer after a transfer starts gets its next one after the others in equal danger.
 - After every third failed transfer since its last good one, a shard goes behind those that it ties
   with. So shards that can't be read take turns, after the rest.
+- A shard is *failing* once it has three failed transfers since its last good one. For five minutes
+  after that third failure, and after each later one, that transfer's source *defers* all failing
+  shards: it gives its sending slots to every other repair and drain first, and isn't held back for
+  one. They still get the slots that are left, keep their place in `/queue`, and have room saved.
 - A running transfer isn't interrupted for a more endangered shard. But a source is held back from
   less endangered ones while such a shard waits for a busy target. So is room for one copy, while it
   waits for any slot.

@@ -119,6 +119,7 @@ pub fn check_in(edit state: State, name: Str, report: Report, now: Moment) -> Or
     is_draining,
     unknown_shards: orders.unknown.size,
     holds_shards: not report.held.is_empty(),
+    send_failed_at: known?.send_failed_at,
   })
 
   orders
@@ -199,7 +200,10 @@ fn record_news(
       continue
     }
 
-    shard.record(holder, sighting, now)
+    if shard.record(holder, sighting, now) is some(source) and shard.is_failing() {
+      _ = state.nodes.update(source, node => { node.send_failed_at = now })
+    }
+
     responsive = state.responsive_holders(shard, now)
     if shard.decide_drop(holder.node, responsive) {
       prove every other, _ in shard.replicas {

@@ -43,7 +43,7 @@ pub fn judge_round(state: State, limits: Limits, now: Moment, proposals: [Propos
 
   // Nothing that could have been repaired is left over.
   if referee.transfers().size < limits.transfers {
-    expect referee.sheets.all((_, it) => not referee.could_start(it))
+    expect referee.sheets.all((_, it) => not referee.could_start(it, referee.sources(it)))
   }
 
   // Evening out waits for repairs, and for nothing else.
@@ -64,10 +64,13 @@ fn Referee.judge_repair(self, repair: Proposal) {
   sheet = @sheets[repair.shard]
   expect @is_short(sheet)
   for _, other in @sheets {
-    if @rank(other) < @rank(sheet) { expect not @could_start(other) }
+    goes_first =
+      @rank(other) < @rank(sheet) or (@defers(repair.source, sheet) and not other.is_failing())
+    willing = @sources(other).filter(node => not @defers(node, other))
+    if goes_first { expect not @could_start(other, willing) }
 
     // A more endangered shard's only source isn't taken while that shard waits for a target.
-    if @danger(other) < @danger(sheet) and @waits_for_a_slot(other) {
+    if @danger(other) < @danger(sheet) and @waits_for_a_slot(other) and willing.has(repair.source) {
       expect @sources(other) != [repair.source]
     }
   }
@@ -109,6 +112,13 @@ fn Referee.rank(self, sheet: Sheet) -> (Int, Int, Int, Int, Text) {
   (danger, sheet.turns.count(it => it == danger), complete, failed / 3, sheet.name)
 }
 
+fn Sheet.is_failing(self) -> Bool { @failures.values().sum() / 2 >= 3 }
+
+// The source has to put every shard that isn't failing ahead of this one.
+fn Referee.defers(self, source: Str, sheet: Sheet) -> Bool {
+  sheet.is_failing() and @nodes[source].send_failed_at is some(at) and @now <= at + 5m
+}
+
 fn Referee.is_up(self, node: Str) -> Bool {
   not @nodes[node].is_lost and @now - @nodes[node].last_seen <= 30s
 }
@@ -138,21 +148,24 @@ fn Referee.waiting_ahead_of(self, sheet: Sheet) -> List<Sheet> {
   @sheets.values().filter(it => @danger(it) < danger and @waits_for_a_slot(it))
 }
 
-fn Referee.could_start(self, sheet: Sheet) -> Bool {
+fn Referee.could_start(self, sheet: Sheet, sources: [Text]) -> Bool {
   @is_short(sheet)
     and @nodes.any((node, _) => {
       @could_take(sheet, node)
         and @fetches(node) < @limits.fetches_per_node
         and not @may_be_saving_room(node, sheet)
     })
-    and @sources(sheet).any(node => {
+    and sources.any(node => {
       @sends(node) < @limits.sends_per_node and not @may_be_held_back(node, sheet)
     })
 }
 
 fn Referee.may_be_held_back(self, source: Str, sheet: Sheet) -> Bool {
   @sheets.any((_, it) => {
-    @danger(it) < @danger(sheet) and @sources(it).has(source) and @waits_for_a_slot(it)
+    @danger(it) < @danger(sheet)
+      and @sources(it).has(source)
+      and @waits_for_a_slot(it)
+      and not @defers(source, it)
   })
 }
 

@@ -10,7 +10,19 @@ fn Reserved.room_left(self, load: Load) -> Int { load.room() - (@bytes.get(load.
 
 // Returns whether some shard is left waiting for a transfer to finish.
 pub fn propose_repairs(edit round: Round) -> Bool {
-  var has_backlog = false, reserved = Reserved {}
+  var outcome = sweep(edit round, takes_deferred: false)
+  if outcome.has_deferred { outcome = sweep(edit round, takes_deferred: true) }
+  outcome.has_backlog
+}
+
+data Outcome {
+  has_backlog: Bool = false,
+  has_deferred: Bool = false,  // A failing shard that could have started was passed over.
+}
+
+// Goes through the queue once.
+fn sweep(edit round: Round, takes_deferred: Bool) -> Outcome {
+  var outcome = Outcome {}, reserved = Reserved {}
 
   // Tier 0 has nothing to copy from. A shard that gets a transfer comes up again in a later tier,
   // or in another pass over this one, as when its new copy shares a rack with one that's leaving.
@@ -20,22 +32,34 @@ pub fn propose_repairs(edit round: Round) -> Bool {
       needs_a_pass = false
       shards = copy round.draft.shards
       for row in shards.all_by(it => it.queue).under(tier) {
-        if round.is_full() { return true }
+        if round.is_full() { return Outcome { has_backlog: true } }
 
         shard = row.value()
         sources = shard.sources().filter(node => round.loads.has(node))
-        source = best_source(round, shard, sources, reserved.sources) else {
-          has_backlog = has_backlog
+        free = sources.filter(
+          node => round.loads[node].can_send(round.limits) and not reserved.sources.has(node)
+        )
+        if free.is_empty() {
+          outcome.has_backlog = outcome.has_backlog
             or (not sources.is_empty() and best_target(round, shard, reserved) is not :nowhere)
           continue
         }
 
+        willing = free.filter(node => not (shard.is_failing() and round.deferring.has(node)))
         match best_target(round, shard, reserved) {
           :found(target) => {
+            source = best_source(round, shard, if takes_deferred { free } else { willing }) else {
+              outcome.has_deferred = true
+              continue
+            }
+
             round.propose(Proposal { shard: row.key(), source, target })
             if tier_of(round, row.key()) == tier { needs_a_pass = true }
           }
-          :all_busy => _ = waiting_sources.add(source)
+          :all_busy => {
+            outcome.has_backlog = true
+            if best_source(round, shard, willing) is some(source) { waiting_sources.add(source) }
+          }
           :nowhere => {}
         }
       }
@@ -46,7 +70,7 @@ pub fn propose_repairs(edit round: Round) -> Bool {
     if not queue_is_empty_after(round, tier) { reserve_room(round, tier, edit reserved) }
   }
 
-  has_backlog or not reserved.sources.is_empty()
+  outcome
 }
 
 fn queue_is_empty_after(round: Round, tier: Int) -> Bool {
@@ -83,10 +107,8 @@ fn tier_of(round: Round, name: Str) -> Int? {
   tier
 }
 
-fn best_source(round: Round, shard: Shard, sources: [Text], reserved: Set<Text>) -> Text? {
-  copy sources
-    .filter(node => round.loads[node].can_send(round.limits) and not reserved.has(node))
-    .min_by(node => (shard.failures_on(node), round.loads[node].sends))
+fn best_source(round: Round, shard: Shard, sources: [Text]) -> Text? {
+  copy sources.min_by(node => (shard.failures_on(node), round.loads[node].sends))
 }
 
 type Target = found(Text) | all_busy | nowhere

@@ -188,3 +188,77 @@ test "shards that compete for the last room get it in order" (seed: u32) {
   var rng = random.new(seed)
   for _ in 0..20 { judge_a_crowded_round(edit rng) }
 }
+
+const one_send = Limits { sends_per_node: 1 }
+
+// The target, which holds nothing, copies more than the shard has. It's told to cancel, and stops.
+fn overrun(edit state: State, shard: Str, target: Str, now: Moment = start) {
+  expect hear(edit state, target, now: now, copying: [(shard, 9999)]).cancel == [shard]
+  hear(edit state, target, now: now)
+}
+
+fn fail_transfers(edit state: State, count: Int, shard: Str, source: Str, target: Str) {
+  for _ in 0..count {
+    expect placement.start_transfer(
+      edit state,
+      Proposal { shard, source, target },
+      Limits {},
+      start,
+    )
+    overrun(edit state, shard, target)
+  }
+}
+
+// a1 is draining, and has the last copies of "bad", which wants two, and "good". b1 is empty.
+fn dying_disk() -> State {
+  var state = State {}
+  register(edit state, ["bad"], 100, 2)
+  register(edit state, ["good"], 50, 1)
+  hear(edit state, "a1", ["bad", "good"])
+  hear(edit state, "b1")
+  _ = drain.set_draining(edit state, "a1", true)
+  state
+}
+
+test "a source defers failing shards for five minutes, and again after each later failure" {
+  var state = dying_disk()
+  fail_transfers(edit state, 3, "bad", "a1", "b1")
+  now = start + each(5m, 5m + 1ms)
+  hear(edit state, "a1", ["bad", "good"], now: now)
+  hear(edit state, "b1", now: now)
+  expect state.shards.all_by(it => it.queue).keys() == ["bad", "good"]
+  if now > start + 5m {
+    expect repair(edit state, one_send, now) == ["bad a1>b1"]
+    overrun(edit state, "bad", "b1", now)
+  }
+
+  expect repair(edit state, one_send, now) == ["good a1>b1"]
+}
+
+test "another source still sends a failing shard in its turn" {
+  var state = dying_disk()
+  fail_transfers(edit state, 3, "bad", "a1", "b1")
+  register(edit state, ["other"], 100, 1)
+  hear(edit state, "a2", ["bad", "other"])
+  _ = drain.set_draining(edit state, "a2", true)
+  expect repair(edit state, one_send) == ["bad a2>b1", "good a1>b1"]
+}
+
+test "room is saved for a failing shard, and it gets the slots that are left" {
+  var state = dying_disk()
+  fail_transfers(edit state, 3, "bad", "a1", "b1")
+  free = each(149, 150)
+  hear(edit state, "b1", free: free)
+  expect repair(edit state).join(", ")
+    == if free == 150 { "good a1>b1, bad a1>b1" } else { "bad a1>b1" }
+}
+
+test "a source isn't held back for a failing shard whose only target is busy" {
+  var state = dying_disk()
+  failures = each(2, 3)
+  fail_transfers(edit state, failures, "bad", "a1", "b1")
+  register(edit state, ["another"], 100, 2)
+  hear(edit state, "c1", ["another"], free: 50)
+  started = repair(edit state, Limits { fetches_per_node: 1 })
+  expect started[0] == "another c1>b1" and started.has("good a1>c1") == (failures == 3)
+}

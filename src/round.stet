@@ -12,13 +12,16 @@ pub type Round {
   pub readonly limits: Limits,
   pub readonly loads: Map<Text, Load>,  // of the nodes that are being heard from
   pub readonly racks: Map<Text, Rack>,
+  pub readonly deferring: Set<Text>,  // the nodes that send failing shards last
   pub readonly proposals: List<Proposal> = [],
   pub readonly now: Moment,
 }
 
 pub fn Round.new(take state: State, limits: Limits, now: Moment) -> Round {
-  var loads = Map<Text, Load>(), racks = Map<Text, Rack>()
+  var loads = Map<Text, Load>(), racks = Map<Text, Rack>(), deferring = Set<Text>()
   for row in state.nodes.all() {
+    if row.value().defers_failing(now) { deferring.add(row.key()) }
+
     load = placement.load_of(state, row.key(), row.value(), now)
     if load.health is not :up { continue }
 
@@ -30,7 +33,7 @@ pub fn Round.new(take state: State, limits: Limits, now: Moment) -> Round {
     rack.most_room = max(rack.most_room, load.room())
   }
 
-  Round { draft: state, limits, loads, racks, now }
+  Round { draft: state, limits, loads, racks, deferring, now }
 }
 
 pub fn Round.is_full(self) -> Bool { @draft.transfer_count() >= @limits.transfers }

@@ -167,8 +167,16 @@ pub fn Shard.complete_racks(self) -> Size { @rack_count(it => it.is_complete()) 
 
 pub const last_tier = max_copies
 
-// A shard gets this many failed transfers, to try other nodes, before its equals get their turn.
+// A shard gets this many failed transfers, to try other nodes, before other shards get their turn.
 const tries_per_turn = 3
+
+// How many turns it has used up since its last good transfer.
+pub fn Shard.turns(self) -> Int {
+  failed_transfers = @failures.values().sum() / 2  // Each is counted at both ends.
+  failed_transfers / tries_per_turn
+}
+
+pub fn Shard.is_failing(self) -> Bool { @turns() > 0 }
 
 // A place in the queue for new copies, lowest first. The first number, its *tier*, is how many
 // racks have a copy or are getting one. If that's enough, the shard only has to leave a node, which
@@ -177,9 +185,8 @@ pub type Place = (Int, Int, Int)
 
 fn Shard.place(self) -> Place {
   covered = @rack_count(it => it.is_complete() or it.is_planned())
-  failed_transfers = @failures.values().sum() / 2  // Each is counted at both ends.
   tier = if covered < @wanted { covered } else { last_tier }
-  (tier, @complete_racks(), failed_transfers / tries_per_turn)
+  (tier, @complete_racks(), @turns())
 }
 
 // Returns none if the shard's plan is whole.
@@ -273,7 +280,8 @@ pub spec fn Sighting.copied(self) -> Int {
   if self is :copying(bytes) { bytes } else { 0 }
 }
 
-pub fn Shard.record(edit self, holder: Holder, sighting: Sighting, now: Moment) {
+// If this shows that the node's fetch has failed, returns that fetch's source.
+pub fn Shard.record(edit self, holder: Holder, sighting: Sighting, now: Moment) -> ignorable Text? {
   claim @is_edited_at(old self, holder.node)
   claim if @replicas.get(holder.node) is some(it) {
     it.rack == holder.rack and it.is_draining == holder.is_draining
@@ -292,10 +300,12 @@ pub fn Shard.record(edit self, holder: Holder, sighting: Sighting, now: Moment) 
 
   was = copy @replicas.get(holder.node)
   var status = status_after(was?.status, sighting, @size, now)
+  var failed_source: Text? = none
   if was?.status is some(:fetching(transfer)) {
     if status is some(:kept) { @failures.clear() }
     if status is some(:canceled(_)) {
       for node in [holder.node, transfer.source] { @failures.increment(node) }
+      failed_source = transfer.source
     }
   }
 
@@ -308,6 +318,7 @@ pub fn Shard.record(edit self, holder: Holder, sighting: Sighting, now: Moment) 
   }
 
   replan(edit @replicas, @wanted)
+  failed_source
 }
 
 table status_after(was: Status?, sighting: Sighting, size: ShardSize, now: Moment) -> Status? {
