@@ -262,3 +262,46 @@ test "a source isn't held back for a failing shard whose only target is busy" {
   started = repair(edit state, Limits { fetches_per_node: 1 })
   expect started[0] == "another c1>b1" and started.has("good a1>c1") == (failures == 3)
 }
+
+test "a readable shard that failed during an outage isn't kept behind an unreadable one" {
+  var state = dying_disk()
+  fail_transfers(edit state, 3, "good", "a1", "b1")
+  failures = each(5, 6)
+  fail_transfers(edit state, failures, "bad", "a1", "b1")
+  expect repair(edit state, one_send) == [if failures == 6 { "good a1>b1" } else { "bad a1>b1" }]
+}
+
+test "two nodes' unreadable shards don't keep a target's or the cluster's slot between them" {
+  limits = each(Limits { fetches_per_node: 1 }, Limits { transfers: 1 })
+  var state = dying_disk()
+  register(edit state, ["worse"], 100, 2)
+  hear(edit state, "a2", ["worse"], free: 0)
+  fail_transfers(edit state, 3, "worse", "a2", "b1")
+  fail_transfers(edit state, 2, "bad", "a1", "b1")
+  expect repair(edit state, limits) == ["bad a1>b1"]
+
+  // By the time that this try fails, a2's five minutes are over.
+  now = start + 6m
+  hear(edit state, "a1", ["bad", "good"], now: now)
+  hear(edit state, "a2", ["worse"], free: 0, now: now)
+  overrun(edit state, "bad", "b1", now)
+  expect repair(edit state, limits, now) == ["good a1>b1"]
+}
+
+test "unreadable shards don't take a readable one's source and its only target in turns" {
+  limits = Limits { fetches_per_node: 1, sends_per_node: 1 }
+  var state = State {}
+  register(edit state, ["bad", "other"], 10, 2)
+  register(edit state, ["good"], 500, 2)
+  hear(edit state, "a1", ["bad"])
+  hear(edit state, "a2", ["other"])
+  hear(edit state, "b1")
+  fail_transfers(edit state, 6, "bad", "a1", "b1")
+  other_is_failing = each(false, true)
+  if other_is_failing { fail_transfers(edit state, 3, "other", "a2", "b1") }
+  expect repair(edit state, limits) == ["other a2>b1"]
+
+  hear(edit state, "a1", ["bad", "good"])
+  hear(edit state, "c1", free: 10)
+  expect repair(edit state, limits).join("") == if other_is_failing { "" } else { "bad a1>c1" }
+}
