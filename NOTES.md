@@ -1,6 +1,10 @@
 # Notes
 
 ## Open questions
+- **Should a failing shard give up its saved room?** Room is saved for it as for any waiting shard.
+  So when disks are nearly full, unreadable shards can still hold up a safer readable one, in spite
+  of rule 8, until there's more space or their `copies` is lowered. The alternative could leave a
+  last copy with nowhere to go.
 - **May a copy move to another node of its own rack?** SPEC.md says that no planned placement puts
   two copies on one rack, and that a copy is dropped only once enough others are complete. With
   three racks and three copies, a node can then be emptied only by handing its copies to its
@@ -33,7 +37,7 @@
    service itself was down.
 7. A copy counts as complete only on its own node's word, and an old report is never taken for news.
 8. Shards that can't be read, however many, never keep a node's readable shards from being repaired
-   or drained.
+   or drained, so long as there's room besides what's saved for them.
 
 ## Other rules
 - A shard's contents never change, and its name isn't used again for other contents. The team writes
@@ -53,6 +57,10 @@
   after that third failure, and after each later one, that transfer's source *defers* all failing
   shards: it gives its sending slots to every other repair and drain first, and isn't held back for
   one. They still get the slots that are left, keep their place in `/queue`, and have room saved.
+- For rule 8, the slots that are left go first to the deferred shards with the fewest failures,
+  counted in threes. They don't get a source while another of its shards waits for a target that's
+  busy with a failing shard. And while any node defers, if a shard waits like that or the cluster is
+  at its limit, every node also defers the shards that have failed on it three times.
 - A running transfer isn't interrupted for a more endangered shard. But a source is held back from
   less endangered ones while such a shard waits for a busy target. So is room for one copy, while it
   waits for any slot.

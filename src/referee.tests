@@ -66,7 +66,7 @@ fn Referee.judge_repair(self, repair: Proposal) {
   for _, other in @sheets {
     goes_first =
       @rank(other) < @rank(sheet) or (@defers(repair.source, sheet) and not other.is_failing())
-    willing = @sources(other).filter(node => not @defers(node, other))
+    willing = @sources(other).filter(node => not @may_defer(node, other))
     if goes_first { expect not @could_start(other, willing) }
 
     // A more endangered shard's only source isn't taken while that shard waits for a target.
@@ -119,6 +119,12 @@ fn Referee.defers(self, source: Str, sheet: Sheet) -> Bool {
   sheet.is_failing() and @nodes[source].send_failed_at is some(at) and @now <= at + 5m
 }
 
+// While any node defers, the others may too, for a shard that has failed on them three times.
+fn Referee.may_defer(self, source: Str, sheet: Sheet) -> Bool {
+  @defers(source, sheet)
+    or (sheet.failures[source] >= 3 and @nodes.any((node, _) => @defers(node, sheet)))
+}
+
 fn Referee.is_up(self, node: Str) -> Bool {
   not @nodes[node].is_lost and @now - @nodes[node].last_seen <= 30s
 }
@@ -162,11 +168,22 @@ fn Referee.could_start(self, sheet: Sheet, sources: [Text]) -> Bool {
 
 fn Referee.may_be_held_back(self, source: Str, sheet: Sheet) -> Bool {
   @sheets.any((_, it) => {
-    @danger(it) < @danger(sheet)
+    (@danger(it) < @danger(sheet) or (@may_defer(source, sheet) and @waits_behind_failing(it)))
       and @sources(it).has(source)
       and @waits_for_a_slot(it)
       and not @defers(source, it)
   })
+}
+
+// A node that could take the shard has no slot free, and a failing shard has one of them.
+fn Referee.waits_behind_failing(self, sheet: Sheet) -> Bool {
+  @sheets.any(
+    (_, other) => other.is_failing() and other.copies.any((node, status) => {
+      status is :fetching(_) | :canceled(_)
+        and @could_take(sheet, node)
+        and @fetches(node) >= @limits.fetches_per_node
+    })
+  )
 }
 
 // The node hasn't room for this shard as well as all the more endangered ones that could use it.

@@ -1,27 +1,64 @@
 // Proposes a new copy for each shard whose plan is short, the most endangered first.
 import ./placement { Load, Proposal }
 import ./round { Round }
-import ./shard { Shard, last_tier }
+import ./shard { Shard, last_tier, tries_per_turn }
 
 // What shards that wait for a slot will need, which is held back from those in later tiers.
 data Reserved { sources: Set<Text> = Set(), bytes: Map<Text, Int> = Map() }
 
 fn Reserved.room_left(self, load: Load) -> Int { load.room() - (@bytes.get(load.name) else 0) }
 
-// Returns whether some shard is left waiting for a transfer to finish.
-pub fn propose_repairs(edit round: Round) -> Bool {
-  var outcome = sweep(edit round, takes_deferred: false)
-  if outcome.has_deferred { outcome = sweep(edit round, takes_deferred: true) }
-  outcome.has_backlog
+// How a sweep of the queue treats failing shards.
+data Deferral {
+  is_wide: Bool = false,  // Every node also defers the shards that have failed on it three times.
+  allowed_turns: Int = 0,  // A deferred shard may start if it's had no more turns than this,
+  held_back: Set<Text> = Set(),  // but not from these sources.
+}
+
+fn Deferral.applies(self, round: Round, shard: Shard, source: Str) -> Bool {
+  (round.deferring.has(source) and shard.is_failing())
+    or (@is_wide and shard.failures_on(source) >= tries_per_turn)
+}
+
+fn Deferral.allows(self, shard: Shard, source: Str) -> Bool {
+  shard.turns() <= @allowed_turns and not @held_back.has(source)
 }
 
 data Outcome {
   has_backlog: Bool = false,
-  has_deferred: Bool = false,  // A failing shard that could have started was passed over.
+  deferred_turns: Int? = none,  // the fewest of any shard that could have started, but was deferred
+  crowded_out: Set<Text> = Set(),  // the sources of shards whose targets are busy with failing ones
+}
+
+// Returns whether some shard is left waiting for a transfer to finish.
+pub fn propose_repairs(edit round: Round) -> Bool {
+  untouched = copy round
+  var deferral = Deferral {}
+  var outcome = sweep(edit round, deferral)
+
+  // A stall outlasts a deferral, so failing shards on two nodes could pass a target's or the
+  // cluster's slots between them for good. If those are short, start again and defer on both.
+  if not round.deferring.is_empty() and (round.is_full() or not outcome.crowded_out.is_empty()) {
+    round = untouched
+    deferral.is_wide = true
+    outcome = sweep(edit round, deferral)
+  }
+
+  // Deferred shards get what's left. Some may be readable by now, so the least tried go first.
+  deferral.held_back = outcome.crowded_out
+  if outcome.deferred_turns is some(allowed_turns) {
+    outcome = sweep(edit round, Deferral { ..deferral, allowed_turns })
+  }
+
+  if outcome.deferred_turns is not none {
+    outcome = sweep(edit round, Deferral { ..deferral, allowed_turns: Int.max_value() })
+  }
+
+  outcome.has_backlog
 }
 
 // Goes through the queue once.
-fn sweep(edit round: Round, takes_deferred: Bool) -> Outcome {
+fn sweep(edit round: Round, deferral: Deferral) -> Outcome {
   var outcome = Outcome {}, reserved = Reserved {}
 
   // Tier 0 has nothing to copy from. A shard that gets a transfer comes up again in a later tier,
@@ -45,11 +82,13 @@ fn sweep(edit round: Round, takes_deferred: Bool) -> Outcome {
           continue
         }
 
-        willing = free.filter(node => not (shard.is_failing() and round.deferring.has(node)))
+        willing = free.filter(node => not deferral.applies(round, shard, node))
         match best_target(round, shard, reserved) {
           :found(target) => {
-            source = best_source(round, shard, if takes_deferred { free } else { willing }) else {
-              outcome.has_deferred = true
+            allowed = free.filter(node => willing.has(node) or deferral.allows(shard, node))
+            source = best_source(round, shard, allowed) else {
+              turns = shard.turns()
+              outcome.deferred_turns = min(turns, outcome.deferred_turns else turns)
               continue
             }
 
@@ -58,7 +97,9 @@ fn sweep(edit round: Round, takes_deferred: Bool) -> Outcome {
           }
           :all_busy => {
             outcome.has_backlog = true
-            if best_source(round, shard, willing) is some(source) { waiting_sources.add(source) }
+            source = best_source(round, shard, willing) else continue
+            waiting_sources.add(source)
+            if waits_behind_failing(round, shard) { outcome.crowded_out.add(source) }
           }
           :nowhere => {}
         }
@@ -71,6 +112,12 @@ fn sweep(edit round: Round, takes_deferred: Bool) -> Outcome {
   }
 
   outcome
+}
+
+fn waits_behind_failing(round: Round, shard: Shard) -> Bool {
+  round.fetching_failing.any(
+    node => round.loads.get(node)?.obstacle_to(shard, round.limits) is some(:busy)
+  )
 }
 
 fn queue_is_empty_after(round: Round, tier: Int) -> Bool {

@@ -12,7 +12,8 @@ pub type Round {
   pub readonly limits: Limits,
   pub readonly loads: Map<Text, Load>,  // of the nodes that are being heard from
   pub readonly racks: Map<Text, Rack>,
-  pub readonly deferring: Set<Text>,  // the nodes that send failing shards last
+  pub readonly deferring: Set<Text>,         // the nodes that send failing shards last
+  pub readonly fetching_failing: Set<Text>,  // those with a slot that a failing shard's fetch has
   pub readonly proposals: List<Proposal> = [],
   pub readonly now: Moment,
 }
@@ -33,7 +34,14 @@ pub fn Round.new(take state: State, limits: Limits, now: Moment) -> Round {
     rack.most_room = max(rack.most_room, load.room())
   }
 
-  Round { draft: state, limits, loads, racks, deferring, now }
+  var fetching_failing = Set<Text>()
+  for shard in state.shards.all_with_key(it => it.transfers, 0).values() {
+    if shard.is_failing() {
+      fetching_failing.extend(shard.replicas.filter((_, it) => it.transfer() is not none).keys())
+    }
+  }
+
+  Round { draft: state, limits, loads, racks, deferring, fetching_failing, now }
 }
 
 pub fn Round.is_full(self) -> Bool { @draft.transfer_count() >= @limits.transfers }
@@ -46,6 +54,10 @@ pub fn Round.propose(edit self, take proposal: Proposal) {
   for name in [proposal.source[..], proposal.target[..]] {
     node = @draft.nodes.get(name) else panic("a transfer is between known nodes")
     @loads[name] = placement.load_of(@draft, name, node, @now)
+  }
+
+  if @draft.shards.get(proposal.shard)?.is_failing() == true {
+    @fetching_failing.add(proposal.target)
   }
 
   @proposals.push(proposal)

@@ -168,7 +168,7 @@ pub fn Shard.complete_racks(self) -> Size { @rack_count(it => it.is_complete()) 
 pub const last_tier = max_copies
 
 // A shard gets this many failed transfers, to try other nodes, before other shards get their turn.
-const tries_per_turn = 3
+pub const tries_per_turn = 3
 
 // How many turns it has used up since its last good transfer.
 pub fn Shard.turns(self) -> Int {
