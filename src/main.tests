@@ -604,3 +604,33 @@ test "a failing shard is tried again at once if nothing else needs the slot" {
     }
   })
 }
+
+test "a large copy is given time to be verified, and one that's a byte short isn't" {
+  set_time_limit(120s)
+  with_server(() => {
+    size = 1 << 40
+    (remaining, allowed_seconds, too_late) = each((0, 11_290, 11_300), (1, 290, 310))
+    _ = register("s", size, 2)
+    _ = check_in("a1", ["s"])
+    _ = orders_for("b1", [], free: size)
+    wait_for_planner()
+
+    copying = [Progress { shard: "s", copied_bytes: size - remaining }]
+    first = checkpoint().at
+    for seconds in 0..=allowed_seconds by 10 {
+      wait_until(first, seconds)
+      expect orders_for("b1", [], copying).fetch.map(it => it.remaining_bytes) == [remaining]
+      _ = check_in("a1", ["s"])
+    }
+
+    expect placement("s") == "a1 kept, b1 fetching"
+      and operator().get("/nodes/a1").int_at("sends") == 1
+    wait_until(first, too_late)
+    expect orders_for("b1", [], copying).cancel == ["s"]
+  })
+}
+
+// Calls take time too, so this goes by an earlier reading of the scene's clock.
+fn wait_until(since: Int, seconds: Int) {
+  wait(Duration.from_ms(since + seconds * 1000 - checkpoint().at))
+}
