@@ -280,6 +280,17 @@ pub spec fn Sighting.copied(self) -> Int {
   if self is :copying(bytes) { bytes } else { 0 }
 }
 
+spec fn allowance(copied: Int, size: ShardSize) -> Duration {
+  Duration.from_seconds(if copied == size { 300 + size / 100_000_000 } else { 300 })
+}
+
+spec fn has_failed(transfer: Transfer, sighting: Sighting, size: ShardSize, now: Moment) -> Bool {
+  copied = sighting.copied()
+  is_stalled =
+    copied <= transfer.most_copied and now - transfer.advanced_at > allowance(copied, size)
+  sighting is not :held and (copied > size or is_stalled)
+}
+
 // If this shows that the node's fetch has failed, returns that fetch's source.
 pub fn Shard.record(edit self, holder: Holder, sighting: Sighting, now: Moment) -> ignorable Text? {
   claim @is_edited_at(old self, holder.node)
@@ -296,6 +307,23 @@ pub fn Shard.record(edit self, holder: Holder, sighting: Sighting, now: Moment) 
   // Whatever the clock has done, a fetch that goes on has at most five minutes to get further.
   claim if @replicas.get(holder.node)?.status is some(:fetching(it)) {
     0s <= now - it.advanced_at <= 5m
+  }
+
+  // A fetch fails exactly if it has copied too much, or has outlasted its allowance.
+  claim result
+    == if (old @replicas).get(holder.node)?.status is some(:fetching(it))
+        and has_failed(it, sighting, @size, now) {
+          some(it.source)
+        } else {
+          none
+        }
+
+  // Only a new high renews the allowance, so starting over doesn't.
+  claim if @replicas.get(holder.node)?.status is some(:fetching(it)) {
+    (old @replicas).get(holder.node)?.status is some(:fetching(before))
+      and it.most_copied == max(before.most_copied, it.copied)
+      and it.advanced_at
+        == if it.copied > before.most_copied { now } else { min(before.advanced_at, now) }
   }
 
   was = copy @replicas.get(holder.node)
