@@ -17,9 +17,6 @@
 - **Should a failed move be tried again?** A shard isn't moved to a node where a transfer of it has
   failed, until another transfer of it succeeds. So after an outage a small cluster may stay uneven.
   Trying again would keep a slot busy for as long as a link is broken.
-- **Is five minutes without progress always a failure?** It is today, even while a node verifies a
-  copy or the service is down. A shard that takes longer than that to verify is never rebuilt. The
-  limit could be a setting, or grow with the shard's size.
 - **Should nodes be left some places for new shards?** The service may fill a node to 20,000 shards.
   If the team then writes one more there, its check-ins are refused until a shard is removed by hand.
 
@@ -38,6 +35,8 @@
 7. A copy counts as complete only on its own node's word, and an old report is never taken for news.
 8. Shards that can't be read, however many, never keep a node's readable shards from being repaired
    or drained, so long as there's room besides what's saved for them.
+9. A copy that's being verified never counts as complete, and confirms no drop.
+10. No fetch that gets no further outlasts its allowance while the service runs and its node reports.
 
 ## Other rules
 - A shard's contents never change, and its name isn't used again for other contents. The team writes
@@ -74,8 +73,10 @@
 - A fetch is canceled if its source is lost or loses the shard, if its node starts draining or runs
   out of room, or if a complete copy turns up to take its place. It's also canceled if its node
   changes racks, or would end up with over 20,000 shards.
-- A fetch fails if it gets no further for five minutes, or reports more bytes than the shard has. The
-  next try prefers nodes with fewer failures for that shard.
+- A fetch fails if it gets no further for its *allowance*, or reports more bytes than the shard has.
+  The next repair prefers nodes with fewer failures for that shard.
+- The allowance is five minutes. While a fetch reports exactly its shard's size, it's a second more
+  for each whole 100,000,000 bytes, from the first such report. Starting over doesn't renew it.
 - A canceled transfer keeps its space and its slots until its node reports that it has stopped, or is
   lost. Copying that the service has no record of is told to cancel, and isn't counted.
 - A reply's fetches may use the space of the transfers that the same reply cancels.

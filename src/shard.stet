@@ -8,6 +8,9 @@ import ./units { CopyCount, Count, ShardSize, max_copies, max_shard_bytes }
 // A transfer that gets no further for this long is given up, so that it can be tried elsewhere.
 pub const stall_limit = 5m
 
+// One that has copied every byte gets longer, so that its node can verify them.
+const verified_bytes_per_second = 100_000_000
+
 pub type CopiedBytes = Int where 0 <= it <= max_shard_bytes
 
 pub data Transfer {
@@ -304,9 +307,9 @@ pub fn Shard.record(edit self, holder: Holder, sighting: Sighting, now: Moment) 
     it.copied == sighting.copied()
   }
 
-  // Whatever the clock has done, a fetch that goes on has at most five minutes to get further.
+  // Whatever the clock has done, a fetch that goes on has at most its allowance to get further.
   claim if @replicas.get(holder.node)?.status is some(:fetching(it)) {
-    0s <= now - it.advanced_at <= 5m
+    0s <= now - it.advanced_at <= allowance(it.copied, @size)
   }
 
   // A fetch fails exactly if it has copied too much, or has outlasted its allowance.
@@ -368,7 +371,17 @@ fn advanced(transfer: Transfer, copied: Count, size: ShardSize, now: Moment) -> 
 
   // If the clock has been set back, the wait starts again.
   behind = Transfer { ..transfer, copied, advanced_at: min(transfer.advanced_at, now) }
-  if now - behind.advanced_at > stall_limit { :canceled(behind) } else { :fetching(behind) }
+  time_to_verify = if copied == size {
+    Duration.from_seconds(size / verified_bytes_per_second)
+  } else {
+    0s
+  }
+
+  if now - behind.advanced_at > stall_limit + time_to_verify {
+    :canceled(behind)
+  } else {
+    :fetching(behind)
+  }
 }
 
 fn out_of_plan(status: Status) -> Status {

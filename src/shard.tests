@@ -116,3 +116,16 @@ test "a stalled fetch still fails after the clock is set back" {
   shard.record(holder("b1"), :absent, start + 5m + 1ms)
   expect shard.status_on("b1") == "canceled"
 }
+
+test "time to verify is in whole seconds, and starting over doesn't renew it" {
+  (size, allowed) = each((299_999_999, 302s), (300_000_000, 303s))
+  var shard = Shard(size, 1)
+  shard.record(Holder { ..holder("a1"), is_draining: true }, :held, start)
+  shard.start_fetch(holder("b1"), "a1", is_move: false, now: start - 1m)
+  shard.record(holder("b1"), :copying(size), start)
+  shard.record(holder("b1"), :copying(1), start + 1m)
+  shard.record(holder("b1"), :copying(size), start + allowed)
+  expect shard.status_on("b1") == "fetching" and not shard.decide_drop("a1", ["a1", "b1"])
+  shard.record(holder("b1"), :copying(size), start + allowed + 1ms)
+  expect shard.status_on("b1") == "canceled" and shard.failures_on("a1") == 1
+}
