@@ -634,3 +634,18 @@ test "a large copy is given time to be verified, and one that's a byte short isn
 fn wait_until(since: Int, seconds: Int) {
   wait(Duration.from_ms(since + seconds * 1000 - checkpoint().at))
 }
+
+test "a node that the team has taken past 20,000 shards still checks in, up to 25,000" {
+  set_time_limit(120s)
+  with_server(() => {
+    for shard in ["w", "x"] { _ = register(shard, 100, 2) }
+    held = List.filled_by(25_001, i => if i == 0 { "w" } else { "u{i}" })
+    _ = check_in("a1", ["x"])
+    expect check_in("b1", held[..20_001]).status() == 200
+    wait_for_planner()
+    expect orders_for("a1", ["x"]).fetch.map(it => "{it.shard} {it.source}") == ["w b1"]
+    expect operator().get("/shards/x/why").text_at("nodes.1.obstacle") == "too_many_shards"
+    expect check_in("b1", held[..25_000]).status() == 200
+    expect check_in("b1", held).status() == 400
+  })
+}
