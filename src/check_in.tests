@@ -146,3 +146,33 @@ test "a node isn't told to fetch a shard that its next report couldn't list" {
   orders = hear(edit state, "b1", others.map(name => name[..]))
   expect orders.fetched() == ["rare"] and orders.cancel == ["common"]
 }
+
+test "at any count of shards a node sends, drops and drains, and it only fetches up to 20,000" {
+  set_time_limit(120s)
+  count = each(19_998, 19_999, 20_000, 20_001, 25_000)
+  var state = two_fetches()
+  register(edit state, ["only", "extra"], 100, 1)
+  hear(edit state, "d1", ["extra"])
+  others = List.filled_by(count - 2, i => "u{i}")
+  orders = hear(edit state, "b1", others.map(name => name[..]) + ["only", "extra"])
+  expect orders.fetch.size == max(20_000 - count, 0) and orders.cancel.size == 2 - orders.fetch.size
+  expect orders.drop == ["extra"]
+
+  roomy = Limits { fetches_per_node: 9 }
+  register(edit state, ["new"], 100, 2)
+  hear(edit state, "d1", ["extra", "new"])
+  expect not placement.start_transfer(
+    edit state,
+    Proposal { shard: "new", source: "d1", target: "b1" },
+    roomy,
+    start,
+  )
+
+  _ = drain.set_draining(edit state, "b1", true)
+  expect placement.start_transfer(
+    edit state,
+    Proposal { shard: "only", source: "b1", target: "d1" },
+    roomy,
+    start,
+  )
+}
