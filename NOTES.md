@@ -17,8 +17,6 @@
 - **Should a failed move be tried again?** A shard isn't moved to a node where a transfer of it has
   failed, until another transfer of it succeeds. So after an outage a small cluster may stay uneven.
   Trying again would keep a slot busy for as long as a link is broken.
-- **Should nodes be left some places for new shards?** The service may fill a node to 20,000 shards.
-  If the team then writes one more there, its check-ins are refused until a shard is removed by hand.
 
 ## Rules that always hold
 1. A node is told to drop a copy only when the shard has all its copies without that one: complete,

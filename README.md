@@ -87,8 +87,9 @@ A node's obstacle is the first of `lost`, `draining`, `has_copy`, `rack_taken`, 
 `too_many_shards`, `silent` and `busy`.
 
 A name has up to 128 letters, digits, `.`, `_` and `-`, and doesn't begin with `.`. A shard has up to
-1 TiB and 16 copies, and a node up to 20,000 shards. 200,000 shards with three copies each, on 120
-nodes, took under 300 MB.
+1 TiB and 16 copies. Fetches never take a node past 20,000 shards. Your own writes may, and it then
+gets no fetches, but still sends, drops and drains. A report of over 25,000 held shards gets 400.
+200,000 shards with three copies each, on 120 nodes, took under 300 MB.
 
 ## How the rules are checked
 

@@ -4,9 +4,9 @@ import ./drain
 import ./node { Node }
 import ./shard { Holder, Place, Shard, Sighting, Transfer, is_whole }
 import ./state { State }
-import ./units { Count, Name, max_shards_per_node, max_transfers_per_node }
+import ./units { Count, Name, max_shards_in_report, max_shards_per_node, max_transfers_per_node }
 
-pub type HeldShards = List<Name> where it.size <= max_shards_per_node
+pub type HeldShards = List<Name> where it.size <= max_shards_in_report
 
 pub data Progress { shard: Name, copied_bytes: Count }
 pub type Copying = List<Progress> where it.size <= max_transfers_per_node
@@ -63,8 +63,10 @@ pub fn check_in(edit state: State, name: Str, report: Report, now: Moment) -> Or
     every fetch in result.fetch { is_planned(fetch, state.shards.row(fetch.shard), name) }
   }
 
-  // A node that obeys can still list all that it holds in its next report.
-  claim if succeeds { report.held.size + result.fetch.size <= max_shards_per_node }
+  // Fetches never take a node past 20,000 shards, and one that's already there gets none.
+  claim if succeeds and not result.fetch.is_empty() {
+    report.held.size + result.fetch.size <= 20_000
+  }
 
   // This node has now been heard from, and no other has.
   claim if succeeds {
@@ -104,7 +106,7 @@ pub fn check_in(edit state: State, name: Str, report: Report, now: Moment) -> Or
 
   // The disk may have filled since these were planned. The most endangered get what's left.
   wishes.sort_by(wish => (wish.place.0, wish.is_move, wish.place))
-  places_left = max_shards_per_node - report.held.size
+  places_left = max(max_shards_per_node - report.held.size, 0)
   (fitting, too_large) =
     split_by_room(wishes.map(wish => wish.fetch), report.free_bytes, places_left)
   orders.fetch = fitting

@@ -13,7 +13,9 @@ pub type Name = Text
 pub const max_shard_bytes = 1 << 40
 pub const max_copies = 16
 
-// A check-in lists all of a node's shards, and is saved as one change.
+// A check-in lists all of a node's shards, and is saved as one change. Fetches stop short of that
+// limit, since the team writes new shards to nodes too.
+pub const max_shards_in_report = 25_000
 pub const max_shards_per_node = 20_000
 pub const max_transfers_per_node = 1000
 

@@ -16,7 +16,7 @@ def names(prefix, count):
     return [f"{prefix}{i}".ljust(128, "x") for i in range(count)]
 
 
-shards, nodes = names("s", 20_000), names("n", COPIES + 1)
+shards, nodes = names("s", 25_000), names("n", COPIES + 1)
 first, extra = nodes[0], nodes[-1]
 
 
