@@ -610,10 +610,7 @@ test "a large copy is given time to be verified, and one that's a byte short isn
   with_server(() => {
     size = 1 << 40
     (remaining, allowed_seconds, too_late) = each((0, 11_290, 11_300), (1, 290, 310))
-    _ = register("s", size, 2)
-    _ = check_in("a1", ["s"])
-    _ = orders_for("b1", [], free: size)
-    wait_for_planner()
+    plan_a_fetch(size)
 
     copying = [Progress { shard: "s", copied_bytes: size - remaining }]
     first = checkpoint().at
@@ -648,4 +645,43 @@ test "a node that the team has taken past 20,000 shards still checks in, up to 2
     expect check_in("b1", held[..25_000]).status() == 200
     expect check_in("b1", held).status() == 400
   })
+}
+
+// A fetch of "s" from a1 to b1 is planned, and b1 hasn't been told yet.
+fn plan_a_fetch(size: Int) {
+  _ = register("s", size, 2)
+  _ = check_in("a1", ["s"])
+  _ = orders_for("b1", [], free: size)
+  wait_for_planner()
+}
+
+fn stop_for(time: Duration) {
+  kill()
+  wait(time)
+  start([])
+}
+
+test "a fetch doesn't fail because the service was down" {
+  with_server(() => {
+    plan_a_fetch(100)
+    stop_for(6m)
+    first = orders_for("b1", [])
+    expect first.fetch.size == 1 and first.cancel == []
+    why = operator().get("/shards/s/why")
+    for at in 0..2 { expect why.int_at("nodes.{at}.failed_transfers") == 0 }
+
+    expect seconds_until_canceled([]) <= 310
+  })
+}
+
+// a1 and b1 check in every ten seconds, and b1's fetch of "s" gets no further than this.
+fn seconds_until_canceled(copying: List<Progress>) -> Int {
+  since = checkpoint().at
+  for seconds in 0..1000 by 10 {
+    wait_until(since, seconds)
+    if orders_for("b1", [], copying, free: 1 << 40).cancel == ["s"] { return seconds }
+    _ = check_in("a1", ["s"])
+  }
+
+  panic("the fetch outlasted its allowance")
 }
