@@ -685,3 +685,21 @@ fn seconds_until_canceled(copying: List<Progress>) -> Int {
 
   panic("the fetch outlasted its allowance")
 }
+
+test "after any restart a fetch has its whole allowance, and no more" {
+  set_time_limit(120s)
+  with_server(() => {
+    size = 10_000_000_000
+    (copied_bytes, allowed) = each((0, 300), (size - 1, 300), (size, 400))
+    plan_a_fetch(size)
+    copying = [Progress { shard: "s", copied_bytes }]
+    _ = orders_for("b1", [], copying, free: size)
+    wait(100s)
+    stop_for(each(0s, 6m, 24h))
+    move_clock(each(0s, -1h, 1h))
+    expect allowed <= seconds_until_canceled(copying) <= allowed + 10
+
+    stop_for(1m)
+    expect orders_for("b1", [], copying, free: size) == Orders { cancel: ["s"] }
+  })
+}
