@@ -75,6 +75,8 @@
   The next repair prefers nodes with fewer failures for that shard.
 - The allowance is five minutes. While a fetch reports exactly its shard's size, it's a second more
   for each whole 100,000,000 bytes, from the first such report. Starting over doesn't renew it.
+- When the service starts, every planned fetch gets its whole allowance afresh. A canceled one stays
+  canceled. Time in which the running service is paused, or can't save reports, does count.
 - A canceled transfer keeps its space and its slots until its node reports that it has stopped, or is
   lost. Copying that the service has no record of is told to cancel, and isn't counted.
 - A reply's fetches may use the space of the transfers that the same reply cancels.

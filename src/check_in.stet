@@ -42,7 +42,13 @@ pub data Orders is Json {
 // A report that was held up in the network may list copies that have since been dropped.
 pub data StaleReport { last_sequence: Count }
 
-pub fn check_in(edit state: State, name: Str, report: Report, now: Moment) -> Orders {
+pub fn check_in(
+  edit state: State,
+  name: Str,
+  report: Report,
+  now: Moment,
+  uptime: Duration,
+) -> Orders {
   // A report is refused exactly if it's no newer than the last, and then it changes nothing.
   claim fails == ((old state).last_sequence(name) is some(last) and report.sequence <= last)
   claim if fails { identical(state, old state) }
@@ -102,7 +108,7 @@ pub fn check_in(edit state: State, name: Str, report: Report, now: Moment) -> Or
   is_draining = known?.is_draining == true
   holder = Holder { node: name, rack: report.rack, is_draining }
   news = news_in(report, state, name, has_moved: known?.rack != report.rack)
-  var (orders, wishes) = record_news(edit state, holder, news, now)
+  var (orders, wishes) = record_news(edit state, holder, news, now, uptime)
 
   // The disk may have filled since these were planned. The most endangered get what's left.
   wishes.sort_by(wish => (wish.place.0, wish.is_move, wish.place))
@@ -151,6 +157,7 @@ fn record_news(
   holder: Holder,
   news: Map<Text, Sighting>,
   now: Moment,
+  uptime: Duration,
 ) -> (Orders, List<Wish>) {
   claim identical(state, State { ..old state, shards: state.shards })
   claim state.is_edited_at(old state, holder.node)
@@ -202,7 +209,7 @@ fn record_news(
       continue
     }
 
-    if shard.record(holder, sighting, now) is some(source) and shard.is_failing() {
+    if shard.record(holder, sighting, now, uptime) is some(source) and shard.is_failing() {
       _ = state.nodes.update(source, node => { node.send_failed_at = now })
     }
 

@@ -27,5 +27,5 @@ pub fn hear(
     copying: copying.map(((shard, copied_bytes)) => Progress { shard, copied_bytes }),
   }
 
-  check_in.check_in(edit state, node, report, now)
+  check_in.check_in(edit state, node, report, now, uptime: forever)
 }

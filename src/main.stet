@@ -43,6 +43,7 @@ fn main() {
   http_config.validate(host)
   with saved_state.Store = database.open(store_options),
       settings.Given = settings.give(chosen),
+      settings.Given = settings.give(node_routes.Started { at: Clock.monotonic() }),
       silence.Received = silence.Inbox() {
     cores.each(config.core_count(port), _ => {
       http.serve(

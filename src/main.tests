@@ -43,7 +43,7 @@ data AnyReport is Json {
 fn report_of(node: Str, held: List<Text>, copying: List<Progress> = [], free: Int = 1000) -> Text {
   wait(1ms)
   json.encode(AnyReport {
-    sequence: checkpoint().at,
+    sequence: checkpoint().since,
     rack: node[..1],
     free_bytes: free,
     held,
@@ -534,8 +534,9 @@ fn orders_for(
   copying: List<Progress> = [],
   free: Int = 1000,
 ) -> Orders {
-  json.try_decode<Orders>(send(node, report_of(node, held, copying, free)).body)
-    else panic("the report is accepted")
+  reply = send(node, report_of(node, held, copying, free))
+  expect reply.status() == 200
+  json.try_decode<Orders>(reply.body) else panic("a reply has orders")
 }
 
 data FakeNode { name: Text, held: List<Text> = [], copying: List<Text> = [] }

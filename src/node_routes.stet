@@ -1,6 +1,7 @@
 // The route that nodes call, and the operators' routes for nodes.
 import error
 import json { Json }
+import settings
 import server/http { Request, Response, SignedIn, Staff }
 import server/rules
 import server/verbs { Verbs }
@@ -27,6 +28,9 @@ pub fn add_routes(edit router: http.Router<Text>) {
   })
 }
 
+// When the service began to take calls. It's by the monotonic clock, which can't be set back.
+pub data Started { at: MonotonicTime }
+
 fn take_report(caller: SignedIn<Text>, request: Request, name: Name, report: Report) -> Response {
   if not access.is_node(caller, name) { fail error.forbidden("only that node may check in") }
 
@@ -35,20 +39,25 @@ fn take_report(caller: SignedIn<Text>, request: Request, name: Name, report: Rep
   // Orders are only safe when they're given, so a repeat mustn't be sent the first one's.
   database.write(request, rules.caller(caller).ignore_idempotency_key(), (state, tx) => {
     tx.allow_when_full()
-    answer(edit state, name, report, tx.now)
+    uptime = Clock.monotonic() - settings.Given<Started>.get().at
+    answer(edit state, name, report, tx.now, uptime)
   })
 }
 
-fn answer(edit state: State, name: Str, report: Report, now: Moment) -> Response {
+fn answer(edit state: State, name: Str, report: Report, now: Moment, uptime: Duration) -> Response {
   // What's sent is just what `check_in` decided, so its claims are about the reply.
   claim check_in.check_in.calls.size == 1
   claim if succeeds {
-    any check_in.check_in(_, node, heard, at) returned orders {
-      node == name and heard == report and at == now and result == http.json_of(200, orders)
+    any check_in.check_in(_, node, heard, at, up) returned orders {
+      node == name
+        and heard == report
+        and at == now
+        and up == uptime
+        and result == http.json_of(200, orders)
     }
   }
 
-  orders = check_in.check_in(edit state, name, report, now) catch stale {
+  orders = check_in.check_in(edit state, name, report, now, uptime) catch stale {
     fail error.conflict("sequence must be over {stale.last_sequence}", code: "stale_report")
   }
 

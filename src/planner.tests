@@ -104,7 +104,9 @@ fn World.check_in(edit self, at: Int, loses_reply: Bool) {
   now = @now
   var orders = Orders {}
   @change(state => {
-    orders = check_in.check_in(edit state, machine.name, report, now) catch _ { panic("it's new") }
+    orders = check_in.check_in(edit state, machine.name, report, now, forever) catch _ {
+      panic("it's new")
+    }
   })
 
   machine.reports.push(report)
@@ -277,7 +279,7 @@ fn World.change_other_files(edit self, at: Int) {
 }
 
 fn World.send_late(edit self, name: Str, report: Report) {
-  expect check_in.check_in(edit @state, name, report, @now) fails StaleReport { .. }
+  expect check_in.check_in(edit @state, name, report, @now, forever) fails StaleReport { .. }
 }
 
 fn World.give_up_on(edit self, at: Int) {

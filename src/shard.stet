@@ -287,15 +287,29 @@ spec fn allowance(copied: Int, size: ShardSize) -> Duration {
   Duration.from_seconds(if copied == size { 300 + size / 100_000_000 } else { 300 })
 }
 
-spec fn has_failed(transfer: Transfer, sighting: Sighting, size: ShardSize, now: Moment) -> Bool {
+spec fn has_failed(
+  transfer: Transfer,
+  sighting: Sighting,
+  size: ShardSize,
+  now: Moment,
+  uptime: Duration,
+) -> Bool {
   copied = sighting.copied()
-  is_stalled =
-    copied <= transfer.most_copied and now - transfer.advanced_at > allowance(copied, size)
+  is_stalled = copied <= transfer.most_copied
+    and now - transfer.advanced_at > allowance(copied, size)
+    and uptime > allowance(copied, size)
   sighting is not :held and (copied > size or is_stalled)
 }
 
-// If this shows that the node's fetch has failed, returns that fetch's source.
-pub fn Shard.record(edit self, holder: Holder, sighting: Sighting, now: Moment) -> ignorable Text? {
+// If this shows that the node's fetch has failed, returns that fetch's source. Only the last
+// `uptime`, for which the service has been running, counts against a fetch.
+pub fn Shard.record(
+  edit self,
+  holder: Holder,
+  sighting: Sighting,
+  now: Moment,
+  uptime: Duration = forever,
+) -> ignorable Text? {
   claim @is_edited_at(old self, holder.node)
   claim if @replicas.get(holder.node) is some(it) {
     it.rack == holder.rack and it.is_draining == holder.is_draining
@@ -309,13 +323,13 @@ pub fn Shard.record(edit self, holder: Holder, sighting: Sighting, now: Moment) 
 
   // Whatever the clock has done, a fetch that goes on has at most its allowance to get further.
   claim if @replicas.get(holder.node)?.status is some(:fetching(it)) {
-    0s <= now - it.advanced_at <= allowance(it.copied, @size)
+    it.advanced_at <= now and min(now - it.advanced_at, uptime) <= allowance(it.copied, @size)
   }
 
   // A fetch fails exactly if it has copied too much, or has outlasted its allowance.
   claim result
     == if (old @replicas).get(holder.node)?.status is some(:fetching(it))
-        and has_failed(it, sighting, @size, now) {
+        and has_failed(it, sighting, @size, now, uptime) {
           some(it.source)
         } else {
           none
@@ -330,7 +344,8 @@ pub fn Shard.record(edit self, holder: Holder, sighting: Sighting, now: Moment) 
   }
 
   was = copy @replicas.get(holder.node)
-  var status = status_after(was?.status, sighting, @size, now)
+  var status =
+    status_after(was?.status, sighting, (it, copied) => advanced(it, copied, @size, now, uptime))
   var failed_source: Text? = none
   if was?.status is some(:fetching(transfer)) {
     if status is some(:kept) { @failures.clear() }
@@ -352,18 +367,28 @@ pub fn Shard.record(edit self, holder: Holder, sighting: Sighting, now: Moment) 
   failed_source
 }
 
-table status_after(was: Status?, sighting: Sighting, size: ShardSize, now: Moment) -> Status? {
-  some(:dropping)                   | :held       | _ | _ => :dropping
-  some(:kept) or some(:fetching(_)) | :held       | _ | _ => :kept
-  _                                 | :held       | _ | _ => :spare
-  some(:fetching(it))               | :copying(n) | _ | _ => advanced(it, n, size, now)
-  some(:fetching(it))               | :absent     | _ | _ => advanced(it, 0, size, now)
-  some(:canceled(it))               | :copying(n) | _ | _ => out_of_plan(advanced(it, n, size, now))
-  _                                 | _           | _ | _ => none
+table status_after(
+  was: Status?,
+  sighting: Sighting,
+  advance: fn(Transfer, Count) -> Status,
+) -> Status? {
+  some(:dropping)                   | :held       | _ => :dropping
+  some(:kept) or some(:fetching(_)) | :held       | _ => :kept
+  _                                 | :held       | _ => :spare
+  some(:fetching(it))               | :copying(n) | _ => advance(it, n)
+  some(:fetching(it))               | :absent     | _ => advance(it, 0)
+  some(:canceled(it))               | :copying(n) | _ => out_of_plan(advance(it, n))
+  _                                 | _           | _ => none
 }
 
 // A transfer fails if it stalls, or if it has copied more than the shard has.
-fn advanced(transfer: Transfer, copied: Count, size: ShardSize, now: Moment) -> Status {
+fn advanced(
+  transfer: Transfer,
+  copied: Count,
+  size: ShardSize,
+  now: Moment,
+  uptime: Duration,
+) -> Status {
   if copied > size { return :canceled(transfer) }
   if copied > transfer.most_copied {
     return :fetching(Transfer { ..transfer, copied, most_copied: copied, advanced_at: now })
@@ -371,17 +396,10 @@ fn advanced(transfer: Transfer, copied: Count, size: ShardSize, now: Moment) -> 
 
   // If the clock has been set back, the wait starts again.
   behind = Transfer { ..transfer, copied, advanced_at: min(transfer.advanced_at, now) }
-  time_to_verify = if copied == size {
-    Duration.from_seconds(size / verified_bytes_per_second)
-  } else {
-    0s
-  }
-
-  if now - behind.advanced_at > stall_limit + time_to_verify {
-    :canceled(behind)
-  } else {
-    :fetching(behind)
-  }
+  waited = min(now - behind.advanced_at, uptime)
+  seconds_to_verify = if copied == size { size / verified_bytes_per_second } else { 0 }
+  is_overdue = waited > stall_limit + Duration.from_seconds(seconds_to_verify)
+  if is_overdue { :canceled(behind) } else { :fetching(behind) }
 }
 
 fn out_of_plan(status: Status) -> Status {
