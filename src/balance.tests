@@ -101,3 +101,29 @@ test "a shard with nowhere to go doesn't hold up moves while its source is busy"
   hear(edit state, "b2")
   expect first_plan(edit state, limits) == ["s a1>b2"]
 }
+
+type Minutes = Int where 0 <= it <= 70
+type Pauses = List<Minutes> where it.size <= 20
+
+test "failed moves bar their nodes for just an hour after the latest" (pauses: Pauses) {
+  var state = State {}, bookmarks = Bookmarks()
+  register(edit state, ["s"], 100, 1)
+  register(edit state, ["too-large"], 5000, 1)
+
+  var now = start, failed_at = start, tried = Set<Text>()
+  for minutes in pauses + [0, 0, 30, 29, 1, 60] {
+    now += 1m * minutes
+    hear(edit state, "a1", ["s", "too-large"], free: 0, now: now)
+    for node in ["b1", "c1"] { hear(edit state, node, now: now) }
+
+    open = ["b1", "c1"].filter(node => not tried.has(node) or now >= failed_at + 1h)
+    moves = planner.propose(copy state, Limits {}, now, edit bookmarks)
+    expect moves.size == min(open.size, 1)
+    for move in moves {
+      expect open.has(move.target) and placement.start_transfer(edit state, move, Limits {}, now)
+      hear(edit state, move.target, now: now, copying: [("s", 101)])
+      tried.add(move.target)
+      failed_at = now
+    }
+  }
+}
