@@ -14,9 +14,6 @@
   at that moment.
 - **How many copies are "enough"?** We take it to be all that the shard is meant to have, each on a
   rack of its own. So a node can't be emptied while one of its shards is short of racks.
-- **Should a failed move be tried again?** A shard isn't moved to a node where a transfer of it has
-  failed, until another transfer of it succeeds. So after an outage a small cluster may stay uneven.
-  Trying again would keep a slot busy for as long as a link is broken.
 
 ## Rules that always hold
 1. A node is told to drop a copy only when the shard has all its copies without that one: complete,
@@ -68,6 +65,9 @@
   waiting for a transfer slot. A move is from a node that's sending nothing to one that's fetching
   nothing. It starts only while under half of `MAX_TRANSFERS` is in use, and never leaves its target
   fuller than its source.
+- A shard isn't moved to a node where a transfer of it has failed, until an hour after its latest
+  failure or until one succeeds. A restart doesn't shorten the hour, but setting the clock back to
+  over an hour before the failure does. Failures saved without a time count as over an hour old.
 - A fetch is canceled if its source is lost or loses the shard, if its node starts draining or runs
   out of room, or if a complete copy turns up to take its place. It's also canceled if its node
   changes racks, or would end up with over 20,000 shards.

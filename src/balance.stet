@@ -80,8 +80,8 @@ fn emptiest_for(shard: Shard, source: Load, loads: [Load], round: Round) -> Load
   for target in loads {
     if not is_uneven(source, target) { break }
 
-    is_able =
-      target.obstacle_to(shard, round.limits) is none and shard.failures_on(target.name) == 0
+    is_able = target.obstacle_to(shard, round.limits) is none
+      and not shard.bars_move_to(target.name, round.now)
     if is_able and evens_out(source, target, shard.size) { return target }
   }
 

@@ -11,6 +11,7 @@ data Sheet {
   wanted: Int,
   copies: Map<Text, Status>,
   failures: Map<Text, Int>,
+  failed_at: Moment?,
   turns: List<Int> = [],  // its danger at each transfer that this round has given it
 }
 
@@ -22,7 +23,17 @@ fn Referee.new(state: State, limits: Limits, now: Moment) -> Referee {
   sheets = Map.of(state.shards.all().to_list(), ((name, shard)) => {
     copies = Map.of_pairs(shard.replicas.map((node, it) => (copy node, copy it.status)))
     failures = Map.of(named, node => (copy node, shard.failures_on(node)))
-    (copy name, Sheet { name, size: shard.size, wanted: shard.wanted, copies, failures })
+    (
+      copy name,
+      Sheet {
+        name,
+        size: shard.size,
+        wanted: shard.wanted,
+        copies,
+        failures,
+        failed_at: shard.failed_at,
+      },
+    )
   })
 
   Referee { nodes, sheets, limits, now }
@@ -251,7 +262,8 @@ fn Referee.allows_move(self, sheet: Sheet, source: Str, target: Str) -> Bool {
   copies = sheet.copies.filter((_, it) => it is not :missing)
   is_at_rest =
     copies.size == sheet.wanted and copies.all((node, it) => it is :kept and @is_up(node))
-  if not is_at_rest or not copies.has(source) or sheet.failures[target] > 0 { return false }
+  is_barred = sheet.failures[target] > 0 and sheet.failed_at is some(at) and @now < at + 1h
+  if not is_at_rest or not copies.has(source) or is_barred { return false }
 
   var rest = copy sheet
   rest.copies[source] = :spare

@@ -63,6 +63,7 @@ pub type Shard {
 
   // How often each node was at either end of a failed transfer, since one last succeeded.
   failures: Map<Text, Int> = Map(),
+  pub readonly failed_at: Moment? = none,  // the latest failure, which older data doesn't have
 }
   // The plan never has two copies on one rack.
   claim racks_are_apart(@replicas)
@@ -154,6 +155,12 @@ pub fn Shard.sources(self) -> List<Text> {
 }
 
 pub fn Shard.failures_on(self, node: Str) -> Int { @failures.get(node) else 0 }
+
+// Failures bar a move until an hour after the latest. If the clock has been set back by more than
+// that, the move doesn't wait for it to catch up.
+pub fn Shard.bars_move_to(self, node: Str, now: Moment) -> Bool {
+  @failures_on(node) > 0 and @failed_at is some(failed_at) and (now - failed_at).abs() < 1h
+}
 
 // What has been copied is already missing from the node's free space, so only the rest is owed.
 pub fn Shard.bytes_to_come(self, transfer: Transfer) -> Size { @size - transfer.copied }
@@ -351,6 +358,7 @@ pub fn Shard.record(
     if status is some(:kept) { @failures.clear() }
     if status is some(:canceled(_)) {
       for node in [holder.node, transfer.source] { @failures.increment(node) }
+      @failed_at = now
       failed_source = transfer.source
     }
   }
