@@ -127,7 +127,6 @@ pub fn check_in(
     is_draining,
     unknown_shards: orders.unknown.size,
     holds_shards: not report.held.is_empty(),
-    send_failed_at: known?.send_failed_at,
   })
 
   orders
@@ -159,7 +158,12 @@ fn record_news(
   now: Moment,
   uptime: Duration,
 ) -> (Orders, List<Wish>) {
-  claim identical(state, State { ..old state, shards: state.shards })
+  claim identical(state, State {
+    ..old state,
+    shards: state.shards,
+    failed_sends: state.failed_sends,
+  })
+
   claim state.is_edited_at(old state, holder.node)
   claim every name: Text {
     if news.has(name) {
@@ -181,7 +185,12 @@ fn record_news(
 
   var orders = Orders {}, wishes = List<Wish>()
   for name, sighting in news {
-    invariant identical(state, State { ..old state, shards: state.shards })
+    invariant identical(state, State {
+      ..old state,
+      shards: state.shards,
+      failed_sends: state.failed_sends,
+    })
+
     invariant state.is_edited_at(old state, holder.node)
     invariant every key: Text {
       if news.has(key) and not _rest.has(key) {
@@ -210,7 +219,7 @@ fn record_news(
     }
 
     if shard.record(holder, sighting, now, uptime) is some(source) and shard.is_failing() {
-      _ = state.nodes.update(source, node => { node.send_failed_at = now })
+      state.failed_sends.put(source, now)
     }
 
     responsive = state.responsive_holders(shard, now)

@@ -6,11 +6,10 @@ pub data Node {
   free_bytes: Count = 0,
   sequence: Count = 0,
   last_seen: Moment,
-  is_lost: Bool = false,           // It stayed silent for the whole grace period.
-  is_draining: Bool = false,       // An operator wants it emptied.
-  unknown_shards: Size = 0,        // how many it holds that nobody has registered
-  holds_shards: Bool = false,      // Its last report listed some, whatever the rows say of them.
-  send_failed_at: Moment? = none,  // when a failing shard's transfer from it last failed
+  is_lost: Bool = false,       // It stayed silent for the whole grace period.
+  is_draining: Bool = false,   // An operator wants it emptied.
+  unknown_shards: Size = 0,    // how many it holds that nobody has registered
+  holds_shards: Bool = false,  // Its last report listed some, whatever the rows say of them.
 }
 
 // Nodes are expected to check in every 10 s or so. One that has missed a few may already be dead.
@@ -19,11 +18,6 @@ pub const silent_after = 30s
 // A check-in that's dated in the future, as after the clock is set back, may be of any age.
 pub fn Node.is_responsive(self, now: Moment) -> Bool {
   not @is_lost and 0s <= now - @last_seen <= silent_after
-}
-
-// Whether it sends failing shards only when no other repair or drain can use the slot.
-pub fn Node.defers_failing(self, now: Moment) -> Bool {
-  @send_failed_at is some(failed_at) and 0s <= now - failed_at <= 5m
 }
 
 pub type Health = up | silent | lost

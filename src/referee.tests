@@ -15,7 +15,13 @@ data Sheet {
   turns: List<Int> = [],  // its danger at each transfer that this round has given it
 }
 
-type Referee { nodes: Map<Text, Node>, sheets: Map<Text, Sheet>, limits: Limits, now: Moment }
+type Referee {
+  nodes: Map<Text, Node>,
+  sheets: Map<Text, Sheet>,
+  failed_sends: Map<Text, Moment>,
+  limits: Limits,
+  now: Moment,
+}
 
 fn Referee.new(state: State, limits: Limits, now: Moment) -> Referee {
   nodes = Map.of_pairs(state.nodes.all().to_list())
@@ -36,7 +42,8 @@ fn Referee.new(state: State, limits: Limits, now: Moment) -> Referee {
     )
   })
 
-  Referee { nodes, sheets, limits, now }
+  failed_sends = Map.of_pairs(state.failed_sends.all().to_list())
+  Referee { nodes, sheets, failed_sends, limits, now }
 }
 
 pub fn judge_round(state: State, limits: Limits, now: Moment, proposals: [Proposal]) {
@@ -127,7 +134,7 @@ fn Sheet.is_failing(self) -> Bool { @failures.values().sum() / 2 >= 3 }
 
 // The source has to put every shard that isn't failing ahead of this one.
 fn Referee.defers(self, source: Str, sheet: Sheet) -> Bool {
-  sheet.is_failing() and @nodes[source].send_failed_at is some(at) and @now <= at + 5m
+  sheet.is_failing() and @failed_sends.get(source) is some(at) and @now <= at + 5m
 }
 
 // While any node defers, the others may too, for a shard that has failed on them three times.

@@ -21,7 +21,7 @@ pub type Round {
 pub fn Round.new(take state: State, limits: Limits, now: Moment) -> Round {
   var loads = Map<Text, Load>(), racks = Map<Text, Rack>(), deferring = Set<Text>()
   for row in state.nodes.all() {
-    if row.value().defers_failing(now) { deferring.add(row.key()) }
+    if state.defers_failing(row.key(), now) { deferring.add(row.key()) }
 
     load = placement.load_of(state, row.key(), row.value(), now)
     if load.health is not :up { continue }

@@ -12,6 +12,9 @@ pub type State {
 
   // Each node's sequence when it was removed, so that its old reports stay stale.
   pub removed: store.Table<Text, Count> = store.Table(),
+
+  // For each node, when a failing shard's transfer from it last failed.
+  pub failed_sends: store.Table<Text, Moment> = store.Table(),
 }
 
 pub State is store.Tables
@@ -84,6 +87,11 @@ ShardIndexes is store.Indexes<Text, Shard> {
 
 pub fn State.last_sequence(self, node: Str) -> Count? {
   @nodes.get(node)?.sequence else @removed.get(node)
+}
+
+// Whether the node sends failing shards only when no other repair or drain can use the slot.
+pub fn State.defers_failing(self, node: Str, now: Moment) -> Bool {
+  @failed_sends.get(node) is some(failed_at) and 0s <= now - failed_at <= 5m
 }
 
 // The number of shards that the node has a copy of, in any status.
