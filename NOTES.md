@@ -5,15 +5,6 @@
   So when disks are nearly full, unreadable shards can still hold up a safer readable one, in spite
   of rule 8, until there's more space or their `copies` is lowered. The alternative could leave a
   last copy with nowhere to go.
-- **May a copy move to another node of its own rack?** SPEC.md says that no planned placement puts
-  two copies on one rack, and that a copy is dropped only once enough others are complete. With
-  three racks and three copies, a node can then be emptied only by handing its copies to its
-  neighbors, so two nodes of a rack hold a shard for a short while. We take "planned placement" to
-  mean the copies that are meant to stay. The outgoing copy leaves the plan before its replacement
-  enters it, and the two never count as two. A drain prefers another rack, if one can take the copy
-  at that moment.
-- **How many copies are "enough"?** We take it to be all that the shard is meant to have, each on a
-  rack of its own. So a node can't be emptied while one of its shards is short of racks.
 
 ## Rules that always hold
 1. A node is told to drop a copy only when the shard has all its copies without that one: complete,
@@ -34,6 +25,11 @@
 10. No fetch that gets no further outlasts its allowance while the service runs and its node reports.
 
 ## Other rules
+- A copy may be handed to a neighbor in its rack, so long as the two never count as two. The outgoing
+  copy leaves the plan before its replacement enters it. A drain prefers another rack, if one can take
+  the copy at that moment.
+- "Enough" copies is all the wanted ones, on separate racks. So a node can't be emptied while one of
+  its shards is short of racks.
 - A shard's contents never change, and its name isn't used again for other contents. The team writes
   its first copy to any node, and the service makes the rest.
 - A node is `silent` after 30 seconds. It's then neither a source nor a target, and confirms no drop.
@@ -83,6 +79,8 @@
 - A shard that's reported as both held and being copied isn't complete.
 - A drop that a node hasn't accepted is withdrawn if the copy has become needed.
 - A lost node rejoins by checking in, and its copies count again. A node may also change racks.
+- A returning lost node's leftover copying stays uncounted, since its first reply cancels it.
+- A node that uses up its sequence numbers must rejoin under a new name.
 - A removed node can rejoin too, and isn't draining any more. Its `sequence` still has to go up.
 - Unregistered shards are never dropped. A node isn't `drained` while its last report lists any shard
   as held, even if it has since been lost.

@@ -55,6 +55,7 @@ The reply has all of its outstanding orders, so a lost one does no harm:
 
 The service's guarantees rest on nodes keeping to these:
 - `sequence` goes up with every attempt, and across restarts. An old one gets 409, with the number to beat.
+  The highest is 2^53 - 1, and a node that uses them up must rejoin under a new name.
 - Act on a reply before making the next report, and ignore the reply to any earlier one.
 - `held` is every complete, verified copy. Leave a copy out from the moment that you accept its `drop`.
 - While you verify a copy, list it in `copying` with exactly its size. A fetch that gets no further
@@ -119,11 +120,14 @@ NOTES.md has the rules in full.
     follow an index's sums. Those are checked on every change. Its count of shards is only tested.
 - **Fetches in a reply.** Each is in its shard's plan, with the source that was recorded. They fit in
   the free space that the node reported, counting each shard's size less what the node says it has
-  copied, and with the shards that it listed they come to at most 20,000. The function that picks them
+  copied, and they never take the shards that it listed past 20,000. The function that picks them
   leaves none out if they all fit. That it's offered every planned fetch, and which ones it keeps when
   they don't fit, are only tested.
-- **Stalls.** A fetch that's still planned once a report of it is recorded has at most five minutes
-  left to get further, even if the clock was set back. What counts as getting further is only tested.
+- **Stalls.** Recording a report fails a planned fetch exactly if it has copied more than the shard
+  has, or has got no further for longer than its allowance, counting only the time since the service
+  started. Only a new high in its bytes starts the wait again, and setting the clock back leaves it at
+  most one allowance. Measuring the time since the start, and counting the failure against both nodes,
+  are only tested.
 - **Silence.** A node is named as overdue only when the time noted for its last report is a whole
   grace period old, and is given up on only if it hasn't checked in since. Its copies then leave their
   plans. A pause of the service adds at most two seconds to a silence. That a silent node is named in
@@ -141,14 +145,16 @@ the protocol above.
 - Promised bytes and transfer counts move by just as much as the edited rows' transfers do.
 - A shard keeps its size, and a node's sequence never falls.
 
-**Only tested:** the order of repairs, evening out, that shards heal and drains finish, the rest of
-when a node is `drained`, the explanations, who may call what, and surviving crashes.
+**Only tested:** the order of repairs, that failing shards give way, evening out and its retries, that
+shards heal and drains finish, the rest of when a node is `drained`, the explanations, who may call
+what, and surviving crashes.
 - src/planner.tests runs random clusters through outages, lost replies, late reports, moves between
   racks, disks that fill with other files, removed nodes and forgotten shards. It judges the orders by
-  what's on the disks, and expects each cluster to heal, even around last copies that can't be read.
+  what's on the disks, and expects each cluster to heal and drain, even around shards that can't be read.
 - src/referee.tests judges every round of those runs: no shard goes ahead of a more endangered one that
   could have started, or takes the last room of one that's waiting. No repair is left out, and moves
   keep to their rules and aren't skipped. Which source and target a shard gets has only fixed examples.
+  A failing shard is the exception to that order, and has to go last on a node that defers it.
 - The scripts in test/ run the built program, on a small cluster, on the largest check-in and with its
   memory full.
 
