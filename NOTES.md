@@ -1,10 +1,10 @@
 # Notes
 
 ## Open questions
-- **Should a failing shard give up its saved room?** Room is saved for it as for any waiting shard.
-  So when disks are nearly full, unreadable shards can still hold up a safer readable one, in spite
-  of rule 8, until there's more space or their `copies` is lowered. The alternative could leave a
-  last copy with nowhere to go.
+- **Should a drain wait for a window?** A draining node's copy meets a shard's floor, but can't be in
+  its plan. If the plan's copies are in maintenance, one is replaced so that the drain can finish. We
+  take that copy for the drain's, and not for planned work alone (rule 13). The alternative saves the
+  copy, and holds the drain up for as long as a week.
 
 ## Rules that always hold
 1. A node is told to drop a copy only when the shard has all its copies without that one: complete,
@@ -23,6 +23,10 @@
    or drained, so long as there's room besides what's saved for them.
 9. A copy that's being verified never counts as complete, and confirms no drop.
 10. No fetch that gets no further outlasts its allowance while the service runs and its node reports.
+11. Switching off every node of every `ready` window at once leaves each registered shard that they
+    hold with its floor.
+12. While a shard has a copy in maintenance, no drop takes one that its floor needs.
+13. Planned work alone never has a shard copied while its floor is met.
 
 ## Other rules
 - A copy may be handed to a neighbor in its rack, so long as the two never count as two. The outgoing
@@ -33,7 +37,7 @@
 - A shard's contents never change, and its name isn't used again for other contents. The team writes
   its first copy to any node, and the service makes the rest.
 - A node is `silent` after 30 seconds. It's then neither a source nor a target, and confirms no drop.
-  Its copies still count toward their shards' place in the queue until it's lost.
+  Its copies still count toward their shards' place in the queue until it's lost or away.
 - If the clock is set back, a silent node's `last_seen` is moved back too. That takes up to two
   seconds, or 30 after a restart, and until then the node may pass for one that was just heard from.
 - A node isn't lost while it sends new reports that the service can't save. A report that's refused
@@ -46,7 +50,8 @@
 - A shard is *failing* once it has three failed transfers since its last good one. For five minutes
   after that third failure, and after each later one, that transfer's source *defers* all failing
   shards: it gives its sending slots to every other repair and drain first, and isn't held back for
-  one. They still get the slots that are left, keep their place in `/queue`, and have room saved.
+  one. They still get the slots that are left, keep their place in `/queue`, and have room saved,
+  since a last copy matters more than a safer shard's wait.
 - For rule 8, the slots that are left go first to the deferred shards with the fewest failures,
   counted in threes. They don't get a source while another of its shards waits for a target that's
   busy with a failing shard. And while any node defers, if a shard waits like that or the cluster is
@@ -86,3 +91,27 @@
   as held, even if it has since been lost.
 - A shard can't be forgotten while a transfer of it is unfinished.
 - Lowering a transfer limit stops no transfer that has begun.
+
+## Planned work
+- A node is *in maintenance* while it, or the rack that it last reported, has a window. A window ends
+  by the clock, even while the service is down, and setting the clock back later doesn't reopen it.
+- A rack's window outlasts its nodes. With none it's `ready`, and can be ended but not extended.
+- A shard's *floor* is two copies if it wants three or more, and otherwise one. It's met by `kept` and
+  `spare` copies on separate racks, on `up` nodes outside maintenance, even draining ones.
+- A shard whose floor isn't met *blocks* each node in maintenance that has a complete copy. That
+  includes a `dropping` copy, whose order may never have arrived, but not a lost node's `missing` one.
+- A canceled transfer keeps a window from being `ready` until its target has stopped, or is lost or away.
+- A node in maintenance gets no fetches, and its unfinished ones are canceled with no failure counted.
+  It starts only the sends of shards that block it. It takes no part in evening out, though its shards'
+  other copies may move. While it's `up` it still drops copies, and confirms drops.
+- It becomes `away` where it would have become lost, and stays so until it checks in or is lost. Its
+  transfers end, and its copies stay in their plans.
+- A node has a whole grace period from the end of its maintenance, however short that was. One that
+  was only `silent` at the end stays `silent` meanwhile. A window doesn't bring a lost node back.
+- A plan with fewer than its floor outside maintenance takes spare copies outside maintenance first,
+  and then ordinary repairs. A copy in maintenance is replaced only if the plan is full, or an ordinary
+  repair has nowhere to go. A busy target is waited for.
+- A replaced copy stays `kept` until its replacement starts. It's the one on the target's rack, if
+  there is one. If the floor stops needing an unfinished replacement, that's canceled.
+- The floor *needs* a copy outside maintenance if the other copies don't meet it, and none of those
+  that count toward it is on that copy's rack.
