@@ -8,6 +8,8 @@ import server/config
 import server/http
 import server/saved_state
 import ./access
+import ./maintenance
+import ./maintenance_routes
 import ./node_routes
 import ./placement
 import ./planner
@@ -26,8 +28,10 @@ const store_options = saved_state.Options { max_change_bytes: system.no_limit }
 fn add_routes(edit router: http.Router<Text>) {
   node_routes.add_routes(edit router)
   shard_routes.add_routes(edit router)
+  maintenance_routes.add_routes(edit router)
   router.background(() => planner.run(settings.Given<Policy>.get().limits))
   router.background(() => silence.run(settings.Given<Policy>.get().grace))
+  router.background(() => maintenance.run())
   router.health("/healthz", () => true)
 }
 

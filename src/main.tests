@@ -439,6 +439,10 @@ test "each of the operators' routes turns away nodes and strangers" {
       }
 
       expect caller.put("/nodes/a1/drain", "").status() == status
+      for path in ["/nodes/a1/maintenance", "/racks/a/maintenance"] {
+        expect caller.put(path, `{"seconds":60}`).status() == status
+        expect caller.get(path).status() == status and caller.delete(path).status() == status
+      }
     }
   })
 }
@@ -729,5 +733,82 @@ test "a failed move is offered again after an hour, which a restart doesn't shor
     }
 
     expect moves_offered() == ["p"]
+  })
+}
+
+// ## Planned work
+
+// A scope is written as in "nodes/a1" or "racks/a".
+fn open_window(scope: Str, seconds: Int = 3600) -> ignorable Reply {
+  operator().put("/{scope}/maintenance", json.object().put("seconds", seconds).finish())
+}
+
+fn window(scope: Str) -> Reply { operator().get("/{scope}/maintenance") }
+fn close_window(scope: Str) -> ignorable Reply { operator().delete("/{scope}/maintenance") }
+
+fn maintenance_until(node: Str) -> Text? {
+  reply = operator().get("/nodes/{node}")
+  if reply.contains("maintenance_until") { reply.text_at("maintenance_until") } else { none }
+}
+
+test "a window needs a length of up to a week, and a node or a rack that's known" {
+  with_server(() => {
+    _ = check_in("a1", [])
+    for scope in ["nodes/a1", "racks/a"] {
+      for seconds in [0, 604_801] { expect open_window(scope, seconds).status() == 400 }
+      expect operator().put("/{scope}/maintenance", `{}`).status() == 400
+      expect window(scope).status() == 404 and close_window(scope).status() == 404
+      for seconds in [1, 604_800] { expect open_window(scope, seconds).status() == 200 }
+    }
+
+    for scope in ["nodes/z9", "racks/z", "nodes/a", "racks/a1"] {
+      expect open_window(scope).status() == 404
+    }
+  })
+}
+
+test "a node is in maintenance until the later of its own window and its rack's" {
+  with_server(() => {
+    _ = check_in("a1", [])
+    own = open_window("nodes/a1", 600).text_at("until")
+    racks = open_window("racks/a").text_at("until")
+    _ = check_in("a2", [])
+    expect maintenance_until("a1") == racks and maintenance_until("a2") == racks
+
+    _ = send("a1", report_of("b1", []))
+    expect maintenance_until("a1") == own
+    expect close_window("racks/a").status() == 204 and maintenance_until("a2") is none
+    expect close_window("racks/a").status() == 404
+  })
+}
+
+test "a window outlasts a power failure, and ends for good at the time that it was last given" {
+  with_server(() => {
+    scope = each("nodes/a1", "racks/a")
+    _ = check_in("a1", [])
+    open_window(scope, each(5, 3600))
+    since = checkpoint().at
+    until = open_window(scope, 60).text_at("until")
+    power_loss()
+    start([])
+    wait_until(since, 59)
+    expect window(scope).text_at("until") == until
+
+    wait_until(since, 61)
+    move_clock(each(0s, -1h))
+    expect window(scope).status() == 404 and maintenance_until("a1") is none
+  })
+}
+
+test "removing a node ends its own window, and not its rack's" {
+  with_server(() => {
+    _ = check_in("a1", [])
+    wait(130s)
+    open_window("nodes/a1")
+    racks = open_window("racks/a", 600).text_at("until")
+    expect health("a1") == "lost" and operator().delete("/nodes/a1").status() == 204
+    expect window("nodes/a1").status() == 404 and open_window("racks/a").status() == 404
+    _ = check_in("a1", [])
+    expect maintenance_until("a1") == racks
   })
 }

@@ -8,6 +8,7 @@ import server/verbs { Verbs }
 import ./access
 import ./check_in { Report }
 import ./drain
+import ./maintenance
 import ./node { Health, Node }
 import ./paging { Page }
 import ./removal
@@ -70,6 +71,7 @@ data NodeView is Json {
   health: Health,
   draining: Bool,
   drained: Bool,
+  maintenance_until: Moment?,
   last_seen: Moment,
   sequence: Int,
   free_bytes: Int,
@@ -88,6 +90,7 @@ fn view_of(state: State, name: Str, node: Node, now: Moment) -> NodeView {
     health: node.health(now),
     draining: node.is_draining,
     drained: drain.is_drained(state, name, node),
+    maintenance_until: maintenance.until(state, name, node, now),
     last_seen: node.last_seen,
     sequence: node.sequence,
     free_bytes: node.free_bytes,

@@ -15,6 +15,10 @@ pub type State {
 
   // For each node, when a failing shard's transfer from it last failed.
   pub failed_sends: store.Table<Text, Moment> = store.Table(),
+
+  // When each window of planned work ends.
+  pub node_windows: store.Table<Text, Moment> = store.Table(),
+  pub rack_windows: store.Table<Text, Moment> = store.Table(),
 }
 
 pub State is store.Tables

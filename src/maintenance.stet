@@ -1,0 +1,76 @@
+// Windows of planned work. A node is in maintenance while it or its rack has one.
+import tasks
+import server/rules
+import ./node { Node }
+import ./state { State, database }
+
+// What a window is for.
+pub type Scope = node(Text) | rack(Text)
+
+pub fn Scope.nodes(self, state: State) -> List<Text> {
+  match self {
+    :node(name) => if state.nodes.has(name) { [name] } else { [] }
+    :rack(rack) => state.nodes.all().keys().filter(name => state.nodes.get(name)?.rack == rack)
+  }
+}
+
+// Returns none unless its window is open.
+pub fn Scope.until(self, state: State, now: Moment) -> Moment? {
+  end = try match self {
+    :node(name) => state.node_windows.get(name)
+    :rack(rack) => state.rack_windows.get(rack)
+  }
+
+  if now < end { end } else { none }
+}
+
+// Returns none unless the node is in maintenance.
+pub fn until(state: State, name: Str, node: Node, now: Moment) -> Moment? {
+  match (Scope.node(name).until(state, now), Scope.rack(node.rack).until(state, now)) {
+    (some(own), some(racks)) => max(own, racks)
+    (own, racks) => own else racks
+  }
+}
+
+// Opens a window or replaces its end. With no `end`, closes it.
+pub fn set_window(edit state: State, scope: Scope, end: Moment?) {
+  claim if (old state).copies_match_nodes() { state.copies_match_nodes() }
+
+  match (scope, end) {
+    (:node(name), some(at)) => state.node_windows.put(name, at)
+    (:rack(rack), some(at)) => state.rack_windows.put(rack, at)
+    (:node(name), none) => state.node_windows.remove(name)
+    (:rack(rack), none) => state.rack_windows.remove(rack)
+  }
+}
+
+fn windows(state: State) -> List<(Scope, Moment)> {
+  state.node_windows.all().map(row => (Scope.node(row.key()), row.value()))
+    + state.rack_windows.all().map(row => (Scope.rack(row.key()), row.value()))
+}
+
+pub fn close_ended(edit state: State, now: Moment) {
+  claim if (old state).copies_match_nodes() { state.copies_match_nodes() }
+
+  for (scope, end) in windows(state) {
+    if end <= now { set_window(edit state, scope, none) }
+  }
+}
+
+// No window is shorter than this, so each is seen before it ends.
+const pause = 1s
+
+// Closes each window as it ends.
+pub fn run() {
+  loop {
+    time_left = windows(database.state()).map(((_, end)) => end - Clock.now()).min() else pause
+    if time_left <= 0s {
+      database.change(rules.no_caller(), (state, tx) => {
+        tx.allow_when_full()
+        close_ended(edit state, tx.now)
+      })
+    } else if tasks.sleep(min(time_left, pause)) is not :woke {
+      return
+    }
+  }
+}

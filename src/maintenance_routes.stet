@@ -1,0 +1,77 @@
+// The operators' routes for windows of planned work.
+import error
+import json { Json }
+import server/http { Request, Response, Staff }
+import server/verbs { Verbs }
+import ./maintenance { Scope }
+import ./state { State, database }
+import ./units { Name }
+
+pub fn add_routes(edit router: http.Router<Text>) {
+  // Each of these may read or edit every shard that a rack has.
+  router.with(http.Options { cpu: 20s, memory: 1 << 30 }, group => {
+    group.write("PUT /nodes/:name/maintenance", open_for_node)
+    group.write("PUT /racks/:name/maintenance", open_for_rack)
+    group.read("GET /nodes/:name/maintenance", show_for_node)
+    group.read("GET /racks/:name/maintenance", show_for_rack)
+    group.write("DELETE /nodes/:name/maintenance", close_for_node)
+    group.write("DELETE /racks/:name/maintenance", close_for_rack)
+  })
+}
+
+type WindowSeconds = Int where 1 <= it <= 604_800
+data Length is Json { seconds: WindowSeconds }
+
+data WindowView is Json { until: Moment }
+
+fn view_of(state: State, scope: Scope, now: Moment) -> WindowView {
+  WindowView { until: error.found(scope.until(state, now)) }
+}
+
+fn open_for_node(caller: Staff<Text>, request: Request, name: Name, length: Length) -> Response {
+  open(caller, request, :node(name), length)
+}
+
+fn open_for_rack(caller: Staff<Text>, request: Request, name: Name, length: Length) -> Response {
+  open(caller, request, :rack(name), length)
+}
+
+fn open(caller: Staff<Text>, request: Request, scope: Scope, length: Length) -> Response {
+  database.write(request, caller, (state, tx) => {
+    if scope.nodes(state).is_empty() { fail error.not_found() }
+
+    maintenance.set_window(edit state, scope, tx.now + Duration.from_seconds(length.seconds))
+    http.json_of(200, view_of(state, scope, tx.now))
+  })
+}
+
+fn show_for_node(_: Staff<Text>, request: Request, name: Name) -> WindowView {
+  show(request, :node(name))
+}
+
+fn show_for_rack(_: Staff<Text>, request: Request, name: Name) -> WindowView {
+  show(request, :rack(name))
+}
+
+fn show(request: Request, scope: Scope) -> WindowView {
+  state = database.state()
+  now = Clock.now()  // after the state is read, so that no check-in in it is from the future
+  request.compute(() => view_of(state, scope, now))
+}
+
+fn close_for_node(caller: Staff<Text>, request: Request, name: Name) -> Response {
+  close(caller, request, :node(name))
+}
+
+fn close_for_rack(caller: Staff<Text>, request: Request, name: Name) -> Response {
+  close(caller, request, :rack(name))
+}
+
+fn close(caller: Staff<Text>, request: Request, scope: Scope) -> Response {
+  database.write(request, caller, (state, tx) => {
+    if scope.until(state, tx.now) is none { fail error.not_found() }
+
+    maintenance.set_window(edit state, scope, none)
+    http.empty(204)
+  })
+}
