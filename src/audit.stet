@@ -78,10 +78,10 @@ fn has_room(name: Str, state: State) -> Bool {
   state.nodes.get(name) is some(node) and state.promised_bytes(name) <= node.free_bytes
 }
 
-// A copy carries its node's rack and draining mark, so an edit to the node alone could part them.
+// A copy carries its node's rack and marks, so an edit to the node alone could part them.
 fn nodes_take_their_copies(before: State, after: State) -> Bool {
   after.nodes.all_changes(before.nodes, (name, was, node) => {
-    if was?.rack == node?.rack and was?.is_draining == node?.is_draining { return true }
+    if marks_of(was) == marks_of(node) { return true }
 
     after.shards_on(name).all(key => {
       after.shards.read(key, shard => describes(shard.replicas[name], node)) == true
@@ -90,7 +90,27 @@ fn nodes_take_their_copies(before: State, after: State) -> Bool {
 }
 
 fn describes(replica: Replica, node: Node?) -> Bool {
-  node?.rack == replica.rack and node?.is_draining == replica.is_draining
+  marks_of(node) == (replica.rack, replica.is_draining, replica.in_maintenance)
+}
+
+fn marks_of(row: Node?) -> (Text, Bool, Bool)? {
+  node = try row
+  (node.rack, node.is_draining, node.in_maintenance)
+}
+
+pub fn nodes_match_windows(before: State, after: State) -> Bool {
+  has_same_windows = after.node_windows.all_changes(before.node_windows, (_, _, _) => false)
+    and after.rack_windows.all_changes(before.rack_windows, (_, _, _) => false)
+  if has_same_windows {
+    after.nodes.all_changes(before.nodes, (name, _, _) => matches_windows(name, after))
+  } else {
+    after.nodes.all().keys().all(name => matches_windows(name, after))
+  }
+}
+
+fn matches_windows(name: Str, state: State) -> Bool {
+  node = state.nodes.get(name) else return true
+  node.in_maintenance == (state.node_windows.has(name) or state.rack_windows.has(node.rack))
 }
 
 // How far a change moves a node's totals, going by the rows that it edits.

@@ -22,7 +22,9 @@ fn is_uneven(source: Load, target: Load) -> Bool {
 }
 
 pub fn propose_moves(edit round: Round, edit bookmarks: Bookmarks) {
-  by_fullness = round.loads.values().filter(it => not it.is_draining).sorted_by(it => it.fullness())
+  by_fullness = round.loads.values()
+    .filter(it => not it.is_draining and not it.in_maintenance)
+    .sorted_by(it => it.fullness())
   var receivers = by_fullness.filter(it => it.fetches == 0).group_by(it => copy it.rack)
   for source in reverse by_fullness {
     // The other half of the cluster's limit is left for repairs that may come.

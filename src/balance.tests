@@ -1,5 +1,5 @@
-import ./fixtures { hear, register, start }
-import ./placement { Limits }
+import ./fixtures { announce, hear, register, start }
+import ./placement { Limits, Proposal }
 import ./planner
 import ./state { State }
 
@@ -126,4 +126,16 @@ test "failed moves bar their nodes for just an hour after the latest" (pauses: P
       failed_at = now
     }
   }
+}
+
+test "a node in maintenance takes no part in evening out" {
+  var state = State {}
+  register(edit state, ["s", "t"], 500, 1)
+  hear(edit state, "a1", ["s", "t"], free: 0)
+  hear(edit state, "b1")
+  announce(edit state, [each("a1", "b1")])
+  expect first_plan(edit state) == []
+
+  earlier = Proposal { shard: "s", source: "a1", target: "b1", is_move: true }
+  expect not placement.start_transfer(edit state, earlier, Limits {}, start)
 }

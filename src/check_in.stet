@@ -106,8 +106,10 @@ pub fn check_in(
 
   known = state.nodes.get(name)
   is_draining = known?.is_draining == true
-  holder = Holder { node: name, rack: report.rack, is_draining }
-  news = news_in(report, state, name, has_moved: known?.rack != report.rack)
+  in_maintenance = state.has_window_for(name, report.rack)
+  holder = Holder { node: name, rack: report.rack, is_draining, in_maintenance }
+  has_changed = known?.rack != report.rack or known?.in_maintenance != in_maintenance
+  news = news_in(report, state, name, has_changed)
   var (orders, wishes) = record_news(edit state, holder, news, now, uptime)
 
   // The disk may have filled since these were planned. The most endangered get what's left.
@@ -127,6 +129,7 @@ pub fn check_in(
     is_draining,
     unknown_shards: orders.unknown.size,
     holds_shards: not report.held.is_empty(),
+    in_maintenance,
   })
 
   orders
@@ -248,9 +251,7 @@ spec fn is_recorded(row: Shard?, holder: Holder, sighting: Sighting) -> Bool {
   shard = row else return true
   replica = shard.replicas.get(holder.node)
   is_whole(replica) == (sighting is :held)
-    and if replica is some(it) {
-      it.rack == holder.rack and it.is_draining == holder.is_draining
-    }
+    and if replica is some(it) { it == holder.replica(it.status) }
 }
 
 spec fn follows_news(fetch: Fetch, state: State, news: Map<Text, Sighting>) -> Bool {
@@ -330,15 +331,16 @@ fn split_by_room(fetches: [Fetch], free_bytes: Size, places: Size) -> (List<Fetc
 }
 
 // Returns what the report says about each shard that needs a look. Most of a node's copies have to
-// stay and are still held, and the indexes rule those out without reading their rows.
-fn news_in(report: Report, state: State, node: Str, has_moved: Bool) -> Map<Text, Sighting> {
+// stay and are still held, and the indexes rule those out without reading their rows. But
+// they all need a look if the node has changed its rack or its marks.
+fn news_in(report: Report, state: State, node: Str, has_changed: Bool) -> Map<Text, Sighting> {
   claim every name: Text {
     replica = state.copy_of(name, node)
     if result.get(name) is some(sighting) {
       (sighting is :held) == report.vouches_for(name)
         and report.allows_progress(name, sighting.copied())
     } else if replica is some(it) {
-      it.is_complete() and report.vouches_for(name) and not has_moved
+      it.is_complete() and report.vouches_for(name) and not has_changed
     } else {
       not report.vouches_for(name)
     }
@@ -369,14 +371,14 @@ fn news_in(report: Report, state: State, node: Str, has_moved: Bool) -> Map<Text
     invariant every key: Text {
       if not staying[..done].has(key) {
         news.get(key) == listed.get(key)
-      } else if listed.get(key) is some(:held) and not has_moved {
+      } else if listed.get(key) is some(:held) and not has_changed {
         not news.has(key)
       } else {
         news.get(key) == some(listed.get(key) else :absent)
       }
     }
 
-    if news.get_or_insert(name, :absent) is :held and not has_moved { news.swap_remove(name) }
+    if news.get_or_insert(name, :absent) is :held and not has_changed { news.swap_remove(name) }
   }
 
   news

@@ -1,5 +1,6 @@
 import random
-import ./fixtures { hear, register, start }
+import ./fixtures { announce, hear, register, start }
+import ./maintenance
 import ./placement { Limits, Proposal }
 import ./referee
 import ./units
@@ -175,4 +176,22 @@ test "at any count of shards a node sends, drops and drains, and it only fetches
     roomy,
     start,
   )
+}
+
+test "a node in maintenance finishes the sends that it has begun" {
+  var state = two_fetches()
+  announce(edit state, ["a1"])
+  expect hear(edit state, "b1").fetched() == ["rare", "common"]
+}
+
+test "a node's copies are in maintenance for as long as any window covers it" {
+  var state = two_fetches()
+  announce(edit state, ["a1"])
+  maintenance.set_window(edit state, :rack("a"), start + 2h)
+  hear(edit state, "a2", ["rare"])
+  for (now, marked) in [(start + 1h, "a1 a2"), (start + 2h, "")] {
+    maintenance.close_ended(edit state, now)
+    shard = state.shards.get("rare") else panic("it's registered")
+    expect shard.replicas.filter((_, it) => it.in_maintenance).keys().join(" ") == marked
+  }
 }

@@ -1,5 +1,5 @@
 import ./drain
-import ./fixtures { hear, register, start }
+import ./fixtures { announce, hear, register, start }
 import ./placement { Proposal }
 import ./silence
 import ./units { max_shards_per_node }
@@ -12,12 +12,13 @@ test "each node's obstacle is named" {
   var state = State {}
   register(edit state, ["s"], 100, 2)
   hear(edit state, "a1", ["s"])
-  for node in ["a2", "b1", "b2", "b5"] { hear(edit state, node) }
+  for node in ["a2", "b1", "b2", "b5", "b6"] { hear(edit state, node) }
   hear(edit state, "b3", free: 99)
   hear(edit state, "b4", now: start - 1m)
   _ = silence.give_up_on(edit state, "b1", 1)
   _ = drain.set_draining(edit state, "b2", true)
   _ = state.nodes.update("b5", node => { node.unknown_shards = max_shards_per_node })
+  announce(edit state, ["b1", "b2", "b6"])
 
   explanation = why(state)
   expect explanation.verdict == :nowhere_to_go and explanation.copies_to_place == 1
@@ -29,6 +30,7 @@ test "each node's obstacle is named" {
     "b3 no_room",
     "b4 silent",
     "b5 too_many_shards",
+    "b6 maintenance",
   ]
 }
 

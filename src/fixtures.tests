@@ -1,5 +1,6 @@
 // Helpers for tests that work on a State. A node's rack is the first letter of its name.
 import ./check_in { Orders, Progress, Report }
+import ./maintenance
 import ./shard { Shard }
 import ./state { State }
 import ./units { CopyCount, Count, ShardSize }
@@ -28,4 +29,9 @@ pub fn hear(
   }
 
   check_in.check_in(edit state, node, report, now, uptime: forever)
+}
+
+// Gives each node a window of its own, for an hour.
+pub fn announce(edit state: State, nodes: [Str]) {
+  for node in nodes { maintenance.set_window(edit state, :node(node), start + 1h) }
 }

@@ -812,3 +812,23 @@ test "removing a node ends its own window, and not its rack's" {
     expect maintenance_until("a1") == racks
   })
 }
+
+fn has_no_failures(shard: Str) -> Bool {
+  why = operator().get("/shards/{shard}/why")
+  why.body.count(`"failed_transfers":0`) == why.int_at("nodes.size")
+}
+
+test "a window cancels its node's fetches, and blames nobody" {
+  with_server(() => {
+    plan_a_fetch(100)
+    copying = [Progress { shard: "s", copied_bytes: 30 }]
+    _ = orders_for("b1", [], copying)
+    _ = check_in("c1", [])
+    open_window("nodes/b1")
+    expect orders_for("b1", [], copying) == Orders { cancel: ["s"] }
+    expect orders_for("b1", []) == Orders {}
+
+    wait_for_planner()
+    expect orders_for("c1", []).fetch.map(it => it.shard) == ["s"] and has_no_failures("s")
+  })
+}

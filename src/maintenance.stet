@@ -42,6 +42,26 @@ pub fn set_window(edit state: State, scope: Scope, end: Moment?) {
     (:node(name), none) => state.node_windows.remove(name)
     (:rack(rack), none) => state.rack_windows.remove(rack)
   }
+
+  // Nothing changes for a node that has another window too.
+  changing = scope.nodes(state).filter(name => {
+    state.nodes.get(name) is some(it) and it.in_maintenance != state.has_window_for(name, it.rack)
+  })
+
+  mark_nodes(edit state, changing, in_maintenance: end is not none)
+  mark_copies(edit state, changing, in_maintenance: end is not none)
+}
+
+fn mark_nodes(edit state: State, nodes: [Text], in_maintenance: Bool) {
+  for name in nodes {
+    _ = state.nodes.update(name, node => { node.in_maintenance = in_maintenance })
+  }
+}
+
+fn mark_copies(edit state: State, nodes: [Text], in_maintenance: Bool) {
+  for name in state.shards_on_any(nodes) {
+    _ = state.shards.update(name, shard => shard.set_maintenance(nodes, in_maintenance))
+  }
 }
 
 fn windows(state: State) -> List<(Scope, Moment)> {

@@ -6,10 +6,11 @@ pub data Node {
   free_bytes: Count = 0,
   sequence: Count = 0,
   last_seen: Moment,
-  is_lost: Bool = false,       // It stayed silent for the whole grace period.
-  is_draining: Bool = false,   // An operator wants it emptied.
-  unknown_shards: Size = 0,    // how many it holds that nobody has registered
-  holds_shards: Bool = false,  // Its last report listed some, whatever the rows say of them.
+  is_lost: Bool = false,         // It stayed silent for the whole grace period.
+  is_draining: Bool = false,     // An operator wants it emptied.
+  unknown_shards: Size = 0,      // how many it holds that nobody has registered
+  holds_shards: Bool = false,    // Its last report listed some, whatever the rows say of them.
+  in_maintenance: Bool = false,  // It or its rack has a window.
 }
 
 // Nodes are expected to check in every 10 s or so. One that has missed a few may already be dead.

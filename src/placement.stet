@@ -13,6 +13,7 @@ pub data Load {
   rack: Text,
   health: Health,
   is_draining: Bool,
+  in_maintenance: Bool,
   free_bytes: Size,
   promised_bytes: Size,
   planned_bytes: Int,
@@ -28,6 +29,7 @@ pub fn load_of(state: State, name: Str, node: Node, now: Moment) -> Load {
     rack: node.rack,
     health: node.health(now),
     is_draining: node.is_draining,
+    in_maintenance: node.in_maintenance,
     free_bytes: node.free_bytes,
     promised_bytes: state.promised_bytes(name),
     planned_bytes: state.planned_bytes(name),
@@ -60,6 +62,7 @@ pub fn Load.can_send(self, limits: Limits) -> Bool {
 pub type Obstacle =
   | lost
   | draining
+  | maintenance
   | has_copy
   | rack_taken
   | no_room
@@ -70,6 +73,7 @@ pub type Obstacle =
 pub fn Load.obstacle_to(self, shard: Shard, limits: Limits) -> Obstacle? {
   if @health is :lost { return :lost }
   if @is_draining { return :draining }
+  if @in_maintenance { return :maintenance }
   if shard.replicas.has(@name) { return :has_copy }
   if shard.plans_on(@rack) { return :rack_taken }
   if @room() < shard.size { return :no_room }
@@ -117,6 +121,7 @@ pub fn start_transfer(edit state: State, proposal: Proposal, limits: Limits, now
   if state.transfer_count() >= limits.transfers { return false }
   if not source.can_send(limits) { return false }
   if proposal.is_move {
+    if source.in_maintenance { return false }
     if not shard.is_at_rest(state.responsive_holders(shard, now)) { return false }
     shard.make_way(source.name)
   }
@@ -143,6 +148,8 @@ spec fn may_start(state: State, proposal: Proposal, limits: Limits, now: Moment)
     and state.has_heard_from(proposal.source, now)
     and state.has_heard_from(proposal.target, now)
     and not target.is_draining
+    and not target.in_maintenance
+    and not (proposal.is_move and state.nodes.row(proposal.source)?.in_maintenance == true)
     and has_place_for(shard, proposal, target.rack)
     and (not proposal.is_move or is_settled(shard, state, now))
     and state.promised_bytes(proposal.target) + shard.size <= target.free_bytes

@@ -27,7 +27,7 @@ pub fn Round.new(take state: State, limits: Limits, now: Moment) -> Round {
     if load.health is not :up { continue }
 
     loads[load.name] = load
-    if load.is_draining { continue }
+    if load.is_draining or load.in_maintenance { continue }
 
     edit rack = racks.get_or_insert(load.rack, Rack { nodes: [], most_room: load.room() })
     rack.nodes.push(load.name)

@@ -40,7 +40,8 @@ pub fn Status.word(self) -> Str {
   }
 }
 
-pub data Replica { rack: Text, is_draining: Bool, status: Status }
+// A copy carries its node's rack and *marks*, so that a shard's row alone settles its plan.
+pub data Replica { rack: Text, is_draining: Bool, status: Status, in_maintenance: Bool = false }
 
 pub fn Replica.is_planned(self) -> Bool { @status is :kept | :fetching(_) }
 pub fn Replica.is_complete(self) -> Bool { @status is :kept | :spare }
@@ -98,8 +99,7 @@ pub spec fn is_whole(replica: Replica?) -> Bool {
 pub spec fn is_replanned(was: Replica?, now: Replica?) -> Bool {
   if was is some(before) {
     now is some(after)
-      and after.rack == before.rack
-      and after.is_draining == before.is_draining
+      and after == Replica { ..before, status: after.status }
       and match before.status {
         :kept | :spare => after.status is :kept | :spare
         :fetching(transfer) => after.status is :fetching(it) | :canceled(it) and it == transfer
@@ -212,16 +212,17 @@ pub fn Shard.place_without(self, node: Str) -> Place {
 }
 
 // The node that a copy is on.
-pub data Holder { node: Text, rack: Text, is_draining: Bool = false }
+pub data Holder { node: Text, rack: Text, is_draining: Bool = false, in_maintenance: Bool = false }
 
-fn Holder.replica(self, take status: Status) -> Replica {
-  Replica { rack: @rack, is_draining: @is_draining, status }
+pub fn Holder.replica(self, take status: Status) -> Replica {
+  Replica { rack: @rack, is_draining: @is_draining, status, in_maintenance: @in_maintenance }
 }
 
 pub fn Shard.start_fetch(edit self, target: Holder, source: Str, is_move: Bool, now: Moment) {
   proved require not @replicas.has(target.node)
     and not @plans_on(target.rack)
     and not target.is_draining
+    and not target.in_maintenance
   proved require @planned_count() < @wanted and @sources().has(source)
 
   @replicas[target.node] = target.replica(:fetching(Transfer { source, is_move, advanced_at: now }))
@@ -261,6 +262,27 @@ pub fn Shard.set_draining(edit self, node: Str, is_draining: Bool) {
   replica = @replicas.get(node) else return
   @replicas[node] = Replica { ..replica, is_draining }
   replan(edit @replicas, @wanted)
+}
+
+// A rack's copies are marked together, so that none takes the place of a neighbor that went first.
+pub fn Shard.set_maintenance(edit self, nodes: [Text], in_maintenance: Bool) {
+  claim every node: Text {
+    is_marked(nodes.has(node), in_maintenance, (old @replicas).get(node), @replicas.get(node))
+  }
+
+  for node, edit replica in @replicas {
+    if nodes.has(node) { replica.in_maintenance = in_maintenance }
+  }
+
+  replan(edit @replicas, @wanted)
+}
+
+pub spec fn is_marked(is_named: Bool, in_maintenance: Bool, was: Replica?, now: Replica?) -> Bool {
+  if is_named and was is some(it) {
+    is_replanned(Replica { ..it, in_maintenance }, now)
+  } else {
+    is_replanned(was, now)
+  }
 }
 
 // A complete copy is remembered, to show operators where it was. If the node comes back, its report
@@ -318,9 +340,7 @@ pub fn Shard.record(
   uptime: Duration = forever,
 ) -> ignorable Text? {
   claim @is_edited_at(old self, holder.node)
-  claim if @replicas.get(holder.node) is some(it) {
-    it.rack == holder.rack and it.is_draining == holder.is_draining
-  }
+  claim if @replicas.get(holder.node) is some(it) { it == holder.replica(it.status) }
 
   // The copy is whole exactly if its node says that it holds it.
   claim is_whole(@replicas.get(holder.node)) == (sighting is :held)
@@ -443,8 +463,9 @@ pub fn Shard.decide_drop(edit self, node: Str, responsive: [Text]) -> Bool {
   claim is_whole(@replicas.get(node)) == is_whole((old @replicas).get(node))
   claim is_whole(@replicas.get(node)) or identical(self, old self)
   claim @is_edited_at(old self, node)
-  claim @replicas.get(node)?.rack == (old @replicas).get(node)?.rack
-    and @replicas.get(node)?.is_draining == (old @replicas).get(node)?.is_draining
+  claim if @replicas.get(node) is some(it) {
+    (old @replicas).get(node) is some(was) and it == Replica { ..was, status: it.status }
+  }
 
   var replica = @replicas.get(node) else return false
   if replica.status is not (:spare | :dropping) { return false }
@@ -471,6 +492,7 @@ fn precedence(node: Str, replica: Replica, replicas: Map<Text, Replica>) -> Prec
     } else {
       :complete
     }
+    :fetching(_) if replica.in_maintenance => none
     :fetching(transfer) if replicas.get(transfer.source)?.is_complete() == true => :unfinished
     :fetching(_) | :canceled(_) | :dropping | :missing => none
   }

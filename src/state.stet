@@ -3,7 +3,7 @@ import server/saved_state { Tx }
 import server/store
 import ./audit
 import ./node { Node }
-import ./shard { Place, Replica, Shard, Status, Transfer, is_replanned }
+import ./shard { Place, Replica, Shard, Status, Transfer, is_marked, is_replanned }
 import ./units { Count }
 
 pub type State {
@@ -98,6 +98,11 @@ pub fn State.defers_failing(self, node: Str, now: Moment) -> Bool {
   @failed_sends.get(node) is some(failed_at) and 0s <= now - failed_at <= 5m
 }
 
+// A window's row is removed as it ends, so this needs no clock.
+pub fn State.has_window_for(self, node: Str, rack: Str) -> Bool {
+  @node_windows.has(node) or @rack_windows.has(rack)
+}
+
 // The number of shards that the node has a copy of, in any status.
 pub fn State.shard_count(self, node: Str) -> Int {
   @shards.count_by(it => it.kept_on, node) + @shards.count_by(it => it.unsettled_on, node)
@@ -129,6 +134,16 @@ pub fn State.shards_on(self, node: Str) -> List<Text> {
   kept + @shards.all_with_key(it => it.unsettled_on, node).keys()
 }
 
+pub fn State.shards_on_any(self, nodes: [Text]) -> Set<Text> {
+  claim every name: Text {
+    result.has(name) == nodes.any(node => @copy_of(name, node) is not none)
+  }
+
+  var names = Set<Text>()
+  for node in nodes { names.extend(@shards_on(node)) }
+  names
+}
+
 // What can happen to all of a node's copies at once.
 pub type NodeEvent = lost | removed | draining(Bool)
 
@@ -158,10 +173,10 @@ pub fn State.edit_shards_on(edit self, node: Str, event: NodeEvent) {
 
 spec fn shows(event: NodeEvent, was: Replica?, now: Replica?) -> Bool {
   after = now else return true
-  was is some(before) and after.rack == before.rack and match event {
-    :lost => after.status is :missing and after.is_draining == before.is_draining
+  was is some(before) and match event {
+    :lost => after == Replica { ..before, status: :missing }
     :removed => false
-    :draining(is_draining) => after.is_draining == is_draining
+    :draining(is_draining) => after == Replica { ..before, is_draining, status: after.status }
   }
 }
 
@@ -240,7 +255,7 @@ pub fn State.responsive_holders(self, shard: Shard, now: Moment) -> List<Text> {
   shard.replicas.keys().filter(name => @nodes.get(name) is some(node) and node.is_responsive(now))
 }
 
-// Every copy is on a known node, and has that node's rack and draining mark.
+// Every copy is on a known node, and has that node's rack and marks.
 pub spec fn State.copies_match_nodes(self) -> Bool {
   every name: Text {
     every holder: Text {
@@ -248,6 +263,7 @@ pub spec fn State.copies_match_nodes(self) -> Bool {
         @nodes.row(holder) is some(node)
           and node.rack == replica.rack
           and node.is_draining == replica.is_draining
+          and node.in_maintenance == replica.in_maintenance
       }
     }
   }
@@ -274,7 +290,11 @@ pub State is saved_state.Stored {
       found.copies_were_reported,
     )
     tx.guard_rule("no more is promised to a node than it has room for", found.fetches_fit)
-    tx.guard_rule("a copy has its node's rack and draining mark", found.copies_match_nodes)
+    tx.guard_rule("a copy has its node's rack and marks", found.copies_match_nodes)
+    tx.guard_rule(
+      "a node is in maintenance just while it or its rack has a window",
+      audit.nodes_match_windows(before, after),
+    )
     tx.guard_rule("the totals are those of the transfers", found.totals_add_up)
 
     kept_sequences = tx.keeps_rule(

@@ -116,3 +116,14 @@ test "a node's sequence is never lowered or forgotten" {
     else => state.nodes.put("z1", Node { rack: "z", sequence: 0, last_seen: start })
   })
 }
+
+test "a window, its nodes and their copies go into maintenance together" {
+  name = each("a1", "c1")  // Only a1 has a copy.
+  (has_window, is_node_marked) = (each(false, true), each(false, true))
+  is_allowed = allows(with_shard_on(["a1"], 1), start, state => {
+    if has_window { state.rack_windows.put(name[..1], start + 1h) }
+    _ = state.nodes.update(name, node => { node.in_maintenance = is_node_marked })
+  })
+
+  expect is_allowed == (has_window == is_node_marked and not (has_window and name == "a1"))
+}
