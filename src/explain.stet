@@ -46,11 +46,12 @@ pub fn explain(state: State, shard: Shard, limits: Limits, now: Moment) -> Expla
     failed_transfers: shard.failures_on(load.name),
   })
 
-  source_names = shard.sources()
+  responsive = state.responsive_holders(shard, now)
+  source_names = shard.sources().filter(node => shard.may_be_sent_by(node, responsive))
   sources = loads.filter(load => source_names.has(load.name))
   copies_to_place = shard.wanted - shard.planned_count()
   verdict = if copies_to_place == 0 {
-    progress_of(shard, state.responsive_holders(shard, now))
+    progress_of(shard, responsive)
   } else {
     hold_up(sources, nodes, state.transfer_count(), limits)
   }

@@ -745,6 +745,7 @@ fn open_window(scope: Str, seconds: Int = 3600) -> ignorable Reply {
 
 fn window(scope: Str) -> Reply { operator().get("/{scope}/maintenance") }
 fn close_window(scope: Str) -> ignorable Reply { operator().delete("/{scope}/maintenance") }
+fn is_ready(scope: Str) -> Bool { window(scope).json_at("ready") == "true" }
 
 fn maintenance_until(node: Str) -> Text? {
   reply = operator().get("/nodes/{node}")
@@ -824,11 +825,25 @@ test "a window cancels its node's fetches, and blames nobody" {
     copying = [Progress { shard: "s", copied_bytes: 30 }]
     _ = orders_for("b1", [], copying)
     _ = check_in("c1", [])
-    open_window("nodes/b1")
-    expect orders_for("b1", [], copying) == Orders { cancel: ["s"] }
-    expect orders_for("b1", []) == Orders {}
+    opened = open_window("nodes/b1")
+    expect opened.json_at("ready") == "false" and opened.int_at("blocking_shards") == 0
+    expect orders_for("b1", [], copying) == Orders { cancel: ["s"] } and not is_ready("nodes/b1")
+    expect orders_for("b1", []) == Orders {} and is_ready("nodes/b1")
 
     wait_for_planner()
     expect orders_for("c1", []).fetch.map(it => it.shard) == ["s"] and has_no_failures("s")
+  })
+}
+
+test "a window counts each shard that blocks it once, and names the first 100" {
+  with_server(() => {
+    names = List.filled_by(101, i => "s{i.zero_pad(3)}")
+    for name in names { _ = register(name, 100, 2) }
+    _ = check_in("a1", names[50..])
+    _ = check_in("a2", names[..70])
+    opened = open_window("racks/a")
+    expect opened.int_at("blocking_shards") == 101
+    expect opened.json_at("blocking") == json.encode(copy names[..100])
+    expect window("racks/a").body == opened.body
   })
 }

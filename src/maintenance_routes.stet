@@ -4,6 +4,7 @@ import json { Json }
 import server/http { Request, Response, Staff }
 import server/verbs { Verbs }
 import ./maintenance { Scope }
+import ./readiness
 import ./state { State, database }
 import ./units { Name }
 
@@ -22,10 +23,17 @@ pub fn add_routes(edit router: http.Router<Text>) {
 type WindowSeconds = Int where 1 <= it <= 604_800
 data Length is Json { seconds: WindowSeconds }
 
-data WindowView is Json { until: Moment }
+data WindowView is Json { until: Moment, ready: Bool, blocking_shards: Int, blocking: List<Text> }
 
 fn view_of(state: State, scope: Scope, now: Moment) -> WindowView {
-  WindowView { until: error.found(scope.until(state, now)) }
+  until = error.found(scope.until(state, now))
+  found = readiness.of(state, scope.nodes(state), now)
+  WindowView {
+    until,
+    ready: found.is_ready,
+    blocking_shards: found.blocking.size,
+    blocking: found.blocking.first_items(100),
+  }
 }
 
 fn open_for_node(caller: Staff<Text>, request: Request, name: Name, length: Length) -> Response {

@@ -120,9 +120,12 @@ pub fn start_transfer(edit state: State, proposal: Proposal, limits: Limits, now
   target = load_of(state, proposal.target, state.nodes.get(proposal.target) else return false, now)
   if state.transfer_count() >= limits.transfers { return false }
   if not source.can_send(limits) { return false }
+
+  responsive = state.responsive_holders(shard, now)
+  if not shard.may_be_sent_by(source.name, responsive) { return false }
   if proposal.is_move {
     if source.in_maintenance { return false }
-    if not shard.is_at_rest(state.responsive_holders(shard, now)) { return false }
+    if not shard.is_at_rest(responsive) { return false }
     shard.make_way(source.name)
   }
 
@@ -150,6 +153,8 @@ spec fn may_start(state: State, proposal: Proposal, limits: Limits, now: Moment)
     and not target.is_draining
     and not target.in_maintenance
     and not (proposal.is_move and state.nodes.row(proposal.source)?.in_maintenance == true)
+    and not (shard.replicas.get(proposal.source)?.in_maintenance == true
+      and state.meets_floor(shard, now))
     and has_place_for(shard, proposal, target.rack)
     and (not proposal.is_move or is_settled(shard, state, now))
     and state.promised_bytes(proposal.target) + shard.size <= target.free_bytes

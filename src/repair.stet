@@ -73,9 +73,12 @@ fn sweep(edit round: Round, deferral: Deferral) -> Outcome {
 
         shard = row.value()
         sources = shard.sources().filter(node => round.loads.has(node))
-        free = sources.filter(
-          node => round.loads[node].can_send(round.limits) and not reserved.sources.has(node)
-        )
+        free = sources.filter(node => {
+          round.loads[node].can_send(round.limits)
+            and not reserved.sources.has(node)
+            and shard.may_be_sent_by(node, responsive: sources)
+        })
+
         if free.is_empty() {
           outcome.has_backlog = outcome.has_backlog
             or (not sources.is_empty() and best_target(round, shard, reserved) is not :nowhere)

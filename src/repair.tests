@@ -1,7 +1,7 @@
 import random
 import ./balance { Bookmarks }
 import ./drain
-import ./fixtures { hear, register, start }
+import ./fixtures { announce, hear, register, start }
 import ./placement { Limits }
 import ./planner
 import ./referee
@@ -304,4 +304,18 @@ test "unreadable shards don't take a readable one's source and its only target i
   hear(edit state, "a1", ["bad", "good"])
   hear(edit state, "c1", free: 10)
   expect repair(edit state, limits).join("") == if other_is_failing { "" } else { "bad a1>c1" }
+}
+
+test "a node in maintenance starts only the sends of shards that block it" {
+  var state = State {}
+  register(edit state, ["s"], 100, 4)
+  for node in ["a1", "b1", "c1"] { hear(edit state, node, ["s"]) }
+  hear(edit state, "d1")
+  announce(edit state, ["a1"])
+  earlier = Proposal { shard: "s", source: "a1", target: "d1" }
+  expect not placement.start_transfer(edit state, earlier, Limits {}, start)
+
+  is_blocked = each(false, true)
+  if is_blocked { hear(edit state, "c1", ["s"], now: start - 1m) }
+  expect repair(edit state) == [if is_blocked { "s a1>d1" } else { "s b1>d1" }]
 }

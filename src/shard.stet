@@ -154,6 +154,38 @@ pub fn Shard.sources(self) -> List<Text> {
   @replicas.filter_map((node, it) => if it.is_complete() { copy node } else { none })
 }
 
+// How many copies have to stay within reach during planned work.
+fn floor_for(wanted: CopyCount) -> Int {
+  if wanted >= 3 { 2 } else { 1 }
+}
+
+fn Replica.counts_for_floor(self, is_responsive: Bool) -> Bool {
+  @is_complete() and not @in_maintenance and is_responsive
+}
+
+fn Shard.meets_floor(self, responsive: [Text]) -> Bool {
+  @replicas.any((node, first) => {
+    first.counts_for_floor(responsive.has(node))
+      and (floor_for(@wanted) == 1 or @replicas.any((other, second) => {
+        second.counts_for_floor(responsive.has(other)) and second.rack != first.rack
+      }))
+  })
+}
+
+// Whether the shard keeps a node in maintenance from being switched off. An order to drop a copy
+// may never have arrived, so that copy blocks too.
+pub fn Shard.blocks(self, node: Str, responsive: [Text]) -> Bool {
+  @replicas.get(node) is some(it)
+    and it.in_maintenance
+    and it.status is :kept | :spare | :dropping
+    and not @meets_floor(responsive)
+}
+
+// A node in maintenance starts only the sends of shards that block it.
+pub fn Shard.may_be_sent_by(self, source: Str, responsive: [Text]) -> Bool {
+  @replicas.get(source)?.in_maintenance != true or @blocks(source, responsive)
+}
+
 pub fn Shard.failures_on(self, node: Str) -> Int { @failures.get(node) else 0 }
 
 // Failures bar a move until an hour after the latest. If the clock has been set back by more than

@@ -255,6 +255,21 @@ pub fn State.responsive_holders(self, shard: Shard, now: Moment) -> List<Text> {
   shard.replicas.keys().filter(name => @nodes.get(name) is some(node) and node.is_responsive(now))
 }
 
+// The shard has a complete copy on an `up` node outside maintenance, and if it wants three or more,
+// another on a second rack.
+pub spec fn State.meets_floor(self, shard: Shard, now: Moment) -> Bool {
+  any node, it in shard.replicas {
+    @is_in_reach(node, it, now)
+      and (shard.wanted < 3 or any other, its in shard.replicas {
+        @is_in_reach(other, its, now) and its.rack != it.rack
+      })
+  }
+}
+
+pub spec fn State.is_in_reach(self, node: Str, replica: Replica, now: Moment) -> Bool {
+  replica.status is :kept | :spare and not replica.in_maintenance and @has_heard_from(node, now)
+}
+
 // Every copy is on a known node, and has that node's rack and marks.
 pub spec fn State.copies_match_nodes(self) -> Bool {
   every name: Text {
