@@ -67,7 +67,7 @@ fn has_checked_in(name: Str, before: State, after: State) -> Bool {
 fn is_confirmed(shard: Shard, state: State, now: Moment) -> Bool {
   racks = shard.replicas.filter_map((name, replica) => {
     node = try state.nodes.get(name)
-    is_heard = not node.is_lost and 0s <= now - node.last_seen <= 30s
+    is_heard = not node.is_lost and not node.is_away and 0s <= now - node.last_seen <= 30s
     if replica.status is :kept and is_heard { copy node.rack } else { none }
   })
 
@@ -90,12 +90,12 @@ fn nodes_take_their_copies(before: State, after: State) -> Bool {
 }
 
 fn describes(replica: Replica, node: Node?) -> Bool {
-  marks_of(node) == (replica.rack, replica.is_draining, replica.in_maintenance)
+  marks_of(node) == (replica.rack, replica.is_draining, replica.in_maintenance, replica.is_away)
 }
 
-fn marks_of(row: Node?) -> (Text, Bool, Bool)? {
+fn marks_of(row: Node?) -> (Text, Bool, Bool, Bool)? {
   node = try row
-  (node.rack, node.is_draining, node.in_maintenance)
+  (node.rack, node.is_draining, node.in_maintenance, node.is_away)
 }
 
 pub fn nodes_match_windows(before: State, after: State) -> Bool {

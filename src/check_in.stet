@@ -79,6 +79,7 @@ pub fn check_in(
     state.nodes.differs_only_at((old state).nodes, name)
       and state.nodes.row(name) is some(node)
       and (node.last_seen, node.sequence, node.is_lost) == (now, report.sequence, false)
+      and not node.is_away
       and node.rack == report.rack
       and node.free_bytes == report.free_bytes
   }
@@ -108,7 +109,8 @@ pub fn check_in(
   is_draining = known?.is_draining == true
   in_maintenance = state.has_window_for(name, report.rack)
   holder = Holder { node: name, rack: report.rack, is_draining, in_maintenance }
-  has_changed = known?.rack != report.rack or known?.in_maintenance != in_maintenance
+  has_changed =
+    known?.rack != report.rack or known?.in_maintenance != in_maintenance or known?.is_away == true
   news = news_in(report, state, name, has_changed)
   var (orders, wishes) = record_news(edit state, holder, news, now, uptime)
 

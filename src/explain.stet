@@ -7,6 +7,7 @@ import ./state { State }
 pub table Verdict | message: Str {
   placed          | "It has all its copies."
   holder_silent   | "A node that has a copy is silent. That copy is rebuilt if the node is lost."
+  holder_away     | "A node that has a copy is away for planned work."
   copying         | "The copies that it lacks are being fetched."
   no_source       | "No node has a complete copy to fetch from."
   nowhere_to_go   | "It lacks a copy, and no node can take one. See each node's obstacle."
@@ -62,11 +63,10 @@ pub fn explain(state: State, shard: Shard, limits: Limits, now: Moment) -> Expla
 // For a shard whose plan is whole.
 fn progress_of(shard: Shard, responsive: [Text]) -> Verdict {
   if shard.replicas.any((_, it) => it.status is :fetching(_)) { return :copying }
-  if shard.replicas.any((node, it) => it.is_planned() and not responsive.has(node)) {
-    return :holder_silent
-  }
 
-  :placed
+  silent = shard.replicas.filter((node, it) => it.is_planned() and not responsive.has(node))
+  if silent.is_empty() { return :placed }
+  if silent.all((_, it) => it.is_away) { :holder_away } else { :holder_silent }
 }
 
 // For a shard whose plan is short. What an operator has to fix comes before what will pass.

@@ -13,9 +13,11 @@ fn token_of(name: Str) -> Text { "a-long-test-token-for-{name}" }
 
 // A node's rack is the first letter of its name.
 const node_names = ["a1", "a2", "b1", "c1", "d1"]
+const more_node_names = ["b2", "e1"]
 
 fn with_server(scene: fn()) {
-  node_tokens = node_names.map(node => "{node}:{token_of(node)}").join(",")
+  node_tokens =
+    (node_names[..] + more_node_names[..]).map(node => "{node}:{token_of(node)}").join(",")
   settings = ["OPERATOR_TOKENS=olga:{token_of("olga")}", "NODE_TOKENS={node_tokens}"]
   scenarios.run(main, settings: settings, scene)
 }
@@ -845,5 +847,110 @@ test "a window counts each shard that blocks it once, and names the first 100" {
     expect opened.int_at("blocking_shards") == 101
     expect opened.json_at("blocking") == json.encode(copy names[..100])
     expect window("racks/a").body == opened.body
+  })
+}
+
+// The nodes that are switched on, and what they hold. They check in every ten seconds, and carry
+// out their orders at once. `orders` has them all, as in "b1 fetches s" and "a1 drops s".
+data Site { disks: Map<Text, List<Text>>, since: Int, seconds: Int = 0, orders: List<Text> = [] }
+
+// Each node is written with its shards, as in "b1 p q".
+fn Site.new(nodes: [Str]) -> Site {
+  var site = Site { disks: Map(), since: checkpoint().at }
+  for line in nodes {
+    words = line.words().map(word => "{word}")
+    site.disks[words[0]] = copy words[1..]
+  }
+
+  site.take_turns()
+  site
+}
+
+fn Site.take_turns(edit self) {
+  for node, edit held in @disks {
+    orders = orders_for(node, held, free: 1_000_000)
+    @orders += orders.fetch.map(it => "{node} fetches {it.shard}")
+    @orders += orders.drop.map(shard => "{node} drops {shard}")
+    held += orders.fetch.map(it => it.shard)
+    held.retain(shard => not orders.drop.has(shard))
+  }
+}
+
+fn Site.run_until(edit self, seconds: Int) {
+  while @seconds < seconds {
+    @seconds += 10
+    wait_until(@since, @seconds)
+    @take_turns()
+  }
+}
+
+fn Site.switch_off(edit self, node: Str) { @disks.swap_remove(node) }
+
+fn verdict(shard: Str) -> Text { operator().get("/shards/{shard}/why").text_at("verdict") }
+
+// Rack a is switched off as soon as it has a window, and 130 seconds pass.
+fn site_with_a1_away() -> Site {
+  _ = register("s", 100, 3)
+  var site = Site(["a1 s", "b1 s", "c1 s", "d1"])
+  expect open_window("racks/a").body.ends_with(`"ready":true,"blocking_shards":0,"blocking":[]}`)
+  site.switch_off("a1")
+  site.run_until(130)
+  expect health("a1") == "away" and placement("s") == "a1 kept, b1 kept, c1 kept"
+  expect listed("/queue") == [] and verdict("s") == "holder_away"
+  site
+}
+
+test "a rack that's switched off in its window causes no copies, even across a restart" {
+  set_time_limit(120s)
+  with_server(() => {
+    var site = site_with_a1_away()
+    until = window("racks/a").text_at("until")
+    expect operator().delete("/nodes/a1").text_at("error") == "node_in_use"
+    site.run_until(1000)
+    stop_for(0s)
+    expect window("racks/a").text_at("until") == until and health("a1") == "away"
+
+    site.run_until(2990)
+    site.disks["a1"] = ["s"]
+    site.run_until(3000)
+    expect health("a1") == "up" and verdict("s") == "placed"
+    site.run_until(3750)
+    expect site.orders == []
+  })
+}
+
+test "a node that doesn't return is lost a grace period after its window ends or is deleted" {
+  set_time_limit(120s)
+  with_server(() => {
+    var site = site_with_a1_away()
+    end = each(600, 3600)
+    site.run_until(end)
+    if end == 600 { close_window("racks/a") }
+    site.run_until(end + 110)
+    expect health("a1") == "away" and maintenance_until("a1") is none and site.orders == []
+    site.run_until(end + 130)
+    expect health("a1") == "lost"
+    site.run_until(end + 150)
+    expect site.orders == ["d1 fetches s"]
+  })
+}
+
+test "an away copy isn't rebuilt, and doesn't count toward its shard's place in the queue" {
+  with_server(() => {
+    kill()
+    start(["MAX_TRANSFERS=1"])
+    for shard in ["p", "q"] { _ = register(shard, 100, 3) }
+    var site = Site(["a1 q", "b1 p q", "c1 p", "d1 p q", "e1"])
+    open_window("nodes/a1")
+    site.switch_off("a1")
+    site.run_until(130)
+    site.switch_off("d1")
+    site.run_until(240)
+    expect health("a1") == "away" and health("d1") == "silent"
+    expect window("nodes/a1").json_at("blocking") == `["q"]` and site.orders == []
+
+    site.run_until(400)
+    expect site.orders == ["e1 fetches q", "e1 fetches p"]
+    expect placement("q").starts_with("a1 kept") and is_ready("nodes/a1")
   })
 }

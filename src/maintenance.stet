@@ -54,7 +54,10 @@ pub fn set_window(edit state: State, scope: Scope, end: Moment?) {
 
 fn mark_nodes(edit state: State, nodes: [Text], in_maintenance: Bool) {
   for name in nodes {
-    _ = state.nodes.update(name, node => { node.in_maintenance = in_maintenance })
+    _ = state.nodes.update(name, node => {
+      node.in_maintenance = in_maintenance
+      if not in_maintenance { node.maintenance_ends += 1 }
+    })
   }
 }
 

@@ -11,6 +11,8 @@ pub data Node {
   unknown_shards: Size = 0,      // how many it holds that nobody has registered
   holds_shards: Bool = false,    // Its last report listed some, whatever the rows say of them.
   in_maintenance: Bool = false,  // It or its rack has a window.
+  is_away: Bool = false,         // Its grace period ran out in maintenance.
+  maintenance_ends: Int = 0,     // how often its maintenance has ended since it checked in
 }
 
 // Nodes are expected to check in every 10 s or so. One that has missed a few may already be dead.
@@ -18,11 +20,12 @@ pub const silent_after = 30s
 
 // A check-in that's dated in the future, as after the clock is set back, may be of any age.
 pub fn Node.is_responsive(self, now: Moment) -> Bool {
-  not @is_lost and 0s <= now - @last_seen <= silent_after
+  not @is_lost and not @is_away and 0s <= now - @last_seen <= silent_after
 }
 
-pub type Health = up | silent | lost
+pub type Health = up | silent | away | lost
 
 pub fn Node.health(self, now: Moment) -> Health {
-  if @is_responsive(now) { :up } else if @is_lost { :lost } else { :silent }
+  if @is_responsive(now) { return :up }
+  if @is_lost { :lost } else if @is_away { :away } else { :silent }
 }

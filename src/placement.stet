@@ -78,7 +78,7 @@ pub fn Load.obstacle_to(self, shard: Shard, limits: Limits) -> Obstacle? {
   if shard.plans_on(@rack) { return :rack_taken }
   if @room() < shard.size { return :no_room }
   if @shards >= max_shards_per_node { return :too_many_shards }
-  if @health is :silent { return :silent }
+  if @health is :silent | :away { return :silent }
   if @fetches >= limits.fetches_per_node { return :busy }
   none
 }

@@ -41,7 +41,13 @@ pub fn Status.word(self) -> Str {
 }
 
 // A copy carries its node's rack and *marks*, so that a shard's row alone settles its plan.
-pub data Replica { rack: Text, is_draining: Bool, status: Status, in_maintenance: Bool = false }
+pub data Replica {
+  rack: Text,
+  is_draining: Bool,
+  status: Status,
+  in_maintenance: Bool = false,
+  is_away: Bool = false,
+}
 
 pub fn Replica.is_planned(self) -> Bool { @status is :kept | :fetching(_) }
 pub fn Replica.is_complete(self) -> Bool { @status is :kept | :spare }
@@ -201,8 +207,11 @@ pub fn Shard.bytes_on_disk(self, replica: Replica) -> Size {
   if replica.transfer() is some(transfer) { transfer.copied } else { @size }
 }
 
+// Nodes that are away are left out.
 fn Shard.rack_count(self, counts: fn(Replica) -> Bool) -> Size {
-  Set.of(@replicas.filter_map((_, it) => if counts(it) { it.rack[..] } else { none })).size
+  racks =
+    @replicas.filter_map((_, it) => if counts(it) and not it.is_away { it.rack[..] } else { none })
+  Set.of(racks).size
 }
 
 pub fn Shard.complete_racks(self) -> Size { @rack_count(it => it.is_complete()) }
@@ -315,6 +324,25 @@ pub spec fn is_marked(is_named: Bool, in_maintenance: Bool, was: Replica?, now: 
   } else {
     is_replanned(was, now)
   }
+}
+
+// The node's transfers end, but a complete copy stays in the plan.
+pub fn Shard.set_away(edit self, node: Str) {
+  claim @is_edited_at(old self, node)
+  claim if (old @replicas).get(node) is some(was) and was.transfer() is none {
+    is_replanned(Replica { ..was, is_away: true }, @replicas.get(node))
+  } else {
+    not @replicas.has(node)
+  }
+
+  replica = @replicas.get(node) else return
+  if replica.transfer() is none {
+    @replicas[node] = Replica { ..replica, is_away: true }
+  } else {
+    @replicas.swap_remove(node)
+  }
+
+  replan(edit @replicas, @wanted)
 }
 
 // A complete copy is remembered, to show operators where it was. If the node comes back, its report
@@ -525,6 +553,7 @@ fn precedence(node: Str, replica: Replica, replicas: Map<Text, Replica>) -> Prec
       :complete
     }
     :fetching(_) if replica.in_maintenance => none
+    :fetching(transfer) if replicas.get(transfer.source)?.is_away == true => none
     :fetching(transfer) if replicas.get(transfer.source)?.is_complete() == true => :unfinished
     :fetching(_) | :canceled(_) | :dropping | :missing => none
   }

@@ -1,4 +1,5 @@
-import ./fixtures { hear, register, start }
+import ./fixtures { announce, hear, register, start }
+import ./maintenance
 import ./placement { Limits, Proposal }
 
 // Looks every second for that long, and returns the nodes that are overdue at the end.
@@ -74,4 +75,33 @@ test "a report that couldn't be saved starts the grace period again, and a stale
   _ = watch.keep(state, 0s)
   _ = watch.keep(state, 30s)
   expect watch.keep(state, 30s, Map.of_pairs([("a1", 3), ("b1", 1)])) == ["b1"]
+}
+
+test "an away target frees its transfer, and an away source has it canceled" {
+  var state = State {}
+  register(edit state, ["s"], 100, 2)
+  hear(edit state, "a1", ["s"])
+  hear(edit state, "b1")
+  proposal = Proposal { shard: "s", source: "a1", target: "b1" }
+  expect placement.start_transfer(edit state, proposal, Limits {}, start)
+
+  node = each("a1", "b1")
+  announce(edit state, [node])
+  expect not give_up_on(edit state, node, 1) and mark_away(edit state, node, 1)
+  expect state.nodes.get(node)?.health(start) is some(:away)  // The grace period may be under 30 s.
+  expect (state.transfer_count() == 0) == (node == "b1") and state.planned_bytes("a1") == 100
+  expect hear(edit state, "b1", copying: [("s", 10)]).cancel == ["s"]
+  expect state.shards.get("s")?.failures_on(node) == 0
+}
+
+test "even a window that falls between two looks earns a whole grace period" {
+  var state = State {}, watch = Watch { looked_at: Clock.monotonic() }
+  hear(edit state, "a1")
+  _ = watch.keep(state, 61s)
+  [found_before] = watch.overdue(state, Map(), watch.looked_at, 1m) else panic("a1 is overdue")
+  announce(edit state, ["a1"])
+  maintenance.set_window(edit state, :node("a1"), none)
+  expect act_on(edit state, found_before) is none
+  expect watch.keep(state, 0s) == [] and watch.keep(state, 59.999s) == []
+  expect watch.keep(state, 1ms) == ["a1"]
 }

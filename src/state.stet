@@ -145,7 +145,7 @@ pub fn State.shards_on_any(self, nodes: [Text]) -> Set<Text> {
 }
 
 // What can happen to all of a node's copies at once.
-pub type NodeEvent = lost | removed | draining(Bool)
+pub type NodeEvent = away | lost | removed | draining(Bool)
 
 pub fn State.edit_shards_on(edit self, node: Str, event: NodeEvent) {
   claim identical(self, State { ..old self, shards: @shards }) and @is_edited_at(old self, node)
@@ -164,6 +164,7 @@ pub fn State.edit_shards_on(edit self, node: Str, event: NodeEvent) {
     }
 
     _ = @shards.update(name, shard => match event {
+      :away => shard.set_away(node)
       :lost => shard.lose(node)
       :removed => shard.forget(node)
       :draining(is_draining) => shard.set_draining(node, is_draining)
@@ -174,6 +175,8 @@ pub fn State.edit_shards_on(edit self, node: Str, event: NodeEvent) {
 spec fn shows(event: NodeEvent, was: Replica?, now: Replica?) -> Bool {
   after = now else return true
   was is some(before) and match event {
+    :away => after == Replica { ..before, is_away: true, status: after.status }
+      and after.transfer() is none
     :lost => after == Replica { ..before, status: :missing }
     :removed => false
     :draining(is_draining) => after == Replica { ..before, is_draining, status: after.status }
@@ -244,9 +247,12 @@ spec fn transfer_to(shard: Shard, node: Str) -> Transfer? {
   if shard.replicas.get(node)?.status is some(:fetching(it) | :canceled(it)) { it } else { none }
 }
 
-// The node checked in during the last 30 seconds, and hasn't been given up on since.
+// The node checked in during the last 30 seconds, and isn't lost or away.
 pub spec fn State.has_heard_from(self, name: Str, now: Moment) -> Bool {
-  @nodes.row(name) is some(node) and not node.is_lost and 0s <= now - node.last_seen <= 30s
+  @nodes.row(name) is some(node)
+    and not node.is_lost
+    and not node.is_away
+    and 0s <= now - node.last_seen <= 30s
 }
 
 pub fn State.responsive_holders(self, shard: Shard, now: Moment) -> List<Text> {
@@ -279,6 +285,7 @@ pub spec fn State.copies_match_nodes(self) -> Bool {
           and node.rack == replica.rack
           and node.is_draining == replica.is_draining
           and node.in_maintenance == replica.in_maintenance
+          and node.is_away == replica.is_away
       }
     }
   }
