@@ -30,7 +30,7 @@ pub fn audit(before: State, after: State, now: Moment) -> Findings {
       match (earlier?.status, replica.status) {
         (some(:dropping), :dropping) | (some(:kept | :spare), :kept | :spare) => {}
         (some(:fetching(_)), :fetching(_)) | (_, :missing | :canceled(_)) => {}
-        (_, :dropping) => if not is_confirmed(shard, after, now) { found.drops_are_safe = false }
+        (_, :dropping) => if not can_drop(name, shard, after, now) { found.drops_are_safe = false }
         (_, :fetching(_)) => if not has_room(name, after) { found.fetches_fit = false }
         (_, :kept | :spare) => if not has_checked_in(name, before, after) {
           found.copies_were_reported = false
@@ -53,7 +53,7 @@ fn repeated_drops_are_safe(before: State, after: State, now: Moment) -> Bool {
     if not has_checked_in(name, before, after) { return true }
 
     for row in after.shards.all_with_key(it => it.dropping_on, name) {
-      if not is_confirmed(row.value(), after, now) { return false }
+      if not can_drop(name, row.value(), after, now) { return false }
     }
 
     true
@@ -64,14 +64,33 @@ fn has_checked_in(name: Str, before: State, after: State) -> Bool {
   after.nodes.get(name) is some(node) and before.nodes.get(name)?.sequence != node.sequence
 }
 
+fn can_drop(node: Str, shard: Shard, state: State, now: Moment) -> Bool {
+  is_confirmed(shard, state, now) and keeps_floor(shard.replicas[node], shard, state, now)
+}
+
 fn is_confirmed(shard: Shard, state: State, now: Moment) -> Bool {
-  racks = shard.replicas.filter_map((name, replica) => {
+  racks_heard_from(shard, state, now, it => it.status is :kept).size >= shard.wanted
+}
+
+fn keeps_floor(dropped: Replica, shard: Shard, state: State, now: Moment) -> Bool {
+  if dropped.in_maintenance or shard.replicas.all((_, it) => not it.in_maintenance) { return true }
+
+  racks =
+    racks_heard_from(shard, state, now, it => it.status is :kept | :spare and not it.in_maintenance)
+  racks.has(dropped.rack) or racks.size >= if shard.wanted < 3 { 1 } else { 2 }
+}
+
+fn racks_heard_from(
+  shard: Shard,
+  state: State,
+  now: Moment,
+  counts: fn(Replica) -> Bool,
+) -> Set<Text> {
+  Set.of(shard.replicas.filter_map((name, replica) => {
     node = try state.nodes.get(name)
     is_heard = not node.is_lost and not node.is_away and 0s <= now - node.last_seen <= 30s
-    if replica.status is :kept and is_heard { copy node.rack } else { none }
-  })
-
-  Set.of(racks).size >= shard.wanted
+    if counts(replica) and is_heard { copy node.rack } else { none }
+  }))
 }
 
 fn has_room(name: Str, state: State) -> Bool {

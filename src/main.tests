@@ -954,3 +954,19 @@ test "an away copy isn't rebuilt, and doesn't count toward its shard's place in 
     expect placement("q").starts_with("a1 kept") and is_ready("nodes/a1")
   })
 }
+
+test "a copy that turns up outside maintenance replaces one that's in it" {
+  with_server(() => {
+    _ = register("s", 100, 3)
+    var site = Site(["a1 s", "b1 s", "c1 s"])
+    scopes = ["nodes/a1", "nodes/b1"]
+    for scope in scopes { open_window(scope) }
+    expect scopes.all(scope => window(scope).json_at("blocking") == `["s"]`)
+
+    site.disks["d1"] = ["s"]
+    site.take_turns()
+    expect scopes.all(scope => is_ready(scope)) and placement("s").ends_with("d1 kept")
+    site.run_until(60)
+    expect site.orders == ["b1 drops s"]
+  })
+}

@@ -187,6 +187,18 @@ pub fn Shard.blocks(self, node: Str, responsive: [Text]) -> Bool {
     and not @meets_floor(responsive)
 }
 
+// Whether the copy gives the floor a rack that it can't do without, while any is in maintenance.
+fn Shard.floor_needs(self, node: Str, responsive: [Text]) -> Bool {
+  replica = @replicas.get(node) else return false
+  if replica.in_maintenance or not @replicas.any((_, it) => it.in_maintenance) { return false }
+
+  others = responsive.filter(other => other != node)
+  not @meets_floor(others)
+    and not @replicas.any(
+      (other, it) => it.counts_for_floor(others.has(other)) and it.rack == replica.rack
+    )
+}
+
 // A node in maintenance starts only the sends of shards that block it.
 pub fn Shard.may_be_sent_by(self, source: Str, responsive: [Text]) -> Bool {
   @replicas.get(source)?.in_maintenance != true or @blocks(source, responsive)
@@ -506,7 +518,8 @@ pub fn Shard.decide_drop(edit self, node: Str, responsive: [Text]) -> Bool {
   claim result
     == ((old @replicas).get(node)?.status is some(:spare | :dropping)
       and (old @replicas).count((other, it) => it.status is :kept and responsive.has(other))
-        >= @wanted)
+        >= @wanted
+      and not (old self).floor_needs(node, responsive))
 
   // Whatever that rule says, a drop leaves a complete copy on another node that's being heard from.
   claim if result {
@@ -531,7 +544,7 @@ pub fn Shard.decide_drop(edit self, node: Str, responsive: [Text]) -> Bool {
   if replica.status is not (:spare | :dropping) { return false }
 
   confirmed = @replicas.count((other, it) => it.status is :kept and responsive.has(other))
-  can_go = confirmed >= @wanted
+  can_go = confirmed >= @wanted and not @floor_needs(node, responsive)
   replica.status = if can_go { :dropping } else { :spare }
   @replicas[node] = replica
   if not can_go { replan(edit @replicas, @wanted) }
@@ -562,14 +575,31 @@ fn precedence(node: Str, replica: Replica, replicas: Map<Text, Replica>) -> Prec
 // Returns the node that each rack of the plan gets.
 fn choose_plan(replicas: Map<Text, Replica>, wanted: CopyCount) -> Map<Text, Text> {
   var plan = Map<Text, Text>()
-  for turn in Precedence.all {
-    for node, replica in replicas {
-      has_place = plan.size < wanted and not plan.has(replica.rack)
-      if has_place and precedence(node, replica, replicas) == turn { plan[replica.rack] = node }
-    }
+  fill_plan(edit plan, replicas, wanted, _ => true)
+
+  // Copies in maintenance keep their places, except for those that the floor needs.
+  outside = plan.count((_, node) => not replicas[node].in_maintenance)
+  if outside < min(plan.size, floor_for(wanted)) {
+    plan.clear()
+    fill_plan(edit plan, replicas, floor_for(wanted), it => not it.in_maintenance)
+    fill_plan(edit plan, replicas, wanted, _ => true)
   }
 
   plan
+}
+
+fn fill_plan(
+  edit plan: Map<Text, Text>,
+  replicas: Map<Text, Replica>,
+  size: Int,
+  admits: fn(Replica) -> Bool,
+) {
+  for turn in Precedence.all {
+    for node, replica in replicas {
+      has_place = plan.size < size and not plan.has(replica.rack) and admits(replica)
+      if has_place and precedence(node, replica, replicas) == turn { plan[replica.rack] = node }
+    }
+  }
 }
 
 fn replan(edit replicas: Map<Text, Replica>, wanted: CopyCount) {

@@ -129,3 +129,37 @@ test "time to verify is in whole seconds, and starting over doesn't renew it" {
   shard.record(holder("b1"), :copying(size), start + allowed + 1ms)
   expect shard.status_on("b1") == "canceled" and shard.failures_on("a1") == 1
 }
+
+test "spare copies take the places of just as many in maintenance as the floor needs" {
+  var shard = held_by(["a1", "b1", "c1", "b2", "d1", "e1"], 3)
+  shard.set_maintenance(["a1"], true)
+  expect shard.plan() == ["a1", "b1", "c1"]
+  shard.set_maintenance(["b1"], true)
+  expect shard.plan() == ["a1", "b2", "c1"]
+  shard.set_maintenance(["c1"], true)
+  expect shard.plan() == ["a1", "b2", "d1"]
+}
+
+test "a rack's window doesn't swap its own copies" {
+  var shard = held_by(["a1", "a2"], 2)
+  shard.set_maintenance(["a1", "a2"], true)
+  expect shard.plan() == ["a1"]
+}
+
+test "a drop that hasn't been accepted is withdrawn if the floor has come to need the copy" {
+  var shard = held_by(["a1", "b1"], 1)
+  expect shard.decide_drop("b1", ["a1"])
+  shard.set_maintenance(["a1"], true)
+  expect not shard.decide_drop("b1", ["a1"]) and shard.plan() == ["b1"]
+}
+
+test "draining nodes keep only the copies that the floor needs" {
+  nodes: List<Text> = ["a1", "b1", "c1", "d1", "d2", "e1", "f1"]
+  var shard = held_by(nodes.map(node => node[..]), 3)
+  for node in nodes[3..] { shard.set_draining(node, true) }
+  shard.set_maintenance(nodes[..3], true)
+  responsive = nodes[..each(5, 7)]
+  expect shard.decide_drop("d1", responsive)
+  expect shard.decide_drop("d2", responsive) == responsive.has("f1")
+  expect not shard.decide_drop("e1", responsive)
+}

@@ -68,7 +68,7 @@ ShardIndexes is store.Indexes<Text, Shard> {
 
     if shard.place_in_queue() is some(place) { @queue.add(place) }
 
-    is_short = shard.replicas.count((_, it) => it.status is :kept) < shard.wanted
+    is_short = shard.replicas.count((_, it) => it.status is :kept and not it.is_away) < shard.wanted
     for node, replica in shard.replicas {
       if replica.status is :kept {
         @kept_on.add_amount(node, shard.size)
@@ -306,7 +306,10 @@ pub State is saved_state.Stored {
   fn rules(before: State, after: State, edit tx: Tx) {
     found = audit.audit(before, after, tx.now)
     tx.guard_rule("a shard keeps its size", found.sizes_are_fixed)
-    tx.guard_rule("a copy is dropped only when enough others are confirmed", found.drops_are_safe)
+    tx.guard_rule(
+      "a copy is dropped only when enough others are confirmed, and the floor can spare it",
+      found.drops_are_safe,
+    )
     tx.guard_rule(
       "a copy becomes complete only when its node checks in",
       found.copies_were_reported,
