@@ -130,9 +130,13 @@ test "failed moves bar their nodes for just an hour after the latest" (pauses: P
 
 test "a node in maintenance takes no part in evening out" {
   var state = State {}
-  register(edit state, ["s", "t"], 500, 1)
+  register(edit state, ["s", "t"], 500, 2)
   hear(edit state, "a1", ["s", "t"], free: 0)
   hear(edit state, "b1")
+  hear(edit state, "c1", ["s", "t"], free: 99_000)  // These copies meet the floor.
+  var without_window = copy state
+  expect first_plan(edit without_window) == ["s a1>b1"]
+
   announce(edit state, [each("a1", "b1")])
   expect first_plan(edit state) == []
 

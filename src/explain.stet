@@ -39,18 +39,21 @@ pub Explanation is Json
 
 pub fn explain(state: State, shard: Shard, limits: Limits, now: Moment) -> Explanation {
   loads = state.nodes.all().map(row => placement.load_of(state, row.key(), row.value(), now))
+  has_repair = shard.planned_count() < shard.wanted
+    and loads.any(load => load.obstacle_to(shard, limits) is none | some(:busy))
+  is_replacing = shard.may_replace() and not has_repair
   nodes = loads.map(load => Candidate {
     node: load.name,
     rack: load.rack,
     room_bytes: load.room(),
-    obstacle: load.obstacle_to(shard, limits),
+    obstacle: load.obstacle_to(shard, limits, is_replacing),
     failed_transfers: shard.failures_on(load.name),
   })
 
   responsive = state.responsive_holders(shard, now)
   source_names = shard.sources().filter(node => shard.may_be_sent_by(node, responsive))
   sources = loads.filter(load => source_names.has(load.name))
-  copies_to_place = shard.wanted - shard.planned_count()
+  copies_to_place = shard.copies_to_place()
   verdict = if copies_to_place == 0 {
     progress_of(shard, responsive)
   } else {
@@ -69,7 +72,7 @@ fn progress_of(shard: Shard, responsive: [Text]) -> Verdict {
   if silent.all((_, it) => it.is_away) { :holder_away } else { :holder_silent }
 }
 
-// For a shard whose plan is short. What an operator has to fix comes before what will pass.
+// For a shard that lacks a copy. What an operator has to fix comes before what will pass.
 fn hold_up(
   sources: [placement.Load],
   nodes: [Candidate],

@@ -75,3 +75,21 @@ test "failed transfers are counted at both ends" {
   hear(edit state, "b1", now: start + 6m)
   expect why(state).nodes.map(it => it.failed_transfers) == [1, 1, 0]
 }
+
+test "the rack of a copy in maintenance is open just when that copy has to be replaced" {
+  var state = State {}
+  register(edit state, ["s"], 100, 2)
+  hear(edit state, "a1", ["s"])
+  hear(edit state, "a2")
+  announce(edit state, ["a1"])
+  expect why(state).verdict == :queued and why(state).nodes[1].obstacle is none
+
+  hear(edit state, "b1")
+  expect why(state).nodes[1].obstacle is some(:rack_taken)
+
+  hear(edit state, "b1", ["s"])
+  expect why(state).verdict == :placed and why(state).nodes[1].obstacle is some(:rack_taken)
+
+  announce(edit state, ["b1"])
+  expect why(state).copies_to_place == 1 and why(state).nodes[1].obstacle is none
+}

@@ -970,3 +970,62 @@ test "a copy that turns up outside maintenance replaces one that's in it" {
     expect site.orders == ["b1 drops s"]
   })
 }
+
+test "a shard's only copy is replaced, and its window is ready once the new one is complete" {
+  with_server(() => {
+    _ = register("t", 100, 1)
+    _ = check_in("a1", ["t"])
+    _ = check_in("b1", [])
+    opened = open_window("nodes/a1")
+    expect opened.json_at("ready") == "false" and opened.json_at("blocking") == `["t"]`
+    wait_for_planner()
+    expect orders_for("b1", []).fetch.map(it => "{it.shard} {it.source}") == ["t a1"]
+    expect orders_for("b1", [], [Progress { shard: "t", copied_bytes: 100 }]).drop == []
+    expect orders_for("a1", ["t"]) == Orders {} and not is_ready("nodes/a1")
+
+    expect orders_for("b1", ["t"]) == Orders {} and is_ready("nodes/a1")
+    expect orders_for("a1", ["t"]) == Orders { drop: ["t"] }
+    expect orders_for("b1", ["t"]) == Orders {}
+  })
+}
+
+const two_scopes = ["racks/a", "nodes/b1"]
+
+// "s" is on a1, b1 and c1, and blocks the windows of rack a and of b1.
+fn site_with_two_windows(empty_nodes: [Str]) -> Site {
+  _ = register("s", 100, 3)
+  site = Site(["a1 s", "b1 s", "c1 s"][..] + empty_nodes)
+  for scope in two_scopes { open_window(scope) }
+  expect two_scopes.all(scope => window(scope).json_at("blocking") == `["s"]`)
+  site
+}
+
+test "of two copies in maintenance, just the one with somewhere to go is replaced" {
+  with_server(() => {
+    var site = site_with_two_windows(["a2", "b2"])
+    site.run_until(60)
+    expect site.orders == ["b2 fetches s", "b1 drops s"]
+    expect two_scopes.all(scope => is_ready(scope)) and placement("s").starts_with("a1 kept")
+  })
+}
+
+test "a shard whose floor has nowhere to go stays in the queue, and says why" {
+  with_server(() => {
+    var site = site_with_two_windows(["a2"])
+    site.run_until(200)
+    expect site.orders == [] and not two_scopes.any(scope => is_ready(scope))
+    expect listed("/queue") == ["s"] and verdict("s") == "nowhere_to_go"
+    why = operator().get("/shards/s/why")
+    expect List.filled_by(4, at => why.text_at("nodes.{at}.obstacle")).join(" ")
+      == "maintenance maintenance maintenance has_copy"
+    expect why.int_at("copies_to_place") == 1
+  })
+}
+
+test "two windows that are opened at once don't count on each other's copies" {
+  with_server(() => {
+    set_up_pair()
+    replies = simulate(only: [], () => tasks.map(["a1", "b1"], node => open_window("nodes/{node}")))
+    expect replies.count(reply => reply.json_at("ready") == "true") == 1
+  })
+}

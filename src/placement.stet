@@ -70,12 +70,17 @@ pub type Obstacle =
   | silent
   | busy
 
-pub fn Load.obstacle_to(self, shard: Shard, limits: Limits) -> Obstacle? {
+pub fn Load.obstacle_to(
+  self,
+  shard: Shard,
+  limits: Limits,
+  is_replacing: Bool = false,
+) -> Obstacle? {
   if @health is :lost { return :lost }
   if @is_draining { return :draining }
   if @in_maintenance { return :maintenance }
   if shard.replicas.has(@name) { return :has_copy }
-  if shard.plans_on(@rack) { return :rack_taken }
+  if shard.bars_rack(@rack, is_replacing) { return :rack_taken }
   if @room() < shard.size { return :no_room }
   if @shards >= max_shards_per_node { return :too_many_shards }
   if @health is :silent | :away { return :silent }
@@ -127,6 +132,8 @@ pub fn start_transfer(edit state: State, proposal: Proposal, limits: Limits, now
     if source.in_maintenance { return false }
     if not shard.is_at_rest(responsive) { return false }
     shard.make_way(source.name)
+  } else if shard.replaced_from(target.rack) is some(replaced) {
+    shard.make_way(replaced)
   }
 
   if shard.planned_count() >= shard.wanted or not shard.sources().has(source.name) { return false }
@@ -164,17 +171,28 @@ spec fn may_start(state: State, proposal: Proposal, limits: Limits, now: Moment)
     and state.transfer_count() < limits.transfers
 }
 
-// A repair fills a gap in the plan, and a move takes its source's place there.
+// A repair fills a gap in the plan, and a move takes its source's place there. A replacement takes
+// that of a copy in maintenance.
 spec fn has_place_for(shard: Shard, proposal: Proposal, rack: Str) -> Bool {
   planned = shard.planned_count()
-  (if proposal.is_move { planned == shard.wanted } else { planned < shard.wanted })
+  can_swap = proposal.is_move or any _, it in shard.replicas { is_replaceable(shard, it) }
+  ((planned < shard.wanted and not proposal.is_move) or (planned == shard.wanted and can_swap))
     and shard.replicas.get(proposal.source)?.status is some(:kept | :spare)
     and not shard.replicas.has(proposal.target)
     and every node, it in shard.replicas {
       if it.status is :kept | :fetching(_) and it.rack == rack {
-        proposal.is_move and node == proposal.source
+        if proposal.is_move { node == proposal.source } else { is_replaceable(shard, it) }
       }
     }
+}
+
+// The copy is in maintenance, and the plan has fewer than its floor outside.
+spec fn is_replaceable(shard: Shard, replica: Replica) -> Bool {
+  outside =
+    shard.replicas.count((_, it) => it.status is :kept | :fetching(_) and not it.in_maintenance)
+  replica.status is :kept
+    and replica.in_maintenance
+    and outside < if shard.wanted < 3 { 1 } else { 2 }
 }
 
 spec fn is_settled(shard: Shard, state: State, now: Moment) -> Bool {
@@ -183,7 +201,8 @@ spec fn is_settled(shard: Shard, state: State, now: Moment) -> Bool {
   }
 }
 
-// The target has all of the shard still to fetch. Only a move touches another copy, its source's.
+// The target has all of the shard still to fetch. A move makes its source's copy spare. A repair
+// does that only to a replaceable one that's in its way, and no other copy is touched.
 spec fn records(was: Shard, shard: Shard, proposal: Proposal, rack: Str) -> Bool {
   shard.size == was.size
     and shard.wanted == was.wanted
@@ -198,8 +217,13 @@ spec fn records(was: Shard, shard: Shard, proposal: Proposal, rack: Str) -> Bool
       if node == proposal.source and proposal.is_move {
         was.replicas.get(node) is some(it)
           and shard.replicas.get(node) == Replica { ..it, status: :spare }
-      } else if node != proposal.target {
-        shard.replicas.get(node) == was.replicas.get(node)
+      } else if node != proposal.target and shard.replicas.get(node) != was.replicas.get(node) {
+        not proposal.is_move
+          and was.replicas.get(node) is some(it)
+          and is_replaceable(was, it)
+          and (it.rack == rack or was.planned_count() == was.wanted)
+          and shard.replicas.get(node) == Replica { ..it, status: :spare }
       }
     }
+    and shard.planned_count() >= was.planned_count()
 }

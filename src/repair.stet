@@ -1,4 +1,4 @@
-// Proposes a new copy for each shard whose plan is short, the most endangered first.
+// Proposes a new copy for each shard in the queue, the most endangered first.
 import ./placement { Load, Proposal }
 import ./round { Round }
 import ./shard { Shard, last_tier, tries_per_turn }
@@ -118,8 +118,9 @@ fn sweep(edit round: Round, deferral: Deferral) -> Outcome {
 }
 
 fn waits_behind_failing(round: Round, shard: Shard) -> Bool {
+  is_replacing = must_replace(round, shard)
   round.fetching_failing.any(
-    node => round.loads.get(node)?.obstacle_to(shard, round.limits) is some(:busy)
+    node => round.loads.get(node)?.obstacle_to(shard, round.limits, is_replacing) is some(:busy)
   )
 }
 
@@ -133,14 +134,16 @@ fn reserve_room(round: Round, tier: Int, edit reserved: Reserved) {
     shard = row.value()
     if not shard.sources().any(node => round.loads.has(node)) { continue }
 
+    is_replacing = must_replace(round, shard)
     var best: read Load? = none, most_left = Int.min_value()
     for name, rack in round.racks {
-      if rack.most_room < shard.size or shard.plans_on(name) { continue }
+      if rack.most_room < shard.size or shard.bars_rack(name, is_replacing) { continue }
 
       for node in rack.nodes {
         load = round.loads[node]
         left = reserved.room_left(load)
-        if left > most_left and load.obstacle_to(shard, round.limits) is none | some(:busy) {
+        if left > most_left
+            and load.obstacle_to(shard, round.limits, is_replacing) is none | some(:busy) {
           best = load
           most_left = left
         }
@@ -163,15 +166,26 @@ fn best_source(round: Round, shard: Shard, sources: [Text]) -> Text? {
 
 type Target = found(Text) | all_busy | nowhere
 
-// A node whose room is reserved counts as busy, since that will pass too.
 fn best_target(round: Round, shard: Shard, reserved: Reserved) -> Target {
+  search(round, shard, reserved, must_replace(round, shard))
+}
+
+// A copy in maintenance is replaced only if no ordinary repair can be made, now or after a wait.
+fn must_replace(round: Round, shard: Shard) -> Bool {
+  shard.may_replace()
+    and (shard.planned_count() >= shard.wanted
+      or search(round, shard, Reserved {}, is_replacing: false) is :nowhere)
+}
+
+// A node whose room is reserved counts as busy, since that will pass too.
+fn search(round: Round, shard: Shard, reserved: Reserved, is_replacing: Bool) -> Target {
   var best: read Load? = none, is_any_busy = false
   for name, rack in round.racks {
-    if rack.most_room < shard.size or shard.plans_on(name) { continue }
+    if rack.most_room < shard.size or shard.bars_rack(name, is_replacing) { continue }
 
     for node in rack.nodes {
       load = round.loads[node]
-      match load.obstacle_to(shard, round.limits) {
+      match load.obstacle_to(shard, round.limits, is_replacing) {
         none if reserved.room_left(load) < shard.size => is_any_busy = true
         none => if not (best is some(other) and cost(other, shard) <= cost(load, shard)) {
           best = load

@@ -2,10 +2,13 @@ import random
 import ./balance { Bookmarks }
 import ./drain
 import ./fixtures { announce, hear, register, start }
+import ./maintenance
 import ./placement { Limits }
 import ./planner
 import ./referee
+import ./silence
 import ./state { State }
+import ./units { CopyCount }
 
 // Plans a round and starts its transfers. Returns them, as in "s a1>b1".
 fn repair(edit state: State, limits: Limits = Limits {}, now: Moment = start) -> List<Text> {
@@ -318,4 +321,86 @@ test "a node in maintenance starts only the sends of shards that block it" {
   is_blocked = each(false, true)
   if is_blocked { hear(edit state, "c1", ["s"], now: start - 1m) }
   expect repair(edit state) == [if is_blocked { "s a1>d1" } else { "s b1>d1" }]
+}
+
+// "s" is on these nodes, and those in `leaving` get windows.
+fn with_windows(wanted: CopyCount, holders: [Str], leaving: [Str], empty: [Str]) -> State {
+  var state = State {}
+  register(edit state, ["s"], 100, wanted)
+  for node in holders { hear(edit state, node, ["s"]) }
+  for node in empty { hear(edit state, node) }
+  announce(edit state, leaving)
+  state
+}
+
+fn statuses(state: State) -> Text {
+  shard = state.shards.get("s") else panic("the test registers it")
+  shard.replicas.map((node, it) => "{node} {it.status.word()}").sorted().join(", ")
+}
+
+test "only as many copies are replaced as the floor needs, on new racks if there are any" {
+  holders = ["a1", "b1", "c1"]
+  var state = with_windows(3, holders, leaving: holders, empty: ["a2", "b2", "c2", "d1"])
+  expect repair(edit state) == ["s a1>d1", "s b1>a2"]
+  expect hear(edit state, "d1").fetch.size == 1 and hear(edit state, "a2").fetch.size == 1
+  expect statuses(state) == "a1 spare, a2 fetching, b1 spare, c1 kept, d1 fetching"
+  expect repair(edit state) == []
+}
+
+test "an ordinary repair is waited for, and a copy is replaced only if it has nowhere to go" {
+  var state = with_windows(2, ["a1"], leaving: ["a1"], empty: [])
+  limits = Limits { fetches_per_node: 1 }
+  register(edit state, ["other"], 1, 2)
+  hear(edit state, "c1", ["other"], free: 0)
+  has_room = each(false, true)
+  hear(edit state, "b1", free: if has_room { 101 } else { 100 })
+  expect placement.start_transfer(
+    edit state,
+    Proposal { shard: "other", source: "c1", target: "b1" },
+    limits,
+    start,
+  )
+
+  hear(edit state, "a2")
+  expect repair(edit state, limits).join("") == if has_room { "" } else { "s a1>a2" }
+  hear(edit state, "b1", ["other"], free: 100)
+  expect repair(edit state, limits) == ["s a1>b1"]
+
+  // The floor no longer needs the replacement.
+  expect hear(edit state, "a2").cancel.has("s") == not has_room
+  expect statuses(state).starts_with("a1 kept") and statuses(state).ends_with("b1 fetching")
+}
+
+test "a copy in maintenance is replaced when another node is lost and no rack is free" {
+  var state = with_windows(3, ["a1", "b1", "c1"], leaving: ["a1"], empty: ["a2"])
+  expect silence.mark_away(edit state, "a1", 1) and repair(edit state) == []
+  expect silence.give_up_on(edit state, "c1", 1) and repair(edit state) == ["s b1>a2"]
+  expect statuses(state) == "a1 spare, a2 fetching, b1 kept, c1 missing"
+}
+
+test "a replacement ranks with drains, unless its shard is short of racks without away nodes" {
+  var state = with_windows(2, ["a1", "b1"], leaving: ["a1", "b1"], empty: ["e1"])
+  register(edit state, ["short"], 100, 3)
+  for node in ["c1", "d1"] { hear(edit state, node, ["short"], free: 0) }
+  is_away = each(false, true)
+  if is_away { _ = silence.mark_away(edit state, "a1", 1) }
+  expect repair(edit state, Limits { transfers: 1 })
+    == [if is_away { "s b1>e1" } else { "short c1>e1" }]
+}
+
+test "a replacement is refused or canceled once its window has ended" {
+  var state = with_windows(1, ["a1"], leaving: ["a1"], empty: ["b1"])
+  if each(false, true) { expect repair(edit state) == ["s a1>b1"] }
+  maintenance.set_window(edit state, :node("a1"), none)
+  expect hear(edit state, "b1").fetch == [] and statuses(state) == "a1 kept"
+  late = Proposal { shard: "s", source: "a1", target: "b1" }
+  expect not placement.start_transfer(edit state, late, Limits {}, start)
+}
+
+test "a drain isn't held up for a window, though its copy meets the floor" {
+  var state = with_windows(1, ["b1", "a1"], leaving: ["a1"], empty: ["c1"])
+  _ = drain.set_draining(edit state, "b1", true)
+  expect hear(edit state, "b1", ["s"]).drop == [] and repair(edit state) == ["s b1>c1"]
+  hear(edit state, "c1", ["s"])
+  expect hear(edit state, "b1", ["s"]).drop == ["s"]
 }

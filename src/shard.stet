@@ -199,6 +199,44 @@ fn Shard.floor_needs(self, node: Str, responsive: [Text]) -> Bool {
     )
 }
 
+// How many more copies the plan needs outside maintenance.
+fn Shard.floor_gap(self) -> Int {
+  floor_for(@wanted) - @replicas.count((_, it) => it.is_planned() and not it.in_maintenance)
+}
+
+// How many copies have yet to be given a node, to fill the plan or to keep the floor.
+pub fn Shard.copies_to_place(self) -> Int { max(@wanted - @planned_count(), @floor_gap()) }
+
+fn Replica.is_replaceable(self) -> Bool { @status is :kept and @in_maintenance }
+
+// Whether a copy in maintenance may give its place in the plan to a new one.
+pub fn Shard.may_replace(self) -> Bool {
+  @replicas.any((_, it) => it.is_replaceable()) and @floor_gap() > 0
+}
+
+// Whether the plan has a copy on the rack that a new one can't replace.
+pub fn Shard.bars_rack(self, rack: Str, is_replacing: Bool) -> Bool {
+  @replicas.any(
+    (_, it) => it.is_planned() and it.rack == rack and not (is_replacing and it.is_replaceable())
+  )
+}
+
+// The copy that has to leave the plan, for the floor to get a new one on this rack.
+pub fn Shard.replaced_from(self, rack: Str) -> Text? {
+  if not @may_replace() { return none }
+
+  for node, it in @replicas {
+    if it.is_replaceable() and it.rack == rack { return node }
+  }
+
+  if @planned_count() < @wanted { return none }
+  for node, it in @replicas {
+    if it.is_replaceable() { return node }
+  }
+
+  none
+}
+
 // A node in maintenance starts only the sends of shards that block it.
 pub fn Shard.may_be_sent_by(self, source: Str, responsive: [Text]) -> Bool {
   @replicas.get(source)?.in_maintenance != true or @blocks(source, responsive)
@@ -252,9 +290,9 @@ fn Shard.place(self) -> Place {
   (tier, @complete_racks(), @turns())
 }
 
-// Returns none if the shard's plan is whole.
+// Returns none if the shard's plan is whole, and has its floor.
 pub fn Shard.place_in_queue(self) -> Place? {
-  if @planned_count() < @wanted { @place() } else { none }
+  if @copies_to_place() > 0 { @place() } else { none }
 }
 
 // Where the shard would be if this node's fetch were canceled.
@@ -288,7 +326,7 @@ pub fn Shard.is_at_rest(self, responsive: [Text]) -> Bool {
   })
 }
 
-// Takes a copy out of the plan, as before the `start_fetch` that moves it.
+// Takes a copy out of the plan, as before the `start_fetch` that moves or replaces it.
 pub fn Shard.make_way(edit self, node: Str) {
   replica = @replicas.get(node) else return
   @replicas[node] = Replica { ..replica, status: out_of_plan(replica.status) }
