@@ -5,6 +5,8 @@ import random
 import server/saved_state
 import ./check_in { Fetch, Orders, Progress, Report, StaleReport }
 import ./drain
+import ./maintenance { Scope }
+import ./readiness
 import ./referee
 import ./removal
 import ./shard { Shard }
@@ -23,6 +25,7 @@ data Machine {
   is_on: Bool = true,
   is_draining: Bool = false,
   is_lost: Bool = false,
+  is_away: Bool = false,
   reports: List<Report> = [],
   heard_at: Moment = Moment.epoch(),
   vouched_for: Set<Text> = Set(),  // what it last reported, less what it was told to drop
@@ -40,6 +43,8 @@ type World {
   machines: List<Machine> = [],
   shards: Map<Text, Wish> = Map(),
   unreadable: Set<Text> = Set(),  // the shards whose transfers never get anywhere
+  has_planned_work: Bool = false,
+  windows: List<Scope> = [],
   now: Moment = Moment.epoch(),
   rng: random.Rng,
 }
@@ -112,6 +117,7 @@ fn World.check_in(edit self, at: Int, loses_reply: Bool) {
   machine.reports.push(report)
   machine.heard_at = now
   machine.is_lost = false
+  machine.is_away = false
   machine.vouched_for = machine.held.difference(Set.of(orders.drop))
   @judge(machine, orders)
   if not loses_reply { machine.obey(orders) }
@@ -120,15 +126,15 @@ fn World.check_in(edit self, at: Int, loses_reply: Bool) {
 
 fn World.judge(self, machine: Machine, orders: Orders) {
   for name in orders.drop {
-    others = @machines.filter(it => {
-      it.name != machine.name
-        and it.vouched_for.has(name)
-        and @now - it.heard_at <= 30s
-        and not it.is_lost
-    })
-
+    others = @holders_in_reach(name).filter(it => it.name != machine.name)
     expect Set.of(others.map(it => it.reported_rack())).size >= @shards[name].copies
     expect @shards[name].is_registered and machine.held.has(name)
+
+    is_at_stake = @machines.any(it => @in_maintenance(it) and it.vouched_for.has(name))
+    if is_at_stake and not @in_maintenance(machine) {
+      racks = @racks_outside(others)
+      expect racks.size >= @shards[name].floor() or racks.has(machine.rack)
+    }
   }
 
   expect Set.of(orders.unknown) == machine.held.filter(name => not @shards[name].is_registered)
@@ -139,7 +145,13 @@ fn World.judge(self, machine: Machine, orders: Orders) {
 
   to_come = orders.fetch.sum(it => it.size_bytes - (machine.partial.get(it.shard)?.copied else 0))
   expect to_come <= @free(machine) and orders.fetch.size <= @limits.fetches_per_node
-  expect orders.fetch.is_empty() or not machine.is_draining
+  expect orders.fetch.is_empty() or not (machine.is_draining or @in_maintenance(machine))
+}
+
+fn World.holders_in_reach(self, shard: Str) -> List<Machine> {
+  @machines.filter(it => {
+    it.vouched_for.has(shard) and @now - it.heard_at <= 30s and not it.is_lost and not it.is_away
+  })
 }
 
 fn Machine.obey(edit self, orders: Orders) {
@@ -218,6 +230,8 @@ fn World.audit(self) {
       expect machine.is_draining and machine.reports.last()?.held.is_empty() == true
     }
   }
+
+  @audit_windows()
 }
 
 data Underway { source: Text, target: Text, to_come: Int }
@@ -235,6 +249,8 @@ type Upset =
   | forgotten
 
 fn World.upset(edit self, at: Int) {
+  if @has_planned_work and @rng.below(3) == 0 { return @open_or_close_window(at) }
+
   name = copy @machines[at].name
   shard = "s{@rng.below(10)}"
   match Upset.all[@rng.below(Upset.all.size)] {
@@ -285,6 +301,11 @@ fn World.send_late(edit self, name: Str, report: Report) {
 fn World.give_up_on(edit self, at: Int) {
   name = copy @machines[at].name
   node = @state.nodes.get(name) else return
+  if @in_maintenance(@machines[at]) {
+    @machines[at].is_away = true
+    return @change(state => { _ = silence.mark_away(edit state, name, node.sequence) })
+  }
+
   @machines[at].is_lost = true
   @change(state => { _ = silence.give_up_on(edit state, name, node.sequence) })
 }
@@ -299,6 +320,7 @@ fn World.remove(edit self, at: Int) {
 
   if machine.is_lost {
     @machines[at].is_draining = false
+    @windows.retain(it => it != :node(machine.name))
     if @rng.choice(machine.reports) is some(late) { @send_late(machine.name, late) }
   }
 }
@@ -382,6 +404,7 @@ test "shards that compete for slots get them in order, and then the disks are ev
 ) {
   set_time_limit(120s)
   var world = World(seed)
+  world.has_planned_work = each(false, true)
   for _ in 0..25 {
     world.now += 1s
     for at in 0..7 {
@@ -468,5 +491,113 @@ test "shards that can't be read never keep the others from being repaired or dra
   while not readable.all(name => world.is_well_placed(name)) {
     expect world.now < deadline
     world.pass_two_minutes()
+  }
+}
+
+// ## Planned work
+
+fn Wish.floor(self) -> Int {
+  if @copies <= 2 { 1 } else { 2 }
+}
+
+fn Machine.is_in(self, scope: Scope) -> Bool {
+  scope == :node(@name) or scope == :rack(@reported_rack())
+}
+
+fn World.in_maintenance(self, machine: Machine) -> Bool { @windows.any(it => machine.is_in(it)) }
+
+fn World.racks_outside(self, machines: [Machine]) -> Set<Text> {
+  Set.of(machines.filter(it => not @in_maintenance(it)).map(it => it.reported_rack()))
+}
+
+fn World.meets_floor(self, shard: Str) -> Bool {
+  @racks_outside(@holders_in_reach(shard)).size >= @shards[shard].floor()
+}
+
+fn World.is_ready(self, scope: Scope) -> Bool {
+  readiness.of(@state, scope.nodes(@state), @now).is_ready
+}
+
+fn World.open_or_close_window(edit self, at: Int) {
+  machine = copy @machines[at]
+  if not @state.nodes.has(machine.name) { return }
+  if @windows.first_where(it => machine.is_in(it)) is some(open) { return @close_window(copy open) }
+
+  scope: Scope = if @rng.below(2) == 0 {
+    :node(machine.name)
+  } else {
+    :rack(machine.reported_rack())
+  }
+
+  @windows.push(scope)
+  end = @now + 168h
+  @change(state => maintenance.set_window(edit state, scope, end))
+}
+
+fn World.close_window(edit self, scope: Scope) {
+  @windows.retain(it => it != scope)
+  @change(state => maintenance.set_window(edit state, scope, none))
+}
+
+// The machines of every ready window could be switched off at once.
+fn World.audit_windows(self) {
+  ready = @windows.filter(scope => @is_ready(scope))
+  for machine in @machines.filter(it => not it.is_lost and ready.any(scope => it.is_in(scope))) {
+    for name in machine.vouched_for {
+      // The service knows nothing of a shard that was registered after the report.
+      if @state.shards.get(name)?.replicas.has(machine.name) == true { expect @meets_floor(name) }
+    }
+  }
+}
+
+// A shard has its floor, or else no disk could help.
+fn World.keeps_floor(self, name: Str) -> Bool {
+  holders = @machines.filter(it => it.held.has(name))
+  racks = @racks_outside(holders)
+  holders.is_empty() or @meets_floor(name) or @machines.all(it => {
+    it.is_draining or @in_maintenance(it) or racks.has(it.rack) or @free(it) < @shards[name].size
+  })
+}
+
+test "windows are safe through any trouble, shards get their floors, and then all their copies" (
+  seed: u32,
+) {
+  set_time_limit(120s)
+  var world = World(seed)
+  world.has_planned_work = true
+  world.run_roughly()
+  shards = world.shards.filter((_, it) => it.is_registered).keys()
+  expect world.settles() and shards.all(name => world.keeps_floor(name))
+
+  for scope in copy world.windows { world.close_window(scope) }
+  expect world.settles() and shards.all(name => world.is_well_placed(name))
+}
+
+test "planned work alone copies just what the floors lack" (seed: u32) {
+  set_time_limit(120s)
+  var world = World(seed)
+
+  // The disks are too large to need evening out, and four racks give every shard its copies.
+  for at, edit machine in world.machines {
+    machine.capacity = 100_000
+    machine.rack = "r{at % 4}"
+  }
+
+  expect world.settles()
+  for _ in 0..30 {
+    world.now += 10s
+    if world.rng.below(3) == 0 { world.open_or_close_window(world.rng.below(7)) }
+    for at in 0..7 {
+      world.work(at)
+      world.check_in(at, loses_reply: false)
+    }
+
+    world.commit(world.propose())
+    world.audit()
+    for row in world.state.shards.all() {
+      fetches = row.value().replicas.count((_, it) => it.status is :fetching(_))
+      met = world.racks_outside(world.holders_in_reach(row.key())).size
+      expect fetches <= max(world.shards[row.key()].floor() - met, 0)
+    }
   }
 }

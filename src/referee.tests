@@ -80,7 +80,8 @@ pub fn judge_round(state: State, limits: Limits, now: Moment, proposals: [Propos
 
 fn Referee.judge_repair(self, repair: Proposal) {
   sheet = @sheets[repair.shard]
-  expect @is_short(sheet)
+  expect @is_short(sheet) and @could_take(sheet, repair.target)
+  expect @sources(sheet).has(repair.source)
   for _, other in @sheets {
     goes_first =
       @rank(other) < @rank(sheet) or (@defers(repair.source, sheet) and not other.is_failing())
@@ -96,36 +97,47 @@ fn Referee.judge_repair(self, repair: Proposal) {
 
 fn Referee.start(edit self, proposal: Proposal) {
   danger = @danger(@sheets[proposal.shard])
+  replaced = if proposal.is_move {
+    some(proposal.source)
+  } else {
+    @replaced_by(@sheets[proposal.shard], proposal.target)
+  }
+
   edit sheet = @sheets[proposal.shard]
   sheet.turns.push(danger)
   transfer = Transfer { source: proposal.source, is_move: proposal.is_move, advanced_at: @now }
   sheet.copies[proposal.target] = :fetching(transfer)
-  if proposal.is_move { sheet.copies[proposal.source] = :spare }
+  if replaced is some(node) { sheet.copies[node] = :spare }
 }
 
 // ## Repairs
 
-fn Referee.racks(self, sheet: Sheet, counts: fn(Status) -> Bool) -> Set<Text> {
-  Set.of(sheet.copies.filter((_, it) => counts(it)).keys().map(node => copy @nodes[node].rack))
+fn Referee.racks(self, sheet: Sheet, counts: fn(Text, Status) -> Bool) -> Set<Text> {
+  Set.of(sheet.copies.filter(counts).keys().map(node => copy @nodes[node].rack))
 }
 
 fn Referee.planned_racks(self, sheet: Sheet) -> Set<Text> {
-  @racks(sheet, it => it is :kept | :fetching(_))
+  @racks(sheet, (_, it) => it is :kept | :fetching(_))
 }
 
-fn Referee.is_short(self, sheet: Sheet) -> Bool { @planned_racks(sheet).size < sheet.wanted }
+fn Referee.is_short(self, sheet: Sheet) -> Bool {
+  @planned_racks(sheet).size < sheet.wanted or @racks_outside(sheet).size < sheet.floor()
+}
 
 const only_draining = 100
 
 // The lower, the worse.
 fn Referee.danger(self, sheet: Sheet) -> Int {
-  racks = @racks(sheet, it => it is :kept | :spare | :fetching(_)).size
+  racks = @racks(
+    sheet,
+    (node, it) => it is :kept | :spare | :fetching(_) and not @nodes[node].is_away,
+  ).size
   if racks < sheet.wanted { racks } else { only_draining }
 }
 
 fn Referee.rank(self, sheet: Sheet) -> (Int, Int, Int, Int, Text) {
   danger = @danger(sheet)
-  complete = @racks(sheet, it => it is :kept | :spare).size
+  complete = @racks(sheet, (node, it) => it is :kept | :spare and not @nodes[node].is_away).size
   failed = sheet.failures.values().sum() / 2
   (danger, sheet.turns.count(it => it == danger), complete, failed / 3, sheet.name)
 }
@@ -144,21 +156,41 @@ fn Referee.may_defer(self, source: Str, sheet: Sheet) -> Bool {
 }
 
 fn Referee.is_up(self, node: Str) -> Bool {
-  not @nodes[node].is_lost and @now - @nodes[node].last_seen <= 30s
+  not @nodes[node].is_lost and not @nodes[node].is_away and @now - @nodes[node].last_seen <= 30s
 }
 
 fn Referee.sources(self, sheet: Sheet) -> List<Text> {
-  sheet.copies.filter((node, it) => it is :kept | :spare and @is_up(node)).keys()
+  holders = sheet.copies.filter((node, it) => it is :kept | :spare and @is_up(node)).keys()
+  outside = holders.filter(node => not @nodes[node].in_maintenance)
+  if @racks(sheet, (node, _) => outside.has(node)).size >= sheet.floor() {
+    outside
+  } else {
+    holders
+  }
 }
 
 // Whether the node could take a copy, once it has a free slot.
 fn Referee.could_take(self, sheet: Sheet, node: Str) -> Bool {
-  promised = @transfers().filter(it => it.target == node).sum(it => it.size - it.copied)
+  @has_place_for(sheet, node) and @has_room(node, sheet.size)
+}
+
+fn Referee.has_place_for(self, sheet: Sheet, node: Str) -> Bool {
+  if not @is_open_to(sheet, node) { return false }
+
+  rack = @nodes[node].rack
+  not @planned_racks(sheet).has(rack) or (not @racks_outside(sheet).has(rack) and @replaces(sheet))
+}
+
+fn Referee.is_open_to(self, sheet: Sheet, node: Str) -> Bool {
   @is_up(node)
     and not @nodes[node].is_draining
+    and not @nodes[node].in_maintenance
     and not sheet.copies.has(node)
-    and not @planned_racks(sheet).has(@nodes[node].rack)
-    and promised + sheet.size <= @nodes[node].free_bytes
+}
+
+fn Referee.has_room(self, node: Str, size: Int) -> Bool {
+  promised = @transfers().filter(it => it.target == node).sum(it => it.size - it.copied)
+  promised + size <= @nodes[node].free_bytes
 }
 
 fn Referee.waits_for_a_slot(self, sheet: Sheet) -> Bool {
@@ -207,7 +239,7 @@ fn Referee.waits_behind_failing(self, sheet: Sheet) -> Bool {
 // The node hasn't room for this shard as well as all the more endangered ones that could use it.
 fn Referee.may_be_saving_room(self, node: Str, sheet: Sheet) -> Bool {
   ahead = @waiting_ahead_of(sheet).filter(it => @could_take(it, node))
-  not @could_take(Sheet { ..sheet, size: sheet.size + ahead.sum(it => it.size) }, node)
+  not @has_room(node, sheet.size + ahead.sum(it => it.size))
 }
 
 data Underway { source: Text, target: Text, size: Int, copied: Int }
@@ -227,6 +259,37 @@ fn Referee.transfers(self) -> List<Underway> {
 
 fn Referee.fetches(self, node: Str) -> Int { @transfers().count(it => it.target == node) }
 fn Referee.sends(self, node: Str) -> Int { @transfers().count(it => it.source == node) }
+
+// ## Keeping the floor
+
+fn Sheet.floor(self) -> Int {
+  if @wanted <= 2 { 1 } else { 2 }
+}
+
+// The racks where the plan has a copy outside maintenance.
+fn Referee.racks_outside(self, sheet: Sheet) -> Set<Text> {
+  @racks(sheet, (node, it) => it is :kept | :fetching(_) and not @nodes[node].in_maintenance)
+}
+
+// The plan lacks its floor, and no ordinary repair can help.
+fn Referee.replaces(self, sheet: Sheet) -> Bool {
+  if @racks_outside(sheet).size >= sheet.floor() { return false }
+
+  planned = @planned_racks(sheet)
+  planned.size == sheet.wanted or not @nodes.any((name, node) => {
+    @is_open_to(sheet, name) and not planned.has(node.rack) and @has_room(name, sheet.size)
+  })
+}
+
+// If the target is on a new rack, it makes no difference here which copy leaves a full plan.
+fn Referee.replaced_by(self, sheet: Sheet, target: Str) -> Text? {
+  leaving = sheet.copies.filter((node, it) => it is :kept and @nodes[node].in_maintenance).keys()
+  if leaving.first_where(node => @nodes[node].rack == @nodes[target].rack) is some(neighbor) {
+    return neighbor
+  }
+
+  if @planned_racks(sheet).size == sheet.wanted { leaving[0] } else { none }
+}
 
 // ## A disk that fills
 
@@ -277,6 +340,8 @@ fn Referee.allows_move(self, sheet: Sheet, source: Str, target: Str) -> Bool {
   @fullness(source, 0) - @fullness(target, 0) > 100_000_000
     and @fullness(target, sheet.size) <= @fullness(source, -sheet.size)
     and @could_take(rest, target)
+    and not @planned_racks(rest).has(@nodes[target].rack)
+    and not @nodes[source].in_maintenance
     and @sends(source) == 0
     and @fetches(target) == 0
     and 2 * @transfers().size < @limits.transfers
