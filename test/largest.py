@@ -1,12 +1,12 @@
 #!/usr/bin/env python3
 """Sends the largest check-in that's allowed, and takes a full node through each change that
 touches all of its shards. COPIES=16 tries the largest rows too, which takes longer."""
-import os, sys, time
+import os, sys
 from concurrent.futures import ThreadPoolExecutor
 
 sys.dont_write_bytecode = True
 sys.path.insert(0, os.path.join(os.path.dirname(__file__), "support"))
-from service import Service, wait_until
+from service import Service, timed, wait_until
 
 COPIES = int(os.environ.get("COPIES", 3))
 SIZE, FREE = 1 << 40, (1 << 53) - 1
@@ -18,13 +18,6 @@ def names(prefix, count):
 
 shards, nodes = names("s", 25_000), names("n", COPIES + 1)
 first, extra = nodes[0], nodes[-1]
-
-
-def timed(what, action):
-    start = time.monotonic()
-    result = action()
-    print(f"{what}: {time.monotonic() - start:.2f} s")
-    return result
 
 
 with Service(nodes, GRACE_SECONDS="3600") as service:

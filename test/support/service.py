@@ -13,6 +13,13 @@ def wait_until(what, condition, seconds=60):
         time.sleep(0.1)
 
 
+def timed(what, action):
+    start = time.monotonic()
+    result = action()
+    print(f"{what}: {time.monotonic() - start:.2f} s")
+    return result
+
+
 class Service:
     def __init__(self, nodes, **settings):
         self.env = os.environ | settings | {
