@@ -2,6 +2,7 @@
 import tasks
 import server/rules
 import ./node { Node }
+import ./shard { is_marked }
 import ./state { State, database }
 
 // What a window is for.
@@ -53,7 +54,21 @@ pub fn set_window(edit state: State, scope: Scope, end: Moment?) {
 }
 
 fn mark_nodes(edit state: State, nodes: [Text], in_maintenance: Bool) {
-  for name in nodes {
+  claim identical(state, State { ..old state, nodes: state.nodes })
+  claim every name: Text {
+    has_mark(nodes.has(name), in_maintenance, (old state).nodes.row(name), state.nodes.row(name))
+  }
+
+  for done, name in nodes {
+    invariant every key: Text {
+      has_mark(
+        nodes[..done].has(key),
+        in_maintenance,
+        (old state).nodes.row(key),
+        state.nodes.row(key),
+      )
+    }
+
     _ = state.nodes.update(name, node => {
       node.in_maintenance = in_maintenance
       if not in_maintenance { node.maintenance_ends += 1 }
@@ -61,8 +76,45 @@ fn mark_nodes(edit state: State, nodes: [Text], in_maintenance: Bool) {
   }
 }
 
+spec fn has_mark(is_named: Bool, in_maintenance: Bool, was: Node?, now: Node?) -> Bool {
+  if is_named and was is some(before) {
+    now is some(after)
+      and after == Node { ..before, in_maintenance, maintenance_ends: after.maintenance_ends }
+  } else {
+    now == was
+  }
+}
+
 fn mark_copies(edit state: State, nodes: [Text], in_maintenance: Bool) {
-  for name in state.shards_on_any(nodes) {
+  claim identical(state, State { ..old state, shards: state.shards })
+  claim every name: Text {
+    every node: Text {
+      is_marked(
+        nodes.has(node),
+        in_maintenance,
+        (old state).copy_of(name, node),
+        state.copy_of(name, node),
+      )
+    }
+  }
+
+  names = state.shards_on_any(nodes)
+  for name in names {
+    invariant every key: Text {
+      if names.has(key) and not _rest.has(key) {
+        every node: Text {
+          is_marked(
+            nodes.has(node),
+            in_maintenance,
+            (old state).copy_of(key, node),
+            state.copy_of(key, node),
+          )
+        }
+      } else {
+        identical(state.shards.row(key), (old state).shards.row(key))
+      }
+    }
+
     _ = state.shards.update(name, shard => shard.set_maintenance(nodes, in_maintenance))
   }
 }

@@ -128,21 +128,62 @@ pub fn start_transfer(edit state: State, proposal: Proposal, limits: Limits, now
 
   responsive = state.responsive_holders(shard, now)
   if not shard.may_be_sent_by(source.name, responsive) { return false }
-  if proposal.is_move {
-    if source.in_maintenance { return false }
-    if not shard.is_at_rest(responsive) { return false }
-    shard.make_way(source.name)
-  } else if shard.replaced_from(target.rack) is some(replaced) {
-    shard.make_way(replaced)
+  if proposal.is_move and (source.in_maintenance or not shard.is_at_rest(responsive)) {
+    return false
   }
 
-  if shard.planned_count() >= shard.wanted or not shard.sources().has(source.name) { return false }
+  if not make_place(edit shard, proposal, target.rack) { return false }
   if target.obstacle_to(shard, limits) is not none { return false }
 
   holder = Holder { node: target.name, rack: target.rack }
   shard.start_fetch(holder, source.name, proposal.is_move, now)
   state.shards.put(proposal.shard, shard)
   true
+}
+
+// Takes any copy that's being moved or replaced out of the plan. Returns whether the plan then has
+// a place for the new one.
+fn make_place(edit shard: Shard, proposal: Proposal, rack: Str) -> Bool {
+  proved require if proposal.is_move {
+    shard.planned_count() == shard.wanted
+      and every _, it in shard.replicas { it.status is :missing | :kept }
+  }
+
+  claim result == has_place_for(old shard, proposal, rack)
+  claim if result {
+    shard.planned_count() < shard.wanted
+      and not shard.plans_on(rack)
+      and shard.sources().has(proposal.source)
+      and not shard.replicas.has(proposal.target)
+  }
+
+  claim shard.size == old shard.size and shard.wanted == old shard.wanted
+  claim shard.planned_count() >= (old shard).planned_count() - 1
+  claim if result {
+    every node: Text { gives_way(old shard, shard, node, proposal, rack) }
+  }
+
+  claim if result {
+    shard.replicas.count((_, it) => it.status is :fetching(_) | :canceled(_))
+      == (old shard).replicas.count((_, it) => it.status is :fetching(_) | :canceled(_))
+  }
+
+  claim if result {
+    shard.replicas.count(
+      (_, r) => r.status is :fetching(it) | :canceled(it) and it.source == proposal.source
+    )
+      == (old shard).replicas.count(
+        (_, r) => r.status is :fetching(it) | :canceled(it) and it.source == proposal.source
+      )
+  }
+
+  if shard.replicas.has(proposal.target) or not shard.sources().has(proposal.source) {
+    return false
+  }
+
+  leaving = if proposal.is_move { some(proposal.source) } else { shard.replaced_from(rack) }
+  if leaving is some(node) { shard.make_way(node) }
+  shard.planned_count() < shard.wanted and not shard.plans_on(rack)
 }
 
 // Starts those that are still allowed.
@@ -201,8 +242,7 @@ spec fn is_settled(shard: Shard, state: State, now: Moment) -> Bool {
   }
 }
 
-// The target has all of the shard still to fetch. A move makes its source's copy spare. A repair
-// does that only to a replaceable one that's in its way, and no other copy is touched.
+// The target has all of the shard still to fetch, and at most one other copy has left the plan.
 spec fn records(was: Shard, shard: Shard, proposal: Proposal, rack: Str) -> Bool {
   shard.size == was.size
     and shard.wanted == was.wanted
@@ -214,16 +254,20 @@ spec fn records(was: Shard, shard: Shard, proposal: Proposal, rack: Str) -> Bool
     and transfer.is_move == proposal.is_move
     and transfer.copied == 0
     and every node: Text {
-      if node == proposal.source and proposal.is_move {
-        was.replicas.get(node) is some(it)
-          and shard.replicas.get(node) == Replica { ..it, status: :spare }
-      } else if node != proposal.target and shard.replicas.get(node) != was.replicas.get(node) {
-        not proposal.is_move
-          and was.replicas.get(node) is some(it)
-          and is_replaceable(was, it)
-          and (it.rack == rack or was.planned_count() == was.wanted)
-          and shard.replicas.get(node) == Replica { ..it, status: :spare }
-      }
+      node == proposal.target or gives_way(was, shard, node, proposal, rack)
     }
     and shard.planned_count() >= was.planned_count()
+}
+
+// A move makes its source's copy spare. A repair does that only to a replaceable one that's in its
+// way, and no other copy is touched.
+spec fn gives_way(was: Shard, shard: Shard, node: Str, proposal: Proposal, rack: Str) -> Bool {
+  it = was.replicas.get(node) else return not shard.replicas.has(node)
+  is_spare = shard.replicas.get(node) == Replica { ..it, status: :spare }
+  if proposal.is_move {
+    if node == proposal.source { is_spare } else { shard.replicas.get(node) == it }
+  } else {
+    is_in_the_way = it.rack == rack or was.planned_count() >= was.wanted
+    shard.replicas.get(node) == it or (is_spare and is_replaceable(was, it) and is_in_the_way)
+  }
 }

@@ -189,6 +189,10 @@ pub fn Shard.blocks(self, node: Str, responsive: [Text]) -> Bool {
 
 // Whether the copy gives the floor a rack that it can't do without, while any is in maintenance.
 fn Shard.floor_needs(self, node: Str, responsive: [Text]) -> Bool {
+  claim if result {
+    @replicas.get(node)?.in_maintenance == false and any _, it in @replicas { it.in_maintenance }
+  }
+
   replica = @replicas.get(node) else return false
   if replica.in_maintenance or not @replicas.any((_, it) => it.in_maintenance) { return false }
 
@@ -223,6 +227,18 @@ pub fn Shard.bars_rack(self, rack: Str, is_replacing: Bool) -> Bool {
 
 // The copy that has to leave the plan, for the floor to get a new one on this rack.
 pub fn Shard.replaced_from(self, rack: Str) -> Text? {
+  claim if result is some(node) {
+    @may_replace()
+      and @replicas.get(node) is some(it)
+      and it.is_replaceable()
+      and (it.rack == rack or @planned_count() >= @wanted)
+  }
+
+  claim if @may_replace() and @planned_count() >= @wanted { result is not none }
+  claim every node, it in @replicas {
+    if @may_replace() and it.is_replaceable() and it.rack == rack { result == node }
+  }
+
   if not @may_replace() { return none }
 
   for node, it in @replicas {
@@ -328,6 +344,10 @@ pub fn Shard.is_at_rest(self, responsive: [Text]) -> Bool {
 
 // Takes a copy out of the plan, as before the `start_fetch` that moves or replaces it.
 pub fn Shard.make_way(edit self, node: Str) {
+  claim @planned_count()
+    == (old self).planned_count()
+      - if (old @replicas).get(node)?.is_planned() == true { 1 } else { 0 }
+
   replica = @replicas.get(node) else return
   @replicas[node] = Replica { ..replica, status: out_of_plan(replica.status) }
 }
@@ -564,6 +584,17 @@ pub fn Shard.decide_drop(edit self, node: Str, responsive: [Text]) -> Bool {
     any other, it in @replicas { other != node and it.is_complete() and responsive.has(other) }
   }
 
+  // Nor does it take a rack from a floor that's short, while any copy is in maintenance.
+  claim if result and any _, it in @replicas { it.in_maintenance } {
+    @replicas.get(node) is some(dropped)
+      and (dropped.in_maintenance or any other, it in @replicas {
+        stays(it, responsive.has(other))
+          and (@wanted < 3 or it.rack == dropped.rack or any third, its in @replicas {
+            stays(its, responsive.has(third)) and its.rack != it.rack
+          })
+      })
+  }
+
   // The copy that goes is never counted toward another drop.
   claim result == (@replicas.get(node)?.status is some(:dropping))
 
@@ -587,6 +618,10 @@ pub fn Shard.decide_drop(edit self, node: Str, responsive: [Text]) -> Bool {
   @replicas[node] = replica
   if not can_go { replan(edit @replicas, @wanted) }
   can_go
+}
+
+spec fn stays(replica: Replica, is_responsive: Bool) -> Bool {
+  replica.status is :kept | :spare and not replica.in_maintenance and is_responsive
 }
 
 // The order in which copies get a place in the plan.

@@ -70,6 +70,24 @@ ShardIndexes is store.Indexes<Text, Shard> {
 
     is_short = shard.replicas.count((_, it) => it.status is :kept and not it.is_away) < shard.wanted
     for node, replica in shard.replicas {
+      invariant every key: Text {
+        @kept_on.has(key)
+          == ((old @kept_on).has(key)
+            or (not _rest.has(key) and status_on(shard, key) is some(:kept)))
+      }
+
+      invariant every key: Text {
+        @unsettled_on.has(key)
+          == ((old @unsettled_on).has(key)
+            or (not _rest.has(key) and status_on(shard, key) is not (none | some(:kept))))
+      }
+
+      invariant every key: Text {
+        @transfers_to.has(key)
+          == ((old @transfers_to).has(key)
+            or (not _rest.has(key) and transfer_to(shard, key) is not none))
+      }
+
       if replica.status is :kept {
         @kept_on.add_amount(node, shard.size)
       } else {
