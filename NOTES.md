@@ -100,6 +100,7 @@
   `spare` copies on separate racks, on `up` nodes outside maintenance, even draining ones.
 - A shard whose floor isn't met *blocks* each node in maintenance that has a complete copy. That
   includes a `dropping` copy, whose order may never have arrived, but not a lost node's `missing` one.
+- A shard that's registered after a node's last check-in doesn't block that node until its next.
 - A canceled transfer keeps a window from being `ready` until its target has stopped, or is lost or away.
 - A node in maintenance gets no fetches, and its unfinished ones are canceled with no failure counted.
   It starts only the sends of shards that block it. It takes no part in evening out, though its shards'
@@ -110,8 +111,11 @@
   was only `silent` at the end stays `silent` meanwhile. A window doesn't bring a lost node back.
 - A plan with fewer than its floor outside maintenance takes spare copies outside maintenance first,
   and then ordinary repairs. A copy in maintenance is replaced only if the plan is full, or an ordinary
-  repair has nowhere to go. A busy target is waited for.
+  repair has nowhere to go. A busy target is waited for, and a silent one isn't.
+- `why` shows `rack_taken` for the neighbors of a copy in maintenance, unless a replacement is due. Its
+  `copies_to_place` is what the plan lacks in all or outside maintenance, whichever is more.
 - A replaced copy stays `kept` until its replacement starts. It's the one on the target's rack, if
-  there is one. If the floor stops needing an unfinished replacement, that's canceled.
+  there is one. An unfinished replacement is canceled once the plan would have its floor outside
+  maintenance without it, as when a window ends or an ordinary repair starts.
 - The floor *needs* a copy outside maintenance if the other copies don't meet it, and none of those
   that count toward it is on that copy's rack.

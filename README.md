@@ -2,7 +2,8 @@
 
 An HTTP service that tells storage nodes which shard copies to fetch or drop. It keeps each shard's
 copies on separate racks, rebuilds what a silent node held, most endangered first, and evens out
-full disks within transfer limits. It never touches the data: nodes copy from each other.
+full disks within transfer limits. Operators can announce planned work, so that it waits for those
+nodes instead. It never touches the data: nodes copy from each other.
 
 ## Running it
 
@@ -73,10 +74,11 @@ The service's guarantees rest on nodes keeping to these:
 | `GET /shards/NAME/why` | Get a `verdict` and a `message`, with each node's room and `obstacle` |
 | `DELETE /shards/NAME` | Forget a shard. Its copies stay on the disks |
 | `GET /queue` | List the shards that need a copy, the most endangered first |
-| `GET /nodes`, `GET /nodes/NAME` | See each node's `health` (`up`, `silent` or `lost`), space and transfers |
+| `GET /nodes`, `GET /nodes/NAME` | See each node's `health` (`up`, `silent`, `away` or `lost`), space, transfers and any `maintenance_until` |
 | `PUT /nodes/NAME/drain`, `DELETE /nodes/NAME/drain` | Start or stop emptying a node. It can be switched off once it's `drained` |
 | `GET /nodes/NAME/pending` | List the shards on their way to or off a node, such as those that hold up a drain |
 | `DELETE /nodes/NAME` | Remove a lost node |
+| `PUT`, `GET` or `DELETE` on `/nodes/NAME/maintenance` or `/racks/NAME/maintenance` | Open, read or end a window of planned work |
 
 A list has `items`, and `next` unless it's the last page. Pass that as `?from=`, with a `limit` of up
 to 1,000. `GET /healthz` needs no token.
@@ -84,13 +86,35 @@ to 1,000. `GET /healthz` needs no token.
 A copy is `kept` or `fetching` if it's in its shard's *plan*, the copies that are meant to stay.
 Otherwise it's `spare` (complete), `dropping`, `canceled` (unfinished) or `missing` (on a lost node).
 
-A node's obstacle is the first of `lost`, `draining`, `has_copy`, `rack_taken`, `no_room`,
-`too_many_shards`, `silent` and `busy`.
+A node's obstacle is the first of `lost`, `draining`, `maintenance`, `has_copy`, `rack_taken`,
+`no_room`, `too_many_shards`, `silent` and `busy`.
 
 A name has up to 128 letters, digits, `.`, `_` and `-`, and doesn't begin with `.`. A shard has up to
 1 TiB and 16 copies. Fetches never take a node past 20,000 shards. Your own writes may, and it then
 gets no fetches, but still sends, drops and drains. A report of over 25,000 held shards gets 400.
 200,000 shards with three copies each, on 120 nodes, took under 300 MB.
+
+## Switching nodes off
+
+Open a window, of up to 604,800 seconds. Another `PUT` replaces its end.
+
+    curl -X PUT $api/racks/a/maintenance --oauth2-bearer [REDACTED] \
+      --json '{"seconds": 3600}'
+
+    {"until": "2027-01-07T10:00:00Z", "ready": false, "blocking_shards": 1, "blocking": ["s1"]}
+
+Switch the nodes off once a `GET` says `ready`. Each shard that they hold then has its *floor*
+elsewhere: two copies on separate racks if it wants three or more, and otherwise one. The service
+makes just the copies that this takes. `blocking` names the first 100 shards that lack their floor,
+and `why` says what holds each one up. `ready` also waits for the nodes' transfers to end. It goes by
+their last check-ins, and turns false again if a node that it relies on falls silent.
+
+A node that's off becomes `away`, and its copies aren't rebuilt. If it hasn't returned a grace period
+after its maintenance ends, it's lost as usual.
+
+Opening or ending a window is one change, which check-ins wait for. For 40 nodes with 100,000 shards
+it took about two seconds. With 16 copies and the longest names it took under eight, and doubled the
+memory in use, to 2.6 GB.
 
 ## How the rules are checked
 
@@ -98,13 +122,20 @@ NOTES.md has the rules in full.
 
 **Proved,** taking the store's word for what it saves and finds:
 - **Racks.** No shard's plan has two nodes that last reported the same rack. Every route and
-  background task keeps each copy's rack and draining mark equal to its node's, provided that they
-  were equal in the data that the service started with, as they are in a new one.
+  background task keeps each copy's rack and *marks* (draining, in maintenance and away) equal to its
+  node's, provided that they were equal in the data that the service started with, as they are in a
+  new one.
 - **Drops.** Each drop in a check-in's reply, new or repeated, leaves all of the shard's wanted
   copies complete and in its plan, on other nodes that checked in during the last 30 seconds and
-  aren't lost. The function that decides says yes to a spare copy whenever that's so. That it's asked
-  about every such copy is only tested. The 30 seconds are by the machine's clock, and allowing for
-  one that's set back is only tested.
+  aren't lost or away. While a shard has a copy in maintenance, the function that decides takes no rack
+  that the floor needs. Otherwise it says yes to a spare copy whenever all the wanted ones are
+  confirmed like that, as it always does to one in maintenance. That it's asked about every such copy,
+  and holds no more back for the floor than it has to, are only tested. The 30 seconds are by the
+  machine's clock, and allowing for one that's set back is only tested.
+- **Ready windows.** A list of nodes is found ready exactly if no shard blocks those in maintenance, and
+  the running totals show no transfer to or from any. Each shard that the service knows those in
+  maintenance to hold then has its floor on `up` nodes outside maintenance. Listing a window's nodes,
+  and building the reply, are only tested.
 - **Who was heard from.** A check-in is refused, and changes nothing, exactly if its sequence is no
   higher than the last. Otherwise it marks that node alone as heard from, credits it with just the
   registered shards that it lists as held and not as being copied, and makes no other node's copy
@@ -112,9 +143,11 @@ NOTES.md has the rules in full.
   or forgets a sequence, even a removed node's.
 - **Starting a transfer.** A proposed transfer starts exactly when the rack, space and transfer limits
   allow it, both nodes are being heard from, and the source has a complete copy and the target has
-  none and isn't draining. A repair also needs a gap in the plan, and a move a shard with all its
-  copies settled. It's then recorded with its whole size to come, and takes one slot of each kind. A
-  refusal changes nothing, and no other code starts a transfer.
+  none and isn't draining or in maintenance. A source in maintenance sends only a shard that blocks
+  it, and never for a move. A move needs a shard with all its copies settled. A repair needs a gap in
+  the plan, or else replaces one copy in maintenance, in a plan with fewer than its floor outside. It's
+  then recorded with its whole size to come, and takes one slot of each kind. A refusal changes
+  nothing, and no other code starts a transfer.
   - This goes by the store's running totals. A node's count of fetches is proved to match the shards'
     rows. Its promised bytes, its sends and the cluster's transfers aren't, since the prover can't
     follow an index's sums. Those are checked on every change. Its count of shards is only tested.
@@ -132,6 +165,9 @@ NOTES.md has the rules in full.
   grace period old, and is given up on only if it hasn't checked in since. Its copies then leave their
   plans. A pause of the service adds at most two seconds to a silence. That a silent node is named in
   the end, and that the route notes reports that can't be saved, are only tested.
+  - A node isn't lost in maintenance, nor until the time noted for the end of that is a grace period
+    old. One that becomes away has no fetches left. That each end is noted, and that an away node's
+    sends end and its copies stay in their plans, are only tested.
 
 The proofs about a reply end at the response that `answer` in src/node_routes.stet builds. Sending it
 once the change is saved, and the JSON's spelling, are only tested. No proof covers a node that breaks
@@ -139,23 +175,26 @@ the protocol above.
 
 **Checked on every change,** which isn't saved if it fails (src/audit.stet):
 - A new drop, or one that's outstanding when its node checks in, leaves enough racks with a complete
-  copy on a node that was heard from in the last 30 seconds.
-- A copy becomes complete only when its own node checks in, and has its node's rack and draining mark.
+  copy on a node that was heard from in the last 30 seconds. It takes none that the floor needs.
+- A copy becomes complete only when its own node checks in, and has its node's rack and marks.
+- A node is marked as in maintenance just while it or its rack has a window.
 - A new fetch fits in its node's free space, along with the other promises.
 - Promised bytes and transfer counts move by just as much as the edited rows' transfers do.
 - A shard keeps its size, and a node's sequence never falls.
 
 **Only tested:** the order of repairs, that failing shards give way, evening out and its retries, that
 shards heal and drains finish, the rest of when a node is `drained`, the explanations, who may call
-what, and surviving crashes.
+what, and surviving crashes. So are that windows end on time, that spare copies and ordinary repairs
+come before replacements, and that planned work copies nothing while a floor is met.
 - src/planner.tests runs random clusters through outages, lost replies, late reports, moves between
   racks, disks that fill with other files, removed nodes and forgotten shards. It judges the orders by
   what's on the disks, and expects each cluster to heal and drain, even around shards that can't be read.
+  Some runs open and close windows too, and check `ready` and the floors after every step.
 - src/referee.tests judges every round of those runs: no shard goes ahead of a more endangered one that
   could have started, or takes the last room of one that's waiting. No repair is left out, and moves
   keep to their rules and aren't skipped. Which source and target a shard gets has only fixed examples.
   A failing shard is the exception to that order, and has to go last on a node that defers it.
 - The scripts in test/ run the built program, on a small cluster, on the largest check-in and with its
-  memory full.
+  memory full. slow/large_rack.py, which the gate doesn't run, takes a large rack through a window.
 
 To read the code, start with src/shard.stet, then src/check_in.stet and src/planner.stet.
