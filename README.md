@@ -128,10 +128,10 @@ NOTES.md has the rules in full.
 - **Drops.** Each drop in a check-in's reply, new or repeated, leaves all of the shard's wanted
   copies complete and in its plan, on other nodes that checked in during the last 30 seconds and
   aren't lost or away. While a shard has a copy in maintenance, the function that decides takes no rack
-  that the floor needs. Otherwise it says yes to a spare copy whenever all the wanted ones are
-  confirmed like that, as it always does to one in maintenance. That it's asked about every such copy,
-  and holds no more back for the floor than it has to, are only tested. The 30 seconds are by the
-  machine's clock, and allowing for one that's set back is only tested.
+  that the floor needs. Once all the wanted copies are confirmed, it says yes to a spare one that's in
+  maintenance, or whose shard has none there. That it's asked about every such copy, and holds no more
+  back for the floor than it has to, are only tested. The 30 seconds are by the machine's clock, and
+  allowing for one that's set back is only tested.
 - **Ready windows.** A list of nodes is found ready exactly if no shard blocks those in maintenance, and
   the running totals show no transfer to or from any. Each shard that the service knows those in
   maintenance to hold then has its floor on `up` nodes outside maintenance. Listing a window's nodes,
