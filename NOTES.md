@@ -1,10 +1,11 @@
 # Notes
 
 ## Open questions
-- **Should a drain wait for a window?** A draining node's copy meets a shard's floor, but can't be in
-  its plan. If the plan's copies are in maintenance, one is replaced so that the drain can finish. We
-  take that copy for the drain's, and not for planned work alone (rule 13). The alternative saves the
-  copy, and holds the drain up for as long as a week.
+- **Should an urgent shard go ahead of an ordinary one that has fewer copies?** The request was that
+  urgent shards go ahead of ordinary ones, but it didn't lift rule 5. So we keep that rule, and the mark
+  decides only between shards in equal danger. An ordinary shard's last copy still comes before an
+  urgent shard's third, and an ordinary repair before an urgent drain. The alternative gets indexes
+  their copies sooner, and leaves other shards on one disk for longer.
 
 ## Rules that always hold
 1. A node is told to drop a copy only when the shard has all its copies without that one: complete,
@@ -27,6 +28,8 @@
     hold with its floor.
 12. While a shard has a copy in maintenance, no drop takes one that its floor needs.
 13. Planned work alone never has a shard copied while its floor is met.
+14. With no urgent shards, every order is what it would be if there were no such mark.
+15. Marking or unmarking a shard that has all its copies has nothing fetched or dropped.
 
 ## Other rules
 - A copy may be handed to a neighbor in its rack, so long as the two never count as two. The outgoing
@@ -43,10 +46,11 @@
 - A node isn't lost while it sends new reports that the service can't save. A report that's refused
   as stale or malformed doesn't keep it from being lost.
 - A shard's danger is the number of racks that have a copy or are getting one. So every last copy
-  gets one transfer before any gets two. Ties go to fewer complete copies, and then by name. A
-  shard that's no safer after a transfer starts gets its next one after the others in equal danger.
+  gets one transfer before any gets two. Ties go to urgent shards, then to fewer complete copies, and
+  then by name. A shard that's no safer after a transfer starts gets its next one after the others
+  that have its danger and its mark.
 - After every third failed transfer since its last good one, a shard goes behind those that it ties
-  with. So shards that can't be read take turns, after the rest.
+  with and that have its mark. So shards that can't be read take turns, after the rest.
 - A shard is *failing* once it has three failed transfers since its last good one. For five minutes
   after that third failure, and after each later one, that transfer's source *defers* all failing
   shards: it gives its sending slots to every other repair and drain first, and isn't held back for
@@ -92,6 +96,17 @@
 - A shard can't be forgotten while a transfer of it is unfinished.
 - Lowering a transfer limit stops no transfer that has begun.
 
+## Urgent shards
+- `"urgent": null` gets 400, like anything else that isn't true or false.
+- Shards that need a copy only for a drain or for planned work are all in equal danger, so the urgent
+  ones go first however many copies each has.
+- A source and room are held back for a waiting urgent shard from ordinary ones in equal danger, as
+  they are from less endangered ones.
+- For rule 8, a failing urgent shard is deferred like any other, though it keeps its place in `/queue`.
+  Its room is saved only from less endangered shards.
+- When a disk can't fit all its fetches, a move's mark counts only if the shard has come to need that
+  copy, as when its source starts draining or another holder is lost.
+
 ## Planned work
 - A node is *in maintenance* while it, or the rack that it last reported, has a window. A window ends
   by the clock, even while the service is down, and setting the clock back later doesn't reopen it.
@@ -117,5 +132,7 @@
 - A replaced copy stays `kept` until its replacement starts. It's the one on the target's rack, if
   there is one. An unfinished replacement is canceled once the plan would have its floor outside
   maintenance without it, as when a window ends or an ordinary repair starts.
+- A drain doesn't wait for a window. If only a draining node's copy meets the floor, a copy in
+  maintenance is replaced, and the new one counts as the drain's (rule 13).
 - The floor *needs* a copy outside maintenance if the other copies don't meet it, and none of those
   that count toward it is on that copy's rack.
