@@ -1029,3 +1029,73 @@ test "two windows that are opened at once don't count on each other's copies" {
     expect replies.count(reply => reply.json_at("ready") == "true") == 1
   })
 }
+
+// ## Urgent shards
+
+// Registers a shard of 100 bytes, or changes its mark.
+fn mark(shard: Str, copies: Int, urgent: Bool) -> ignorable Reply {
+  body = json.object().put("size_bytes", 100).put("copies", copies).put("urgent", urgent).finish()
+  operator().put("/shards/{shard}", body)
+}
+
+fn mark_of(shard: Str) -> Text { operator().get("/shards/{shard}").json_at("urgent") }
+
+test "a shard keeps its mark until it's given another, even across a restart" {
+  with_server(() => {
+    created = mark("s", 2, urgent: true)
+    expect created.status() == 201 and created.json_at("urgent") == "true"
+    changed = register("s", 100, 3)
+    expect changed.status() == 200 and changed.json_at("urgent") == "true"
+
+    stop_for(0s)
+    expect mark_of("s") == "true"
+    for list in ["/shards", "/queue"] {
+      expect operator().get(list).json_at("items.0.urgent") == "true"
+    }
+
+    expect mark("s", 3, urgent: false).json_at("urgent") == "false" and mark_of("s") == "false"
+  })
+}
+
+test "a refused request marks nothing, and a forgotten shard's mark goes with it" {
+  with_server(() => {
+    expect register("t", 100, 2).json_at("urgent") == "false"
+    for (body, status) in [
+      (`{"size_bytes":100,"copies":2,"urgent":"yes"}`, 400),
+      (`{"size_bytes":100,"copies":2,"urgent":"true"}`, 400),
+      (`{"size_bytes":100,"copies":2,"urgent":1}`, 400),
+      (`{"size_bytes":100,"copies":2,"urgent":null}`, 400),
+      (`{"size_bytes":200,"copies":2,"urgent":true}`, 409),
+    ] {
+      expect operator().put("/shards/t", body).status() == status and mark_of("t") == "false"
+    }
+
+    expect mark("t", 2, urgent: true).json_at("urgent") == "true"
+    expect operator().delete("/shards/t").status() == 204
+    expect register("t", 100, 2).json_at("urgent") == "false"
+  })
+}
+
+test "marking or unmarking a shard that has its copies has nothing fetched or dropped" {
+  with_server(() => {
+    _ = register("s", 100, 2)
+    var site = Site(["a1 s", "b1 s", "c1"])
+    for urgent in [true, false] {
+      mark("s", 2, urgent)
+      expect listed("/queue") == [] and verdict("s") == "placed"
+      site.run_until(site.seconds + 60)
+      expect listed("/queue") == [] and verdict("s") == "placed" and site.orders == []
+    }
+  })
+}
+
+test "a mark and a change of copies that arrive at once are both kept" {
+  with_server(() => {
+    _ = register("s", 100, 2)
+    _ = simulate(only: [], () => tasks.map([true, false], is_marking => {
+      if is_marking { mark("s", 3, urgent: true) } else { register("s", 100, 3) }
+    }))
+
+    expect mark_of("s") == "true" and operator().get("/shards/s").int_at("copies") == 3
+  })
+}

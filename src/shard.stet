@@ -71,6 +71,7 @@ pub type Shard {
   // How often each node was at either end of a failed transfer, since one last succeeded.
   failures: Map<Text, Int> = Map(),
   pub readonly failed_at: Moment? = none,  // the latest failure, which older data doesn't have
+  pub readonly is_urgent: Bool = false,
 }
   // The plan never has two copies on one rack.
   claim racks_are_apart(@replicas)
@@ -136,6 +137,8 @@ pub fn Shard.set_wanted(edit self, wanted: CopyCount) {
   @wanted = wanted
   replan(edit @replicas, @wanted)
 }
+
+pub fn Shard.set_urgent(edit self, is_urgent: Bool) { @is_urgent = is_urgent }
 
 pub fn Shard.planned_count(self) -> Int {
   claim result == @replicas.count((_, it) => it.status is :kept | :fetching(_))

@@ -24,7 +24,14 @@ pub fn add_routes(edit router: http.Router<Text>) {
 }
 
 data ReplicaView is Json { node: Text, rack: Text, status: Text, source: Text?, copied_bytes: Int? }
-data ShardView is Json { name: Text, size_bytes: Int, copies: Int, placement: List<ReplicaView> }
+
+data ShardView is Json {
+  name: Text,
+  size_bytes: Int,
+  copies: Int,
+  urgent: Bool,
+  placement: List<ReplicaView>,
+}
 
 fn view_of(name: Str, shard: Shard) -> ShardView {
   placement = shard.replicas.map((node, replica) => {
@@ -38,7 +45,13 @@ fn view_of(name: Str, shard: Shard) -> ShardView {
     }
   })
 
-  ShardView { name, size_bytes: shard.size, copies: shard.wanted, placement }
+  ShardView {
+    name,
+    size_bytes: shard.size,
+    copies: shard.wanted,
+    urgent: shard.is_urgent,
+    placement,
+  }
 }
 
 fn show(_: Staff<Text>, request: Request, name: Name) -> ShardView {
@@ -82,7 +95,19 @@ fn why(_: Staff<Text>, request: Request, name: Name) -> Explanation {
   request.compute(() => explain.explain(state, shard, limits, now))
 }
 
-data Registration is Json { size_bytes: ShardSize, copies: CopyCount }
+data Registration { size_bytes: ShardSize, copies: CopyCount, urgent: Bool? }
+Registration is Json { null_is_none = false }
+
+fn Registration.apply_to(self, edit shard: Shard) {
+  claim shard.wanted == @copies and shard.is_replanned_from(old shard)
+  claim shard.is_urgent == (@urgent else old shard.is_urgent)
+
+  // A change of mark alone leaves every copy and transfer as it was.
+  claim if @copies == old shard.wanted { identical(shard.replicas, old shard.replicas) }
+
+  if @copies != shard.wanted { shard.set_wanted(@copies) }
+  if @urgent is some(is_urgent) { shard.set_urgent(is_urgent) }
+}
 
 fn register(caller: Staff<Text>, request: Request, name: Name, given: Registration) -> Response {
   // The store would let an operator use the last of the memory, which repairs need.
@@ -97,7 +122,7 @@ fn register(caller: Staff<Text>, request: Request, name: Name, given: Registrati
       fail error.conflict("the shard has {shard.size} bytes", code: "size_is_fixed")
     }
 
-    shard.set_wanted(given.copies)
+    given.apply_to(edit shard)
     state.shards.put(name, shard)
     http.json_of(status, view_of(name, shard))
   })
