@@ -2,7 +2,7 @@
 import json { Json }
 import ./drain
 import ./node { Node }
-import ./shard { Holder, Place, Shard, Sighting, Transfer, is_whole }
+import ./shard { Holder, Place, Shard, Sighting, Transfer, band_of, is_whole }
 import ./state { State }
 import ./units { Count, Name, max_shards_in_report, max_shards_per_node, max_transfers_per_node }
 
@@ -115,7 +115,7 @@ pub fn check_in(
   var (orders, wishes) = record_news(edit state, holder, news, now, uptime)
 
   // The disk may have filled since these were planned. The most endangered get what's left.
-  wishes.sort_by(wish => (wish.place.0, wish.is_move, wish.place))
+  wishes.sort_by(wish => (band_of(wish.place), wish.is_move, wish.place))
   places_left = max(max_shards_per_node - report.held.size, 0)
   (fitting, too_large) =
     split_by_room(wishes.map(wish => wish.fetch), report.free_bytes, places_left)

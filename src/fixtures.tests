@@ -11,6 +11,12 @@ pub fn register(edit state: State, names: [Str], size: ShardSize, wanted: CopyCo
   for name in names { state.shards.insert(name, Shard(size, wanted)) }
 }
 
+pub fn mark_urgent(edit state: State, names: [Str]) {
+  for name in names {
+    expect state.shards.update(name, shard => shard.set_urgent(true))
+  }
+}
+
 // Checks a node in with its next sequence number.
 pub fn hear(
   edit state: State,

@@ -1099,3 +1099,81 @@ test "a mark and a change of copies that arrive at once are both kept" {
     expect mark_of("s") == "true" and operator().get("/shards/s").int_at("copies") == 3
   })
 }
+
+// The cluster has one transfer slot. Each shard is registered as ordinary, and then some are
+// marked.
+fn with_one_slot(shards: [Str], copies: Int, urgent: [Str], scene: fn()) {
+  with_server(() => {
+    kill()
+    start(["MAX_TRANSFERS=1"])
+    for shard in shards { _ = register(shard, 100, copies) }
+    for shard in urgent { mark(shard, copies, urgent: true) }
+    scene()
+  })
+}
+
+// Returns the shards that b1, which joins empty, is told to fetch.
+fn Site.fetches_of_new_b1(edit self) -> List<Text> {
+  @disks["b1"] = []
+  @run_until(@seconds + 120)
+  @orders.filter_map(order => copy order.strip_prefix("b1 fetches "))
+}
+
+test "urgent shards are queued and fetched first, and a change of mark shows at once" {
+  with_one_slot(["p", "q", "r", "s"], 2, urgent: ["q", "s"], () => {
+    var site = Site(["a1 p q r s"])
+    expect listed("/queue") == ["q", "s", "p", "r"]
+    is_unmarked = each(false, true)
+    if is_unmarked { mark("q", 2, urgent: false) }
+    order = if is_unmarked { "s p q r" } else { "q s p r" }
+    expect listed("/queue").join(" ") == order
+    expect site.fetches_of_new_b1().join(" ") == order
+  })
+}
+
+test "a mark interrupts no running transfer" {
+  with_one_slot(["p", "q", "r"], 2, urgent: [], () => {
+    _ = check_in("a1", ["p", "q", "r"])
+    _ = check_in("b1", [])
+    wait_for_planner()
+    _ = orders_for("b1", [], [Progress { shard: "p", copied_bytes: 30 }])
+    mark("r", 2, urgent: true)
+    wait_for_planner()
+    orders = orders_for("b1", [], [Progress { shard: "p", copied_bytes: 60 }])
+    expect orders.fetch.map(it => it.shard) == ["p"] and orders.cancel == []
+
+    var site = Site(["a1 p q r", "b1 p"])
+    site.run_until(60)
+    expect site.orders == ["b1 fetches r", "b1 fetches q"]
+  })
+}
+
+test "an urgent shard goes first in a drain, and in planned work" {
+  with_one_slot(["p", "q"], 1, urgent: ["q"], () => {
+    var site = Site(["a1 p q"])
+    if each(false, true) {
+      open_window("nodes/a1")
+    } else {
+      _ = operator().put("/nodes/a1/drain", "")
+    }
+
+    expect listed("/queue") == ["q", "p"]
+    expect site.fetches_of_new_b1() == ["q", "p"]
+  })
+}
+
+test "a disk that can't fit all its fetches keeps the urgent one" {
+  with_server(() => {
+    _ = register("p", 100, 2)
+    mark("q", 2, urgent: true)
+    _ = check_in("a1", ["p", "q"])
+    _ = check_in("b1", [])
+    wait_for_planner()
+    expect orders_for("b1", []).fetch.size == 2
+
+    copying = ["p", "q"].map(shard => Progress { shard, copied_bytes: 10 })
+    orders = orders_for("b1", [], copying, free: 100)
+    expect orders.fetch.map(it => "{it.shard} {it.remaining_bytes}") == ["q 90"]
+    expect orders.cancel == ["p"]
+  })
+}

@@ -1,9 +1,12 @@
 // Proposes a new copy for each shard in the queue, the most endangered first.
 import ./placement { Load, Proposal }
 import ./round { Round }
-import ./shard { Shard, last_tier, tries_per_turn }
+import ./shard { Band, Shard, band_of, last_tier, tries_per_turn }
 
-// What shards that wait for a slot will need, which is held back from those in later tiers.
+// The queue's bands, in order. Tier 0 is left out, since it has nothing to copy from.
+const bands: List<Band> = List.filled_by(2 * last_tier, at => (1 + at / 2, at % 2 == 1))
+
+// What shards that wait for a slot will need, which is held back from those in later bands.
 data Reserved { sources: Set<Text> = Set(), bytes: Map<Text, Int> = Map() }
 
 fn Reserved.room_left(self, load: Load) -> Int { load.room() - (@bytes.get(load.name) else 0) }
@@ -61,14 +64,14 @@ pub fn propose_repairs(edit round: Round) -> Bool {
 fn sweep(edit round: Round, deferral: Deferral) -> Outcome {
   var outcome = Outcome {}, reserved = Reserved {}
 
-  // Tier 0 has nothing to copy from. A shard that gets a transfer comes up again in a later tier,
-  // or in another pass over this one, as when its new copy shares a rack with one that's leaving.
-  for tier in 1..=last_tier {
+  // A shard that gets a transfer comes up again in a later band, or in another pass over this one,
+  // as when its new copy shares a rack with one that's leaving.
+  for band in bands {
     var waiting_sources = Set<Text>(), needs_a_pass = true
     while needs_a_pass {
       needs_a_pass = false
       shards = copy round.draft.shards
-      for row in shards.all_by(it => it.queue).under(tier) {
+      for row in shards.all_by(it => it.queue).under(band) {
         if round.is_full() { return Outcome { has_backlog: true } }
 
         shard = row.value()
@@ -96,7 +99,7 @@ fn sweep(edit round: Round, deferral: Deferral) -> Outcome {
             }
 
             round.propose(Proposal { shard: row.key(), source, target })
-            if tier_of(round, row.key()) == tier { needs_a_pass = true }
+            if band_now(round, row.key()) == band { needs_a_pass = true }
           }
           :all_busy => {
             outcome.has_backlog = true
@@ -109,9 +112,9 @@ fn sweep(edit round: Round, deferral: Deferral) -> Outcome {
       }
     }
 
-    // Otherwise later tiers could take the source and the target in turns, and these would starve.
+    // Otherwise later bands could take the source and the target in turns, and these would starve.
     reserved.sources.add_all(waiting_sources)
-    if not queue_is_empty_after(round, tier) { reserve_room(round, tier, edit reserved) }
+    if not queue_is_empty_after(round, band) { reserve_room(round, band, edit reserved) }
   }
 
   outcome
@@ -124,13 +127,15 @@ fn waits_behind_failing(round: Round, shard: Shard) -> Bool {
   )
 }
 
-fn queue_is_empty_after(round: Round, tier: Int) -> Bool {
-  round.draft.shards.all_by(it => it.queue).from(tier + 1).limit(1).count() == 0
+fn queue_is_empty_after(round: Round, band: Band) -> Bool {
+  (tier, is_ordinary) = band
+  next: Band = if is_ordinary { (tier + 1, false) } else { (tier, true) }
+  round.draft.shards.all_by(it => it.queue).from(next).limit(1).count() == 0
 }
 
-// Gives each of the tier's waiting shards room for one copy, on the node that has the most left.
-fn reserve_room(round: Round, tier: Int, edit reserved: Reserved) {
-  for row in round.draft.shards.all_by(it => it.queue).under(tier) {
+// Gives each of the band's waiting shards room for one copy, on the node that has the most left.
+fn reserve_room(round: Round, band: Band, edit reserved: Reserved) {
+  for row in round.draft.shards.all_by(it => it.queue).under(band) {
     shard = row.value()
     if not shard.sources().any(node => round.loads.has(node)) { continue }
 
@@ -154,10 +159,9 @@ fn reserve_room(round: Round, tier: Int, edit reserved: Reserved) {
   }
 }
 
-fn tier_of(round: Round, name: Str) -> Int? {
+fn band_now(round: Round, name: Str) -> Band? {
   shard = try round.draft.shards.get(name)
-  (tier, _, _) = try shard.place_in_queue()
-  tier
+  band_of(try shard.place_in_queue())
 }
 
 fn best_source(round: Round, shard: Shard, sources: [Text]) -> Text? {

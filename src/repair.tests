@@ -1,7 +1,7 @@
 import random
 import ./balance { Bookmarks }
 import ./drain
-import ./fixtures { announce, hear, register, start }
+import ./fixtures { announce, hear, mark_urgent, register, start }
 import ./maintenance
 import ./placement { Limits }
 import ./planner
@@ -403,4 +403,64 @@ test "a drain isn't held up for a window, though its copy meets the floor" {
   expect hear(edit state, "b1", ["s"]).drop == [] and repair(edit state) == ["s b1>c1"]
   hear(edit state, "c1", ["s"])
   expect hear(edit state, "b1", ["s"]).drop == ["s"]
+}
+
+// ## Urgent shards
+
+fn queue(state: State) -> List<Text> { state.shards.all_by(it => it.queue).keys() }
+
+test "an ordinary shard's last copy is repaired before an urgent shard's third" {
+  var state = State {}
+  register(edit state, ["index", "common", "rare"], 100, 3)
+  mark_urgent(edit state, ["index"])
+  hear(edit state, "a1", ["index", "common", "rare"])
+  hear(edit state, "b1", ["index", "common"], free: 0)
+  hear(edit state, "c1")
+  expect queue(state) == ["rare", "index", "common"]
+  expect repair(edit state, Limits { transfers: 2 }) == ["rare a1>c1", "index b1>c1"]
+}
+
+test "an urgent drain comes after an ordinary repair, and before a drain of fewer copies" {
+  var state = State {}
+  register(edit state, ["index", "short"], 100, 2)
+  register(edit state, ["alone"], 100, 1)
+  mark_urgent(edit state, ["index"])
+  hear(edit state, "a1", ["alone", "index"])
+  hear(edit state, "b1", ["index", "short"], free: 0)
+  hear(edit state, "c1")
+  _ = drain.set_draining(edit state, "a1", true)
+  expect queue(state) == ["short", "index", "alone"]
+  expect repair(edit state) == ["short b1>c1", "index a1>c1"]
+}
+
+test "a source is saved for an urgent shard whose only target is busy" {
+  var state = State {}
+  register(edit state, ["first"], 100, 2)
+  hear(edit state, "d1", ["first"], free: 0)
+  hear(edit state, "b1")
+  limits = Limits { fetches_per_node: 1, sends_per_node: 1 }
+  expect repair(edit state, limits) == ["first d1>b1"]
+
+  register(edit state, ["index"], 500, 2)
+  register(edit state, ["common"], 10, 2)
+  hear(edit state, "a1", ["index", "common"], free: 0)
+  hear(edit state, "c1", free: 10)
+  is_urgent = each(false, true)
+  if is_urgent { mark_urgent(edit state, ["index"]) }
+  expect repair(edit state, limits).join("") == if is_urgent { "" } else { "common a1>c1" }
+}
+
+test "the last room is saved for an urgent shard whose source is busy" {
+  var state = State {}
+  register(edit state, ["first"], 10, 2)
+  register(edit state, ["index", "common"], 500, 2)
+  mark_urgent(edit state, ["first", "index"])
+  hear(edit state, "a1", ["first", "index"], free: 0)
+  hear(edit state, "c1", ["common"], free: 0)
+  free = each(1009, 1010)
+  hear(edit state, "b1", free: free)
+  expect repair(edit state, one_send).has("common c1>b1") == (free == 1010)
+
+  hear(edit state, "b1", ["first"], free: free - 10)
+  expect repair(edit state, one_send) == ["index a1>b1"]
 }

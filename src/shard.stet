@@ -300,13 +300,17 @@ pub fn Shard.is_failing(self) -> Bool { @turns() > 0 }
 
 // A place in the queue for new copies, lowest first. The first number, its *tier*, is how many
 // racks have a copy or are getting one. If that's enough, the shard only has to leave a node, which
-// comes after every repair. Then come its racks with a complete copy, and the turns that it's had.
-pub type Place = (Int, Int, Int)
+// comes after every repair. Next is whether it's ordinary, which parts each tier into two *bands*.
+// Then come its racks with a complete copy, and the turns that it's had.
+pub type Place = (Int, Bool, Int, Int)
+pub type Band = (Int, Bool)
+
+pub fn band_of(place: Place) -> Band { (place.0, place.1) }
 
 fn Shard.place(self) -> Place {
   covered = @rack_count(it => it.is_complete() or it.is_planned())
   tier = if covered < @wanted { covered } else { last_tier }
-  (tier, @complete_racks(), @turns())
+  (tier, not @is_urgent, @complete_racks(), @turns())
 }
 
 // Returns none if the shard's plan is whole, and has its floor.

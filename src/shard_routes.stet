@@ -64,7 +64,8 @@ fn list(_: Staff<Text>, request: Request, query: paging.Query) -> Page<ShardView
   })
 }
 
-// The shards that lack a copy that nobody is fetching, the most endangered first.
+// The shards that lack a copy that nobody is fetching, the most endangered first, and then the
+// urgent.
 fn list_queue(_: Staff<Text>, request: Request, query: paging.Query) -> Page<ShardView> {
   database.read(request, state => {
     queue = state.shards.all_by(it => it.queue)
