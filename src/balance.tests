@@ -1,4 +1,4 @@
-import ./fixtures { announce, hear, register, start }
+import ./fixtures { announce, hear, mark_urgent, register, start }
 import ./placement { Limits, Proposal }
 import ./planner
 import ./state { State }
@@ -142,4 +142,13 @@ test "a node in maintenance takes no part in evening out" {
 
   earlier = Proposal { shard: "s", source: "a1", target: "b1", is_move: true }
   expect not placement.start_transfer(edit state, earlier, Limits {}, start)
+}
+
+test "evening out picks the same shard, whichever is urgent" {
+  var state = State {}
+  register(edit state, ["s", "t"], 500, 1)
+  mark_urgent(edit state, [each("s", "t")])
+  hear(edit state, "a1", ["s", "t"], free: 0)
+  hear(edit state, "b1")
+  expect first_plan(edit state) == ["s a1>b1"]
 }

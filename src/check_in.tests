@@ -1,5 +1,5 @@
 import random
-import ./fixtures { announce, hear, register, start }
+import ./fixtures { announce, hear, mark_urgent, register, start }
 import ./maintenance
 import ./placement { Limits, Proposal }
 import ./referee
@@ -194,4 +194,42 @@ test "a node's copies are in maintenance for as long as any window covers it" {
     shard = state.shards.get("rare") else panic("it's registered")
     expect shard.replicas.filter((_, it) => it.in_maintenance).keys().join(" ") == marked
   }
+}
+
+test "when a disk fills, an ordinary last copy keeps its room ahead of an urgent shard" {
+  var state = two_fetches()
+  mark_urgent(edit state, ["common"])
+  orders = hear(edit state, "b1", free: 199)
+  expect orders.fetched() == ["rare"] and orders.cancel == ["common"]
+}
+
+// "s" is on a1 and "t" is on c1, and both are being moved to b1. "t" is urgent.
+fn two_moves() -> State {
+  var state = State {}
+  register(edit state, ["s", "t"], 100, 1)
+  mark_urgent(edit state, ["t"])
+  hear(edit state, "b1")
+  for (shard, source) in [("s", "a1"), ("t", "c1")] {
+    hear(edit state, source, [shard])
+    proposal = Proposal { shard, source, target: "b1", is_move: true }
+    expect placement.start_transfer(edit state, proposal, Limits {}, start)
+  }
+
+  state
+}
+
+test "when a disk fills, a move gains nothing by its shard's mark" {
+  var state = two_moves()
+  expect hear(edit state, "b1", free: 100).fetched() == ["s"]
+}
+
+test "the mark counts once a shard needs the copy that's being moved" {
+  var state = two_moves()
+  if each(false, true) {
+    announce(edit state, ["c1"])
+  } else {
+    _ = drain.set_draining(edit state, "c1", true)
+  }
+
+  expect hear(edit state, "b1", free: 100).fetched() == ["t"]
 }

@@ -318,11 +318,21 @@ pub fn Shard.place_in_queue(self) -> Place? {
   if @copies_to_place() > 0 { @place() } else { none }
 }
 
-// Where the shard would be if this node's fetch were canceled.
+// Where the shard would be if this node's fetch were canceled. Evening out ignores the mark.
 pub fn Shard.place_without(self, node: Str) -> Place {
   var rest = copy self
   rest.make_way(node)
+  if @is_urgent and @only_evens_out(node) { rest.is_urgent = false }
   rest.place()
+}
+
+// The node's fetch is a move, and the shard would lack nothing more without it.
+fn Shard.only_evens_out(self, node: Str) -> Bool {
+  if @replicas.get(node)?.transfer()?.is_move != true { return false }
+
+  var rest = copy self
+  rest.cancel_fetch(node)
+  rest.copies_to_place() <= @copies_to_place()
 }
 
 // The node that a copy is on.
