@@ -134,9 +134,14 @@ fn queue_is_empty_after(round: Round, band: Band) -> Bool {
 }
 
 // Gives each of the band's waiting shards room for one copy, on the node that has the most left.
+// A failing urgent shard gets its room with the tier's ordinary ones, or it could keep a disk's
+// last room from them for good.
 fn reserve_room(round: Round, band: Band, edit reserved: Reserved) {
-  for row in round.draft.shards.all_by(it => it.queue).under(band) {
+  (tier, is_ordinary) = band
+  queue = round.draft.shards.all_by(it => it.queue)
+  for row in if is_ordinary { queue.under(tier) } else { queue.under(band) } {
     shard = row.value()
+    if is_ordinary != (not shard.is_urgent or shard.is_failing()) { continue }
     if not shard.sources().any(node => round.loads.has(node)) { continue }
 
     is_replacing = must_replace(round, shard)

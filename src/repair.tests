@@ -464,3 +464,26 @@ test "the last room is saved for an urgent shard whose source is busy" {
   hear(edit state, "b1", ["first"], free: free - 10)
   expect repair(edit state, one_send) == ["index a1>b1"]
 }
+
+test "a failing urgent shard keeps its place, but leaves its slot and its room to an equal" {
+  var state = State {}
+  register(edit state, ["bad", "good"], 100, 2)
+  mark_urgent(edit state, ["bad"])
+  hear(edit state, "a1", ["bad", "good"])
+  hear(edit state, "b1")
+  failures = each(2, 3)
+  fail_transfers(edit state, failures, "bad", "a1", "b1")
+  hear(edit state, "b1", free: each(100, 1000))
+  expect queue(state) == ["bad", "good"]
+  expect repair(edit state, one_send) == [if failures == 3 { "good a1>b1" } else { "bad a1>b1" }]
+}
+
+test "room is still saved for a failing urgent shard from a safer one" {
+  var state = dying_disk()
+  mark_urgent(edit state, each(["bad"][..], ["bad", "good"][..]))
+  fail_transfers(edit state, 3, "bad", "a1", "b1")
+  free = each(149, 150)
+  hear(edit state, "b1", free: free)
+  expect repair(edit state).join(", ")
+    == if free == 150 { "good a1>b1, bad a1>b1" } else { "bad a1>b1" }
+}
