@@ -110,7 +110,9 @@ test "when a disk fills, copies on one rack count as one" {
   expect hear(edit state, "b1", free: 100).fetched() == ["one-rack"]
 }
 
-test "whatever a filling disk is fetching, the most urgent fetches keep their room" (seed: u32) {
+test "whatever a filling disk is fetching, the fetches that matter most keep their room" (
+  seed: u32,
+) {
   var rng = random.new(seed), state = State {}
   shards = ["s", "t", "u", "v", "w"]
   for shard in shards {
@@ -134,6 +136,10 @@ test "whatever a filling disk is fetching, the most urgent fetches keep their ro
         _ = placement.start_transfer(edit state, proposal, limits, start)
       }
     }
+  }
+
+  if each(false, true) {
+    mark_urgent(edit state, shards.filter(_ => rng.below(2) == 0))
   }
 
   before = copy state

@@ -44,6 +44,7 @@ type World {
   shards: Map<Text, Wish> = Map(),
   unreadable: Set<Text> = Set(),  // the shards whose transfers never get anywhere
   has_planned_work: Bool = false,
+  has_marks: Bool = false,
   windows: List<Scope> = [],
   now: Moment = Moment.epoch(),
   rng: random.Rng,
@@ -89,6 +90,20 @@ fn World.register(edit self, name: Str, wish: Wish) {
   var shard = @state.shards.get(name) else Shard(wish.size, wish.copies)
   shard.set_wanted(wish.copies)
   @change(state => state.shards.put(name, shard))
+}
+
+fn World.change_mark(edit self, name: Str) {
+  @change(state => {
+    _ = state.shards.update(name, shard => shard.set_urgent(not shard.is_urgent))
+  })
+}
+
+// Runs the rest of the test both with no urgent shards, and with marks that come and go.
+fn World.try_with_marks(edit self) {
+  @has_marks = each(false, true)
+  for name in @shards.keys() {
+    if @has_marks and @rng.below(2) == 0 { @change_mark(name) }
+  }
 }
 
 fn World.free(self, machine: Machine) -> Int {
@@ -193,8 +208,22 @@ fn World.work(edit self, at: Int) {
   expect @free(@machines[at]) >= 0
 }
 
+// The marks of shards that need no copy make no difference to a round, or to its moves.
+fn World.judge_marks(self, proposals: [Proposal], take bookmarks: Bookmarks) {
+  var unmarked = copy @state
+  for row in @state.shards.all() {
+    if row.value().copies_to_place() == 0 {
+      _ = unmarked.shards.update(row.key(), shard => shard.set_urgent(false))
+    }
+  }
+
+  expect propose(unmarked, @limits, @now, edit bookmarks) == proposals
+}
+
 fn World.propose(edit self) -> List<Proposal> {
+  bookmarks = copy @bookmarks
   proposals = propose(copy @state, @limits, @now, edit @bookmarks)
+  if @has_marks { @judge_marks(proposals, bookmarks) }
   referee.judge_round(@state, @limits, @now, proposals)
   proposals
 }
@@ -249,6 +278,7 @@ type Upset =
   | forgotten
 
 fn World.upset(edit self, at: Int) {
+  if @has_marks and @rng.below(3) == 0 { @change_mark("s{@rng.below(10)}") }
   if @has_planned_work and @rng.below(3) == 0 { return @open_or_close_window(at) }
 
   name = copy @machines[at].name
@@ -391,6 +421,7 @@ test "the rules hold on the real disks through any trouble, and then the cluster
 ) {
   set_time_limit(120s)
   var world = World(seed)
+  world.try_with_marks()
   world.run_roughly()
   expect world.settles()
   for name, wish in world.shards {
@@ -405,6 +436,7 @@ test "shards that compete for slots get them in order, and then the disks are ev
   set_time_limit(120s)
   var world = World(seed)
   world.has_planned_work = each(false, true)
+  world.try_with_marks()
   for _ in 0..25 {
     world.now += 1s
     for at in 0..7 {
@@ -431,6 +463,8 @@ test "whichever last copies can't be read, all the others are rebuilt" (seed: u3
     _ = world.machines[world.rng.below(2)].held.add(name)
     if world.rng.below(2) == 0 { _ = world.unreadable.add(name) }
   }
+
+  world.try_with_marks()
 
   // That's five hours, which is time for each shard to stall a few times.
   for _ in 0..150 {
@@ -480,6 +514,8 @@ test "shards that can't be read never keep the others from being repaired or dra
     world.machines[at].is_draining = true
     world.change(state => { _ = drain.set_draining(edit state, names[at], true) })
   }
+
+  world.try_with_marks()
 
   // If the links are down at first, readable shards will have failed too.
   world.unreadable = Set.of(shards)
@@ -565,6 +601,7 @@ test "windows are safe through any trouble, shards get their floors, and then al
   set_time_limit(120s)
   var world = World(seed)
   world.has_planned_work = true
+  world.try_with_marks()
   world.run_roughly()
   shards = world.shards.filter((_, it) => it.is_registered).keys()
   expect world.settles() and shards.all(name => world.keeps_floor(name))

@@ -1,5 +1,6 @@
 // Judges a round's proposals by the order that NOTES.md gives: the most endangered shards, then
-// draining, and evening out last. It's slow and plain, and shares no code with the planner.
+// draining, and evening out last, with urgent shards first among equals. It's slow and plain, and
+// shares no code with the planner.
 import ./node { Node }
 import ./placement { Limits, Proposal }
 import ./shard { Replica, Status, Transfer }
@@ -9,6 +10,7 @@ data Sheet {
   name: Text,
   size: Int,
   wanted: Int,
+  is_urgent: Bool,
   copies: Map<Text, Status>,
   failures: Map<Text, Int>,
   failed_at: Moment?,
@@ -35,6 +37,7 @@ fn Referee.new(state: State, limits: Limits, now: Moment) -> Referee {
         name,
         size: shard.size,
         wanted: shard.wanted,
+        is_urgent: shard.is_urgent,
         copies,
         failures,
         failed_at: shard.failed_at,
@@ -55,7 +58,7 @@ pub fn judge_round(state: State, limits: Limits, now: Moment, proposals: [Propos
     waiting = referee.waiting_ahead_of(referee.sheets[repair.shard])
     referee.start(repair)
 
-    // No repair leaves a more endangered shard with nowhere to go.
+    // No repair leaves a more endangered shard, or an urgent equal, with nowhere to go.
     expect waiting.all(it => referee.waits_for_a_slot(it))
   }
 
@@ -88,8 +91,8 @@ fn Referee.judge_repair(self, repair: Proposal) {
     willing = @sources(other).filter(node => not @may_defer(node, other))
     if goes_first { expect not @could_start(other, willing) }
 
-    // A more endangered shard's only source isn't taken while that shard waits for a target.
-    if @danger(other) < @danger(sheet) and @waits_for_a_slot(other) and willing.has(repair.source) {
+    // The only source of a shard that outranks this one isn't taken while that waits for a target.
+    if @outranks(other, sheet) and @waits_for_a_slot(other) and willing.has(repair.source) {
       expect @sources(other) != [repair.source]
     }
   }
@@ -135,11 +138,24 @@ fn Referee.danger(self, sheet: Sheet) -> Int {
   if racks < sheet.wanted { racks } else { only_draining }
 }
 
-fn Referee.rank(self, sheet: Sheet) -> (Int, Int, Int, Int, Text) {
+fn Referee.outranks(self, sheet: Sheet, other: Sheet) -> Bool {
+  if @danger(sheet) != @danger(other) { return @danger(sheet) < @danger(other) }
+
+  sheet.is_urgent and not other.is_urgent
+}
+
+fn Referee.rank(self, sheet: Sheet) -> (Int, Bool, Int, Int, Int, Text) {
   danger = @danger(sheet)
   complete = @racks(sheet, (node, it) => it is :kept | :spare and not @nodes[node].is_away).size
   failed = sheet.failures.values().sum() / 2
-  (danger, sheet.turns.count(it => it == danger), complete, failed / 3, sheet.name)
+  (
+    danger,
+    not sheet.is_urgent,
+    sheet.turns.count(it => it == danger),
+    complete,
+    failed / 3,
+    sheet.name,
+  )
 }
 
 fn Sheet.is_failing(self) -> Bool { @failures.values().sum() / 2 >= 3 }
@@ -199,9 +215,13 @@ fn Referee.waits_for_a_slot(self, sheet: Sheet) -> Bool {
     and @nodes.any((node, _) => @could_take(sheet, node))
 }
 
+// The shards that have room saved from this one.
 fn Referee.waiting_ahead_of(self, sheet: Sheet) -> List<Sheet> {
   danger = @danger(sheet)
-  @sheets.values().filter(it => @danger(it) < danger and @waits_for_a_slot(it))
+  @sheets.values().filter(it => {
+    (if it.is_failing() { @danger(it) < danger } else { @outranks(it, sheet) })
+      and @waits_for_a_slot(it)
+  })
 }
 
 fn Referee.could_start(self, sheet: Sheet, sources: [Text]) -> Bool {
@@ -218,7 +238,7 @@ fn Referee.could_start(self, sheet: Sheet, sources: [Text]) -> Bool {
 
 fn Referee.may_be_held_back(self, source: Str, sheet: Sheet) -> Bool {
   @sheets.any((_, it) => {
-    (@danger(it) < @danger(sheet) or (@may_defer(source, sheet) and @waits_behind_failing(it)))
+    (@outranks(it, sheet) or (@may_defer(source, sheet) and @waits_behind_failing(it)))
       and @sources(it).has(source)
       and @waits_for_a_slot(it)
       and not @defers(source, it)
@@ -236,7 +256,7 @@ fn Referee.waits_behind_failing(self, sheet: Sheet) -> Bool {
   )
 }
 
-// The node hasn't room for this shard as well as all the more endangered ones that could use it.
+// The node hasn't room for this shard as well as all those ahead of it that could use it.
 fn Referee.may_be_saving_room(self, node: Str, sheet: Sheet) -> Bool {
   ahead = @waiting_ahead_of(sheet).filter(it => @could_take(it, node))
   not @has_room(node, sheet.size + ahead.sum(it => it.size))
@@ -294,24 +314,26 @@ fn Referee.replaced_by(self, sheet: Sheet, target: Str) -> Text? {
 // ## A disk that fills
 
 // The node hasn't begun its fetches, and has been told to go on with only those in `kept`. None of
-// the others would fit, even if it had the room of all that are less urgent.
+// the others would fit, even if it had the room of all that matter less.
 pub fn judge_shortage(state: State, node: Str, free: Int, kept: [Text]) {
   referee = Referee(state, Limits {}, Moment.epoch())
   fetched = referee.sheets.values().filter(it => it.copies.get(node) is some(:fetching(_)))
   for sheet in fetched.filter(it => not kept.has(it.name)) {
     ahead = fetched.filter(it => {
-      kept.has(it.name) and referee.urgency(it, node) <= referee.urgency(sheet, node)
+      kept.has(it.name) and referee.standing(it, node) <= referee.standing(sheet, node)
     })
 
     expect ahead.sum(it => it.size) + sheet.size > free
   }
 }
 
-// The shard's danger if the node's fetch were given up, and then whether that's just a move.
-fn Referee.urgency(self, sheet: Sheet, node: Str) -> (Int, Bool) {
+// The shard's danger if the node's fetch were given up, then whether that's just a move, and then
+// whether it's ordinary. Every move here is only for evening out, so its mark doesn't count.
+fn Referee.standing(self, sheet: Sheet, node: Str) -> (Int, Bool, Bool) {
   var rest = copy sheet
   status = rest.copies.swap_remove(node)
-  (@danger(rest), status is some(:fetching(it)) and it.is_move)
+  is_move = status is some(:fetching(it)) and it.is_move
+  (@danger(rest), is_move, is_move or not sheet.is_urgent)
 }
 
 // ## Evening out

@@ -161,7 +161,7 @@ test "the last room is saved for a last copy whose source is busy" {
   expect repair(edit state, limits) == ["rare a1>b1"]
 }
 
-fn judge_a_crowded_round(edit rng: random.Rng) {
+fn judge_a_crowded_round(edit rng: random.Rng, has_marks: Bool) {
   var state = State {}
   shards = ["s", "t", "u", "v", "w", "x"]
   for shard in shards {
@@ -173,6 +173,9 @@ fn judge_a_crowded_round(edit rng: random.Rng) {
   }
 
   for node in ["y1", "z1"] { hear(edit state, node, free: rng.below(300)) }
+  if has_marks {
+    mark_urgent(edit state, shards.filter(_ => rng.below(2) == 0))
+  }
 
   limits = Limits { fetches_per_node: 1 + rng.below(3), sends_per_node: 1 + rng.below(2) }
   var bookmarks = Bookmarks()
@@ -189,7 +192,8 @@ fn judge_a_crowded_round(edit rng: random.Rng) {
 test "shards that compete for the last room get it in order" (seed: u32) {
   set_time_limit(120s)
   var rng = random.new(seed)
-  for _ in 0..20 { judge_a_crowded_round(edit rng) }
+  has_marks = each(false, true)
+  for _ in 0..20 { judge_a_crowded_round(edit rng, has_marks) }
 }
 
 const one_send = Limits { sends_per_node: 1 }
