@@ -318,6 +318,26 @@ pub fn Shard.place_in_queue(self) -> Place? {
   if @copies_to_place() > 0 { @place() } else { none }
 }
 
+spec fn Shard.covered_racks(self) -> Size { @rack_count(it => it.is_complete() or it.is_planned()) }
+
+// No mark puts a shard ahead of a repair of one that's on fewer racks, or a drain ahead of a
+// repair.
+pub proof fn danger_comes_before_the_mark(worse: Shard, other: Shard) {
+  require worse.covered_racks() < worse.wanted
+  require worse.covered_racks() < other.covered_racks() or other.covered_racks() >= other.wanted
+
+  claim worse.place() < other.place()
+}
+
+pub proof fn the_mark_decides_between_equals(urgent: Shard, ordinary: Shard) {
+  require urgent.is_urgent and not ordinary.is_urgent
+  require if ordinary.covered_racks() < ordinary.wanted {
+    urgent.covered_racks() < urgent.wanted and urgent.covered_racks() == ordinary.covered_racks()
+  }
+
+  claim urgent.place() < ordinary.place()
+}
+
 // Where the shard would be if this node's fetch were canceled. Evening out ignores the mark.
 pub fn Shard.place_without(self, node: Str) -> Place {
   var rest = copy self
