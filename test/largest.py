@@ -29,6 +29,10 @@ with Service(nodes, GRACE_SECONDS="3600") as service:
 
     with ThreadPoolExecutor(16) as pool:
         timed("registering", lambda: list(pool.map(register, shards)))
+    marking = {"size_bytes": SIZE, "copies": COPIES, "urgent": True}
+    timed("marking the last", lambda: service.call("PUT", f"/shards/{max(shards)}", marking))
+    queue = timed("the queue", lambda: service.call("GET", "/queue?limit=1000"))["items"]
+    assert [shard["name"] for shard in queue[:2]] == [max(shards), min(shards)]
     for node in nodes[:-1]:
         timed("a first check-in", lambda: report(node))
     for node in nodes[:-1]:
