@@ -69,11 +69,11 @@ The service's guarantees rest on nodes keeping to these:
 
 | Route | |
 |-|-|
-| `PUT /shards/NAME` | Register a shard, with `size_bytes` and `copies`, or change its `copies` |
+| `PUT /shards/NAME` | Register a shard, with `size_bytes`, `copies` and optionally `urgent`, or change the last two |
 | `GET /shards`, `GET /shards/NAME` | See where copies are |
 | `GET /shards/NAME/why` | Get a `verdict` and a `message`, with each node's room and `obstacle` |
 | `DELETE /shards/NAME` | Forget a shard. Its copies stay on the disks |
-| `GET /queue` | List the shards that need a copy, the most endangered first |
+| `GET /queue` | List the shards that need a copy, the most endangered first, and urgent ones first among equals |
 | `GET /nodes`, `GET /nodes/NAME` | See each node's `health` (`up`, `silent`, `away` or `lost`), space, transfers and any `maintenance_until` |
 | `PUT /nodes/NAME/drain`, `DELETE /nodes/NAME/drain` | Start or stop emptying a node. It can be switched off once it's `drained` |
 | `GET /nodes/NAME/pending` | List the shards on their way to or off a node, such as those that hold up a drain |
@@ -93,6 +93,26 @@ A name has up to 128 letters, digits, `.`, `_` and `-`, and doesn't begin with `
 1 TiB and 16 copies. Fetches never take a node past 20,000 shards. Your own writes may, and it then
 gets no fetches, but still sends, drops and drains. A report of over 25,000 held shards gets 400.
 200,000 shards with three copies each, on 120 nodes, took under 300 MB.
+
+## Urgent shards
+
+Mark a shard that should get its copies sooner, such as an index:
+
+    curl -X PUT $api/shards/s1 --oauth2-bearer [REDACTED] \
+      --json '{"size_bytes": 100, "copies": 3, "urgent": true}'
+
+`"urgent": false` makes it *ordinary* again. If you leave `urgent` out, a new shard is ordinary and a
+registered one keeps its mark. The mark is shown beside `copies`, and goes when the shard is forgotten.
+
+An urgent shard that needs a copy goes ahead of ordinary ones in equal danger: in `/queue`, for
+transfer slots, and when a disk can't fit all its fetches. That's so for repairs, drains and planned
+work. **It doesn't go ahead of a more endangered shard.** An ordinary shard's last copy is still repaired
+before an urgent shard that's on two racks, and repairs still come before an urgent shard's drain. An
+urgent shard whose transfers keep failing gives way like any other.
+
+A change of mark shows in `/queue` at once, and interrupts no transfer. Evening out ignores the mark.
+
+Once a build that has the mark has saved data, older builds refuse it, so back up before you upgrade.
 
 ## Switching nodes off
 
@@ -156,6 +176,11 @@ NOTES.md has the rules in full.
   copied, and they never take the shards that it listed past 20,000. The function that picks them
   leaves none out if they all fit. That it's offered every planned fetch, and which ones it keeps when
   they don't fit, are only tested.
+- **Urgent shards.** An urgent shard's place in the queue is ahead of an ordinary one's in equal danger.
+  Whatever their marks, a shard that's short of racks is placed ahead of one that has more, and of one
+  that only has to leave a node. Counting those racks, and that `/queue`, transfer slots and a full disk
+  go by these places, are only tested. The function that applies a `PUT` sets the mark that it's given,
+  or else keeps the old one, and changes no copy or transfer unless `copies` changes.
 - **Stalls.** Recording a report fails a planned fetch exactly if it has copied more than the shard
   has, or has got no further for longer than its allowance, counting only the time since the service
   started. Only a new high in its bytes starts the wait again, and setting the clock back leaves it at
@@ -185,14 +210,18 @@ the protocol above.
 **Only tested:** the order of repairs, that failing shards give way, evening out and its retries, that
 shards heal and drains finish, the rest of when a node is `drained`, the explanations, who may call
 what, and surviving crashes. So are that windows end on time, that spare copies and ordinary repairs
-come before replacements, and that planned work copies nothing while a floor is met.
+come before replacements, and that planned work copies nothing while a floor is met. So are that the
+order is unchanged with no urgent shards, and that marking a shard that has all its copies leads to no
+later fetch or drop.
 - src/planner.tests runs random clusters through outages, lost replies, late reports, moves between
   racks, disks that fill with other files, removed nodes and forgotten shards. It judges the orders by
   what's on the disks, and expects each cluster to heal and drain, even around shards that can't be read.
-  Some runs open and close windows too, and check `ready` and the floors after every step.
-- src/referee.tests judges every round of those runs: no shard goes ahead of a more endangered one that
-  could have started, or takes the last room of one that's waiting. No repair is left out, and moves
-  keep to their rules and aren't skipped. Which source and target a shard gets has only fixed examples.
+  Some runs open and close windows too, and check `ready` and the floors after every step. Some
+  mark and unmark shards, and check that the marks of those that need no copy change no round.
+- src/referee.tests judges every round of those runs: no shard goes ahead of a more endangered one, or
+  an urgent equal, that could have started, or takes the last room of one that's waiting. No repair is
+  left out, and moves keep to their rules and aren't skipped. Which source and target a shard gets has
+  only fixed examples.
   A failing shard is the exception to that order, and has to go last on a node that defers it.
 - The scripts in test/ run the built program, on a small cluster, on the largest check-in and with its
   memory full. slow/large_rack.py, which the gate doesn't run, takes a large rack through a window.
