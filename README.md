@@ -142,9 +142,9 @@ NOTES.md has the rules in full.
 
 **Proved,** taking the store's word for what it saves and finds:
 - **Racks.** No shard's plan has two nodes that last reported the same rack. Every route and
-  background task keeps each copy's rack and *marks* (draining, in maintenance and away) equal to its
-  node's, provided that they were equal in the data that the service started with, as they are in a
-  new one.
+  background task keeps each copy in step with its node: its rack, and whether it's draining, in
+  maintenance or away. That assumes that they were in step in the data that the service started with,
+  as they are in a new one.
 - **Drops.** Each drop in a check-in's reply, new or repeated, leaves all of the shard's wanted
   copies complete and in its plan, on other nodes that checked in during the last 30 seconds and
   aren't lost or away. While a shard has a copy in maintenance, the function that decides takes no rack
@@ -156,11 +156,11 @@ NOTES.md has the rules in full.
   the running totals show no transfer to or from any. Each shard that the service knows those in
   maintenance to hold then has its floor on `up` nodes outside maintenance. Listing a window's nodes,
   and building the reply, are only tested.
-- **Who was heard from.** A check-in is refused, and changes nothing, exactly if its sequence is no
-  higher than the last. Otherwise it marks that node alone as heard from, credits it with just the
-  registered shards that it lists as held and not as being copied, and makes no other node's copy
-  complete. If it lists any shard as held, the node isn't `drained` by that check-in. No route lowers
-  or forgets a sequence, even a removed node's.
+- **Who was heard from.** A check-in is refused as stale, and changes nothing, exactly if its sequence
+  is no higher than the last. One that's accepted counts as word from that node alone. It credits the
+  node with just the registered shards that it lists as held and not as being copied, and makes no
+  other node's copy complete. If it lists any shard as held, the node isn't `drained` by that check-in.
+  No route lowers or forgets a sequence, even a removed node's.
 - **Starting a transfer.** A proposed transfer starts exactly when the rack, space and transfer limits
   allow it, both nodes are being heard from, and the source has a complete copy and the target has
   none and isn't draining or in maintenance. A source in maintenance sends only a shard that blocks
@@ -170,29 +170,32 @@ NOTES.md has the rules in full.
   nothing, and no other code starts a transfer.
   - This goes by the store's running totals. A node's count of fetches is proved to match the shards'
     rows. Its promised bytes, its sends and the cluster's transfers aren't, since the prover can't
-    follow an index's sums. Those are checked on every change. Its count of shards is only tested.
+    follow an index's sums. Those are checked on every change. Its count of shards is only tested,
+    and so is that the transfer limits are the ones in your settings.
 - **Fetches in a reply.** Each is in its shard's plan, with the source that was recorded. They fit in
   the free space that the node reported, counting each shard's size less what the node says it has
   copied, and they never take the shards that it listed past 20,000. The function that picks them
   leaves none out if they all fit. That it's offered every planned fetch, and which ones it keeps when
   they don't fit, are only tested.
-- **Urgent shards.** An urgent shard's place in the queue is ahead of an ordinary one's in equal danger.
-  Whatever their marks, a shard that's short of racks is placed ahead of one that has more, and of one
-  that only has to leave a node. Counting those racks, and that `/queue`, transfer slots and a full disk
-  go by these places, are only tested. The function that applies a `PUT` sets the mark that it's given,
-  or else keeps the old one, and changes no copy or transfer unless `copies` changes.
-- **Stalls.** Recording a report fails a planned fetch exactly if it has copied more than the shard
-  has, or has got no further for longer than its allowance, counting only the time since the service
-  started. Only a new high in its bytes starts the wait again, and setting the clock back leaves it at
-  most one allowance. Measuring the time since the start, and counting the failure against both nodes,
-  are only tested.
-- **Silence.** A node is named as overdue only when the time noted for its last report is a whole
-  grace period old, and is given up on only if it hasn't checked in since. Its copies then leave their
-  plans. A pause of the service adds at most two seconds to a silence. That a silent node is named in
-  the end, and that the route notes reports that can't be saved, are only tested.
-  - A node isn't lost in maintenance, nor until the time noted for the end of that is a grace period
-    old. One that becomes away has no fetches left. That each end is noted, and that an away node's
-    sends end and its copies stay in their plans, are only tested.
+  - Canceled transfers aren't counted here. That the reply's `cancel` tells the node to stop each one
+    is only tested.
+- **Urgent shards.** An urgent shard ranks ahead of an ordinary one in equal danger. Urgent or not, a
+  shard that's short of racks ranks ahead of one that's on more racks, and of one that only has to leave
+  a node. Counting those racks, and that `/queue`, transfer slots and a full disk follow this ranking,
+  are only tested. The function that applies a `PUT` sets the mark that it's given, or else keeps the
+  old one, and changes no copy or transfer unless `copies` changes.
+- **Stalls.** The function that judges a fetch's progress fails it exactly if it has copied more than
+  the shard has, or has got no further for longer than its *allowance*: five minutes, plus any time to
+  verify. Only the time since the service started counts. Only a new high in its bytes starts the wait
+  again, and setting the clock back leaves it at most one allowance. That a check-in gives this function
+  the right times, and that the failure is counted against both nodes, are only tested.
+- **Silence.** A node is lost only once its timer has run for a whole grace period, and even then not
+  if it has just checked in, or is in maintenance. A pause of the service adds at most two seconds to
+  the timer. A lost node's copies leave their plans, and a node that becomes away has no fetches left.
+  - That the timer starts again is only tested: after each report, even one that can't be saved, and at
+    the end of maintenance. So it isn't proved that a node that keeps checking in is never lost.
+  - That a silent node is lost in the end, and that an away node's sends end and its copies stay in
+    their plans, are only tested too.
 
 The proofs about a reply end at the response that `answer` in src/node_routes.stet builds. Sending it
 once the change is saved, and the JSON's spelling, are only tested. No proof covers a node that breaks
@@ -201,7 +204,7 @@ the protocol above.
 **Checked on every change,** which isn't saved if it fails (src/audit.stet):
 - A new drop, or one that's outstanding when its node checks in, leaves enough racks with a complete
   copy on a node that was heard from in the last 30 seconds. It takes none that the floor needs.
-- A copy becomes complete only when its own node checks in, and has its node's rack and marks.
+- A copy becomes complete only when its own node checks in, and stays in step with its node.
 - A node is marked as in maintenance just while it or its rack has a window.
 - A new fetch fits in its node's free space, along with the other promises.
 - Promised bytes and transfer counts move by just as much as the edited rows' transfers do.
