@@ -64,3 +64,74 @@ README.md or NOTES.md names both of these, and both could hurt.
 - **A window can be `ready` while its node has a registered shard's only copy.** a1 reported `s`, `s`
   was then registered, and a1's window at once said `ready`. With a1 switched off it stayed `ready`, and
   `why` said `no_source`. The gap lasts until the node's next check-in, but rule 11 has no exception.
+
+## 2027-01-07, at 93c0579
+
+The code is as it was for the review above, so its bugs are still open. This one looked elsewhere.
+
+**Tried,** on the built program: sources that die late in a transfer, scarce room, unreadable shards
+for up to 50 minutes, odd names and JSON, paging each list, and racing calls. Also a disk that refused
+writes for three minutes, data that's cut short, linked or opened twice, and an upgrade from adf3385
+in mid-transfer. 24 random clusters with small disks, and changes of rack and of `copies`, had no
+unsafe drop or panic, and all came to rest. Steps of the clock were tried in scenes on the real `main`.
+
+The largest was 2,000 nodes with 400,000 shards queued, and `MAX_TRANSFERS=10000`. Check-ins stayed
+fast, but new transfers started only about every 35 seconds, though the planner is to run each second.
+
+The cases follow the conventions above. A *full* node has no bytes free.
+
+### Bugs, worst first
+
+**1. A node is told to discard a shard's last copy while it verifies it, so the shard is lost.**
+- *Input:* `s` (2 copies, 1 TiB) is on a1, and b1 is told to fetch it. b1 copies every byte, and lists
+  it in `copying` with exactly its size, as README.md says to while verifying. Then a1 stops for good.
+- *Right:* b1 is left to finish. It needs nothing more from a1, it has about three hours of allowance
+  left, and its bytes are the only ones there are. NOTES.md cancels a fetch whose source is lost, with
+  no exception, but no owner would want that here.
+- *Seen:* once a1 was lost, two minutes later, b1's reply had `s` in `cancel`. It obeyed, and `why` said
+  `no_source`. If a1 reports that it no longer holds `s`, the cancel comes at b1's next check-in.
+
+**2. Unreadable shards on one node keep another node from ever draining.**
+- *Input:* `f1`, `f2` and `f3` (2 copies each) are on a1, and their fetches never get past 0 bytes. `x`
+  (3 copies, 1,000 bytes) is on b1 and c1, and `y` (1 copy, 10 bytes) is on b1. a1, b1 and c1 are full,
+  and d1 has 1,250 bytes free. Once d1 is fetching, b1 starts draining, and a2 joins with 50 free.
+- *Right:* a2 fetches `y`. By rule 8 unreadable shards never keep readable ones from being drained, if
+  there's room besides what's saved for them. Only `y` fits on a2, and a2 and b1 are both idle.
+- *Seen:* after 50 minutes, when I stopped, b1 had sent nothing. `why` for `y` said `queued` each time,
+  with no obstacle for a2. Without `x`, `y` was fetched in ten seconds. With 2,000 free on d1, it was
+  fetched after 16 minutes, once `f1` and `f2` were failing.
+
+**3. A safer shard takes the room that a last copy is waiting for.** In both cases a1 is full, and its
+two sending slots are busy with other shards for a while. `safe` (3 copies) is on two other full nodes.
+- *Input, by bytes:* `m` (100 bytes) and `n` (140 bytes) want 2 copies each, and are only on a1. `safe`
+  is on a2 and d2. b1 holds a shard of 1,000 bytes and has 150 free, and c1 is empty with 120 free.
+- *Input, by count:* `last` (2 copies) is only on a1, and `safe` is on a2 and c1. b1, the only node with
+  free bytes, has plenty, and holds 19,999 shards.
+- *Right:* `safe` waits, and the last copies are repaired (rule 5). NOTES.md says that room for one copy
+  is held back from less endangered shards while a shard waits for any slot.
+- *Seen:* `safe` got its third copy at once. `n`, and `last`, stayed on one disk with `nowhere_to_go`.
+  Without `safe`, both `m` and `n` were repaired. When b1's limit was 150 bytes and not its count of
+  shards, `last` got the room.
+
+**4. A step of the clock is held against healthy nodes (minor).**
+- *Input:* b1 has just begun to verify a shard of 100,000,000,000 bytes, on a service that has run for
+  half an hour. The clock is set forward an hour.
+- *Right:* the fetch goes on, since it has used ten seconds of an allowance of 1,300.
+- *Seen:* b1's next reply had it in `cancel`.
+- *Also:* with the clock set back 55 seconds, a1 was `silent` for about a minute, though it checked in
+  every ten seconds, and its shard's repair didn't start until then. It should have stayed `up`.
+
+### For the owner to decide
+
+Each of these follows from a line of NOTES.md, and each could hurt.
+- **A dead node can confirm the drop of a last copy.** a1 reported `s` (1 copy) and died. 100 seconds
+  later the service restarted, with the clock set back 90. b1 reported `s`, and was told to drop it.
+- **One stray name gets a running node lost.** a1 listed `.s.tmp` in `held`, beside the only copy of
+  `s`. Every report got 400, and a1 was `lost` after two minutes. Its window then said `ready`.
+- **Three unreadable shards stop evening out in the whole cluster.** With three on a1, one is always
+  waiting for a slot. In 33 minutes nothing moved from a full c1 to a nearly empty d1. With two, c1 had
+  given up half its shards in two minutes.
+- **A shard that's registered too small is hard to correct.** `s` (3 copies) was registered with 100
+  bytes, and its fetches kept failing on reporting more. A `PUT` of the right size got 409, and so did
+  all 169 tries at `DELETE` in three minutes, since it was always being fetched again. Lowering `copies`
+  to 1 let it be deleted, which README.md doesn't mention.
