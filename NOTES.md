@@ -1,12 +1,5 @@
 # Notes
 
-## Open questions
-- **Should an urgent shard go ahead of an ordinary one that has fewer copies?** The request was that
-  urgent shards go ahead of ordinary ones, but it didn't lift rule 5. So we keep that rule, and the mark
-  decides only between shards in equal danger. An ordinary shard's last copy still comes before an
-  urgent shard's third, and an ordinary repair before an urgent drain. The alternative gets indexes
-  their copies sooner, and leaves other shards on one disk for longer.
-
 ## Rules that always hold
 1. A node is told to drop a copy only when the shard has all its copies without that one: complete,
    on separate racks, and on nodes that were heard from in the last 30 seconds.
@@ -16,7 +9,7 @@
 4. No transfer starts that would take a node, or the cluster, over its transfer limit.
 5. The shards with the fewest copies are repaired first. Emptying a node comes after repairs, and
    evening out disks comes last. A disk that can't fit all its fetches keeps them in that order too.
-   Only failing shards give way, as below.
+   The urgent mark decides only between shards in equal danger. Only failing shards give way, as below.
 6. A node that falls silent gets its whole grace period before its copies are rebuilt, even if the
    service itself was down.
 7. A copy counts as complete only on its own node's word, and an old report is never taken for news.
