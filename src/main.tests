@@ -1177,3 +1177,83 @@ test "a disk that can't fit all its fetches keeps the urgent one" {
     expect orders.cancel == ["p"]
   })
 }
+
+// ## A source that goes
+
+fn progress(bytes: Int) -> List<Progress> { [Progress { shard: "s", copied_bytes: bytes }] }
+
+fn Orders.only_fetches_s(self) -> Bool { @fetch.map(it => it.shard) == ["s"] and @cancel == [] }
+
+type Departure = lost | removed | away | emptied | lost_in_a_restart
+
+test "a copy that's being verified outlasts its source" {
+  set_time_limit(120s)
+  with_server(() => {
+    departure = each(Departure.all)
+    size = 1 << 40
+    plan_a_fetch(size)
+    if departure is :away { open_window("nodes/a1") }
+
+    since = checkpoint().at
+    for seconds in 0..=600 by 10 {
+      wait_until(since, seconds)
+      expect orders_for("b1", [], progress(size), free: size).only_fetches_s()
+      match departure {
+        :removed => if seconds == 200 { expect operator().delete("/nodes/a1").status() == 204 }
+        :emptied => _ = check_in("a1", [])
+        :lost_in_a_restart => if seconds == 60 or seconds == 300 { stop_for(0s) }
+        :lost | :away => {}
+      }
+    }
+
+    left = match departure {
+      :lost | :lost_in_a_restart => "a1 missing, "
+      :away => "a1 kept, "
+      :removed | :emptied => ""
+    }
+
+    if departure is :away { expect health("a1") == "away" }
+    expect placement("s") == "{left}b1 fetching"
+    expect orders_for("b1", ["s"]) == Orders {} and placement("s") == "{left}b1 kept"
+  })
+}
+
+// b1 had copied 60 of the 100 bytes of "s" when a1, its only holder, lost it.
+fn lose_the_source() {
+  plan_a_fetch(100)
+  _ = orders_for("b1", [], progress(60))
+  _ = check_in("a1", [])
+}
+
+test "a fetch that's first reported as fully copied after its source has gone goes on" {
+  with_server(() => {
+    lose_the_source()
+    if each(false, true) { stop_for(0s) }
+    expect orders_for("b1", [], progress(100)).only_fetches_s() and placement("s") == "b1 fetching"
+    expect orders_for("b1", [], progress(10)) == Orders { cancel: ["s"] } and has_no_failures("s")
+  })
+}
+
+test "a fetch whose source has gone is canceled unless it reports just its shard's size" {
+  with_server(() => {
+    lose_the_source()
+    expect orders_for("b1", [], progress(each(99, 101))) == Orders { cancel: ["s"] }
+  })
+}
+
+test "a fully copied fetch whose source has gone has only its allowance" {
+  with_server(() => {
+    lose_the_source()
+    since = checkpoint().at
+    for seconds in 0..=290 by 10 {
+      wait_until(since, seconds)
+      expect orders_for("b1", [], progress(100)).only_fetches_s()
+    }
+
+    wait_until(since, 301)
+    for _ in 0..2 {
+      expect orders_for("b1", [], progress(100)) == Orders { cancel: ["s"] }
+      stop_for(0s)
+    }
+  })
+}
