@@ -3,6 +3,8 @@ import ./fixtures { announce, hear, mark_urgent, register, start }
 import ./maintenance
 import ./placement { Limits, Proposal }
 import ./referee
+import ./removal
+import ./silence
 import ./units
 
 // b1 is to fetch two shards of 100 bytes from a1. "rare" has no other copy, and "common" has one.
@@ -238,4 +240,70 @@ test "the mark counts once a shard needs the copy that's being moved" {
   }
 
   expect hear(edit state, "b1", free: 100).fetched() == ["t"]
+}
+
+// ## A source that goes
+
+fn shard_s(state: State) -> Shard { state.shards.get("s") else panic("the test registers it") }
+
+// "s" is on some nodes, which may be draining, in maintenance or away. It has as many repairs,
+// replacements and moves under way as happen to be allowed.
+fn random_transfers(edit rng: random.Rng) -> State {
+  var state = State {}
+  register(edit state, ["s"], 100, 1 + rng.below(4))
+  holders = ["a1", "a2", "b1", "c1"].filter(_ => rng.below(2) == 0)
+  for node in holders { hear(edit state, node, ["s"]) }
+  for node in holders {
+    if rng.below(3) == 0 { _ = drain.set_draining(edit state, node, true) }
+    if rng.below(3) == 0 { announce(edit state, [node]) }
+    if rng.below(2) == 0 { _ = silence.mark_away(edit state, node, 1) }
+  }
+
+  for target in ["a3", "y1", "b2", "z1"] {
+    hear(edit state, target)
+    source = rng.choice(holders) else continue
+    proposal = Proposal { shard: "s", source, target, is_move: rng.below(3) == 0 }
+    _ = placement.start_transfer(edit state, proposal, Limits {}, start)
+  }
+
+  state
+}
+
+// The node loses the shard, or else is lost, and maybe removed. With a window it's away instead.
+fn depart(edit state: State, node: Str, edit rng: random.Rng) {
+  if rng.below(3) == 0 { return hear(edit state, node) }
+
+  expect silence.mark_away(edit state, node, 1) or silence.give_up_on(edit state, node, 1)
+  if rng.below(2) == 0 { _ = removal.remove_node(edit state, node) }
+}
+
+fn finishes_copying(edit state: State, node: Str) -> Bool {
+  orders = hear(edit state, node, copying: [("s", 100)])
+  expect orders.fetch.size + orders.cancel.size == 1 and not shard_s(state).sources().has(node)
+  orders.cancel.is_empty()
+}
+
+test "no fully copied shard is discarded just because its source has gone" (seed: u32) {
+  var rng = random.new(seed)
+  for _ in 0..10 {
+    before = random_transfers(edit rng)
+    for target, replica in shard_s(before).replicas {
+      :fetching(transfer) = replica.status else continue
+
+      var in_time = copy before
+      expect finishes_copying(edit in_time, target)
+      depart(edit in_time, transfer.source, edit rng)
+      expect finishes_copying(edit in_time, target)
+
+      // A late one gets any place that's still free, and takes no other fetch's.
+      var late = copy before
+      depart(edit late, transfer.source, edit rng)
+      found = shard_s(late)
+      has_place = found.planned_count() < found.wanted and not found.plans_on(replica.rack)
+      expect finishes_copying(edit late, target) or not has_place
+      expect found.replicas.all((node, it) => {
+        it.status is not :fetching(_) or shard_s(late).replicas[node].status == it.status
+      })
+    }
+  }
 }

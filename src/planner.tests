@@ -180,13 +180,14 @@ fn Machine.obey(edit self, orders: Orders) {
   expect @partial.size == orders.fetch.size
 }
 
-// Gets on with a machine's transfers, wherever their sources are up and still have the shard.
+// Gets on with a machine's transfers, wherever their sources are up and still have the shard. It
+// may take a while to verify one, which needs no source.
 fn World.work(edit self, at: Int) {
   for name, partial in copy @machines[at].partial {
     if @unreadable.has(name) { continue }
-    if not @machines.any(it => it.name == partial.order.source and it.is_on and it.held.has(name)) {
-      continue
-    }
+    has_source =
+      @machines.any(it => it.name == partial.order.source and it.is_on and it.held.has(name))
+    if not has_source and partial.copied < partial.order.size_bytes { continue }
 
     copied = min(partial.copied + 1 + @rng.below(60), partial.order.size_bytes)
     shortfall = copied - partial.copied - @free(@machines[at])
@@ -196,8 +197,9 @@ fn World.work(edit self, at: Int) {
       continue
     }
 
+    is_verified = copied == partial.order.size_bytes and @rng.below(3) > 0
     edit machine = @machines[at]
-    if copied < partial.order.size_bytes {
+    if not is_verified {
       machine.partial[name].copied = copied
     } else {
       machine.partial.swap_remove(name)
