@@ -1,5 +1,11 @@
 # Notes
 
+## Open questions
+- **Should a fully copied replacement outlast its window, if the copy that it replaces is still `away`?**
+  A window's end cancels an unfinished replacement, and every reason to cancel but a source's going was
+  to stand. So it's canceled. But if that was the shard's only copy, and its node never comes back, the
+  shard is lost. The alternative finishes a copy that may turn out not to be needed.
+
 ## Rules that always hold
 1. A node is told to drop a copy only when the shard has all its copies without that one: complete,
    on separate racks, and on nodes that were heard from in the last 30 seconds.
@@ -23,6 +29,7 @@
 13. Planned work alone never has a shard copied while its floor is met.
 14. With no urgent shards, every order is what it would be if there were no such mark.
 15. Marking or unmarking a shard that has all its copies has nothing fetched or dropped.
+16. A node is never told to discard a fully copied shard just because its source has gone.
 
 ## Other rules
 - A copy may be handed to a neighbor in its rack, so long as the two never count as two. The outgoing
@@ -66,15 +73,17 @@
 - A shard isn't moved to a node where a transfer of it has failed, until an hour after its latest
   failure or until one succeeds. A restart doesn't shorten the hour, but setting the clock back to
   over an hour before the failure does. Failures saved without a time count as over an hour old.
-- A fetch is canceled if its source is lost or loses the shard, if its node starts draining or runs
-  out of room, or if a complete copy turns up to take its place. It's also canceled if its node
-  changes racks, or would end up with over 20,000 shards.
+- A fetch is canceled if its node starts draining or runs out of room, or if a complete copy turns up
+  to take its place. It's also canceled if its node changes racks, or would end up with over 20,000 shards.
+- A fetch whose source is lost, away or removed, or loses the shard, is canceled unless it reports exactly
+  its shard's size. If it only reports that later, it goes from `canceled` back to `fetching`, unless
+  another copy has taken its place in the plan. A source's own copy may do that, as when a move is off.
 - A fetch fails if it gets no further for its *allowance*, or reports more bytes than the shard has.
   The next repair prefers nodes with fewer failures for that shard.
 - The allowance is five minutes. While a fetch reports exactly its shard's size, it's a second more
   for each whole 100,000,000 bytes, from the first such report. Starting over doesn't renew it.
-- When the service starts, every planned fetch gets its whole allowance afresh. A canceled one stays
-  canceled. Time in which the running service is paused, or can't save reports, does count.
+- When the service starts, every planned fetch gets its whole allowance afresh. That revives no
+  canceled one. Time in which the running service is paused, or can't save reports, does count.
 - A canceled transfer keeps its space and its slots until its node reports that it has stopped, or is
   lost. Copying that the service has no record of is told to cancel, and isn't counted.
 - A reply's fetches may use the space of the transfers that the same reply cancels.
@@ -114,7 +123,7 @@
   It starts only the sends of shards that block it. It takes no part in evening out, though its shards'
   other copies may move. While it's `up` it still drops copies, and confirms drops.
 - It becomes `away` where it would have become lost, and stays so until it checks in or is lost. Its
-  transfers end, and its copies stay in their plans.
+  transfers end, but for sends that are fully copied, and its copies stay in their plans.
 - A node has a whole grace period from the end of its maintenance, however short that was. One that
   was only `silent` at the end stays `silent` meanwhile. A window doesn't bring a lost node back.
 - A plan with fewer than its floor outside maintenance takes spare copies outside maintenance first,

@@ -61,6 +61,7 @@ The service's guarantees rest on nodes keeping to these:
 - `held` is every complete, verified copy. Leave a copy out from the moment that you accept its `drop`.
 - While you verify a copy, list it in `copying` with exactly its size. A fetch that gets no further
   fails after five minutes, and this gives it a second more for each whole 100,000,000 bytes.
+  It then stays in `fetch` even if its `source` has gone, so don't expect to reach that node.
 - Measure `free_bytes` after `held` and `copying`, so that their bytes are already taken out of it.
 - `fetch` starts or continues a copy from the node named `source`. `cancel` discards an unfinished
   copy, and never a complete one. `unknown` lists held shards that aren't registered. Keep those.

@@ -30,6 +30,7 @@ pub fn audit(before: State, after: State, now: Moment) -> Findings {
       match (earlier?.status, replica.status) {
         (some(:dropping), :dropping) | (some(:kept | :spare), :kept | :spare) => {}
         (some(:fetching(_)), :fetching(_)) | (_, :missing | :canceled(_)) => {}
+        (some(:canceled(_)), :fetching(it)) if it.copied == shard.size => {}  // It needs no room.
         (_, :dropping) => if not can_drop(name, shard, after, now) { found.drops_are_safe = false }
         (_, :fetching(_)) => if not has_room(name, after) { found.fetches_fit = false }
         (_, :kept | :spare) => if not has_checked_in(name, before, after) {

@@ -259,13 +259,16 @@ fn random_transfers(edit rng: random.Rng) -> State {
     if rng.below(2) == 0 { _ = silence.mark_away(edit state, node, 1) }
   }
 
-  for target in ["a3", "y1", "b2", "z1"] {
+  targets = ["a3", "y1", "b2", "z1"]
+  for target in targets {
     hear(edit state, target)
     source = rng.choice(holders) else continue
     proposal = Proposal { shard: "s", source, target, is_move: rng.below(3) == 0 }
     _ = placement.start_transfer(edit state, proposal, Limits {}, start)
   }
 
+  // This cancels any replacement that a later repair has made needless.
+  for target in targets { hear(edit state, target) }
   state
 }
 

@@ -19,6 +19,8 @@ pub data Transfer {
   copied: CopiedBytes = 0,
   most_copied: CopiedBytes = 0,  // so that starting over doesn't count as getting further
   advanced_at: Moment,
+  // It's canceled only because its source went before it had every byte.
+  is_orphaned: Bool = false,
 }
 
 pub type Status =
@@ -109,7 +111,9 @@ pub spec fn is_replanned(was: Replica?, now: Replica?) -> Bool {
       and after == Replica { ..before, status: after.status }
       and match before.status {
         :kept | :spare => after.status is :kept | :spare
-        :fetching(transfer) => after.status is :fetching(it) | :canceled(it) and it == transfer
+        :fetching(transfer) => after.status == before.status
+          or (after.status is :canceled(it)
+            and it == Transfer { ..transfer, is_orphaned: it.is_orphaned })
         :dropping | :missing | :canceled(_) => after.status == before.status
       }
   } else {
@@ -135,7 +139,7 @@ pub fn Shard.set_wanted(edit self, wanted: CopyCount) {
   claim @wanted == wanted and @is_replanned_from(old self)
 
   @wanted = wanted
-  replan(edit @replicas, @wanted)
+  replan(edit @replicas, @wanted, @size)
 }
 
 pub fn Shard.set_urgent(edit self, is_urgent: Bool) { @is_urgent = is_urgent }
@@ -395,7 +399,7 @@ pub fn Shard.cancel_fetch(edit self, node: Str) {
 
   if @replicas.get(node) is some(replica) and replica.status is :fetching(transfer) {
     @replicas[node] = Replica { ..replica, status: :canceled(transfer) }
-    replan(edit @replicas, @wanted)
+    replan(edit @replicas, @wanted, @size)
   }
 }
 
@@ -409,7 +413,7 @@ pub fn Shard.set_draining(edit self, node: Str, is_draining: Bool) {
 
   replica = @replicas.get(node) else return
   @replicas[node] = Replica { ..replica, is_draining }
-  replan(edit @replicas, @wanted)
+  replan(edit @replicas, @wanted, @size)
 }
 
 // A rack's copies are marked together, so that none takes the place of a neighbor that went first.
@@ -422,7 +426,7 @@ pub fn Shard.set_maintenance(edit self, nodes: [Text], in_maintenance: Bool) {
     if nodes.has(node) { replica.in_maintenance = in_maintenance }
   }
 
-  replan(edit @replicas, @wanted)
+  replan(edit @replicas, @wanted, @size)
 }
 
 pub spec fn is_marked(is_named: Bool, in_maintenance: Bool, was: Replica?, now: Replica?) -> Bool {
@@ -449,7 +453,7 @@ pub fn Shard.set_away(edit self, node: Str) {
     @replicas.swap_remove(node)
   }
 
-  replan(edit @replicas, @wanted)
+  replan(edit @replicas, @wanted, @size)
 }
 
 // A complete copy is remembered, to show operators where it was. If the node comes back, its report
@@ -462,14 +466,14 @@ pub fn Shard.lose(edit self, node: Str) {
 
   replica = @replicas.swap_remove(node) else return
   if replica.is_complete() { @replicas[node] = Replica { ..replica, status: :missing } }
-  replan(edit @replicas, @wanted)
+  replan(edit @replicas, @wanted, @size)
 }
 
 pub fn Shard.forget(edit self, node: Str) {
   claim @is_edited_at(old self, node) and not @replicas.has(node)
 
   @replicas.swap_remove(node)
-  replan(edit @replicas, @wanted)
+  replan(edit @replicas, @wanted, @size)
 }
 
 // What a report says about one shard.
@@ -531,15 +535,24 @@ pub fn Shard.record(
 
   // Only a new high renews the allowance, so starting over doesn't.
   claim if @replicas.get(holder.node)?.status is some(:fetching(it)) {
-    (old @replicas).get(holder.node)?.status is some(:fetching(before))
+    (old @replicas).get(holder.node)?.transfer() is some(before)
       and it.most_copied == max(before.most_copied, it.copied)
       and it.advanced_at
         == if it.copied > before.most_copied { now } else { min(before.advanced_at, now) }
   }
 
+  // A canceled fetch goes on only if it's an orphan that has every byte.
+  claim if @replicas.get(holder.node)?.status is some(:fetching(it))
+      and (old @replicas).get(holder.node)?.status is some(:canceled(before)) {
+    before.is_orphaned and it.copied == @size
+  }
+
   was = copy @replicas.get(holder.node)
-  var status =
-    status_after(was?.status, sighting, (it, copied) => advanced(it, copied, @size, now, uptime))
+  var status = status_after(
+    was.map(it => @resumed(it, sighting)),
+    sighting,
+    (it, copied) => advanced(it, copied, @size, now, uptime),
+  )
   var failed_source: Text? = none
   if was?.status is some(:fetching(transfer)) {
     if status is some(:kept) { @failures.clear() }
@@ -558,8 +571,21 @@ pub fn Shard.record(
     none => @replicas.swap_remove(holder.node)
   }
 
-  replan(edit @replicas, @wanted)
+  replan(edit @replicas, @wanted, @size)
   failed_source
+}
+
+// An orphan may have got its last bytes just before its source went. It then goes on as if it had
+// never been canceled, unless another copy has taken its place.
+fn Shard.resumed(self, replica: Replica, sighting: Sighting) -> Status {
+  :canceled(transfer) = replica.status else return replica.status
+  if not (transfer.is_orphaned and sighting is :copying(copied) and copied >= @size) {
+    return replica.status
+  }
+
+  has_place = @copies_to_place() > 0 and not @bars_rack(replica.rack, @may_replace())
+  adopted = Transfer { ..transfer, is_orphaned: false }
+  if has_place { :fetching(adopted) } else { :canceled(adopted) }
 }
 
 table status_after(
@@ -653,7 +679,7 @@ pub fn Shard.decide_drop(edit self, node: Str, responsive: [Text]) -> Bool {
   can_go = confirmed >= @wanted and not @floor_needs(node, responsive)
   replica.status = if can_go { :dropping } else { :spare }
   @replicas[node] = replica
-  if not can_go { replan(edit @replicas, @wanted) }
+  if not can_go { replan(edit @replicas, @wanted, @size) }
   can_go
 }
 
@@ -676,9 +702,8 @@ fn precedence(node: Str, replica: Replica, replicas: Map<Text, Replica>) -> Prec
       :complete
     }
     :fetching(_) if replica.in_maintenance => none
-    :fetching(transfer) if replicas.get(transfer.source)?.is_away == true => none
-    :fetching(transfer) if replicas.get(transfer.source)?.is_complete() == true => :unfinished
-    :fetching(_) | :canceled(_) | :dropping | :missing => none
+    :fetching(_) => :unfinished
+    :canceled(_) | :dropping | :missing => none
   }
 }
 
@@ -712,10 +737,32 @@ fn fill_plan(
   }
 }
 
-fn replan(edit replicas: Map<Text, Replica>, wanted: CopyCount) {
+fn has_source(transfer: Transfer, replicas: Map<Text, Replica>) -> Bool {
+  replicas.get(transfer.source) is some(it) and it.is_complete() and not it.is_away
+}
+
+// A fetch needs its source only until it has every byte.
+fn cancel_orphans(edit replicas: Map<Text, Replica>, size: ShardSize) {
+  claim every node: Text { is_replanned((old replicas).get(node), replicas.get(node)) }
+
+  orphans = replicas.filter(
+    (_, it) => it.status is :fetching(transfer)
+      and transfer.copied < size
+      and not has_source(transfer, replicas)
+  )
+
+  for node, edit replica in replicas {
+    if replica.status is :fetching(transfer) and orphans.has(node) {
+      replica.status = :canceled(Transfer { ..transfer, is_orphaned: true })
+    }
+  }
+}
+
+fn replan(edit replicas: Map<Text, Replica>, wanted: CopyCount, size: ShardSize) {
   claim racks_are_apart(replicas)
   claim every node: Text { is_replanned((old replicas).get(node), replicas.get(node)) }
 
+  cancel_orphans(edit replicas, size)
   plan = choose_plan(replicas, wanted)
   for node, edit replica in replicas {
     invariant every done, it in replicas {

@@ -163,3 +163,48 @@ test "draining nodes keep only the copies that the floor needs" {
   expect shard.decide_drop("d2", responsive) == responsive.has("f1")
   expect not shard.decide_drop("e1", responsive)
 }
+
+test "a fetch that was canceled for another reason stays so, though its source then goes" {
+  var shard = fetching_to_b1()
+  match each(0..3) {
+    0 => shard.cancel_fetch("b1")
+    1 => shard.record(holder("b1"), :copying(101), start)
+    else => shard.record(holder("b1"), :absent, start + 6m)
+  }
+
+  shard.lose("a1")
+  shard.record(holder("b1"), :copying(100), start + 6m)
+  expect shard.status_on("b1") == "canceled"
+}
+
+test "every other reason cancels a fully copied fetch whose source has gone" {
+  var shard = fetching_to_b1()
+  if each(false, true) { shard.record(holder("b1"), :copying(100), start) }
+  shard.lose("a1")
+  b1 = holder("b1")
+  now = each(
+    b1,
+    Holder { ..b1, rack: "z" },
+    Holder { ..b1, is_draining: true },
+    Holder { ..b1, in_maintenance: true },
+  )
+
+  has_neighbor = each(false, true)
+  if has_neighbor { shard.record(holder("b2"), :held, start) }
+  shard.record(now, :copying(100), start)
+  expect (shard.status_on("b1") == "fetching") == (now == b1 and not has_neighbor)
+}
+
+test "an orphan that turns out to have every byte takes no other fetch's place" {
+  var shard = held_by(["a1", "c1"], 3)
+  shard.start_fetch(holder("b1"), "a1", is_move: false, now: start)
+  shard.lose("a1")
+  others: List<Text> = each(["d1"], ["b2"], ["d1", "e1"])
+  for node in others {
+    shard.start_fetch(holder(node), "c1", is_move: false, now: start)
+  }
+
+  shard.record(holder("b1"), :copying(100), start)
+  expect (shard.status_on("b1") == "fetching") == (others == ["d1"])
+  expect others.all(node => shard.status_on(node) == "fetching")
+}

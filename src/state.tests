@@ -135,3 +135,28 @@ test "no drop takes a copy that the floor needs" {
   _ = before.shards.update("s", shard => shard.set_maintenance(marked, true))
   expect allows(before, start, state => count_check_in(edit state, "c1")) == (marked.size != 2)
 }
+
+test "a canceled fetch may go on without room only if it has nothing left to copy" {
+  var before = with_shard_on(["a1"], 2)
+  fetch_to_b1(edit before)
+  before.nodes.put("b1", Node { rack: "b", free_bytes: 0, last_seen: start })
+  var other = Shard(60, 2)
+  other.record(Holder { node: "a1", rack: "a" }, :held, start)
+  other.start_fetch(Holder { node: "b1", rack: "b" }, "a1", is_move: false, now: start)
+  before.shards.put("other", other)
+  _ = before.shards.update("s", it => it.forget("a1"))
+
+  has_every_byte = each(false, true)
+  is_allowed = allows(before, start, state => if has_every_byte {
+    _ = state.shards.update(
+      "s",
+      it => it.record(Holder { node: "b1", rack: "b" }, :copying(60), start),
+    )
+    expect state.shards.get("s")?.planned_count() == 1
+  } else {
+    state.shards.put("s", other)
+    count_check_in(edit state, "a1")
+  })
+
+  expect is_allowed == has_every_byte
+}
