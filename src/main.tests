@@ -1257,3 +1257,34 @@ test "a fully copied fetch whose source has gone has only its allowance" {
     }
   })
 }
+
+// ## Drops after a restart
+
+test "a dead node doesn't confirm a drop after a restart with the clock set back" {
+  with_server(() => {
+    _ = register("s", 100, 1)
+    _ = check_in("a1", ["s"])
+    kill()
+    wait(100s)
+    move_clock(-90s)
+    start([])
+    for _ in 0..14 {
+      expect orders_for("b1", ["s"]).drop == []
+      wait(10s)
+    }
+
+    expect placement("s") == "a1 missing, b1 kept"
+  })
+}
+
+test "after a restart a node confirms no drop until it has checked in again" {
+  with_server(() => {
+    _ = register("s", 100, 1)
+    _ = check_in("a1", ["s"])
+    if each(false, true) { expect orders_for("b1", ["s"]).drop == ["s"] }  // This reply is lost.
+    stop_for(0s)
+    expect orders_for("b1", ["s"]).drop == [] and health("a1") == "up"
+    _ = check_in("a1", ["s"])
+    expect orders_for("b1", ["s"]).drop == ["s"]
+  })
+}
