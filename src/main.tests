@@ -1,5 +1,6 @@
 // These tests run the real server on a simulated network, disk and clock.
 import json { Json }
+import random
 import tasks
 import server/scenarios {
   DiskFault, Reply, TestClient, anonymous, as_user, checkpoint, kill, move_clock, power_loss,
@@ -1286,5 +1287,33 @@ test "after a restart a node confirms no drop until it has checked in again" {
     expect orders_for("b1", ["s"]).drop == [] and health("a1") == "up"
     _ = check_in("a1", ["s"])
     expect orders_for("b1", ["s"]).drop == ["s"]
+  })
+}
+
+// The replies are all lost, so every drop is asked about again.
+test "no drop rests on a check-in from before the service last started" (seed: u32) {
+  set_time_limit(120s)
+  with_server(() => {
+    var rng = random.new(seed), heard = Set<Text>()
+    holders = ["a1", "b1", "c1", "d1"]
+    copies = 1 + rng.below(2)
+    _ = register("s", 100, copies)
+    for node in holders[..copies] { _ = check_in(node, ["s"]) }
+    for _ in 0..3 {
+      kill()
+      time = Duration.from_seconds(rng.below(3) * 50)
+      wait(time)
+      if rng.below(2) == 0 { move_clock(-time) }
+      start([])
+      heard.clear()
+      for _ in 0..3 {
+        node = copy holders[rng.below(holders.size)]
+        if orders_for(node, ["s"]).drop == ["s"] {
+          expect heard.count(other => other != node) >= copies
+        }
+
+        heard.add(node)
+      }
+    }
   })
 }
