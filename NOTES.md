@@ -30,6 +30,7 @@
 14. With no urgent shards, every order is what it would be if there were no such mark.
 15. Marking or unmarking a shard that has all its copies has nothing fetched or dropped.
 16. A node is never told to discard a fully copied shard just because its source has gone.
+17. No drop rests on a check-in from before the service last started.
 
 ## Other rules
 - A copy may be handed to a neighbor in its rack, so long as the two never count as two. The outgoing
@@ -41,8 +42,8 @@
   its first copy to any node, and the service makes the rest.
 - A node is `silent` after 30 seconds. It's then neither a source nor a target, and confirms no drop.
   Its copies still count toward their shards' place in the queue until it's lost or away.
-- If the clock is set back, a silent node's `last_seen` is moved back too. That takes up to two
-  seconds, or 30 after a restart, and until then the node may pass for one that was just heard from.
+- After a start a node confirms no drop until it checks in, but its last check-in still makes it `up`.
+- If the clock is set back, a silent node's `last_seen` is moved back too. README.md gives the limits.
 - A node isn't lost while it sends new reports that the service can't save. A report that's refused
   as stale or malformed doesn't keep it from being lost.
 - A shard's danger is the number of racks that have a copy or are getting one. So every last copy

@@ -40,6 +40,16 @@ All of its data is in memory. Keep that under half of `STET_MEMORY`, which defau
 From 70%, a new shard gets 507. Copies take memory too, and at about 77% check-ins and repairs start to
 fail, which the log reports.
 
+**Avoid setting the clock back.** A check-in's age goes by the date, so a dead node may then pass for `up`
+until the service has corrected its `last_seen`:
+- If the clock is set back while the service runs, that takes about two seconds, or longer while it's
+  busy saving or can't save. Meanwhile that node can confirm a drop, even of a last copy.
+- If it's set back while the service is down, that takes 30 seconds from the start. The node confirms no
+  drop, since none does until it has checked in again. But it can be picked for a transfer, and a
+  window can be `ready` on the strength of its copies.
+
+Setting the clock forward ends windows early, and counts against unfinished fetches.
+
 It speaks plain HTTP, so put it behind TLS on a network that you don't trust.
 
 ## What a node does
@@ -147,8 +157,8 @@ NOTES.md has the rules in full.
   maintenance or away. That assumes that they were in step in the data that the service started with,
   as they are in a new one.
 - **Drops.** Each drop in a check-in's reply, new or repeated, leaves all of the shard's wanted
-  copies complete and in its plan, on other nodes that checked in during the last 30 seconds and
-  aren't lost or away. While a shard has a copy in maintenance, the function that decides takes no rack
+  copies complete and in its plan, on other nodes that checked in during the last 30 seconds, and
+  since the service started, and aren't lost or away. While a shard has a copy in maintenance, the function that decides takes no rack
   that the floor needs. Once all the wanted copies are confirmed, it says yes to a spare one that's in
   maintenance, or whose shard has none there. That it's asked about every such copy, and holds no more
   back for the floor than it has to, are only tested. The 30 seconds are by the machine's clock, and
@@ -204,7 +214,8 @@ the protocol above.
 
 **Checked on every change,** which isn't saved if it fails (src/audit.stet):
 - A new drop, or one that's outstanding when its node checks in, leaves enough racks with a complete
-  copy on a node that was heard from in the last 30 seconds. It takes none that the floor needs.
+  copy on a node that was heard from in the last 30 seconds, and since the service started. It takes
+  none that the floor needs.
 - A copy becomes complete only when its own node checks in, and stays in step with its node.
 - A node is marked as in maintenance just while it or its rack has a window.
 - A new fetch fits in its node's free space, along with the other promises.

@@ -89,7 +89,10 @@ fn racks_heard_from(
 ) -> Set<Text> {
   Set.of(shard.replicas.filter_map((name, replica) => {
     node = try state.nodes.get(name)
-    is_heard = not node.is_lost and not node.is_away and 0s <= now - node.last_seen <= 30s
+    is_heard = not node.is_lost
+      and not node.is_away
+      and 0s <= now - node.last_seen <= 30s
+      and state.heard_since_start.has(name)
     if counts(replica) and is_heard { copy node.rack } else { none }
   }))
 }

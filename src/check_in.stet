@@ -53,7 +53,8 @@ pub fn check_in(
   claim fails == ((old state).last_sequence(name) is some(last) and report.sequence <= last)
   claim if fails { identical(state, old state) }
 
-  // Each drop in the reply leaves all the wanted copies, on other nodes that were heard from.
+  // Each drop in the reply leaves all the wanted copies, on other nodes that were heard from
+  // lately, and since the service started.
   claim if succeeds {
     every key in result.drop { may_drop(key, state.shards.row(key), name, old state, now) }
   }
@@ -82,6 +83,7 @@ pub fn check_in(
       and not node.is_away
       and node.rack == report.rack
       and node.free_bytes == report.free_bytes
+      and state.heard_since_start.differs_only_at((old state).heard_since_start, name)
   }
 
   // It has just the registered shards that it vouches for, and nobody else gains or loses one.
@@ -123,6 +125,7 @@ pub fn check_in(
   cancel_fetches(edit state, name, too_large)
   orders.cancel += too_large.map(fetch => fetch.shard)
 
+  state.heard_since_start.put(name, ())
   state.nodes.put(name, Node {
     rack: report.rack,
     free_bytes: report.free_bytes,
@@ -142,7 +145,7 @@ spec fn may_drop(name: Str, row: Shard?, node: Str, state: State, now: Moment) -
   row is some(shard)
     and state.shards.row(name)?.wanted == shard.wanted
     and shard.replicas.get(node)?.status is some(:dropping)
-    and shard.replicas.count((other, it) => it.status is :kept and state.has_heard_from(other, now))
+    and shard.replicas.count((other, it) => it.status is :kept and state.confirms_drops(other, now))
       >= shard.wanted
 }
 
@@ -227,10 +230,10 @@ fn record_news(
       state.failed_sends.put(source, now)
     }
 
-    responsive = state.responsive_holders(shard, now)
-    if shard.decide_drop(holder.node, responsive) {
+    confirming = state.confirming_holders(shard, now)
+    if shard.decide_drop(holder.node, confirming) {
       prove every other, _ in shard.replicas {
-        responsive.has(other) == (old state).has_heard_from(other, now)
+        confirming.has(other) == (old state).confirms_drops(other, now)
       }
 
       prove may_drop(name, shard, holder.node, old state, now)

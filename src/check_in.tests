@@ -310,3 +310,20 @@ test "no fully copied shard is discarded just because its source has gone" (seed
     }
   }
 }
+
+test "after a start, a drop doesn't count on an earlier check-in for the floor either" {
+  var state = State {}
+  register(edit state, ["s"], 100, 1)
+  hear(edit state, "a1", ["s"])
+  announce(edit state, ["a1"])
+  for node in ["b1", "c1"] {
+    hear(edit state, node)
+    _ = drain.set_draining(edit state, node, true)
+  }
+
+  expect hear(edit state, "b1", ["s"]).drop == []
+  has_restarted = each(false, true)
+  if has_restarted { state.heard_since_start.clear() }
+  hear(edit state, "a1", ["s"])
+  expect hear(edit state, "c1", ["s"]).drop.is_empty() == has_restarted
+}

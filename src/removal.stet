@@ -29,6 +29,7 @@ pub fn remove_node(edit state: State, name: Str) -> Removal {
 
   state.edit_shards_on(name, :removed)
   state.nodes.remove(name)
+  state.heard_since_start.remove(name)
   state.failed_sends.remove(name)
   state.node_windows.remove(name)
   state.removed.put(name, node.sequence)

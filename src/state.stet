@@ -19,6 +19,10 @@ pub type State {
   // When each window of planned work ends.
   pub node_windows: store.Table<Text, Moment> = store.Table(),
   pub rack_windows: store.Table<Text, Moment> = store.Table(),
+
+  // The nodes that have checked in since the service started. The clock may have been set back
+  // while it was down, so an earlier `last_seen` could be of any age.
+  pub heard_since_start: store.Table<Text, (), store.Unsaved> = store.Table(),
 }
 
 pub State is store.Tables
@@ -277,6 +281,17 @@ pub fn State.responsive_holders(self, shard: Shard, now: Moment) -> List<Text> {
   claim every name, _ in shard.replicas { result.has(name) == @has_heard_from(name, now) }
 
   shard.replicas.keys().filter(name => @nodes.get(name) is some(node) and node.is_responsive(now))
+}
+
+pub spec fn State.confirms_drops(self, name: Str, now: Moment) -> Bool {
+  @has_heard_from(name, now) and @heard_since_start.row(name) is not none
+}
+
+// The nodes whose copies a drop may count on.
+pub fn State.confirming_holders(self, shard: Shard, now: Moment) -> List<Text> {
+  claim every name, _ in shard.replicas { result.has(name) == @confirms_drops(name, now) }
+
+  @responsive_holders(shard, now).filter(name => @heard_since_start.has(name))
 }
 
 // The shard has a complete copy on an `up` node outside maintenance, and if it wants three or more,

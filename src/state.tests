@@ -9,6 +9,7 @@ fn with_shard_on(holders: [Str], wanted: units.CopyCount) -> State {
   var state = State {}, shard = Shard(60, wanted)
   for name in ["a1", "b1", "c1"] {
     state.nodes.put(name, Node { rack: name[..1], free_bytes: 100, last_seen: start })
+    state.heard_since_start.put(name, ())
   }
 
   for node in holders { shard.record(Holder { node, rack: node[..1] }, :held, start) }
@@ -41,6 +42,12 @@ test "a copy is dropped only when enough others are confirmed" {
 
   b1 = Node { rack: "b", last_seen: start }
   before.nodes.put("b1", each(Node { ..b1, rack: "a" }, Node { ..b1, is_lost: true }))
+  expect not allows(before, start, drop_from_c1)
+}
+
+test "a check-in from before the service started confirms no drop" {
+  var before = with_shard_on(["a1", "b1", "c1"], 2)
+  before.heard_since_start.remove(each("a1", "b1"))
   expect not allows(before, start, drop_from_c1)
 }
 
