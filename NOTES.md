@@ -31,6 +31,7 @@
 15. Marking or unmarking a shard that has all its copies has nothing fetched or dropped.
 16. A node is never told to discard a fully copied shard just because its source has gone.
 17. No drop rests on a check-in from before the service last started.
+18. Every window ends, so a node that doesn't come back has its copies rebuilt.
 
 ## Other rules
 - A copy may be handed to a neighbor in its rack, so long as the two never count as two. The outgoing
@@ -113,6 +114,10 @@
 ## Planned work
 - A node is *in maintenance* while it, or the rack that it last reported, has a window. A window ends
   by the clock, even while the service is down, and setting the clock back later doesn't reopen it.
+- A node's copies follow it into and out of maintenance in the background, unless the nodes that change
+  together have at most 1,000. Until then the node *lags*, even across a restart. It has the obstacle
+  `maintenance`, and no window of its is `ready`, though `blocking` may leave out its shards. Those
+  aren't dropped, moved or replaced meanwhile, but still get ordinary repairs.
 - A rack's window outlasts its nodes. With none it's `ready`, and can be ended but not extended.
 - A shard's *floor* is two copies if it wants three or more, and otherwise one. It's met by `kept` and
   `spare` copies on separate racks, on `up` nodes outside maintenance, even draining ones.

@@ -143,9 +143,10 @@ their last check-ins, and turns false again if a node that it relies on falls si
 A node that's off becomes `away`, and its copies aren't rebuilt. If it hasn't returned a grace period
 after its maintenance ends, it's lost as usual.
 
-Opening or ending a window is one change, which check-ins wait for. For 40 nodes with 100,000 shards
-it took about two seconds. With 16 copies and the longest names it took under eight, and doubled the
-memory in use, to 2.6 GB.
+A window opens and ends at once, but if its nodes have over 1,000 copies, those follow a node at a time,
+in between check-ins. It isn't `ready` until they all have. A `PUT` or `DELETE` waits up to ten seconds
+for that, and the work then goes on, even after a crash. For 40 nodes with 800,000 shards it took
+under 15 seconds, and no check-in waited for half a second.
 
 ## How the rules are checked
 

@@ -1,6 +1,6 @@
 #!/usr/bin/env python3
 """Opens and ends windows on 120 nodes that hold 20,000 shards each, and kills the service meanwhile.
-It takes about a quarter of an hour. Run it in an empty folder, with the built program's path in
+It takes about ten minutes. Run it in an empty folder, with the built program's path in
 PROGRAM and a free port in PORT."""
 import contextlib, http.client, os, sys, threading, time
 from concurrent.futures import ThreadPoolExecutor

@@ -74,6 +74,7 @@ fn is_confirmed(shard: Shard, state: State, now: Moment) -> Bool {
 }
 
 fn keeps_floor(dropped: Replica, shard: Shard, state: State, now: Moment) -> Bool {
+  if shard.replicas.any((name, _) => state.nodes.get(name)?.is_lagging == true) { return false }
   if dropped.in_maintenance or shard.replicas.all((_, it) => not it.in_maintenance) { return true }
 
   racks =
@@ -118,7 +119,7 @@ fn describes(replica: Replica, node: Node?) -> Bool {
 
 fn marks_of(row: Node?) -> (Text, Bool, Bool, Bool)? {
   node = try row
-  (node.rack, node.is_draining, node.in_maintenance, node.is_away)
+  (node.rack, node.is_draining, node.in_maintenance != node.is_lagging, node.is_away)
 }
 
 pub fn nodes_match_windows(before: State, after: State) -> Bool {

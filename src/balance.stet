@@ -64,6 +64,7 @@ fn best_move(
   for edit entry in shards {
     edit shard = entry.1
     if not shard.is_at_rest(round.draft.responsive_holders(shard, round.now)) { continue }
+    if round.draft.has_lagging_holder(shard) { continue }
 
     shard.make_way(source.name)
     targets = receivers.filter_map((rack, loads) => {

@@ -75,6 +75,9 @@ pub fn check_in(
     report.held.size + result.fetch.size <= 20_000
   }
 
+  // Nor does a node in maintenance get any, even before its copies are marked.
+  claim if succeeds and (old state).has_window_for(name, report.rack) { result.fetch.is_empty() }
+
   // This node has now been heard from, and no other has.
   claim if succeeds {
     state.nodes.differs_only_at((old state).nodes, name)
@@ -110,15 +113,25 @@ pub fn check_in(
   known = state.nodes.get(name)
   is_draining = known?.is_draining == true
   in_maintenance = state.has_window_for(name, report.rack)
-  holder = Holder { node: name, rack: report.rack, is_draining, in_maintenance }
   has_changed =
     known?.rack != report.rack or known?.in_maintenance != in_maintenance or known?.is_away == true
+
+  // A lagging node is left to catch up in its turn, or a whole rack's would hold up other
+  // check-ins.
+  is_lagging = known?.is_lagging == true and not has_changed
+  holder = Holder {
+    node: name,
+    rack: report.rack,
+    is_draining,
+    in_maintenance: in_maintenance != is_lagging,
+  }
+
   news = news_in(report, state, name, has_changed)
   var (orders, wishes) = record_news(edit state, holder, news, now, uptime)
 
   // The disk may have filled since these were planned. The most endangered get what's left.
   wishes.sort_by(wish => (band_of(wish.place), wish.is_move, wish.place))
-  places_left = max(max_shards_per_node - report.held.size, 0)
+  places_left = if in_maintenance { 0 } else { max(max_shards_per_node - report.held.size, 0) }
   (fitting, too_large) =
     split_by_room(wishes.map(wish => wish.fetch), report.free_bytes, places_left)
   orders.fetch = fitting
@@ -135,6 +148,7 @@ pub fn check_in(
     unknown_shards: orders.unknown.size,
     holds_shards: not report.held.is_empty(),
     in_maintenance,
+    is_lagging,
   })
 
   orders

@@ -1,4 +1,7 @@
 // Windows of planned work. A node is in maintenance while it or its rack has one.
+//
+// Its copies carry that mark too, but a rack may have too many to edit in one change. So a node can
+// *lag*, with all its copies still marked the other way, until the task at the end gets to it.
 import tasks
 import server/rules
 import ./node { Node }
@@ -34,52 +37,101 @@ pub fn until(state: State, name: Str, node: Node, now: Moment) -> Moment? {
 }
 
 // Opens a window or replaces its end. With no `end`, closes it.
-pub fn set_window(edit state: State, scope: Scope, end: Moment?) {
+pub fn set_window(edit state: State, scope: Scope, end: Moment?, most: Int = copies_per_change) {
   claim if (old state).copies_match_nodes() { state.copies_match_nodes() }
 
+  save_window(edit state, scope, end)
+  follow_windows(edit state, most)
+}
+
+fn save_window(edit state: State, scope: Scope, end: Moment?) {
   match (scope, end) {
     (:node(name), some(at)) => state.node_windows.put(name, at)
     (:rack(rack), some(at)) => state.rack_windows.put(rack, at)
     (:node(name), none) => state.node_windows.remove(name)
     (:rack(rack), none) => state.rack_windows.remove(rack)
   }
+}
 
-  // Nothing changes for a node that has another window too.
-  changing = scope.nodes(state).filter(name => {
+// Check-ins wait for a change, so one marks only this many copies, or else those of one node.
+const copies_per_change = 1000
+
+pub fn are_small(state: State, nodes: [Text], most: Int = copies_per_change) -> Bool {
+  nodes.sum(node => state.shard_count(node)) <= most
+}
+
+// Takes nodes into or out of maintenance, and their copies too if they have at most `most`.
+fn follow_windows(edit state: State, most: Int) {
+  claim if (old state).copies_match_nodes() { state.copies_match_nodes() }
+
+  changing = state.nodes.all().keys().filter(name => {
     state.nodes.get(name) is some(it) and it.in_maintenance != state.has_window_for(name, it.rack)
   })
 
-  mark_nodes(edit state, changing, in_maintenance: end is not none)
-  mark_copies(edit state, changing, in_maintenance: end is not none)
+  for name in changing {
+    invariant if (old state).copies_match_nodes() { state.copies_match_nodes() }
+
+    _ = state.nodes.update(name, node => {
+      node.in_maintenance = not node.in_maintenance
+      node.is_lagging = not node.is_lagging
+      if not node.in_maintenance { node.maintenance_ends += 1 }
+    })
+  }
+
+  if are_small(state, changing, most) { catch_up(edit state, changing) }
 }
 
-fn mark_nodes(edit state: State, nodes: [Text], in_maintenance: Bool) {
+pub fn lagging_nodes(state: State) -> List<Text> {
+  state.nodes.all().keys().filter(name => state.is_lagging(name))
+}
+
+// Catches up one lagging node, and as many more as keep the change to `most` copies.
+pub fn catch_up_some(edit state: State, most: Int = copies_per_change) {
+  claim if (old state).copies_match_nodes() { state.copies_match_nodes() }
+
+  var batch = List<Text>(), copies = 0
+  for node in lagging_nodes(state) {
+    copies += state.shard_count(node)
+    if copies > most and not batch.is_empty() { break }
+    batch.push(node)
+  }
+
+  catch_up(edit state, batch)
+}
+
+fn catch_up(edit state: State, nodes: [Text]) {
+  claim if (old state).copies_match_nodes() { state.copies_match_nodes() }
+
+  catch_up_those(edit state, nodes, in_maintenance: false)
+  catch_up_those(edit state, nodes, in_maintenance: true)
+}
+
+fn catch_up_those(edit state: State, nodes: [Text], in_maintenance: Bool) {
+  claim if (old state).copies_match_nodes() { state.copies_match_nodes() }
+
+  those = nodes.filter(name => state.nodes.get(name)?.in_maintenance == in_maintenance)
+  mark_copies(edit state, those, in_maintenance)
+  end_lag(edit state, those)
+}
+
+fn end_lag(edit state: State, nodes: [Text]) {
   claim identical(state, State { ..old state, nodes: state.nodes })
   claim every name: Text {
-    has_mark(nodes.has(name), in_maintenance, (old state).nodes.row(name), state.nodes.row(name))
+    has_caught_up(nodes.has(name), (old state).nodes.row(name), state.nodes.row(name))
   }
 
   for done, name in nodes {
     invariant every key: Text {
-      has_mark(
-        nodes[..done].has(key),
-        in_maintenance,
-        (old state).nodes.row(key),
-        state.nodes.row(key),
-      )
+      has_caught_up(nodes[..done].has(key), (old state).nodes.row(key), state.nodes.row(key))
     }
 
-    _ = state.nodes.update(name, node => {
-      node.in_maintenance = in_maintenance
-      if not in_maintenance { node.maintenance_ends += 1 }
-    })
+    _ = state.nodes.update(name, node => { node.is_lagging = false })
   }
 }
 
-spec fn has_mark(is_named: Bool, in_maintenance: Bool, was: Node?, now: Node?) -> Bool {
+spec fn has_caught_up(is_named: Bool, was: Node?, now: Node?) -> Bool {
   if is_named and was is some(before) {
-    now is some(after)
-      and after == Node { ..before, in_maintenance, maintenance_ends: after.maintenance_ends }
+    now == Node { ..before, is_lagging: false }
   } else {
     now == was
   }
@@ -128,24 +180,43 @@ pub fn close_ended(edit state: State, now: Moment) {
   claim if (old state).copies_match_nodes() { state.copies_match_nodes() }
 
   for (scope, end) in windows(state) {
-    if end <= now { set_window(edit state, scope, none) }
+    if end <= now { save_window(edit state, scope, none) }
   }
+
+  follow_windows(edit state, copies_per_change)
+}
+
+// It's woken when nodes begin to lag, and when some have caught up.
+const lag_changed = tasks.Notify.new()
+
+// Gives the nodes' copies a while to follow a change that has just been saved.
+pub fn wait_for_copies(scope: Scope) {
+  nodes = scope.nodes(database.state())
+  lag_changed.wake_all()
+  _ = lag_changed.wait_until(10s, () => not nodes.any(node => database.state().is_lagging(node)))
 }
 
 // No window is shorter than this, so each is seen before it ends.
 const pause = 1s
 
-// Closes each window as it ends.
+// Closes each window as it ends, and has lagging nodes catch up.
 pub fn run() {
-  loop {
+  while not tasks.is_canceled() {
     time_left = windows(database.state()).map(((_, end)) => end - Clock.now()).min() else pause
     if time_left <= 0s {
       database.change(rules.no_caller(), (state, tx) => {
         tx.allow_when_full()
         close_ended(edit state, tx.now)
       })
-    } else if tasks.sleep(min(time_left, pause)) is not :woke {
-      return
+    } else if lagging_nodes(database.state()).is_empty() {
+      _ = lag_changed.wait(min(time_left, pause))
+    } else {
+      database.change(rules.no_caller(), (state, tx) => {
+        tx.allow_when_full()
+        catch_up_some(edit state)
+      })
+
+      lag_changed.wake_all()
     }
   }
 }

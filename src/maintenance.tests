@@ -36,10 +36,13 @@ test "no change to windows edits over 1,000 shards, however many open or end tog
       scope: Scope = if rng.below(5) == 0 { :rack(rack) } else { :node("{rack}{rng.below(12)}") }
       end = if rng.below(4) == 0 { none } else { some(now + 1h) }
       change(edit state, it => set_window(edit it, scope, end))
+      if rng.below(2) == 0 { change(edit state, it => catch_up_some(edit it)) }
     }
 
     now += 1h
     change(edit state, it => close_ended(edit it, now))
+    for _ in 0..24 { change(edit state, it => catch_up_some(edit it)) }
+    expect lagging_nodes(state) == []
     expect state.shards.all()
       .values()
       .all(shard => shard.replicas.all((_, it) => not it.in_maintenance))

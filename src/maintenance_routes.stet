@@ -1,6 +1,8 @@
 // The operators' routes for windows of planned work.
+import cores
 import error
 import json { Json }
+import system
 import server/http { Request, Response, Staff }
 import server/verbs { Verbs }
 import ./maintenance { Scope }
@@ -9,8 +11,8 @@ import ./state { State, database }
 import ./units { Name }
 
 pub fn add_routes(edit router: http.Router<Text>) {
-  // Each of these may read or edit every shard that a rack has.
-  router.with(http.Options { cpu: 20s, memory: 1 << 30 }, group => {
+  // Each of these may read every shard that a rack has.
+  router.with(http.Options { cpu: 20s, memory: system.no_limit, time_limit: forever }, group => {
     group.write("PUT /nodes/:name/maintenance", open_for_node)
     group.write("PUT /racks/:name/maintenance", open_for_rack)
     group.read("GET /nodes/:name/maintenance", show_for_node)
@@ -45,13 +47,32 @@ fn open_for_rack(caller: Staff<Text>, request: Request, name: Name, length: Leng
 }
 
 fn open(caller: Staff<Text>, request: Request, scope: Scope, length: Length) -> Response {
-  database.write(request, caller, (state, tx) => {
+  first_reply = database.write(request, caller, (state, tx) => {
     if scope.nodes(state).is_empty() { fail error.not_found() }
 
-    maintenance.set_window(edit state, scope, tx.now + Duration.from_seconds(length.seconds))
-    http.json_of(200, view_of(state, scope, tx.now))
+    until = tx.now + Duration.from_seconds(length.seconds)
+    maintenance.set_window(edit state, scope, until)
+    http.json_of(
+      200,
+      if is_small(state, scope) {
+        view_of(state, scope, tx.now)
+      } else {
+        WindowView { until, ready: false, blocking_shards: 0, blocking: [] }
+      },
+    )
   })
+
+  if is_small(database.state(), scope) { return first_reply }
+
+  // Check-ins would have had to wait while these shards were read.
+  maintenance.wait_for_copies(scope)
+  state = database.state()
+  now = Clock.now()
+  if scope.until(state, now) is none { return first_reply }
+  http.json_of(200, cores.compute(() => view_of(state, scope, now)) else return first_reply)
 }
+
+fn is_small(state: State, scope: Scope) -> Bool { maintenance.are_small(state, scope.nodes(state)) }
 
 fn show_for_node(_: Staff<Text>, request: Request, name: Name) -> WindowView {
   show(request, :node(name))
@@ -76,10 +97,13 @@ fn close_for_rack(caller: Staff<Text>, request: Request, name: Name) -> Response
 }
 
 fn close(caller: Staff<Text>, request: Request, scope: Scope) -> Response {
-  database.write(request, caller, (state, tx) => {
+  reply = database.write(request, caller, (state, tx) => {
     if scope.until(state, tx.now) is none { fail error.not_found() }
 
     maintenance.set_window(edit state, scope, none)
     http.empty(204)
   })
+
+  maintenance.wait_for_copies(scope)
+  reply
 }

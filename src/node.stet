@@ -13,6 +13,7 @@ pub data Node {
   in_maintenance: Bool = false,  // It or its rack has a window.
   is_away: Bool = false,         // Its grace period ran out in maintenance.
   maintenance_ends: Int = 0,     // how often its maintenance has ended since it checked in
+  is_lagging: Bool = false,      // Its copies have yet to follow it into or out of maintenance.
 }
 
 // Nodes are expected to check in every 10 s or so. One that has missed a few may already be dead.

@@ -13,7 +13,7 @@ pub data Load {
   rack: Text,
   health: Health,
   is_draining: Bool,
-  in_maintenance: Bool,
+  in_maintenance: Bool,  // It is, or its copies are still marked so.
   free_bytes: Size,
   promised_bytes: Size,
   planned_bytes: Int,
@@ -29,7 +29,7 @@ pub fn load_of(state: State, name: Str, node: Node, now: Moment) -> Load {
     rack: node.rack,
     health: node.health(now),
     is_draining: node.is_draining,
-    in_maintenance: node.in_maintenance,
+    in_maintenance: node.in_maintenance or node.is_lagging,
     free_bytes: node.free_bytes,
     promised_bytes: state.promised_bytes(name),
     planned_bytes: state.planned_bytes(name),
@@ -126,12 +126,15 @@ pub fn start_transfer(edit state: State, proposal: Proposal, limits: Limits, now
   if state.transfer_count() >= limits.transfers { return false }
   if not source.can_send(limits) { return false }
 
+  if not shard.may_be_sent_by(source.name, state.holders_in_reach(shard, now)) { return false }
+
   responsive = state.responsive_holders(shard, now)
-  if not shard.may_be_sent_by(source.name, responsive) { return false }
   if proposal.is_move and (source.in_maintenance or not shard.is_at_rest(responsive)) {
     return false
   }
 
+  is_repair = shard.planned_count() < shard.wanted and not shard.plans_on(target.rack)
+  if not is_repair and state.has_lagging_holder(shard) { return false }
   if not make_place(edit shard, proposal, target.rack) { return false }
   if target.obstacle_to(shard, limits) is not none { return false }
 
@@ -200,10 +203,12 @@ spec fn may_start(state: State, proposal: Proposal, limits: Limits, now: Moment)
     and state.has_heard_from(proposal.target, now)
     and not target.is_draining
     and not target.in_maintenance
+    and not target.is_lagging
     and not (proposal.is_move and state.nodes.row(proposal.source)?.in_maintenance == true)
     and not (shard.replicas.get(proposal.source)?.in_maintenance == true
       and state.meets_floor(shard, now))
     and has_place_for(shard, proposal, target.rack)
+    and (fills_a_gap(shard, target.rack) or not state.has_lagging_holder(shard))
     and (not proposal.is_move or is_settled(shard, state, now))
     and state.promised_bytes(proposal.target) + shard.size <= target.free_bytes
     and state.shard_count(proposal.target) + target.unknown_shards < max_shards_per_node
@@ -225,6 +230,12 @@ spec fn has_place_for(shard: Shard, proposal: Proposal, rack: Str) -> Bool {
         if proposal.is_move { node == proposal.source } else { is_replaceable(shard, it) }
       }
     }
+}
+
+// No copy has to leave the plan for one on this rack.
+spec fn fills_a_gap(shard: Shard, rack: Str) -> Bool {
+  shard.planned_count() < shard.wanted
+    and every _, it in shard.replicas { it.rack != rack or it.status is not (:kept | :fetching(_)) }
 }
 
 // The copy is in maintenance, and the plan has fewer than its floor outside.

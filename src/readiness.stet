@@ -5,19 +5,22 @@ import ./state { State }
 pub data Readiness { is_ready: Bool, blocking: List<Text> }  // The shards are in order of name.
 
 pub fn of(state: State, nodes: [Text], now: Moment) -> Readiness {
-  // It's ready exactly if no shard blocks, and the totals show no transfer to or from the nodes.
+  // It's ready exactly if no shard blocks, no node lags, and the totals show no transfer to or from
+  // any.
   claim every name: Text {
     result.blocking.has(name) == is_blocking(state, name, nodes, now)
   }
 
   claim result.is_ready
-    == (result.blocking.is_empty()
-      and every node in nodes { state.fetch_count(node) == 0 and state.send_count(node) == 0 })
+    == (result.blocking.is_empty() and every node in nodes {
+      not state.is_lagging(node) and state.fetch_count(node) == 0 and state.send_count(node) == 0
+    })
 
   names = state.shards_on_any(nodes).keys()
   blocking = names.filter(name => blocks_any(state, name, nodes, now)).sorted()
   is_idle = nodes.all(node => state.fetch_count(node) == 0 and state.send_count(node) == 0)
-  Readiness { is_ready: blocking.is_empty() and is_idle, blocking }
+  is_lagging = nodes.any(node => state.is_lagging(node))
+  Readiness { is_ready: blocking.is_empty() and is_idle and not is_lagging, blocking }
 }
 
 spec fn is_blocking(state: State, name: Str, nodes: [Text], now: Moment) -> Bool {
@@ -62,6 +65,6 @@ fn blocks_any(state: State, name: Str, nodes: [Text], now: Moment) -> Bool {
   claim result == is_blocking(state, name, nodes, now)
 
   shard = state.shards.get(name) else return false
-  responsive = state.responsive_holders(shard, now)
-  nodes.any(node => shard.blocks(node, responsive))
+  in_reach = state.holders_in_reach(shard, now)
+  nodes.any(node => shard.blocks(node, in_reach))
 }

@@ -176,7 +176,10 @@ fn best_source(round: Round, shard: Shard, sources: [Text]) -> Text? {
 type Target = found(Text) | all_busy | nowhere
 
 fn best_target(round: Round, shard: Shard, reserved: Reserved) -> Target {
-  search(round, shard, reserved, must_replace(round, shard))
+  is_replacing = must_replace(round, shard)
+  if is_replacing and round.draft.has_lagging_holder(shard) { return :nowhere }
+
+  search(round, shard, reserved, is_replacing)
 }
 
 // A copy in maintenance is replaced only if no ordinary repair can be made, now or after a wait.

@@ -125,6 +125,13 @@ pub fn State.has_window_for(self, node: Str, rack: Str) -> Bool {
   @node_windows.has(node) or @rack_windows.has(rack)
 }
 
+pub fn State.is_lagging(self, node: Str) -> Bool { @nodes.get(node)?.is_lagging == true }
+
+// The shard's marks are out of date, so they can't say what its floor needs.
+pub fn State.has_lagging_holder(self, shard: Shard) -> Bool {
+  shard.replicas.any((node, _) => @is_lagging(node))
+}
+
 // The number of shards that the node has a copy of, in any status.
 pub fn State.shard_count(self, node: Str) -> Int {
   @shards.count_by(it => it.kept_on, node) + @shards.count_by(it => it.unsettled_on, node)
@@ -287,11 +294,25 @@ pub spec fn State.confirms_drops(self, name: Str, now: Moment) -> Bool {
   @has_heard_from(name, now) and @heard_since_start.row(name) is not none
 }
 
-// The nodes whose copies a drop may count on.
+// The nodes whose copies a drop may count on. There are none while any holder lags.
 pub fn State.confirming_holders(self, shard: Shard, now: Moment) -> List<Text> {
-  claim every name, _ in shard.replicas { result.has(name) == @confirms_drops(name, now) }
+  claim every name, _ in shard.replicas {
+    result.has(name) == (@confirms_drops(name, now) and not @has_lagging_holder(shard))
+  }
 
+  if @has_lagging_holder(shard) { return [] }
   @responsive_holders(shard, now).filter(name => @heard_since_start.has(name))
+}
+
+// The nodes whose copies may count toward the floor. A lagging one's may not be marked yet.
+pub fn State.holders_in_reach(self, shard: Shard, now: Moment) -> List<Text> {
+  claim every name, _ in shard.replicas {
+    result.has(name) == (@has_heard_from(name, now) and @nodes.row(name)?.in_maintenance == false)
+  }
+
+  shard.replicas.keys().filter(name => {
+    @nodes.get(name) is some(node) and node.is_responsive(now) and not node.in_maintenance
+  })
 }
 
 // The shard has a complete copy on an `up` node outside maintenance, and if it wants three or more,
@@ -306,10 +327,13 @@ pub spec fn State.meets_floor(self, shard: Shard, now: Moment) -> Bool {
 }
 
 pub spec fn State.is_in_reach(self, node: Str, replica: Replica, now: Moment) -> Bool {
-  replica.status is :kept | :spare and not replica.in_maintenance and @has_heard_from(node, now)
+  replica.status is :kept | :spare
+    and not replica.in_maintenance
+    and @has_heard_from(node, now)
+    and @nodes.row(node)?.in_maintenance == false
 }
 
-// Every copy is on a known node, and has that node's rack and marks.
+// Every copy is on a known node, and has that node's rack and marks, allowing for its lag.
 pub spec fn State.copies_match_nodes(self) -> Bool {
   every name: Text {
     every holder: Text {
@@ -317,7 +341,7 @@ pub spec fn State.copies_match_nodes(self) -> Bool {
         @nodes.row(holder) is some(node)
           and node.rack == replica.rack
           and node.is_draining == replica.is_draining
-          and node.in_maintenance == replica.in_maintenance
+          and node.is_lagging == (node.in_maintenance != replica.in_maintenance)
           and node.is_away == replica.is_away
       }
     }
