@@ -1031,6 +1031,28 @@ test "two windows that are opened at once don't count on each other's copies" {
   })
 }
 
+test "after a crash while a large rack's window opens or ends, it's in force for all or for none" {
+  set_time_limit(120s)
+  with_server(() => {
+    // Six nodes report rack a, and have 1,002 copies between them.
+    names = List.filled_by(167, i => "s{i}")
+    for name in names { _ = register(name, 100, 2) }
+    for node in ["a1", "a2", "b1", "b2", "c1", "d1"] { _ = send(node, report_of("a1", names)) }
+    _ = check_in("e1", names)
+    is_ending = each(false, true)
+    if is_ending { expect open_window("racks/a").json_at("ready") == "true" }
+    _ = simulate(only: [:crash, :power_loss], () => {
+      if is_ending { close_window("racks/a") } else { open_window("racks/a") }
+    })
+
+    wait(3s)
+    _ = check_in("e1", names)
+    is_open = window("racks/a").status() == 200
+    expect operator().get("/shards/s0/why").body.count("maintenance") == if is_open { 6 } else { 0 }
+    expect not is_open or is_ready("racks/a")
+  })
+}
+
 // ## Urgent shards
 
 // Registers a shard of 100 bytes, or changes its mark.

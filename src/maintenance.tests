@@ -1,5 +1,8 @@
 import random
-import ./fixtures { hear, register, start }
+import ./fixtures { announce, hear, register, start }
+import ./placement { Limits, Proposal }
+import ./readiness
+import ./silence
 
 // Racks a and b have twelve nodes each, and each node has up to 300 shards.
 fn two_racks(edit rng: random.Rng) -> State {
@@ -47,4 +50,53 @@ test "no change to windows edits over 1,000 shards, however many open or end tog
       .values()
       .all(shard => shard.replicas.all((_, it) => not it.in_maintenance))
   }
+}
+
+// "s" wants two copies, and is on a1 and b1. c1 is empty.
+fn pair() -> State {
+  var state = State {}
+  register(edit state, ["s"], 100, 2)
+  for node in ["a1", "b1"] { hear(edit state, node, ["s"]) }
+  hear(edit state, "c1")
+  state
+}
+
+fn is_ready(state: State, node: Str) -> Bool { readiness.of(state, [node], start).is_ready }
+
+test "a lagging node isn't ready or lost, and no other window counts on its copies" {
+  var state = pair()
+  set_window(edit state, :node("a1"), start + 1h, most: 0)
+  hear(edit state, "a1", ["s"])
+  expect not is_ready(state, "a1") and not silence.give_up_on(edit state, "a1", 2)
+  catch_up_some(edit state)
+  expect is_ready(state, "a1")
+
+  set_window(edit state, :node("b1"), start + 1h, most: 0)
+  expect not is_ready(state, "a1")
+}
+
+test "a lagging node's fetches are canceled" {
+  var state = pair()
+  hear(edit state, "b1")
+  proposal = Proposal { shard: "s", source: "a1", target: "c1" }
+  expect placement.start_transfer(edit state, proposal, Limits {}, start)
+  set_window(edit state, :node("c1"), start + 1h, most: 0)
+  expect hear(edit state, "c1").cancel == ["s"]
+}
+
+test "a spare copy isn't dropped on the word of a node that's yet to have its copies marked" {
+  var state = pair()
+  for node in ["a1", "b1"] { set_window(edit state, :node(node), start + 1h, most: 0) }
+  expect hear(edit state, "c1", ["s"]).drop == []
+  catch_up_some(edit state)
+  expect hear(edit state, "c1", ["s"]).drop == [] and is_ready(state, "a1")
+}
+
+test "a copy isn't replaced for the sake of a window that has just ended" {
+  var state = pair()
+  announce(edit state, ["a1"])
+  set_window(edit state, :node("a1"), none, most: 0)
+  announce(edit state, ["b1"])
+  proposal = Proposal { shard: "s", source: "b1", target: "c1" }
+  expect not placement.start_transfer(edit state, proposal, Limits {}, start)
 }

@@ -44,6 +44,7 @@ type World {
   shards: Map<Text, Wish> = Map(),
   unreadable: Set<Text> = Set(),  // the shards whose transfers never get anywhere
   has_planned_work: Bool = false,
+  has_lag: Bool = false,  // Copies follow their windows a node at a time, as on a large cluster.
   has_marks: Bool = false,
   windows: List<Scope> = [],
   now: Moment = Moment.epoch(),
@@ -226,7 +227,12 @@ fn World.propose(edit self) -> List<Proposal> {
   bookmarks = copy @bookmarks
   proposals = propose(copy @state, @limits, @now, edit @bookmarks)
   if @has_marks { @judge_marks(proposals, bookmarks) }
-  referee.judge_round(@state, @limits, @now, proposals)
+
+  // The order of repairs goes by marks that may be out of date.
+  if maintenance.lagging_nodes(@state).is_empty() {
+    referee.judge_round(@state, @limits, @now, proposals)
+  }
+
   proposals
 }
 
@@ -367,6 +373,8 @@ fn World.run_roughly(edit self) {
   var proposals = List<Proposal>()
   for _ in 0..300 {
     @now += Duration.from_ms(@rng.below(3000))
+    if @has_lag and @rng.below(10) == 0 { @catch_up() }
+
     at = @rng.below(7)
     match @rng.below(11) {
       0 | 1 => @upset(at)
@@ -390,6 +398,8 @@ fn World.settles(edit self) -> Bool {
   var quiet_turns = 0
   for _ in 0..300 {
     @now += 10s
+    if @has_lag { @catch_up() }
+
     disks = @machines.map(it => copy it.held)
     for at in 0..7 {
       @work(at)
@@ -398,7 +408,9 @@ fn World.settles(edit self) -> Bool {
 
     @commit(@propose())
     @audit()
-    is_quiet = @state.transfer_count() == 0 and disks == @machines.map(it => copy it.held)
+    is_quiet = maintenance.lagging_nodes(@state).is_empty()
+      and @state.transfer_count() == 0
+      and disks == @machines.map(it => copy it.held)
     quiet_turns = if is_quiet { quiet_turns + 1 } else { 0 }
     if quiet_turns == 3 { return true }
   }
@@ -568,13 +580,21 @@ fn World.open_or_close_window(edit self, at: Int) {
   }
 
   @windows.push(scope)
-  end = @now + 168h
-  @change(state => maintenance.set_window(edit state, scope, end))
+  @set_window(scope, @now + 168h)
 }
 
 fn World.close_window(edit self, scope: Scope) {
   @windows.retain(it => it != scope)
-  @change(state => maintenance.set_window(edit state, scope, none))
+  @set_window(scope, none)
+}
+
+fn World.set_window(edit self, scope: Scope, end: Moment?) {
+  most = if @has_lag { 0 } else { 1000 }
+  @change(state => maintenance.set_window(edit state, scope, end, most))
+}
+
+fn World.catch_up(edit self) {
+  @change(state => maintenance.catch_up_some(edit state, most: 0))
 }
 
 // The machines of every ready window could be switched off at once.
@@ -603,6 +623,7 @@ test "windows are safe through any trouble, shards get their floors, and then al
   set_time_limit(120s)
   var world = World(seed)
   world.has_planned_work = true
+  world.has_lag = each(false, true)
   world.try_with_marks()
   world.run_roughly()
   shards = world.shards.filter((_, it) => it.is_registered).keys()
@@ -612,17 +633,21 @@ test "windows are safe through any trouble, shards get their floors, and then al
   expect world.settles() and shards.all(name => world.is_well_placed(name))
 }
 
-test "planned work alone copies just what the floors lack" (seed: u32) {
-  set_time_limit(120s)
+// The disks are too large to need evening out, and four racks give every shard its copies.
+fn roomy_world(seed: u32) -> World {
   var world = World(seed)
-
-  // The disks are too large to need evening out, and four racks give every shard its copies.
   for at, edit machine in world.machines {
     machine.capacity = 100_000
     machine.rack = "r{at % 4}"
   }
 
   expect world.settles()
+  world
+}
+
+test "planned work alone copies just what the floors lack" (seed: u32) {
+  set_time_limit(120s)
+  var world = roomy_world(seed)
   for _ in 0..30 {
     world.now += 10s
     if world.rng.below(3) == 0 { world.open_or_close_window(world.rng.below(7)) }
@@ -638,5 +663,31 @@ test "planned work alone copies just what the floors lack" (seed: u32) {
       met = world.racks_outside(world.holders_in_reach(row.key())).size
       expect fetches <= max(world.shards[row.key()].floor() - met, 0)
     }
+  }
+}
+
+test "while nodes lag, no copy starts for a shard that has its floor, or goes into maintenance" (
+  seed: u32,
+) {
+  set_time_limit(120s)
+  var world = roomy_world(seed)
+  world.has_lag = true
+  for _ in 0..30 {
+    world.now += 10s
+    for _ in 0..world.rng.below(3) { world.open_or_close_window(world.rng.below(7)) }
+    for _ in 0..world.rng.below(3) { world.catch_up() }
+    for at in 0..7 {
+      world.work(at)
+      world.check_in(at, loses_reply: false)
+    }
+
+    proposals = world.propose()
+    for proposal in proposals {
+      expect not world.meets_floor(proposal.shard)
+      expect not world.machines.any(it => it.name == proposal.target and world.in_maintenance(it))
+    }
+
+    world.commit(proposals)
+    world.audit()
   }
 }
