@@ -1339,3 +1339,59 @@ test "no drop rests on a check-in from before the service last started" (seed: u
     }
   })
 }
+
+// ## A drain in another node's window
+
+// "s" is on a1, b1 and c1, and "t" is on a1, c1 and d1. Rack a has a week's window.
+fn site_in_a_long_window(empty_nodes: [Str]) -> Site {
+  for shard in ["s", "t"] { _ = register(shard, 100, 3) }
+  site = Site(["a1 s t", "b1 s", "c1 s t", "d1 t"][..] + empty_nodes)
+  open_window("racks/a", 604_800)
+  site
+}
+
+fn Site.drain_b1_without_a1(edit self) {
+  @switch_off("a1")
+  @run_until(130)
+  expect health("a1") == "away" and operator().put("/nodes/b1/drain", "").status() == 200
+  @run_until(200)
+}
+
+test "a drain has an away holder's copy replaced" {
+  with_server(() => {
+    var site = site_in_a_long_window(["e1"])
+    site.drain_b1_without_a1()
+    expect site.orders == ["d1 fetches s", "e1 fetches s", "b1 drops s"]
+    expect is_drained("b1") and health("a1") == "away"
+
+    site.disks["a1"] = ["s", "t"]
+    site.run_until(250)
+    expect site.orders[3..] == ["a1 drops s"]
+  })
+}
+
+test "a drain doesn't have the copy of a holder that's up or silent replaced" {
+  with_server(() => {
+    var site = site_in_a_long_window(["e1"])
+    is_silent = each(false, true)
+    if is_silent { site.switch_off("a1") }
+    site.run_until(40)
+    _ = operator().put("/nodes/b1/drain", "")
+    site.run_until(110)
+    expect site.orders.count(order => order.contains("fetches")) == 1
+    expect is_drained("b1") == not is_silent
+  })
+}
+
+test "a drain waits for somewhere to put an away holder's replacement, and says why" {
+  with_server(() => {
+    var site = site_in_a_long_window([])
+    site.drain_b1_without_a1()
+    expect site.orders == ["d1 fetches s"] and not is_drained("b1")
+    expect verdict("s") == "holder_away" and listed("/queue") == ["s"]
+
+    site.disks["e1"] = []
+    site.run_until(260)
+    expect site.orders[1..] == ["e1 fetches s", "b1 drops s"] and is_drained("b1")
+  })
+}
