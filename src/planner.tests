@@ -394,7 +394,10 @@ fn World.run_roughly(edit self) {
 // Returns whether the cluster comes to rest, once nothing more goes wrong.
 fn World.settles(edit self) -> Bool {
   for edit machine in @machines { machine.is_on = true }
+  @comes_to_rest()
+}
 
+fn World.comes_to_rest(edit self) -> Bool {
   var quiet_turns = 0
   for _ in 0..300 {
     @now += 10s
@@ -402,6 +405,8 @@ fn World.settles(edit self) -> Bool {
 
     disks = @machines.map(it => copy it.held)
     for at in 0..7 {
+      if not @machines[at].is_on { continue }
+
       @work(at)
       @check_in(at, loses_reply: false)
     }
@@ -689,5 +694,40 @@ test "while nodes lag, no copy starts for a shard that has its floor, or goes in
 
     world.commit(proposals)
     world.audit()
+  }
+}
+
+// The machines that are on and staying could hold all the shard's copies, and meet its floor.
+fn World.has_room_without_drains(self, name: Str) -> Bool {
+  able = @machines.filter(it => {
+    it.is_on and not it.is_draining and (it.held.has(name) or not @in_maintenance(it))
+  })
+
+  Set.of(able.map(it => copy it.rack)).size >= @shards[name].copies
+    and @racks_outside(able).size >= @shards[name].floor()
+}
+
+test "whichever nodes are away, a drain finishes if the others have room for it" (seed: u32) {
+  set_time_limit(120s)
+  var world = roomy_world(seed)
+  world.try_with_marks()
+  for _ in 0..4 {
+    at = world.rng.below(7)
+    name = copy world.machines[at].name
+    if world.rng.below(2) == 0 {
+      world.machines[at].is_draining = true
+      world.change(state => { _ = drain.set_draining(edit state, name, true) })
+    } else if not world.in_maintenance(world.machines[at]) {
+      world.open_or_close_window(at)
+      world.machines[at].is_on = world.rng.below(4) == 0
+      if not world.machines[at].is_on { world.give_up_on(at) }
+    }
+
+    if world.rng.below(2) == 0 { world.commit(world.propose()) }
+  }
+
+  expect world.comes_to_rest()
+  for machine in world.machines.filter(it => it.is_on and it.is_draining) {
+    for name in machine.held { expect not world.has_room_without_drains(name) }
   }
 }
