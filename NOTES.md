@@ -136,11 +136,15 @@
   and then ordinary repairs. A copy in maintenance is replaced only if the plan is full, or an ordinary
   repair has nowhere to go. A busy target is waited for, and a silent one isn't.
 - `why` shows `rack_taken` for the neighbors of a copy in maintenance, unless a replacement is due. Its
-  `copies_to_place` is what the plan lacks in all or outside maintenance, whichever is more.
+  `copies_to_place` is what the plan lacks in all, outside maintenance or for a drain, whichever is most.
 - A replaced copy stays `kept` until its replacement starts. It's the one on the target's rack, if
   there is one. An unfinished replacement is canceled once the plan would have its floor outside
   maintenance without it, as when a window ends or an ordinary repair starts.
 - A drain doesn't wait for a window. If only a draining node's copy meets the floor, a copy in
   maintenance is replaced, and the new one counts as the drain's (rule 13).
+- Nor does it wait for an `away` holder, which confirms no drop. Once the plan is full, each such copy is
+  replaced as the drain's, by a spare copy if there is one. That's not done while the draining node is
+  itself away, and an unfinished replacement is canceled if the holder returns or the drain is called off.
+  With nowhere to put one, the shard stays in `/queue`, and `why` says `holder_away`.
 - The floor *needs* a copy outside maintenance if the other copies don't meet it, and none of those
   that count toward it is on that copy's rack.

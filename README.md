@@ -140,8 +140,8 @@ makes just the copies that this takes. `blocking` names the first 100 shards tha
 and `why` says what holds each one up. `ready` also waits for the nodes' transfers to end. It goes by
 their last check-ins, and turns false again if a node that it relies on falls silent.
 
-A node that's off becomes `away`, and its copies aren't rebuilt. If it hasn't returned a grace period
-after its maintenance ends, it's lost as usual.
+A node that's off becomes `away`, and its copies aren't rebuilt, unless another node's drain is waiting
+for them. If it hasn't returned a grace period after its maintenance ends, it's lost as usual.
 
 A window opens and ends at once, but if its nodes have over 1,000 copies, those follow a node at a time,
 in between check-ins. It isn't `ready` until they all have. A `PUT` or `DELETE` waits up to ten seconds

@@ -57,7 +57,7 @@ pub fn explain(state: State, shard: Shard, limits: Limits, now: Moment) -> Expla
   verdict = if copies_to_place == 0 {
     progress_of(shard, responsive)
   } else {
-    hold_up(sources, nodes, state.transfer_count(), limits)
+    hold_up(shard, sources, nodes, state.transfer_count(), limits)
   }
 
   Explanation { verdict, message: verdict.message, size_bytes: shard.size, copies_to_place, nodes }
@@ -74,13 +74,17 @@ fn progress_of(shard: Shard, responsive: [Text]) -> Verdict {
 
 // For a shard that lacks a copy. What an operator has to fix comes before what will pass.
 fn hold_up(
+  shard: Shard,
   sources: [placement.Load],
   nodes: [Candidate],
   transfers: Int,
   limits: Limits,
 ) -> Verdict {
   if sources.is_empty() { return :no_source }
-  if not nodes.any(it => it.obstacle is none | some(:busy)) { return :nowhere_to_go }
+  if not nodes.any(it => it.obstacle is none | some(:busy)) {
+    return if shard.drain_waits_for_away() { :holder_away } else { :nowhere_to_go }
+  }
+
   if not sources.any(it => it.health is :up) { return :sources_silent }
   if not sources.any(it => it.can_send(limits)) { return :sources_busy }
   if not nodes.any(it => it.obstacle is none) { return :targets_busy }

@@ -1361,7 +1361,7 @@ test "a drain has an away holder's copy replaced" {
   with_server(() => {
     var site = site_in_a_long_window(["e1"])
     site.drain_b1_without_a1()
-    expect site.orders == ["d1 fetches s", "e1 fetches s", "b1 drops s"]
+    expect site.orders == ["e1 fetches s", "d1 fetches s", "b1 drops s"]
     expect is_drained("b1") and health("a1") == "away"
 
     site.disks["a1"] = ["s", "t"]

@@ -218,7 +218,7 @@ spec fn may_start(state: State, proposal: Proposal, limits: Limits, now: Moment)
 }
 
 // A repair fills a gap in the plan, and a move takes its source's place there. A replacement takes
-// that of a copy in maintenance.
+// that of a copy in maintenance, or of one that's away.
 spec fn has_place_for(shard: Shard, proposal: Proposal, rack: Str) -> Bool {
   planned = shard.planned_count()
   can_swap = proposal.is_move or any _, it in shard.replicas { is_replaceable(shard, it) }
@@ -238,13 +238,19 @@ spec fn fills_a_gap(shard: Shard, rack: Str) -> Bool {
     and every _, it in shard.replicas { it.rack != rack or it.status is not (:kept | :fetching(_)) }
 }
 
-// The copy is in maintenance, and the plan has fewer than its floor outside.
+// The copy is in maintenance, and the plan has fewer than its floor outside. Or it's away, in a
+// full plan, while a draining node that isn't away has a copy to drop.
 spec fn is_replaceable(shard: Shard, replica: Replica) -> Bool {
   outside =
     shard.replicas.count((_, it) => it.status is :kept | :fetching(_) and not it.in_maintenance)
-  replica.status is :kept
-    and replica.in_maintenance
-    and outside < if shard.wanted < 3 { 1 } else { 2 }
+  is_for_floor = replica.in_maintenance and outside < if shard.wanted < 3 { 1 } else { 2 }
+  is_for_drain = replica.is_away
+    and shard.planned_count() >= shard.wanted
+    and any _, it in shard.replicas {
+      it.status is :kept | :spare and it.is_draining and not it.is_away
+    }
+
+  replica.status is :kept and (is_for_floor or is_for_drain)
 }
 
 spec fn is_settled(shard: Shard, state: State, now: Moment) -> Bool {

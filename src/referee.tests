@@ -124,7 +124,9 @@ fn Referee.planned_racks(self, sheet: Sheet) -> Set<Text> {
 }
 
 fn Referee.is_short(self, sheet: Sheet) -> Bool {
-  @planned_racks(sheet).size < sheet.wanted or @racks_outside(sheet).size < sheet.floor()
+  @planned_racks(sheet).size < sheet.wanted
+    or @racks_outside(sheet).size < sheet.floor()
+    or not @holding_up_a_drain(sheet).is_empty()
 }
 
 const only_draining = 100
@@ -194,6 +196,8 @@ fn Referee.has_place_for(self, sheet: Sheet, node: Str) -> Bool {
   if not @is_open_to(sheet, node) { return false }
 
   rack = @nodes[node].rack
+  if @holding_up_a_drain(sheet).any(holder => @nodes[holder].rack == rack) { return true }
+
   not @planned_racks(sheet).has(rack) or (not @racks_outside(sheet).has(rack) and @replaces(sheet))
 }
 
@@ -301,9 +305,20 @@ fn Referee.replaces(self, sheet: Sheet) -> Bool {
   })
 }
 
-// If the target is on a new rack, it makes no difference here which copy leaves a full plan.
+// The away holders, if they're all that a full plan lacks to confirm a draining node's drop.
+fn Referee.holding_up_a_drain(self, sheet: Sheet) -> List<Text> {
+  is_waiting = sheet.copies.any(
+    (node, it) => it is :spare and @nodes[node].is_draining and not @nodes[node].is_away
+  )
+  if not is_waiting or @planned_racks(sheet).size < sheet.wanted { return [] }
+
+  sheet.copies.filter((node, it) => it is :kept and @nodes[node].is_away).keys()
+}
+
+// If the target is on a new rack, a copy that holds up a drain leaves a full plan first.
 fn Referee.replaced_by(self, sheet: Sheet, target: Str) -> Text? {
-  leaving = sheet.copies.filter((node, it) => it is :kept and @nodes[node].in_maintenance).keys()
+  leaving = @holding_up_a_drain(sheet)
+    + sheet.copies.filter((node, it) => it is :kept and @nodes[node].in_maintenance).keys()
   if leaving.first_where(node => @nodes[node].rack == @nodes[target].rack) is some(neighbor) {
     return neighbor
   }

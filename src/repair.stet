@@ -182,7 +182,7 @@ fn best_target(round: Round, shard: Shard, reserved: Reserved) -> Target {
   search(round, shard, reserved, is_replacing)
 }
 
-// A copy in maintenance is replaced only if no ordinary repair can be made, now or after a wait.
+// A copy is replaced only if no ordinary repair can be made, now or after a wait.
 fn must_replace(round: Round, shard: Shard) -> Bool {
   shard.may_replace()
     and (shard.planned_count() >= shard.wanted

@@ -409,6 +409,57 @@ test "a drain isn't held up for a window, though its copy meets the floor" {
   expect hear(edit state, "b1", ["s"]).drop == ["s"]
 }
 
+// a1 is away, and b1 is draining.
+fn drain_without_a1(wanted: CopyCount, holders: [Str], empty: [Str]) -> State {
+  var state = with_windows(wanted, holders, leaving: ["a1"], empty: empty)
+  expect silence.mark_away(edit state, "a1", 1)
+  _ = drain.set_draining(edit state, "b1", true)
+  state
+}
+
+test "an away holder's replacement ranks with drains, and may go to its neighbor" {
+  var state = drain_without_a1(3, ["a1", "b1", "c1"], empty: ["a2", "d1"])
+  expect repair(edit state, Limits { transfers: 1 }) == ["s b1>d1"]
+  register(edit state, ["short"], 100, 3)
+  for node in ["y1", "z1"] { hear(edit state, node, ["short"], free: 0) }
+  expect queue(state) == ["short", "s"] and repair(edit state).has("s c1>a2")
+  expect hear(edit state, "a2").cancel == []
+  expect statuses(state) == "a1 spare, a2 fetching, b1 spare, c1 kept, d1 fetching"
+}
+
+test "an away holder isn't replaced while the drain has nowhere to put its own copy" {
+  var state = drain_without_a1(4, ["a1", "b1", "c1", "d1"], empty: ["a2"])
+  expect repair(edit state) == []
+}
+
+test "an away holder's replacement is canceled if the holder returns or the drain is called off" {
+  var state = drain_without_a1(2, ["a1", "b1"], empty: ["c1", "d1"])
+  expect repair(edit state) == ["s b1>c1", "s b1>d1"]
+  is_back = each(false, true)
+  if is_back {
+    hear(edit state, "a1", ["s"])
+  } else {
+    _ = drain.set_draining(edit state, "b1", false)
+  }
+
+  expect statuses(state).starts_with("a1 kept")
+  expect statuses(state).count("fetching") == if is_back { 1 } else { 0 }
+}
+
+test "an away holder's replacement that's fully copied outlasts the draining node" {
+  var state = drain_without_a1(2, ["a1", "b1"], empty: ["c1", "d1"])
+  expect repair(edit state) == ["s b1>c1", "s b1>d1"]
+  for node in ["c1", "d1"] { hear(edit state, node, copying: [("s", 100)]) }
+  expect silence.give_up_on(edit state, "b1", 1)
+  expect statuses(state) == "a1 spare, b1 missing, c1 fetching, d1 fetching"
+}
+
+test "a spare copy takes an away holder's place for a drain, and then nothing is fetched" {
+  var state = drain_without_a1(2, ["a1", "b1"], empty: ["e1"])
+  for node in ["c1", "d1"] { hear(edit state, node, ["s"]) }
+  expect repair(edit state) == [] and hear(edit state, "b1", ["s"]).drop == ["s"]
+}
+
 // ## Urgent shards
 
 fn queue(state: State) -> List<Text> { state.shards.all_by(it => it.queue).keys() }

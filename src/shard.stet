@@ -215,46 +215,74 @@ fn Shard.floor_gap(self) -> Int {
   floor_for(@wanted) - @replicas.count((_, it) => it.is_planned() and not it.in_maintenance)
 }
 
-// How many copies have yet to be given a node, to fill the plan or to keep the floor.
-pub fn Shard.copies_to_place(self) -> Int { max(@wanted - @planned_count(), @floor_gap()) }
-
-fn Replica.is_replaceable(self) -> Bool { @status is :kept and @in_maintenance }
-
-// Whether a copy in maintenance may give its place in the plan to a new one.
-pub fn Shard.may_replace(self) -> Bool {
-  @replicas.any((_, it) => it.is_replaceable()) and @floor_gap() > 0
+// A draining node is waiting to drop its copy, which no node that's away can confirm.
+fn is_being_drained(replicas: Map<Text, Replica>) -> Bool {
+  replicas.any((_, it) => it.is_complete() and it.is_draining and not it.is_away)
 }
+
+// How many more copies the plan needs before a draining node can drop its own.
+fn Shard.drain_gap(self) -> Int {
+  if not is_being_drained(@replicas) { return 0 }
+
+  @wanted - @replicas.count((_, it) => it.is_planned() and not it.is_away)
+}
+
+// How many copies have yet to be given a node, to fill the plan, keep the floor or finish a drain.
+pub fn Shard.copies_to_place(self) -> Int {
+  max(@wanted - @planned_count(), max(@floor_gap(), @drain_gap()))
+}
+
+// The plan has all that the drain needs, except that this copy is away.
+fn Shard.holds_up_drain(self, replica: Replica) -> Bool {
+  replica.status is :kept
+    and replica.is_away
+    and is_being_drained(@replicas)
+    and @planned_count() >= @wanted
+}
+
+pub fn Shard.drain_waits_for_away(self) -> Bool { @replicas.any((_, it) => @holds_up_drain(it)) }
+
+fn Shard.is_replaceable(self, replica: Replica) -> Bool {
+  (replica.status is :kept and replica.in_maintenance and @floor_gap() > 0)
+    or @holds_up_drain(replica)
+}
+
+// Whether a copy may give its place in the plan to a new one, for the floor or for a drain.
+pub fn Shard.may_replace(self) -> Bool { @replicas.any((_, it) => @is_replaceable(it)) }
 
 // Whether the plan has a copy on the rack that a new one can't replace.
 pub fn Shard.bars_rack(self, rack: Str, is_replacing: Bool) -> Bool {
   @replicas.any(
-    (_, it) => it.is_planned() and it.rack == rack and not (is_replacing and it.is_replaceable())
+    (_, it) => it.is_planned() and it.rack == rack and not (is_replacing and @is_replaceable(it))
   )
 }
 
-// The copy that has to leave the plan, for the floor to get a new one on this rack.
+// The copy that has to leave the plan, for it to get a new one on this rack.
 pub fn Shard.replaced_from(self, rack: Str) -> Text? {
   claim if result is some(node) {
-    @may_replace()
-      and @replicas.get(node) is some(it)
-      and it.is_replaceable()
+    @replicas.get(node) is some(it)
+      and @is_replaceable(it)
       and (it.rack == rack or @planned_count() >= @wanted)
   }
 
   claim if @may_replace() and @planned_count() >= @wanted { result is not none }
   claim every node, it in @replicas {
-    if @may_replace() and it.is_replaceable() and it.rack == rack { result == node }
+    if @is_replaceable(it) and it.rack == rack { result == node }
   }
 
-  if not @may_replace() { return none }
-
   for node, it in @replicas {
-    if it.is_replaceable() and it.rack == rack { return node }
+    if it.rack == rack and @is_replaceable(it) { return node }
   }
 
   if @planned_count() < @wanted { return none }
+
+  // Replacing one of these serves the floor too.
   for node, it in @replicas {
-    if it.is_replaceable() { return node }
+    if @holds_up_drain(it) { return node }
+  }
+
+  for node, it in @replicas {
+    if @is_replaceable(it) { return node }
   }
 
   none
@@ -317,7 +345,7 @@ fn Shard.place(self) -> Place {
   (tier, not @is_urgent, @complete_racks(), @turns())
 }
 
-// Returns none if the shard's plan is whole, and has its floor.
+// Returns none if the shard needs no more copies than its plan has.
 pub fn Shard.place_in_queue(self) -> Place? {
   if @copies_to_place() > 0 { @place() } else { none }
 }
@@ -688,13 +716,15 @@ spec fn stays(replica: Replica, is_responsive: Bool) -> Bool {
 }
 
 // The order in which copies get a place in the plan.
-type Precedence = already_kept | complete | unfinished | moving_away
+type Precedence = already_kept | complete | unfinished | moving_away | kept_away | spare_away
 
 // Returns none for a copy that can't be in the plan.
 fn precedence(node: Str, replica: Replica, replicas: Map<Text, Replica>) -> Precedence? {
   if replica.is_draining { return none }
 
   match replica.status {
+    :kept if replica.is_away and is_being_drained(replicas) => :kept_away
+    :spare if replica.is_away and stays_replaced(node, replicas) => :spare_away
     :kept => :already_kept
     :spare => if replicas.any((_, it) => it.is_moving_from(node)) {
       :moving_away
@@ -705,6 +735,16 @@ fn precedence(node: Str, replica: Replica, replicas: Map<Text, Replica>) -> Prec
     :fetching(_) => :unfinished
     :canceled(_) | :dropping | :missing => none
   }
+}
+
+// An away node's copy gives way for as long as a drain waits. If the draining node goes, it still
+// doesn't take its place back from a fetch that had all its bytes from there.
+fn stays_replaced(node: Str, replicas: Map<Text, Replica>) -> Bool {
+  is_being_drained(replicas) or replicas.any((_, it) => {
+    it.status is :fetching(transfer)
+      and transfer.source != node
+      and not has_source(transfer, replicas)
+  })
 }
 
 // Returns the node that each rack of the plan gets.
