@@ -1395,3 +1395,60 @@ test "a drain waits for somewhere to put an away holder's replacement, and says 
     expect site.orders[1..] == ["e1 fetches s", "b1 drops s"] and is_drained("b1")
   })
 }
+
+// ## A bad target in a window
+
+// "s" is on a1, which has a window, and b1. c1 overruns its first `bad_tries` fetches, and a2 takes
+// a minute over one. Returns what they're told in five minutes, as in "c1 fetch", without repeats.
+fn orders_with_a_bad_target(bad_tries: Int) -> List<Text> {
+  _ = register("s", 100, 3)
+  var site = Site(["a1 s", "b1 s"]), told = List<Text>()
+  var copied = Map<Text, Int>(), done = Set<Text>()
+  open_window("nodes/a1")
+  for seconds in 10..=300 by 10 {
+    site.run_until(seconds)
+    for node in ["c1", "a2"] {
+      bytes = copied.get(node)
+      if bytes == 100 { done.add(node) }
+      orders = if done.has(node) {
+        orders_for(node, ["s"])
+      } else {
+        orders_for(node, [], if bytes is some(it) { progress(it) } else { [] })
+      }
+
+      if orders.cancel == ["s"] { told.push("{node} cancel") }
+      if orders.fetch.is_empty() {
+        copied.swap_remove(node)
+        continue
+      }
+
+      if bytes is none { told.push("{node} fetch") }
+      copied[node] = if node == "a2" {
+        min((bytes else 0) + 17, 100)
+      } else if told.count(it => it == "c1 fetch") <= bad_tries {
+        101
+      } else {
+        100
+      }
+    }
+  }
+
+  told
+}
+
+test "a replacement goes ahead of a target that has failed three times, which is still retried" {
+  with_server(() => {
+    told = orders_with_a_bad_target(bad_tries: 1000)
+    expect told[..7].join(", ")
+      == "c1 fetch, c1 cancel, c1 fetch, c1 cancel, c1 fetch, c1 cancel, a2 fetch"
+    expect told[7..].all(it => it.starts_with("c1")) and told[7..].count(it => it == "c1 fetch") > 3
+    expect is_ready("nodes/a1") and placement("s").starts_with("a1 spare, a2 kept, b1 kept")
+  })
+}
+
+test "nothing is replaced if the target's second try succeeds" {
+  with_server(() => {
+    expect orders_with_a_bad_target(bad_tries: 1) == ["c1 fetch", "c1 cancel", "c1 fetch"]
+    expect is_ready("nodes/a1")
+  })
+}
