@@ -23,6 +23,7 @@ data Machine {
   held: Set<Text> = Set(),
   partial: Map<Text, Partial> = Map(),
   is_on: Bool = true,
+  is_broken: Bool = false,  // Its fetches never get anywhere.
   is_draining: Bool = false,
   is_lost: Bool = false,
   is_away: Bool = false,
@@ -185,7 +186,7 @@ fn Machine.obey(edit self, orders: Orders) {
 // may take a while to verify one, which needs no source.
 fn World.work(edit self, at: Int) {
   for name, partial in copy @machines[at].partial {
-    if @unreadable.has(name) { continue }
+    if @unreadable.has(name) or @machines[at].is_broken { continue }
     has_source =
       @machines.any(it => it.name == partial.order.source and it.is_on and it.held.has(name))
     if not has_source and partial.copied < partial.order.size_bytes { continue }
@@ -729,5 +730,41 @@ test "whichever nodes are away, a drain finishes if the others have room for it"
   expect world.comes_to_rest()
   for machine in world.machines.filter(it => it.is_on and it.is_draining) {
     for name in machine.held { expect not world.has_room_without_drains(name) }
+  }
+}
+
+test "whichever targets fail every fetch, a shard gets its floor if the others could give it" (
+  seed: u32,
+) {
+  set_time_limit(120s)
+  var world = World(seed)
+  racks = 2 + world.rng.below(2)
+  bad_rack = "r{world.rng.below(racks)}"
+  for at, edit machine in world.machines {
+    machine.capacity = 100_000
+    machine.held.clear()
+    machine.rack = "r{at % racks}"
+    machine.is_broken = machine.rack == bad_rack or world.rng.below(5) == 0
+  }
+
+  shards = world.shards.keys()
+  for name in shards { world.forget(name) }
+  for name in shards[..3] {
+    world.register(name, Wish { size: world.shards[name].size, copies: 2 + world.rng.below(2) })
+    for _ in 0..1 + world.rng.below(2) { _ = world.machines[world.rng.below(2)].held.add(name) }
+  }
+
+  for at in 0..7 { world.check_in(at, loses_reply: false) }
+  for at in 0..1 + world.rng.below(2) { world.open_or_close_window(at) }
+  helpable = shards[..3].filter(name => {
+    able = world.machines.filter(it => it.held.has(name) or not it.is_broken)
+    world.machines.any(it => it.held.has(name) and world.in_maintenance(it))
+      and world.racks_outside(able).size >= world.shards[name].floor()
+  })
+
+  deadline = world.now + 8h
+  while not helpable.all(name => world.meets_floor(name)) {
+    expect world.now < deadline
+    world.pass_two_minutes()
   }
 }
