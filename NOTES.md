@@ -134,7 +134,11 @@
   was only `silent` at the end stays `silent` meanwhile. A window doesn't bring a lost node back.
 - A plan with fewer than its floor outside maintenance takes spare copies outside maintenance first,
   and then ordinary repairs. A copy in maintenance is replaced only if the plan is full, or an ordinary
-  repair has nowhere to go. A busy target is waited for, and a silent one isn't.
+  repair has nowhere to go. A busy target is waited for, as is one that's still stopping a canceled try,
+  and a silent one isn't.
+- If every node that could take that ordinary repair has three or more failures of the shard, a
+  replacement goes first, on a node with fewer than any of them. The repair is then tried again. Such a
+  retry cancels no replacement, and counts toward the plan's floor only while the plan is full.
 - `why` shows `rack_taken` for the neighbors of a copy in maintenance, unless a replacement is due. Its
   `copies_to_place` is what the plan lacks in all, outside maintenance or for a drain, whichever is most.
 - A replaced copy stays `kept` until its replacement starts. It's the one on the target's rack, if

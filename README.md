@@ -136,7 +136,7 @@ Open a window, of up to 604,800 seconds. Another `PUT` replaces its end.
 
 Switch the nodes off once a `GET` says `ready`. Each shard that they hold then has its *floor*
 elsewhere: two copies on separate racks if it wants three or more, and otherwise one. The service
-makes just the copies that this takes. `blocking` names the first 100 shards that lack their floor,
+makes just the copies that this takes, and works around a target that has failed three times. `blocking` names the first 100 shards that lack their floor,
 and `why` says what holds each one up. `ready` also waits for the nodes' transfers to end. It goes by
 their last check-ins, and turns false again if a node that it relies on falls silent.
 

@@ -39,14 +39,18 @@ pub Explanation is Json
 
 pub fn explain(state: State, shard: Shard, limits: Limits, now: Moment) -> Explanation {
   loads = state.nodes.all().map(row => placement.load_of(state, row.key(), row.value(), now))
-  has_repair = shard.planned_count() < shard.wanted
-    and loads.any(load => load.obstacle_to(shard, limits) is none | some(:busy))
-  is_replacing = shard.may_replace() and not has_repair
+  remedy = placement.remedy_for(shard, is_replacing => {
+    loads
+      .filter(it => it.is_prospect(shard, limits, is_replacing))
+      .map(it => shard.failures_on(it.name))
+      .min()
+  })
+
   nodes = loads.map(load => Candidate {
     node: load.name,
     rack: load.rack,
     room_bytes: load.room(),
-    obstacle: load.obstacle_to(shard, limits, is_replacing),
+    obstacle: load.obstacle_to(shard, limits, remedy.is_replacing),
     failed_transfers: shard.failures_on(load.name),
   })
 
@@ -57,7 +61,13 @@ pub fn explain(state: State, shard: Shard, limits: Limits, now: Moment) -> Expla
   verdict = if copies_to_place == 0 {
     progress_of(shard, responsive)
   } else {
-    hold_up(shard, sources, nodes, state.transfer_count(), limits)
+    hold_up(
+      shard,
+      sources,
+      nodes.filter(it => remedy.admits(shard, it.node)),
+      state.transfer_count(),
+      limits,
+    )
   }
 
   Explanation { verdict, message: verdict.message, size_bytes: shard.size, copies_to_place, nodes }

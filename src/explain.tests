@@ -93,3 +93,24 @@ test "the rack of a copy in maintenance is open just when that copy has to be re
   announce(edit state, ["b1"])
   expect why(state).copies_to_place == 1 and why(state).nodes[1].obstacle is none
 }
+
+test "that rack opens once the only ordinary target has failed three times" {
+  var state = State {}
+  register(edit state, ["s"], 100, 3)
+  for node in ["a1", "b1"] { hear(edit state, node, ["s"]) }
+  for node in ["a2", "c1"] { hear(edit state, node) }
+  announce(edit state, ["a1"])
+  for failures in 1..=3 {
+    proposal = Proposal { shard: "s", source: "b1", target: "c1" }
+    expect placement.start_transfer(edit state, proposal, Limits {}, start)
+    for has_stopped in [false, true] {
+      if has_stopped {
+        hear(edit state, "c1")
+      } else {
+        hear(edit state, "c1", copying: [("s", 101)])
+      }
+
+      expect why(state).nodes[1].obstacle == if failures < 3 { some(:rack_taken) } else { none }
+    }
+  }
+}

@@ -1,5 +1,5 @@
 // Where a new copy may go. The planners only propose transfers, and `start_transfer` decides.
-import ./shard { Holder, Replica, Shard }
+import ./shard { Holder, Replica, Shard, tries_per_turn }
 import ./state { State }
 import ./node { Health, Node }
 import ./units { max_shards_per_node }
@@ -86,6 +86,42 @@ pub fn Load.obstacle_to(
   if @health is :silent | :away { return :silent }
   if @fetches >= limits.fetches_per_node { return :busy }
   none
+}
+
+// Whether the node could take a copy, once it has a free slot and has stopped any canceled try.
+pub fn Load.is_prospect(self, shard: Shard, limits: Limits, is_replacing: Bool) -> Bool {
+  match @obstacle_to(shard, limits, is_replacing) {
+    none | some(:busy) => true
+    some(:has_copy) => shard.replicas[@name].status is :canceled(_)
+      and not shard.bars_rack(@rack, is_replacing)
+      and @room() >= 0  // Its totals already have the whole shard in them.
+      and @shards <= max_shards_per_node
+      and @health is :up
+    else => false
+  }
+}
+
+// How a shard gets its next copy: by an ordinary repair, or else by a replacement. That may be kept
+// to nodes with fewer than so many failures.
+pub data Remedy { is_replacing: Bool = false, failure_limit: Int? = none }
+
+pub fn Remedy.admits(self, shard: Shard, node: Str) -> Bool {
+  limit = @failure_limit else return true
+  shard.failures_on(node) < limit
+}
+
+// A copy is replaced only if no ordinary repair can be made, now or after a wait, or if they all
+// keep failing. `fewest_failures` is among the prospects, with or without those for a replacement.
+pub fn remedy_for(shard: Shard, fewest_failures: fn(Bool) -> Int?) -> Remedy {
+  if not shard.may_replace() { return Remedy {} }
+  if shard.planned_count() >= shard.wanted { return Remedy { is_replacing: true } }
+
+  failures = fewest_failures(false) else return Remedy { is_replacing: true }
+  if failures >= tries_per_turn and fewest_failures(true) is some(fewest) and fewest < failures {
+    Remedy { is_replacing: true, failure_limit: failures }
+  } else {
+    Remedy {}
+  }
 }
 
 pub data Proposal { shard: Text, source: Text, target: Text, is_move: Bool = false }
@@ -241,8 +277,11 @@ spec fn fills_a_gap(shard: Shard, rack: Str) -> Bool {
 // The copy is in maintenance, and the plan has fewer than its floor outside. Or it's away, in a
 // full plan, while a draining node that isn't away has a copy to drop.
 spec fn is_replaceable(shard: Shard, replica: Replica) -> Bool {
-  outside =
-    shard.replicas.count((_, it) => it.status is :kept | :fetching(_) and not it.in_maintenance)
+  outside = shard.replicas.count(
+    (node, it) => it.status is :kept | :fetching(_)
+      and not it.in_maintenance
+      and not is_discounted(shard, node, it)
+  )
   is_for_floor = replica.in_maintenance and outside < if shard.wanted < 3 { 1 } else { 2 }
   is_for_drain = replica.is_away
     and shard.planned_count() >= shard.wanted
@@ -251,6 +290,16 @@ spec fn is_replaceable(shard: Shard, replica: Replica) -> Bool {
     }
 
   replica.status is :kept and (is_for_floor or is_for_drain)
+}
+
+// While the plan has a gap, its floor leaves out an ordinary repair on a node with three failures.
+spec fn is_discounted(shard: Shard, node: Str, replica: Replica) -> Bool {
+  shard.planned_count() < shard.wanted
+    and replica.status is :fetching(_)
+    and shard.failures_on(node) >= 3
+    and every _, it in shard.replicas {
+      not (it.status is :kept | :spare and it.in_maintenance and it.rack == replica.rack)
+    }
 }
 
 spec fn is_settled(shard: Shard, state: State, now: Moment) -> Bool {

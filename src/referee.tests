@@ -198,7 +198,8 @@ fn Referee.has_place_for(self, sheet: Sheet, node: Str) -> Bool {
   rack = @nodes[node].rack
   if @holding_up_a_drain(sheet).any(holder => @nodes[holder].rack == rack) { return true }
 
-  not @planned_racks(sheet).has(rack) or (not @racks_outside(sheet).has(rack) and @replaces(sheet))
+  limit = @replaces_under(sheet) else return not @planned_racks(sheet).has(rack)
+  not @racks_outside(sheet).has(rack) and sheet.failures[node] < limit
 }
 
 fn Referee.is_open_to(self, sheet: Sheet, node: Str) -> Bool {
@@ -295,14 +296,46 @@ fn Referee.racks_outside(self, sheet: Sheet) -> Set<Text> {
   @racks(sheet, (node, it) => it is :kept | :fetching(_) and not @nodes[node].in_maintenance)
 }
 
-// The plan lacks its floor, and no ordinary repair can help.
-fn Referee.replaces(self, sheet: Sheet) -> Bool {
-  if @racks_outside(sheet).size >= sheet.floor() { return false }
+// A plan with a gap doesn't count a repair that has failed three times on its node.
+fn Referee.lacks_floor(self, sheet: Sheet) -> Bool {
+  in_maintenance = @racks(sheet, (node, it) => it is :kept | :spare and @nodes[node].in_maintenance)
+  retried = @racks(sheet, (node, it) => it is :fetching(_) and sheet.failures[node] >= 3)
+  var racks = @racks_outside(sheet)
+  if @planned_racks(sheet).size < sheet.wanted {
+    racks.remove_all(retried.difference(in_maintenance))
+  }
+
+  racks.size < sheet.floor()
+}
+
+// The failures of each node off these racks that could take a copy, once it has stopped any old
+// try.
+fn Referee.prospects(self, sheet: Sheet, taken: Set<Text>) -> List<Int> {
+  @nodes.keys()
+    .filter(node => {
+      var rest = copy sheet
+      is_stopping = rest.copies.swap_remove(node) is some(:canceled(_))
+      not taken.has(@nodes[node].rack)
+        and if is_stopping {
+          @is_open_to(rest, node) and @has_room(node, 0)
+        } else {
+          @is_open_to(sheet, node) and @has_room(node, sheet.size)
+        }
+    })
+    .map(node => sheet.failures[node])
+}
+
+// Returns none unless a replacement is due for the floor. It then has to go to a node with fewer
+// failures than this.
+fn Referee.replaces_under(self, sheet: Sheet) -> Int? {
+  if not @lacks_floor(sheet) { return none }
 
   planned = @planned_racks(sheet)
-  planned.size == sheet.wanted or not @nodes.any((name, node) => {
-    @is_open_to(sheet, name) and not planned.has(node.rack) and @has_room(name, sheet.size)
-  })
+  if planned.size == sheet.wanted { return Int.max_value() }
+
+  ordinary = @prospects(sheet, planned).min() else return Int.max_value()
+  is_due = ordinary >= 3 and @prospects(sheet, @racks_outside(sheet)).any(it => it < ordinary)
+  if is_due { ordinary } else { none }
 }
 
 // The away holders, if they're all that a full plan lacks to confirm a draining node's drop.

@@ -409,6 +409,51 @@ test "a drain isn't held up for a window, though its copy meets the floor" {
   expect hear(edit state, "b1", ["s"]).drop == ["s"]
 }
 
+test "a replacement goes first once every ordinary target has failed three times" {
+  var state = with_windows(3, ["a1", "b1"], leaving: ["a1"], empty: ["a2", "c1", "c2"])
+  failures = each(2, 3)
+  fail_transfers(edit state, 4, "s", "b1", "c1")
+  fail_transfers(edit state, failures, "s", "b1", "c2")
+  expect repair(edit state).join(", ") == if failures == 3 { "s a1>a2, s a1>c2" } else { "s a1>c2" }
+  expect hear(edit state, "a2").cancel == [] and hear(edit state, "c2").cancel == []
+}
+
+test "a replacement that has failed too goes first only while it has failed less" {
+  var state = with_windows(3, ["a1", "b1"], leaving: ["a1"], empty: ["a2", "c1"])
+  failures = each(3, 4)
+  fail_transfers(edit state, 4, "s", "b1", "c1")
+  fail_transfers(edit state, failures, "s", "b1", "a2")
+  expect repair(edit state).join(", ") == if failures == 3 { "s a1>a2, s a1>c1" } else { "s a1>c1" }
+  expect hear(edit state, "a2").cancel == [] and hear(edit state, "c1").cancel == []
+}
+
+test "a repair on a node that hasn't failed still cancels a replacement" {
+  var state = with_windows(3, ["a1", "b1"], leaving: ["a1"], empty: ["a2", "c1"])
+  fail_transfers(edit state, 3, "s", "b1", "c1")
+  expect repair(edit state, Limits { transfers: 1 }) == ["s a1>a2"]
+  hear(edit state, "d1")
+  expect repair(edit state) == ["s a1>d1"] and hear(edit state, "a2").cancel == ["s"]
+}
+
+test "two bad targets don't keep a replacement from being due by taking turns" {
+  var state = with_windows(4, ["a1", "b1"], leaving: ["a1"], empty: ["c1", "d1"])
+  for target in ["c1", "d1"] { fail_transfers(edit state, 3, "s", "b1", target) }
+  expect repair(edit state).size == 2
+  hear(edit state, "a2")
+  overrun(edit state, "s", "c1")
+  expect repair(edit state)[0].ends_with(">a2") and hear(edit state, "a2").cancel == []
+}
+
+test "a move that has failed three times isn't canceled for the floor" {
+  var state = with_windows(1, ["a1"], leaving: [], empty: ["b1"])
+  for tries in 0..4 {
+    proposal = Proposal { shard: "s", source: "a1", target: "b1", is_move: true }
+    expect placement.start_transfer(edit state, proposal, Limits {}, start)
+    expect hear(edit state, "b1").fetch.size == 1
+    if tries < 3 { overrun(edit state, "s", "b1") }
+  }
+}
+
 // a1 is away, and b1 is draining.
 fn drain_without_a1(wanted: CopyCount, holders: [Str], empty: [Str]) -> State {
   var state = with_windows(wanted, holders, leaving: ["a1"], empty: empty)

@@ -139,7 +139,7 @@ pub fn Shard.set_wanted(edit self, wanted: CopyCount) {
   claim @wanted == wanted and @is_replanned_from(old self)
 
   @wanted = wanted
-  replan(edit @replicas, @wanted, @size)
+  replan(edit @replicas, @wanted, @size, @failures)
 }
 
 pub fn Shard.set_urgent(edit self, is_urgent: Bool) { @is_urgent = is_urgent }
@@ -210,9 +210,30 @@ fn Shard.floor_needs(self, node: Str, responsive: [Text]) -> Bool {
     )
 }
 
-// How many more copies the plan needs outside maintenance.
+// The node is trying an ordinary repair again, though it has failed three times. It would be a
+// replacement if its rack had a copy in maintenance.
+fn is_long_shot(
+  node: Str,
+  replica: Replica,
+  replicas: Map<Text, Replica>,
+  failures: Map<Text, Int>,
+) -> Bool {
+  replica.status is :fetching(_)
+    and (failures.get(node) else 0) >= tries_per_turn
+    and not replicas.any(
+      (_, it) => it.is_complete() and it.in_maintenance and it.rack == replica.rack
+    )
+}
+
+// How many more copies the plan needs outside maintenance. Long shots count only in a full plan, or
+// two could take turns to keep a replacement from ever being due.
 fn Shard.floor_gap(self) -> Int {
-  floor_for(@wanted) - @replicas.count((_, it) => it.is_planned() and not it.in_maintenance)
+  is_full = @planned_count() >= @wanted
+  floor_for(@wanted) - @replicas.count((node, it) => {
+    it.is_planned()
+      and not it.in_maintenance
+      and (is_full or not is_long_shot(node, it, @replicas, @failures))
+  })
 }
 
 // A draining node is waiting to drop its copy, which no node that's away can confirm.
@@ -427,7 +448,7 @@ pub fn Shard.cancel_fetch(edit self, node: Str) {
 
   if @replicas.get(node) is some(replica) and replica.status is :fetching(transfer) {
     @replicas[node] = Replica { ..replica, status: :canceled(transfer) }
-    replan(edit @replicas, @wanted, @size)
+    replan(edit @replicas, @wanted, @size, @failures)
   }
 }
 
@@ -441,7 +462,7 @@ pub fn Shard.set_draining(edit self, node: Str, is_draining: Bool) {
 
   replica = @replicas.get(node) else return
   @replicas[node] = Replica { ..replica, is_draining }
-  replan(edit @replicas, @wanted, @size)
+  replan(edit @replicas, @wanted, @size, @failures)
 }
 
 // A rack's copies are marked together, so that none takes the place of a neighbor that went first.
@@ -454,7 +475,7 @@ pub fn Shard.set_maintenance(edit self, nodes: [Text], in_maintenance: Bool) {
     if nodes.has(node) { replica.in_maintenance = in_maintenance }
   }
 
-  replan(edit @replicas, @wanted, @size)
+  replan(edit @replicas, @wanted, @size, @failures)
 }
 
 pub spec fn is_marked(is_named: Bool, in_maintenance: Bool, was: Replica?, now: Replica?) -> Bool {
@@ -481,7 +502,7 @@ pub fn Shard.set_away(edit self, node: Str) {
     @replicas.swap_remove(node)
   }
 
-  replan(edit @replicas, @wanted, @size)
+  replan(edit @replicas, @wanted, @size, @failures)
 }
 
 // A complete copy is remembered, to show operators where it was. If the node comes back, its report
@@ -494,14 +515,14 @@ pub fn Shard.lose(edit self, node: Str) {
 
   replica = @replicas.swap_remove(node) else return
   if replica.is_complete() { @replicas[node] = Replica { ..replica, status: :missing } }
-  replan(edit @replicas, @wanted, @size)
+  replan(edit @replicas, @wanted, @size, @failures)
 }
 
 pub fn Shard.forget(edit self, node: Str) {
   claim @is_edited_at(old self, node) and not @replicas.has(node)
 
   @replicas.swap_remove(node)
-  replan(edit @replicas, @wanted, @size)
+  replan(edit @replicas, @wanted, @size, @failures)
 }
 
 // What a report says about one shard.
@@ -599,7 +620,7 @@ pub fn Shard.record(
     none => @replicas.swap_remove(holder.node)
   }
 
-  replan(edit @replicas, @wanted, @size)
+  replan(edit @replicas, @wanted, @size, @failures)
   failed_source
 }
 
@@ -707,7 +728,7 @@ pub fn Shard.decide_drop(edit self, node: Str, responsive: [Text]) -> Bool {
   can_go = confirmed >= @wanted and not @floor_needs(node, responsive)
   replica.status = if can_go { :dropping } else { :spare }
   @replicas[node] = replica
-  if not can_go { replan(edit @replicas, @wanted, @size) }
+  if not can_go { replan(edit @replicas, @wanted, @size, @failures) }
   can_go
 }
 
@@ -716,10 +737,22 @@ spec fn stays(replica: Replica, is_responsive: Bool) -> Bool {
 }
 
 // The order in which copies get a place in the plan.
-type Precedence = already_kept | complete | unfinished | moving_away | kept_away | spare_away
+type Precedence =
+  | already_kept
+  | complete
+  | unfinished
+  | long_shot
+  | moving_away
+  | kept_away
+  | spare_away
 
 // Returns none for a copy that can't be in the plan.
-fn precedence(node: Str, replica: Replica, replicas: Map<Text, Replica>) -> Precedence? {
+fn precedence(
+  node: Str,
+  replica: Replica,
+  replicas: Map<Text, Replica>,
+  failures: Map<Text, Int>,
+) -> Precedence? {
   if replica.is_draining { return none }
 
   match replica.status {
@@ -732,6 +765,7 @@ fn precedence(node: Str, replica: Replica, replicas: Map<Text, Replica>) -> Prec
       :complete
     }
     :fetching(_) if replica.in_maintenance => none
+    :fetching(_) if is_long_shot(node, replica, replicas, failures) => :long_shot
     :fetching(_) => :unfinished
     :canceled(_) | :dropping | :missing => none
   }
@@ -748,16 +782,24 @@ fn stays_replaced(node: Str, replicas: Map<Text, Replica>) -> Bool {
 }
 
 // Returns the node that each rack of the plan gets.
-fn choose_plan(replicas: Map<Text, Replica>, wanted: CopyCount) -> Map<Text, Text> {
+fn choose_plan(
+  replicas: Map<Text, Replica>,
+  wanted: CopyCount,
+  failures: Map<Text, Int>,
+) -> Map<Text, Text> {
   var plan = Map<Text, Text>()
-  fill_plan(edit plan, replicas, wanted, _ => true)
+  fill_plan(edit plan, replicas, failures, wanted, _ => true)
 
-  // Copies in maintenance keep their places, except for those that the floor needs.
-  outside = plan.count((_, node) => not replicas[node].in_maintenance)
+  // Copies in maintenance keep their places, except for those that the floor needs. It doesn't
+  // rely on a long shot, so that one cancels no replacement.
+  outside = plan.count((_, node) => {
+    not replicas[node].in_maintenance and not is_long_shot(node, replicas[node], replicas, failures)
+  })
+
   if outside < min(plan.size, floor_for(wanted)) {
     plan.clear()
-    fill_plan(edit plan, replicas, floor_for(wanted), it => not it.in_maintenance)
-    fill_plan(edit plan, replicas, wanted, _ => true)
+    fill_plan(edit plan, replicas, failures, floor_for(wanted), it => not it.in_maintenance)
+    fill_plan(edit plan, replicas, failures, wanted, _ => true)
   }
 
   plan
@@ -766,13 +808,16 @@ fn choose_plan(replicas: Map<Text, Replica>, wanted: CopyCount) -> Map<Text, Tex
 fn fill_plan(
   edit plan: Map<Text, Text>,
   replicas: Map<Text, Replica>,
+  failures: Map<Text, Int>,
   size: Int,
   admits: fn(Replica) -> Bool,
 ) {
   for turn in Precedence.all {
     for node, replica in replicas {
       has_place = plan.size < size and not plan.has(replica.rack) and admits(replica)
-      if has_place and precedence(node, replica, replicas) == turn { plan[replica.rack] = node }
+      if has_place and precedence(node, replica, replicas, failures) == turn {
+        plan[replica.rack] = node
+      }
     }
   }
 }
@@ -798,12 +843,17 @@ fn cancel_orphans(edit replicas: Map<Text, Replica>, size: ShardSize) {
   }
 }
 
-fn replan(edit replicas: Map<Text, Replica>, wanted: CopyCount, size: ShardSize) {
+fn replan(
+  edit replicas: Map<Text, Replica>,
+  wanted: CopyCount,
+  size: ShardSize,
+  failures: Map<Text, Int>,
+) {
   claim racks_are_apart(replicas)
   claim every node: Text { is_replanned((old replicas).get(node), replicas.get(node)) }
 
   cancel_orphans(edit replicas, size)
-  plan = choose_plan(replicas, wanted)
+  plan = choose_plan(replicas, wanted, failures)
   for node, edit replica in replicas {
     invariant every done, it in replicas {
       _rest.has(done) or not it.is_planned() or plan.get(it.rack) == done
