@@ -66,5 +66,5 @@ fn blocks_any(state: State, name: Str, nodes: [Text], now: Moment) -> Bool {
 
   shard = state.shards.get(name) else return false
   in_reach = state.holders_in_reach(shard, now)
-  nodes.any(node => shard.blocks(node, in_reach))
+  shard.replicas.any((node, _) => shard.blocks(node, in_reach) and nodes.has(node))
 }

@@ -41,6 +41,9 @@ with Service(nodes, GRACE_SECONDS="3600") as service:
 
     assert len(timed("dropping every copy", lambda: report(extra))["drop"]) == len(shards)
     timed("changing racks", lambda: report(first, rack="elsewhere"))
+    window = f"/nodes/{first}/maintenance"
+    timed("opening a window", lambda: service.call("PUT", window, {"seconds": 3600}))
+    timed("ending it", lambda: service.call("DELETE", window))
     timed("draining", lambda: service.call("PUT", f"/nodes/{first}/drain"))
     page = timed("a page", lambda: service.call("GET", "/shards?limit=1000"))
     assert page["items"] and page["next"]  # A page of large rows ends early.
