@@ -75,8 +75,8 @@
 - A shard isn't moved to a node where a transfer of it has failed, until an hour after its latest
   failure or until one succeeds. A restart doesn't shorten the hour, but setting the clock back to
   over an hour before the failure does. Failures saved without a time count as over an hour old.
-- A fetch is canceled if its node starts draining or runs out of room, or if a complete copy turns up
-  to take its place. It's also canceled if its node changes racks, or would end up with over 20,000 shards.
+- A fetch is canceled if its node starts draining or runs out of room, or if a complete copy turns up to
+  take its place. It's also canceled if its node changes racks, or would end up with over 20,000 shards.
 - A fetch whose source is lost, away or removed, or loses the shard, is canceled unless it reports exactly
   its shard's size. If it only reports that later, it goes from `canceled` back to `fetching`, unless
   another copy has taken its place in the plan. A source's own copy may do that, as when a move is off.

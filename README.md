@@ -50,6 +50,8 @@ until the service has corrected its `last_seen`:
 
 Setting the clock forward ends windows early, and counts against unfinished fetches.
 
+Once this build has saved data, older builds refuse it, so back up before you upgrade.
+
 It speaks plain HTTP, so put it behind TLS on a network that you don't trust.
 
 ## What a node does
@@ -65,8 +67,8 @@ The reply has all of its outstanding orders, so a lost one does no harm:
      "cancel": [], "drop": ["s2"], "unknown": []}
 
 The service's guarantees rest on nodes keeping to these:
-- `sequence` goes up with every attempt, and across restarts. An old one gets 409, with the number to beat.
-  The highest is 2^53 - 1, and a node that uses them up must rejoin under a new name.
+- `sequence` goes up with every attempt, and across restarts. An old one gets 409, with the number to
+  beat. The highest is 2^53 - 1, and a node that uses them up must rejoin under a new name.
 - Act on a reply before making the next report, and ignore the reply to any earlier one.
 - `held` is every complete, verified copy. Leave a copy out from the moment that you accept its `drop`.
 - While you verify a copy, list it in `copying` with exactly its size. A fetch that gets no further
@@ -123,8 +125,6 @@ urgent shard whose transfers keep failing gives way like any other.
 
 A change of mark shows in `/queue` at once, and interrupts no transfer. Evening out ignores the mark.
 
-Once a build that has the mark has saved data, older builds refuse it, so back up before you upgrade.
-
 ## Switching nodes off
 
 Open a window, of up to 604,800 seconds. Another `PUT` replaces its end.
@@ -135,10 +135,11 @@ Open a window, of up to 604,800 seconds. Another `PUT` replaces its end.
     {"until": "2027-01-07T10:00:00Z", "ready": false, "blocking_shards": 1, "blocking": ["s1"]}
 
 Switch the nodes off once a `GET` says `ready`. Each shard that they hold then has its *floor*
-elsewhere: two copies on separate racks if it wants three or more, and otherwise one. The service
-makes just the copies that this takes, and works around a target that has failed three times. `blocking` names the first 100 shards that lack their floor,
-and `why` says what holds each one up. `ready` also waits for the nodes' transfers to end. It goes by
-their last check-ins, and turns false again if a node that it relies on falls silent.
+elsewhere: two copies on separate racks if it wants three or more, and otherwise one. The service makes
+just the copies that this takes, and works around a target that has failed three times. `blocking` names
+the first 100 shards that lack their floor, and `why` says what holds each one up. `ready` also waits
+for the nodes' transfers to end. It goes by their last check-ins, and turns false again if a node that
+it relies on falls silent.
 
 A node that's off becomes `away`, and its copies aren't rebuilt, unless another node's drain is waiting
 for them. If it hasn't returned a grace period after its maintenance ends, it's lost as usual.
@@ -146,28 +147,31 @@ for them. If it hasn't returned a grace period after its maintenance ends, it's 
 A window opens and ends at once, but if its nodes have over 1,000 copies, those follow a node at a time,
 in between check-ins. It isn't `ready` until they all have. A `PUT` or `DELETE` waits up to ten seconds
 for that, and the work then goes on, even after a crash. For 40 nodes with 800,000 shards it took
-under 15 seconds, and no check-in waited for half a second.
+under 15 seconds, and no check-in waited for half a second. An `away` node's first check-in edits all its
+shards too, which took about a third of a second for 20,000, so don't have a whole rack's arrive at once.
 
 ## How the rules are checked
 
 NOTES.md has the rules in full.
 
 **Proved,** taking the store's word for what it saves and finds:
-- **Racks.** No shard's plan has two nodes that last reported the same rack. Every route and
-  background task keeps each copy in step with its node: its rack, and whether it's draining, in
-  maintenance or away. That assumes that they were in step in the data that the service started with,
-  as they are in a new one.
-- **Drops.** Each drop in a check-in's reply, new or repeated, leaves all of the shard's wanted
-  copies complete and in its plan, on other nodes that checked in during the last 30 seconds, and
-  since the service started, and aren't lost or away. While a shard has a copy in maintenance, the function that decides takes no rack
-  that the floor needs. Once all the wanted copies are confirmed, it says yes to a spare one that's in
-  maintenance, or whose shard has none there. That it's asked about every such copy, and holds no more
-  back for the floor than it has to, are only tested. The 30 seconds are by the machine's clock, and
-  allowing for one that's set back is only tested.
-- **Ready windows.** A list of nodes is found ready exactly if no shard blocks those in maintenance, and
-  the running totals show no transfer to or from any. Each shard that the service knows those in
-  maintenance to hold then has its floor on `up` nodes outside maintenance. Listing a window's nodes,
-  and building the reply, are only tested.
+- **Racks.** No shard's plan has two nodes that last reported the same rack. Every route and background
+  task keeps each copy in step with its node: its rack, and whether it's draining, in maintenance or
+  away. A node that's saved as *lagging* has all its copies marked the other way for maintenance, until
+  they've followed its window. That assumes that they were in step in the data that the service started
+  with, as they are in a new one.
+- **Drops.** Each drop in a check-in's reply, new or repeated, leaves all of the shard's wanted copies
+  complete and in its plan, on other nodes that checked in during the last 30 seconds, and since the
+  service started, and aren't lost or away. While a shard has a copy in maintenance, the function that
+  decides takes no rack that the floor needs. Once all the wanted copies are confirmed, it says yes to a
+  spare one that's in maintenance, or whose shard has none there. That it's asked about every such copy,
+  and holds no more back for the floor than it has to, are only tested. So is that a start forgets who
+  has checked in. The 30 seconds are by the machine's clock, and allowing for one that's set back is
+  only tested.
+- **Ready windows.** A list of nodes is found ready exactly if no shard blocks those in maintenance,
+  none lags, and the running totals show no transfer to or from any. Each shard that the service knows
+  those in maintenance to hold then has its floor on `up` nodes outside maintenance. Listing a window's
+  nodes, and building the reply, are only tested.
 - **Who was heard from.** A check-in is refused as stale, and changes nothing, exactly if its sequence
   is no higher than the last. One that's accepted counts as word from that node alone. It credits the
   node with just the registered shards that it lists as held and not as being copied, and makes no
@@ -175,20 +179,24 @@ NOTES.md has the rules in full.
   No route lowers or forgets a sequence, even a removed node's.
 - **Starting a transfer.** A proposed transfer starts exactly when the rack, space and transfer limits
   allow it, both nodes are being heard from, and the source has a complete copy and the target has
-  none and isn't draining or in maintenance. A source in maintenance sends only a shard that blocks
-  it, and never for a move. A move needs a shard with all its copies settled. A repair needs a gap in
-  the plan, or else replaces one copy in maintenance, in a plan with fewer than its floor outside. It's
-  then recorded with its whole size to come, and takes one slot of each kind. A refusal changes
-  nothing, and no other code starts a transfer.
+  none and isn't draining, lagging or in maintenance. A source whose copy is marked as in maintenance
+  sends only a shard that blocks it, and none in maintenance sends for a move. A move needs a shard with
+  all its copies settled. A repair needs a gap in the plan, or else replaces one copy: in maintenance, in
+  a plan with fewer than its floor outside, or away, in a full plan that a drain is waiting for. Nothing
+  is moved or replaced while one of its holders lags. The transfer is then recorded with its whole size
+  to come, and takes one slot of each kind. A refusal changes nothing, and no other code starts a
+  transfer.
+  - A check-in resumes a canceled fetch only if it reports exactly its shard's size, and was marked as
+    having lost its source. That just those fetches get the mark is only tested.
   - This goes by the store's running totals. A node's count of fetches is proved to match the shards'
     rows. Its promised bytes, its sends and the cluster's transfers aren't, since the prover can't
     follow an index's sums. Those are checked on every change. Its count of shards is only tested,
     and so is that the transfer limits are the ones in your settings.
 - **Fetches in a reply.** Each is in its shard's plan, with the source that was recorded. They fit in
   the free space that the node reported, counting each shard's size less what the node says it has
-  copied, and they never take the shards that it listed past 20,000. The function that picks them
-  leaves none out if they all fit. That it's offered every planned fetch, and which ones it keeps when
-  they don't fit, are only tested.
+  copied, and they never take the shards that it listed past 20,000. A node in maintenance gets none.
+  The function that picks them leaves none out if they all fit. That it's offered every planned fetch,
+  and which ones it keeps when they don't fit, are only tested.
   - Canceled transfers aren't counted here. That the reply's `cancel` tells the node to stop each one
     is only tested.
 - **Urgent shards.** An urgent shard ranks ahead of an ordinary one in equal danger. Urgent or not, a
@@ -219,7 +227,9 @@ the protocol above.
   none that the floor needs.
 - A copy becomes complete only when its own node checks in, and stays in step with its node.
 - A node is marked as in maintenance just while it or its rack has a window.
-- A new fetch fits in its node's free space, along with the other promises.
+- No drop is ordered while one of the shard's holders lags.
+- A new fetch fits in its node's free space, along with the other promises. So does a resumed one, unless
+  it has nothing left to copy.
 - Promised bytes and transfer counts move by just as much as the edited rows' transfers do.
 - A shard keeps its size, and a node's sequence never falls.
 
@@ -228,18 +238,21 @@ shards heal and drains finish, the rest of when a node is `drained`, the explana
 what, and surviving crashes. So are that windows end on time, that spare copies and ordinary repairs
 come before replacements, and that planned work copies nothing while a floor is met. So are that the
 order is unchanged with no urgent shards, and that marking a shard that has all its copies leads to no
-later fetch or drop.
+later fetch or drop. So are that a fully copied fetch outlasts its source, that lagging nodes catch up in
+small changes, that drains get past away holders, and that replacements go ahead of failing targets.
 - src/planner.tests runs random clusters through outages, lost replies, late reports, moves between
   racks, disks that fill with other files, removed nodes and forgotten shards. It judges the orders by
   what's on the disks, and expects each cluster to heal and drain, even around shards that can't be read.
-  Some runs open and close windows too, and check `ready` and the floors after every step. Some
+  Some runs open and close windows too, and check `ready` and the floors after every step, with
+  and without lag. Some leave nodes away during a drain, or have targets that fail every fetch. Some
   mark and unmark shards, and check that the marks of those that need no copy change no round.
-- src/referee.tests judges every round of those runs: no shard goes ahead of a more endangered one, or
-  an urgent equal, that could have started, or takes the last room of one that's waiting. No repair is
-  left out, and moves keep to their rules and aren't skipped. Which source and target a shard gets has
-  only fixed examples.
-  A failing shard is the exception to that order, and has to go last on a node that defers it.
+- src/referee.tests judges every round of those runs in which no node lags: no shard goes ahead of a
+  more endangered one, or an urgent equal, that could have started, or takes the last room of one that's
+  waiting. No repair is left out, and moves keep to their rules and aren't skipped. Which source and
+  target a shard gets has only fixed examples. A failing shard is the exception to that order, and has
+  to go last on a node that defers it.
 - The scripts in test/ run the built program, on a small cluster, on the largest check-in and with its
-  memory full. slow/large_rack.py, which the gate doesn't run, takes a large rack through a window.
+  memory full. The gate doesn't run those in slow/. large_rack.py takes a large rack through a window, and
+  large_cluster.py times windows and check-ins with 800,000 shards, and kills the service meanwhile.
 
 To read the code, start with src/shard.stet, then src/check_in.stet and src/planner.stet.
