@@ -79,7 +79,7 @@
   take its place. It's also canceled if its node changes racks, or would end up with over 20,000 shards.
 - A fetch whose source is lost, away or removed, or loses the shard, is canceled unless it reports exactly
   its shard's size. If it only reports that later, it goes from `canceled` back to `fetching`, unless
-  another copy has taken its place in the plan. A source's own copy may do that, as when a move is off.
+  another copy has taken its place in the plan. That may be the copy that it was moving, if that's `away`.
 - A fetch fails if it gets no further for its *allowance*, or reports more bytes than the shard has.
   The next repair prefers nodes with fewer failures for that shard.
 - The allowance is five minutes. While a fetch reports exactly its shard's size, it's a second more

@@ -44,8 +44,8 @@ fail, which the log reports.
 until the service has corrected its `last_seen`:
 - If the clock is set back while the service runs, that takes about two seconds, or longer while it's
   busy saving or can't save. Meanwhile that node can confirm a drop, even of a last copy.
-- If it's set back while the service is down, that takes 30 seconds from the start. The node confirms no
-  drop, since none does until it has checked in again. But it can be picked for a transfer, and a
+- If it's set back while the service is down, that takes about 30 seconds from the start. The node confirms
+  no drop, since none does until it has checked in again. But it can be picked for a transfer, and a
   window can be `ready` on the strength of its copies.
 
 Setting the clock forward ends windows early, and counts against unfinished fetches.
@@ -186,8 +186,8 @@ NOTES.md has the rules in full.
   is moved or replaced while one of its holders lags. The transfer is then recorded with its whole size
   to come, and takes one slot of each kind. A refusal changes nothing, and no other code starts a
   transfer.
-  - A check-in resumes a canceled fetch only if it reports exactly its shard's size, and was marked as
-    having lost its source. That just those fetches get the mark is only tested.
+  - The function that records a node's progress resumes a canceled fetch only if it reports exactly its
+    shard's size, and was marked as having lost its source. Which fetches get that mark is only tested.
   - This goes by the store's running totals. A node's count of fetches is proved to match the shards'
     rows. Its promised bytes, its sends and the cluster's transfers aren't, since the prover can't
     follow an index's sums. Those are checked on every change. Its count of shards is only tested,

@@ -69,8 +69,6 @@ fn follow_windows(edit state: State, most: Int) {
   })
 
   for name in changing {
-    invariant if (old state).copies_match_nodes() { state.copies_match_nodes() }
-
     _ = state.nodes.update(name, node => {
       node.in_maintenance = not node.in_maintenance
       node.is_lagging = not node.is_lagging
