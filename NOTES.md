@@ -139,6 +139,7 @@
 - If every node that could take that ordinary repair has three or more failures of the shard, a
   replacement goes first, on a node with fewer than any of them. The repair is then tried again. Such a
   retry cancels no replacement, and counts toward the plan's floor only while the plan is full.
+  While some have fewer than three, the repair waits for one of those.
 - `why` shows `rack_taken` for the neighbors of a copy in maintenance, unless a replacement is due. Its
   `copies_to_place` is what the plan lacks in all, outside maintenance or for a drain, whichever is most.
 - A replaced copy stays `kept` until its replacement starts. It's the one on the target's rack, if

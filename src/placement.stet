@@ -101,8 +101,8 @@ pub fn Load.is_prospect(self, shard: Shard, limits: Limits, is_replacing: Bool) 
   }
 }
 
-// How a shard gets its next copy: by an ordinary repair, or else by a replacement. That may be kept
-// to nodes with fewer than so many failures.
+// How a shard gets its next copy: by an ordinary repair, or else by a replacement. Either may be
+// kept to nodes with fewer than so many failures.
 pub data Remedy { is_replacing: Bool = false, failure_limit: Int? = none }
 
 pub fn Remedy.admits(self, shard: Shard, node: Str) -> Bool {
@@ -117,7 +117,12 @@ pub fn remedy_for(shard: Shard, fewest_failures: fn(Bool) -> Int?) -> Remedy {
   if shard.planned_count() >= shard.wanted { return Remedy { is_replacing: true } }
 
   failures = fewest_failures(false) else return Remedy { is_replacing: true }
-  if failures >= tries_per_turn and fewest_failures(true) is some(fewest) and fewest < failures {
+
+  // If it made do with a failing target whenever the others were busy, it might never try those,
+  // and no replacement would come due.
+  if failures < tries_per_turn { return Remedy { failure_limit: tries_per_turn } }
+
+  if fewest_failures(true) is some(fewest) and fewest < failures {
     Remedy { is_replacing: true, failure_limit: failures }
   } else {
     Remedy {}

@@ -198,7 +198,9 @@ fn Referee.has_place_for(self, sheet: Sheet, node: Str) -> Bool {
   rack = @nodes[node].rack
   if @holding_up_a_drain(sheet).any(holder => @nodes[holder].rack == rack) { return true }
 
-  limit = @replaces_under(sheet) else return not @planned_racks(sheet).has(rack)
+  limit = @replaces_under(sheet)
+    else return not @planned_racks(sheet).has(rack) and not @is_passed_over(sheet, node)
+
   not @racks_outside(sheet).has(rack) and sheet.failures[node] < limit
 }
 
@@ -336,6 +338,14 @@ fn Referee.replaces_under(self, sheet: Sheet) -> Int? {
   ordinary = @prospects(sheet, planned).min() else return Int.max_value()
   is_due = ordinary >= 3 and @prospects(sheet, @racks_outside(sheet)).any(it => it < ordinary)
   if is_due { ordinary } else { none }
+}
+
+// While a copy could be replaced for the floor, nodes with three failures wait for the rest to try.
+fn Referee.is_passed_over(self, sheet: Sheet, node: Str) -> Bool {
+  sheet.failures[node] >= 3
+    and @lacks_floor(sheet)
+    and sheet.copies.any((holder, it) => it is :kept and @nodes[holder].in_maintenance)
+    and @prospects(sheet, @planned_racks(sheet)).any(it => it < 3)
 }
 
 // The away holders, if they're all that a full plan lacks to confirm a draining node's drop.

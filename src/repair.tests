@@ -444,6 +444,19 @@ test "two bad targets don't keep a replacement from being due by taking turns" {
   expect repair(edit state)[0].ends_with(">a2") and hear(edit state, "a2").cancel == []
 }
 
+test "a shard that lacks its floor waits for a busy target, and doesn't make do with a failing one" {
+  var state = with_windows(2, ["a1"], leaving: ["a1"], empty: ["a2", "b1", "b2"])
+  fail_transfers(edit state, 3, "s", "a1", "b1")
+  register(edit state, ["other"], 1, 2)
+  hear(edit state, "c1", ["other"], free: 0)
+  limits = Limits { fetches_per_node: 1 }
+  proposal = Proposal { shard: "other", source: "c1", target: "b2" }
+  expect placement.start_transfer(edit state, proposal, limits, start)
+  expect repair(edit state, limits) == []
+  hear(edit state, "b2", ["other"])
+  expect repair(edit state, limits) == ["s a1>b2"]
+}
+
 test "a move that has failed three times isn't canceled for the floor" {
   var state = with_windows(1, ["a1"], leaving: [], empty: ["b1"])
   for tries in 0..4 {
