@@ -286,6 +286,13 @@ fn finishes_copying(edit state: State, node: Str) -> Bool {
   orders.cancel.is_empty()
 }
 
+// The plan has its floor outside maintenance, so it has taken back the rack's copy in maintenance.
+fn has_floor_with_old_copy(shard: Shard, rack: Str) -> Bool {
+  floor = if shard.wanted < 3 { 1 } else { 2 }
+  shard.replicas.count((_, it) => it.is_planned() and not it.in_maintenance) >= floor
+    and shard.replicas.any((_, it) => it.status is :kept and it.in_maintenance and it.rack == rack)
+}
+
 test "no fully copied shard is discarded just because its source has gone" (seed: u32) {
   var rng = random.new(seed)
   for _ in 0..10 {
@@ -298,14 +305,17 @@ test "no fully copied shard is discarded just because its source has gone" (seed
       depart(edit in_time, transfer.source, edit rng)
       expect finishes_copying(edit in_time, target)
 
-      // A late one gets any place that's still free, and takes no other fetch's.
+      // A late one gets any place that's still free, and takes no other fetch's. Like any repair,
+      // it may make a replacement needless.
       var late = copy before
       depart(edit late, transfer.source, edit rng)
       found = shard_s(late)
       has_place = found.planned_count() < found.wanted and not found.plans_on(replica.rack)
       expect finishes_copying(edit late, target) or not has_place
       expect found.replicas.all((node, it) => {
-        it.status is not :fetching(_) or shard_s(late).replicas[node].status == it.status
+        it.status is not :fetching(_)
+          or shard_s(late).replicas[node].status == it.status
+          or has_floor_with_old_copy(shard_s(late), it.rack)
       })
     }
   }
