@@ -144,7 +144,8 @@
   `copies_to_place` is what the plan lacks in all, outside maintenance or for a drain, whichever is most.
 - A replaced copy stays `kept` until its replacement starts. It's the one on the target's rack, if
   there is one. An unfinished replacement is canceled once the plan would have its floor outside
-  maintenance without it, as when a window ends or an ordinary repair starts.
+  maintenance without it, as when a window ends or an ordinary repair starts. But for rule 16, a fully
+  copied one whose source has gone gives way to no copy in maintenance, nor to another node's `away` one.
 - A drain doesn't wait for a window. If only a draining node's copy meets the floor, a copy in
   maintenance is replaced, and the new one counts as the drain's (rule 13).
 - Nor does it wait for an `away` holder, which confirms no drop. Once the plan is full, each such copy is

@@ -744,7 +744,7 @@ type Precedence =
   | long_shot
   | moving_away
   | kept_away
-  | spare_away
+  | replaced
 
 // Returns none for a copy that can't be in the plan.
 fn precedence(
@@ -757,7 +757,7 @@ fn precedence(
 
   match replica.status {
     :kept if replica.is_away and is_being_drained(replicas) => :kept_away
-    :spare if replica.is_away and stays_replaced(node, replicas) => :spare_away
+    :spare if stays_replaced(node, replica, replicas) => :replaced
     :kept => :already_kept
     :spare => if replicas.any((_, it) => it.is_moving_from(node)) {
       :moving_away
@@ -771,13 +771,16 @@ fn precedence(
   }
 }
 
-// An away node's copy gives way for as long as a drain waits. If the draining node goes, it still
-// doesn't take its place back from a fetch that had all its bytes from there.
-fn stays_replaced(node: Str, replicas: Map<Text, Replica>) -> Bool {
-  is_being_drained(replicas) or replicas.any((_, it) => {
+// An away node's copy gives way for as long as a drain waits. And the loss of a source may leave a
+// replaced copy room to come back, which mustn't be at the cost of a fetch that has all its bytes.
+// The end of that source's own window still brings its copy back.
+fn stays_replaced(node: Str, replica: Replica, replicas: Map<Text, Replica>) -> Bool {
+  if replica.is_away and is_being_drained(replicas) { return true }
+
+  replicas.any((_, it) => {
     it.status is :fetching(transfer)
-      and transfer.source != node
       and not has_source(transfer, replicas)
+      and (replica.in_maintenance or (replica.is_away and transfer.source != node))
   })
 }
 

@@ -208,3 +208,16 @@ test "an orphan that turns out to have every byte takes no other fetch's place" 
   expect (shard.status_on("b1") == "fetching") == (others == ["d1"])
   expect others.all(node => shard.status_on(node) == "fetching")
 }
+
+test "a fully copied replacement stays when the loss of its source lets another copy back in" {
+  var shard = held_by(["a1", "b1", "c1"], 3)
+  shard.set_maintenance(["b1", "c1"], true)
+  shard.make_way("a1")
+  shard.start_fetch(holder("d1"), "a1", is_move: true, now: start)
+  shard.make_way("b1")
+  shard.start_fetch(holder("b2"), "c1", is_move: false, now: start)
+  shard.record(holder("b2"), :copying(100), start)
+  expect shard.plan() == ["b2", "c1", "d1"]
+  shard.forget("c1")
+  expect shard.plan() == ["a1", "b2", "d1"]
+}
