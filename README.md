@@ -40,16 +40,6 @@ All of its data is in memory. Keep that under half of `STET_MEMORY`, which defau
 From 70%, a new shard gets 507. Copies take memory too, and at about 77% check-ins and repairs start to
 fail, which the log reports.
 
-**Avoid setting the clock back.** A check-in's age goes by the date, so a dead node may then pass for `up`
-until the service has corrected its `last_seen`:
-- If the clock is set back while the service runs, that takes about two seconds, or longer while it's
-  busy saving or can't save. Meanwhile that node can confirm a drop, even of a last copy.
-- If it's set back while the service is down, that takes about 30 seconds from the start. The node confirms
-  no drop, since none does until it has checked in again. But it can be picked for a transfer, and a
-  window can be `ready` on the strength of its copies.
-
-Setting the clock forward ends windows early, and counts against unfinished fetches.
-
 Once this build has saved data, older builds refuse it, so back up before you upgrade.
 
 It speaks plain HTTP, so put it behind TLS on a network that you don't trust.
@@ -149,6 +139,39 @@ in between check-ins. It isn't `ready` until they all have. A `PUT` or `DELETE` 
 for that, and the work then goes on, even after a crash. For 40 nodes with 800,000 shards it took
 under 15 seconds, and no check-in waited for half a second. An `away` node's first check-in edits all its
 shards too, which took about a third of a second for 20,000, so don't have a whole rack's arrive at once.
+
+## Known limits
+
+**A fully copied replacement can be canceled, which can lose its shard.** A window's end cancels a
+replacement that's still being verified. So does a drain or a window on the node that's verifying it.
+If no complete copy comes back, the shard is lost. So let such a fetch finish first, and extend the window
+with another `PUT` if need be. `GET /nodes/NAME/pending` shows it as `fetching`, with `copied_bytes` equal
+to `size_bytes`.
+
+The other limits are these:
+- **A safer shard can take the room that a last copy is waiting for.** `why` then says `nowhere_to_go`
+  for the last copy. Add room on a rack that it lacks.
+- **A full disk can keep a move over a repair,** and it breaks ties by the order of the node's report. The
+  canceled repair goes back in the queue, so free some space or add a node.
+- **Unreadable shards can hold up another node's drain, and stop evening out.** Put a readable copy in place
+  of each, or end its retries by lowering its `copies` to the number of racks that have it.
+- **A window can be `ready` though its node has the only copy of a shard that was just registered.** After
+  you register a shard, let the window's nodes check in again before you trust `ready`.
+- **One bad name in `held` gets a running node lost,** since each of its reports gets 400. Have nodes
+  leave out files that can't be shards, such as `.s.tmp`, and raise an alarm on a 400.
+- **A shard that's registered too small is hard to correct.** Its size can't be changed, and it can't be
+  forgotten while its fetches keep being retried. Lower its `copies` to the number of racks that have it,
+  and wait for its fetch to stop. Then `DELETE` it, and register it again.
+- **A step of the clock does harm,** so have the clock corrected gradually.
+  - Setting it forward ends windows early, and can cancel a healthy fetch, which then starts over.
+  - Setting it back can show a healthy node as `silent` until the clock catches up.
+  - Setting it back can also show a dead node as `up` until the service has corrected its `last_seen`. While
+    the service runs, that takes about two seconds, or longer if it's busy saving or can't save. Meanwhile
+    that node can confirm a drop, even of a last copy.
+  - If it's set back while the service is down, the correction takes about 30 seconds from the start. The
+    dead node confirms no drop, but it can be picked for a transfer, and a window can be `ready` on the
+    strength of its copies. So if you must step the clock, stop the service first, and don't trust `ready`
+    for a minute after the start.
 
 ## How the rules are checked
 
