@@ -7,67 +7,14 @@ import server/scenarios {
   set_disk_fault, start, wait,
 }
 import ./check_in as reports { Orders, Progress }
+import ./scenes/steps {
+  check_in, client, close_window, drain, has_no_failures, health, is_drained, is_ready, listed,
+  maintenance_until, open_window, operator, orders_for, pass_without_b1, placement, plan_a_fetch,
+  progress, register, report_of, restart_with, send, set_up_pair, stop_for, verdict,
+  wait_for_planner, wait_until, window, with_server,
+}
 
 with scenarios
-
-fn token_of(name: Str) -> Text { "a-long-test-token-for-{name}" }
-
-// A node's rack is the first letter of its name.
-const node_names = ["a1", "a2", "b1", "c1", "d1"]
-const more_node_names = ["b2", "e1"]
-
-fn with_server(scene: fn()) {
-  node_tokens =
-    (node_names[..] + more_node_names[..]).map(node => "{node}:{token_of(node)}").join(",")
-  settings = ["OPERATOR_TOKENS=olga:{token_of("olga")}", "NODE_TOKENS={node_tokens}"]
-  scenarios.run(main, settings: settings, scene)
-}
-
-fn client(name: Str) -> TestClient {
-  as_user(name).with_header("authorization", "Bearer {token_of(name)}")
-}
-
-fn operator() -> TestClient { client("olga") }
-
-fn register(shard: Str, size: Int, copies: Int) -> Reply {
-  operator().put("/shards/{shard}", "\{\"size_bytes\":{size},\"copies\":{copies}}")
-}
-
-// Unlike a Report, this may be over the limits.
-data AnyReport is Json {
-  sequence: Int,
-  rack: Text,
-  free_bytes: Int,
-  held: List<Text>,
-  copying: List<Progress>,
-}
-
-// The scene's clock serves as the sequence, so this lets a moment pass.
-fn report_of(node: Str, held: List<Text>, copying: List<Progress> = [], free: Int = 1000) -> Text {
-  wait(1ms)
-  json.encode(AnyReport {
-    sequence: checkpoint().since,
-    rack: node[..1],
-    free_bytes: free,
-    held,
-    copying,
-  })
-}
-
-fn send(node: Str, report: Str) -> Reply { client(node).post("/nodes/{node}/check-in", report) }
-
-fn check_in(node: Str, held: List<Text>) -> Reply { send(node, report_of(node, held)) }
-
-// Returns a shard's copies, as in "a1 kept, b1 spare".
-fn placement(shard: Str) -> Text {
-  reply = operator().get("/shards/{shard}")
-  List
-    .filled_by(reply.int_at("placement.size"), i => {
-      "{reply.text_at("placement.{i}.node")} {reply.text_at("placement.{i}.status")}"
-    })
-    .sorted()
-    .join(", ")
-}
 
 test "a shard outlasts a crash, and only its number of copies can change" {
   with_server(() => {
@@ -175,17 +122,16 @@ test "setting the clock back doesn't make old check-ins count as new" {
 test "when every holder checks in at once, only the extra copies are dropped" {
   with_server(() => {
     _ = register("s", 100, 3)
-    racks = simulate(only: [], () => tasks.map(node_names, node => {
+    holders = ["a1", "a2", "b1", "c1", "d1"]
+    racks = simulate(only: [], () => tasks.map(holders, node => {
       replies = [check_in(node, ["s"]), check_in(node, ["s"])]
       if replies.any(reply => reply.int_at("drop.size") > 0) { "" } else { "{node[..1]}" }
     }))
 
     expect Set.of(racks.filter(rack => rack != "")).size >= 3
-    expect node_names.count(node => check_in(node, ["s"]).int_at("drop.size") > 0) == 2
+    expect holders.count(node => check_in(node, ["s"]).int_at("drop.size") > 0) == 2
   })
 }
-
-fn wait_for_planner() { wait(1.5s) }
 
 test "a missing copy is fetched to another rack" {
   with_server(() => {
@@ -208,8 +154,7 @@ test "a missing copy is fetched to another rack" {
 
 test "the transfer limits come from the settings" {
   with_server(() => {
-    kill()
-    start([each("MAX_FETCHES_PER_NODE=1", "MAX_SENDS_PER_NODE=1", "MAX_TRANSFERS=1")])
+    restart_with(each("MAX_FETCHES_PER_NODE=1", "MAX_SENDS_PER_NODE=1", "MAX_TRANSFERS=1"))
     for shard in ["s", "t"] { _ = register(shard, 100, 2) }
     _ = check_in("a1", ["s", "t"])
     _ = check_in("b1", [])
@@ -238,23 +183,6 @@ test "whatever fails, space that a node was told to use isn't promised again" {
       expect second.json_at("fetch") == first.json_at("fetch")
     }
   })
-}
-
-fn health(node: Str) -> Text { operator().get("/nodes/{node}").text_at("health") }
-
-// a1 and b1 hold "s", which wants two copies, and c1 is empty.
-fn set_up_pair() {
-  _ = register("s", 100, 2)
-  for node in ["a1", "b1"] { _ = check_in(node, ["s"]) }
-  _ = check_in("c1", [])
-}
-
-fn pass_without_b1(seconds: Int) {
-  for _ in 0..seconds / 10 {
-    wait(10s)
-    _ = check_in("a1", ["s"])
-    _ = check_in("c1", [])
-  }
 }
 
 test "a silent node's copy is rebuilt after the grace period, and is spare if it comes back" {
@@ -307,12 +235,10 @@ test "the service's own troubles don't count against a node" {
   })
 }
 
-fn is_drained(node: Str) -> Bool { operator().get("/nodes/{node}").json_at("drained") == "true" }
-
 test "a node is emptied, and drops each copy only once its replacement is complete" {
   with_server(() => {
     set_up_pair()
-    expect operator().put("/nodes/b1/drain", "").status() == 200
+    drain("b1")
     wait_for_planner()
     expect placement("s") == "a1 kept, b1 spare, c1 fetching"
     expect check_in("b1", ["s"]).json_at("drop") == "[]"
@@ -334,7 +260,7 @@ test "a node is emptied, and drops each copy only once its replacement is comple
 test "draining can be called off" {
   with_server(() => {
     set_up_pair()
-    _ = operator().put("/nodes/b1/drain", "")
+    drain("b1")
     wait_for_planner()
     expect operator().delete("/nodes/b1/drain").json_at("draining") == "false"
     expect placement("s") == "a1 kept, b1 kept, c1 canceled"
@@ -346,7 +272,7 @@ test "two holders that are drained at once don't count on each other" {
     _ = register("s", 100, 1)
     for node in ["a1", "b1"] { _ = check_in(node, ["s"]) }
     drops = simulate(only: [], () => tasks.map(["a1", "b1"], node => {
-      _ = operator().put("/nodes/{node}/drain", "")
+      drain(node)
       check_in(node, ["s"]).int_at("drop.size")
     }))
 
@@ -357,7 +283,7 @@ test "two holders that are drained at once don't count on each other" {
 test "a lost node can be removed, along with the memory of its copies" {
   with_server(() => {
     set_up_pair()
-    _ = operator().put("/nodes/b1/drain", "")
+    drain("b1")
     pass_without_b1(130)
     expect not is_drained("b1")
     expect operator().delete("/nodes/b1").status() == 204
@@ -369,7 +295,7 @@ test "a full disk is evened out" {
   with_server(() => {
     for shard in ["s", "t"] { _ = register(shard, 400, 1) }
     _ = check_in("a1", ["s", "t"])
-    _ = send("b1", report_of("b1", []).replace(":1000,", ":1800,"))
+    _ = send("b1", report_of("b1", [], free: 1800))
     wait_for_planner()
     expect placement("s") == "a1 spare, b1 fetching" and placement("t") == "a1 kept"
   })
@@ -386,17 +312,6 @@ test "an operator can ask why a shard has nowhere to go" {
       == `{"node":"b1","rack":"b","room_bytes":1000,"obstacle":"no_room","failed_transfers":0}`
     expect operator().get("/shards/other/why").status() == 404
   })
-}
-
-// Returns the names in a list, which it reads one to a page.
-fn listed(path: Str) -> List<Text> {
-  var names = List<Text>(), cursor = ""
-  loop {
-    page = operator().get("{path}?limit=1&from={cursor}")
-    if page.int_at("items.size") == 1 { names.push(page.text_at("items.0.name")) }
-    if not page.body.contains(`"next"`) { return names }
-    cursor = page.text_at("next")
-  }
 }
 
 test "nodes and shards are listed in pages, and the queue has the most endangered first" {
@@ -454,7 +369,7 @@ test "forgetting a shard doesn't make the node that holds it look drained" {
   with_server(() => {
     _ = register("s", 100, 1)
     _ = check_in("a1", ["s"])
-    _ = operator().put("/nodes/a1/drain", "")
+    drain("a1")
     expect operator().delete("/shards/s").status() == 204
     expect not is_drained("a1")
     _ = check_in("a1", [])
@@ -535,17 +450,6 @@ test "whenever the clock is set back, and however far, a silent node confirms no
   })
 }
 
-fn orders_for(
-  node: Str,
-  held: List<Text>,
-  copying: List<Progress> = [],
-  free: Int = 1000,
-) -> Orders {
-  reply = send(node, report_of(node, held, copying, free))
-  expect reply.status() == 200
-  json.try_decode<Orders>(reply.body) else panic("a reply has orders")
-}
-
 data FakeNode { name: Text, held: List<Text> = [], copying: List<Text> = [] }
 
 // Nodes that obey their orders. A fetch of "good" ends at once, and any other reports `stuck_at`.
@@ -571,14 +475,13 @@ fn Cluster.run_until(edit self, transfers: Int) {
 
 // a1 has one sending slot and is draining. It holds these shards and "good".
 fn dying_disk(unreadable: List<Text>, stuck_at: u8) -> Cluster {
-  kill()
-  start(["MAX_SENDS_PER_NODE=1"])
+  restart_with("MAX_SENDS_PER_NODE=1")
   for shard in unreadable { _ = register(shard, 100, 3) }
   _ = register("good", 100, 1)
   var nodes = ["a1", "b1", "c1", "d1"].map(name => FakeNode { name })
   nodes[0].held = unreadable + ["good"]
   _ = check_in("a1", nodes[0].held)
-  _ = operator().put("/nodes/a1/drain", "")
+  drain("a1")
   Cluster { nodes, stuck_at }
 }
 
@@ -635,11 +538,6 @@ test "a large copy is given time to be verified, and one that's a byte short isn
   })
 }
 
-// Calls take time too, so this goes by an earlier reading of the scene's clock.
-fn wait_until(since: Int, seconds: Int) {
-  wait(Duration.from_ms(since + seconds * 1000 - checkpoint().at))
-}
-
 test "a node that the team has taken past 20,000 shards still checks in, up to 25,000" {
   set_time_limit(120s)
   with_server(() => {
@@ -653,20 +551,6 @@ test "a node that the team has taken past 20,000 shards still checks in, up to 2
     expect check_in("b1", held[..25_000]).status() == 200
     expect check_in("b1", held).status() == 400
   })
-}
-
-// A fetch of "s" from a1 to b1 is planned, and b1 hasn't been told yet.
-fn plan_a_fetch(size: Int) {
-  _ = register("s", size, 2)
-  _ = check_in("a1", ["s"])
-  _ = orders_for("b1", [], free: size)
-  wait_for_planner()
-}
-
-fn stop_for(time: Duration) {
-  kill()
-  wait(time)
-  start([])
 }
 
 test "a fetch doesn't fail because the service was down" {
@@ -741,20 +625,6 @@ test "a failed move is offered again after an hour, which a restart doesn't shor
 
 // ## Planned work
 
-// A scope is written as in "nodes/a1" or "racks/a".
-fn open_window(scope: Str, seconds: Int = 3600) -> ignorable Reply {
-  operator().put("/{scope}/maintenance", json.object().put("seconds", seconds).finish())
-}
-
-fn window(scope: Str) -> Reply { operator().get("/{scope}/maintenance") }
-fn close_window(scope: Str) -> ignorable Reply { operator().delete("/{scope}/maintenance") }
-fn is_ready(scope: Str) -> Bool { window(scope).json_at("ready") == "true" }
-
-fn maintenance_until(node: Str) -> Text? {
-  reply = operator().get("/nodes/{node}")
-  if reply.contains("maintenance_until") { reply.text_at("maintenance_until") } else { none }
-}
-
 test "a window needs a length of up to a week, and a node or a rack that's known" {
   with_server(() => {
     _ = check_in("a1", [])
@@ -815,11 +685,6 @@ test "removing a node ends its own window, and not its rack's" {
     _ = check_in("a1", [])
     expect maintenance_until("a1") == racks
   })
-}
-
-fn has_no_failures(shard: Str) -> Bool {
-  why = operator().get("/shards/{shard}/why")
-  why.body.count(`"failed_transfers":0`) == why.int_at("nodes.size")
 }
 
 test "a window cancels its node's fetches, and blames nobody" {
@@ -887,8 +752,6 @@ fn Site.run_until(edit self, seconds: Int) {
 
 fn Site.switch_off(edit self, node: Str) { @disks.swap_remove(node) }
 
-fn verdict(shard: Str) -> Text { operator().get("/shards/{shard}/why").text_at("verdict") }
-
 // Rack a is switched off as soon as it has a window, and 130 seconds pass.
 fn site_with_a1_away() -> Site {
   _ = register("s", 100, 3)
@@ -938,8 +801,7 @@ test "a node that doesn't return is lost a grace period after its window ends or
 
 test "an away copy isn't rebuilt, and doesn't count toward its shard's place in the queue" {
   with_server(() => {
-    kill()
-    start(["MAX_TRANSFERS=1"])
+    restart_with("MAX_TRANSFERS=1")
     for shard in ["p", "q"] { _ = register(shard, 100, 3) }
     var site = Site(["a1 q", "b1 p q", "c1 p", "d1 p q", "e1"])
     open_window("nodes/a1")
@@ -1127,8 +989,7 @@ test "a mark and a change of copies that arrive at once are both kept" {
 // marked.
 fn with_one_slot(shards: [Str], copies: Int, urgent: [Str], scene: fn()) {
   with_server(() => {
-    kill()
-    start(["MAX_TRANSFERS=1"])
+    restart_with("MAX_TRANSFERS=1")
     for shard in shards { _ = register(shard, 100, copies) }
     for shard in urgent { mark(shard, copies, urgent: true) }
     scene()
@@ -1174,11 +1035,7 @@ test "a mark interrupts no running transfer" {
 test "an urgent shard goes first in a drain, and in planned work" {
   with_one_slot(["p", "q"], 1, urgent: ["q"], () => {
     var site = Site(["a1 p q"])
-    if each(false, true) {
-      open_window("nodes/a1")
-    } else {
-      _ = operator().put("/nodes/a1/drain", "")
-    }
+    if each(false, true) { open_window("nodes/a1") } else { drain("a1") }
 
     expect listed("/queue") == ["q", "p"]
     expect site.fetches_of_new_b1() == ["q", "p"]
@@ -1202,8 +1059,6 @@ test "a disk that can't fit all its fetches keeps the urgent one" {
 }
 
 // ## A source that goes
-
-fn progress(bytes: Int) -> List<Progress> { [Progress { shard: "s", copied_bytes: bytes }] }
 
 fn Orders.only_fetches_s(self) -> Bool { @fetch.map(it => it.shard) == ["s"] and @cancel == [] }
 
@@ -1353,7 +1208,8 @@ fn site_in_a_long_window(empty_nodes: [Str]) -> Site {
 fn Site.drain_b1_without_a1(edit self) {
   @switch_off("a1")
   @run_until(130)
-  expect health("a1") == "away" and operator().put("/nodes/b1/drain", "").status() == 200
+  expect health("a1") == "away"
+  drain("b1")
   @run_until(200)
 }
 
@@ -1376,7 +1232,7 @@ test "a drain doesn't have the copy of a holder that's up or silent replaced" {
     is_silent = each(false, true)
     if is_silent { site.switch_off("a1") }
     site.run_until(40)
-    _ = operator().put("/nodes/b1/drain", "")
+    drain("b1")
     site.run_until(110)
     expect site.orders.count(order => order.contains("fetches")) == 1
     expect is_drained("b1") == not is_silent
