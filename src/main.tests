@@ -7,6 +7,7 @@ import server/scenarios {
   set_disk_fault, start, wait,
 }
 import ./check_in as reports { Orders, Progress }
+import ./scenes/site { Site }
 import ./scenes/steps {
   check_in, client, close_window, drain, has_no_failures, health, is_drained, is_ready, listed,
   maintenance_until, open_window, operator, orders_for, pass_without_b1, placement, plan_a_fetch,
@@ -450,55 +451,33 @@ test "whenever the clock is set back, and however far, a silent node confirms no
   })
 }
 
-data FakeNode { name: Text, held: List<Text> = [], copying: List<Text> = [] }
-
-// Nodes that obey their orders. A fetch of "good" ends at once, and any other reports `stuck_at`.
-data Cluster { nodes: List<FakeNode>, stuck_at: u8, transfers: List<Text> = [] }
-
-// Has the nodes check in every ten seconds, until they've begun that many transfers in all.
-fn Cluster.run_until(edit self, transfers: Int) {
-  for _ in 0..300 {
-    for edit node in @nodes {
-      copying = node.copying.map(shard => Progress { shard, copied_bytes: @stuck_at })
-      orders = orders_for(node.name, node.held, copying)
-      fetched = orders.fetch.map(it => it.shard)
-      @transfers += fetched.filter(it => not node.copying.has(it))
-      node.copying = fetched.filter(it => it != "good")
-      node.held.retain(it => not orders.drop.has(it))
-      if fetched.has("good") { node.held.push("good") }
-    }
-
-    if @transfers.size >= transfers { return }
-    wait(10s)
-  }
-}
-
-// a1 has one sending slot and is draining. It holds these shards and "good".
-fn dying_disk(unreadable: List<Text>, stuck_at: u8) -> Cluster {
+// a1 has one sending slot and is draining. It holds "good", and these shards, whose fetches get
+// stuck.
+fn dying_disk(unreadable: [Str], stuck_at: Int) -> Site {
   restart_with("MAX_SENDS_PER_NODE=1")
   for shard in unreadable { _ = register(shard, 100, 3) }
   _ = register("good", 100, 1)
-  var nodes = ["a1", "b1", "c1", "d1"].map(name => FakeNode { name })
-  nodes[0].held = unreadable + ["good"]
-  _ = check_in("a1", nodes[0].held)
+  var site = Site(["a1 {unreadable.join(" ")} good"])
+  for shard in unreadable { site.set_pace(shard, :stuck_at(stuck_at)) }
   drain("a1")
-  Cluster { nodes, stuck_at }
+  for node in ["b1", "c1", "d1"] { site.switch_on(node) }
+  site
 }
 
 test "after three failures a shard gives way to its node's drain, and is then tried again" {
   with_server(() => {
-    var cluster = dying_disk(["bad"], stuck_at: 101)
-    cluster.run_until(transfers: 5)
-    expect cluster.transfers == ["bad", "bad", "bad", "good", "bad"]
-    expect cluster.nodes[0].held == ["bad"]
+    var site = dying_disk(["bad"], stuck_at: 101)
+    site.run_until_fetches(5)
+    expect site.fetched() == ["bad", "bad", "bad", "good", "bad"]
+    expect site.held_by("a1") == ["bad"]
   })
 }
 
 test "two shards that stall don't keep their node's slot between them" {
   with_server(() => {
-    var cluster = dying_disk(["bad1", "bad2"], stuck_at: 0)
-    cluster.run_until(transfers: 7)
-    expect cluster.transfers == ["bad1", "bad1", "bad1", "bad2", "bad2", "bad2", "good"]
+    var site = dying_disk(["bad1", "bad2"], stuck_at: 0)
+    site.run_until_fetches(7)
+    expect site.fetched() == ["bad1", "bad1", "bad1", "bad2", "bad2", "bad2", "good"]
   })
 }
 
@@ -716,42 +695,6 @@ test "a window counts each shard that blocks it once, and names the first 100" {
   })
 }
 
-// The nodes that are switched on, and what they hold. They check in every ten seconds, and carry
-// out their orders at once. `orders` has them all, as in "b1 fetches s" and "a1 drops s".
-data Site { disks: Map<Text, List<Text>>, since: Int, seconds: Int = 0, orders: List<Text> = [] }
-
-// Each node is written with its shards, as in "b1 p q".
-fn Site.new(nodes: [Str]) -> Site {
-  var site = Site { disks: Map(), since: checkpoint().at }
-  for line in nodes {
-    words = line.words().map(word => "{word}")
-    site.disks[words[0]] = copy words[1..]
-  }
-
-  site.take_turns()
-  site
-}
-
-fn Site.take_turns(edit self) {
-  for node, edit held in @disks {
-    orders = orders_for(node, held, free: 1_000_000)
-    @orders += orders.fetch.map(it => "{node} fetches {it.shard}")
-    @orders += orders.drop.map(shard => "{node} drops {shard}")
-    held += orders.fetch.map(it => it.shard)
-    held.retain(shard => not orders.drop.has(shard))
-  }
-}
-
-fn Site.run_until(edit self, seconds: Int) {
-  while @seconds < seconds {
-    @seconds += 10
-    wait_until(@since, @seconds)
-    @take_turns()
-  }
-}
-
-fn Site.switch_off(edit self, node: Str) { @disks.swap_remove(node) }
-
 // Rack a is switched off as soon as it has a window, and 130 seconds pass.
 fn site_with_a1_away() -> Site {
   _ = register("s", 100, 3)
@@ -775,7 +718,7 @@ test "a rack that's switched off in its window causes no copies, even across a r
     expect window("racks/a").text_at("until") == until and health("a1") == "away"
 
     site.run_until(2990)
-    site.disks["a1"] = ["s"]
+    site.switch_on("a1 s")
     site.run_until(3000)
     expect health("a1") == "up" and verdict("s") == "placed"
     site.run_until(3750)
@@ -826,7 +769,7 @@ test "a copy that turns up outside maintenance replaces one that's in it" {
     for scope in scopes { open_window(scope) }
     expect scopes.all(scope => window(scope).json_at("blocking") == `["s"]`)
 
-    site.disks["d1"] = ["s"]
+    site.switch_on("d1 s")
     site.take_turns()
     expect scopes.all(scope => is_ready(scope)) and placement("s").ends_with("d1 kept")
     site.run_until(60)
@@ -968,7 +911,7 @@ test "marking or unmarking a shard that has its copies has nothing fetched or dr
     for urgent in [true, false] {
       mark("s", 2, urgent)
       expect listed("/queue") == [] and verdict("s") == "placed"
-      site.run_until(site.seconds + 60)
+      site.run_for(60)
       expect listed("/queue") == [] and verdict("s") == "placed" and site.orders == []
     }
   })
@@ -998,8 +941,8 @@ fn with_one_slot(shards: [Str], copies: Int, urgent: [Str], scene: fn()) {
 
 // Returns the shards that b1, which joins empty, is told to fetch.
 fn Site.fetches_of_new_b1(edit self) -> List<Text> {
-  @disks["b1"] = []
-  @run_until(@seconds + 120)
+  @switch_on("b1")
+  @run_for(120)
   @orders.filter_map(order => copy order.strip_prefix("b1 fetches "))
 }
 
@@ -1220,7 +1163,7 @@ test "a drain has an away holder's copy replaced" {
     expect site.orders == ["e1 fetches s", "d1 fetches s", "b1 drops s"]
     expect is_drained("b1") and health("a1") == "away"
 
-    site.disks["a1"] = ["s", "t"]
+    site.switch_on("a1 s t")
     site.run_until(250)
     expect site.orders[3..] == ["a1 drops s"]
   })
@@ -1246,7 +1189,7 @@ test "a drain waits for somewhere to put an away holder's replacement, and says 
     expect site.orders == ["d1 fetches s"] and not is_drained("b1")
     expect verdict("s") == "holder_away" and listed("/queue") == ["s"]
 
-    site.disks["e1"] = []
+    site.switch_on("e1")
     site.run_until(260)
     expect site.orders[1..] == ["e1 fetches s", "b1 drops s"] and is_drained("b1")
   })
@@ -1254,57 +1197,36 @@ test "a drain waits for somewhere to put an away holder's replacement, and says 
 
 // ## A bad target in a window
 
-// "s" is on a1, which has a window, and b1. c1 overruns its first `bad_tries` fetches, and a2 takes
-// a minute over one. Returns what they're told in five minutes, as in "c1 fetch", without repeats.
-fn orders_with_a_bad_target(bad_tries: Int) -> List<Text> {
+// "s" is on a1, which has a window, and b1. c1 overruns its fetches, and a2 takes a minute over
+// one.
+fn site_with_a_bad_target() -> Site {
   _ = register("s", 100, 3)
-  var site = Site(["a1 s", "b1 s"]), told = List<Text>()
-  var copied = Map<Text, Int>(), done = Set<Text>()
+  var site = Site(["a1 s", "b1 s"])
   open_window("nodes/a1")
-  for seconds in 10..=300 by 10 {
-    site.run_until(seconds)
-    for node in ["c1", "a2"] {
-      bytes = copied.get(node)
-      if bytes == 100 { done.add(node) }
-      orders = if done.has(node) {
-        orders_for(node, ["s"])
-      } else {
-        orders_for(node, [], if bytes is some(it) { progress(it) } else { [] })
-      }
-
-      if orders.cancel == ["s"] { told.push("{node} cancel") }
-      if orders.fetch.is_empty() {
-        copied.swap_remove(node)
-        continue
-      }
-
-      if bytes is none { told.push("{node} fetch") }
-      copied[node] = if node == "a2" {
-        min((bytes else 0) + 17, 100)
-      } else if told.count(it => it == "c1 fetch") <= bad_tries {
-        101
-      } else {
-        100
-      }
-    }
-  }
-
-  told
+  for node in ["c1", "a2"] { site.switch_on(node) }
+  site.set_pace("c1", :stuck_at(101))
+  site.set_pace("a2", :bytes_per_turn(17))
+  site
 }
 
 test "a replacement goes ahead of a target that has failed three times, which is still retried" {
   with_server(() => {
-    told = orders_with_a_bad_target(bad_tries: 1000)
-    expect told[..7].join(", ")
-      == "c1 fetch, c1 cancel, c1 fetch, c1 cancel, c1 fetch, c1 cancel, a2 fetch"
-    expect told[7..].all(it => it.starts_with("c1")) and told[7..].count(it => it == "c1 fetch") > 3
+    var site = site_with_a_bad_target()
+    site.run_until(300)
+    expect site.orders[..7].join(", ") == "c1 fetches s, c1 cancels s, ".repeat(3) + "a2 fetches s"
+    later = site.orders[7..]
+    expect later.all(it => it.starts_with("c1")) and later.count(it => it == "c1 fetches s") > 3
     expect is_ready("nodes/a1") and placement("s").starts_with("a1 spare, a2 kept, b1 kept")
   })
 }
 
 test "nothing is replaced if the target's second try succeeds" {
   with_server(() => {
-    expect orders_with_a_bad_target(bad_tries: 1) == ["c1 fetch", "c1 cancel", "c1 fetch"]
+    var site = site_with_a_bad_target()
+    site.run_until_fetches(1)
+    site.set_pace("c1", :at_once)
+    site.run_until(300)
+    expect site.orders == ["c1 fetches s", "c1 cancels s", "c1 fetches s"]
     expect is_ready("nodes/a1")
   })
 }
