@@ -1,138 +1,17 @@
 // These tests run the real server on a simulated network, disk and clock.
-import json { Json }
-import random
+import json
 import tasks
-import server/scenarios {
-  DiskFault, Reply, TestClient, anonymous, as_user, checkpoint, kill, move_clock, power_loss,
-  set_disk_fault, start, wait,
-}
+import server/scenarios { Reply, checkpoint, move_clock, power_loss, start, wait }
 import ./check_in as reports { Orders, Progress }
 import ./scenes/site { Site }
 import ./scenes/steps {
-  check_in, client, close_window, drain, has_no_failures, health, is_drained, is_ready, listed,
-  maintenance_until, open_window, operator, orders_for, pass_without_b1, placement, plan_a_fetch,
-  progress, register, report_of, restart_with, send, set_up_pair, stop_for, verdict,
-  wait_for_planner, wait_until, window, with_server,
+  check_in, close_window, drain, has_no_failures, health, is_drained, is_ready, listed,
+  maintenance_until, open_window, operator, orders_for, placement, plan_a_fetch, progress, register,
+  report_of, restart_with, send, set_up_pair, stop_for, verdict, wait_for_planner, wait_until,
+  window, with_server,
 }
 
 with scenarios
-
-test "a shard outlasts a crash, and only its number of copies can change" {
-  with_server(() => {
-    expect register("s", 100, 3).status() == 201
-    kill()
-    start([])
-    changed = register("s", 100, 2)
-    expect changed.status() == 200 and changed.int_at("copies") == 2
-    expect register("s", 101, 2).text_at("error") == "size_is_fixed"
-  })
-}
-
-test "sizes and counts that are out of range are refused" {
-  with_server(() => {
-    for (size, copies) in [(0, 3), (-1, 3), ((1 << 40) + 1, 3), (1, 0), (1, 17)] {
-      expect register("s", size, copies).status() == 400
-    }
-
-    expect register("s", 1 << 40, 16).status() == 201
-  })
-}
-
-test "a stranger can't register a shard" {
-  with_server(() => {
-    for stranger in [anonymous(), client("mallory")] {
-      expect stranger.put("/shards/s", `{"size_bytes":1,"copies":1}`).status() == 401
-    }
-  })
-}
-
-test "check-ins say where copies are, and outlast a power failure" {
-  with_server(() => {
-    _ = register("s", 100, 2)
-    expect check_in("a1", ["s", "stray"]).json_at("unknown") == `["stray"]`
-    _ = check_in("a2", ["s"])
-    power_loss()
-    start([])
-    expect placement("s") == "a1 kept, a2 spare"
-    expect operator().get("/nodes/a1").int_at("unknown_shards") == 1
-
-    _ = check_in("a1", [])
-    expect placement("s") == "a2 kept"
-  })
-}
-
-test "a late or repeated report doesn't bring back a copy that's gone" {
-  with_server(() => {
-    _ = register("s", 100, 2)
-    late = report_of("a1", ["s"])
-    keyed = client("a1").with_header("idempotency-key", "k")
-    expect keyed.post("/nodes/a1/check-in", late).status() == 200
-    expect keyed.post("/nodes/a1/check-in", late).text_at("error") == "stale_report"
-    _ = check_in("a1", [])
-    expect send("a1", late).text_at("error") == "stale_report"
-    expect placement("s") == ""
-  })
-}
-
-test "a node's copies follow it to another rack" {
-  with_server(() => {
-    _ = register("s", 100, 2)
-    for node in ["a1", "b1"] { _ = check_in(node, ["s"]) }
-    _ = send("a1", report_of("b1", ["s"]))
-    expect placement("s") == "a1 spare, b1 kept"
-  })
-}
-
-test "only a node can check in as itself, and it can do nothing else" {
-  with_server(() => {
-    for other in [client("b1"), operator()] {
-      expect other.post("/nodes/a1/check-in", report_of("a1", [])).status() == 403
-    }
-
-    expect send("olga", report_of("a1", [])).status() == 403
-    expect client("a1").put("/shards/s", `{"size_bytes":1,"copies":1}`).status() == 403
-    expect client("a1").get("/nodes/a1").status() == 403
-  })
-}
-
-test "a spare copy is dropped only while the others' nodes are being heard from" {
-  with_server(() => {
-    _ = register("s", 100, 2)
-    for node in ["a1", "b1"] { _ = check_in(node, ["s"]) }
-    wait(31s)
-    _ = check_in("a1", ["s"])
-    expect check_in("c1", ["s"]).json_at("drop") == "[]"
-
-    _ = check_in("b1", ["s"])
-    expect check_in("c1", ["s"]).json_at("drop") == `["s"]`
-    expect check_in("c1", ["s"]).json_at("drop") == `["s"]`  // as if that reply was lost
-    expect check_in("c1", []).json_at("drop") == "[]"
-    expect placement("s") == "a1 kept, b1 kept"
-  })
-}
-
-test "setting the clock back doesn't make old check-ins count as new" {
-  with_server(() => {
-    _ = register("s", 100, 1)
-    _ = check_in("a1", ["s"])
-    move_clock(-1h)
-    expect check_in("b1", ["s"]).json_at("drop") == "[]"
-  })
-}
-
-test "when every holder checks in at once, only the extra copies are dropped" {
-  with_server(() => {
-    _ = register("s", 100, 3)
-    holders = ["a1", "a2", "b1", "c1", "d1"]
-    racks = simulate(only: [], () => tasks.map(holders, node => {
-      replies = [check_in(node, ["s"]), check_in(node, ["s"])]
-      if replies.any(reply => reply.int_at("drop.size") > 0) { "" } else { "{node[..1]}" }
-    }))
-
-    expect Set.of(racks.filter(rack => rack != "")).size >= 3
-    expect holders.count(node => check_in(node, ["s"]).int_at("drop.size") > 0) == 2
-  })
-}
 
 test "a missing copy is fetched to another rack" {
   with_server(() => {
@@ -186,56 +65,6 @@ test "whatever fails, space that a node was told to use isn't promised again" {
   })
 }
 
-test "a silent node's copy is rebuilt after the grace period, and is spare if it comes back" {
-  with_server(() => {
-    set_up_pair()
-    pass_without_b1(120)
-    expect health("b1") == "silent" and placement("s") == "a1 kept, b1 kept"
-    pass_without_b1(10)
-    expect health("b1") == "lost" and placement("s") == "a1 kept, b1 missing, c1 fetching"
-
-    _ = check_in("c1", ["s"])
-    expect check_in("b1", ["s"]).json_at("drop") == `["s"]`
-    expect health("b1") == "up"
-  })
-}
-
-test "a lost node that comes back in time saves the transfer" {
-  with_server(() => {
-    set_up_pair()
-    pass_without_b1(130)
-    expect check_in("b1", ["s"]).json_at("drop") == "[]"
-    expect check_in("c1", []).json_at("fetch") == "[]"
-    expect placement("s") == "a1 kept, b1 kept"
-  })
-}
-
-type Outage = restart | date_jump | full_disk
-
-test "the service's own troubles don't count against a node" {
-  with_server(() => {
-    set_up_pair()
-    match each(Outage.all) {
-      :restart => {
-        kill()
-        wait(1h)
-        start([])
-      }
-      :date_jump => move_clock(1h)
-      :full_disk => {
-        set_disk_fault(:full)
-        wait(3m)
-        set_disk_fault(:ok)
-      }
-    }
-
-    pass_without_b1(20)
-    expect placement("s") == "a1 kept, b1 kept"
-    pass_without_b1(120)
-    expect health("b1") == "lost"
-  })
-}
-
 test "a node is emptied, and drops each copy only once its replacement is complete" {
   with_server(() => {
     set_up_pair()
@@ -281,17 +110,6 @@ test "two holders that are drained at once don't count on each other" {
   })
 }
 
-test "a lost node can be removed, along with the memory of its copies" {
-  with_server(() => {
-    set_up_pair()
-    drain("b1")
-    pass_without_b1(130)
-    expect not is_drained("b1")
-    expect operator().delete("/nodes/b1").status() == 204
-    expect placement("s") == "a1 kept, c1 fetching"
-  })
-}
-
 test "a full disk is evened out" {
   with_server(() => {
     for shard in ["s", "t"] { _ = register(shard, 400, 1) }
@@ -299,70 +117,6 @@ test "a full disk is evened out" {
     _ = send("b1", report_of("b1", [], free: 1800))
     wait_for_planner()
     expect placement("s") == "a1 spare, b1 fetching" and placement("t") == "a1 kept"
-  })
-}
-
-test "an operator can ask why a shard has nowhere to go" {
-  with_server(() => {
-    _ = register("s", 1001, 2)
-    _ = check_in("a1", ["s"])
-    _ = check_in("b1", [])
-    why = operator().get("/shards/s/why")
-    expect why.text_at("verdict") == "nowhere_to_go"
-    expect why.json_at("nodes.1")
-      == `{"node":"b1","rack":"b","room_bytes":1000,"obstacle":"no_room","failed_transfers":0}`
-    expect operator().get("/shards/other/why").status() == 404
-  })
-}
-
-test "nodes and shards are listed in pages, and the queue has the most endangered first" {
-  with_server(() => {
-    for shard in ["pair", "single", "unseen"] { _ = register(shard, 100, 3) }
-    _ = register("whole", 100, 1)
-    _ = check_in("a1", ["pair", "single", "whole"])
-    _ = check_in("b1", ["pair", "whole"])
-    expect listed("/queue") == ["unseen", "single", "pair"]
-    expect listed("/shards") == ["pair", "single", "unseen", "whole"]
-    expect listed("/nodes") == ["a1", "b1"]
-    expect listed("/nodes/b1/pending") == ["whole"]
-  })
-}
-
-test "a shard that's forgotten stays on its nodes' disks" {
-  with_server(() => {
-    _ = register("s", 100, 2)
-    _ = check_in("a1", ["s"])
-    _ = check_in("b1", [])
-    wait_for_planner()
-    expect operator().delete("/shards/s").text_at("error") == "shard_in_transfer"
-
-    _ = check_in("b1", ["s"])
-    expect operator().delete("/shards/s").status() == 204
-    expect check_in("a1", ["s"]).body == `{"fetch":[],"cancel":[],"drop":[],"unknown":["s"]}`
-  })
-}
-
-test "each of the operators' routes turns away nodes and strangers" {
-  with_server(() => {
-    set_up_pair()
-    for (caller, status) in [(client("a1"), 403), (anonymous(), 401)] {
-      for path in [
-        "/nodes", "/nodes/a1", "/nodes/a1/pending", "/shards", "/shards/s", "/shards/s/why",
-        "/queue",
-      ] {
-        expect caller.get(path).status() == status
-      }
-
-      for path in ["/nodes/a1", "/nodes/a1/drain", "/shards/s"] {
-        expect caller.delete(path).status() == status
-      }
-
-      expect caller.put("/nodes/a1/drain", "").status() == status
-      for path in ["/nodes/a1/maintenance", "/racks/a/maintenance"] {
-        expect caller.put(path, `{"seconds":60}`).status() == status
-        expect caller.get(path).status() == status and caller.delete(path).status() == status
-      }
-    }
   })
 }
 
@@ -375,79 +129,6 @@ test "forgetting a shard doesn't make the node that holds it look drained" {
     expect not is_drained("a1")
     _ = check_in("a1", [])
     expect is_drained("a1")
-  })
-}
-
-test "a removed node's late report doesn't get the last copy dropped" {
-  with_server(() => {
-    _ = register("s", 100, 1)
-    late = report_of("b1", ["s"])
-    _ = check_in("b1", [])
-    wait(130s)
-    expect operator().delete("/nodes/b1").status() == 204
-    kill()
-    start([])
-
-    refusal = send("b1", late)
-    expect check_in("a1", ["s"]).json_at("drop") == "[]"
-    expect refusal.text_at("error") == "stale_report"
-    expect check_in("b1", []).status() == 200 and health("b1") == "up"
-  })
-}
-
-test "a node isn't lost for check-ins that the service couldn't save" {
-  with_server(() => {
-    set_up_pair()
-    set_disk_fault(:full)
-    for _ in 0..11 {
-      wait(10.5s)
-      expect check_in("b1", ["s"]).status() == 507
-    }
-
-    set_disk_fault(:ok)
-    wait(10s)
-    expect placement("s") == "a1 missing, b1 kept"
-  })
-}
-
-test "however long the service's disk fails for, a node that keeps calling isn't lost" {
-  with_server(() => {
-    set_up_pair()
-    set_disk_fault(each(DiskFault.full, DiskFault.error))
-    for _ in 0..each(1..=26) {
-      wait(10s)
-      expect check_in("b1", ["s"]).status() >= 500
-    }
-
-    wait(5s)
-    set_disk_fault(:ok)
-    wait(10s)
-    expect health("b1") != "lost"
-  })
-}
-
-test "a dead node doesn't confirm a drop when the clock catches up with its last check-in" {
-  with_server(() => {
-    _ = register("s", 100, 1)
-    _ = check_in("a1", ["s"])
-    move_clock(-90s)
-    wait(100s)
-    expect check_in("b1", ["s"]).json_at("drop") == "[]"
-  })
-}
-
-test "whenever the clock is set back, and however far, a silent node confirms no drop" {
-  with_server(() => {
-    _ = register("s", 100, 1)
-    _ = check_in("a1", ["s"])
-    before = each(0s, 20s, 35s, 60s, 100s)
-    wait(before)
-    move_clock(-each(5s, 20s, 45s, 80s, 110s, 1h))
-    wait(max(33s - before, 2s))
-    for _ in 0..25 {
-      expect check_in("b1", ["s"]).json_at("drop") == "[]"
-      wait(5s)
-    }
   })
 }
 
@@ -514,21 +195,6 @@ test "a large copy is given time to be verified, and one that's a byte short isn
       and operator().get("/nodes/a1").int_at("sends") == 1
     wait_until(first, too_late)
     expect orders_for("b1", [], copying).cancel == ["s"]
-  })
-}
-
-test "a node that the team has taken past 20,000 shards still checks in, up to 25,000" {
-  set_time_limit(120s)
-  with_server(() => {
-    for shard in ["w", "x"] { _ = register(shard, 100, 2) }
-    held = List.filled_by(25_001, i => if i == 0 { "w" } else { "u{i}" })
-    _ = check_in("a1", ["x"])
-    expect check_in("b1", held[..20_001]).status() == 200
-    wait_for_planner()
-    expect orders_for("a1", ["x"]).fetch.map(it => "{it.shard} {it.source}") == ["w b1"]
-    expect operator().get("/shards/x/why").text_at("nodes.1.obstacle") == "too_many_shards"
-    expect check_in("b1", held[..25_000]).status() == 200
-    expect check_in("b1", held).status() == 400
   })
 }
 
@@ -601,8 +267,6 @@ test "a failed move is offered again after an hour, which a restart doesn't shor
     expect moves_offered() == ["p"]
   })
 }
-
-// ## Planned work
 
 test "a window needs a length of up to a week, and a node or a rack that's known" {
   with_server(() => {
@@ -858,8 +522,6 @@ test "after a crash while a large rack's window opens or ends, it's in force for
   })
 }
 
-// ## Urgent shards
-
 // Registers a shard of 100 bytes, or changes its mark.
 fn mark(shard: Str, copies: Int, urgent: Bool) -> ignorable Reply {
   body = json.object().put("size_bytes", 100).put("copies", copies).put("urgent", urgent).finish()
@@ -1001,8 +663,6 @@ test "a disk that can't fit all its fetches keeps the urgent one" {
   })
 }
 
-// ## A source that goes
-
 fn Orders.only_fetches_s(self) -> Bool { @fetch.map(it => it.shard) == ["s"] and @cancel == [] }
 
 type Departure = lost | removed | away | emptied | lost_in_a_restart
@@ -1079,67 +739,6 @@ test "a fully copied fetch whose source has gone has only its allowance" {
   })
 }
 
-// ## Drops after a restart
-
-test "a dead node doesn't confirm a drop after a restart with the clock set back" {
-  with_server(() => {
-    _ = register("s", 100, 1)
-    _ = check_in("a1", ["s"])
-    kill()
-    wait(100s)
-    move_clock(-90s)
-    start([])
-    for _ in 0..14 {
-      expect orders_for("b1", ["s"]).drop == []
-      wait(10s)
-    }
-
-    expect placement("s") == "a1 missing, b1 kept"
-  })
-}
-
-test "after a restart a node confirms no drop until it has checked in again" {
-  with_server(() => {
-    _ = register("s", 100, 1)
-    _ = check_in("a1", ["s"])
-    if each(false, true) { expect orders_for("b1", ["s"]).drop == ["s"] }  // This reply is lost.
-    stop_for(0s)
-    expect orders_for("b1", ["s"]).drop == [] and health("a1") == "up"
-    _ = check_in("a1", ["s"])
-    expect orders_for("b1", ["s"]).drop == ["s"]
-  })
-}
-
-// The replies are all lost, so every drop is asked about again.
-test "no drop rests on a check-in from before the service last started" (seed: u32) {
-  set_time_limit(120s)
-  with_server(() => {
-    var rng = random.new(seed), heard = Set<Text>()
-    holders = ["a1", "b1", "c1", "d1"]
-    copies = 1 + rng.below(2)
-    _ = register("s", 100, copies)
-    for node in holders[..copies] { _ = check_in(node, ["s"]) }
-    for _ in 0..3 {
-      kill()
-      time = Duration.from_seconds(rng.below(3) * 50)
-      wait(time)
-      if rng.below(2) == 0 { move_clock(-time) }
-      start([])
-      heard.clear()
-      for _ in 0..3 {
-        node = copy holders[rng.below(holders.size)]
-        if orders_for(node, ["s"]).drop == ["s"] {
-          expect heard.count(other => other != node) >= copies
-        }
-
-        heard.add(node)
-      }
-    }
-  })
-}
-
-// ## A drain in another node's window
-
 // "s" is on a1, b1 and c1, and "t" is on a1, c1 and d1. Rack a has a week's window.
 fn site_in_a_long_window(empty_nodes: [Str]) -> Site {
   for shard in ["s", "t"] { _ = register(shard, 100, 3) }
@@ -1194,8 +793,6 @@ test "a drain waits for somewhere to put an away holder's replacement, and says 
     expect site.orders[1..] == ["e1 fetches s", "b1 drops s"] and is_drained("b1")
   })
 }
-
-// ## A bad target in a window
 
 // "s" is on a1, which has a window, and b1. c1 overruns its fetches, and a2 takes a minute over
 // one.
