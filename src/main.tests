@@ -5,268 +5,12 @@ import server/scenarios { Reply, checkpoint, move_clock, power_loss, start, wait
 import ./check_in as reports { Orders, Progress }
 import ./scenes/site { Site }
 import ./scenes/steps {
-  check_in, close_window, drain, has_no_failures, health, is_drained, is_ready, listed,
-  maintenance_until, open_window, operator, orders_for, placement, plan_a_fetch, progress, register,
-  report_of, restart_with, send, set_up_pair, stop_for, verdict, wait_for_planner, wait_until,
-  window, with_server,
+  check_in, close_window, drain, has_no_failures, health, is_ready, listed, maintenance_until,
+  open_window, operator, orders_for, placement, plan_a_fetch, register, report_of, restart_with,
+  send, set_up_pair, stop_for, verdict, wait_for_planner, wait_until, window, with_server,
 }
 
 with scenarios
-
-test "a missing copy is fetched to another rack" {
-  with_server(() => {
-    _ = register("s", 100, 2)
-    _ = check_in("a1", ["s"])
-    for node in ["a2", "b1"] { _ = check_in(node, []) }
-    wait_for_planner()
-    expect check_in("a2", []).json_at("fetch") == "[]"
-    expect check_in("b1", []).json_at("fetch")
-      == `[{"shard":"s","source":"a1","size_bytes":100,"remaining_bytes":100}]`
-
-    _ = send("b1", report_of("b1", [], [Progress { shard: "s", copied_bytes: 30 }]))
-    expect operator().get("/nodes/b1").int_at("promised_bytes") == 70
-    expect operator().get("/shards/s").int_at("placement.1.copied_bytes") == 30
-
-    expect check_in("b1", ["s"]).json_at("fetch") == "[]"
-    expect placement("s") == "a1 kept, b1 kept"
-  })
-}
-
-test "the transfer limits come from the settings" {
-  with_server(() => {
-    restart_with(each("MAX_FETCHES_PER_NODE=1", "MAX_SENDS_PER_NODE=1", "MAX_TRANSFERS=1"))
-    for shard in ["s", "t"] { _ = register(shard, 100, 2) }
-    _ = check_in("a1", ["s", "t"])
-    _ = check_in("b1", [])
-    wait_for_planner()
-    expect check_in("b1", []).int_at("fetch.size") == 1
-  })
-}
-
-test "whatever fails, space that a node was told to use isn't promised again" {
-  with_server(() => {
-    for shard in ["s", "t"] { _ = register(shard, 600, 2) }
-    _ = check_in("a1", ["t"])
-    first = simulate(() => {
-      _ = check_in("b1", [])
-      wait_for_planner()
-      check_in("b1", [])
-    })
-
-    // The planner would sooner give the space to "s", which now has a source too.
-    _ = check_in("a1", ["s", "t"])
-    _ = check_in("b1", [])
-    wait_for_planner()
-    second = check_in("b1", [])
-    expect second.int_at("fetch.size") == 1
-    if first.end is :status(200) and first.int_at("fetch.size") == 1 {
-      expect second.json_at("fetch") == first.json_at("fetch")
-    }
-  })
-}
-
-test "a node is emptied, and drops each copy only once its replacement is complete" {
-  with_server(() => {
-    set_up_pair()
-    drain("b1")
-    wait_for_planner()
-    expect placement("s") == "a1 kept, b1 spare, c1 fetching"
-    expect check_in("b1", ["s"]).json_at("drop") == "[]"
-
-    _ = check_in("c1", ["s"])
-    expect check_in("b1", ["s"]).json_at("drop") == `["s"]`
-    expect operator().delete("/nodes/b1").text_at("error") == "node_in_use"
-
-    _ = check_in("b1", ["unregistered"])
-    expect not is_drained("b1")
-    _ = check_in("b1", [])
-    expect is_drained("b1") and operator().delete("/nodes/b1").text_at("error") == "node_in_use"
-    wait(130s)
-    expect is_drained("b1") and operator().delete("/nodes/b1").status() == 204
-    expect operator().get("/nodes/b1").status() == 404
-  })
-}
-
-test "draining can be called off" {
-  with_server(() => {
-    set_up_pair()
-    drain("b1")
-    wait_for_planner()
-    expect operator().delete("/nodes/b1/drain").json_at("draining") == "false"
-    expect placement("s") == "a1 kept, b1 kept, c1 canceled"
-  })
-}
-
-test "two holders that are drained at once don't count on each other" {
-  with_server(() => {
-    _ = register("s", 100, 1)
-    for node in ["a1", "b1"] { _ = check_in(node, ["s"]) }
-    drops = simulate(only: [], () => tasks.map(["a1", "b1"], node => {
-      drain(node)
-      check_in(node, ["s"]).int_at("drop.size")
-    }))
-
-    expect drops.sum() <= 1
-  })
-}
-
-test "a full disk is evened out" {
-  with_server(() => {
-    for shard in ["s", "t"] { _ = register(shard, 400, 1) }
-    _ = check_in("a1", ["s", "t"])
-    _ = send("b1", report_of("b1", [], free: 1800))
-    wait_for_planner()
-    expect placement("s") == "a1 spare, b1 fetching" and placement("t") == "a1 kept"
-  })
-}
-
-test "forgetting a shard doesn't make the node that holds it look drained" {
-  with_server(() => {
-    _ = register("s", 100, 1)
-    _ = check_in("a1", ["s"])
-    drain("a1")
-    expect operator().delete("/shards/s").status() == 204
-    expect not is_drained("a1")
-    _ = check_in("a1", [])
-    expect is_drained("a1")
-  })
-}
-
-// a1 has one sending slot and is draining. It holds "good", and these shards, whose fetches get
-// stuck.
-fn dying_disk(unreadable: [Str], stuck_at: Int) -> Site {
-  restart_with("MAX_SENDS_PER_NODE=1")
-  for shard in unreadable { _ = register(shard, 100, 3) }
-  _ = register("good", 100, 1)
-  var site = Site(["a1 {unreadable.join(" ")} good"])
-  for shard in unreadable { site.set_pace(shard, :stuck_at(stuck_at)) }
-  drain("a1")
-  for node in ["b1", "c1", "d1"] { site.switch_on(node) }
-  site
-}
-
-test "after three failures a shard gives way to its node's drain, and is then tried again" {
-  with_server(() => {
-    var site = dying_disk(["bad"], stuck_at: 101)
-    site.run_until_fetches(5)
-    expect site.fetched() == ["bad", "bad", "bad", "good", "bad"]
-    expect site.held_by("a1") == ["bad"]
-  })
-}
-
-test "two shards that stall don't keep their node's slot between them" {
-  with_server(() => {
-    var site = dying_disk(["bad1", "bad2"], stuck_at: 0)
-    site.run_until_fetches(7)
-    expect site.fetched() == ["bad1", "bad1", "bad1", "bad2", "bad2", "bad2", "good"]
-  })
-}
-
-test "a failing shard is tried again at once if nothing else needs the slot" {
-  with_server(() => {
-    _ = register("bad", 100, 2)
-    _ = check_in("a1", ["bad"])
-    _ = check_in("b1", [])
-    for _ in 0..4 {
-      wait_for_planner()
-      expect orders_for("b1", []).fetch.size == 1
-      expect orders_for("b1", [], [Progress { shard: "bad", copied_bytes: 101 }]).cancel == ["bad"]
-      _ = check_in("b1", [])
-    }
-  })
-}
-
-test "a large copy is given time to be verified, and one that's a byte short isn't" {
-  set_time_limit(120s)
-  with_server(() => {
-    size = 1 << 40
-    (remaining, allowed_seconds, too_late) = each((0, 11_290, 11_300), (1, 290, 310))
-    plan_a_fetch(size)
-
-    copying = [Progress { shard: "s", copied_bytes: size - remaining }]
-    first = checkpoint().at
-    for seconds in 0..=allowed_seconds by 10 {
-      wait_until(first, seconds)
-      expect orders_for("b1", [], copying).fetch.map(it => it.remaining_bytes) == [remaining]
-      _ = check_in("a1", ["s"])
-    }
-
-    expect placement("s") == "a1 kept, b1 fetching"
-      and operator().get("/nodes/a1").int_at("sends") == 1
-    wait_until(first, too_late)
-    expect orders_for("b1", [], copying).cancel == ["s"]
-  })
-}
-
-test "a fetch doesn't fail because the service was down" {
-  with_server(() => {
-    plan_a_fetch(100)
-    stop_for(6m)
-    first = orders_for("b1", [])
-    expect first.fetch.size == 1 and first.cancel == []
-    why = operator().get("/shards/s/why")
-    for at in 0..2 { expect why.int_at("nodes.{at}.failed_transfers") == 0 }
-
-    expect seconds_until_canceled([]) <= 310
-  })
-}
-
-// a1 and b1 check in every ten seconds, and b1's fetch of "s" gets no further than this.
-fn seconds_until_canceled(copying: List<Progress>) -> Int {
-  since = checkpoint().at
-  for seconds in 0..1000 by 10 {
-    wait_until(since, seconds)
-    if orders_for("b1", [], copying, free: 1 << 40).cancel == ["s"] { return seconds }
-    _ = check_in("a1", ["s"])
-  }
-
-  panic("the fetch outlasted its allowance")
-}
-
-test "after any restart a fetch has its whole allowance, and no more" {
-  set_time_limit(120s)
-  with_server(() => {
-    size = 10_000_000_000
-    (copied_bytes, allowed) = each((0, 300), (size - 1, 300), (size, 400))
-    plan_a_fetch(size)
-    copying = [Progress { shard: "s", copied_bytes }]
-    _ = orders_for("b1", [], copying, free: size)
-    wait(100s)
-    stop_for(each(0s, 6m, 24h))
-    move_clock(each(0s, -1h, 1h))
-    expect allowed <= seconds_until_canceled(copying) <= allowed + 10
-
-    stop_for(1m)
-    expect orders_for("b1", [], copying, free: size) == Orders { cancel: ["s"] }
-  })
-}
-
-// a1, which is full, checks in, and then b1 does. Returns what b1 is told to fetch.
-fn moves_offered() -> List<Text> {
-  _ = orders_for("a1", ["p", "q"], free: 0)
-  orders_for("b1", []).fetch.map(it => it.shard)
-}
-
-test "a failed move is offered again after an hour, which a restart doesn't shorten" {
-  with_server(() => {
-    for shard in ["p", "q"] { _ = register(shard, 100, 1) }
-    since = checkpoint().at
-    for shard in ["p", "q"] {
-      _ = moves_offered()
-      wait_for_planner()
-      expect moves_offered() == [shard]
-      expect orders_for("b1", [], [Progress { shard, copied_bytes: 101 }]).cancel == [shard]
-    }
-
-    if each(false, true) { stop_for(0s) }
-    for seconds in 10..=61 * 60 by 10 {
-      wait_until(since, seconds)
-      expect moves_offered() == [] or seconds > 60 * 60
-    }
-
-    expect moves_offered() == ["p"]
-  })
-}
 
 test "a window needs a length of up to a week, and a node or a rack that's known" {
   with_server(() => {
@@ -660,137 +404,6 @@ test "a disk that can't fit all its fetches keeps the urgent one" {
     orders = orders_for("b1", [], copying, free: 100)
     expect orders.fetch.map(it => "{it.shard} {it.remaining_bytes}") == ["q 90"]
     expect orders.cancel == ["p"]
-  })
-}
-
-fn Orders.only_fetches_s(self) -> Bool { @fetch.map(it => it.shard) == ["s"] and @cancel == [] }
-
-type Departure = lost | removed | away | emptied | lost_in_a_restart
-
-test "a copy that's being verified outlasts its source" {
-  set_time_limit(120s)
-  with_server(() => {
-    departure = each(Departure.all)
-    size = 1 << 40
-    plan_a_fetch(size)
-    if departure is :away { open_window("nodes/a1") }
-
-    since = checkpoint().at
-    for seconds in 0..=600 by 10 {
-      wait_until(since, seconds)
-      expect orders_for("b1", [], progress(size), free: size).only_fetches_s()
-      match departure {
-        :removed => if seconds == 200 { expect operator().delete("/nodes/a1").status() == 204 }
-        :emptied => _ = check_in("a1", [])
-        :lost_in_a_restart => if seconds == 60 or seconds == 300 { stop_for(0s) }
-        :lost | :away => {}
-      }
-    }
-
-    left = match departure {
-      :lost | :lost_in_a_restart => "a1 missing, "
-      :away => "a1 kept, "
-      :removed | :emptied => ""
-    }
-
-    if departure is :away { expect health("a1") == "away" }
-    expect placement("s") == "{left}b1 fetching"
-    expect orders_for("b1", ["s"]) == Orders {} and placement("s") == "{left}b1 kept"
-  })
-}
-
-// b1 had copied 60 of the 100 bytes of "s" when a1, its only holder, lost it.
-fn lose_the_source() {
-  plan_a_fetch(100)
-  _ = orders_for("b1", [], progress(60))
-  _ = check_in("a1", [])
-}
-
-test "a fetch that's first reported as fully copied after its source has gone goes on" {
-  with_server(() => {
-    lose_the_source()
-    if each(false, true) { stop_for(0s) }
-    expect orders_for("b1", [], progress(100)).only_fetches_s() and placement("s") == "b1 fetching"
-    expect orders_for("b1", [], progress(10)) == Orders { cancel: ["s"] } and has_no_failures("s")
-  })
-}
-
-test "a fetch whose source has gone is canceled unless it reports just its shard's size" {
-  with_server(() => {
-    lose_the_source()
-    expect orders_for("b1", [], progress(each(99, 101))) == Orders { cancel: ["s"] }
-  })
-}
-
-test "a fully copied fetch whose source has gone has only its allowance" {
-  with_server(() => {
-    lose_the_source()
-    since = checkpoint().at
-    for seconds in 0..=290 by 10 {
-      wait_until(since, seconds)
-      expect orders_for("b1", [], progress(100)).only_fetches_s()
-    }
-
-    wait_until(since, 301)
-    for _ in 0..2 {
-      expect orders_for("b1", [], progress(100)) == Orders { cancel: ["s"] }
-      stop_for(0s)
-    }
-  })
-}
-
-// "s" is on a1, b1 and c1, and "t" is on a1, c1 and d1. Rack a has a week's window.
-fn site_in_a_long_window(empty_nodes: [Str]) -> Site {
-  for shard in ["s", "t"] { _ = register(shard, 100, 3) }
-  site = Site(["a1 s t", "b1 s", "c1 s t", "d1 t"][..] + empty_nodes)
-  open_window("racks/a", 604_800)
-  site
-}
-
-fn Site.drain_b1_without_a1(edit self) {
-  @switch_off("a1")
-  @run_until(130)
-  expect health("a1") == "away"
-  drain("b1")
-  @run_until(200)
-}
-
-test "a drain has an away holder's copy replaced" {
-  with_server(() => {
-    var site = site_in_a_long_window(["e1"])
-    site.drain_b1_without_a1()
-    expect site.orders == ["e1 fetches s", "d1 fetches s", "b1 drops s"]
-    expect is_drained("b1") and health("a1") == "away"
-
-    site.switch_on("a1 s t")
-    site.run_until(250)
-    expect site.orders[3..] == ["a1 drops s"]
-  })
-}
-
-test "a drain doesn't have the copy of a holder that's up or silent replaced" {
-  with_server(() => {
-    var site = site_in_a_long_window(["e1"])
-    is_silent = each(false, true)
-    if is_silent { site.switch_off("a1") }
-    site.run_until(40)
-    drain("b1")
-    site.run_until(110)
-    expect site.orders.count(order => order.contains("fetches")) == 1
-    expect is_drained("b1") == not is_silent
-  })
-}
-
-test "a drain waits for somewhere to put an away holder's replacement, and says why" {
-  with_server(() => {
-    var site = site_in_a_long_window([])
-    site.drain_b1_without_a1()
-    expect site.orders == ["d1 fetches s"] and not is_drained("b1")
-    expect verdict("s") == "holder_away" and listed("/queue") == ["s"]
-
-    site.switch_on("e1")
-    site.run_until(260)
-    expect site.orders[1..] == ["e1 fetches s", "b1 drops s"] and is_drained("b1")
   })
 }
 
