@@ -1,5 +1,5 @@
 // What a node's report changes, and which reports are refused.
-import server/scenarios { kill, power_loss, start, wait }
+import server/scenarios { Reply, kill, power_loss, start, wait }
 import ./steps {
   check_in, client, health, operator, orders_for, placement, register, report_of, send,
   wait_for_planner, with_server,
@@ -73,5 +73,19 @@ test "a removed node's late report doesn't get the last copy dropped" {
     expect check_in("a1", ["s"]).json_at("drop") == "[]"
     expect refusal.text_at("error") == "stale_report"
     expect check_in("b1", []).status() == 200 and health("b1") == "up"
+  })
+}
+
+fn check_in_with_sequence(sequence: Int) -> Reply {
+  send("a1", "\{\"sequence\":{sequence},\"rack\":\"a\",\"free_bytes\":0,\"held\":[]}")
+}
+
+test "the highest sequence is kept exactly, and can't be used twice" {
+  with_server(() => {
+    expect check_in_with_sequence(9_007_199_254_740_992).status() == 400
+    expect check_in_with_sequence(9_007_199_254_740_991).status() == 200
+    expect operator().get("/nodes/a1").json_at("sequence") == "9007199254740991"
+    again = check_in_with_sequence(9_007_199_254_740_991)
+    expect again.status() == 409 and again.text_at("error") == "stale_report"
   })
 }

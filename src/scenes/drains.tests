@@ -3,8 +3,8 @@ import tasks
 import server/scenarios { wait }
 import ./site { Site }
 import ./steps {
-  check_in, drain, health, is_drained, listed, open_window, operator, placement, register,
-  set_up_pair, verdict, wait_for_planner, with_server,
+  check_in, drain, health, is_drained, listed, open_window, operator, orders_for, placement,
+  register, set_up_pair, verdict, wait_for_planner, with_server,
 }
 
 with scenarios
@@ -66,6 +66,23 @@ test "forgetting a shard doesn't make the node that holds it look drained" {
   })
 }
 
+test "a draining node that's removed rejoins as an ordinary one" {
+  with_server(() => {
+    _ = register("s", 100, 2)
+    var site = Site(["a1 s"])
+    _ = orders_for("b1", [], free: 0)
+    drain("b1")
+    site.run_until(130)
+    expect health("b1") == "lost" and operator().delete("/nodes/b1").status() == 204
+
+    site.switch_on("b1")
+    site.run_for(10)
+    expect operator().get("/nodes/b1").json_at("draining") == "false" and site.orders == []
+    site.run_for(10)
+    expect site.orders == ["b1 fetches s"]
+  })
+}
+
 // ## A drain in another node's window
 
 // "s" is on a1, b1 and c1, and "t" is on a1, c1 and d1. Rack a has a week's window.
@@ -120,5 +137,44 @@ test "a drain waits for somewhere to put an away holder's replacement, and says 
     site.switch_on("e1")
     site.run_until(260)
     expect site.orders[1..] == ["e1 fetches s", "b1 drops s"] and is_drained("b1")
+  })
+}
+
+// "s" has four copies, on a1, b1, c1 and d1. The nodes in `away` get windows, and are switched off
+// until they're away.
+fn site_of_four_copies(away: [Str], empty: [Str]) -> Site {
+  _ = register("s", 100, 4)
+  var site = Site(["a1 s", "b1 s", "c1 s", "d1 s"][..] + empty)
+  for node in away {
+    open_window("nodes/{node}")
+    site.switch_off(node)
+  }
+
+  site.run_until(130)
+  expect away.all(node => health(node) == "away") and site.orders == []
+  site
+}
+
+test "a drain has each away holder's copy replaced once, and only then drops its own" {
+  with_server(() => {
+    var site = site_of_four_copies(away: ["a1", "c1"], empty: ["a2", "c2", "e1"])
+    drain("b1")
+    site.run_for(120)
+    expect site.orders[..3].sorted() == ["a2 fetches s", "c2 fetches s", "e1 fetches s"]
+    expect site.orders[3..] == ["b1 drops s"] and is_drained("b1")
+  })
+}
+
+test "an away holder isn't replaced for a drain until the draining node is back" {
+  with_server(() => {
+    var site = site_of_four_copies(away: ["a1", "b1"], empty: ["a2", "e1"])
+    drain("b1")
+    site.run_for(120)
+    expect site.orders == ["e1 fetches s"]
+    expect listed("/queue") == [] and verdict("s") == "holder_away"
+
+    site.switch_on("b1 s")
+    site.run_for(120)
+    expect site.orders[1..] == ["a2 fetches s", "b1 drops s"] and is_drained("b1")
   })
 }

@@ -3,8 +3,8 @@ import server/scenarios { checkpoint, move_clock, wait }
 import ../check_in as reports { Orders, Progress }
 import ./steps {
   check_in, has_no_failures, health, open_window, operator, orders_for, placement, plan_a_fetch,
-  progress, register, report_of, restart_with, send, stop_for, wait_for_planner, wait_until,
-  with_server,
+  progress, register, report_of, restart_with, send, stop_for, verdict, wait_for_planner,
+  wait_until, with_server,
 }
 
 with scenarios
@@ -36,6 +36,34 @@ test "the transfer limits come from the settings" {
     _ = check_in("b1", [])
     wait_for_planner()
     expect check_in("b1", []).int_at("fetch.size") == 1
+  })
+}
+
+// b1 has copied 30 bytes of each of `copying`. Returns what it's told to fetch, as in "p q".
+fn fetches_of_b1(held: List<Text>, copying: [Str]) -> Text {
+  orders = orders_for("b1", held, copying.map(shard => Progress { shard, copied_bytes: 30 }))
+  expect orders.cancel == []
+  orders.fetch.map(it => it.shard).join(" ")
+}
+
+test "lowering a transfer limit stops no fetch, and starts none until the cluster is under it" {
+  with_server(() => {
+    for shard in ["p", "q", "r"] { _ = register(shard, 100, 2) }
+    _ = check_in("a1", ["p", "q", "r"])
+    _ = check_in("b1", [])
+    wait_for_planner()
+    expect fetches_of_b1([], copying: ["p", "q"]) == "p q"
+
+    restart_with("MAX_TRANSFERS=1")
+    wait_for_planner()
+    expect fetches_of_b1([], copying: ["p", "q"]) == "p q"
+    expect fetches_of_b1(["p"], copying: ["q"]) == "q"
+    wait_for_planner()
+    expect fetches_of_b1(["p"], copying: ["q"]) == "q" and verdict("r") == "cluster_busy"
+
+    _ = check_in("b1", ["p", "q"])
+    wait_for_planner()
+    expect fetches_of_b1(["p", "q"], copying: []) == "r"
   })
 }
 
@@ -163,6 +191,25 @@ test "a copy that's being verified outlasts its source" {
     if departure is :away { expect health("a1") == "away" }
     expect placement("s") == "{left}b1 fetching"
     expect orders_for("b1", ["s"]) == Orders {} and placement("s") == "{left}b1 kept"
+  })
+}
+
+test "a copy that's being verified goes on while its source is lost and comes back" {
+  with_server(() => {
+    plan_a_fetch(100)
+    since = checkpoint().at
+    for seconds in 0..=200 by 10 {
+      wait_until(since, seconds)
+      if seconds == 150 { expect placement("s") == "a1 missing, b1 fetching" }
+      if seconds >= 150 {
+        expect orders_for("a1", ["s"]) == Orders {} and placement("s") == "a1 kept, b1 fetching"
+      }
+
+      expect orders_for("b1", [], progress(100)).only_fetches_s()
+    }
+
+    for node in ["b1", "a1"] { expect orders_for(node, ["s"]) == Orders {} }
+    expect placement("s") == "a1 kept, b1 kept" and verdict("s") == "placed"
   })
 }
 

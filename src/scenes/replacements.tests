@@ -3,8 +3,8 @@ import server/scenarios
 import ../check_in as reports { Orders, Progress }
 import ./site { Site }
 import ./steps {
-  check_in, is_ready, listed, open_window, operator, orders_for, placement, register, verdict,
-  wait_for_planner, window, with_server,
+  check_in, close_window, drain, health, is_ready, listed, open_window, operator, orders_for,
+  placement, register, verdict, wait_for_planner, window, with_server,
 }
 
 with scenarios
@@ -40,6 +40,31 @@ test "a shard's only copy is replaced, and its window is ready once the new one 
     expect orders_for("b1", ["t"]) == Orders {} and is_ready("nodes/a1")
     expect orders_for("a1", ["t"]) == Orders { drop: ["t"] }
     expect orders_for("b1", ["t"]) == Orders {}
+  })
+}
+
+type Interruption = window_ends | target_drains | target_gets_a_window
+
+// This is the first of the known limits in README.md.
+test "a fully copied replacement is canceled if its window ends, or its node drains or gets one" {
+  with_server(() => {
+    _ = register("s", 100, 1)
+    var site = Site(["a1 s", "b1"])
+    site.set_pace("b1", :stuck_at(100))
+    open_window("nodes/a1")
+    site.run_until_fetches(1)
+    site.switch_off("a1")
+    site.run_for(140)
+    expect health("a1") == "away" and site.orders == ["b1 fetches s"]
+
+    match each(Interruption.all) {
+      :window_ends => close_window("nodes/a1")
+      :target_drains => drain("b1")
+      :target_gets_a_window => open_window("nodes/b1")
+    }
+
+    site.run_for(10)
+    expect site.orders[1..] == ["b1 cancels s"]
   })
 }
 

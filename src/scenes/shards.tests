@@ -1,6 +1,7 @@
 // Registering, listing, explaining and forgetting shards.
 import server/scenarios { kill, start }
-import ./steps { check_in, listed, operator, register, wait_for_planner, with_server }
+import ./site { Site }
+import ./steps { check_in, listed, operator, placement, register, wait_for_planner, with_server }
 
 with scenarios
 
@@ -36,6 +37,24 @@ test "a shard that's forgotten stays on its nodes' disks" {
     _ = check_in("b1", ["s"])
     expect operator().delete("/shards/s").status() == 204
     expect check_in("a1", ["s"]).body == `{"fetch":[],"cancel":[],"drop":[],"unknown":["s"]}`
+  })
+}
+
+// README.md gives this way around a known limit.
+test "a shard that's registered too small can be corrected once it wants no more copies" {
+  with_server(() => {
+    _ = register("s", 100, 3)
+    var site = Site(["a1 s", "b1", "c1"])
+    site.set_pace("s", :stuck_at(101))
+    site.run_until_fetches(4)
+    expect operator().delete("/shards/s").text_at("error") == "shard_in_transfer"
+
+    _ = register("s", 100, 1)
+    site.run_for(20)
+    expect operator().delete("/shards/s").status() == 204 and register("s", 200, 3).status() == 201
+    site.set_pace("s", :at_once)
+    site.run_for(60)
+    expect placement("s") == "a1 kept, b1 kept, c1 kept"
   })
 }
 

@@ -74,6 +74,17 @@ test "removing a node ends its own window, and not its rack's" {
   })
 }
 
+test "a rack's window outlasts its nodes, and can then be ended but not extended" {
+  with_server(() => {
+    _ = check_in("a1", [])
+    open_window("racks/a")
+    _ = send("a1", report_of("b1", []))
+    expect maintenance_until("a1") is none and is_ready("racks/a")
+    expect open_window("racks/a").status() == 404 and close_window("racks/a").status() == 204
+    expect window("racks/a").status() == 404
+  })
+}
+
 test "after a crash while a large rack's window opens or ends, it's in force for all or for none" {
   set_time_limit(120s)
   with_server(() => {
