@@ -1,16 +1,12 @@
-import ./fixtures { announce, hear, mark_urgent, register, start }
-import ./placement { Limits, Proposal }
+import ./fixtures { announce, carry_out, hear, mark_urgent, register, start, try_transfer }
+import ./placement { Limits }
 import ./planner
 import ./state { State }
 
-// Plans a whole round and starts its transfers. Returns them, as in "s a1>b1".
+// Plans a whole round, and starts its transfers.
 fn plan(edit state: State, edit bookmarks: Bookmarks, limits: Limits = Limits {}) -> List<Text> {
   proposals = planner.propose(copy state, limits, start, edit bookmarks)
-  for it in proposals {
-    expect placement.start_transfer(edit state, it, limits, start)
-  }
-
-  proposals.map(it => "{it.shard} {it.source}>{it.target}")
+  carry_out(edit state, proposals, limits)
 }
 
 fn first_plan(edit state: State, limits: Limits = Limits {}) -> List<Text> {
@@ -119,8 +115,9 @@ test "failed moves bar their nodes for just an hour after the latest" (pauses: P
     open = ["b1", "c1"].filter(node => not tried.has(node) or now >= failed_at + 1h)
     moves = planner.propose(copy state, Limits {}, now, edit bookmarks)
     expect moves.size == min(open.size, 1)
+    _ = carry_out(edit state, moves, Limits {}, now)
     for move in moves {
-      expect open.has(move.target) and placement.start_transfer(edit state, move, Limits {}, now)
+      expect open.has(move.target)
       hear(edit state, move.target, now: now, copying: [("s", 101)])
       tried.add(move.target)
       failed_at = now
@@ -140,8 +137,7 @@ test "a node in maintenance takes no part in evening out" {
   announce(edit state, [each("a1", "b1")])
   expect first_plan(edit state) == []
 
-  earlier = Proposal { shard: "s", source: "a1", target: "b1", is_move: true }
-  expect not placement.start_transfer(edit state, earlier, Limits {}, start)
+  expect not try_transfer(edit state, "s", "a1", "b1", is_move: true)
 }
 
 test "evening out picks the same shard, whichever is urgent" {

@@ -1,7 +1,7 @@
 import random
-import ./fixtures { announce, hear, mark_urgent, register, start }
+import ./fixtures { announce, hear, mark_urgent, register, start, try_transfer }
 import ./maintenance
-import ./placement { Limits, Proposal }
+import ./placement { Limits }
 import ./referee
 import ./removal
 import ./silence
@@ -14,10 +14,7 @@ fn two_fetches() -> State {
   hear(edit state, "a1", ["common", "rare"])
   hear(edit state, "b1")
   hear(edit state, "c1", ["common"])
-  for shard in ["common", "rare"] {
-    proposal = Proposal { shard, source: "a1", target: "b1" }
-    expect placement.start_transfer(edit state, proposal, Limits {}, start)
-  }
+  for shard in ["common", "rare"] { expect try_transfer(edit state, shard, "a1", "b1") }
 
   state
 }
@@ -87,12 +84,8 @@ test "when a disk fills, a repair keeps its room ahead of a drain or a move" {
   for node in ["c1", "d1"] { hear(edit state, node, ["short"]) }
   is_move = each(true, false)
   if not is_move { _ = drain.set_draining(edit state, "a1", true) }
-  for proposal in [
-    Proposal { shard: "leaving", source: "a1", target: "b1", is_move },
-    Proposal { shard: "short", source: "c1", target: "b1" },
-  ] {
-    expect placement.start_transfer(edit state, proposal, Limits {}, start)
-  }
+  expect try_transfer(edit state, "leaving", "a1", "b1", is_move)
+  expect try_transfer(edit state, "short", "c1", "b1")
 
   orders = hear(edit state, "b1", free: 100)
   expect orders.fetched() == ["short"] and orders.cancel == ["leaving"]
@@ -105,8 +98,7 @@ test "when a disk fills, copies on one rack count as one" {
   for node in ["c1", "d1"] { hear(edit state, node, ["two-racks"]) }
   hear(edit state, "b1")
   for (shard, source) in [("one-rack", "a1"), ("two-racks", "c1")] {
-    proposal = Proposal { shard, source, target: "b1" }
-    expect placement.start_transfer(edit state, proposal, Limits {}, start)
+    expect try_transfer(edit state, shard, source, "b1")
   }
 
   expect hear(edit state, "b1", free: 100).fetched() == ["one-rack"]
@@ -134,8 +126,7 @@ test "whatever a filling disk is fetching, the fetches that matter most keep the
   for shard in shards {
     for source in holders {
       for is_move in [false, true] {
-        proposal = Proposal { shard, source, target: "z1", is_move }
-        _ = placement.start_transfer(edit state, proposal, limits, start)
+        _ = try_transfer(edit state, shard, source, "z1", is_move, limits: limits)
       }
     }
   }
@@ -149,7 +140,7 @@ test "whatever a filling disk is fetching, the fetches that matter most keep the
   referee.judge_shortage(before, "z1", free, hear(edit state, "z1", free: free).fetched())
 }
 
-test "a node isn't told to fetch a shard that its next report couldn't list" {
+test "a node with room for one more shard under the limit keeps the more endangered fetch" {
   var state = two_fetches()
   others = List.filled_by(units.max_shards_per_node - 1, i => "written-by-the-team-{i}")
   orders = hear(edit state, "b1", others.map(name => name[..]))
@@ -170,20 +161,10 @@ test "at any count of shards a node sends, drops and drains, and it only fetches
   roomy = Limits { fetches_per_node: 9 }
   register(edit state, ["new"], 100, 2)
   hear(edit state, "d1", ["extra", "new"])
-  expect not placement.start_transfer(
-    edit state,
-    Proposal { shard: "new", source: "d1", target: "b1" },
-    roomy,
-    start,
-  )
+  expect not try_transfer(edit state, "new", "d1", "b1", limits: roomy)
 
   _ = drain.set_draining(edit state, "b1", true)
-  expect placement.start_transfer(
-    edit state,
-    Proposal { shard: "only", source: "b1", target: "d1" },
-    roomy,
-    start,
-  )
+  expect try_transfer(edit state, "only", "b1", "d1", limits: roomy)
 }
 
 test "a node in maintenance finishes the sends that it has begun" {
@@ -219,8 +200,7 @@ fn two_moves() -> State {
   hear(edit state, "b1")
   for (shard, source) in [("s", "a1"), ("t", "c1")] {
     hear(edit state, source, [shard])
-    proposal = Proposal { shard, source, target: "b1", is_move: true }
-    expect placement.start_transfer(edit state, proposal, Limits {}, start)
+    expect try_transfer(edit state, shard, source, "b1", is_move: true)
   }
 
   state
@@ -263,8 +243,7 @@ fn random_transfers(edit rng: random.Rng) -> State {
   for target in targets {
     hear(edit state, target)
     source = rng.choice(holders) else continue
-    proposal = Proposal { shard: "s", source, target, is_move: rng.below(3) == 0 }
-    _ = placement.start_transfer(edit state, proposal, Limits {}, start)
+    _ = try_transfer(edit state, "s", source, target, is_move: rng.below(3) == 0)
   }
 
   // This cancels any replacement that a later repair has made needless.

@@ -1,6 +1,5 @@
 import ./drain
-import ./fixtures { announce, hear, register, start }
-import ./placement { Proposal }
+import ./fixtures { announce, hear, register, start, try_transfer }
 import ./silence
 import ./units { max_shards_per_node }
 
@@ -45,8 +44,7 @@ test "the verdict follows a shard from its registration until it's placed" {
   hear(edit state, "a1", ["s"])
   expect why(state).verdict == :queued
 
-  proposal = Proposal { shard: "s", source: "a1", target: "b1" }
-  expect placement.start_transfer(edit state, proposal, Limits {}, start)
+  expect try_transfer(edit state, "s", "a1", "b1")
   expect why(state).verdict == :copying
   hear(edit state, "b1", ["s"])
   expect why(state).verdict == :placed and why(state, now: start + 1m).verdict == :holder_silent
@@ -57,8 +55,7 @@ test "the limit that holds a shard up is named" {
   register(edit state, ["s", "t"], 100, 2)
   hear(edit state, "a1", ["s", "t"])
   hear(edit state, "b1")
-  proposal = Proposal { shard: "t", source: "a1", target: "b1" }
-  expect placement.start_transfer(edit state, proposal, Limits {}, start)
+  expect try_transfer(edit state, "t", "a1", "b1")
   expect why(state, Limits { sends_per_node: 1 }).verdict == :sources_busy
   expect why(state, Limits { fetches_per_node: 1 }).verdict == :targets_busy
   expect why(state, Limits { transfers: 1 }).verdict == :cluster_busy
@@ -70,8 +67,7 @@ test "failed transfers are counted at both ends" {
   register(edit state, ["s"], 100, 2)
   hear(edit state, "a1", ["s"])
   for node in ["b1", "c1"] { hear(edit state, node) }
-  proposal = Proposal { shard: "s", source: "a1", target: "b1" }
-  expect placement.start_transfer(edit state, proposal, Limits {}, start)
+  expect try_transfer(edit state, "s", "a1", "b1")
   hear(edit state, "b1", now: start + 6m)
   expect why(state).nodes.map(it => it.failed_transfers) == [1, 1, 0]
 }
@@ -101,8 +97,7 @@ test "that rack opens once the only ordinary target has failed three times" {
   for node in ["a2", "c1"] { hear(edit state, node) }
   announce(edit state, ["a1"])
   for failures in 1..=3 {
-    proposal = Proposal { shard: "s", source: "b1", target: "c1" }
-    expect placement.start_transfer(edit state, proposal, Limits {}, start)
+    expect try_transfer(edit state, "s", "b1", "c1")
     for has_stopped in [false, true] {
       if has_stopped {
         hear(edit state, "c1")

@@ -1,6 +1,7 @@
 // Helpers for tests that work on a State. A node's rack is the first letter of its name.
 import ./check_in { Orders, Progress, Report }
 import ./maintenance
+import ./placement { Limits, Proposal }
 import ./shard { Shard }
 import ./state { State }
 import ./units { CopyCount, Count, ShardSize }
@@ -40,4 +41,28 @@ pub fn hear(
 // Gives each node a window of its own, for an hour.
 pub fn announce(edit state: State, nodes: [Str]) {
   for node in nodes { maintenance.set_window(edit state, :node(node), start + 1h) }
+}
+
+// Returns whether the transfer was allowed to start.
+pub fn try_transfer(
+  edit state: State,
+  shard: Str,
+  source: Str,
+  target: Str,
+  is_move: Bool = false,
+  limits: Limits = Limits {},
+  now: Moment = start,
+) -> Bool {
+  placement.start_transfer(edit state, Proposal { shard, source, target, is_move }, limits, now)
+}
+
+// Starts a round's transfers, which all have to be allowed. Returns them, as in "s a1>b1".
+pub fn carry_out(
+  edit state: State,
+  proposals: [Proposal],
+  limits: Limits,
+  now: Moment = start,
+) -> List<Text> {
+  for it in proposals { expect placement.start_transfer(edit state, it, limits, now) }
+  proposals.map(it => "{it.shard} {it.source}>{it.target}")
 }

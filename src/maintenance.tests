@@ -1,6 +1,5 @@
 import random
-import ./fixtures { announce, hear, register, start }
-import ./placement { Limits, Proposal }
+import ./fixtures { announce, hear, register, start, try_transfer }
 import ./readiness
 import ./silence
 
@@ -78,8 +77,7 @@ test "a lagging node isn't ready or lost, and no other window counts on its copi
 test "a lagging node's fetches are canceled" {
   var state = pair()
   hear(edit state, "b1")
-  proposal = Proposal { shard: "s", source: "a1", target: "c1" }
-  expect placement.start_transfer(edit state, proposal, Limits {}, start)
+  expect try_transfer(edit state, "s", "a1", "c1")
   set_window(edit state, :node("c1"), start + 1h, most: 0)
   expect hear(edit state, "c1").cancel == ["s"]
 }
@@ -97,6 +95,5 @@ test "a copy isn't replaced for the sake of a window that has just ended" {
   announce(edit state, ["a1"])
   set_window(edit state, :node("a1"), none, most: 0)
   announce(edit state, ["b1"])
-  proposal = Proposal { shard: "s", source: "b1", target: "c1" }
-  expect not placement.start_transfer(edit state, proposal, Limits {}, start)
+  expect not try_transfer(edit state, "s", "b1", "c1")
 }

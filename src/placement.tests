@@ -1,4 +1,4 @@
-import ./fixtures { hear, register, start }
+import ./fixtures { hear, register, start, try_transfer }
 
 // a1 holds three shards of 100 bytes, which want two copies each. The other nodes are empty.
 fn cluster() -> State {
@@ -12,7 +12,7 @@ fn cluster() -> State {
 const roomy = Limits { fetches_per_node: 9, sends_per_node: 9, transfers: 9 }
 
 fn starts(edit state: State, shard: Str, target: Str, limits: Limits = roomy) -> Bool {
-  start_transfer(edit state, Proposal { shard, source: "a1", target }, limits, start)
+  try_transfer(edit state, shard, "a1", target, limits: limits)
 }
 
 test "a copy goes only to a rack that the plan lacks, and only if one is wanted" {
@@ -51,12 +51,7 @@ test "a silent node is neither a source nor a target" {
     hear(edit state, "a1", ["s"], now: later)
   }
 
-  expect not start_transfer(
-    edit state,
-    Proposal { shard: "s", source: "a1", target: "b1" },
-    roomy,
-    later,
-  )
+  expect not try_transfer(edit state, "s", "a1", "b1", limits: roomy, now: later)
 }
 
 test "a proposal that names something that's gone is refused" {

@@ -1,6 +1,5 @@
 import ./drain
-import ./fixtures { announce, hear, register, start }
-import ./placement { Limits, Proposal }
+import ./fixtures { announce, hear, register, start, try_transfer }
 import ./silence
 
 fn a1_is_ready(state: State, now: Moment = start) -> Bool { of(state, ["a1"], now).is_ready }
@@ -58,8 +57,7 @@ test "a window isn't ready until its node's sends have finished" {
   register(edit state, ["s"], 100, 4)
   for node in ["a1", "b1", "c1"] { hear(edit state, node, ["s"]) }
   hear(edit state, "d1")
-  proposal = Proposal { shard: "s", source: "a1", target: "d1" }
-  expect placement.start_transfer(edit state, proposal, Limits {}, start)
+  expect try_transfer(edit state, "s", "a1", "d1")
   announce(edit state, ["a1"])
   expect of(state, ["a1"], start) == Readiness { is_ready: false, blocking: [] }
   hear(edit state, "d1", ["s"])

@@ -1,7 +1,7 @@
 import random
 import ./balance { Bookmarks }
 import ./drain
-import ./fixtures { announce, hear, mark_urgent, register, start }
+import ./fixtures { announce, carry_out, hear, mark_urgent, register, start, try_transfer }
 import ./maintenance
 import ./placement { Limits }
 import ./planner
@@ -10,15 +10,11 @@ import ./silence
 import ./state { State }
 import ./units { CopyCount }
 
-// Plans a round and starts its transfers. Returns them, as in "s a1>b1".
+// Plans just the repairs of a round, and starts them.
 fn repair(edit state: State, limits: Limits = Limits {}, now: Moment = start) -> List<Text> {
   var round = Round(copy state, limits, now)
   _ = propose_repairs(edit round)
-  for proposal in round.proposals {
-    expect placement.start_transfer(edit state, proposal, limits, now)
-  }
-
-  round.proposals.map(it => "{it.shard} {it.source}>{it.target}")
+  carry_out(edit state, round.proposals, limits, now)
 }
 
 test "a shard with one copy is repaired before one with two, whatever their names" {
@@ -206,12 +202,7 @@ fn overrun(edit state: State, shard: Str, target: Str, now: Moment = start) {
 
 fn fail_transfers(edit state: State, count: Int, shard: Str, source: Str, target: Str) {
   for _ in 0..count {
-    expect placement.start_transfer(
-      edit state,
-      Proposal { shard, source, target },
-      Limits {},
-      start,
-    )
+    expect try_transfer(edit state, shard, source, target)
     overrun(edit state, shard, target)
   }
 }
@@ -319,8 +310,7 @@ test "a node in maintenance starts only the sends of shards that block it" {
   for node in ["a1", "b1", "c1"] { hear(edit state, node, ["s"]) }
   hear(edit state, "d1")
   announce(edit state, ["a1"])
-  earlier = Proposal { shard: "s", source: "a1", target: "d1" }
-  expect not placement.start_transfer(edit state, earlier, Limits {}, start)
+  expect not try_transfer(edit state, "s", "a1", "d1")
 
   is_blocked = each(false, true)
   if is_blocked { hear(edit state, "c1", ["s"], now: start - 1m) }
@@ -358,12 +348,7 @@ test "an ordinary repair is waited for, and a copy is replaced only if it has no
   hear(edit state, "c1", ["other"], free: 0)
   has_room = each(false, true)
   hear(edit state, "b1", free: if has_room { 101 } else { 100 })
-  expect placement.start_transfer(
-    edit state,
-    Proposal { shard: "other", source: "c1", target: "b1" },
-    limits,
-    start,
-  )
+  expect try_transfer(edit state, "other", "c1", "b1", limits: limits)
 
   hear(edit state, "a2")
   expect repair(edit state, limits).join("") == if has_room { "" } else { "s a1>a2" }
@@ -397,8 +382,7 @@ test "a replacement is refused or canceled once its window has ended" {
   if each(false, true) { expect repair(edit state) == ["s a1>b1"] }
   maintenance.set_window(edit state, :node("a1"), none)
   expect hear(edit state, "b1").fetch == [] and statuses(state) == "a1 kept"
-  late = Proposal { shard: "s", source: "a1", target: "b1" }
-  expect not placement.start_transfer(edit state, late, Limits {}, start)
+  expect not try_transfer(edit state, "s", "a1", "b1")
 }
 
 test "a drain isn't held up for a window, though its copy meets the floor" {
@@ -450,8 +434,7 @@ test "a shard that lacks its floor waits for a busy target, and doesn't make do 
   register(edit state, ["other"], 1, 2)
   hear(edit state, "c1", ["other"], free: 0)
   limits = Limits { fetches_per_node: 1 }
-  proposal = Proposal { shard: "other", source: "c1", target: "b2" }
-  expect placement.start_transfer(edit state, proposal, limits, start)
+  expect try_transfer(edit state, "other", "c1", "b2", limits: limits)
   expect repair(edit state, limits) == []
   hear(edit state, "b2", ["other"])
   expect repair(edit state, limits) == ["s a1>b2"]
@@ -460,8 +443,7 @@ test "a shard that lacks its floor waits for a busy target, and doesn't make do 
 test "a move that has failed three times isn't canceled for the floor" {
   var state = with_windows(1, ["a1"], leaving: [], empty: ["b1"])
   for tries in 0..4 {
-    proposal = Proposal { shard: "s", source: "a1", target: "b1", is_move: true }
-    expect placement.start_transfer(edit state, proposal, Limits {}, start)
+    expect try_transfer(edit state, "s", "a1", "b1", is_move: true)
     expect hear(edit state, "b1").fetch.size == 1
     if tries < 3 { overrun(edit state, "s", "b1") }
   }

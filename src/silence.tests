@@ -1,6 +1,5 @@
-import ./fixtures { announce, hear, register, start }
+import ./fixtures { announce, hear, register, start, try_transfer }
 import ./maintenance
-import ./placement { Limits, Proposal }
 
 // Looks every second for that long, and returns the nodes that are overdue at the end.
 fn Watch.keep(
@@ -41,8 +40,7 @@ test "a lost target frees its transfer, and a lost source has it canceled" {
   register(edit state, ["s"], 100, 2)
   hear(edit state, "a1", ["s"])
   hear(edit state, "b1")
-  proposal = Proposal { shard: "s", source: "a1", target: "b1" }
-  expect placement.start_transfer(edit state, proposal, Limits {}, start)
+  expect try_transfer(edit state, "s", "a1", "b1")
 
   if each(true, false) {
     expect give_up_on(edit state, "b1", 1) and state.transfer_count() == 0
@@ -82,8 +80,7 @@ test "an away target frees its transfer, and an away source has it canceled" {
   register(edit state, ["s"], 100, 2)
   hear(edit state, "a1", ["s"])
   hear(edit state, "b1")
-  proposal = Proposal { shard: "s", source: "a1", target: "b1" }
-  expect placement.start_transfer(edit state, proposal, Limits {}, start)
+  expect try_transfer(edit state, "s", "a1", "b1")
 
   node = each("a1", "b1")
   announce(edit state, [node])
