@@ -52,7 +52,8 @@ type World {
   rng: random.Rng,
 }
 
-fn World.new(seed: u32) -> World {
+// It has random limits, and no machines or shards.
+fn World.empty(seed: u32) -> World {
   var rng = random.new(seed)
   limits = Limits {
     fetches_per_node: 1 + rng.below(3),
@@ -60,7 +61,12 @@ fn World.new(seed: u32) -> World {
     transfers: 1 + rng.below(6),
   }
 
-  var world = World { limits, rng }
+  World { limits, rng }
+}
+
+// It has seven machines on up to four racks, and ten shards that are scattered over them.
+fn World.new(seed: u32) -> World {
+  var world = World.empty(seed)
   for i in 0..7 {
     rack = "r{world.rng.below(4)}"
     world.machines.push(Machine { name: "n{i}", rack, capacity: 100 + world.rng.below(400) })
@@ -76,6 +82,19 @@ fn World.new(seed: u32) -> World {
   }
 
   world
+}
+
+// Each of these machines has a rack of its own.
+fn World.add_machines(edit self, names: [Str]) {
+  @machines += names.map(it => Machine { name: it, rack: it, capacity: 1000 })
+}
+
+// Registers a new shard, and writes it that many times, each to one of the first two machines.
+fn World.write_shard(edit self, wish: Wish, times: Int) -> ignorable Text {
+  name = "s{@shards.size}"
+  @register(name, wish)
+  for _ in 0..times { _ = @machines[@rng.below(2)].held.add(name) }
+  name
 }
 
 // Makes a change as the store does, with its rules.
@@ -474,13 +493,10 @@ test "shards that compete for slots get them in order, and then the disks are ev
 
 test "whichever last copies can't be read, all the others are rebuilt" (seed: u32) {
   set_time_limit(120s)
-  var world = World(seed)
-  world.machines = ["a", "b", "c"].map(it => Machine { name: it, rack: it, capacity: 1000 })
-  shards = world.shards.keys()
-  for name in shards { world.forget(name) }
-  for name in shards[..5] {
-    world.register(name, Wish { size: world.shards[name].size, copies: 2 })
-    _ = world.machines[world.rng.below(2)].held.add(name)
+  var world = World.empty(seed)
+  world.add_machines(["a", "b", "c"])
+  for _ in 0..5 {
+    name = world.write_shard(Wish { size: 1 + world.rng.below(60), copies: 2 }, times: 1)
     if world.rng.below(2) == 0 { _ = world.unreadable.add(name) }
   }
 
@@ -499,7 +515,7 @@ test "whichever last copies can't be read, all the others are rebuilt" (seed: u3
 
   // A moved copy is only dropped while the others' reports are fresh.
   for at in 0..3 { world.check_in(at, loses_reply: false) }
-  for name in shards[..5] {
+  for name, _ in world.shards {
     expect world.unreadable.has(name) or world.is_well_placed(name)
   }
 }
@@ -519,14 +535,11 @@ fn World.pass_two_minutes(edit self) {
 
 test "shards that can't be read never keep the others from being repaired or drained" (seed: u32) {
   set_time_limit(120s)
-  var world = World(seed)
+  var world = World.empty(seed)
   names = ["a", "b", "c", "d"][..3 + world.rng.below(2)]
-  world.machines = names.map(it => Machine { name: it, rack: it, capacity: 1000 })
-  shards = world.shards.keys()
-  for name in shards { world.forget(name) }
-  for name in shards[..5] {
-    world.register(name, Wish { size: 1, copies: 1 + world.rng.below(3) })
-    for _ in 0..2 { _ = world.machines[world.rng.below(2)].held.add(name) }
+  world.add_machines(names)
+  for _ in 0..5 {
+    world.write_shard(Wish { size: 1, copies: 1 + world.rng.below(3) }, times: 2)
   }
 
   for at in 0..world.rng.below(3) {
@@ -538,9 +551,10 @@ test "shards that can't be read never keep the others from being repaired or dra
   world.try_with_marks()
 
   // If the links are down at first, readable shards will have failed too.
+  shards = world.shards.keys()
   world.unreadable = Set.of(shards)
   for _ in 0..30 * world.rng.below(2) { world.pass_two_minutes() }
-  readable = shards[..5].filter(_ => world.rng.below(2) == 0)
+  readable = shards.filter(_ => world.rng.below(2) == 0)
   world.unreadable.remove_all(Set.of(readable))
 
   deadline = world.now + 8h
@@ -737,26 +751,23 @@ test "whichever targets fail every fetch, a shard gets its floor if the others c
   seed: u32,
 ) {
   set_time_limit(120s)
-  var world = World(seed)
+  var world = World.empty(seed)
   racks = 2 + world.rng.below(2)
   bad_rack = "r{world.rng.below(racks)}"
-  for at, edit machine in world.machines {
-    machine.capacity = 100_000
-    machine.held.clear()
-    machine.rack = "r{at % racks}"
-    machine.is_broken = machine.rack == bad_rack or world.rng.below(5) == 0
+  for at in 0..7 {
+    rack = "r{at % racks}"
+    is_broken = rack == bad_rack or world.rng.below(5) == 0
+    world.machines.push(Machine { name: "n{at}", rack, capacity: 100_000, is_broken })
   }
 
-  shards = world.shards.keys()
-  for name in shards { world.forget(name) }
-  for name in shards[..3] {
-    world.register(name, Wish { size: world.shards[name].size, copies: 2 + world.rng.below(2) })
-    for _ in 0..1 + world.rng.below(2) { _ = world.machines[world.rng.below(2)].held.add(name) }
+  for _ in 0..3 {
+    wish = Wish { size: 1 + world.rng.below(60), copies: 2 + world.rng.below(2) }
+    world.write_shard(wish, times: 1 + world.rng.below(2))
   }
 
   for at in 0..7 { world.check_in(at, loses_reply: false) }
   for at in 0..1 + world.rng.below(2) { world.open_or_close_window(at) }
-  helpable = shards[..3].filter(name => {
+  helpable = world.shards.keys().filter(name => {
     able = world.machines.filter(it => it.held.has(name) or not it.is_broken)
     world.machines.any(it => it.held.has(name) and world.in_maintenance(it))
       and world.racks_outside(able).size >= world.shards[name].floor()
