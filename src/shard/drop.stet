@@ -1,0 +1,58 @@
+// When a node may drop its copy.
+part of shard
+
+// Returns whether to tell the node, which has just reported its copy, to drop it. `responsive` are
+// the nodes that were heard from lately. An order that the node never got is weighed afresh, and
+// is withdrawn if the copy has since become needed.
+pub fn Shard.decide_drop(edit self, node: Str, responsive: [Text]) -> Bool {
+  // The other copies are kept ones, so they're on separate racks, by the type's claim.
+  claim result
+    == ((old @replicas).get(node)?.status is some(:spare | :dropping)
+      and (old @replicas).count((other, it) => it.status is :kept and responsive.has(other))
+        >= @wanted
+      and not (old self).floor_needs(node, responsive))
+
+  // Whatever that rule says, a drop leaves a complete copy on another node that's being heard from.
+  claim if result {
+    any other, it in @replicas { other != node and it.is_complete() and responsive.has(other) }
+  }
+
+  // Nor does it take a rack from a floor that's short, while any copy is in maintenance.
+  claim if result and any _, it in @replicas { it.in_maintenance } {
+    @replicas.get(node) is some(dropped)
+      and (dropped.in_maintenance or any other, it in @replicas {
+        stays(it, responsive.has(other))
+          and (@wanted < 3 or it.rack == dropped.rack or any third, its in @replicas {
+            stays(its, responsive.has(third)) and its.rack != it.rack
+          })
+      })
+  }
+
+  // The copy that goes is never counted toward another drop.
+  claim result == (@replicas.get(node)?.status is some(:dropping))
+
+  claim if result {
+    @replicas.count((other, it) => it.status is :kept and responsive.has(other)) >= @wanted
+  }
+
+  claim is_whole(@replicas.get(node)) == is_whole((old @replicas).get(node))
+  claim is_whole(@replicas.get(node)) or identical(self, old self)
+  claim @is_edited_at(old self, node)
+  claim if @replicas.get(node) is some(it) {
+    (old @replicas).get(node) is some(was) and it == Replica { ..was, status: it.status }
+  }
+
+  var replica = @replicas.get(node) else return false
+  if replica.status is not (:spare | :dropping) { return false }
+
+  confirmed = @replicas.count((other, it) => it.status is :kept and responsive.has(other))
+  can_go = confirmed >= @wanted and not @floor_needs(node, responsive)
+  replica.status = if can_go { :dropping } else { :spare }
+  @replicas[node] = replica
+  if not can_go { replan(edit @replicas, @wanted, @size, @failures) }
+  can_go
+}
+
+spec fn stays(replica: Replica, is_responsive: Bool) -> Bool {
+  replica.status is :kept | :spare and not replica.in_maintenance and is_responsive
+}

@@ -1,0 +1,76 @@
+// A shard's *floor* is the copies that have to stay on working nodes during planned work.
+part of shard
+
+// How many copies have to stay within reach during planned work.
+fn floor_for(wanted: CopyCount) -> Int {
+  if wanted >= 3 { 2 } else { 1 }
+}
+
+fn Replica.counts_for_floor(self, is_responsive: Bool) -> Bool {
+  @is_complete() and not @in_maintenance and is_responsive
+}
+
+fn Shard.meets_floor(self, responsive: [Text]) -> Bool {
+  @replicas.any((node, first) => {
+    first.counts_for_floor(responsive.has(node))
+      and (floor_for(@wanted) == 1 or @replicas.any((other, second) => {
+        second.counts_for_floor(responsive.has(other)) and second.rack != first.rack
+      }))
+  })
+}
+
+// Whether the shard keeps a node in maintenance from being switched off. An order to drop a copy
+// may never have arrived, so that copy blocks too.
+pub fn Shard.blocks(self, node: Str, responsive: [Text]) -> Bool {
+  @replicas.get(node) is some(it)
+    and it.in_maintenance
+    and it.status is :kept | :spare | :dropping
+    and not @meets_floor(responsive)
+}
+
+// A node in maintenance starts only the sends of shards that block it.
+pub fn Shard.may_be_sent_by(self, source: Str, responsive: [Text]) -> Bool {
+  @replicas.get(source)?.in_maintenance != true or @blocks(source, responsive)
+}
+
+// Whether the copy gives the floor a rack that it can't do without, while any is in maintenance.
+fn Shard.floor_needs(self, node: Str, responsive: [Text]) -> Bool {
+  claim if result {
+    @replicas.get(node)?.in_maintenance == false and any _, it in @replicas { it.in_maintenance }
+  }
+
+  replica = @replicas.get(node) else return false
+  if replica.in_maintenance or not @replicas.any((_, it) => it.in_maintenance) { return false }
+
+  others = responsive.filter(other => other != node)
+  not @meets_floor(others)
+    and not @replicas.any(
+      (other, it) => it.counts_for_floor(others.has(other)) and it.rack == replica.rack
+    )
+}
+
+// The node is trying an ordinary repair again, though it has failed three times. It would be a
+// replacement if its rack had a copy in maintenance.
+fn is_long_shot(
+  node: Str,
+  replica: Replica,
+  replicas: Map<Text, Replica>,
+  failures: Map<Text, Int>,
+) -> Bool {
+  replica.status is :fetching(_)
+    and (failures.get(node) else 0) >= tries_per_turn
+    and not replicas.any(
+      (_, it) => it.is_complete() and it.in_maintenance and it.rack == replica.rack
+    )
+}
+
+// How many more copies the plan needs outside maintenance. Long shots count only in a full plan, or
+// two could take turns to keep a replacement from ever being due.
+fn Shard.floor_gap(self) -> Int {
+  is_full = @planned_count() >= @wanted
+  floor_for(@wanted) - @replicas.count((node, it) => {
+    it.is_planned()
+      and not it.in_maintenance
+      and (is_full or not is_long_shot(node, it, @replicas, @failures))
+  })
+}
