@@ -156,7 +156,7 @@ pub fn Shard.set_wanted(edit self, wanted: CopyCount) {
   claim @wanted == wanted and @is_replanned_from(old self)
 
   @wanted = wanted
-  replan(edit @replicas, @wanted, @size, @failures)
+  replan(edit self)
 }
 
 pub fn Shard.set_urgent(edit self, is_urgent: Bool) { @is_urgent = is_urgent }
@@ -187,7 +187,7 @@ pub fn Shard.cancel_fetch(edit self, node: Str) {
 
   if @replicas.get(node) is some(replica) and replica.status is :fetching(transfer) {
     @replicas[node] = Replica { ..replica, status: :canceled(transfer) }
-    replan(edit @replicas, @wanted, @size, @failures)
+    replan(edit self)
   }
 }
 
@@ -201,7 +201,7 @@ pub fn Shard.set_draining(edit self, node: Str, is_draining: Bool) {
 
   replica = @replicas.get(node) else return
   @replicas[node] = Replica { ..replica, is_draining }
-  replan(edit @replicas, @wanted, @size, @failures)
+  replan(edit self)
 }
 
 // A rack's copies are marked together, so that none takes the place of a neighbor that went first.
@@ -214,7 +214,7 @@ pub fn Shard.set_maintenance(edit self, nodes: [Text], in_maintenance: Bool) {
     if nodes.has(node) { replica.in_maintenance = in_maintenance }
   }
 
-  replan(edit @replicas, @wanted, @size, @failures)
+  replan(edit self)
 }
 
 pub spec fn is_marked(is_named: Bool, in_maintenance: Bool, was: Replica?, now: Replica?) -> Bool {
@@ -241,7 +241,7 @@ pub fn Shard.set_away(edit self, node: Str) {
     @replicas.swap_remove(node)
   }
 
-  replan(edit @replicas, @wanted, @size, @failures)
+  replan(edit self)
 }
 
 // A complete copy is remembered, to show operators where it was. If the node comes back, its report
@@ -254,12 +254,12 @@ pub fn Shard.lose(edit self, node: Str) {
 
   replica = @replicas.swap_remove(node) else return
   if replica.is_complete() { @replicas[node] = Replica { ..replica, status: :missing } }
-  replan(edit @replicas, @wanted, @size, @failures)
+  replan(edit self)
 }
 
 pub fn Shard.forget(edit self, node: Str) {
   claim @is_edited_at(old self, node) and not @replicas.has(node)
 
   @replicas.swap_remove(node)
-  replan(edit @replicas, @wanted, @size, @failures)
+  replan(edit self)
 }

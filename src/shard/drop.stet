@@ -49,7 +49,7 @@ pub fn Shard.decide_drop(edit self, node: Str, responsive: [Text]) -> Bool {
   can_go = confirmed >= @wanted and not @floor_needs(node, responsive)
   replica.status = if can_go { :dropping } else { :spare }
   @replicas[node] = replica
-  if not can_go { replan(edit @replicas, @wanted, @size, @failures) }
+  if not can_go { replan(edit self) }
   can_go
 }
 

@@ -49,28 +49,37 @@ fn Shard.floor_needs(self, node: Str, responsive: [Text]) -> Bool {
     )
 }
 
-// The node is trying an ordinary repair again, though it has failed three times. It would be a
-// replacement if its rack had a copy in maintenance.
-fn is_long_shot(
-  node: Str,
-  replica: Replica,
-  replicas: Map<Text, Replica>,
-  failures: Map<Text, Int>,
-) -> Bool {
+// A *long shot* is an ordinary repair that's being tried again on a node where it has failed three
+// times. It would be a replacement, and not ordinary, if its rack had a copy in maintenance.
+fn Copies.is_long_shot(self, node: Str, replica: Replica) -> Bool {
   replica.status is :fetching(_)
-    and (failures.get(node) else 0) >= tries_per_turn
-    and not replicas.any(
+    and (@failures.get(node) else 0) >= tries_per_turn
+    and not @replicas.any(
       (_, it) => it.is_complete() and it.in_maintenance and it.rack == replica.rack
     )
 }
 
-// How many more copies the plan needs outside maintenance. Long shots count only in a full plan, or
-// two could take turns to keep a replacement from ever being due.
+// How many of a plan's copies are outside maintenance.
+//
+// The floor doesn't rely on a long shot. If it did, starting one would cancel a replacement, and
+// two could take turns to keep any from being due. They're counted only in asking whether a full
+// plan needs a new copy. There the fetch may itself be a replacement, and leaving it out would have
+// one more copy replaced than the floor needs.
+fn Copies.count_outside(
+  self,
+  is_in_plan: fn(Str, Replica) -> Bool,
+  counts_long_shots: Bool,
+) -> Int {
+  @replicas.count((node, it) => {
+    is_in_plan(node, it)
+      and not it.in_maintenance
+      and (counts_long_shots or not @is_long_shot(node, it))
+  })
+}
+
+// How many more copies the plan needs outside maintenance.
 fn Shard.floor_gap(self) -> Int {
   is_full = @planned_count() >= @wanted
-  floor_for(@wanted) - @replicas.count((node, it) => {
-    it.is_planned()
-      and not it.in_maintenance
-      and (is_full or not is_long_shot(node, it, @replicas, @failures))
-  })
+  floor_for(@wanted)
+    - @copies().count_outside((_, it) => it.is_planned(), counts_long_shots: is_full)
 }

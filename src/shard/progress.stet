@@ -80,11 +80,10 @@ pub fn Shard.record(
   if was?.rack != holder.rack { status = status.map(out_of_plan) }
 
   match status {
-    some(new) => @replicas[holder.node] = holder.replica(new)
-    none => @replicas.swap_remove(holder.node)
+    some(new) => replan(edit self, reported: (holder.node[..], holder.replica(new)))
+    none => @forget(holder.node)
   }
 
-  replan(edit @replicas, @wanted, @size, @failures)
   failed_source
 }
 

@@ -8,23 +8,25 @@ pub fn Shard.copies_to_place(self) -> Int {
 }
 
 // A draining node is waiting to drop its copy, which no node that's away can confirm.
-fn is_being_drained(replicas: Map<Text, Replica>) -> Bool {
-  replicas.any((_, it) => it.is_complete() and it.is_draining and not it.is_away)
+fn Copies.is_being_drained(self) -> Bool {
+  @replicas.any((_, it) => it.is_complete() and it.is_draining and not it.is_away)
+}
+
+// So for as long as a drain waits, an away node's copy yields its place to any other.
+fn Copies.gives_way_to_drain(self, replica: Replica) -> Bool {
+  replica.is_away and @is_being_drained()
 }
 
 // How many more copies the plan needs before a draining node can drop its own.
 fn Shard.drain_gap(self) -> Int {
-  if not is_being_drained(@replicas) { return 0 }
+  if not @copies().is_being_drained() { return 0 }
 
   @wanted - @replicas.count((_, it) => it.is_planned() and not it.is_away)
 }
 
 // The plan has all that the drain needs, except that this copy is away.
 fn Shard.holds_up_drain(self, replica: Replica) -> Bool {
-  replica.status is :kept
-    and replica.is_away
-    and is_being_drained(@replicas)
-    and @planned_count() >= @wanted
+  replica.status is :kept and @copies().gives_way_to_drain(replica) and @planned_count() >= @wanted
 }
 
 pub fn Shard.drain_waits_for_away(self) -> Bool { @replicas.any((_, it) => @holds_up_drain(it)) }
