@@ -3,6 +3,7 @@ import json { Json }
 import ./placement { Limits, Obstacle }
 import ./shard { Shard }
 import ./state { State }
+import ./targets { Prospect, Targets }
 
 pub table Verdict | message: Str {
   placed          | "It has all its copies."
@@ -39,13 +40,7 @@ pub Explanation is Json
 
 pub fn explain(state: State, shard: Shard, limits: Limits, now: Moment) -> Explanation {
   loads = state.nodes.all().map(row => placement.load_of(state, row.key(), row.value(), now))
-  remedy = placement.remedy_for(shard, is_replacing => {
-    loads
-      .filter(it => it.is_prospect(shard, limits, is_replacing))
-      .map(it => shard.failures_on(it.name))
-      .min()
-  })
-
+  remedy = Targets(loads, limits).remedy_for(shard)
   nodes = loads.map(load => Candidate {
     node: load.name,
     rack: load.rack,
@@ -61,13 +56,8 @@ pub fn explain(state: State, shard: Shard, limits: Limits, now: Moment) -> Expla
   verdict = if copies_to_place == 0 {
     progress_of(shard, responsive)
   } else {
-    hold_up(
-      shard,
-      sources,
-      nodes.filter(it => remedy.admits(shard, it.node)),
-      state.transfer_count(),
-      limits,
-    )
+    prospects = loads.filter_map(load => remedy.prospect_of(load, shard, limits))
+    hold_up(shard, sources, prospects, state.transfer_count(), limits)
   }
 
   Explanation { verdict, message: verdict.message, size_bytes: shard.size, copies_to_place, nodes }
@@ -86,17 +76,17 @@ fn progress_of(shard: Shard, responsive: [Text]) -> Verdict {
 fn hold_up(
   shard: Shard,
   sources: [placement.Load],
-  nodes: [Candidate],
+  prospects: [Prospect],
   transfers: Int,
   limits: Limits,
 ) -> Verdict {
   if sources.is_empty() { return :no_source }
-  if not nodes.any(it => it.obstacle is none | some(:busy)) {
+  if not prospects.any(it => it is :free | :busy) {
     return if shard.drain_waits_for_away() { :holder_away } else { :nowhere_to_go }
   }
 
   if not sources.any(it => it.health is :up) { return :sources_silent }
   if not sources.any(it => it.can_send(limits)) { return :sources_busy }
-  if not nodes.any(it => it.obstacle is none) { return :targets_busy }
+  if not prospects.has(:free) { return :targets_busy }
   if transfers >= limits.transfers { :cluster_busy } else { :queued }
 }

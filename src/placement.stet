@@ -1,5 +1,5 @@
 // Where a new copy may go. The planners only propose transfers, and `start_transfer` decides.
-import ./shard { Holder, Replica, Shard, tries_per_turn }
+import ./shard { Holder, Replica, Shard }
 import ./state { State }
 import ./node { Health, Node }
 import ./units { max_shards_per_node }
@@ -80,6 +80,11 @@ pub fn Load.obstacle_to(
   if @is_draining { return :draining }
   if @in_maintenance { return :maintenance }
   if shard.replicas.has(@name) { return :has_copy }
+  @obstacle_to_new_copy(shard, limits, is_replacing)
+}
+
+// The obstacles that come after `has_copy`.
+fn Load.obstacle_to_new_copy(self, shard: Shard, limits: Limits, is_replacing: Bool) -> Obstacle? {
   if shard.bars_rack(@rack, is_replacing) { return :rack_taken }
   if @room() < shard.size { return :no_room }
   if @shards >= max_shards_per_node { return :too_many_shards }
@@ -88,45 +93,18 @@ pub fn Load.obstacle_to(
   none
 }
 
-// Whether the node could take a copy, once it has a free slot and has stopped any canceled try.
-pub fn Load.is_prospect(self, shard: Shard, limits: Limits, is_replacing: Bool) -> Bool {
-  match @obstacle_to(shard, limits, is_replacing) {
-    none | some(:busy) => true
-    some(:has_copy) => shard.replicas[@name].status is :canceled(_)
-      and not shard.bars_rack(@rack, is_replacing)
-      and @room() >= 0  // Its totals already have the whole shard in them.
-      and @shards <= max_shards_per_node
-      and @health is :up
-    else => false
+// Whether the node's copy is a canceled try, and it could take a new one once it has discarded that
+// and has a free slot.
+pub fn Load.could_try_again(self, shard: Shard, limits: Limits, is_replacing: Bool) -> Bool {
+  some(:canceled(transfer)) = shard.replicas.get(@name)?.status else return false
+  stopped = Load {
+    ..self,
+    free_bytes: @free_bytes + transfer.copied,
+    promised_bytes: @promised_bytes - shard.bytes_to_come(transfer),
+    shards: @shards - 1,
   }
-}
 
-// How a shard gets its next copy: by an ordinary repair, or else by a replacement. Either may be
-// kept to nodes with fewer than so many failures.
-pub data Remedy { is_replacing: Bool = false, failure_limit: Int? = none }
-
-pub fn Remedy.admits(self, shard: Shard, node: Str) -> Bool {
-  limit = @failure_limit else return true
-  shard.failures_on(node) < limit
-}
-
-// A copy is replaced only if no ordinary repair can be made, now or after a wait, or if they all
-// keep failing. `fewest_failures` is among the prospects, with or without those for a replacement.
-pub fn remedy_for(shard: Shard, fewest_failures: fn(Bool) -> Int?) -> Remedy {
-  if not shard.may_replace() { return Remedy {} }
-  if shard.planned_count() >= shard.wanted { return Remedy { is_replacing: true } }
-
-  failures = fewest_failures(false) else return Remedy { is_replacing: true }
-
-  // If it made do with a failing target whenever the others were busy, it might never try those,
-  // and no replacement would come due.
-  if failures < tries_per_turn { return Remedy { failure_limit: tries_per_turn } }
-
-  if fewest_failures(true) is some(fewest) and fewest < failures {
-    Remedy { is_replacing: true, failure_limit: failures }
-  } else {
-    Remedy {}
-  }
+  stopped.obstacle_to_new_copy(shard, limits, is_replacing) is none | some(:busy)
 }
 
 pub data Proposal { shard: Text, source: Text, target: Text, is_move: Bool = false }

@@ -1,5 +1,5 @@
 // Proposes a new copy for each shard in the queue, the most endangered first.
-import ./placement { Load, Proposal, Remedy }
+import ./placement { Load, Proposal }
 import ./round { Round }
 import ./shard { Band, Shard, band_of, last_tier, tries_per_turn }
 
@@ -121,11 +121,9 @@ fn sweep(edit round: Round, deferral: Deferral) -> Outcome {
 }
 
 fn waits_behind_failing(round: Round, shard: Shard) -> Bool {
-  remedy = remedy_for(round, shard)
+  remedy = round.targets.remedy_for(shard)
   round.fetching_failing.any(node => {
-    remedy.admits(shard, node)
-      and round.loads.get(node)?.obstacle_to(shard, round.limits, remedy.is_replacing)
-        is some(:busy)
+    round.loads.get(node) is some(load) and remedy.prospect_of(load, shard, round.limits) == :busy
   })
 }
 
@@ -146,22 +144,9 @@ fn reserve_room(round: Round, band: Band, edit reserved: Reserved) {
     if is_ordinary != (not shard.is_urgent or shard.is_failing()) { continue }
     if not shard.sources().any(node => round.loads.has(node)) { continue }
 
-    remedy = remedy_for(round, shard)
-    var best: read Load? = none, most_left = Int.min_value()
-    for name, rack in round.racks {
-      if rack.most_room < shard.size or shard.bars_rack(name, remedy.is_replacing) { continue }
-
-      for node in rack.nodes {
-        load = round.loads[node]
-        left = reserved.room_left(load)
-        if left > most_left
-            and remedy.admits(shard, node)
-            and load.obstacle_to(shard, round.limits, remedy.is_replacing) is none | some(:busy) {
-          best = load
-          most_left = left
-        }
-      }
-    }
+    best = round.targets.cheapest(shard, round.targets.remedy_for(shard), (load, prospect) => {
+      if prospect is :stopping { none } else { some(-reserved.room_left(load)) }
+    })
 
     if best is some(load) { reserved.bytes.get_or_insert(load.name, 0) += shard.size }
   }
@@ -180,50 +165,20 @@ type Target = found(Text) | all_busy | nowhere
 
 // A node whose room is reserved counts as busy, since that will pass too.
 fn best_target(round: Round, shard: Shard, reserved: Reserved) -> Target {
-  remedy = remedy_for(round, shard)
+  remedy = round.targets.remedy_for(shard)
   if remedy.is_replacing and round.draft.has_lagging_holder(shard) { return :nowhere }
 
-  var best: read Load? = none, is_any_busy = false
-  for name, rack in round.racks {
-    if rack.most_room < shard.size or shard.bars_rack(name, remedy.is_replacing) { continue }
-
-    for node in rack.nodes {
-      if not remedy.admits(shard, node) { continue }
-
-      load = round.loads[node]
-      match load.obstacle_to(shard, round.limits, remedy.is_replacing) {
-        none if reserved.room_left(load) < shard.size => is_any_busy = true
-        none => if not (best is some(other) and cost(other, shard) <= cost(load, shard)) {
-          best = load
-        }
-        some(obstacle) => if obstacle is :busy { is_any_busy = true }
-      }
+  var is_any_busy = false
+  best = round.targets.cheapest(shard, remedy, (load, prospect) => match prospect {
+    :free if reserved.room_left(load) >= shard.size => some(cost(load, shard))
+    :free | :busy => {
+      is_any_busy = true
+      none
     }
-  }
+    :stopping => none
+  })
 
   if best is some(load) { :found(load.name) } else if is_any_busy { :all_busy } else { :nowhere }
-}
-
-fn remedy_for(round: Round, shard: Shard) -> Remedy {
-  placement.remedy_for(shard, is_replacing => fewest_failures(round, shard, is_replacing))
-}
-
-fn fewest_failures(round: Round, shard: Shard, is_replacing: Bool) -> Int? {
-  may_free_room = shard.replicas.any((_, it) => it.status is :canceled(_))
-  var fewest: Int? = none
-  for name, rack in round.racks {
-    if rack.most_room < shard.size and not may_free_room { continue }
-    if shard.bars_rack(name, is_replacing) { continue }
-
-    for node in rack.nodes {
-      if round.loads[node].is_prospect(shard, round.limits, is_replacing) {
-        failures = shard.failures_on(node)
-        fewest = min(failures, fewest else failures)
-      }
-    }
-  }
-
-  fewest
 }
 
 // A rack whose copy is leaving may get its replacement, but another rack is safer meanwhile.

@@ -2,16 +2,13 @@
 // it, and ends with a list of proposals.
 import ./placement { Limits, Load, Proposal }
 import ./state { State }
-
-// A rack's nodes that may be given copies. `most_room` is as of the round's start, so it can only
-// rule a rack out.
-pub data Rack { nodes: List<Text>, most_room: Int }
+import ./targets { Targets }
 
 pub type Round {
   pub readonly draft: State,
   pub readonly limits: Limits,
   pub readonly loads: Map<Text, Load>,  // of the nodes that are being heard from
-  pub readonly racks: Map<Text, Rack>,
+  pub readonly targets: Targets,
   pub readonly deferring: Set<Text>,         // the nodes that send failing shards last
   pub readonly fetching_failing: Set<Text>,  // those with a slot that a failing shard's fetch has
   pub readonly proposals: List<Proposal> = [],
@@ -19,19 +16,12 @@ pub type Round {
 }
 
 pub fn Round.new(take state: State, limits: Limits, now: Moment) -> Round {
-  var loads = Map<Text, Load>(), racks = Map<Text, Rack>(), deferring = Set<Text>()
+  var loads = Map<Text, Load>(), deferring = Set<Text>()
   for row in state.nodes.all() {
     if state.defers_failing(row.key(), now) { deferring.add(row.key()) }
 
     load = placement.load_of(state, row.key(), row.value(), now)
-    if load.health is not :up { continue }
-
-    loads[load.name] = load
-    if load.is_draining or load.in_maintenance { continue }
-
-    edit rack = racks.get_or_insert(load.rack, Rack { nodes: [], most_room: load.room() })
-    rack.nodes.push(load.name)
-    rack.most_room = max(rack.most_room, load.room())
+    if load.health is :up { loads[load.name] = load }
   }
 
   var fetching_failing = Set<Text>()
@@ -41,7 +31,8 @@ pub fn Round.new(take state: State, limits: Limits, now: Moment) -> Round {
     }
   }
 
-  Round { draft: state, limits, loads, racks, deferring, fetching_failing, now }
+  targets = Targets(loads.values(), limits)
+  Round { draft: state, limits, loads, targets, deferring, fetching_failing, now }
 }
 
 pub fn Round.is_full(self) -> Bool { @draft.transfer_count() >= @limits.transfers }
@@ -54,6 +45,7 @@ pub fn Round.propose(edit self, take proposal: Proposal) {
   for name in [proposal.source[..], proposal.target[..]] {
     node = @draft.nodes.get(name) else panic("a transfer is between known nodes")
     @loads[name] = placement.load_of(@draft, name, node, @now)
+    @targets.update(@loads[name])
   }
 
   if @draft.shards.get(proposal.shard)?.is_failing() == true {
