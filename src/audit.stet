@@ -75,10 +75,16 @@ fn is_confirmed(shard: Shard, state: State, now: Moment) -> Bool {
 
 fn keeps_floor(dropped: Replica, shard: Shard, state: State, now: Moment) -> Bool {
   if shard.replicas.any((name, _) => state.nodes.get(name)?.is_lagging == true) { return false }
-  if dropped.in_maintenance or shard.replicas.all((_, it) => not it.in_maintenance) { return true }
+  if dropped.has_maintenance_mark or shard.replicas.all((_, it) => not it.has_maintenance_mark) {
+    return true
+  }
 
-  racks =
-    racks_heard_from(shard, state, now, it => it.status is :kept | :spare and not it.in_maintenance)
+  racks = racks_heard_from(
+    shard,
+    state,
+    now,
+    it => it.status is :kept | :spare and not it.has_maintenance_mark,
+  )
   racks.has(dropped.rack) or racks.size >= if shard.wanted < 3 { 1 } else { 2 }
 }
 
@@ -114,7 +120,8 @@ fn nodes_take_their_copies(before: State, after: State) -> Bool {
 }
 
 fn describes(replica: Replica, node: Node?) -> Bool {
-  marks_of(node) == (replica.rack, replica.is_draining, replica.in_maintenance, replica.is_away)
+  marks_of(node)
+    == (replica.rack, replica.is_draining, replica.has_maintenance_mark, replica.is_away)
 }
 
 fn marks_of(row: Node?) -> (Text, Bool, Bool, Bool)? {

@@ -23,7 +23,7 @@ fn is_uneven(source: Load, target: Load) -> Bool {
 
 pub fn propose_moves(edit round: Round, edit bookmarks: Bookmarks) {
   by_fullness = round.loads.values()
-    .filter(it => not it.is_draining and not it.in_maintenance)
+    .filter(it => not it.is_draining and not it.in_maintenance_or_lagging)
     .sorted_by(it => it.fullness())
   var receivers = by_fullness.filter(it => it.fetches == 0).group_by(it => copy it.rack)
   for source in reverse by_fullness {

@@ -111,19 +111,28 @@ pub fn check_in(
   }
 
   known = state.nodes.get(name)
-  is_draining = known?.is_draining == true
   in_maintenance = state.has_window_for(name, report.rack)
   has_changed =
     known?.rack != report.rack or known?.in_maintenance != in_maintenance or known?.is_away == true
+  heard = Node {
+    rack: report.rack,
+    free_bytes: report.free_bytes,
+    sequence: report.sequence,
+    last_seen: now,
+    is_draining: known?.is_draining == true,
+    holds_shards: not report.held.is_empty(),
+    in_maintenance,
 
-  // A lagging node is left to catch up in its turn, or a whole rack's would hold up other
-  // check-ins.
-  is_lagging = known?.is_lagging == true and not has_changed
+    // A node that has changed has all its copies marked afresh below. Any other is left to catch up
+    // in its turn, or a whole rack's lagging nodes would hold up other check-ins.
+    is_lagging: known?.is_lagging == true and not has_changed,
+  }
+
   holder = Holder {
     node: name,
-    rack: report.rack,
-    is_draining,
-    in_maintenance: in_maintenance != is_lagging,
+    rack: heard.rack,
+    is_draining: heard.is_draining,
+    has_maintenance_mark: heard.copies_have_mark(),
   }
 
   news = news_in(report, state, name, has_changed)
@@ -139,18 +148,7 @@ pub fn check_in(
   orders.cancel += too_large.map(fetch => fetch.shard)
 
   state.heard_since_start.put(name, ())
-  state.nodes.put(name, Node {
-    rack: report.rack,
-    free_bytes: report.free_bytes,
-    sequence: report.sequence,
-    last_seen: now,
-    is_draining,
-    unknown_shards: orders.unknown.size,
-    holds_shards: not report.held.is_empty(),
-    in_maintenance,
-    is_lagging,
-  })
-
+  state.nodes.put(name, Node { ..heard, unknown_shards: orders.unknown.size })
   orders
 }
 

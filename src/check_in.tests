@@ -181,7 +181,7 @@ test "a node's copies are in maintenance for as long as any window covers it" {
   for (now, marked) in [(start + 1h, "a1 a2"), (start + 2h, "")] {
     maintenance.close_ended(edit state, now)
     shard = state.shards.get("rare") else panic("it's registered")
-    expect shard.replicas.filter((_, it) => it.in_maintenance).keys().join(" ") == marked
+    expect shard.replicas.filter((_, it) => it.has_maintenance_mark).keys().join(" ") == marked
   }
 }
 
@@ -268,8 +268,10 @@ fn finishes_copying(edit state: State, node: Str) -> Bool {
 // The plan has its floor outside maintenance, so it has taken back the rack's copy in maintenance.
 fn has_floor_with_old_copy(shard: Shard, rack: Str) -> Bool {
   floor = if shard.wanted < 3 { 1 } else { 2 }
-  shard.replicas.count((_, it) => it.is_planned() and not it.in_maintenance) >= floor
-    and shard.replicas.any((_, it) => it.status is :kept and it.in_maintenance and it.rack == rack)
+  shard.replicas.count((_, it) => it.is_planned() and not it.has_maintenance_mark) >= floor
+    and shard.replicas.any(
+      (_, it) => it.status is :kept and it.has_maintenance_mark and it.rack == rack
+    )
 }
 
 test "no fully copied shard is discarded just because its source has gone" (seed: u32) {

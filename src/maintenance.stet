@@ -64,16 +64,15 @@ pub fn are_small(state: State, nodes: [Text], most: Int = copies_per_change) -> 
 fn follow_windows(edit state: State, most: Int) {
   claim if (old state).copies_match_nodes() { state.copies_match_nodes() }
 
-  changing = state.nodes.all().keys().filter(name => {
-    state.nodes.get(name) is some(it) and it.in_maintenance != state.has_window_for(name, it.rack)
-  })
+  var changing = List<Text>()
+  for name in state.nodes.all().keys() {
+    var node = state.nodes.get(name) else continue
+    has_window = state.has_window_for(name, node.rack)
+    if node.in_maintenance == has_window { continue }
 
-  for name in changing {
-    _ = state.nodes.update(name, node => {
-      node.in_maintenance = not node.in_maintenance
-      node.is_lagging = not node.is_lagging
-      if not node.in_maintenance { node.maintenance_ends += 1 }
-    })
+    node.set_maintenance(has_window)
+    state.nodes.put(name, node)
+    changing.push(name)
   }
 
   if are_small(state, changing, most) { catch_up(edit state, changing) }
@@ -83,8 +82,8 @@ pub fn lagging_nodes(state: State) -> List<Text> {
   state.nodes.all().keys().filter(name => state.is_lagging(name))
 }
 
-// Catches up one lagging node, and as many more as keep the change to `most` copies.
-pub fn catch_up_some(edit state: State, most: Int = copies_per_change) {
+// Catches up the next lagging node, and as many more as keep the change to `most` copies.
+pub fn catch_up_next(edit state: State, most: Int = copies_per_change) {
   claim if (old state).copies_match_nodes() { state.copies_match_nodes() }
 
   var batch = List<Text>(), copies = 0
@@ -97,19 +96,15 @@ pub fn catch_up_some(edit state: State, most: Int = copies_per_change) {
   catch_up(edit state, batch)
 }
 
+// Gives the nodes' copies the right mark, which ends their lag.
 fn catch_up(edit state: State, nodes: [Text]) {
   claim if (old state).copies_match_nodes() { state.copies_match_nodes() }
 
-  catch_up_those(edit state, nodes, in_maintenance: false)
-  catch_up_those(edit state, nodes, in_maintenance: true)
-}
-
-fn catch_up_those(edit state: State, nodes: [Text], in_maintenance: Bool) {
-  claim if (old state).copies_match_nodes() { state.copies_match_nodes() }
-
-  those = nodes.filter(name => state.nodes.get(name)?.in_maintenance == in_maintenance)
-  mark_copies(edit state, those, in_maintenance)
-  end_lag(edit state, those)
+  leaving = nodes.filter(name => state.nodes.get(name)?.in_maintenance == false)
+  entering = nodes.filter(name => state.nodes.get(name)?.in_maintenance == true)
+  mark_copies(edit state, leaving, has_mark: false)
+  mark_copies(edit state, entering, has_mark: true)
+  end_lag(edit state, nodes)
 }
 
 fn end_lag(edit state: State, nodes: [Text]) {
@@ -135,13 +130,13 @@ spec fn has_caught_up(is_named: Bool, was: Node?, now: Node?) -> Bool {
   }
 }
 
-fn mark_copies(edit state: State, nodes: [Text], in_maintenance: Bool) {
+fn mark_copies(edit state: State, nodes: [Text], has_mark: Bool) {
   claim identical(state, State { ..old state, shards: state.shards })
   claim every name: Text {
     every node: Text {
       is_marked(
         nodes.has(node),
-        in_maintenance,
+        has_mark,
         (old state).copy_of(name, node),
         state.copy_of(name, node),
       )
@@ -155,7 +150,7 @@ fn mark_copies(edit state: State, nodes: [Text], in_maintenance: Bool) {
         every node: Text {
           is_marked(
             nodes.has(node),
-            in_maintenance,
+            has_mark,
             (old state).copy_of(key, node),
             state.copy_of(key, node),
           )
@@ -165,7 +160,7 @@ fn mark_copies(edit state: State, nodes: [Text], in_maintenance: Bool) {
       }
     }
 
-    _ = state.shards.update(name, shard => shard.set_maintenance(nodes, in_maintenance))
+    _ = state.shards.update(name, shard => shard.set_maintenance_mark(nodes, has_mark))
   }
 }
 
@@ -211,7 +206,7 @@ pub fn run() {
     } else {
       database.change(rules.no_caller(), (state, tx) => {
         tx.allow_when_full()
-        catch_up_some(edit state)
+        catch_up_next(edit state)
       })
 
       lag_changed.wake_all()

@@ -38,16 +38,16 @@ test "no change to windows edits over 1,000 shards, however many open or end tog
       scope: Scope = if rng.below(5) == 0 { :rack(rack) } else { :node("{rack}{rng.below(12)}") }
       end = if rng.below(4) == 0 { none } else { some(now + 1h) }
       change(edit state, it => set_window(edit it, scope, end))
-      if rng.below(2) == 0 { change(edit state, it => catch_up_some(edit it)) }
+      if rng.below(2) == 0 { change(edit state, it => catch_up_next(edit it)) }
     }
 
     now += 1h
     change(edit state, it => close_ended(edit it, now))
-    for _ in 0..24 { change(edit state, it => catch_up_some(edit it)) }
+    for _ in 0..24 { change(edit state, it => catch_up_next(edit it)) }
     expect lagging_nodes(state) == []
     expect state.shards.all()
       .values()
-      .all(shard => shard.replicas.all((_, it) => not it.in_maintenance))
+      .all(shard => shard.replicas.all((_, it) => not it.has_maintenance_mark))
   }
 }
 
@@ -67,7 +67,7 @@ test "a lagging node isn't ready or lost, and no other window counts on its copi
   set_window(edit state, :node("a1"), start + 1h, most: 0)
   hear(edit state, "a1", ["s"])
   expect not is_ready(state, "a1") and not silence.give_up_on(edit state, "a1", 2)
-  catch_up_some(edit state)
+  catch_up_next(edit state)
   expect is_ready(state, "a1")
 
   set_window(edit state, :node("b1"), start + 1h, most: 0)
@@ -86,7 +86,7 @@ test "a spare copy isn't dropped on the word of a node that's yet to have its co
   var state = pair()
   for node in ["a1", "b1"] { set_window(edit state, :node(node), start + 1h, most: 0) }
   expect hear(edit state, "c1", ["s"]).drop == []
-  catch_up_some(edit state)
+  catch_up_next(edit state)
   expect hear(edit state, "c1", ["s"]).drop == [] and is_ready(state, "a1")
 }
 

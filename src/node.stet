@@ -16,6 +16,19 @@ pub data Node {
   is_lagging: Bool = false,      // Its copies have yet to follow it into or out of maintenance.
 }
 
+// The maintenance mark that its copies carry. While it lags, that's still the one from before.
+pub fn Node.copies_have_mark(self) -> Bool {
+  if @is_lagging { not @in_maintenance } else { @in_maintenance }
+}
+
+// This leaves its copies as they are, so it lags unless they happen to have the right mark.
+pub fn Node.set_maintenance(edit self, in_maintenance: Bool) {
+  copies_have_mark = @copies_have_mark()
+  if @in_maintenance and not in_maintenance { @maintenance_ends += 1 }
+  @in_maintenance = in_maintenance
+  @is_lagging = copies_have_mark != in_maintenance
+}
+
 // Nodes are expected to check in every 10 s or so. One that has missed a few may already be dead.
 pub const silent_after = 30s
 

@@ -13,7 +13,7 @@ pub data Load {
   rack: Text,
   health: Health,
   is_draining: Bool,
-  in_maintenance: Bool,  // It is, or its copies are still marked so.
+  in_maintenance_or_lagging: Bool,  // Either way, it's given no copies and takes no part in moves.
   free_bytes: Size,
   promised_bytes: Size,
   planned_bytes: Int,
@@ -29,7 +29,7 @@ pub fn load_of(state: State, name: Str, node: Node, now: Moment) -> Load {
     rack: node.rack,
     health: node.health(now),
     is_draining: node.is_draining,
-    in_maintenance: node.in_maintenance or node.is_lagging,
+    in_maintenance_or_lagging: node.in_maintenance or node.is_lagging,
     free_bytes: node.free_bytes,
     promised_bytes: state.promised_bytes(name),
     planned_bytes: state.planned_bytes(name),
@@ -78,7 +78,7 @@ pub fn Load.obstacle_to(
 ) -> Obstacle? {
   if @health is :lost { return :lost }
   if @is_draining { return :draining }
-  if @in_maintenance { return :maintenance }
+  if @in_maintenance_or_lagging { return :maintenance }
   if shard.replicas.has(@name) { return :has_copy }
   @obstacle_to_new_copy(shard, limits, is_replacing)
 }
@@ -148,7 +148,7 @@ pub fn start_transfer(edit state: State, proposal: Proposal, limits: Limits, now
   if not shard.may_be_sent_by(source.name, state.holders_in_reach(shard, now)) { return false }
 
   responsive = state.responsive_holders(shard, now)
-  if proposal.is_move and (source.in_maintenance or not shard.is_at_rest(responsive)) {
+  if proposal.is_move and (source.in_maintenance_or_lagging or not shard.is_at_rest(responsive)) {
     return false
   }
 
@@ -224,7 +224,7 @@ spec fn may_start(state: State, proposal: Proposal, limits: Limits, now: Moment)
     and not target.in_maintenance
     and not target.is_lagging
     and not (proposal.is_move and state.nodes.row(proposal.source)?.in_maintenance == true)
-    and not (shard.replicas.get(proposal.source)?.in_maintenance == true
+    and not (shard.replicas.get(proposal.source)?.has_maintenance_mark == true
       and state.meets_floor(shard, now))
     and has_place_for(shard, proposal, target.rack)
     and (fills_a_gap(shard, target.rack) or not state.has_lagging_holder(shard))
@@ -262,10 +262,10 @@ spec fn fills_a_gap(shard: Shard, rack: Str) -> Bool {
 spec fn is_replaceable(shard: Shard, replica: Replica) -> Bool {
   outside = shard.replicas.count(
     (node, it) => it.status is :kept | :fetching(_)
-      and not it.in_maintenance
+      and not it.has_maintenance_mark
       and not is_discounted(shard, node, it)
   )
-  is_for_floor = replica.in_maintenance and outside < if shard.wanted < 3 { 1 } else { 2 }
+  is_for_floor = replica.has_maintenance_mark and outside < if shard.wanted < 3 { 1 } else { 2 }
   is_for_drain = replica.is_away
     and shard.planned_count() >= shard.wanted
     and any _, it in shard.replicas {
@@ -281,7 +281,7 @@ spec fn is_discounted(shard: Shard, node: Str, replica: Replica) -> Bool {
     and replica.status is :fetching(_)
     and shard.failures_on(node) >= 3
     and every _, it in shard.replicas {
-      not (it.status is :kept | :spare and it.in_maintenance and it.rack == replica.rack)
+      not (it.status is :kept | :spare and it.has_maintenance_mark and it.rack == replica.rack)
     }
 }
 

@@ -614,7 +614,7 @@ fn World.set_window(edit self, scope: Scope, end: Moment?) {
 }
 
 fn World.catch_up(edit self) {
-  @change(state => maintenance.catch_up_some(edit state, most: 0))
+  @change(state => maintenance.catch_up_next(edit state, most: 0))
 }
 
 // The machines of every ready window could be switched off at once.

@@ -27,7 +27,7 @@ spec fn is_blocking(state: State, name: Str, nodes: [Text], now: Moment) -> Bool
   state.shards.row(name) is some(shard)
     and not state.meets_floor(shard, now)
     and any node in nodes {
-      is_whole(shard.replicas.get(node)) and shard.replicas.get(node)?.in_maintenance == true
+      is_whole(shard.replicas.get(node)) and shard.replicas.get(node)?.has_maintenance_mark == true
     }
 }
 

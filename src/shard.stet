@@ -46,14 +46,17 @@ pub fn Status.word(self) -> Str {
   }
 }
 
-// A copy carries its node's rack and *marks*, so that a shard's row alone settles its plan.
+// A copy carries its node's rack and *marks*, so that a shard's row alone settles its plan. In this
+// module, a copy "in maintenance" is one with that mark, which is out of date while its node lags.
 pub data Replica {
   rack: Text,
   is_draining: Bool,
   status: Status,
-  in_maintenance: Bool = false,
+  has_maintenance_mark: Bool = false,
   is_away: Bool = false,
 }
+
+pub Replica is store.Row { has_maintenance_mark as "in_maintenance" }
 
 pub fn Replica.is_planned(self) -> Bool { @status is :kept | :fetching(_) }
 pub fn Replica.is_complete(self) -> Bool { @status is :kept | :spare }
@@ -146,10 +149,20 @@ pub fn Shard.is_at_rest(self, responsive: [Text]) -> Bool {
 // ## Edits
 
 // The node that a copy is on.
-pub data Holder { node: Text, rack: Text, is_draining: Bool = false, in_maintenance: Bool = false }
+pub data Holder {
+  node: Text,
+  rack: Text,
+  is_draining: Bool = false,
+  has_maintenance_mark: Bool = false,
+}
 
 pub fn Holder.replica(self, take status: Status) -> Replica {
-  Replica { rack: @rack, is_draining: @is_draining, status, in_maintenance: @in_maintenance }
+  Replica {
+    rack: @rack,
+    is_draining: @is_draining,
+    status,
+    has_maintenance_mark: @has_maintenance_mark,
+  }
 }
 
 pub fn Shard.set_wanted(edit self, wanted: CopyCount) {
@@ -165,7 +178,7 @@ pub fn Shard.start_fetch(edit self, target: Holder, source: Str, is_move: Bool, 
   proved require not @replicas.has(target.node)
     and not @plans_on(target.rack)
     and not target.is_draining
-    and not target.in_maintenance
+    and not target.has_maintenance_mark
   proved require @planned_count() < @wanted and @sources().has(source)
 
   @replicas[target.node] = target.replica(:fetching(Transfer { source, is_move, advanced_at: now }))
@@ -205,21 +218,21 @@ pub fn Shard.set_draining(edit self, node: Str, is_draining: Bool) {
 }
 
 // A rack's copies are marked together, so that none takes the place of a neighbor that went first.
-pub fn Shard.set_maintenance(edit self, nodes: [Text], in_maintenance: Bool) {
+pub fn Shard.set_maintenance_mark(edit self, nodes: [Text], has_mark: Bool) {
   claim every node: Text {
-    is_marked(nodes.has(node), in_maintenance, (old @replicas).get(node), @replicas.get(node))
+    is_marked(nodes.has(node), has_mark, (old @replicas).get(node), @replicas.get(node))
   }
 
   for node, edit replica in @replicas {
-    if nodes.has(node) { replica.in_maintenance = in_maintenance }
+    if nodes.has(node) { replica.has_maintenance_mark = has_mark }
   }
 
   replan(edit self)
 }
 
-pub spec fn is_marked(is_named: Bool, in_maintenance: Bool, was: Replica?, now: Replica?) -> Bool {
+pub spec fn is_marked(is_named: Bool, has_mark: Bool, was: Replica?, now: Replica?) -> Bool {
   if is_named and was is some(it) {
-    is_replanned(Replica { ..it, in_maintenance }, now)
+    is_replanned(Replica { ..it, has_maintenance_mark: has_mark }, now)
   } else {
     is_replanned(was, now)
   }

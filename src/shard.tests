@@ -132,24 +132,24 @@ test "time to verify is in whole seconds, and starting over doesn't renew it" {
 
 test "spare copies take the places of just as many in maintenance as the floor needs" {
   var shard = held_by(["a1", "b1", "c1", "b2", "d1", "e1"], 3)
-  shard.set_maintenance(["a1"], true)
+  shard.set_maintenance_mark(["a1"], true)
   expect shard.plan() == ["a1", "b1", "c1"]
-  shard.set_maintenance(["b1"], true)
+  shard.set_maintenance_mark(["b1"], true)
   expect shard.plan() == ["a1", "b2", "c1"]
-  shard.set_maintenance(["c1"], true)
+  shard.set_maintenance_mark(["c1"], true)
   expect shard.plan() == ["a1", "b2", "d1"]
 }
 
 test "a rack's window doesn't swap its own copies" {
   var shard = held_by(["a1", "a2"], 2)
-  shard.set_maintenance(["a1", "a2"], true)
+  shard.set_maintenance_mark(["a1", "a2"], true)
   expect shard.plan() == ["a1"]
 }
 
 test "a drop that hasn't been accepted is withdrawn if the floor has come to need the copy" {
   var shard = held_by(["a1", "b1"], 1)
   expect shard.decide_drop("b1", ["a1"])
-  shard.set_maintenance(["a1"], true)
+  shard.set_maintenance_mark(["a1"], true)
   expect not shard.decide_drop("b1", ["a1"]) and shard.plan() == ["b1"]
 }
 
@@ -157,7 +157,7 @@ test "draining nodes keep only the copies that the floor needs" {
   nodes: List<Text> = ["a1", "b1", "c1", "d1", "d2", "e1", "f1"]
   var shard = held_by(nodes.map(node => node[..]), 3)
   for node in nodes[3..] { shard.set_draining(node, true) }
-  shard.set_maintenance(nodes[..3], true)
+  shard.set_maintenance_mark(nodes[..3], true)
   responsive = nodes[..each(5, 7)]
   expect shard.decide_drop("d1", responsive)
   expect shard.decide_drop("d2", responsive) == responsive.has("f1")
@@ -186,7 +186,7 @@ test "every other reason cancels a fully copied fetch whose source has gone" {
     b1,
     Holder { ..b1, rack: "z" },
     Holder { ..b1, is_draining: true },
-    Holder { ..b1, in_maintenance: true },
+    Holder { ..b1, has_maintenance_mark: true },
   )
 
   has_neighbor = each(false, true)
@@ -211,7 +211,7 @@ test "an orphan that turns out to have every byte takes no other fetch's place" 
 
 test "a fully copied replacement stays when the loss of its source lets another copy back in" {
   var shard = held_by(["a1", "b1", "c1"], 3)
-  shard.set_maintenance(["b1", "c1"], true)
+  shard.set_maintenance_mark(["b1", "c1"], true)
   shard.make_way("a1")
   shard.start_fetch(holder("d1"), "a1", is_move: true, now: start)
   shard.make_way("b1")

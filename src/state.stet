@@ -328,7 +328,7 @@ pub spec fn State.meets_floor(self, shard: Shard, now: Moment) -> Bool {
 
 pub spec fn State.is_in_reach(self, node: Str, replica: Replica, now: Moment) -> Bool {
   replica.status is :kept | :spare
-    and not replica.in_maintenance
+    and not replica.has_maintenance_mark
     and @has_heard_from(node, now)
     and @nodes.row(node)?.in_maintenance == false
 }
@@ -341,7 +341,7 @@ pub spec fn State.copies_match_nodes(self) -> Bool {
         @nodes.row(holder) is some(node)
           and node.rack == replica.rack
           and node.is_draining == replica.is_draining
-          and node.is_lagging == (node.in_maintenance != replica.in_maintenance)
+          and node.is_lagging == (node.in_maintenance != replica.has_maintenance_mark)
           and node.is_away == replica.is_away
       }
     }

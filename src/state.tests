@@ -139,7 +139,7 @@ test "no drop takes a copy that the floor needs" {
   var before = with_shard_on(["a1", "b1", "c1"], 2)
   drop_from_c1(edit before)
   marked: List<Text> = each(["a1"], ["a1", "b1"], ["a1", "b1", "c1"])
-  _ = before.shards.update("s", shard => shard.set_maintenance(marked, true))
+  _ = before.shards.update("s", shard => shard.set_maintenance_mark(marked, true))
   expect allows(before, start, state => count_check_in(edit state, "c1")) == (marked.size != 2)
 }
 

@@ -33,7 +33,7 @@ pub type Targets { limits: Limits, racks: Map<Text, Rack> }
 pub fn Targets.new(loads: [Load], limits: Limits) -> Targets {
   var racks = Map<Text, Rack>()
   for load in loads {
-    if load.health is not :up or load.is_draining or load.in_maintenance { continue }
+    if load.health is not :up or load.is_draining or load.in_maintenance_or_lagging { continue }
 
     edit rack = racks.get_or_insert(load.rack, Rack { loads: [], most_room: load.room() })
     rack.loads.push(load)

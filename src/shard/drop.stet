@@ -18,9 +18,9 @@ pub fn Shard.decide_drop(edit self, node: Str, responsive: [Text]) -> Bool {
   }
 
   // Nor does it take a rack from a floor that's short, while any copy is in maintenance.
-  claim if result and any _, it in @replicas { it.in_maintenance } {
+  claim if result and any _, it in @replicas { it.has_maintenance_mark } {
     @replicas.get(node) is some(dropped)
-      and (dropped.in_maintenance or any other, it in @replicas {
+      and (dropped.has_maintenance_mark or any other, it in @replicas {
         stays(it, responsive.has(other))
           and (@wanted < 3 or it.rack == dropped.rack or any third, its in @replicas {
             stays(its, responsive.has(third)) and its.rack != it.rack
@@ -54,5 +54,5 @@ pub fn Shard.decide_drop(edit self, node: Str, responsive: [Text]) -> Bool {
 }
 
 spec fn stays(replica: Replica, is_responsive: Bool) -> Bool {
-  replica.status is :kept | :spare and not replica.in_maintenance and is_responsive
+  replica.status is :kept | :spare and not replica.has_maintenance_mark and is_responsive
 }

@@ -7,7 +7,7 @@ fn floor_for(wanted: CopyCount) -> Int {
 }
 
 fn Replica.counts_for_floor(self, is_responsive: Bool) -> Bool {
-  @is_complete() and not @in_maintenance and is_responsive
+  @is_complete() and not @has_maintenance_mark and is_responsive
 }
 
 fn Shard.meets_floor(self, responsive: [Text]) -> Bool {
@@ -23,24 +23,27 @@ fn Shard.meets_floor(self, responsive: [Text]) -> Bool {
 // may never have arrived, so that copy blocks too.
 pub fn Shard.blocks(self, node: Str, responsive: [Text]) -> Bool {
   @replicas.get(node) is some(it)
-    and it.in_maintenance
+    and it.has_maintenance_mark
     and it.status is :kept | :spare | :dropping
     and not @meets_floor(responsive)
 }
 
 // A node in maintenance starts only the sends of shards that block it.
 pub fn Shard.may_be_sent_by(self, source: Str, responsive: [Text]) -> Bool {
-  @replicas.get(source)?.in_maintenance != true or @blocks(source, responsive)
+  @replicas.get(source)?.has_maintenance_mark != true or @blocks(source, responsive)
 }
 
 // Whether the copy gives the floor a rack that it can't do without, while any is in maintenance.
 fn Shard.floor_needs(self, node: Str, responsive: [Text]) -> Bool {
   claim if result {
-    @replicas.get(node)?.in_maintenance == false and any _, it in @replicas { it.in_maintenance }
+    @replicas.get(node)?.has_maintenance_mark == false
+      and any _, it in @replicas { it.has_maintenance_mark }
   }
 
   replica = @replicas.get(node) else return false
-  if replica.in_maintenance or not @replicas.any((_, it) => it.in_maintenance) { return false }
+  if replica.has_maintenance_mark or not @replicas.any((_, it) => it.has_maintenance_mark) {
+    return false
+  }
 
   others = responsive.filter(other => other != node)
   not @meets_floor(others)
@@ -55,7 +58,7 @@ fn Copies.is_long_shot(self, node: Str, replica: Replica) -> Bool {
   replica.status is :fetching(_)
     and (@failures.get(node) else 0) >= tries_per_turn
     and not @replicas.any(
-      (_, it) => it.is_complete() and it.in_maintenance and it.rack == replica.rack
+      (_, it) => it.is_complete() and it.has_maintenance_mark and it.rack == replica.rack
     )
 }
 
@@ -72,7 +75,7 @@ fn Copies.count_outside(
 ) -> Int {
   @replicas.count((node, it) => {
     is_in_plan(node, it)
-      and not it.in_maintenance
+      and not it.has_maintenance_mark
       and (counts_long_shots or not @is_long_shot(node, it))
   })
 }

@@ -85,7 +85,7 @@ fn Copies.choose_plan(self) -> Plan {
   outside = @count_outside((node, it) => plan.get(it.rack) == node, counts_long_shots: false)
   if outside < min(plan.size, floor) {
     plan.clear()
-    fill(edit plan, ranked.filter(it => not it.replica.in_maintenance), up_to: floor)
+    fill(edit plan, ranked.filter(it => not it.replica.has_maintenance_mark), up_to: floor)
     fill(edit plan, ranked, up_to: @wanted)
   }
 
@@ -133,7 +133,7 @@ fn Copies.standing_of(self, node: Str, replica: Replica) -> Standing? {
     :spare if @gives_way_to_full_fetch(node, replica) => :giving_way
     :spare if @is_being_moved(node) => :moving_away
     :kept | :spare => :staying
-    :fetching(_) if replica.in_maintenance or @is_orphan(replica) => none
+    :fetching(_) if replica.has_maintenance_mark or @is_orphan(replica) => none
     :fetching(_) => :arriving
     :canceled(_) | :dropping | :missing => none
   }
@@ -147,7 +147,7 @@ fn Copies.gives_way_to_full_fetch(self, node: Str, replica: Replica) -> Bool {
     it.status is :fetching(transfer)
       and transfer.copied >= @size
       and not @has_source(transfer)
-      and (replica.in_maintenance or (replica.is_away and transfer.source != node))
+      and (replica.has_maintenance_mark or (replica.is_away and transfer.source != node))
   })
 }
 

@@ -32,7 +32,7 @@ fn Shard.holds_up_drain(self, replica: Replica) -> Bool {
 pub fn Shard.drain_waits_for_away(self) -> Bool { @replicas.any((_, it) => @holds_up_drain(it)) }
 
 fn Shard.is_replaceable(self, replica: Replica) -> Bool {
-  (replica.status is :kept and replica.in_maintenance and @floor_gap() > 0)
+  (replica.status is :kept and replica.has_maintenance_mark and @floor_gap() > 0)
     or @holds_up_drain(replica)
 }
 
