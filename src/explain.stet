@@ -50,7 +50,7 @@ pub fn explain(state: State, shard: Shard, limits: Limits, now: Moment) -> Expla
   })
 
   responsive = state.responsive_holders(shard, now)
-  source_names = shard.sources().filter(node => shard.may_be_sent_by(node, responsive))
+  source_names = shard.sources().filter(node => shard.may_be_sent_by(node, counted: responsive))
   sources = loads.filter(load => source_names.has(load.name))
   copies_to_place = shard.copies_to_place()
   verdict = if copies_to_place == 0 {

@@ -46,30 +46,36 @@ fn open_for_rack(caller: Staff<Text>, request: Request, name: Name, length: Leng
   open(caller, request, :rack(name), length)
 }
 
+// A small window is read in the change that saves it. A large one is read afterwards, or check-ins
+// would have to wait for that, and the change has only a stand-in for its reply. The stand-in is
+// sent if the window can't then be read, or if its nodes have come to hold few copies in between.
 fn open(caller: Staff<Text>, request: Request, scope: Scope, length: Length) -> Response {
-  first_reply = database.write(request, caller, (state, tx) => {
+  saved_reply = database.write(request, caller, (state, tx) => {
     if scope.nodes(state).is_empty() { fail error.not_found() }
 
     until = tx.now + Duration.from_seconds(length.seconds)
     maintenance.set_window(edit state, scope, until)
-    http.json_of(
-      200,
-      if is_small(state, scope) {
-        view_of(state, scope, tx.now)
-      } else {
-        WindowView { until, ready: false, blocking_shards: 0, blocking: [] }
-      },
-    )
+    view = if is_small(state, scope) { view_of(state, scope, tx.now) } else { stand_in(until) }
+    http.json_of(200, view)
   })
 
-  if is_small(database.state(), scope) { return first_reply }
+  if is_small(database.state(), scope) { return saved_reply }
 
-  // Check-ins would have had to wait while these shards were read.
   maintenance.wait_for_copies(scope)
+  http.json_of(200, view_if_open(scope) else return saved_reply)
+}
+
+// It says that the window isn't ready, which is always safe, and no shard has been read for it.
+fn stand_in(until: Moment) -> WindowView {
+  WindowView { until, ready: false, blocking_shards: 0, blocking: [] }
+}
+
+// Returns none if the window has already ended or been deleted, or if the read is given up.
+fn view_if_open(scope: Scope) -> WindowView? {
   state = database.state()
   now = Clock.now()
-  if scope.until(state, now) is none { return first_reply }
-  http.json_of(200, cores.compute(() => view_of(state, scope, now)) else return first_reply)
+  if scope.until(state, now) is none { return none }
+  cores.compute(() => view_of(state, scope, now))
 }
 
 fn is_small(state: State, scope: Scope) -> Bool { maintenance.are_small(state, scope.nodes(state)) }

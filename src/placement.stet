@@ -145,7 +145,7 @@ pub fn start_transfer(edit state: State, proposal: Proposal, limits: Limits, now
   if state.transfer_count() >= limits.transfers { return false }
   if not source.can_send(limits) { return false }
 
-  if not shard.may_be_sent_by(source.name, state.holders_in_reach(shard, now)) { return false }
+  if not shard.may_be_sent_by(source.name, state.floor_holders(shard, now)) { return false }
 
   responsive = state.responsive_holders(shard, now)
   if proposal.is_move and (source.in_maintenance_or_lagging or not shard.is_at_rest(responsive)) {

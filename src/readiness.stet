@@ -65,6 +65,6 @@ fn blocks_any(state: State, name: Str, nodes: [Text], now: Moment) -> Bool {
   claim result == is_blocking(state, name, nodes, now)
 
   shard = state.shards.get(name) else return false
-  in_reach = state.holders_in_reach(shard, now)
-  shard.replicas.any((node, _) => shard.blocks(node, in_reach) and nodes.has(node))
+  floor_holders = state.floor_holders(shard, now)
+  shard.replicas.any((node, _) => shard.blocks(node, floor_holders) and nodes.has(node))
 }

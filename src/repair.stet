@@ -126,10 +126,12 @@ fn choose(round: Round, shard: Shard, deferral: Deferral, reserved: Reserved) ->
   sources = shard.sources().filter(node => round.loads.has(node))
   if sources.is_empty() { return :stuck }
 
+  // All of these count toward the floor here, though `start_transfer` leaves out one that's lagging
+  // into maintenance. So this may pass over a source that it would allow, but never the reverse.
   free = sources.filter(node => {
     round.loads[node].can_send(round.limits)
       and not reserved.sources.has(node)
-      and shard.may_be_sent_by(node, responsive: sources)
+      and shard.may_be_sent_by(node, counted: sources)
   })
 
   if free.is_empty() { return :sources_busy }

@@ -158,10 +158,10 @@ test "draining nodes keep only the copies that the floor needs" {
   var shard = held_by(nodes.map(node => node[..]), 3)
   for node in nodes[3..] { shard.set_draining(node, true) }
   shard.set_maintenance_mark(nodes[..3], true)
-  responsive = nodes[..each(5, 7)]
-  expect shard.decide_drop("d1", responsive)
-  expect shard.decide_drop("d2", responsive) == responsive.has("f1")
-  expect not shard.decide_drop("e1", responsive)
+  confirming = nodes[..each(5, 7)]
+  expect shard.decide_drop("d1", confirming)
+  expect shard.decide_drop("d2", confirming) == confirming.has("f1")
+  expect not shard.decide_drop("e1", confirming)
 }
 
 test "a fetch that was canceled for another reason stays so, though its source then goes" {

@@ -284,6 +284,7 @@ pub spec fn State.has_heard_from(self, name: Str, now: Moment) -> Bool {
     and 0s <= now - node.last_seen <= 30s
 }
 
+// The shard's holders that are `up`. The two lists below each narrow this one.
 pub fn State.responsive_holders(self, shard: Shard, now: Moment) -> List<Text> {
   claim every name, _ in shard.replicas { result.has(name) == @has_heard_from(name, now) }
 
@@ -305,7 +306,7 @@ pub fn State.confirming_holders(self, shard: Shard, now: Moment) -> List<Text> {
 }
 
 // The nodes whose copies may count toward the floor. A lagging one's may not be marked yet.
-pub fn State.holders_in_reach(self, shard: Shard, now: Moment) -> List<Text> {
+pub fn State.floor_holders(self, shard: Shard, now: Moment) -> List<Text> {
   claim every name, _ in shard.replicas {
     result.has(name) == (@has_heard_from(name, now) and @nodes.row(name)?.in_maintenance == false)
   }

@@ -1,40 +1,41 @@
 // A shard's *floor* is the copies that have to stay on working nodes during planned work.
 part of shard
 
-// How many copies have to stay within reach during planned work.
 fn floor_for(wanted: CopyCount) -> Int {
   if wanted >= 3 { 2 } else { 1 }
 }
 
-fn Replica.counts_for_floor(self, is_responsive: Bool) -> Bool {
-  @is_complete() and not @has_maintenance_mark and is_responsive
+fn Replica.counts_for_floor(self, is_counted: Bool) -> Bool {
+  @is_complete() and not @has_maintenance_mark and is_counted
 }
 
-fn Shard.meets_floor(self, responsive: [Text]) -> Bool {
+// Only the copies on `counted` nodes can meet it. Each caller says which those are, since the shard
+// doesn't know who is being heard from.
+fn Shard.meets_floor(self, counted: [Text]) -> Bool {
   @replicas.any((node, first) => {
-    first.counts_for_floor(responsive.has(node))
+    first.counts_for_floor(counted.has(node))
       and (floor_for(@wanted) == 1 or @replicas.any((other, second) => {
-        second.counts_for_floor(responsive.has(other)) and second.rack != first.rack
+        second.counts_for_floor(counted.has(other)) and second.rack != first.rack
       }))
   })
 }
 
 // Whether the shard keeps a node in maintenance from being switched off. An order to drop a copy
 // may never have arrived, so that copy blocks too.
-pub fn Shard.blocks(self, node: Str, responsive: [Text]) -> Bool {
+pub fn Shard.blocks(self, node: Str, counted: [Text]) -> Bool {
   @replicas.get(node) is some(it)
     and it.has_maintenance_mark
     and it.status is :kept | :spare | :dropping
-    and not @meets_floor(responsive)
+    and not @meets_floor(counted)
 }
 
 // A node in maintenance starts only the sends of shards that block it.
-pub fn Shard.may_be_sent_by(self, source: Str, responsive: [Text]) -> Bool {
-  @replicas.get(source)?.has_maintenance_mark != true or @blocks(source, responsive)
+pub fn Shard.may_be_sent_by(self, source: Str, counted: [Text]) -> Bool {
+  @replicas.get(source)?.has_maintenance_mark != true or @blocks(source, counted)
 }
 
 // Whether the copy gives the floor a rack that it can't do without, while any is in maintenance.
-fn Shard.floor_needs(self, node: Str, responsive: [Text]) -> Bool {
+fn Shard.floor_needs(self, node: Str, confirming: [Text]) -> Bool {
   claim if result {
     @replicas.get(node)?.has_maintenance_mark == false
       and any _, it in @replicas { it.has_maintenance_mark }
@@ -45,7 +46,7 @@ fn Shard.floor_needs(self, node: Str, responsive: [Text]) -> Bool {
     return false
   }
 
-  others = responsive.filter(other => other != node)
+  others = confirming.filter(other => other != node)
   not @meets_floor(others)
     and not @replicas.any(
       (other, it) => it.counts_for_floor(others.has(other)) and it.rack == replica.rack
