@@ -1,5 +1,5 @@
 // Where a new copy may go. The planners only propose transfers, and `start_transfer` decides.
-import ./shard { Holder, Replica, Shard }
+import ./shard { Holder, Replica, Shard, lacks_floor }
 import ./state { State }
 import ./node { Health, Node }
 import ./units { max_shards_per_node }
@@ -260,12 +260,7 @@ spec fn fills_a_gap(shard: Shard, rack: Str) -> Bool {
 // The copy is in maintenance, and the plan has fewer than its floor outside. Or it's away, in a
 // full plan, while a draining node that isn't away has a copy to drop.
 spec fn is_replaceable(shard: Shard, replica: Replica) -> Bool {
-  outside = shard.replicas.count(
-    (node, it) => it.status is :kept | :fetching(_)
-      and not it.has_maintenance_mark
-      and not is_discounted(shard, node, it)
-  )
-  is_for_floor = replica.has_maintenance_mark and outside < if shard.wanted < 3 { 1 } else { 2 }
+  is_for_floor = replica.has_maintenance_mark and lacks_floor(shard)
   is_for_drain = replica.is_away
     and shard.planned_count() >= shard.wanted
     and any _, it in shard.replicas {
@@ -273,16 +268,6 @@ spec fn is_replaceable(shard: Shard, replica: Replica) -> Bool {
     }
 
   replica.status is :kept and (is_for_floor or is_for_drain)
-}
-
-// While the plan has a gap, its floor leaves out an ordinary repair on a node with three failures.
-spec fn is_discounted(shard: Shard, node: Str, replica: Replica) -> Bool {
-  shard.planned_count() < shard.wanted
-    and replica.status is :fetching(_)
-    and shard.failures_on(node) >= 3
-    and every _, it in shard.replicas {
-      not (it.status is :kept | :spare and it.has_maintenance_mark and it.rack == replica.rack)
-    }
 }
 
 spec fn is_settled(shard: Shard, state: State, now: Moment) -> Bool {

@@ -83,7 +83,29 @@ fn Copies.count_outside(
 
 // How many more copies the plan needs outside maintenance.
 fn Shard.floor_gap(self) -> Int {
+  claim (result > 0) == lacks_floor(self)
+
   is_full = @planned_count() >= @wanted
   floor_for(@wanted)
     - @copies().count_outside((_, it) => it.is_planned(), counts_long_shots: is_full)
+}
+
+// The plan has fewer than its floor outside maintenance.
+pub spec fn lacks_floor(shard: Shard) -> Bool {
+  outside = shard.replicas.count(
+    (node, it) => it.status is :kept | :fetching(_)
+      and not it.has_maintenance_mark
+      and not is_discounted(shard, node, it)
+  )
+  outside < if shard.wanted < 3 { 1 } else { 2 }
+}
+
+// While the plan has a gap, its floor leaves out an ordinary repair on a node with three failures.
+spec fn is_discounted(shard: Shard, node: Str, replica: Replica) -> Bool {
+  shard.planned_count() < shard.wanted
+    and replica.status is :fetching(_)
+    and shard.failures_on(node) >= 3
+    and every _, it in shard.replicas {
+      not (it.status is :kept | :spare and it.has_maintenance_mark and it.rack == replica.rack)
+    }
 }
