@@ -136,14 +136,18 @@ fn choose(round: Round, shard: Shard, deferral: Deferral, reserved: Reserved) ->
 
   if free.is_empty() { return :sources_busy }
 
-  willing = free.filter(node => not deferral.applies(round, shard, node))
   match best_target(round, shard, reserved) {
     :found(target) => {
-      allowed = free.filter(node => willing.has(node) or deferral.allows(shard, node))
+      allowed = free.filter(
+        node => not deferral.applies(round, shard, node) or deferral.allows(shard, node)
+      )
       source = best_source(round, shard, allowed) else return :deferred
       :transfer(source, target)
     }
-    :all_busy => :targets_busy(best_source(round, shard, willing))
+    :all_busy => {
+      willing = free.filter(node => not deferral.applies(round, shard, node))
+      :targets_busy(best_source(round, shard, willing))
+    }
     :nowhere => :stuck
   }
 }
