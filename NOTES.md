@@ -66,8 +66,8 @@ README.md explains the terms in use here, and has the known limits that some rul
   held back from less endangered shards, and if it's urgent, from ordinary ones in equal danger.
   *Known limit:* that room can still be taken (rule 5).
 - A shard that has nowhere to go holds up no others.
-- A new copy goes to the disk that will be least full, among the nodes with the fewest failures for
-  that shard. Fullness is a node's planned bytes, over its free space plus what its registered shards take.
+- A repair prefers the source and the target with the fewest failures for its shard, and then the disk
+  that will be least full. Fullness is a node's planned bytes, over its free space plus what its registered shards take.
 - When a disk can't fit all its fetches, a move's urgent mark counts only if the shard has come to need
   that copy, as when its source starts draining or another holder is lost.
 
