@@ -60,6 +60,10 @@ pub fn Shard.replaced_from(self, rack: Str) -> Text? {
   }
 
   for node, it in @replicas {
+    invariant every done, its in @replicas {
+      _rest.has(done) or its.rack != rack or not @is_replaceable(its)
+    }
+
     if it.rack == rack and @is_replaceable(it) { return node }
   }
 
